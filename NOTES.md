@@ -1,0 +1,15 @@
+# Notes
+
+## Open questions about the spec
+- **Does a throw take time?** The spec gives one claimed time, so a throw is a straight line that is judged against that one moment. A game with slow or arcing balls judges each tick's stretch of the flight.
+- **When does something change between two frames?** A door, a stance, a teleport, an arrival and a departure all take effect at the first frame that shows them. Until then the earlier frame holds, so the game's clients have to draw them that way too.
+- **What is "now"?** It is the time of the newest frame, since the package reads no clock. The future and the rewind limit are both measured from it.
+- **Must the throw start at the thrower?** The spec doesn't say so, and the package doesn't check it. A thrower sees themselves in the present and the others in the past, so only the game knows where the ball could have been.
+
+## Rules that must always hold
+1. A claim from the future, or from beyond the rewind limit, is refused.
+2. I'm never tagged somewhere along a teleport or a respawn, where I never stood.
+3. Nobody tags me through a door that was closed at that moment.
+4. Judging a claim never changes the history, so no claim affects another's verdict.
+5. If my throw hit someone as I saw them, it counts, and it tags the first one that it touched. Skipping distant players never changes a verdict.
+6. No claim, however odd, crashes or hangs the server.
