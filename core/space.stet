@@ -1,0 +1,13 @@
+// Points and boxes. Lengths are in millimeters, and z is up.
+
+pub data Point { x: i32, y: i32, z: i32 }
+
+// A box whose sides are parallel to the axes. It includes its own surface.
+pub data Bounds { low: Point, high: Point }
+
+pub fn Bounds.has(self, point: Point) -> Bool {
+  @low.x <= point.x <= @high.x and @low.y <= point.y <= @high.y and @low.z <= point.z <= @high.z
+}
+
+// Whether the box is at least a millimeter thick along each axis.
+pub fn Bounds.is_solid(self) -> Bool { @low.x < @high.x and @low.y < @high.y and @low.z < @high.z }
