@@ -1,0 +1,115 @@
+// Finds where a round ball that flies in a straight line first touches a box.
+//
+// The ball advances a millimeter at a time, and the answer is the first of those steps at which it
+// touches. Positions along the way are in fine units, of which a millimeter has `fine`.
+
+import math { tau }
+import ./poses { Heading, headings }
+import ./space { Bounds, Point }
+
+pub const fine_bits = 20
+pub const fine = 1 << fine_bits
+
+// A direction is rounded to a fine unit per step, so over this length it drifts by a millimeter.
+pub const max_length = 1_000_000
+
+// Three squares of a gap this large, in fine units, still add up within 64 bits.
+pub const max_radius = 1000
+
+pub type Distance = Int where 0 <= it <= max_length
+pub type Radius = Int where 0 <= it <= max_radius
+
+// The motion of the ball's center along one axis, in fine units. The ranges have room for any
+// flight, as seen from any player.
+pub data Motion {
+  start: Int where -(1 << 54) <= it <= 1 << 54,
+  speed: Int where -4 * fine <= it <= 4 * fine,
+}
+
+pub fn Motion.at(self, step: Distance) -> Int { @start + @speed * step }
+
+pub data Flight { x: Motion, y: Motion, z: Motion, length: Distance }
+
+// Returns none if the points are more than `max_length` apart.
+pub fn Flight.between(from: Point, to: Point) -> Flight? {
+  (x, y, z) = (Int(to.x) - from.x, Int(to.y) - from.y, Int(to.z) - from.z)
+  if max(x.abs(), max(y.abs(), z.abs())) > max_length { return none }
+
+  // Rounding up keeps a step within a millimeter, so that the ball can't skip over a thin door.
+  length = try Distance.of(ceil_sqrt(x * x + y * y + z * z))
+  steps = max(length, 1)
+  Flight {
+    x: Motion { start: Int(from.x) * fine, speed: x * fine / steps },
+    y: Motion { start: Int(from.y) * fine, speed: y * fine / steps },
+    z: Motion { start: Int(from.z) * fine, speed: z * fine / steps },
+    length,
+  }
+}
+
+pub fn ceil_sqrt(square: Size) -> Size {
+  if square == 0 { 0 } else { (square - 1).isqrt() + 1 }
+}
+
+const sines: List<i32> = List.filled_by(headings, heading => {
+  i32(
+    ((tau * F64(heading) / F64(headings)).sin() * F64(fine)).round().to_int()
+      else panic("a sine is finite")
+  )
+})
+
+// Returns the same flight as a player would describe it: from their feet, with x straight ahead and
+// y to their left. The flight has to be one that `between` made.
+pub fn Flight.seen_from(self, feet: Point, heading: Heading) -> Flight {
+  (sin, cos) = (Int(sines[heading]), Int(sines[(heading + headings / 4) % headings]))
+  (x, y) = ((@x.start >> fine_bits) - feet.x, (@y.start >> fine_bits) - feet.y)
+  Flight {
+    x: Motion { start: x * cos + y * sin, speed: round_fine(@x.speed * cos + @y.speed * sin) },
+    y: Motion { start: y * cos - x * sin, speed: round_fine(@y.speed * cos - @x.speed * sin) },
+    z: Motion { start: @z.start - Int(feet.z) * fine, speed: @z.speed },
+    length: @length,
+  }
+}
+
+fn round_fine(amount: Int) -> Int { (amount + fine / 2) >> fine_bits }
+
+// How far the ball's center is outside a box along one axis, and how much a step takes off that.
+data Gap { size: Int, closing: Int }
+
+fn Motion.gap(self, step: Distance, low: i32, high: i32) -> Gap {
+  (below, above) = (Int(low) * fine - @at(step), @at(step) - Int(high) * fine)
+  Gap { size: max(0, max(below, above)), closing: if below > above { @speed } else { -@speed } }
+}
+
+// Returns how many steps it takes for the gap to be within reach, or none if it never will be.
+fn Gap.steps_until(self, reach: Int) -> Int? {
+  if @size <= reach { return 0 }
+  if @closing <= 0 { return none }
+  (@size - reach).ceil_div(@closing)
+}
+
+// Returns the first step, up to `last`, at which the ball touches the box.
+pub fn Flight.first_contact(self, box: Bounds, radius: Radius, last: Distance) -> Distance? {
+  reach = radius * fine
+  var step = 0
+  while step <= last {
+    x = @x.gap(step, box.low.x, box.high.x)
+    y = @y.gap(step, box.low.y, box.high.y)
+    z = @z.gap(step, box.low.z, box.high.z)
+    if max(x.size, max(y.size, z.size)) > reach {
+      // The ball can't touch until it's within reach along every axis.
+      step += max(try x.steps_until(reach), max(try y.steps_until(reach), try z.steps_until(reach)))
+      continue
+    }
+
+    excess = x.size * x.size + y.size * y.size + z.size * z.size - reach * reach
+    if excess <= 0 { return step }
+
+    // The ball is beside an edge or a corner. Its squared distance is convex, so Newton's method
+    // closes in on the first contact and never passes it.
+    slope = 2 * (x.size * x.closing + y.size * y.closing + z.size * z.closing)
+    if slope <= 0 { return none }
+    step += excess.ceil_div(slope)
+  }
+
+  none
+}
