@@ -20,9 +20,7 @@ pub type Stance = Int where 0 <= it < max_stances
 // which set of body boxes the player has, such as standing or crouching.
 pub data Pose { position: Point, yaw: u16 = 0, stance: Stance = 0 }
 
-pub fn Pose.heading(self) -> Heading { nearest_heading(@yaw) }
-
-fn nearest_heading(yaw: u16) -> Heading {
+pub fn nearest_heading(yaw: u16) -> Heading {
   (Int(yaw) + yaws_per_heading / 2) / yaws_per_heading % headings
 }
 
@@ -95,7 +93,7 @@ pub fn Quantizer.pack(self, pose: Pose, is_continuous: Bool) -> Packed {
     x: @x.pack(pose.position.x),
     y: @y.pack(pose.position.y),
     z: @z.pack(pose.position.z),
-    rest: u16(pose.heading() | (pose.stance << stance_shift)) | flags,
+    rest: u16(nearest_heading(pose.yaw) | (pose.stance << stance_shift)) | flags,
   }
 }
 

@@ -1,0 +1,69 @@
+// What a game says about itself, once.
+
+import ./flight { Radius, max_length }
+import ./poses { max_stances }
+import ./space { Bounds, Point }
+import ./timeline { Time }
+
+pub data Settings {
+  // Where a player's feet can be. Along a side of up to 65,535 mm they are kept exactly, and each
+  // doubling of that doubles the step that they're rounded to.
+  arena: Bounds,
+
+  // Players are numbered from 0 to one less than this.
+  players: Size,
+
+  // The body boxes of each stance, measured from the feet, with x straight ahead and y to the left.
+  stances: List<List<Bounds>>,
+
+  // The space that each door fills while it's closed. A wall is a door that never opens.
+  doors: List<Bounds>,
+
+  ball_radius: Radius,
+
+  // How many frames the ring holds. To cover the rewind limit, it needs one more than the ticks in
+  // that time.
+  frames: Int where it >= 2,
+
+  // How far before the newest frame a claim may be, in microseconds.
+  rewind_limit: Time,
+}
+
+// A box is flat if it's less than a millimeter thick, or inside out. A ball could pass through it.
+pub type SettingsError =
+  | flat_arena
+  | flat_door(Size)
+  | wrong_stance_count
+  | flat_body_box(Size)
+  | body_too_large(Size)
+
+SettingsError is Shown {
+  fn text(self) -> Text {
+    match self {
+      :flat_arena => "the arena is flat or inside out"
+      :flat_door(door) => "door {door} is flat or inside out"
+      :wrong_stance_count => "there must be from 1 to {max_stances} stances"
+      :flat_body_box(stance) => "a box of stance {stance} is flat or inside out"
+      :body_too_large(stance) => "a box of stance {stance} is over {max_length} mm from the feet"
+    }
+  }
+}
+
+const around_feet = Bounds {
+  low: Point { x: -max_length, y: -max_length, z: -max_length },
+  high: Point { x: max_length, y: max_length, z: max_length },
+}
+
+pub fn Settings.validate(self) fails SettingsError {
+  if not @arena.is_solid() { fail :flat_arena }
+  if @doors.find_where(door => not door.is_solid()) is some(door) { fail :flat_door(door) }
+  if not 1 <= @stances.size <= max_stances { fail :wrong_stance_count }
+  for stance, boxes in @stances {
+    for box in boxes {
+      if not box.is_solid() { fail :flat_body_box(stance) }
+      if not (around_feet.has(box.low) and around_feet.has(box.high)) {
+        fail :body_too_large(stance)
+      }
+    }
+  }
+}
