@@ -1,18 +1,20 @@
 // Keeps the last few seconds of a game's poses and doors, so that its server can judge each throw
 // as the thrower saw it.
 //
-// Call `History.record` once a tick. Lengths are in millimeters with z up, and times are in
-// microseconds on the server's clock.
+// Call `History.record` once a tick, and `History.judge` for each claim. Lengths are in millimeters
+// with z up, and times are in microseconds on the server's clock.
 
 pub module
 
+import masks
 import ./core/poses { Packed, Quantizer }
 import ./core/settings
 import ./core/space
 import ./core/timeline { Instant, Timeline }
-import ./core/flight
+import ./core/flight { Flight, LastStep }
 
 pub type Radius = flight.Radius
+pub type Distance = flight.Distance
 
 pub type Stance = poses.Stance
 
@@ -44,6 +46,31 @@ FrameError is Shown {
       :wrong_door_count => "the frame doesn't have one entry for each door"
       :outside_arena(player) => "player {player} is outside the arena"
       :unknown_stance(player) => "player {player} has a stance that isn't in the settings"
+    }
+  }
+}
+
+// The straight line that the ball's center follows. The ball passes through its own thrower.
+pub data Throw { thrower: Int, from: Point, to: Point }
+
+// `part` is a position in that stance's list of boxes. `distance` is how far the ball had flown.
+pub data Tag { player: Size, stance: Stance, part: Size, distance: Distance }
+pub data Block { door: Size, distance: Distance }
+
+pub type Refusal = bad_time(BadTime) | unknown_thrower | too_long
+pub type Verdict = tagged(Tag) | blocked(Block) | missed | refused(Refusal)
+
+Verdict is Shown {
+  fn text(self) -> Text {
+    match self {
+      :tagged(tag) => "tagged player {tag.player} on part {tag.part} after {tag.distance} mm"
+      :blocked(block) => "blocked by door {block.door} after {block.distance} mm"
+      :missed => "missed"
+      :refused(:bad_time(:in_future)) => "refused: the time is in the future"
+      :refused(:bad_time(:beyond_rewind_limit)) => "refused: the time is beyond the rewind limit"
+      :refused(:bad_time(:not_recorded)) => "refused: the history doesn't hold that time"
+      :refused(:unknown_thrower) => "refused: there is no such thrower"
+      :refused(:too_long) => "refused: the throw is longer than {flight.max_length} mm"
     }
   }
 }
@@ -132,4 +159,50 @@ pub fn History.was_closed(self, time: Int, door: Size) -> Bool fails BadTime {
 
 fn History.closed_in(self, instant: Instant, word: Size) -> u64 {
   @closed[instant.earlier * words_for(@settings.doors.size) + word]
+}
+
+// Says what the ball touches first, in the world as it was at that time. The time and the throw can
+// come straight from a client. In a tie, a door comes before a player, and then the lower number.
+pub fn History.judge(self, time: Int, throw: Throw) -> Verdict {
+  instant = @timeline.locate(time) catch reason { return :refused(:bad_time(reason)) }
+  if not 0 <= throw.thrower < @settings.players { return :refused(:unknown_thrower) }
+  path = Flight.between(throw.from, throw.to) else return :refused(:too_long)
+
+  block = @first_block(instant, path)
+  last = if block is some(door) { door.distance - 1 } else { path.length }
+  if @first_tag(instant, path, throw.thrower, last) is some(tag) { return :tagged(tag) }
+  if block is some(door) { :blocked(door) } else { :missed }
+}
+
+fn History.first_block(self, instant: Instant, path: Flight) -> Block? {
+  var first: Block? = none, last: LastStep = path.length
+  for word in 0..words_for(@settings.doors.size) {
+    var candidates = @closed_in(instant, word)
+    while candidates != 0 {
+      door = word * 64 + masks.first_set_bit(candidates)
+      candidates = masks.clear_first_set_bit(candidates)
+      distance =
+        path.first_contact(@settings.doors[door], @settings.ball_radius, last) else continue
+      first = Block { door, distance }
+      last = distance - 1
+    }
+  }
+
+  first
+}
+
+fn History.first_tag(self, instant: Instant, path: Flight, thrower: Size, up_to: LastStep) -> Tag? {
+  var first: Tag? = none, last = up_to
+  for player in 0..@settings.players {
+    if player == thrower { continue }
+    pose = @pose_in(instant, player) else continue
+    seen = path.seen_from(pose.position, poses.nearest_heading(pose.yaw))
+    for part, box in @settings.stances[pose.stance] {
+      distance = seen.first_contact(box, @settings.ball_radius, last) else continue
+      first = Tag { player, stance: pose.stance, part, distance }
+      last = distance - 1
+    }
+  }
+
+  first
 }

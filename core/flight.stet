@@ -19,6 +19,9 @@ pub const max_radius = 1000
 pub type Distance = Int where 0 <= it <= max_length
 pub type Radius = Int where 0 <= it <= max_radius
 
+// The last step that is worth trying. It's -1 once something has been touched at the very start.
+pub type LastStep = Int where -1 <= it <= max_length
+
 // The motion of the ball's center along one axis, in fine units. The ranges have room for any
 // flight, as seen from any player.
 pub data Motion {
@@ -88,7 +91,7 @@ fn Gap.steps_until(self, reach: Int) -> Int? {
 }
 
 // Returns the first step, up to `last`, at which the ball touches the box.
-pub fn Flight.first_contact(self, box: Bounds, radius: Radius, last: Distance) -> Distance? {
+pub fn Flight.first_contact(self, box: Bounds, radius: Radius, last: LastStep) -> Distance? {
   reach = radius * fine
   var step = 0
   while step <= last {
