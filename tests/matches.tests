@@ -1,0 +1,107 @@
+// Makes up matches at random: tiny and huge arenas, crowds, uneven ticks, jumps and absences.
+
+import random { Rng }
+import rewind { Bounds, History, Player, Point, Pose, Settings, Throw }
+import ../core/samples { at, box }
+
+pub data Frame { time: Int, players: List<Player?>, closed: List<Bool> }
+pub data Match { settings: Settings, frames: List<Frame> }
+
+pub fn random_match(edit rng: Rng) -> Match {
+  settings = random_settings(edit rng)
+  var frames = List<Frame>(), time = rng.below(1000)
+  var players = List<Player?>.filled(settings.players, none)
+  for _ in 0..rng.between(1, 16) {
+    time += rng.between(1, 1000)
+    for edit entry in players { entry = next_entry(edit rng, settings, entry) }
+    frames.push(Frame { time, players, closed: settings.doors.map(_ => rng.chance(0.4)) })
+  }
+
+  Match { settings, frames }
+}
+
+pub fn Match.history(self) -> History {
+  var history = History(@settings)
+  for frame in @frames { history.record(frame.time, frame.players, frame.closed) }
+  history
+}
+
+// Claims are aimed near a player or a door, at about the time of a frame.
+pub fn Match.random_claim(self, edit rng: Rng) -> (Int, Throw) {
+  frame = @frames[max(0, @frames.size - 1 - rng.below(@settings.frames))]
+  time = frame.time + one_of(edit rng, [0, -1, 1, rng.below(1000), -rng.below(1000)])
+  side = Int(@settings.arena.high.x) - @settings.arena.low.x
+  feet = frame.players[rng.below(@settings.players)]?.pose.position
+    else inside(edit rng, @settings.arena)
+  door = rng.choice(@settings.doors)
+  target = if door is some(space) and rng.chance(0.4) { inside(edit rng, space) } else { feet }
+  aim = near(edit rng, target, one_of(edit rng, [30, 300]))
+  from = near(edit rng, aim, min(one_of(edit rng, [0, 2000, 2000, side / 4, side, side]), 250_000))
+  to = at(2 * Int(aim.x) - from.x, 2 * Int(aim.y) - from.y, 2 * Int(aim.z) - from.z)
+  (time, Throw { thrower: rng.below(@settings.players), from, to })
+}
+
+fn random_settings(edit rng: Rng) -> Settings {
+  side = one_of(edit rng, [20, 3000, 10_000, 40_000, 40_000, 300_000])
+  low = near(edit rng, at(0, 0, 0), one_of(edit rng, [5000, 2_000_000_000]))
+  arena = box(low, at(low.x + side, low.y + rng.between(side / 4, side), low.z + min(side, 2000)))
+  body = one_of(edit rng, [30, 400, 400])
+  Settings {
+    arena,
+    players: one_of(edit rng, [1, 4, 9, 64, 70]),
+    stances: List.filled_by(rng.between(1, 3), _ => {
+      List.filled_by(rng.below(4), _ => sized(edit rng, near(edit rng, at(0, 0, 0), body), body))
+    }),
+    doors: List.filled_by(one_of(edit rng, [0, 3, 3, 70]), _ => {
+      sized(edit rng, near(edit rng, inside(edit rng, arena), 500), 2000)
+    }),
+    ball_radius: one_of(edit rng, [0, 20, 105, 105, 1000]),
+    frames: rng.between(2, 8),
+    rewind_limit: rng.below(10_000),
+  }
+}
+
+fn next_entry(edit rng: Rng, settings: Settings, entry: Player?) -> Player? {
+  if rng.chance(0.1) { return none }
+  anywhere = inside(edit rng, settings.arena)
+  stance = rng.below(settings.stances.size)
+  last = entry else return Player {
+    pose: Pose { position: anywhere, yaw: u16(rng.below(65536)), stance },
+    generation: 0,
+  }
+
+  nearby = near(edit rng, last.pose.position, 300)
+  position = if settings.arena.has(nearby) and rng.chance(0.8) { nearby } else { anywhere }
+
+  // A turn of very nearly a half could go either way once it's rounded, and both would be right.
+  yaw = u16.wrap(Int(last.pose.yaw) + rng.between(-32_600, 32_600))
+  Player {
+    pose: Pose { position, yaw, stance },
+    generation: last.generation + Int(rng.chance(0.2)),
+  }
+}
+
+fn one_of(edit rng: Rng, choices: [Int]) -> Int { choices[rng.below(choices.size)] }
+
+fn inside(edit rng: Rng, space: Bounds) -> Point {
+  at(
+    rng.between(space.low.x, space.high.x),
+    rng.between(space.low.y, space.high.y),
+    rng.between(space.low.z, space.high.z),
+  )
+}
+
+fn near(edit rng: Rng, point: Point, spread: Int) -> Point {
+  at(
+    point.x + rng.between(-spread, spread),
+    point.y + rng.between(-spread, spread),
+    point.z + rng.between(-spread, spread),
+  )
+}
+
+fn sized(edit rng: Rng, low: Point, most: Int) -> Bounds {
+  box(
+    low,
+    at(low.x + rng.between(1, most), low.y + rng.between(1, most), low.z + rng.between(1, most)),
+  )
+}
