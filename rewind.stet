@@ -7,6 +7,7 @@
 pub module
 
 import masks
+import ./core/occupancy { Footprint, Grid, Occupancy, Route }
 import ./core/poses { Packed, Quantizer }
 import ./core/settings
 import ./core/space
@@ -79,25 +80,45 @@ Verdict is Shown {
 pub type History {
   settings: Settings,
   quantizer: Quantizer,
+  grid: Grid,
+  // A ball that's further than this from a player's feet, seen from above, misses them.
+  reach: u32,
+  door_masks: List<Occupancy>,  // One for each group of 64 doors.
+  generations: List<Int?>,      // Each player's, in the newest frame.
   timeline: Timeline,
-  poses: List<Packed>,      // A row of players for each slot of the timeline.
-  closed: List<u64>,        // A row of words for each slot, with a bit for each door.
-  generations: List<Int?>,  // Those of the newest frame.
+
+  // Each of these has a row for each slot of the timeline.
+  poses: List<Packed>,
+  closed: List<u64>,              // A bit for each door.
+  player_masks: List<Occupancy>,  // These cover every moment from the frame before to this one.
 }
 
 pub fn History.new(take setup: Settings) -> History fails SettingsError {
   setup.validate()
+  grid = Grid(setup.arena)
+  doors = setup.doors
   History {
     quantizer: Quantizer(setup.arena),
+    grid,
+    reach: setup.reach(),
+    door_masks: List.filled_by(groups_of(doors.size), group => {
+      Occupancy.of_group(
+        group,
+        doors.size,
+        door => grid.footprint(doors[door].low, doors[door].high, u32(setup.ball_radius)),
+      )
+    }),
+    generations: List.filled(setup.players, none),
     timeline: Timeline(setup.frames, setup.rewind_limit),
     poses: List.filled(setup.frames * setup.players, poses.absent),
-    closed: List.filled(setup.frames * words_for(setup.doors.size), 0),
-    generations: List.filled(setup.players, none),
+    closed: List.filled(setup.frames * groups_of(doors.size), 0),
+    player_masks: List.filled(setup.frames * groups_of(setup.players), occupancy.vacant),
     settings: setup,
   }
 }
 
-fn words_for(bits: Size) -> Size { (bits + 63) / 64 }
+// A mask has a bit for each of 64 players or doors.
+fn groups_of(count: Size) -> Size { (count + 63) / 64 }
 
 // The time of the newest frame.
 pub fn History.now(self) -> Time? { @timeline.now() }
@@ -108,9 +129,16 @@ pub fn History.now(self) -> Time? { @timeline.now() }
 pub fn History.record(edit self, time: Time, players: [Player?], closed: [Bool]) fails FrameError {
   @validate_frame(time, players, closed)
 
+  previous = @timeline.newest_slot()
   slot = @timeline.add(time)
+  @store_poses(slot, players)
+  @store_doors(slot, closed)
+  @store_masks(slot, previous else slot)
+}
+
+fn History.store_poses(edit self, slot: Size, players: [Player?]) {
   for number, entry in players {
-    @poses[slot * players.size + number] = if entry is some(player) {
+    @poses[slot * @settings.players + number] = if entry is some(player) {
       @quantizer.pack(player.pose, is_continuous: @generations[number] == player.generation)
     } else {
       poses.absent
@@ -118,11 +146,32 @@ pub fn History.record(edit self, time: Time, players: [Player?], closed: [Bool])
 
     @generations[number] = entry?.generation
   }
+}
 
-  words = words_for(closed.size)
-  edit row = @closed[slot * words..(slot + 1) * words]
+fn History.store_doors(edit self, slot: Size, closed: [Bool]) {
+  groups = groups_of(closed.size)
+  edit row = @closed[slot * groups..(slot + 1) * groups]
   row.fill(0)
   for door, is_closed in closed { row[door / 64] |= u64(Int(is_closed)) << (door % 64) }
+}
+
+fn History.store_masks(edit self, slot: Size, previous: Size) {
+  groups = groups_of(@settings.players)
+  for group in 0..groups {
+    @player_masks[slot * groups + group] =
+      Occupancy.of_group(group, @settings.players, player => @sweep(player, previous, slot))
+  }
+}
+
+// Covers a player in two frames, and on the way between them.
+fn History.sweep(self, player: Size, earlier: Size, later: Size) -> Footprint? {
+  from = @quantizer.unpack(@packed(earlier, player))?.position
+  to = @quantizer.unpack(@packed(later, player))?.position
+  @grid.footprint(try (from else to), try (to else from), @reach)
+}
+
+fn History.packed(self, slot: Size, player: Size) -> Packed {
+  @poses[slot * @settings.players + player]
 }
 
 fn History.validate_frame(self, time: Time, players: [Player?], closed: [Bool]) fails FrameError {
@@ -144,8 +193,8 @@ pub fn History.pose_at(self, time: Int, player: Int) -> Pose? fails BadTime {
 
 fn History.pose_in(self, instant: Instant, player: Size) -> Pose? {
   @quantizer.between(
-    @poses[instant.earlier * @settings.players + player],
-    @poses[instant.later * @settings.players + player],
+    @packed(instant.earlier, player),
+    @packed(instant.later, player),
     instant.weight,
   )
 }
@@ -157,8 +206,8 @@ pub fn History.was_closed(self, time: Int, door: Size) -> Bool fails BadTime {
   ((@closed_in(@timeline.locate(time), door / 64) >> (door % 64)) & 1) == 1
 }
 
-fn History.closed_in(self, instant: Instant, word: Size) -> u64 {
-  @closed[instant.earlier * words_for(@settings.doors.size) + word]
+fn History.closed_in(self, instant: Instant, group: Size) -> u64 {
+  @closed[instant.earlier * groups_of(@settings.doors.size) + group]
 }
 
 // Says what the ball touches first, in the world as it was at that time. The time and the throw can
@@ -168,18 +217,19 @@ pub fn History.judge(self, time: Int, throw: Throw) -> Verdict {
   if not 0 <= throw.thrower < @settings.players { return :refused(:unknown_thrower) }
   path = Flight.between(throw.from, throw.to) else return :refused(:too_long)
 
-  block = @first_block(instant, path)
+  route = @grid.route(path)
+  block = @first_block(instant, path, route)
   last = if block is some(door) { door.distance - 1 } else { path.length }
-  if @first_tag(instant, path, throw.thrower, last) is some(tag) { return :tagged(tag) }
+  if @first_tag(instant, path, route, throw.thrower, last) is some(tag) { return :tagged(tag) }
   if block is some(door) { :blocked(door) } else { :missed }
 }
 
-fn History.first_block(self, instant: Instant, path: Flight) -> Block? {
+fn History.first_block(self, instant: Instant, path: Flight, route: Route) -> Block? {
   var first: Block? = none, last: LastStep = path.length
-  for word in 0..words_for(@settings.doors.size) {
-    var candidates = @closed_in(instant, word)
+  for group, door_masks in @door_masks {
+    var candidates = door_masks.along(route) & @closed_in(instant, group)
     while candidates != 0 {
-      door = word * 64 + masks.first_set_bit(candidates)
+      door = group * 64 + masks.first_set_bit(candidates)
       candidates = masks.clear_first_set_bit(candidates)
       distance =
         path.first_contact(@settings.doors[door], @settings.ball_radius, last) else continue
@@ -191,16 +241,29 @@ fn History.first_block(self, instant: Instant, path: Flight) -> Block? {
   first
 }
 
-fn History.first_tag(self, instant: Instant, path: Flight, thrower: Size, up_to: LastStep) -> Tag? {
+fn History.first_tag(
+  self,
+  instant: Instant,
+  path: Flight,
+  route: Route,
+  thrower: Size,
+  up_to: LastStep,
+) -> Tag? {
   var first: Tag? = none, last = up_to
-  for player in 0..@settings.players {
-    if player == thrower { continue }
-    pose = @pose_in(instant, player) else continue
-    seen = path.seen_from(pose.position, poses.nearest_heading(pose.yaw))
-    for part, box in @settings.stances[pose.stance] {
-      distance = seen.first_contact(box, @settings.ball_radius, last) else continue
-      first = Tag { player, stance: pose.stance, part, distance }
-      last = distance - 1
+  groups = groups_of(@settings.players)
+  for group in 0..groups {
+    var candidates = @player_masks[instant.later * groups + group].along(route)
+    if group == thrower / 64 { candidates &= ~(u64(1) << (thrower % 64)) }
+    while candidates != 0 {
+      player = group * 64 + masks.first_set_bit(candidates)
+      candidates = masks.clear_first_set_bit(candidates)
+      pose = @pose_in(instant, player) else continue
+      seen = path.seen_from(pose.position, poses.nearest_heading(pose.yaw))
+      for part, box in @settings.stances[pose.stance] {
+        distance = seen.first_contact(box, @settings.ball_radius, last) else continue
+        first = Tag { player, stance: pose.stance, part, distance }
+        last = distance - 1
+      }
     }
   }
 

@@ -1,6 +1,6 @@
 // What a game says about itself, once.
 
-import ./flight { Radius, max_length }
+import ./flight { Radius, ceil_sqrt, max_length }
 import ./poses { max_stances }
 import ./space { Bounds, Point }
 import ./timeline { Time }
@@ -66,4 +66,22 @@ pub fn Settings.validate(self) fails SettingsError {
       }
     }
   }
+}
+
+// Turning a flight to a player's heading rounds it: by under 1.5 mm over the longest flight, and as
+// much again across the largest body. Finding a step's column drops up to one more.
+const rounding_margin = 5
+
+// How far from a player's feet, seen from above, the center of a ball that touches them can be. The
+// settings have to be valid.
+pub fn Settings.reach(self) -> u32 {
+  var widest = 0
+  for boxes in @stances {
+    for box in boxes {
+      (x, y) = (max(-Int(box.low.x), Int(box.high.x)), max(-Int(box.low.y), Int(box.high.y)))
+      widest = max(widest, ceil_sqrt(x * x + y * y))
+    }
+  }
+
+  u32(widest + @ball_radius + rounding_margin)
 }
