@@ -191,7 +191,7 @@ pub fn History.pose_at(self, time: Int, player: Int) -> Pose? fails BadTime {
   if 0 <= player < @settings.players { @pose_in(instant, player) } else { none }
 }
 
-fn History.pose_in(self, instant: Instant, player: Size) -> Pose? {
+inline fn History.pose_in(self, instant: Instant, player: Size) -> Pose? {
   @quantizer.between(
     @packed(instant.earlier, player),
     @packed(instant.later, player),
@@ -258,6 +258,7 @@ fn History.first_tag(
       player = group * 64 + masks.first_set_bit(candidates)
       candidates = masks.clear_first_set_bit(candidates)
       pose = @pose_in(instant, player) else continue
+      if path.stays_clear_of(pose.position, @reach, last) { continue }
       seen = path.seen_from(pose.position, poses.nearest_heading(pose.yaw))
       for part, box in @settings.stances[pose.stance] {
         distance = seen.first_contact(box, @settings.ball_radius, last) else continue

@@ -108,7 +108,7 @@ pub fn Quantizer.unpack(self, packed: Packed) -> Pose? {
 
 // Returns the pose at a moment between two neighboring frames. A player who didn't get to the later
 // pose by ordinary movement stays at the earlier one.
-pub fn Quantizer.between(self, earlier: Packed, later: Packed, weight: Weight) -> Pose? {
+pub inline fn Quantizer.between(self, earlier: Packed, later: Packed, weight: Weight) -> Pose? {
   if not earlier.is_present() { return none }
   target = if later.is_continuous() { later } else { earlier }
 
