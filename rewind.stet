@@ -94,6 +94,10 @@ pub type History {
 }
 
 pub fn History.new(take setup: Settings) -> History fails SettingsError {
+  claim if succeeds {
+    result.now() is none and result.timeline.rewind_limit == (old setup).rewind_limit
+  }
+
   setup.validate()
   grid = Grid(setup.arena)
   doors = setup.doors
@@ -127,6 +131,10 @@ pub fn History.now(self) -> Time? { @timeline.now() }
 // which is none for one who isn't in play, and for each door, which is true if it's closed. A frame
 // that's rejected changes nothing.
 pub fn History.record(edit self, time: Time, players: [Player?], closed: [Bool]) fails FrameError {
+  claim if fails { identical(self, old self) } else { @now() == time }
+  claim @timeline.rewind_limit == old @timeline.rewind_limit
+  claim never allocates
+
   @validate_frame(time, players, closed)
 
   previous = @timeline.newest_slot()
@@ -213,6 +221,20 @@ fn History.closed_in(self, instant: Instant, group: Size) -> u64 {
 // Says what the ball touches first, in the world as it was at that time. The time and the throw can
 // come straight from a client. In a tie, a door comes before a player, and then the lower number.
 pub fn History.judge(self, time: Int, throw: Throw) -> Verdict {
+  claim if @now() is some(now) and time > now { result == :refused(:bad_time(:in_future)) }
+  claim if @now() is some(now) and time < now - @timeline.rewind_limit {
+    result == :refused(:bad_time(:beyond_rewind_limit))
+  }
+
+  claim if @can_rewind_to(time) {
+    result is not :refused(:bad_time(_))
+  } else {
+    result is :refused(:bad_time(_))
+  }
+
+  claim never allocates
+  claim terminates
+
   instant = @timeline.locate(time) catch reason { return :refused(:bad_time(reason)) }
   if not 0 <= throw.thrower < @settings.players { return :refused(:unknown_thrower) }
   path = Flight.between(throw.from, throw.to) else return :refused(:too_long)
@@ -222,6 +244,12 @@ pub fn History.judge(self, time: Int, throw: Throw) -> Verdict {
   last = if block is some(door) { door.distance - 1 } else { path.length }
   if @first_tag(instant, path, route, throw.thrower, last) is some(tag) { return :tagged(tag) }
   if block is some(door) { :blocked(door) } else { :missed }
+}
+
+spec fn History.can_rewind_to(self, time: Int) -> Bool {
+  @now() is some(now)
+    and now - @timeline.rewind_limit <= time <= now
+    and time >= @timeline.time_of(0)
 }
 
 fn History.first_block(self, instant: Instant, path: Flight, route: Route) -> Block? {

@@ -24,9 +24,13 @@ pub type Timeline {
   pub readonly count: Size,
   pub readonly rewind_limit: Time,
 } where oldest_slot < times.size and count <= times.size
+  claim every later in 0..@count {
+    every earlier in 0..later { @time_of(earlier) < @time_of(later) }
+  }
 
 pub fn Timeline.new(capacity: Size, rewind_limit: Time) -> Timeline {
   require capacity > 0
+  claim result.count == 0 and result.capacity() == capacity and result.rewind_limit == rewind_limit
 
   Timeline { times: List.filled(capacity, 0), oldest_slot: 0, count: 0, rewind_limit }
 }
@@ -60,14 +64,45 @@ pub fn Timeline.can_add(self, time: Time) -> Bool { @count == 0 or time > @time_
 // Adds a frame, in place of the oldest one if the ring is full, and returns its slot.
 pub fn Timeline.add(edit self, time: Time) -> Size {
   require @can_add(time)
+  claim @now() == time and @newest_slot() == result and result < @capacity()
+  claim @capacity() == old @capacity() and @rewind_limit == old @rewind_limit
 
-  slot = @slot_of(@count)
+  // Only the oldest frame is ever dropped, and only if there's no room. The others stay in their
+  // slots.
+  claim @count == min(old @count + 1, @capacity())
+  claim every frame in 0..@count - 1 {
+    before = frame + old @count + 1 - @count
+    @time_of(frame) == (old self).time_of(before)
+      and @slot_of(frame) == (old self).slot_of(before)
+      and @slot_of(frame) != result
+  }
+
+  (slot, second_slot) = (@slot_of(@count), @slot_of(1))
   @times[slot] = time
-  if @count < @times.size { @count += 1 } else { @oldest_slot = @slot_of(1) }
+  if @count < @times.size { @count += 1 } else { @oldest_slot = second_slot }
+  prove every frame in 0..@count - 1 {
+    @time_of(frame) == (old self).time_of(frame + old @count + 1 - @count)
+  }
+
   slot
 }
 
 pub fn Timeline.locate(self, time: Int) -> Instant fails BadTime {
+  claim fails
+    == (@count == 0
+      or time > @time_of(@count - 1)
+      or time < @time_of(@count - 1) - @rewind_limit
+      or time < @time_of(0))
+  claim if @now() is some(newest) and time > newest { fails :in_future }
+  claim if @now() is some(newest) and time < newest - @rewind_limit { fails :beyond_rewind_limit }
+  claim if succeeds {
+    any frame in 0..@count {
+      @is_last_by(frame, time)
+        and result.earlier == @slot_of(frame)
+        and result.later == @slot_of(min(frame + 1, @count - 1))
+    }
+  }
+
   now = @now() else fail :not_recorded
   if time > now { fail :in_future }
   if time < now - @rewind_limit { fail :beyond_rewind_limit }
@@ -85,12 +120,23 @@ pub fn Timeline.locate(self, time: Int) -> Instant fails BadTime {
   }
 }
 
+// Whether that frame is the last one at or before the time.
+pub spec fn Timeline.is_last_by(self, frame: Int, time: Int) -> Bool {
+  0 <= frame < @count
+    and @time_of(frame) <= time
+    and (frame == @count - 1 or time < @time_of(frame + 1))
+}
+
 // A binary search whose number of passes doesn't depend on the time, so it predicts well.
 fn Timeline.last_frame_by(self, time: Int) -> Size {
-  require @count > 0
+  require @count > 0, @time_of(0) <= time
+  claim result < @count and @is_last_by(result, time)
 
   var frame: Size = 0, left = @count
   while left > 1 {
+    invariant left >= 1 and frame + left <= @count and @time_of(frame) <= time
+    invariant every later in frame + left..@count { time < @time_of(later) }
+
     half = left / 2
     frame += half * Int(@time_of(frame + half) <= time)
     left -= half
