@@ -92,6 +92,8 @@ pub type History {
   closed: List<u64>,              // A bit for each door.
   player_masks: List<Occupancy>,  // These cover every moment from the frame before to this one.
 }
+  claim @poses.size == @timeline.capacity() * @settings.players
+    and @generations.size == @settings.players
 
 pub fn History.new(take setup: Settings) -> History fails SettingsError {
   claim if succeeds {
@@ -133,6 +135,13 @@ pub fn History.now(self) -> Time? { @timeline.now() }
 pub fn History.record(edit self, time: Time, players: [Player?], closed: [Bool]) fails FrameError {
   claim if fails { identical(self, old self) } else { @now() == time }
   claim @timeline.rewind_limit == old @timeline.rewind_limit
+  claim if succeeds { @has_newest(players, old @generations) }
+  claim if succeeds {
+    every slot in 0..@timeline.capacity() {
+      slot == @timeline.newest_slot() or @has_same_poses(old self, slot)
+    }
+  }
+
   claim never allocates
 
   @validate_frame(time, players, closed)
@@ -142,6 +151,27 @@ pub fn History.record(edit self, time: Time, players: [Player?], closed: [Bool])
   @store_poses(slot, players)
   @store_doors(slot, closed)
   @store_masks(slot, previous else slot)
+}
+
+// Whether the newest frame has those players, and lets just those move smoothly whose generation
+// is the same as before.
+spec fn History.has_newest(self, players: [Player?], before: [Int?]) -> Bool {
+  @timeline.newest_slot() is some(slot)
+    and players.size == @settings.players
+    and every number in 0..players.size {
+      @is_stored(slot, number, players[number], before[number])
+    }
+}
+
+spec fn History.is_stored(self, slot: Size, number: Size, entry: Player?, before: Int?) -> Bool {
+  packed = @packed(slot, number)
+  @generations[number] == entry?.generation
+    and packed.is_present() == (entry is not none)
+    and packed.is_continuous() == (entry is some(player) and before == player.generation)
+}
+
+spec fn History.has_same_poses(self, other: History, slot: Size) -> Bool {
+  every player in 0..@settings.players { @packed(slot, player) == other.packed(slot, player) }
 }
 
 fn History.store_poses(edit self, slot: Size, players: [Player?]) {
@@ -195,6 +225,15 @@ fn History.validate_frame(self, time: Time, players: [Player?], closed: [Bool]) 
 
 // Where a player was at that time, or none if there was no such player in play.
 pub fn History.pose_at(self, time: Int, player: Int) -> Pose? fails BadTime {
+  claim if succeeds and 0 <= player < @settings.players {
+    every frame in 0..@timeline.count - 1 {
+      if @timeline.is_last_by(frame, time)
+          and not @packed(@timeline.slot_of(frame + 1), player).is_continuous() {
+        result == @quantizer.unpack(@packed(@timeline.slot_of(frame), player))
+      }
+    }
+  }
+
   instant = @timeline.locate(time)
   if 0 <= player < @settings.players { @pose_in(instant, player) } else { none }
 }

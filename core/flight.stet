@@ -4,6 +4,9 @@
 // touches. Positions along the way are in fine units, of which a millimeter has `fine`.
 
 import math { tau }
+
+part lemmas/flight
+
 import ./poses { Heading, headings }
 import ./space { Bounds, Point }
 
@@ -95,34 +98,96 @@ fn Motion.gap(self, step: Distance, low: i32, high: i32) -> Gap {
 
 // Returns how many steps it takes for the gap to be within reach, or none if it never will be.
 fn Gap.steps_until(self, reach: Int) -> Int? {
+  claim (result == 0) == (@size <= reach)
+  claim every steps: Distance {
+    if result is none or (result is some(needed) and steps < needed) { @is_beyond(reach, steps) }
+  }
+
   if @size <= reach { return 0 }
   if @closing <= 0 { return none }
   (@size - reach).ceil_div(@closing)
 }
 
+// How far the ball's center is from the span between `low` and `high`, in fine units.
+spec fn Motion.outside(self, step: Int, low: Int, high: Int) -> Int {
+  center = @start + @speed * step
+  max(0, max(low * fine - center, center - high * fine))
+}
+
+// Whether the ball's center is within its radius of the box at that step.
+pub spec fn Flight.touches(self, box: Bounds, radius: Int, step: Int) -> Bool {
+  x = @x.outside(step, box.low.x, box.high.x)
+  y = @y.outside(step, box.low.y, box.high.y)
+  z = @z.outside(step, box.low.z, box.high.z)
+  x * x + y * y + z * z <= (radius * fine) * (radius * fine)
+}
+
 // Returns the first step, up to `last`, at which the ball touches the box.
 pub fn Flight.first_contact(self, box: Bounds, radius: Radius, last: LastStep) -> Distance? {
-  reach = radius * fine
+  claim if result is some(contact) { contact <= last and @touches(box, radius, contact) }
+  claim every earlier in 0..(result else last + 1) { not @touches(box, radius, earlier) }
+
   var step = 0
   while step <= last {
-    x = @x.gap(step, box.low.x, box.high.x)
-    y = @y.gap(step, box.low.y, box.high.y)
-    z = @z.gap(step, box.low.z, box.high.z)
-    if max(x.size, max(y.size, z.size)) > reach {
-      // The ball can't touch until it's within reach along every axis.
-      step += max(try x.steps_until(reach), max(try y.steps_until(reach), try z.steps_until(reach)))
-      continue
-    }
+    invariant step >= 0
+      and every earlier in 0..min(step, last + 1) { not @touches(box, radius, earlier) }
 
-    excess = x.size * x.size + y.size * y.size + z.size * z.size - reach * reach
-    if excess <= 0 { return step }
-
-    // The ball is beside an edge or a corner. Its squared distance is convex, so Newton's method
-    // closes in on the first contact and never passes it.
-    slope = 2 * (x.size * x.closing + y.size * y.closing + z.size * z.closing)
-    if slope <= 0 { return none }
-    step += excess.ceil_div(slope)
+    skip = try @steps_clear_of(box, radius, step)
+    if skip == 0 { return step }
+    step += skip
   }
 
   none
+}
+
+// Returns how many steps, starting with this one, surely don't touch the box. That's 0 only if this
+// one does touch it, and none if no later one will.
+inline fn Flight.steps_clear_of(self, box: Bounds, radius: Radius, step: Distance) -> Size? {
+  claim (result == 0) == @touches(box, radius, step)
+  claim every later in step..=max_length {
+    if result is none or (result is some(skip) and later < step + skip) {
+      not @touches(box, radius, later)
+    }
+  }
+
+  reach = radius * fine
+  x = @x.gap(step, box.low.x, box.high.x)
+  y = @y.gap(step, box.low.y, box.high.y)
+  z = @z.gap(step, box.low.z, box.high.z)
+
+  // The ball can't touch until it's within reach along every axis.
+  if max(x.size, max(y.size, z.size)) > reach {
+    prove every later in step..=max_length {
+      if x.is_beyond(reach, later - step)
+          or y.is_beyond(reach, later - step)
+          or z.is_beyond(reach, later - step) {
+        not @touches(box, radius, later)
+      }
+    } by {
+      one_axis_is_enough(self, box, radius, step, later)
+    }
+
+    return max(try x.steps_until(reach), max(try y.steps_until(reach), try z.steps_until(reach)))
+  }
+
+  excess = x.size * x.size + y.size * y.size + z.size * z.size - reach * reach
+  if excess <= 0 { return 0 }
+
+  // The ball is beside an edge or a corner. Its squared distance is convex, so Newton's method
+  // closes in on the first contact and never passes it.
+  slope = 2 * (x.size * x.closing + y.size * y.closing + z.size * z.closing)
+  prove every later in step..=max_length {
+    if (later - step) * slope < excess { not @touches(box, radius, later) }
+  } by {
+    above_tangent(@x, box.low.x, box.high.x, step, later)
+    above_tangent(@y, box.low.y, box.high.y, step, later)
+    above_tangent(@z, box.low.z, box.high.z, step, later)
+  }
+
+  if slope > 0 { excess.ceil_div(slope) } else { none }
+}
+
+// Whether the gap is out of reach, and still is after that many steps.
+spec fn Gap.is_beyond(self, reach: Int, steps: Int) -> Bool {
+  @size > reach and @size - steps * @closing > reach
 }

@@ -87,6 +87,8 @@ pub fn Quantizer.arena(self) -> Bounds {
 
 pub fn Quantizer.pack(self, pose: Pose, is_continuous: Bool) -> Packed {
   require @arena().has(pose.position)
+  claim result.is_present() and result.is_continuous() == is_continuous
+  claim result.stance() == pose.stance and result.heading() == nearest_heading(pose.yaw)
 
   flags = if is_continuous { is_present_bit | is_continuous_bit } else { is_present_bit }
   Packed {
@@ -109,6 +111,8 @@ pub fn Quantizer.unpack(self, packed: Packed) -> Pose? {
 // Returns the pose at a moment between two neighboring frames. A player who didn't get to the later
 // pose by ordinary movement stays at the earlier one.
 pub inline fn Quantizer.between(self, earlier: Packed, later: Packed, weight: Weight) -> Pose? {
+  claim if not later.is_continuous() or weight == 0 { result == @unpack(earlier) }
+
   if not earlier.is_present() { return none }
   target = if later.is_continuous() { later } else { earlier }
 
