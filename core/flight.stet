@@ -109,7 +109,7 @@ fn Gap.steps_until(self, reach: Int) -> Int? {
 }
 
 // How far the ball's center is from the span between `low` and `high`, in fine units.
-spec fn Motion.outside(self, step: Int, low: Int, high: Int) -> Int {
+pub spec fn Motion.outside(self, step: Int, low: Int, high: Int) -> Int {
   center = @start + @speed * step
   max(0, max(low * fine - center, center - high * fine))
 }

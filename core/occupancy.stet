@@ -4,11 +4,13 @@
 // on each axis, so the things that overlap a rectangle are found by four loads, whatever its size.
 // A flight is covered by a few such rectangles. Height is ignored, since arenas are mostly flat.
 
+part lemmas/occupancy
+
 import ./flight { Flight, Motion, fine_bits }
 import ./space { Bounds, Point }
 
 const columns = 32
-const pieces = 8
+pub const pieces = 8
 const scale_bits = 32
 
 type Column = u8 where it < columns
@@ -18,6 +20,7 @@ pub type Member = Int where 0 <= it < 64
 
 // The first and the last column reach on outward for ever.
 type Columns { low: i32, span: u32, scale: Int where 0 <= it <= columns << scale_bits }
+  where span * scale < columns << scale_bits
 
 fn Columns.new(low: i32, high: i32) -> Columns {
   require low <= high
@@ -27,7 +30,7 @@ fn Columns.new(low: i32, high: i32) -> Columns {
 }
 
 fn Columns.at(self, coordinate: Int) -> Column {
-  u8(((coordinate - @low).clamp(0, @span) * @scale) >> scale_bits)
+  u8(((coordinate.clamp(@low, Int(@low) + @span) - @low) * @scale) >> scale_bits)
 }
 
 // The columns from `first` to `last`, with both included.
@@ -38,8 +41,13 @@ fn Columns.run(self, a: i32, b: i32, margin: u32) -> Run {
 }
 
 fn Columns.runs_along(self, motion: Motion, length: flight.Distance) -> [Run; pieces] {
+  claim every piece in 0..pieces { result[piece] == @run_of_piece(motion, length, piece) }
+
   var runs = [Run { first: 0, last: 0 }; pieces], start = @at(motion.start >> fine_bits)
   for piece in 0..pieces {
+    invariant start == @at(motion.at(length * piece / pieces) >> fine_bits)
+    invariant every done in 0..piece { runs[done] == @run_of_piece(motion, length, done) }
+
     end = @at(motion.at(length * (piece + 1) / pieces) >> fine_bits)
     runs[piece] = Run { first: min(start, end), last: max(start, end) }
     start = end
@@ -68,6 +76,8 @@ pub fn Grid.footprint(self, a: Point, b: Point, margin: u32) -> Footprint {
 }
 
 pub fn Grid.route(self, path: Flight) -> Route {
+  claim @is_route_of(result, path)
+
   Route { x: @x.runs_along(path.x, path.length), y: @y.runs_along(path.y, path.length) }
 }
 
@@ -75,13 +85,43 @@ pub fn Grid.route(self, path: Flight) -> Route {
 type AxisMasks { started: [u64; columns] = [0; columns], unfinished: [u64; columns] = [0; columns] }
 
 fn AxisMasks.mark(edit self, member: Member, run: Run) {
+  claim @has_ends(member, run)
+  claim @has_all_of(old self)
+
   @started[run.first] |= u64(1) << member
   @unfinished[run.last] |= u64(1) << member
 }
 
 fn AxisMasks.spread(edit self) {
-  for column in 1..columns { @started[column] |= @started[column - 1] }
-  for column in reverse 1..columns { @unfinished[column - 1] |= @unfinished[column] }
+  claim every member: Member, run: Run {
+    if (old self).has_ends(member, run) { @covers(member, run) }
+  }
+
+  for column in 1..columns {
+    invariant every later in column..columns { @started[later] == (old @started)[later] }
+    invariant every member: Member {
+      every done in 0..column {
+        every start in 0..=done {
+          if has_bit((old @started)[start], member) { has_bit(@started[done], member) }
+        }
+      }
+    }
+
+    @started[column] |= @started[column - 1]
+  }
+
+  for column in reverse 0..columns - 1 {
+    invariant every earlier in 0..column { @unfinished[earlier] == (old @unfinished)[earlier] }
+    invariant every member: Member {
+      every done in column..columns {
+        every end in done..columns {
+          if has_bit((old @unfinished)[end], member) { has_bit(@unfinished[done], member) }
+        }
+      }
+    }
+
+    @unfinished[column] |= @unfinished[column + 1]
+  }
 }
 
 fn AxisMasks.overlapping(self, run: Run) -> u64 { @started[run.last] & @unfinished[run.first] }
@@ -96,8 +136,18 @@ pub fn Occupancy.of_group(
   count: Size,
   footprint_of: fn(Size) -> Footprint?,
 ) -> Occupancy {
+  claim every member in 0..min(64, count - group * 64) {
+    if footprint_of(group * 64 + member) is some(footprint) { result.covers(member, footprint) }
+  }
+
   var occupancy = vacant
   for member in 0..min(64, count - group * 64) {
+    invariant every done in 0..member {
+      if footprint_of(group * 64 + done) is some(marked) {
+        occupancy.x.has_ends(done, marked.x) and occupancy.y.has_ends(done, marked.y)
+      }
+    }
+
     footprint = footprint_of(group * 64 + member) else continue
     occupancy.x.mark(member, footprint.x)
     occupancy.y.mark(member, footprint.y)
@@ -110,8 +160,16 @@ pub fn Occupancy.of_group(
 
 // Has a bit for every member whose footprint the ball's center passes over, and maybe for others.
 pub fn Occupancy.along(self, route: Route) -> u64 {
+  claim every member: Member {
+    if @meets(member, route, pieces) { has_bit(result, member) }
+  }
+
   var found: u64 = 0
   for piece in 0..pieces {
+    invariant every member: Member {
+      if @meets(member, route, piece) { has_bit(found, member) }
+    }
+
     found |= @x.overlapping(route.x[piece]) & @y.overlapping(route.y[piece])
   }
 

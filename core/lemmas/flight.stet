@@ -18,7 +18,7 @@ proof fn one_axis_is_enough(
   within_reach_on_each_axis(path, box, radius, later)
 }
 
-proof fn within_reach_on_each_axis(path: Flight, box: Bounds, radius: Radius, step: Int) {
+pub proof fn within_reach_on_each_axis(path: Flight, box: Bounds, radius: Radius, step: Int) {
   claim if path.touches(box, radius, step) {
     path.x.outside(step, box.low.x, box.high.x) <= radius * fine
       and path.y.outside(step, box.low.y, box.high.y) <= radius * fine
