@@ -6,6 +6,8 @@
 
 pub module
 
+part meaning
+
 import masks
 import ./core/occupancy { Footprint, Grid, Occupancy, Route }
 import ./core/poses { Packed, Quantizer }
@@ -94,6 +96,14 @@ pub type History {
 }
   claim @poses.size == @timeline.capacity() * @settings.players
     and @generations.size == @settings.players
+  claim @closed.size == @timeline.capacity() * groups_of(@settings.doors.size)
+  claim @door_masks.size == groups_of(@settings.doors.size)
+  claim every door, space in @settings.doors {
+    @door_masks[door / 64].covers(
+      door % 64,
+      @grid.footprint(space.low, space.high, u32(@settings.ball_radius)),
+    )
+  }
 
 pub fn History.new(take setup: Settings) -> History fails SettingsError {
   claim if succeeds {
@@ -142,6 +152,18 @@ pub fn History.record(edit self, time: Time, players: [Player?], closed: [Bool])
     }
   }
 
+  claim if succeeds and @timeline.newest_slot() is some(newest) {
+    every door, is_closed in closed { @is_closed_in(newest, door) == is_closed }
+  }
+
+  claim if succeeds {
+    every slot in 0..@timeline.capacity() {
+      slot == @timeline.newest_slot() or every door in 0..closed.size {
+        @is_closed_in(slot, door) == (old self).is_closed_in(slot, door)
+      }
+    }
+  }
+
   claim never allocates
 
   @validate_frame(time, players, closed)
@@ -151,27 +173,6 @@ pub fn History.record(edit self, time: Time, players: [Player?], closed: [Bool])
   @store_poses(slot, players)
   @store_doors(slot, closed)
   @store_masks(slot, previous else slot)
-}
-
-// Whether the newest frame has those players, and lets just those move smoothly whose generation
-// is the same as before.
-spec fn History.has_newest(self, players: [Player?], before: [Int?]) -> Bool {
-  @timeline.newest_slot() is some(slot)
-    and players.size == @settings.players
-    and every number in 0..players.size {
-      @is_stored(slot, number, players[number], before[number])
-    }
-}
-
-spec fn History.is_stored(self, slot: Size, number: Size, entry: Player?, before: Int?) -> Bool {
-  packed = @packed(slot, number)
-  @generations[number] == entry?.generation
-    and packed.is_present() == (entry is not none)
-    and packed.is_continuous() == (entry is some(player) and before == player.generation)
-}
-
-spec fn History.has_same_poses(self, other: History, slot: Size) -> Bool {
-  every player in 0..@settings.players { @packed(slot, player) == other.packed(slot, player) }
 }
 
 fn History.store_poses(edit self, slot: Size, players: [Player?]) {
@@ -188,9 +189,14 @@ fn History.store_poses(edit self, slot: Size, players: [Player?]) {
 
 fn History.store_doors(edit self, slot: Size, closed: [Bool]) {
   groups = groups_of(closed.size)
-  edit row = @closed[slot * groups..(slot + 1) * groups]
-  row.fill(0)
-  for door, is_closed in closed { row[door / 64] |= u64(Int(is_closed)) << (door % 64) }
+  for group in 0..groups {
+    invariant every done in 0..min(group * 64, closed.size) {
+      has_bit(@closed[slot * groups + done / 64], done % 64) == closed[done]
+    }
+
+    @closed[slot * groups + group] =
+      masks.bitmask_x64(member => closed.get(group * 64 + member) == true)
+  }
 }
 
 fn History.store_masks(edit self, slot: Size, previous: Size) {
@@ -271,6 +277,20 @@ pub fn History.judge(self, time: Int, throw: Throw) -> Verdict {
     result is :refused(:bad_time(_))
   }
 
+  // Nobody is tagged at or beyond the place where the ball touches a closed door.
+  claim if result is not :refused(_) and Flight.between(throw.from, throw.to) is some(line) {
+    every door in 0..@settings.doors.size {
+      every step in 0..=line.length {
+        if @is_closed_at(time, door) and @touches_door(line, door, step) { result.stops_by(step) }
+      }
+    }
+  }
+
+  // Only a closed door blocks a throw, and only if the ball touches it.
+  claim if result is :blocked(stop) and Flight.between(throw.from, throw.to) is some(line) {
+    @is_closed_at(time, stop.door) and @touches_door(line, stop.door, stop.distance)
+  }
+
   claim never allocates
   claim terminates
 
@@ -280,22 +300,64 @@ pub fn History.judge(self, time: Int, throw: Throw) -> Verdict {
 
   route = @grid.route(path)
   block = @first_block(instant, path, route)
-  last = if block is some(door) { door.distance - 1 } else { path.length }
+  last = last_step_before(block, path)
   if @first_tag(instant, path, route, throw.thrower, last) is some(tag) { return :tagged(tag) }
   if block is some(door) { :blocked(door) } else { :missed }
 }
 
-spec fn History.can_rewind_to(self, time: Int) -> Bool {
-  @now() is some(now)
-    and now - @timeline.rewind_limit <= time <= now
-    and time >= @timeline.time_of(0)
+fn last_step_before(found: Block?, path: Flight) -> LastStep {
+  if found is some(block) { block.distance - 1 } else { path.length }
 }
 
 fn History.first_block(self, instant: Instant, path: Flight, route: Route) -> Block? {
+  proved require @grid.is_route_of(route, path) and instant.earlier < @timeline.capacity()
+  claim @is_real(result, instant.earlier, path)
+  claim every door in 0..@settings.doors.size {
+    @is_clear_of(instant.earlier, path, door, last_step_before(result, path))
+  }
+
   var first: Block? = none, last: LastStep = path.length
   for group, door_masks in @door_masks {
+    invariant last == last_step_before(first, path) and @is_real(first, instant.earlier, path)
+    invariant every done in 0..min(group * 64, @settings.doors.size) {
+      @is_clear_of(instant.earlier, path, done, last)
+    }
+
     var candidates = door_masks.along(route) & @closed_in(instant, group)
+    prove every member in 0..min(64, @settings.doors.size - group * 64) {
+      has_bit(candidates, member)
+        or @is_clear_of(instant.earlier, path, group * 64 + member, path.length)
+    } by {
+      prove every step in 0..=path.length {
+        if @touches_door(path, group * 64 + member, step) {
+          door_masks.meets(member, route, occupancy.pieces)
+        }
+      } by {
+        if @touches_door(path, group * 64 + member, step) {
+          occupancy.touched_box_is_met(
+            @grid,
+            door_masks,
+            member,
+            @settings.doors[group * 64 + member],
+            @settings.ball_radius,
+            path,
+            route,
+            step,
+          )
+        }
+      }
+    }
+
     while candidates != 0 {
+      invariant last == last_step_before(first, path) and @is_real(first, instant.earlier, path)
+      invariant every member in 0..64 {
+        if has_bit(candidates, member) { has_bit(@closed_in(instant, group), member) }
+      }
+
+      invariant every done in 0..min(group * 64 + 64, @settings.doors.size) {
+        has_bit(candidates, done - group * 64) or @is_clear_of(instant.earlier, path, done, last)
+      }
+
       door = group * 64 + masks.first_set_bit(candidates)
       candidates = masks.clear_first_set_bit(candidates)
       distance =
@@ -316,6 +378,8 @@ fn History.first_tag(
   thrower: Size,
   up_to: LastStep,
 ) -> Tag? {
+  claim if result is some(tag) { tag.distance <= up_to }
+
   var first: Tag? = none, last = up_to
   groups = groups_of(@settings.players)
   for group in 0..groups {
