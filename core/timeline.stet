@@ -97,9 +97,7 @@ pub fn Timeline.locate(self, time: Int) -> Instant fails BadTime {
   claim if @now() is some(newest) and time < newest - @rewind_limit { fails :beyond_rewind_limit }
   claim if succeeds {
     any frame in 0..@count {
-      @is_last_by(frame, time)
-        and result.earlier == @slot_of(frame)
-        and result.later == @slot_of(min(frame + 1, @count - 1))
+      @is_last_by(frame, time) and result == @instant_after(frame, time)
     }
   }
 
@@ -125,6 +123,17 @@ pub spec fn Timeline.is_last_by(self, frame: Int, time: Int) -> Bool {
   0 <= frame < @count
     and @time_of(frame) <= time
     and (frame == @count - 1 or time < @time_of(frame + 1))
+}
+
+spec fn Timeline.instant_after(self, frame: Size, time: Time) -> Instant {
+  require @is_last_by(frame, time)
+
+  if frame == @count - 1 {
+    return Instant { earlier: @slot_of(frame), later: @slot_of(frame), weight: 0 }
+  }
+
+  weight = (time - @time_of(frame)) * whole_weight / (@time_of(frame + 1) - @time_of(frame))
+  Instant { earlier: @slot_of(frame), later: @slot_of(frame + 1), weight }
 }
 
 // A binary search whose number of passes doesn't depend on the time, so it predicts well.
