@@ -1,5 +1,6 @@
+import math { tau }
 import random
-import ./core/samples { at, box }
+import ./core/samples { at, box, everywhere }
 import ./tests/gym { gym, player }
 import ./tests/matches { random_match }
 
@@ -65,4 +66,72 @@ test "recording never grows the ring" {
   var history = History(gym())
   for tick in 0..100 { history.record(tick, [player(0, 0), none, none], [true]) }
   expect history.poses.size == 8 * 3 and history.player_masks.size == 8 and history.closed.size == 8
+}
+
+// Rounding is at its worst for a tip that's a kilometer out, and a throw that has come as far.
+test "the tip of the largest body isn't skipped" (heading: poses.Heading) {
+  var history = History(Settings {
+    ..gym(),
+    stances: [[box(at(0, 0, 0), at(600_000, 800_000, 100))]],
+    ball_radius: 0,
+  })
+
+  history.record(0, [none, player(0, 0, yaw: u16(heading * 64)), none], [false])
+  angle = tau * F64(heading) / 1024.0 + F64(4).atan2(3.0)
+  for nudge in -8..=8 {
+    out = 1e6 + F64(nudge)
+    (x, y) = (whole(out * angle.cos()), whole(out * angle.sin()))
+    throw = Throw {
+      thrower: 0,
+      from: at(x + whole(999_000.0 * angle.cos()), y + whole(999_000.0 * angle.sin()), 50),
+      to: at(x, y, 50),
+    }
+
+    expect history.judge(0, throw) == history.judge_plainly(0, throw)
+    expect nudge > -8 or history.judge(0, throw) is :tagged(_)
+  }
+}
+
+fn whole(number: F64) -> Int { number.round().to_int() else panic("it's finite") }
+
+type Offset = Int where -1_000_001 <= it <= 1_000_001
+
+fn moved(coordinate: i32, offset: Offset) -> Int {
+  (Int(coordinate) + offset).clamp(-(1 << 31), (1 << 31) - 1)
+}
+
+test "any claim at all gets a verdict, in the largest world" (
+  time: Int,
+  throw: Throw,
+  offsets: [Offset; 3],
+  pose: Pose,
+  radius: Radius,
+) {
+  var history = History(Settings {
+    arena: everywhere,
+    players: 2,
+    stances: List.filled(16, [
+      box(at(-1_000_000, -1_000_000, -1_000_000), at(1_000_000, 1_000_000, 0)),
+    ]),
+    doors: [box(everywhere.low, at(-5, -5, -5))],
+    ball_radius: radius,
+    frames: 2,
+    rewind_limit: Int.max_value(),
+  })
+
+  history.record(0, [none, Player { pose, generation: 0 }], [true])
+  history.record(
+    Int.max_value(),
+    [none, Player { pose: Pose { position: throw.from }, generation: 0 }],
+    [false],
+  )
+  expect (history.judge(time, throw) is :refused(_)) or (time >= 0 and 0 <= throw.thrower <= 1)
+
+  to = at(
+    moved(throw.from.x, offsets[0]),
+    moved(throw.from.y, offsets[1]),
+    moved(throw.from.z, offsets[2]),
+  )
+  shorter = Throw { thrower: 0, from: throw.from, to }
+  expect history.judge(time, shorter) == history.judge_plainly(time, shorter)
 }
