@@ -318,7 +318,6 @@ fn History.first_block(self, instant: Instant, path: Flight, route: Route) -> Bl
 
   var first: Block? = none, last: LastStep = path.length
   for group, door_masks in @door_masks {
-    invariant last == last_step_before(first, path) and @is_real(first, instant.earlier, path)
     invariant every done in 0..min(group * 64, @settings.doors.size) {
       @is_clear_of(instant.earlier, path, done, last)
     }

@@ -46,7 +46,6 @@ fn Columns.runs_along(self, motion: Motion, length: flight.Distance) -> [Run; pi
   var runs = [Run { first: 0, last: 0 }; pieces], start = @at(motion.start >> fine_bits)
   for piece in 0..pieces {
     invariant start == @at(motion.at(length * piece / pieces) >> fine_bits)
-    invariant every done in 0..piece { runs[done] == @run_of_piece(motion, length, done) }
 
     end = @at(motion.at(length * (piece + 1) / pieces) >> fine_bits)
     runs[piece] = Run { first: min(start, end), last: max(start, end) }

@@ -24,30 +24,10 @@ pub proof fn within_reach_on_each_axis(path: Flight, box: Bounds, radius: Radius
       and path.y.outside(step, box.low.y, box.high.y) <= radius * fine
       and path.z.outside(step, box.low.z, box.high.z) <= radius * fine
   }
-
-  square_grows(radius * fine, path.x.outside(step, box.low.x, box.high.x))
-  square_grows(radius * fine, path.y.outside(step, box.low.y, box.high.y))
-  square_grows(radius * fine, path.z.outside(step, box.low.z, box.high.z))
-}
-
-proof fn square_grows(a: Int, b: Int) {
-  claim b * b >= 0
-  claim if 0 <= a < b { a * a < b * b }
 }
 
 proof fn above_tangent(motion: Motion, low: i32, high: i32, step: Distance, later: Distance) {
   spec gap = motion.gap(step, low, high)
   spec then = motion.outside(later, low, high)
   claim then * then >= gap.size * gap.size - 2 * (later - step) * (gap.size * gap.closing)
-
-  prove if gap.size > 0 { then >= gap.size - (later - step) * gap.closing }
-  square_is_convex(then, gap.size, (later - step) * gap.closing)
-}
-
-proof fn square_is_convex(then: Int, size: Int, drop: Int) {
-  require size >= 0, size == 0 or then >= size - drop
-  claim then * then >= size * size - 2 * size * drop
-
-  prove (then - size) * (then - size) >= 0
-  prove size * (then - size + drop) >= 0
 }

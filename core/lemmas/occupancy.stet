@@ -51,14 +51,6 @@ pub spec fn Grid.is_route_of(self, route: Route, path: Flight) -> Bool {
 
 proof fn columns_are_in_order(axis: Columns, a: Coordinate, b: Coordinate) {
   claim if a <= b { axis.at(a) <= axis.at(b) }
-
-  if a <= b {
-    mul_monotonic(
-      a.clamp(axis.low, Int(axis.low) + axis.span) - axis.low,
-      b.clamp(axis.low, Int(axis.low) + axis.span) - axis.low,
-      axis.scale,
-    )
-  }
 }
 
 proof fn found_on_one_axis(
@@ -82,12 +74,13 @@ proof fn found_on_one_axis(
   spec (start, here, end) =
     (motion.at(first) >> fine_bits, motion.at(step) >> fine_bits, motion.at(last) >> fine_bits)
   prove motion.at(first) <= motion.at(step) <= motion.at(last)
-      or motion.at(last) <= motion.at(step) <= motion.at(first) by {
-    cases motion.speed >= 0
-  }
+    or motion.at(last) <= motion.at(step) <= motion.at(first)
 
+  // The step's column is in the piece's run.
   columns_are_in_order(axis, min(start, end), here)
   columns_are_in_order(axis, here, max(start, end))
+
+  // It's in the box's run too, so the two runs overlap.
   columns_are_in_order(axis, Int(min(low, high)) - radius, here)
   columns_are_in_order(axis, here, Int(max(low, high)) + radius)
 }
