@@ -1,4 +1,5 @@
-// The terms that the claims in rewind.stet are written in. None of this is compiled.
+// The terms that the claims in rewind.stet are written in, and a lemma for them. None of this is
+// compiled.
 
 part of rewind
 
@@ -61,5 +62,27 @@ spec fn History.is_real(self, found: Block?, slot: Int, path: Flight) -> Bool {
     block.distance <= path.length
       and @is_closed_in(slot, block.door)
       and @touches_door(path, block.door, block.distance)
+  }
+}
+
+proof fn touched_door_is_met(history: History, door: Size, path: Flight, route: Route) {
+  require door < history.settings.doors.size, history.grid.is_route_of(route, path)
+
+  spec marks = history.door_masks[door / 64]
+  claim every step in 0..=path.length {
+    if history.touches_door(path, door, step) { marks.meets(door % 64, route, occupancy.pieces) }
+  } by {
+    if history.touches_door(path, door, step) {
+      occupancy.touched_box_is_met(
+        history.grid,
+        marks,
+        door % 64,
+        history.settings.doors[door],
+        history.settings.ball_radius,
+        path,
+        route,
+        step,
+      )
+    }
   }
 }

@@ -107,7 +107,10 @@ pub type History {
 
 pub fn History.new(take setup: Settings) -> History fails SettingsError {
   claim if succeeds {
-    result.now() is none and result.timeline.rewind_limit == (old setup).rewind_limit
+    result.now() is none
+      and result.timeline.rewind_limit == (old setup).rewind_limit
+      and result.settings == old setup
+      and result.timeline.capacity() == (old setup).frames
   }
 
   setup.validate()
@@ -116,7 +119,7 @@ pub fn History.new(take setup: Settings) -> History fails SettingsError {
   History {
     quantizer: Quantizer(setup.arena),
     grid,
-    reach: setup.reach(),
+    reach: settings.reach(setup),
     door_masks: List.filled_by(groups_of(doors.size), group => {
       Occupancy.of_group(
         group,
@@ -144,7 +147,7 @@ pub fn History.now(self) -> Time? { @timeline.now() }
 // that's rejected changes nothing.
 pub fn History.record(edit self, time: Time, players: [Player?], closed: [Bool]) fails FrameError {
   claim if fails { identical(self, old self) } else { @now() == time }
-  claim @timeline.rewind_limit == old @timeline.rewind_limit
+  claim @timeline.rewind_limit == old @timeline.rewind_limit and @settings == old @settings
   claim if succeeds { @has_newest(players, old @generations) }
   claim if succeeds {
     every slot in 0..@timeline.capacity() {
@@ -277,6 +280,11 @@ pub fn History.judge(self, time: Int, throw: Throw) -> Verdict {
     result is :refused(:bad_time(_))
   }
 
+  claim (result is not :refused(_))
+    == (@can_rewind_to(time)
+      and 0 <= throw.thrower < @settings.players
+      and Flight.between(throw.from, throw.to) is not none)
+
   // Nobody is tagged at or beyond the place where the ball touches a closed door.
   claim if result is not :refused(_) and Flight.between(throw.from, throw.to) is some(line) {
     every door in 0..@settings.doors.size {
@@ -327,24 +335,7 @@ fn History.first_block(self, instant: Instant, path: Flight, route: Route) -> Bl
       has_bit(candidates, member)
         or @is_clear_of(instant.earlier, path, group * 64 + member, path.length)
     } by {
-      prove every step in 0..=path.length {
-        if @touches_door(path, group * 64 + member, step) {
-          door_masks.meets(member, route, occupancy.pieces)
-        }
-      } by {
-        if @touches_door(path, group * 64 + member, step) {
-          occupancy.touched_box_is_met(
-            @grid,
-            door_masks,
-            member,
-            @settings.doors[group * 64 + member],
-            @settings.ball_radius,
-            path,
-            route,
-            step,
-          )
-        }
-      }
+      touched_door_is_met(self, group * 64 + member, path, route)
     }
 
     while candidates != 0 {

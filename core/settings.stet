@@ -74,14 +74,14 @@ const rounding_margin = 5
 
 // How far from a player's feet, seen from above, the center of a ball that touches them can be. The
 // settings have to be valid.
-pub fn Settings.reach(self) -> u32 {
+pub fn reach(settings: Settings) -> u32 {
   var widest = 0
-  for boxes in @stances {
+  for boxes in settings.stances {
     for box in boxes {
       (x, y) = (max(-Int(box.low.x), Int(box.high.x)), max(-Int(box.low.y), Int(box.high.y)))
       widest = max(widest, ceil_sqrt(x * x + y * y))
     }
   }
 
-  u32(widest + @ball_radius + rounding_margin)
+  u32(widest + settings.ball_radius + rounding_margin)
 }
