@@ -13,3 +13,13 @@
 4. Judging a claim never changes the history, so no claim affects another's verdict.
 5. If my throw hit someone as I saw them, it counts, and it tags the first one that it touched. Skipping distant players never changes a verdict.
 6. No claim, however odd, crashes or hangs the server.
+
+## Other rules
+- A claim exactly at the newest frame, or exactly at the rewind limit, is judged.
+- If a claim is wrong in several ways, the reason given is its time, then its thrower, then its length.
+- Touching counts. In a tie a door beats a player, and then the lower number or the earlier body box wins.
+- A ball that starts out touching a closed door is blocked at once, even if it's moving away.
+- The ball passes through its thrower, who needn't have been in play at the claimed time.
+- The arena limits only where feet can be. Throws, doors and body boxes may reach outside it, and its sides block nothing. A wall is a door that is always recorded as closed.
+- A player turns the short way between frames. An exact half turn goes toward lower yaw.
+- Moving any distance is interpolated if the generation is unchanged, however long the gap between frames.
