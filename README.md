@@ -56,7 +56,7 @@ Your server has three jobs of its own:
 ## Precision and limits
 - The ball is round, with a radius of up to 1 m. A throw is a straight line of up to 1 km, followed in steps of at most a millimeter. A body has up to 16 stances, each with any number of boxes within 1 km of the feet along each axis. There can be any number of players and doors.
 - A pose takes 8 bytes. Positions are exact along a side of up to 65.5 m, and on a longer side are within 1/65,536 of its length. A yaw is kept to 1/1024 of a turn.
-- Recording and judging use only integers. Rounding can move a contact by about 3 mm on top of that, and by 1/65,536 of how far the player moved in that tick.
+- Recording and judging use only integers. Rounding can shift a box against the ball by about 3 mm on top of that, and by 1/65,536 of how far the player moved in that tick.
 
 ## Speed
 bench/main.stet keeps 3 s at 128 ticks a second, and judges 5,000 claims a tick, each at its own random time. On one core of a 2.7 GHz Xeon:
