@@ -81,9 +81,9 @@ fn next_entry(edit rng: Rng, settings: Settings, entry: Player?) -> Player? {
   }
 }
 
-fn one_of(edit rng: Rng, choices: [Int]) -> Int { choices[rng.below(choices.size)] }
+pub fn one_of(edit rng: Rng, choices: [Int]) -> Int { choices[rng.below(choices.size)] }
 
-fn inside(edit rng: Rng, space: Bounds) -> Point {
+pub fn inside(edit rng: Rng, space: Bounds) -> Point {
   at(
     rng.between(space.low.x, space.high.x),
     rng.between(space.low.y, space.high.y),
@@ -91,7 +91,7 @@ fn inside(edit rng: Rng, space: Bounds) -> Point {
   )
 }
 
-fn near(edit rng: Rng, point: Point, spread: Int) -> Point {
+pub fn near(edit rng: Rng, point: Point, spread: Int) -> Point {
   at(
     point.x + rng.between(-spread, spread),
     point.y + rng.between(-spread, spread),
@@ -99,7 +99,7 @@ fn near(edit rng: Rng, point: Point, spread: Int) -> Point {
   )
 }
 
-fn sized(edit rng: Rng, low: Point, most: Int) -> Bounds {
+pub fn sized(edit rng: Rng, low: Point, most: Int) -> Bounds {
   box(
     low,
     at(low.x + rng.between(1, most), low.y + rng.between(1, most), low.z + rng.between(1, most)),
