@@ -233,7 +233,7 @@ fn History.validate_frame(self, time: Time, players: [Player?], closed: [Bool]) 
 }
 
 // Where a player was at that time, or none if there was no such player in play.
-pub fn History.pose_at(self, time: Int, player: Int) -> Pose? fails BadTime {
+pub simd fn History.pose_at(self, time: Int, player: Int) -> Pose? fails BadTime {
   claim if succeeds and 0 <= player < @settings.players {
     every frame in 0..@timeline.count - 1 {
       if @timeline.is_last_by(frame, time)
@@ -256,7 +256,7 @@ inline fn History.pose_in(self, instant: Instant, player: Size) -> Pose? {
 }
 
 // Whether a door was closed in the last frame at or before that time.
-pub fn History.was_closed(self, time: Int, door: Size) -> Bool fails BadTime {
+pub simd fn History.was_closed(self, time: Int, door: Size) -> Bool fails BadTime {
   require door < @settings.doors.size
 
   ((@closed_in(@timeline.locate(time), door / 64) >> (door % 64)) & 1) == 1
@@ -268,7 +268,7 @@ fn History.closed_in(self, instant: Instant, group: Size) -> u64 {
 
 // Says what the ball touches first, in the world as it was at that time. The time and the throw can
 // come straight from a client. In a tie, a door comes before a player, and then the lower number.
-pub fn History.judge(self, time: Int, throw: Throw) -> Verdict {
+pub simd fn History.judge(self, time: Int, throw: Throw) -> Verdict {
   claim if @now() is some(now) and time > now { result == :refused(:bad_time(:in_future)) }
   claim if @now() is some(now) and time < now - @timeline.rewind_limit {
     result == :refused(:bad_time(:beyond_rewind_limit))

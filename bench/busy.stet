@@ -242,5 +242,6 @@ fn main() {
   total = judging.sum(time => time.micros())
   Log.line("recording: {recording}")
   Log.line("judging: {total / 1000} ms, or {total * 1000 / (ticks * claims_per_tick)} ns a claim")
-  Log.line("the median tick: {judging.sorted()[ticks / 2].micros()} us")
+  judging.sort()
+  Log.line("a tick: {judging[ticks / 2].micros()} us, and {judging[0].micros()} us at best")
 }

@@ -1,6 +1,8 @@
 // The times of the frames in the ring. This decides which moments can be judged, and which two
 // slots each one is made from. What the slots hold is kept elsewhere.
 
+import hint
+
 // Microseconds on the server's clock, from any start that it likes.
 pub type Time = Int where it >= 0
 
@@ -18,12 +20,31 @@ pub type BadTime = in_future | beyond_rewind_limit | not_recorded
 // newest frame's own time, both slots are that frame's.
 pub data Instant { earlier: Size, later: Size, weight: Weight }
 
+// How many frames' times are compared at once, around a guess.
+const window = 8
+
 pub type Timeline {
+  // The ring's times, twice over, so that the frames are always in one run from `oldest_slot`.
   times: List<Time>,
-  oldest_slot: Size,
-  pub readonly count: Size,
+  slots: Size,
+  oldest_slot: Size = 0,
+  pub readonly count: Size = 0,
   pub readonly rewind_limit: Time,
-} where oldest_slot < times.size and count <= times.size
+
+  // The moments that can be judged, of which there are none at first.
+  earliest: Time = 1,
+  latest: Time = 0,
+
+  // The average number of frames in a microsecond, out of 2^64.
+  frame_rate: u64 = 0,
+} where times.size == 2 * slots and oldest_slot < slots and count <= slots
+  claim every slot in 0..@slots { @times[slot] == @times[slot + @slots] }
+  claim if @count == 0 {
+    @earliest > @latest
+  } else {
+    @latest == @time_of(@count - 1) and @earliest == max(@time_of(0), @latest - @rewind_limit)
+  }
+
   claim every later in 0..@count {
     every earlier in 0..later { @time_of(earlier) < @time_of(later) }
   }
@@ -32,23 +53,23 @@ pub fn Timeline.new(capacity: Size, rewind_limit: Time) -> Timeline {
   require capacity > 0
   claim result.count == 0 and result.capacity() == capacity and result.rewind_limit == rewind_limit
 
-  Timeline { times: List.filled(capacity, 0), oldest_slot: 0, count: 0, rewind_limit }
+  Timeline { times: List.filled(2 * capacity, 0), slots: capacity, rewind_limit }
 }
 
-pub fn Timeline.capacity(self) -> Size { @times.size }
+pub fn Timeline.capacity(self) -> Size { @slots }
 
 // Frames are numbered from the oldest, which is 0.
 pub fn Timeline.slot_of(self, frame: Size) -> Size {
-  require frame <= @times.size
+  require frame <= @slots
 
   slot = @oldest_slot + frame
-  if slot < @times.size { slot } else { slot - @times.size }
+  if slot < @slots { slot } else { slot - @slots }
 }
 
 pub fn Timeline.time_of(self, frame: Size) -> Time {
   require frame < @count
 
-  @times[@slot_of(frame)]
+  @times[@oldest_slot + frame]
 }
 
 pub fn Timeline.newest_slot(self) -> Size? {
@@ -78,8 +99,12 @@ pub fn Timeline.add(edit self, time: Time) -> Size {
   }
 
   (slot, second_slot) = (@slot_of(@count), @slot_of(1))
-  @times[slot] = time
-  if @count < @times.size { @count += 1 } else { @oldest_slot = second_slot }
+  (@times[slot], @times[slot + @slots]) = (time, time)
+  if @count < @slots { @count += 1 } else { @oldest_slot = second_slot }
+
+  oldest = @times[@oldest_slot]
+  (@earliest, @latest) = (max(oldest, time - @rewind_limit), time)
+  @frame_rate = u64.max_value() / u64(max(time - oldest, 1)) * u64(@count - 1)
   prove every frame in 0..@count - 1 {
     @time_of(frame) == (old self).time_of(frame + old @count + 1 - @count)
   }
@@ -87,7 +112,7 @@ pub fn Timeline.add(edit self, time: Time) -> Size {
   slot
 }
 
-pub fn Timeline.locate(self, time: Int) -> Instant fails BadTime {
+pub inline fn Timeline.locate(self, time: Int) -> Instant fails BadTime {
   claim fails
     == (@count == 0
       or time > @time_of(@count - 1)
@@ -101,21 +126,21 @@ pub fn Timeline.locate(self, time: Int) -> Instant fails BadTime {
     }
   }
 
-  now = @now() else fail :not_recorded
-  if time > now { fail :in_future }
-  if time < now - @rewind_limit { fail :beyond_rewind_limit }
-  if time < @time_of(0) { fail :not_recorded }
+  if not @earliest <= time <= @latest { fail @fault_of(time) }
 
   frame = @last_frame_by(time)
   earlier = @slot_of(frame)
   if frame == @count - 1 { return Instant { earlier, later: earlier, weight: 0 } }
 
-  later = @slot_of(frame + 1)
-  Instant {
-    earlier,
-    later,
-    weight: weight_of(time - @times[earlier], @times[later] - @times[earlier]),
-  }
+  (start, end) = (@time_of(frame), @time_of(frame + 1))
+  Instant { earlier, later: @slot_of(frame + 1), weight: weight_of(time - start, end - start) }
+}
+
+// Why a time that can't be judged is refused.
+fn Timeline.fault_of(self, time: Int) -> BadTime {
+  now = @now() else return :not_recorded
+  if time > now { return :in_future }
+  if time < now - @rewind_limit { :beyond_rewind_limit } else { :not_recorded }
 }
 
 // Whether that frame is the last one at or before the time.
@@ -136,11 +161,32 @@ spec fn Timeline.instant_after(self, frame: Size, time: Time) -> Instant {
   Instant { earlier: @slot_of(frame), later: @slot_of(frame + 1), weight }
 }
 
+// Ticks are nearly even, so the frame is almost always close to where the average rate puts it.
+inline fn Timeline.last_frame_by(self, time: Int) -> Size {
+  require @count > 0, @earliest <= time <= @latest
+  claim result < @count and @is_last_by(result, time)
+
+  if @count >= window {
+    frames_back = Int(u64(@latest - time).mul_high(@frame_rate))
+    first = (@count - 1 - frames_back - window / 2).clamp(0, @count - window)
+    nearby = @times[@oldest_slot + first..][..window]
+    var passed: u8 = 0
+    for k in 0..window {
+      passed |= if nearby[k] <= time { u8(1) << k } else { 0 }
+    }
+
+    if passed != 0 and passed != 0xff { return first + passed.bit_width() - 1 }
+  }
+
+  if time == @latest { @count - 1 } else { @search_for(time) }
+}
+
 // A binary search whose number of passes doesn't depend on the time, so it predicts well.
-fn Timeline.last_frame_by(self, time: Int) -> Size {
+fn Timeline.search_for(self, time: Int) -> Size {
   require @count > 0, @time_of(0) <= time
   claim result < @count and @is_last_by(result, time)
 
+  hint.no_inline()
   var frame: Size = 0, left = @count
   while left > 1 {
     invariant left >= 1 and frame + left <= @count and @time_of(frame) <= time

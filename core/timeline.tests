@@ -48,3 +48,13 @@ test "the ring agrees with a list of every frame" (gaps: List<Small>, capacity: 
     }
   }
 }
+
+test "a frame is found however far it is from where the average rate puts it" (pause: u8) {
+  (before, after) = (each(1, 8, 30), each(0, 7, 30))
+  times: List<Time> =
+    List.filled_by(before + after, frame => 3 * frame + Int(pause) * Int(frame >= before))
+  timeline = timeline_of(times, capacity: times.size, rewind_limit: 1000)
+  for time in 0..=times[times.size - 1] {
+    expect timeline.locate(time).earlier == times.count(each_time => each_time <= time) - 1
+  }
+}
