@@ -9,8 +9,9 @@ pub module
 part meaning
 
 import masks
-import ./core/occupancy { Footprint, Grid, Occupancy, Route }
-import ./core/poses { Packed, Quantizer }
+import ./core/lineup { Lineup, Strip }
+import ./core/occupancy { Footprint, Grid, Occupancy, Route, group_size }
+import ./core/poses { Lattice, Packed, Posture, Quantizer, Spot }
 import ./core/settings
 import ./core/space
 import ./core/timeline { Instant, Timeline }
@@ -78,10 +79,18 @@ Verdict is Shown {
   }
 }
 
+// Players move little in a tick, so this many frames in a row share their masks.
+const frames_per_spell = 16
+
+// What covers the moments from one frame until the next: the masks of that spell, and a distance
+// from each player's spot, in steps of the lattice.
+data Cover { spell: u32, stray: u32 }
+
 // All of its memory is allocated when it's made.
 pub type History {
   settings: Settings,
   quantizer: Quantizer,
+  lattice: Lattice,
   grid: Grid,
   // A ball that's further than this from a player's feet, seen from above, misses them.
   reach: u32,
@@ -90,11 +99,17 @@ pub type History {
   timeline: Timeline,
 
   // Each of these has a row for each slot of the timeline.
-  poses: List<Packed>,
-  closed: List<u64>,              // A bit for each door.
-  player_masks: List<Occupancy>,  // These cover every moment from the frame before to this one.
+  spots: List<Spot>,  // There's room at the end to read a whole group from the last row.
+  postures: List<Posture>,
+  closed: List<u64>,  // A bit for each door.
+  covers: List<Cover>,
+
+  // This has a row for each spell. They are a ring too, which outlasts the frames'.
+  player_masks: List<Occupancy>,
+  frames_in_spell: Size = 0,
 }
-  claim @poses.size == @timeline.capacity() * @settings.players
+  claim @postures.size == @timeline.capacity() * @settings.players
+    and @spots.size == @postures.size + group_size
     and @generations.size == @settings.players
   claim @closed.size == @timeline.capacity() * groups_of(@settings.doors.size)
   claim @door_masks.size == groups_of(@settings.doors.size)
@@ -106,7 +121,7 @@ pub type History {
   }
 
 pub fn History.new(take setup: Settings) -> History fails SettingsError {
-  claim if succeeds {
+  tested claim if succeeds {
     result.now() is none
       and result.timeline.rewind_limit == (old setup).rewind_limit
       and result.settings == old setup
@@ -115,9 +130,11 @@ pub fn History.new(take setup: Settings) -> History fails SettingsError {
 
   setup.validate()
   grid = Grid(setup.arena)
+  quantizer = Quantizer(setup.arena)
   doors = setup.doors
   History {
-    quantizer: Quantizer(setup.arena),
+    quantizer,
+    lattice: quantizer.lattice(),
     grid,
     reach: settings.reach(setup),
     door_masks: List.filled_by(groups_of(doors.size), group => {
@@ -129,15 +146,23 @@ pub fn History.new(take setup: Settings) -> History fails SettingsError {
     }),
     generations: List.filled(setup.players, none),
     timeline: Timeline(setup.frames, setup.rewind_limit),
-    poses: List.filled(setup.frames * setup.players, poses.absent),
+    spots: List.filled(setup.frames * setup.players + group_size, poses.absent.spot),
+    postures: List.filled(setup.frames * setup.players, poses.absent.posture),
     closed: List.filled(setup.frames * groups_of(doors.size), 0),
-    player_masks: List.filled(setup.frames * groups_of(setup.players), occupancy.vacant),
+    covers: List.filled(setup.frames, Cover { spell: 0, stray: 0 }),
+    player_masks: List.filled(
+      spells_in(setup.frames) * 2 * setup.players.ceil_div(group_size),
+      occupancy.vacant,
+    ),
     settings: setup,
   }
 }
 
 // A mask has a bit for each of 64 players or doors.
 fn groups_of(count: Size) -> Size { (count + 63) / 64 }
+
+// The most spells that so many frames in a row can be in.
+fn spells_in(frames: Int) -> Int { (frames - 1).ceil_div(frames_per_spell) + 1 }
 
 // The time of the newest frame.
 pub fn History.now(self) -> Time? { @timeline.now() }
@@ -146,20 +171,20 @@ pub fn History.now(self) -> Time? { @timeline.now() }
 // which is none for one who isn't in play, and for each door, which is true if it's closed. A frame
 // that's rejected changes nothing.
 pub fn History.record(edit self, time: Time, players: [Player?], closed: [Bool]) fails FrameError {
-  claim if fails { identical(self, old self) } else { @now() == time }
-  claim @timeline.rewind_limit == old @timeline.rewind_limit and @settings == old @settings
-  claim if succeeds { @has_newest(players, old @generations) }
-  claim if succeeds {
+  tested claim if fails { identical(self, old self) } else { @now() == time }
+  tested claim @timeline.rewind_limit == old @timeline.rewind_limit and @settings == old @settings
+  tested claim if succeeds { @has_newest(players, old @generations) }
+  tested claim if succeeds {
     every slot in 0..@timeline.capacity() {
       slot == @timeline.newest_slot() or @has_same_poses(old self, slot)
     }
   }
 
-  claim if succeeds and @timeline.newest_slot() is some(newest) {
+  tested claim if succeeds and @timeline.newest_slot() is some(newest) {
     every door, is_closed in closed { @is_closed_in(newest, door) == is_closed }
   }
 
-  claim if succeeds {
+  tested claim if succeeds {
     every slot in 0..@timeline.capacity() {
       slot == @timeline.newest_slot() or every door in 0..closed.size {
         @is_closed_in(slot, door) == (old self).is_closed_in(slot, door)
@@ -175,17 +200,20 @@ pub fn History.record(edit self, time: Time, players: [Player?], closed: [Bool])
   slot = @timeline.add(time)
   @store_poses(slot, players)
   @store_doors(slot, closed)
-  @store_masks(slot, previous else slot)
+  if previous is some(earlier) { @cover_moves(earlier, slot) }
+  @cover_frame(slot, if previous is some(earlier) { @covers[earlier].spell } else { 0 })
 }
 
 fn History.store_poses(edit self, slot: Size, players: [Player?]) {
   for number, entry in players {
-    @poses[slot * @settings.players + number] = if entry is some(player) {
+    packed = if entry is some(player) {
       @quantizer.pack(player.pose, is_continuous: @generations[number] == player.generation)
     } else {
       poses.absent
     }
 
+    @spots[slot * @settings.players + number] = packed.spot
+    @postures[slot * @settings.players + number] = packed.posture
     @generations[number] = entry?.generation
   }
 }
@@ -202,23 +230,50 @@ fn History.store_doors(edit self, slot: Size, closed: [Bool]) {
   }
 }
 
-fn History.store_masks(edit self, slot: Size, previous: Size) {
-  groups = groups_of(@settings.players)
-  for group in 0..groups {
-    @player_masks[slot * groups + group] =
-      Occupancy.of_group(group, @settings.players, player => @sweep(player, previous, slot))
+// Widens the earlier frame's cover, to take in the way to the later one.
+fn History.cover_moves(edit self, earlier: Size, later: Size) {
+  var furthest = 0
+  for player in 0..@settings.players {
+    if not @packed(later, player).is_continuous() { continue }
+    from = @quantizer.unpack(@packed(earlier, player))?.position else continue
+    to = @quantizer.unpack(@packed(later, player))?.position else continue
+    @mark(@covers[earlier].spell, player, from, to)
+    (x, y) = ((Int(to.x) - from.x).abs(), (Int(to.y) - from.y).abs())
+    furthest = max(furthest, max(x, y) + min(x, y) / 2 + 1)
   }
+
+  @covers[earlier].stray = u32((furthest >> @lattice.shift) + 1)
 }
 
-// Covers a player in two frames, and on the way between them.
-fn History.sweep(self, player: Size, earlier: Size, later: Size) -> Footprint? {
-  from = @quantizer.unpack(@packed(earlier, player))?.position
-  to = @quantizer.unpack(@packed(later, player))?.position
-  @grid.footprint(try (from else to), try (to else from), @reach)
+// Gives a new frame its cover, in that spell or else the next.
+fn History.cover_frame(edit self, slot: Size, last_spell: u32) {
+  groups = 2 * @settings.players.ceil_div(group_size)
+  var spell = last_spell
+  if @frames_in_spell == frames_per_spell {
+    for edit masks_of_group in @player_masks[spell * groups..][..groups] { masks_of_group.spread() }
+    spell = u32((Int(spell) + 1) % spells_in(@settings.frames))
+    @player_masks[spell * groups..][..groups].fill(occupancy.vacant)
+    @frames_in_spell = 0
+  }
+
+  for player in 0..@settings.players {
+    feet = @quantizer.unpack(@packed(slot, player))?.position else continue
+    @mark(spell, player, feet, feet)
+  }
+
+  for edit masks_of_group in @player_masks[spell * groups..][..groups] { masks_of_group.spread() }
+  @covers[slot] = Cover { spell, stray: 0 }
+  @frames_in_spell += 1
+}
+
+fn History.mark(edit self, spell: u32, player: Size, from: Point, to: Point) {
+  groups = 2 * @settings.players.ceil_div(group_size)
+  @player_masks[spell * groups + player / 64].mark(player % 64, @grid.footprint(from, to, @reach))
 }
 
 fn History.packed(self, slot: Size, player: Size) -> Packed {
-  @poses[slot * @settings.players + player]
+  at = slot * @settings.players + player
+  Packed { spot: @spots[at], posture: @postures[at] }
 }
 
 fn History.validate_frame(self, time: Time, players: [Player?], closed: [Bool]) fails FrameError {
@@ -234,7 +289,7 @@ fn History.validate_frame(self, time: Time, players: [Player?], closed: [Bool]) 
 
 // Where a player was at that time, or none if there was no such player in play.
 pub simd fn History.pose_at(self, time: Int, player: Int) -> Pose? fails BadTime {
-  claim if succeeds and 0 <= player < @settings.players {
+  tested claim if succeeds and 0 <= player < @settings.players {
     every frame in 0..@timeline.count - 1 {
       if @timeline.is_last_by(frame, time)
           and not @packed(@timeline.slot_of(frame + 1), player).is_continuous() {
@@ -269,24 +324,24 @@ fn History.closed_in(self, instant: Instant, group: Size) -> u64 {
 // Says what the ball touches first, in the world as it was at that time. The time and the throw can
 // come straight from a client. In a tie, a door comes before a player, and then the lower number.
 pub simd fn History.judge(self, time: Int, throw: Throw) -> Verdict {
-  claim if @now() is some(now) and time > now { result == :refused(:bad_time(:in_future)) }
-  claim if @now() is some(now) and time < now - @timeline.rewind_limit {
+  tested claim if @now() is some(now) and time > now { result == :refused(:bad_time(:in_future)) }
+  tested claim if @now() is some(now) and time < now - @timeline.rewind_limit {
     result == :refused(:bad_time(:beyond_rewind_limit))
   }
 
-  claim if @can_rewind_to(time) {
+  tested claim if @can_rewind_to(time) {
     result is not :refused(:bad_time(_))
   } else {
     result is :refused(:bad_time(_))
   }
 
-  claim (result is not :refused(_))
+  tested claim (result is not :refused(_))
     == (@can_rewind_to(time)
       and 0 <= throw.thrower < @settings.players
       and Flight.between(throw.from, throw.to) is not none)
 
   // Nobody is tagged at or beyond the place where the ball touches a closed door.
-  claim if result is not :refused(_) and Flight.between(throw.from, throw.to) is some(line) {
+  tested claim if result is not :refused(_) and Flight.between(throw.from, throw.to) is some(line) {
     every door in 0..@settings.doors.size {
       every step in 0..=line.length {
         if @is_closed_at(time, door) and @touches_door(line, door, step) { result.stops_by(step) }
@@ -295,7 +350,7 @@ pub simd fn History.judge(self, time: Int, throw: Throw) -> Verdict {
   }
 
   // Only a closed door blocks a throw, and only if the ball touches it.
-  claim if result is :blocked(stop) and Flight.between(throw.from, throw.to) is some(line) {
+  tested claim if result is :blocked(stop) and Flight.between(throw.from, throw.to) is some(line) {
     @is_closed_at(time, stop.door) and @touches_door(line, stop.door, stop.distance)
   }
 
@@ -309,7 +364,7 @@ pub simd fn History.judge(self, time: Int, throw: Throw) -> Verdict {
   route = @grid.route(path)
   block = @first_block(instant, path, route)
   last = last_step_before(block, path)
-  if @first_tag(instant, path, route, throw.thrower, last) is some(tag) { return :tagged(tag) }
+  if @first_tag(instant, path, throw, last) is some(tag) { return :tagged(tag) }
   if block is some(door) { :blocked(door) } else { :missed }
 }
 
@@ -360,31 +415,46 @@ fn History.first_block(self, instant: Instant, path: Flight, route: Route) -> Bl
   first
 }
 
-fn History.first_tag(
+inline fn History.first_tag(
   self,
   instant: Instant,
   path: Flight,
-  route: Route,
-  thrower: Size,
+  throw: Throw,
   up_to: LastStep,
 ) -> Tag? {
-  claim if result is some(tag) { tag.distance <= up_to }
+  tested claim if result is some(tag) { tag.distance <= up_to }
 
+  cover = @covers[instant.earlier]
+
+  // A spot can be up to a step off along each axis, which is under two in all.
+  strip = Strip(path, @lattice, @reach + ((Int(cover.stray) + 2) << @lattice.shift))
+  footprint = @grid.footprint(throw.from, throw.to, 0)
+  groups = @settings.players.ceil_div(group_size)
   var first: Tag? = none, last = up_to
-  groups = groups_of(@settings.players)
   for group in 0..groups {
-    var candidates = @player_masks[instant.later * groups + group].along(route)
-    if group == thrower / 64 { candidates &= ~(u64(1) << (thrower % 64)) }
-    while candidates != 0 {
-      player = group * 64 + masks.first_set_bit(candidates)
-      candidates = masks.clear_first_set_bit(candidates)
+    var candidates = [u64(0); 2]
+    for half in 0..2 {
+      thrower = u64(Int(throw.thrower / 64 == group * 2 + half)) << (throw.thrower % 64)
+      candidates[half] =
+        @player_masks[(cover.spell * groups + group) * 2 + half].overlapping(footprint) & ~thrower
+    }
+
+    if (candidates[0] | candidates[1]) == 0 { continue }
+    row = instant.earlier * @settings.players + group * group_size
+    in_line = Lineup(strip, @spots[row..][..group_size], candidates)
+    var key = in_line.first_key(0)
+
+    // The step after `last` is where someone with a lower number would tie.
+    while key <= strip.last_key(min(last + 1, up_to)) {
+      player = group * group_size + lineup.member_of(key)
+      key = in_line.first_key(u32(key + 1))
       pose = @pose_in(instant, player) else continue
-      if path.stays_clear_of(pose.position, @reach, last) { continue }
       seen = path.seen_from(pose.position, poses.nearest_heading(pose.yaw))
+      var limit = if first is some(tag) and player < tag.player { tag.distance } else { last }
       for part, box in @settings.stances[pose.stance] {
-        distance = seen.first_contact(box, @settings.ball_radius, last) else continue
+        distance = seen.first_contact(box, @settings.ball_radius, limit) else continue
         first = Tag { player, stance: pose.stance, part, distance }
-        last = distance - 1
+        (last, limit) = (distance - 1, distance - 1)
       }
     }
   }

@@ -65,7 +65,8 @@ test "the furthest corner of a body isn't skipped, at the end of the longest thr
 test "recording never grows the ring" {
   var history = History(gym())
   for tick in 0..100 { history.record(tick, [player(0, 0), none, none], [true]) }
-  expect history.poses.size == 8 * 3 and history.player_masks.size == 8 and history.closed.size == 8
+  expect history.postures.size == 8 * 3 and history.spots.size == 8 * 3 + group_size
+  expect history.player_masks.size == 2 * 2 and history.closed.size == 8
 }
 
 // Rounding is at its worst for a tip that's a kilometer out, and a throw that has come as far.

@@ -56,16 +56,6 @@ pub fn ceil_sqrt(square: Size) -> Size {
   if square == 0 { 0 } else { (square - 1).isqrt() + 1 }
 }
 
-// A quick test, seen from above. If it's true, no step up to `last` is within `reach` of the point.
-// The flight has to be one that `between` made.
-pub fn Flight.stays_clear_of(self, point: Point, reach: u32, last: LastStep) -> Bool {
-  (x, y) = (point.x - (@x.start >> fine_bits), point.y - (@y.start >> fine_bits))
-  aside = (x * @y.speed - y * @x.speed).abs()
-  ahead = x * @x.speed + y * @y.speed
-  flown = last * ((@x.speed * @x.speed + @y.speed * @y.speed + fine - 1) >> fine_bits)
-  max(aside, max(-ahead, ahead - flown)) > Int(reach) * fine
-}
-
 const sines: List<i32> = List.filled_by(headings, heading => {
   i32(
     ((tau * F64(heading) / F64(headings)).sin() * F64(fine)).round().to_int()

@@ -101,18 +101,3 @@ test "nothing overflows at the ends of the world" (
   expect contact(path, everywhere, max_radius) == 0
   _ = contact(path.seen_from(feet, heading), target, max_radius)
 }
-
-test "the quick test rules out what is beside, behind or beyond a flight, and nothing nearer" {
-  path = flight(at(0, 0, 0), at(0, 5000, 0))
-  expect path.stays_clear_of(
-    each(at(301, 900, 0), at(-301, 900, 0), at(0, -301, 0), at(0, 2301, 0)),
-    300,
-    2000,
-  )
-  expect not path.stays_clear_of(
-    each(at(300, 900, 0), at(-300, 900, 0), at(0, -300, 0), at(0, 2300, 0)),
-    300,
-    2000,
-  )
-  expect not flight(at(0, 0, 9000), at(0, 0, 0)).stays_clear_of(at(0, 0, 0), 0, 9000)
-}

@@ -18,6 +18,11 @@ type Column = u8 where it < columns
 // Which of 64 things a bit stands for.
 pub type Member = Int where 0 <= it < 64
 
+// Players are lined up in groups of this many, with a bit for each.
+pub const group_size = 128
+
+pub type Members = [u64; 2]
+
 // The first and the last column reach on outward for ever.
 type Columns { low: i32, span: u32, scale: Int where 0 <= it <= columns << scale_bits }
   where span * scale < columns << scale_bits
@@ -155,6 +160,22 @@ pub fn Occupancy.of_group(
   occupancy.x.spread()
   occupancy.y.spread()
   occupancy
+}
+
+// Widens a member's footprint to take in another. It isn't found there until `spread` is called.
+pub fn Occupancy.mark(edit self, member: Member, footprint: Footprint) {
+  @x.mark(member, footprint.x)
+  @y.mark(member, footprint.y)
+}
+
+pub fn Occupancy.spread(edit self) {
+  @x.spread()
+  @y.spread()
+}
+
+// Has a bit for every member whose footprint overlaps that one.
+pub fn Occupancy.overlapping(self, footprint: Footprint) -> u64 {
+  @x.overlapping(footprint.x) & @y.overlapping(footprint.y)
 }
 
 // Has a bit for every member whose footprint the ball's center passes over, and maybe for others.

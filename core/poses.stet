@@ -26,16 +26,22 @@ pub fn nearest_heading(yaw: u16) -> Heading {
 
 // From its lowest bit, `rest` has the heading (10 bits), the stance (4), whether the player is
 // there at all, and whether they came from the previous frame's pose by ordinary movement.
-pub type Packed { x: u16, y: u16, z: u16, rest: u16 }
+pub data Posture { z: i16, rest: u16 }
 
-pub const absent = Packed { x: 0, y: 0, z: 0, rest: 0 }
+// Where the feet are, seen from above. The ring keeps these apart, so that many are read at once.
+pub data Spot { x: i16, y: i16 }
 
-pub fn Packed.is_present(self) -> Bool { (@rest & is_present_bit) != 0 }
-pub fn Packed.is_continuous(self) -> Bool { (@rest & is_continuous_bit) != 0 }
-fn Packed.heading(self) -> Heading { Int(@rest) % headings }
-fn Packed.stance(self) -> Stance { (Int(@rest) >> stance_shift) % max_stances }
+pub data Packed { spot: Spot, posture: Posture }
 
-// Turns one coordinate into a count of steps from `low`. A step is `1 << shift` millimeters.
+pub const absent = Packed { spot: Spot { x: 0, y: 0 }, posture: Posture { z: 0, rest: 0 } }
+
+pub fn Packed.is_present(self) -> Bool { (@posture.rest & is_present_bit) != 0 }
+pub fn Packed.is_continuous(self) -> Bool { (@posture.rest & is_continuous_bit) != 0 }
+fn Packed.heading(self) -> Heading { Int(@posture.rest) % headings }
+fn Packed.stance(self) -> Stance { (Int(@posture.rest) >> stance_shift) % max_stances }
+
+// Turns one coordinate into a count of steps, which is -32768 at `low`. A step is `1 << shift`
+// millimeters.
 type Ruler { low: i32, high: i32, shift: Int where 0 <= it <= 16 } where low <= high
 
 // Takes the finest steps with which 16 bits reach from end to end.
@@ -45,23 +51,25 @@ fn Ruler.new(low: i32, high: i32) -> Ruler {
   Ruler { low, high, shift: ((Int(high) - low) >> 16).bit_width() }
 }
 
-fn Ruler.pack(self, coordinate: i32) -> u16 {
+fn Ruler.pack(self, coordinate: i32) -> i16 {
   require @low <= coordinate <= @high
 
   nearest = (Int(coordinate) - @low + ((1 << @shift) >> 1)) >> @shift
-  u16(min(nearest, 0xffff))  // The last half of the last step has nothing to round up to.
+  i16(min(nearest, 0xffff) - 32768)  // The last half of the last step has nothing to round up to.
 }
 
 // The nearest step can be just past the arena's end, and then the end itself is nearer still.
-fn Ruler.unpack(self, steps: u16) -> i32 { i32(min(@low + (Int(steps) << @shift), Int(@high))) }
+fn Ruler.unpack(self, steps: i16) -> i32 { i32(min(@at(steps), Int(@high))) }
 
-fn Ruler.blend(self, earlier: u16, later: u16, weight: Weight) -> i32 {
+fn Ruler.at(self, steps: i16) -> Int { @low + ((Int(steps) + 32768) << @shift) }
+
+inline fn Ruler.blend(self, earlier: i16, later: i16, weight: Weight) -> i32 {
   from = Int(@unpack(earlier))
   i32(from + part_of(@unpack(later) - from, weight))
 }
 
 // Returns that much of a change, to the nearest whole number.
-fn part_of(change: Int, weight: Weight) -> Int {
+inline fn part_of(change: Int, weight: Weight) -> Int {
   (change * weight + whole_weight / 2) >> weight_bits
 }
 
@@ -85,6 +93,30 @@ pub fn Quantizer.arena(self) -> Bounds {
   }
 }
 
+type Shift = Int where 0 <= it <= 16
+
+// Says where a spot is, without unpacking it. Spot 0 is at the middle. A step is `1 << shift`
+// millimeters on the coarser axis, and the other's may be finer by some powers of two. A spot at
+// the arena's far end can be up to a step beyond its pose.
+pub data Lattice {
+  middle_x: Int where -(1 << 32) <= it <= 1 << 32,
+  middle_y: Int where -(1 << 32) <= it <= 1 << 32,
+  shift: Shift,
+  x_finer_by: Shift,
+  y_finer_by: Shift,
+}
+
+pub fn Quantizer.lattice(self) -> Lattice {
+  shift = max(@x.shift, @y.shift)
+  Lattice {
+    middle_x: @x.at(0),
+    middle_y: @y.at(0),
+    shift,
+    x_finer_by: shift - @x.shift,
+    y_finer_by: shift - @y.shift,
+  }
+}
+
 pub fn Quantizer.pack(self, pose: Pose, is_continuous: Bool) -> Packed {
   require @arena().has(pose.position)
   claim result.is_present() and result.is_continuous() == is_continuous
@@ -92,17 +124,22 @@ pub fn Quantizer.pack(self, pose: Pose, is_continuous: Bool) -> Packed {
 
   flags = if is_continuous { is_present_bit | is_continuous_bit } else { is_present_bit }
   Packed {
-    x: @x.pack(pose.position.x),
-    y: @y.pack(pose.position.y),
-    z: @z.pack(pose.position.z),
-    rest: u16(nearest_heading(pose.yaw) | (pose.stance << stance_shift)) | flags,
+    spot: Spot { x: @x.pack(pose.position.x), y: @y.pack(pose.position.y) },
+    posture: Posture {
+      z: @z.pack(pose.position.z),
+      rest: u16(nearest_heading(pose.yaw) | (pose.stance << stance_shift)) | flags,
+    },
   }
 }
 
 pub fn Quantizer.unpack(self, packed: Packed) -> Pose? {
   if not packed.is_present() { return none }
   Pose {
-    position: Point { x: @x.unpack(packed.x), y: @y.unpack(packed.y), z: @z.unpack(packed.z) },
+    position: Point {
+      x: @x.unpack(packed.spot.x),
+      y: @y.unpack(packed.spot.y),
+      z: @z.unpack(packed.posture.z),
+    },
     yaw: u16(packed.heading() * yaws_per_heading),
     stance: packed.stance(),
   }
@@ -121,9 +158,9 @@ pub inline fn Quantizer.between(self, earlier: Packed, later: Packed, weight: We
   heading = (earlier.heading() + part_of(turn, weight)) & (headings - 1)
   Pose {
     position: Point {
-      x: @x.blend(earlier.x, target.x, weight),
-      y: @y.blend(earlier.y, target.y, weight),
-      z: @z.blend(earlier.z, target.z, weight),
+      x: @x.blend(earlier.spot.x, target.spot.x, weight),
+      y: @y.blend(earlier.spot.y, target.spot.y, weight),
+      z: @z.blend(earlier.posture.z, target.posture.z, weight),
     },
     yaw: u16(heading * yaws_per_heading),
     stance: earlier.stance(),
