@@ -1,5 +1,4 @@
-// The terms that the claims in rewind.stet are written in, and a lemma for them. None of this is
-// compiled.
+// The terms that the claims in rewind.stet are written in. None of this is compiled.
 
 part of rewind
 
@@ -31,7 +30,8 @@ spec fn History.can_rewind_to(self, time: Int) -> Bool {
 }
 
 spec fn History.is_closed_in(self, slot: Int, door: Int) -> Bool {
-  has_bit(@closed.get(slot * groups_of(@settings.doors.size) + door / 64) else 0, door % 64)
+  @closed.get(slot * groups_of(@settings.doors.size) + door / group_size) is some(closed)
+    and has_bit(closed[door / 64 % 2], door % 64)
 }
 
 // Whether the door is closed in the last frame at or before that time.
@@ -49,40 +49,4 @@ spec fn History.touches_door(self, path: Flight, door: Int, step: Int) -> Bool {
 spec fn Verdict.stops_by(self, step: Int) -> Bool {
   (self is :tagged(tag) and tag.distance < step)
     or (self is :blocked(block) and block.distance <= step)
-}
-
-// Whether the door lets the ball fly as far as `last`.
-spec fn History.is_clear_of(self, slot: Int, path: Flight, door: Int, last: Int) -> Bool {
-  not @is_closed_in(slot, door) or every step in 0..=last { not @touches_door(path, door, step) }
-}
-
-// Whether a block that was found is by a closed door that the ball touches.
-spec fn History.is_real(self, found: Block?, slot: Int, path: Flight) -> Bool {
-  if found is some(block) {
-    block.distance <= path.length
-      and @is_closed_in(slot, block.door)
-      and @touches_door(path, block.door, block.distance)
-  }
-}
-
-proof fn touched_door_is_met(history: History, door: Size, path: Flight, route: Route) {
-  require door < history.settings.doors.size, history.grid.is_route_of(route, path)
-
-  spec marks = history.door_masks[door / 64]
-  claim every step in 0..=path.length {
-    if history.touches_door(path, door, step) { marks.meets(door % 64, route, occupancy.pieces) }
-  } by {
-    if history.touches_door(path, door, step) {
-      occupancy.touched_box_is_met(
-        history.grid,
-        marks,
-        door % 64,
-        history.settings.doors[door],
-        history.settings.ball_radius,
-        path,
-        route,
-        step,
-      )
-    }
-  }
 }

@@ -9,8 +9,9 @@ pub module
 part meaning
 
 import masks
+import ./core/doors { Doors }
 import ./core/lineup { Lineup, Strip }
-import ./core/occupancy { Footprint, Grid, Occupancy, Route, group_size }
+import ./core/occupancy { Grid, Members, Occupancy, group_size, groups_of }
 import ./core/poses { Lattice, Packed, Posture, Quantizer, Spot }
 import ./core/settings
 import ./core/space
@@ -94,14 +95,14 @@ pub type History {
   grid: Grid,
   // A ball that's further than this from a player's feet, seen from above, misses them.
   reach: u32,
-  door_masks: List<Occupancy>,  // One for each group of 64 doors.
-  generations: List<Int?>,      // Each player's, in the newest frame.
+  doors: Doors,
+  generations: List<Int?>,  // Each player's, in the newest frame.
   timeline: Timeline,
 
   // Each of these has a row for each slot of the timeline.
   spots: List<Spot>,  // There's room at the end to read a whole group from the last row.
   postures: List<Posture>,
-  closed: List<u64>,  // A bit for each door.
+  closed: List<Members>,  // A bit for each door.
   covers: List<Cover>,
 
   // This has a row for each spell. They are a ring too, which outlasts the frames'.
@@ -112,13 +113,6 @@ pub type History {
     and @spots.size == @postures.size + group_size
     and @generations.size == @settings.players
   claim @closed.size == @timeline.capacity() * groups_of(@settings.doors.size)
-  claim @door_masks.size == groups_of(@settings.doors.size)
-  claim every door, space in @settings.doors {
-    @door_masks[door / 64].covers(
-      door % 64,
-      @grid.footprint(space.low, space.high, u32(@settings.ball_radius)),
-    )
-  }
 
 pub fn History.new(take setup: Settings) -> History fails SettingsError {
   tested claim if succeeds {
@@ -131,35 +125,22 @@ pub fn History.new(take setup: Settings) -> History fails SettingsError {
   setup.validate()
   grid = Grid(setup.arena)
   quantizer = Quantizer(setup.arena)
-  doors = setup.doors
   History {
     quantizer,
     lattice: quantizer.lattice(),
     grid,
     reach: settings.reach(setup),
-    door_masks: List.filled_by(groups_of(doors.size), group => {
-      Occupancy.of_group(
-        group,
-        doors.size,
-        door => grid.footprint(doors[door].low, doors[door].high, u32(setup.ball_radius)),
-      )
-    }),
+    doors: Doors(setup.doors, setup.ball_radius, quantizer.lattice()),
     generations: List.filled(setup.players, none),
     timeline: Timeline(setup.frames, setup.rewind_limit),
     spots: List.filled(setup.frames * setup.players + group_size, poses.absent.spot),
     postures: List.filled(setup.frames * setup.players, poses.absent.posture),
-    closed: List.filled(setup.frames * groups_of(doors.size), 0),
+    closed: List.filled(setup.frames * groups_of(setup.doors.size), [0; 2]),
     covers: List.filled(setup.frames, Cover { spell: 0, stray: 0 }),
-    player_masks: List.filled(
-      spells_in(setup.frames) * 2 * setup.players.ceil_div(group_size),
-      occupancy.vacant,
-    ),
+    player_masks: List.filled(spells_in(setup.frames) * groups_of(setup.players), occupancy.vacant),
     settings: setup,
   }
 }
-
-// A mask has a bit for each of 64 players or doors.
-fn groups_of(count: Size) -> Size { (count + 63) / 64 }
 
 // The most spells that so many frames in a row can be in.
 fn spells_in(frames: Int) -> Int { (frames - 1).ceil_div(frames_per_spell) + 1 }
@@ -221,12 +202,10 @@ fn History.store_poses(edit self, slot: Size, players: [Player?]) {
 fn History.store_doors(edit self, slot: Size, closed: [Bool]) {
   groups = groups_of(closed.size)
   for group in 0..groups {
-    invariant every done in 0..min(group * 64, closed.size) {
-      has_bit(@closed[slot * groups + done / 64], done % 64) == closed[done]
+    for half in 0..2 {
+      @closed[slot * groups + group][half] =
+        masks.bitmask_x64(k => closed.get(group * group_size + half * 64 + k) == true)
     }
-
-    @closed[slot * groups + group] =
-      masks.bitmask_x64(member => closed.get(group * 64 + member) == true)
   }
 }
 
@@ -247,10 +226,9 @@ fn History.cover_moves(edit self, earlier: Size, later: Size) {
 
 // Gives a new frame its cover, in that spell or else the next.
 fn History.cover_frame(edit self, slot: Size, last_spell: u32) {
-  groups = 2 * @settings.players.ceil_div(group_size)
+  groups = groups_of(@settings.players)
   var spell = last_spell
   if @frames_in_spell == frames_per_spell {
-    for edit masks_of_group in @player_masks[spell * groups..][..groups] { masks_of_group.spread() }
     spell = u32((Int(spell) + 1) % spells_in(@settings.frames))
     @player_masks[spell * groups..][..groups].fill(occupancy.vacant)
     @frames_in_spell = 0
@@ -261,14 +239,16 @@ fn History.cover_frame(edit self, slot: Size, last_spell: u32) {
     @mark(spell, player, feet, feet)
   }
 
-  for edit masks_of_group in @player_masks[spell * groups..][..groups] { masks_of_group.spread() }
   @covers[slot] = Cover { spell, stray: 0 }
   @frames_in_spell += 1
 }
 
 fn History.mark(edit self, spell: u32, player: Size, from: Point, to: Point) {
-  groups = 2 * @settings.players.ceil_div(group_size)
-  @player_masks[spell * groups + player / 64].mark(player % 64, @grid.footprint(from, to, @reach))
+  groups = groups_of(@settings.players)
+  @player_masks[spell * groups + player / group_size].mark(
+    player % group_size,
+    @grid.footprint(from, to, @reach),
+  )
 }
 
 fn History.packed(self, slot: Size, player: Size) -> Packed {
@@ -314,10 +294,11 @@ inline fn History.pose_in(self, instant: Instant, player: Size) -> Pose? {
 pub simd fn History.was_closed(self, time: Int, door: Size) -> Bool fails BadTime {
   require door < @settings.doors.size
 
-  ((@closed_in(@timeline.locate(time), door / 64) >> (door % 64)) & 1) == 1
+  closed = @closed_in(@timeline.locate(time), door / group_size)
+  ((closed[door / 64 % 2] >> (door % 64)) & 1) == 1
 }
 
-fn History.closed_in(self, instant: Instant, group: Size) -> u64 {
+fn History.closed_in(self, instant: Instant, group: Size) -> Members {
   @closed[instant.earlier * groups_of(@settings.doors.size) + group]
 }
 
@@ -361,8 +342,7 @@ pub simd fn History.judge(self, time: Int, throw: Throw) -> Verdict {
   if not 0 <= throw.thrower < @settings.players { return :refused(:unknown_thrower) }
   path = Flight.between(throw.from, throw.to) else return :refused(:too_long)
 
-  route = @grid.route(path)
-  block = @first_block(instant, path, route)
+  block = @first_block(instant, path, throw)
   last = last_step_before(block, path)
   if @first_tag(instant, path, throw, last) is some(tag) { return :tagged(tag) }
   if block is some(door) { :blocked(door) } else { :missed }
@@ -372,47 +352,26 @@ fn last_step_before(found: Block?, path: Flight) -> LastStep {
   if found is some(block) { block.distance - 1 } else { path.length }
 }
 
-fn History.first_block(self, instant: Instant, path: Flight, route: Route) -> Block? {
-  proved require @grid.is_route_of(route, path) and instant.earlier < @timeline.capacity()
-  claim @is_real(result, instant.earlier, path)
-  claim every door in 0..@settings.doors.size {
-    @is_clear_of(instant.earlier, path, door, last_step_before(result, path))
-  }
-
-  var first: Block? = none, last: LastStep = path.length
-  for group, door_masks in @door_masks {
-    invariant every done in 0..min(group * 64, @settings.doors.size) {
-      @is_clear_of(instant.earlier, path, done, last)
-    }
-
-    var candidates = door_masks.along(route) & @closed_in(instant, group)
-    prove every member in 0..min(64, @settings.doors.size - group * 64) {
-      has_bit(candidates, member)
-        or @is_clear_of(instant.earlier, path, group * 64 + member, path.length)
-    } by {
-      touched_door_is_met(self, group * 64 + member, path, route)
-    }
-
-    while candidates != 0 {
-      invariant last == last_step_before(first, path) and @is_real(first, instant.earlier, path)
-      invariant every member in 0..64 {
-        if has_bit(candidates, member) { has_bit(@closed_in(instant, group), member) }
-      }
-
-      invariant every done in 0..min(group * 64 + 64, @settings.doors.size) {
-        has_bit(candidates, done - group * 64) or @is_clear_of(instant.earlier, path, done, last)
-      }
-
-      door = group * 64 + masks.first_set_bit(candidates)
-      candidates = masks.clear_first_set_bit(candidates)
+inline fn History.first_block(self, instant: Instant, path: Flight, throw: Throw) -> Block? {
+  stroke = @doors.stroke(throw.from, throw.to)
+  var nearest = path.length + 1, nearest_door: Size = 0
+  for group in 0..@doors.group_count() {
+    (crossed, closed) = (@doors.crossed_by(stroke, group), @closed_in(instant, group))
+    var low = crossed[0] & closed[0], high = crossed[1] & closed[1]
+    while (low | high) != 0 {
+      // One loop takes both halves, since the end of each loop is hard to predict.
+      is_high = u64(Int(low == 0))
+      door =
+        group * group_size + masks.first_set_bit(low) + Int(is_high) * masks.first_set_bit(high)
+      (low, high) = (masks.clear_first_set_bit(low), high & (high -% is_high))
       distance =
-        path.first_contact(@settings.doors[door], @settings.ball_radius, last) else continue
-      first = Block { door, distance }
-      last = distance - 1
+        path.first_contact(@settings.doors[door], @settings.ball_radius, path.length) else continue
+      nearest_door = if distance < nearest { door } else { nearest_door }
+      nearest = min(nearest, distance)
     }
   }
 
-  first
+  if nearest <= path.length { Block { door: nearest_door, distance: nearest } } else { none }
 }
 
 inline fn History.first_tag(
@@ -429,14 +388,13 @@ inline fn History.first_tag(
   // A spot can be up to a step off along each axis, which is under two in all.
   strip = Strip(path, @lattice, @reach + ((Int(cover.stray) + 2) << @lattice.shift))
   footprint = @grid.footprint(throw.from, throw.to, 0)
-  groups = @settings.players.ceil_div(group_size)
+  groups = groups_of(@settings.players)
   var first: Tag? = none, last = up_to
   for group in 0..groups {
-    var candidates = [u64(0); 2]
+    var candidates = @player_masks[cover.spell * groups + group].overlapping(footprint)
     for half in 0..2 {
-      thrower = u64(Int(throw.thrower / 64 == group * 2 + half)) << (throw.thrower % 64)
-      candidates[half] =
-        @player_masks[(cover.spell * groups + group) * 2 + half].overlapping(footprint) & ~thrower
+      candidates[half] &= ~(u64(Int(throw.thrower / 64 == group * 2 + half))
+        << (throw.thrower % 64))
     }
 
     if (candidates[0] | candidates[1]) == 0 { continue }

@@ -1,21 +1,22 @@
+import ./flight { Flight, fine_bits }
 import ./samples { at, box, everywhere }
 
 const floor = Grid(box(at(0, 0, 0), at(319, 319, 1)))
 
-fn candidates(spots: [Point], from: Point, to: Point) -> u64 {
-  occupancy =
-    Occupancy.of_group(0, spots.size, member => floor.footprint(spots[member], spots[member], 3))
-  occupancy.along(floor.route(Flight.between(from, to) else panic("it's too long")))
+fn candidates(spots: [Point], from: Point, to: Point) -> Members {
+  var occupancy = vacant
+  for member, spot in spots { occupancy.mark(member, floor.footprint(spot, spot, 3)) }
+  occupancy.overlapping(floor.footprint(from, to, 0))
 }
 
-test "a diagonal throw leaves out the corners that it doesn't cross" {
+test "a throw leaves out the corners that its rectangle doesn't reach" {
   corners = [at(0, 0, 0), at(300, 20, 0), at(20, 300, 0), at(319, 319, 0)]
-  expect candidates(corners, at(0, 0, 0), at(319, 319, 0)) == 0b1001
-  expect candidates(corners, at(319, 0, 0), at(0, 319, 0)) == 0b0110
-  expect candidates(corners, at(100, 100, 0), at(200, 200, 0)) == 0
+  expect candidates(corners, at(0, 0, 0), at(319, 100, 0)) == [0b0011, 0]
+  expect candidates(corners, at(100, 319, 0), at(0, 0, 0)) == [0b0101, 0]
+  expect candidates(corners, at(100, 100, 0), at(200, 200, 0)) == [0, 0]
 }
 
-type Nearby = Int where -40 <= it <= 360
+type Nearby = Int where -40 <= it <= 560
 
 test "whatever a throw passes over is a candidate, even outside the arena" (
   a: Nearby,
@@ -25,12 +26,19 @@ test "whatever a throw passes over is a candidate, even outside the arena" (
 ) {
   (from, to) = (at(a, b, 0), at(c, d, 0))
   path = Flight.between(from, to) else panic("it's too long")
-  spots = List.filled_by(64, member => {
-    step = path.length * member / 63
+  spots = List.filled_by(group_size, member => {
+    step = path.length * member / (group_size - 1)
     at((path.x.at(step) >> fine_bits) + 3, (path.y.at(step) >> fine_bits) - 3, 0)
   })
 
-  expect candidates(spots, from, to) == ~u64(0)
+  expect candidates(spots, from, to) == [~u64(0); 2]
+}
+
+test "a member who is marked twice is found in both places" {
+  var occupancy = vacant
+  places = [at(300, 10, 0), at(10, 300, 0)].map(spot => floor.footprint(spot, spot, 0))
+  for place in places { occupancy.mark(65, place) }
+  for place in places { expect occupancy.overlapping(place) == [0, 0b10] }
 }
 
 test "the largest arena uses all of its columns" {

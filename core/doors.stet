@@ -1,0 +1,128 @@
+// Picks out the doors that a throw crosses, seen from above, a whole group at once.
+//
+// It works on coarse 16-bit outlines. It may pick a door that the ball misses, but it never leaves
+// out one that the ball touches.
+
+import ./flight { Radius }
+import ./occupancy { Members, group_size }
+import ./poses { Lattice }
+import ./space { Bounds, Point }
+
+const lanes = 32
+const rows = group_size / lanes
+
+// The low and the high side of each door of a group, along one axis.
+type Sides = [[[i16; lanes]; rows]; 2]
+
+type Outlines { x: Sides, y: Sides }
+
+// A chart of the floor, which reaches at least half of the arena's length beyond each side.
+// Whatever is further out than that is drawn on its edge.
+type Chart {
+  middle_x: Int where -(1 << 32) <= it <= 1 << 32,
+  middle_y: Int where -(1 << 32) <= it <= 1 << 32,
+  shift: Int where 1 <= it <= 17,
+}
+
+inline fn Chart.x_of(self, x: Int) -> Int { (x - @middle_x) >> @shift }
+inline fn Chart.y_of(self, y: Int) -> Int { (y - @middle_y) >> @shift }
+
+inline fn on_chart(place: Int) -> i16 { i16(place.clamp(-32768, 32767)) }
+
+pub type Doors { chart: Chart, groups: List<Outlines> }
+
+pub fn Doors.new(boxes: [Bounds], radius: Radius, lattice: Lattice) -> Doors {
+  chart = Chart { middle_x: lattice.middle_x, middle_y: lattice.middle_y, shift: lattice.shift + 1 }
+
+  // The ball lags its line by under a millimeter, and the chart moves that line by under a step.
+  margin = radius + 1 + (1 << chart.shift)
+  nowhere = [[[i16(0); lanes]; rows]; 2]
+  var groups = List.filled(boxes.size.ceil_div(group_size), Outlines { x: nowhere, y: nowhere })
+  for door, box in boxes {
+    edit outlines = groups[door / group_size]
+    (row, lane) = (door % group_size / lanes, door % lanes)
+    outlines.x[0][row][lane] = on_chart(chart.x_of(box.low.x - margin))
+    outlines.x[1][row][lane] = on_chart(chart.x_of(box.high.x + margin) + 1)
+    outlines.y[0][row][lane] = on_chart(chart.y_of(box.low.y - margin))
+    outlines.y[1][row][lane] = on_chart(chart.y_of(box.high.y + margin) + 1)
+  }
+
+  Doors { chart, groups }
+}
+
+pub fn Doors.group_count(self) -> Size { @groups.size }
+
+// A throw on the chart: the rectangle around it, and its line, on which `across` gives `offset`.
+pub type Stroke {
+  low_x: i16,
+  high_x: i16,
+  low_y: i16,
+  high_y: i16,
+  across_x: i16 = 0,
+  across_y: i16 = 0,
+  offset: i16 where -16384 <= it <= 16384 = 0,
+}
+
+pub inline fn Doors.stroke(self, from: Point, to: Point) -> Stroke {
+  (from_x, to_x) = (@chart.x_of(from.x), @chart.x_of(to.x))
+  (from_y, to_y) = (@chart.y_of(from.y), @chart.y_of(to.y))
+  (low_x, high_x) = (min(from_x, to_x), max(from_x, to_x))
+  (low_y, high_y) = (min(from_y, to_y), max(from_y, to_y))
+
+  // The outlines aren't true beyond the chart's edge, so a throw that goes there has no line.
+  if min(low_x, low_y) <= -32767 or max(high_x, high_y) >= 32766 {
+    return Stroke {
+      low_x: on_chart(low_x),
+      high_x: on_chart(high_x),
+      low_y: on_chart(low_y),
+      high_y: on_chart(high_y),
+    }
+  }
+
+  // The longer part of the direction is scaled to 14 bits.
+  bits = ((high_x - low_x) | (high_y - low_y)).bit_width()
+  (across_x, across_y) = (((from_y - to_y) * 16384) >> bits, ((to_x - from_x) * 16384) >> bits)
+  Stroke {
+    low_x: i16(low_x),
+    high_x: i16(high_x),
+    low_y: i16(low_y),
+    high_y: i16(high_y),
+    across_x: i16(across_x),
+    across_y: i16(across_y),
+    offset: i16((across_x * from_x + across_y * from_y) >> 16),
+  }
+}
+
+// Rounding the direction moves a reading by under 2, and each of its two products loses under 1.
+const rounding = 4
+
+inline fn Stroke.across(self, x: i16, y: i16) -> i16 {
+  high_half(x, @across_x) +% high_half(y, @across_y)
+}
+
+inline fn high_half(a: i16, b: i16) -> i16 { i16((i32(a) * i32(b)) >> 16) }
+
+// Has a bit for each door that overlaps the stroke's rectangle, and has corners on both sides of
+// its line. The bits after the last door mean nothing.
+pub inline fn Doors.crossed_by(self, stroke: Stroke, group: Size) -> Members {
+  (x, y) = (@groups[group].x, @groups[group].y)
+  (least_x, least_y) = (Int(stroke.across_x < 0), Int(stroke.across_y < 0))
+  var crossed = [u64(0); 2]
+  for row in 0..rows {
+    var found: u32 = 0
+    for k in 0..lanes {
+      overlaps = (x[0][row][k] <= stroke.high_x)
+        & (x[1][row][k] >= stroke.low_x)
+        & (y[0][row][k] <= stroke.high_y)
+        & (y[1][row][k] >= stroke.low_y)
+      least = stroke.across(x[least_x][row][k], y[least_y][row][k])
+      most = stroke.across(x[1 - least_x][row][k], y[1 - least_y][row][k])
+      straddles = (least <= stroke.offset + rounding) & (most >= stroke.offset - rounding)
+      found |= if overlaps & straddles { u32(1) << k } else { 0 }
+    }
+
+    crossed[row / 2] |= u64(found) << (row % 2 * lanes)
+  }
+
+  crossed
+}
