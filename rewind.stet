@@ -8,8 +8,10 @@ pub module
 
 part meaning
 
+import hint
 import masks
 import ./core/doors { Doors }
+import ./core/floor { Floor, FloorMask }
 import ./core/lineup { Lineup, Strip }
 import ./core/occupancy { Grid, Members, Occupancy, group_size, groups_of }
 import ./core/poses { Lattice, Packed, Posture, Quantizer, Spot }
@@ -93,9 +95,11 @@ pub type History {
   quantizer: Quantizer,
   lattice: Lattice,
   grid: Grid,
+  floor: Floor,
   // A ball that's further than this from a player's feet, seen from above, misses them.
   reach: u32,
   doors: Doors,
+  door_floor: FloorMask,
   generations: List<Int?>,  // Each player's, in the newest frame.
   timeline: Timeline,
 
@@ -105,7 +109,8 @@ pub type History {
   closed: List<Members>,  // A bit for each door.
   covers: List<Cover>,
 
-  // This has a row for each spell. They are a ring too, which outlasts the frames'.
+  // These have a row for each spell. Spells are a ring too, which outlasts the frames'.
+  player_floors: List<FloorMask>,
   player_masks: List<Occupancy>,
   frames_in_spell: Size = 0,
 }
@@ -125,10 +130,18 @@ pub fn History.new(take setup: Settings) -> History fails SettingsError {
   setup.validate()
   grid = Grid(setup.arena)
   quantizer = Quantizer(setup.arena)
+  ground = Floor(setup.arena)
+  var door_floor = floor.bare
+  for door in setup.doors {
+    door_floor.mark(ground, door.low, door.high, u32(setup.ball_radius))
+  }
+
   History {
     quantizer,
     lattice: quantizer.lattice(),
     grid,
+    floor: ground,
+    door_floor,
     reach: settings.reach(setup),
     doors: Doors(setup.doors, setup.ball_radius, quantizer.lattice()),
     generations: List.filled(setup.players, none),
@@ -137,6 +150,7 @@ pub fn History.new(take setup: Settings) -> History fails SettingsError {
     postures: List.filled(setup.frames * setup.players, poses.absent.posture),
     closed: List.filled(setup.frames * groups_of(setup.doors.size), [0; 2]),
     covers: List.filled(setup.frames, Cover { spell: 0, stray: 0 }),
+    player_floors: List.filled(spells_in(setup.frames), floor.bare),
     player_masks: List.filled(spells_in(setup.frames) * groups_of(setup.players), occupancy.vacant),
     settings: setup,
   }
@@ -231,6 +245,7 @@ fn History.cover_frame(edit self, slot: Size, last_spell: u32) {
   if @frames_in_spell == frames_per_spell {
     spell = u32((Int(spell) + 1) % spells_in(@settings.frames))
     @player_masks[spell * groups..][..groups].fill(occupancy.vacant)
+    @player_floors[spell] = floor.bare
     @frames_in_spell = 0
   }
 
@@ -244,6 +259,7 @@ fn History.cover_frame(edit self, slot: Size, last_spell: u32) {
 }
 
 fn History.mark(edit self, spell: u32, player: Size, from: Point, to: Point) {
+  @player_floors[spell].mark(@floor, from, to, @reach)
   groups = groups_of(@settings.players)
   @player_masks[spell * groups + player / group_size].mark(
     player % group_size,
@@ -338,13 +354,35 @@ pub simd fn History.judge(self, time: Int, throw: Throw) -> Verdict {
   claim never allocates
   claim terminates
 
-  instant = @timeline.locate(time) catch reason { return :refused(:bad_time(reason)) }
+  frame = @timeline.frame_at(time) catch reason { return :refused(:bad_time(reason)) }
   if not 0 <= throw.thrower < @settings.players { return :refused(:unknown_thrower) }
-  path = Flight.between(throw.from, throw.to) else return :refused(:too_long)
+  if not floor.is_short(throw.from, throw.to) { return @follow(frame, time, throw, true, true) }
 
-  block = @first_block(instant, path, throw)
+  cell = @floor.cell_between(throw.from, throw.to)
+  is_near_door = @door_floor.has(cell)
+  is_near_player = @player_floors[@covers[@timeline.slot_of(frame)].spell].has(cell)
+  if is_near_door | is_near_player {
+    @follow(frame, time, throw, is_near_door, is_near_player)
+  } else {
+    :missed
+  }
+}
+
+// Follows the ball, past whichever of the doors and the players it may come near.
+simd fn History.follow(
+  self,
+  frame: Size,
+  time: Time,
+  throw: Throw,
+  is_near_door: Bool,
+  is_near_player: Bool,
+) -> Verdict {
+  hint.no_inline()
+  path = Flight.between(throw.from, throw.to) else return :refused(:too_long)
+  instant = @timeline.instant_in(frame, time)
+  block = if is_near_door { @first_block(instant, path, throw) } else { none }
   last = last_step_before(block, path)
-  if @first_tag(instant, path, throw, last) is some(tag) { return :tagged(tag) }
+  if is_near_player and @first_tag(instant, path, throw, last) is some(tag) { return :tagged(tag) }
   if block is some(door) { :blocked(door) } else { :missed }
 }
 

@@ -14,6 +14,8 @@ const rows = group_size / lanes
 // A direction's parts are out of this, so that the product of one and a spot's fits in 30 bits.
 const unit_bits = 14
 
+type Part = Int where -(1 << unit_bits) <= it <= 1 << unit_bits
+
 // A key is how far along the flight someone is, with their place in the group in its lowest bits.
 const member_bits = group_size - 1
 const along_bits = (1 << 31) - group_size
@@ -23,7 +25,7 @@ const nobody: u32 = 0xffff_ffff
 // Readings are modulo 2^32, which can make a far spot look near, but never a near one look far.
 data Gauge { x: i16, y: i16, zero: u32 }
 
-inline fn Gauge.new(x: Int, y: Int, path: Flight, lattice: Lattice, margin: Int) -> Gauge {
+inline fn Gauge.new(x: Part, y: Part, path: Flight, lattice: Lattice, margin: Int) -> Gauge {
   start = x * ((path.x.start >> fine_bits) - lattice.middle_x)
     + y * ((path.y.start >> fine_bits) - lattice.middle_y)
   Gauge {

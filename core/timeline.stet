@@ -126,9 +126,17 @@ pub inline fn Timeline.locate(self, time: Int) -> Instant fails BadTime {
     }
   }
 
-  if not @earliest <= time <= @latest { fail @fault_of(time) }
+  @instant_in(@frame_at(time), time)
+}
 
-  frame = @last_frame_by(time)
+// Returns the last frame at or before a time that can be judged.
+pub inline fn Timeline.frame_at(self, time: Int) -> Size fails BadTime {
+  if not @earliest <= time <= @latest { fail @fault_of(time) }
+  @last_frame_by(time)
+}
+
+// The frame has to be the one that `frame_at` gives for that time.
+pub inline fn Timeline.instant_in(self, frame: Size, time: Time) -> Instant {
   earlier = @slot_of(frame)
   if frame == @count - 1 { return Instant { earlier, later: earlier, weight: 0 } }
 

@@ -1,0 +1,74 @@
+// Masks of the floor, with a bit for each cell, that clear a short stretch of a flight in one load.
+//
+// A game with slow balls judges each tick's stretch, and nearly all of those are far from anything.
+// Whatever is marked gets a margin of half the longest stretch, so only its middle is looked up.
+
+import ./space { Bounds, Point }
+
+// Along each axis, in millimeters. That's one tick of 30 m/s, at 60 ticks a second.
+const longest_stretch = 512
+
+const cells = 128
+const scale_bits = 32
+
+type Index = Int where 0 <= it < cells
+
+// Cuts one side of the arena into cells. It works in half millimeters, as a middle may be at one.
+type Axis { low: i32, span: u32, scale: Int where 0 <= it <= cells << scale_bits }
+  where 2 * Int(span) * scale < cells << scale_bits
+
+fn Axis.new(low: i32, high: i32) -> Axis {
+  require low <= high
+
+  span = u32(Int(high) - low)
+  Axis { low, span, scale: (cells << scale_bits) / (2 * Int(span) + 1) }
+}
+
+// The first and the last cell reach on outward for ever.
+inline fn Axis.between(self, a: Int, b: Int) -> Index {
+  ((a + b - 2 * Int(@low)).clamp(0, 2 * Int(@span)) * @scale) >> scale_bits
+}
+
+pub type Floor { x: Axis, y: Axis }
+
+pub fn Floor.new(arena: Bounds) -> Floor {
+  require arena.is_solid()
+
+  Floor { x: Axis(arena.low.x, arena.high.x), y: Axis(arena.low.y, arena.high.y) }
+}
+
+pub data Cell { x: Index, y: Index }
+
+pub inline fn is_short(from: Point, to: Point) -> Bool {
+  (x, y, z) = (Int(to.x) - from.x, Int(to.y) - from.y, Int(to.z) - from.z)
+  max(x.abs(), max(y.abs(), z.abs())) <= longest_stretch
+}
+
+pub inline fn Floor.cell_between(self, from: Point, to: Point) -> Cell {
+  Cell { x: @x.between(from.x, to.x), y: @y.between(from.y, to.y) }
+}
+
+pub type FloorMask { rows: [[u64; cells / 64]; cells] }
+
+pub const bare = FloorMask { rows: [[0; cells / 64]; cells] }
+
+// Marks the middle of every short stretch that comes within `reach` of the rectangle that has those
+// two corners.
+pub fn FloorMask.mark(edit self, floor: Floor, a: Point, b: Point, reach: u32) {
+  margin = 2 * Int(reach) + longest_stretch
+  (left, right) = (2 * Int(min(a.x, b.x)), 2 * Int(max(a.x, b.x)))
+  (near, far) = (2 * Int(min(a.y, b.y)), 2 * Int(max(a.y, b.y)))
+  (first, last) = (floor.x.between(left, -margin), floor.x.between(right, margin))
+  run = [bits_below(last + 1) & ~bits_below(first), bits_below(last - 63) & ~bits_below(first - 64)]
+  for y in floor.y.between(near, -margin)..=floor.y.between(far, margin) {
+    for half in 0..2 { @rows[y][half] |= run[half] }
+  }
+}
+
+fn bits_below(end: Int) -> u64 {
+  if end >= 64 { ~u64(0) } else { (u64(1) << max(end, 0)) - 1 }
+}
+
+pub inline fn FloorMask.has(self, cell: Cell) -> Bool {
+  ((@rows[cell.y][cell.x / 64] >> (cell.x % 64)) & 1) == 1
+}
