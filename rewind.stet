@@ -10,6 +10,8 @@ part meaning
 
 import hint
 import masks
+import ./core/bodies { Parts, parts_at_once }
+import ./core/contact
 import ./core/doors { Doors }
 import ./core/floor { Floor, FloorMask }
 import ./core/lineup { Lineup, Strip }
@@ -98,6 +100,7 @@ pub type History {
   floor: Floor,
   // A ball that's further than this from a player's feet, seen from above, misses them.
   reach: u32,
+  bodies: List<List<Parts>>,  // One for each stance.
   doors: Doors,
   door_floor: FloorMask,
   generations: List<Int?>,  // Each player's, in the newest frame.
@@ -142,6 +145,7 @@ pub fn History.new(take setup: Settings) -> History fails SettingsError {
     grid,
     floor: ground,
     door_floor,
+    bodies: setup.stances.map(boxes => bodies.parts_of(boxes, setup.ball_radius)),
     reach: settings.reach(setup),
     doors: Doors(setup.doors, setup.ball_radius, quantizer.lattice()),
     generations: List.filled(setup.players, none),
@@ -402,8 +406,8 @@ inline fn History.first_block(self, instant: Instant, path: Flight, throw: Throw
       door =
         group * group_size + masks.first_set_bit(low) + Int(is_high) * masks.first_set_bit(high)
       (low, high) = (masks.clear_first_set_bit(low), high & (high -% is_high))
-      distance =
-        path.first_contact(@settings.doors[door], @settings.ball_radius, path.length) else continue
+      distance = contact.with_door(path, @settings.doors[door], @settings.ball_radius, path.length)
+        else continue
       nearest_door = if distance < nearest { door } else { nearest_door }
       nearest = min(nearest, distance)
     }
@@ -444,16 +448,38 @@ inline fn History.first_tag(
     while key <= strip.last_key(min(last + 1, up_to)) {
       player = group * group_size + lineup.member_of(key)
       key = in_line.first_key(u32(key + 1))
-      pose = @pose_in(instant, player) else continue
-      seen = path.seen_from(pose.position, poses.nearest_heading(pose.yaw))
-      var limit = if first is some(tag) and player < tag.player { tag.distance } else { last }
-      for part, box in @settings.stances[pose.stance] {
-        distance = seen.first_contact(box, @settings.ball_radius, limit) else continue
-        first = Tag { player, stance: pose.stance, part, distance }
-        (last, limit) = (distance - 1, distance - 1)
-      }
+      limit = if first is some(tag) and player < tag.player { tag.distance } else { last }
+      tag = @tag_of(player, instant, path, limit) else continue
+      (first, last) = (tag, tag.distance - 1)
     }
   }
 
   first
+}
+
+// Where the ball first touches one player, up to that step.
+simd fn History.tag_of(
+  self,
+  player: Size,
+  instant: Instant,
+  path: Flight,
+  up_to: LastStep,
+) -> Tag? {
+  hint.no_inline()
+  pose = try @pose_in(instant, player)
+  seen = path.seen_from(pose.position, Int(pose.yaw) / 64)
+  var last = up_to, first_part = -1
+  for chunk, parts in @bodies[pose.stance] {
+    var near = u64(parts.near(seen, @settings.ball_radius, @reach))
+    while near != 0 {
+      part = chunk * parts_at_once + masks.first_set_bit(near)
+      near = masks.clear_first_set_bit(near)
+      box = @settings.stances[pose.stance][part]
+      distance = contact.with_part(seen, box, @settings.ball_radius, last) else continue
+      (first_part, last) = (part, distance - 1)
+    }
+  }
+
+  if first_part < 0 { return none }
+  Tag { player, stance: pose.stance, part: first_part, distance: last + 1 }
 }

@@ -37,17 +37,19 @@ pub fn Motion.at(self, step: Distance) -> Int { @start + @speed * step }
 pub data Flight { x: Motion, y: Motion, z: Motion, length: Distance }
 
 // Returns none if the points are more than `max_length` apart.
-pub fn Flight.between(from: Point, to: Point) -> Flight? {
+pub inline fn Flight.between(from: Point, to: Point) -> Flight? {
   (x, y, z) = (Int(to.x) - from.x, Int(to.y) - from.y, Int(to.z) - from.z)
   if max(x.abs(), max(y.abs(), z.abs())) > max_length { return none }
 
   // Rounding up keeps a step within a millimeter, so that the ball can't skip over a thin door.
   length = try Distance.of(ceil_sqrt(x * x + y * y + z * z))
-  steps = max(length, 1)
+
+  // One division serves all three axes. It's exact, since its error is under 1 in 2^62 / length.
+  inverse = (1 << 62) / max(length, 1) + 1
   Flight {
-    x: Motion { start: Int(from.x) * fine, speed: x * fine / steps },
-    y: Motion { start: Int(from.y) * fine, speed: y * fine / steps },
-    z: Motion { start: Int(from.z) * fine, speed: z * fine / steps },
+    x: Motion { start: Int(from.x) * fine, speed: x * inverse / (1 << 42) },
+    y: Motion { start: Int(from.y) * fine, speed: y * inverse / (1 << 42) },
+    z: Motion { start: Int(from.z) * fine, speed: z * inverse / (1 << 42) },
     length,
   }
 }
@@ -65,7 +67,7 @@ const sines: List<i32> = List.filled_by(headings, heading => {
 
 // Returns the same flight as a player would describe it: from their feet, with x straight ahead and
 // y to their left. The flight has to be one that `between` made.
-pub fn Flight.seen_from(self, feet: Point, heading: Heading) -> Flight {
+pub inline fn Flight.seen_from(self, feet: Point, heading: Heading) -> Flight {
   (sin, cos) = (Int(sines[heading]), Int(sines[(heading + headings / 4) % headings]))
   (x, y) = ((@x.start >> fine_bits) - feet.x, (@y.start >> fine_bits) - feet.y)
   Flight {
@@ -76,7 +78,7 @@ pub fn Flight.seen_from(self, feet: Point, heading: Heading) -> Flight {
   }
 }
 
-fn round_fine(amount: Int) -> Int { (amount + fine / 2) >> fine_bits }
+inline fn round_fine(amount: Int) -> Int { (amount + fine / 2) >> fine_bits }
 
 // How far the ball's center is outside a box along one axis, and how much a step takes off that.
 data Gap { size: Int, closing: Int }
