@@ -31,7 +31,7 @@ spec fn History.can_rewind_to(self, time: Int) -> Bool {
 
 spec fn History.is_closed_in(self, slot: Int, door: Int) -> Bool {
   @closed.get(slot * groups_of(@settings.doors.size) + door / group_size) is some(closed)
-    and has_bit(closed[door / 64 % 2], door % 64)
+    and closed.has(door % group_size)
 }
 
 // Whether the door is closed in the last frame at or before that time.

@@ -12,10 +12,12 @@ import hint
 import masks
 import ./core/bodies { Parts, parts_at_once }
 import ./core/contact
+import ./core/course { Course }
 import ./core/doors { Doors }
 import ./core/floor { Floor, FloorMask }
-import ./core/lineup { Lineup, Strip }
-import ./core/occupancy { Grid, Members, Occupancy, group_size, groups_of }
+import ./core/lineup { Strip }
+import ./core/members { Members, group_size, groups_of }
+import ./core/occupancy { Grid, Occupancy }
 import ./core/poses { Lattice, Packed, Posture, Quantizer, Spot }
 import ./core/settings
 import ./core/space
@@ -152,7 +154,7 @@ pub fn History.new(take setup: Settings) -> History fails SettingsError {
     timeline: Timeline(setup.frames, setup.rewind_limit),
     spots: List.filled(setup.frames * setup.players + group_size, poses.absent.spot),
     postures: List.filled(setup.frames * setup.players, poses.absent.posture),
-    closed: List.filled(setup.frames * groups_of(setup.doors.size), [0; 2]),
+    closed: List.filled(setup.frames * groups_of(setup.doors.size), members.nobody),
     covers: List.filled(setup.frames, Cover { spell: 0, stray: 0 }),
     player_floors: List.filled(spells_in(setup.frames), floor.bare),
     player_masks: List.filled(spells_in(setup.frames) * groups_of(setup.players), occupancy.vacant),
@@ -220,10 +222,8 @@ fn History.store_poses(edit self, slot: Size, players: [Player?]) {
 fn History.store_doors(edit self, slot: Size, closed: [Bool]) {
   groups = groups_of(closed.size)
   for group in 0..groups {
-    for half in 0..2 {
-      @closed[slot * groups + group][half] =
-        masks.bitmask_x64(k => closed.get(group * group_size + half * 64 + k) == true)
-    }
+    @closed[slot * groups + group] =
+      Members.of(member => closed.get(group * group_size + member) == true)
   }
 }
 
@@ -314,12 +314,11 @@ inline fn History.pose_in(self, instant: Instant, player: Size) -> Pose? {
 pub simd fn History.was_closed(self, time: Int, door: Size) -> Bool fails BadTime {
   require door < @settings.doors.size
 
-  closed = @closed_in(@timeline.locate(time), door / group_size)
-  ((closed[door / 64 % 2] >> (door % 64)) & 1) == 1
+  @closed_in(@timeline.slot_at(time), door / group_size).has(door % group_size)
 }
 
-fn History.closed_in(self, instant: Instant, group: Size) -> Members {
-  @closed[instant.earlier * groups_of(@settings.doors.size) + group]
+fn History.closed_in(self, slot: Size, group: Size) -> Members {
+  @closed[slot * groups_of(@settings.doors.size) + group]
 }
 
 // Says what the ball touches first, in the world as it was at that time. The time and the throw can
@@ -358,24 +357,33 @@ pub simd fn History.judge(self, time: Int, throw: Throw) -> Verdict {
   claim never allocates
   claim terminates
 
-  frame = @timeline.frame_at(time) catch reason { return :refused(:bad_time(reason)) }
+  slot = @timeline.slot_at(time) catch reason { return :refused(:bad_time(reason)) }
   if not 0 <= throw.thrower < @settings.players { return :refused(:unknown_thrower) }
-  if not floor.is_short(throw.from, throw.to) { return @follow(frame, time, throw, true, true) }
+  if not floor.is_short(throw.from, throw.to) { return @follow(slot, time, throw, true, true) }
 
   cell = @floor.cell_between(throw.from, throw.to)
   is_near_door = @door_floor.has(cell)
-  is_near_player = @player_floors[@covers[@timeline.slot_of(frame)].spell].has(cell)
+  is_near_player = @player_floors[@covers[slot].spell].has(cell)
   if is_near_door | is_near_player {
-    @follow(frame, time, throw, is_near_door, is_near_player)
+    @follow(slot, time, throw, is_near_door, is_near_player)
   } else {
     :missed
   }
 }
 
+// The first thing that the ball touches, of those that were tried so far. Doors are numbered below
+// zero, so that in a tie the lower `rank` wins.
+data Nearest { distance: Distance, rank: Int = nothing, stance: Stance = 0, part: Size = 0 }
+
+const nothing = Int.max_value()
+
 // Follows the ball, past whichever of the doors and the players it may come near.
+//
+// The functions that its loops call aren't inlined, or the compiler would first copy all that they
+// read to the stack, which takes longer than the usual single pass.
 simd fn History.follow(
   self,
-  frame: Size,
+  slot: Size,
   time: Time,
   throw: Throw,
   is_near_door: Bool,
@@ -383,103 +391,106 @@ simd fn History.follow(
 ) -> Verdict {
   hint.no_inline()
   path = Flight.between(throw.from, throw.to) else return :refused(:too_long)
-  instant = @timeline.instant_in(frame, time)
-  block = if is_near_door { @first_block(instant, path, throw) } else { none }
-  last = last_step_before(block, path)
-  if is_near_player and @first_tag(instant, path, throw, last) is some(tag) { return :tagged(tag) }
-  if block is some(door) { :blocked(door) } else { :missed }
-}
+  var nearest = Nearest { distance: path.length }
+  course = Course(throw.from, throw.to, path.length)
+  if is_near_door {
+    for group in 0..@doors.group_count() {
+      var crossed = @doors_crossed(slot, group, course)
+      while crossed.pop() is some(member) {
+        door = group * group_size + member
+        distance = contact.first(path, @settings.doors[door], @settings.ball_radius, path.length)
+          else continue
+        nearest.rank = if distance < nearest.distance + Int(nearest.rank == nothing) {
+          door - @settings.doors.size
+        } else {
+          nearest.rank
+        }
 
-fn last_step_before(found: Block?, path: Flight) -> LastStep {
-  if found is some(block) { block.distance - 1 } else { path.length }
-}
-
-inline fn History.first_block(self, instant: Instant, path: Flight, throw: Throw) -> Block? {
-  stroke = @doors.stroke(throw.from, throw.to)
-  var nearest = path.length + 1, nearest_door: Size = 0
-  for group in 0..@doors.group_count() {
-    (crossed, closed) = (@doors.crossed_by(stroke, group), @closed_in(instant, group))
-    var low = crossed[0] & closed[0], high = crossed[1] & closed[1]
-    while (low | high) != 0 {
-      // One loop takes both halves, since the end of each loop is hard to predict.
-      is_high = u64(Int(low == 0))
-      door =
-        group * group_size + masks.first_set_bit(low) + Int(is_high) * masks.first_set_bit(high)
-      (low, high) = (masks.clear_first_set_bit(low), high & (high -% is_high))
-      distance = contact.with_door(path, @settings.doors[door], @settings.ball_radius, path.length)
-        else continue
-      nearest_door = if distance < nearest { door } else { nearest_door }
-      nearest = min(nearest, distance)
+        nearest.distance = min(nearest.distance, distance)
+      }
     }
   }
 
-  if nearest <= path.length { Block { door: nearest_door, distance: nearest } } else { none }
+  if is_near_player {
+    for group in 0..groups_of(@settings.players) {
+      @try_group(slot, group, time, throw.thrower, course, path, edit nearest)
+    }
+  }
+
+  if nearest.rank == nothing { return :missed }
+  if nearest.rank < 0 {
+    return :blocked(Block { door: nearest.rank + @settings.doors.size, distance: nearest.distance })
+  }
+
+  :tagged(Tag {
+    player: nearest.rank,
+    stance: nearest.stance,
+    part: nearest.part,
+    distance: nearest.distance,
+  })
 }
 
-inline fn History.first_tag(
-  self,
-  instant: Instant,
-  path: Flight,
-  throw: Throw,
-  up_to: LastStep,
-) -> Tag? {
-  tested claim if result is some(tag) { tag.distance <= up_to }
+simd fn History.doors_crossed(self, slot: Size, group: Size, course: Course) -> Members {
+  hint.no_inline()
+  @doors.crossed_by(@doors.stroke(course), group).among(@closed_in(slot, group))
+}
 
-  cover = @covers[instant.earlier]
+// Tries the players of one group whom the ball may touch, in the order that it would get to them.
+simd fn History.try_group(
+  self,
+  slot: Size,
+  group: Size,
+  time: Time,
+  thrower: Int,
+  course: Course,
+  path: Flight,
+  edit nearest: Nearest,
+) {
+  hint.no_inline()
+  cover = @covers[slot]
+  first_player = group * group_size
+  footprint = @grid.footprint(course.from, path.point_at(nearest.distance), 0)
+  nearby = @player_masks[cover.spell * groups_of(@settings.players) + group].overlapping(footprint)
+    .without(thrower - first_player)
+  if nearby.is_empty() { return }
 
   // A spot can be up to a step off along each axis, which is under two in all.
-  strip = Strip(path, @lattice, @reach + ((Int(cover.stray) + 2) << @lattice.shift))
-  footprint = @grid.footprint(throw.from, throw.to, 0)
-  groups = groups_of(@settings.players)
-  var first: Tag? = none, last = up_to
-  for group in 0..groups {
-    var candidates = @player_masks[cover.spell * groups + group].overlapping(footprint)
-    for half in 0..2 {
-      candidates[half] &= ~(u64(Int(throw.thrower / 64 == group * 2 + half))
-        << (throw.thrower % 64))
+  strip = Strip(course, path, @lattice, @reach + ((Int(cover.stray) + 2) << @lattice.shift))
+  spots = @spots[slot * @settings.players + first_player..][..group_size]
+  var candidates = strip.holds(spots, nearest.distance).among(nearby)
+  while not candidates.is_empty() {
+    var others = copy candidates, least = Int.max_value()
+    while others.pop() is some(member) {
+      least = min(least, Int(strip.place_of(spots[member])) * group_size + member)
     }
 
-    if (candidates[0] | candidates[1]) == 0 { continue }
-    row = instant.earlier * @settings.players + group * group_size
-    in_line = Lineup(strip, @spots[row..][..group_size], candidates)
-    var key = in_line.first_key(0)
-
-    // The step after `last` is where someone with a lower number would tie.
-    while key <= strip.last_key(min(last + 1, up_to)) {
-      player = group * group_size + lineup.member_of(key)
-      key = in_line.first_key(u32(key + 1))
-      limit = if first is some(tag) and player < tag.player { tag.distance } else { last }
-      tag = @tag_of(player, instant, path, limit) else continue
-      (first, last) = (tag, tag.distance - 1)
-    }
+    if least / group_size > strip.end_at(nearest.distance) { return }
+    candidates = candidates.without(least % group_size)
+    @try_player(first_player + least % group_size, slot, time, path, edit nearest)
   }
-
-  first
 }
 
-// Where the ball first touches one player, up to that step.
-simd fn History.tag_of(
+simd fn History.try_player(
   self,
   player: Size,
-  instant: Instant,
+  slot: Size,
+  time: Time,
   path: Flight,
-  up_to: LastStep,
-) -> Tag? {
+  edit nearest: Nearest,
+) {
   hint.no_inline()
-  pose = try @pose_in(instant, player)
+  pose = @pose_in(@timeline.instant_in(slot, time), player) else return
   seen = path.seen_from(pose.position, Int(pose.yaw) / 64)
-  var last = up_to, first_part = -1
+  var last = nearest.distance - Int(player > nearest.rank)
   for chunk, parts in @bodies[pose.stance] {
-    var near = u64(parts.near(seen, @settings.ball_radius, @reach))
+    var near = u64(parts.near(seen))
     while near != 0 {
       part = chunk * parts_at_once + masks.first_set_bit(near)
       near = masks.clear_first_set_bit(near)
       box = @settings.stances[pose.stance][part]
-      distance = contact.with_part(seen, box, @settings.ball_radius, last) else continue
-      (first_part, last) = (part, distance - 1)
+      distance = contact.first(seen, box, @settings.ball_radius, last) else continue
+      nearest = Nearest { distance, rank: player, stance: pose.stance, part }
+      last = distance - 1
     }
   }
-
-  if first_part < 0 { return none }
-  Tag { player, stance: pose.stance, part: first_part, distance: last + 1 }
 }

@@ -3,11 +3,11 @@
 // over.
 
 import hint
-import ./flight { Distance, Flight, LastStep, Motion, Radius, fine, max_length }
+import ./flight { Distance, Flight, LastStep, Motion, Radius, fine }
 import ./space { Bounds }
 
 // Three squares of a gap below this add up within 64 bits. It's more than the largest radius.
-const far = 1 << 30
+type Near = Int where -(1 << 30) < it < 1 << 30
 
 // Where a box's two sides are along one axis, measured from the ball's center in fine units.
 data Sides { low: Int, high: Int, speed: Int }
@@ -57,63 +57,51 @@ inline fn Approach.first_within_reach(self) -> Int {
   (way - 1 + (speed << 33)) / speed - (1 << 33) + 1
 }
 
-// From the ball's center to the nearest point of the box.
-data Gap { x: Int, y: Int, z: Int }
-
-inline fn Approach.gap(self, step: Int) -> Gap {
-  Gap { x: @x.gap(step), y: @y.gap(step), z: @z.gap(step) }
-}
-
-inline fn Gap.is_near(self) -> Bool { ((@x + far) | (@y + far) | (@z + far)) >> 31 == 0 }
-inline fn Gap.excess(self, reach: Int) -> Int { @x * @x + @y * @y + @z * @z - reach * reach }
-
-// Returns the first step, up to `last`, at which the ball touches a box that it usually meets flat
-// on.
-pub inline fn with_door(path: Flight, box: Bounds, radius: Radius, last: LastStep) -> Distance? {
+// Returns the first step, up to `last`, at which the ball touches the box.
+pub simd fn first(path: Flight, box: Bounds, radius: Radius, last: LastStep) -> Distance? {
+  hint.no_inline()
   approach = Approach(path, box, radius)
   step = approach.first_within_reach()
   if step > last { return none }
 
-  gap = approach.gap(step)
-  if gap.is_near() and gap.excess(approach.reach) <= 0 { return step }
-  search(path, box, radius, last)
-}
+  x = Near.of(approach.x.gap(step)) else return search(path, box, radius, last)
+  y = Near.of(approach.y.gap(step)) else return search(path, box, radius, last)
+  z = Near.of(approach.z.gap(step)) else return search(path, box, radius, last)
+  excess = x * x + y * y + z * z - approach.reach * approach.reach
+  if excess <= 0 { return step }
 
-// The same, for a box that's so small that the ball often meets an edge.
-pub inline fn with_part(path: Flight, box: Bounds, radius: Radius, last: LastStep) -> Distance? {
-  approach = Approach(path, box, radius)
-  step = approach.first_within_reach()
-  if step > last { return none }
+  // The squared gap is convex, so once it has stopped shrinking it never does again.
+  slope = x * path.x.speed + y * path.y.speed + z * path.z.speed
+  if slope <= 0 { return none }
 
-  gap = approach.gap(step)
-  if gap.is_near() {
-    excess = gap.excess(approach.reach)
-    guess = step + approach.steps_to_close(gap, excess)
-    if guess <= max_length {
-      (there, before) = (approach.gap(guess), approach.gap(guess - 1))
-      if there.is_near() and before.is_near() {
-        if (there.excess(approach.reach) <= 0)
-            & ((before.excess(approach.reach) > 0) | (guess == 0)) {
-          return if guess <= last { guess } else { none }
-        }
-      }
+  // While the ball stays outside the box along the same axes, the excess after k more steps is
+  // `excess - 2 * slope * k + curve * k * k`. The guess is just past that's lower root, or else its
+  // lowest point.
+  (x_speed, y_speed, z_speed) = (closing(path.x, x), closing(path.y, y), closing(path.z, z))
+  curve = x_speed * x_speed + y_speed * y_speed + z_speed * z_speed
+  root = max((slope >> 24) * (slope >> 24) - (curve >> 20) * (excess >> 28), 1).isqrt()
+  k = (slope - ((root - 1) << 24)) / max(curve, 1) + 1
+  if 1 <= k <= 256
+      and ((approach.x.gap(step + k) - x + k * x_speed)
+          | (approach.y.gap(step + k) - y + k * y_speed)
+          | (approach.z.gap(step + k) - z + k * z_speed))
+        == 0 {
+    before = excess - (k - 1) * (2 * slope - (k - 1) * curve)
+    there = excess - k * (2 * slope - k * curve)
+    if before > 0 and there <= 0 {
+      return if step + k <= last { step + k } else { none }
     }
+
+    if before > 0 and (k - 1) * curve <= slope <= k * curve { return none }
   }
 
   search(path, box, radius, last)
 }
 
-// Guesses how many steps close the excess, if the ball stays outside the box along the same axes.
-// That's the lower root of `curve * k^2 - 2 * slope * k + excess`, rounded up.
-inline fn Approach.steps_to_close(self, gap: Gap, excess: Int) -> Int {
-  curve = (@x.curve(gap.x) + @y.curve(gap.y) + @z.curve(gap.z)) >> 20
-  slope = (gap.x * @x.speed + gap.y * @y.speed + gap.z * @z.speed) >> 24
-  left = max(excess, 0)
-  root = max(slope * slope - curve * (left >> 28), 1).isqrt()
-  (left >> 24) / max(slope + root, 1) + Int(left > 0)
+// How much a step takes off a gap. One that's closed stays closed.
+inline fn closing(motion: Motion, gap: Int) -> Int {
+  if gap == 0 { 0 } else { motion.speed }
 }
-
-inline fn Sides.curve(self, gap: Int) -> Int { @speed * @speed * Int(gap != 0) }
 
 fn search(path: Flight, box: Bounds, radius: Radius, last: LastStep) -> Distance? {
   hint.no_inline()

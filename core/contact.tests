@@ -11,9 +11,7 @@ fn near(edit rng: random.Rng, spread: Int) -> Point {
 fn flight(from: Point, to: Point) -> Flight { Flight.between(from, to) else panic("it's too long") }
 
 fn expect_same_contact(path: Flight, target: Bounds, radius: Radius, last: LastStep) {
-  searched = path.first_contact(target, radius, last)
-  expect with_door(path, target, radius, last) == searched
-  expect with_part(path, target, radius, last) == searched
+  expect first(path, target, radius, last) == path.first_contact(target, radius, last)
 }
 
 test "jumping finds the same contact as searching, and its box is never left out" (seed: u32) {
@@ -27,10 +25,8 @@ test "jumping finds the same contact as searching, and its box is never left out
     radius = min(rng.below(scale + 1), 1000) >> rng.below(3)
     expect_same_contact(path, target, radius, rng.between(-1, path.length))
     expect_same_contact(path, target, radius, path.length)
-    if path.first_contact(target, radius, path.length) is some(step) {
-      (x, y) = (path.x.at(step) / fine, path.y.at(step) / fine)
-      reach = u32((x * x + y * y).isqrt() + 3)
-      expect bodies.parts_of([target], radius)[0].near(path, radius, reach) == 1
+    if path.first_contact(target, radius, path.length) is not none {
+      expect bodies.parts_of([target], radius)[0].near(path) == 1
     }
   }
 }

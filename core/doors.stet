@@ -3,10 +3,12 @@
 // It works on coarse 16-bit outlines. It may pick a door that the ball misses, but it never leaves
 // out one that the ball touches.
 
+import hint
+import ./course { Course }
 import ./flight { Radius }
-import ./occupancy { Members, group_size }
+import ./members { Members, group_size }
 import ./poses { Lattice }
-import ./space { Bounds, Point }
+import ./space { Bounds }
 
 const lanes = 32
 const rows = group_size / lanes
@@ -63,14 +65,15 @@ pub type Stroke {
   offset: i16 where -16384 <= it <= 16384 = 0,
 }
 
-pub inline fn Doors.stroke(self, from: Point, to: Point) -> Stroke {
-  (from_x, to_x) = (@chart.x_of(from.x), @chart.x_of(to.x))
-  (from_y, to_y) = (@chart.y_of(from.y), @chart.y_of(to.y))
+pub inline fn Doors.stroke(self, course: Course) -> Stroke {
+  (from_x, to_x) = (@chart.x_of(course.from.x), @chart.x_of(course.to.x))
+  (from_y, to_y) = (@chart.y_of(course.from.y), @chart.y_of(course.to.y))
   (low_x, high_x) = (min(from_x, to_x), max(from_x, to_x))
   (low_y, high_y) = (min(from_y, to_y), max(from_y, to_y))
 
   // The outlines aren't true beyond the chart's edge, so a throw that goes there has no line.
   if min(low_x, low_y) <= -32767 or max(high_x, high_y) >= 32766 {
+    hint.cold_path()
     return Stroke {
       low_x: on_chart(low_x),
       high_x: on_chart(high_x),
@@ -79,9 +82,7 @@ pub inline fn Doors.stroke(self, from: Point, to: Point) -> Stroke {
     }
   }
 
-  // The longer part of the direction is scaled to 14 bits.
-  bits = ((high_x - low_x) | (high_y - low_y)).bit_width()
-  (across_x, across_y) = (((from_y - to_y) * 16384) >> bits, ((to_x - from_x) * 16384) >> bits)
+  (across_x, across_y) = (-course.y, course.x)
   Stroke {
     low_x: i16(low_x),
     high_x: i16(high_x),
@@ -124,5 +125,5 @@ pub inline fn Doors.crossed_by(self, stroke: Stroke, group: Size) -> Members {
     crossed[row / 2] |= u64(found) << (row % 2 * lanes)
   }
 
-  crossed
+  Members { low: crossed[0], high: crossed[1] }
 }

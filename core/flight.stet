@@ -36,10 +36,13 @@ pub fn Motion.at(self, step: Distance) -> Int { @start + @speed * step }
 
 pub data Flight { x: Motion, y: Motion, z: Motion, length: Distance }
 
+type Change = Int where -max_length <= it <= max_length
+
 // Returns none if the points are more than `max_length` apart.
 pub inline fn Flight.between(from: Point, to: Point) -> Flight? {
-  (x, y, z) = (Int(to.x) - from.x, Int(to.y) - from.y, Int(to.z) - from.z)
-  if max(x.abs(), max(y.abs(), z.abs())) > max_length { return none }
+  x = try Change.of(Int(to.x) - from.x)
+  y = try Change.of(Int(to.y) - from.y)
+  z = try Change.of(Int(to.z) - from.z)
 
   // Rounding up keeps a step within a millimeter, so that the ball can't skip over a thin door.
   length = try Distance.of(ceil_sqrt(x * x + y * y + z * z))
@@ -47,14 +50,28 @@ pub inline fn Flight.between(from: Point, to: Point) -> Flight? {
   // One division serves all three axes. It's exact, since its error is under 1 in 2^62 / length.
   inverse = (1 << 62) / max(length, 1) + 1
   Flight {
-    x: Motion { start: Int(from.x) * fine, speed: x * inverse / (1 << 42) },
-    y: Motion { start: Int(from.y) * fine, speed: y * inverse / (1 << 42) },
-    z: Motion { start: Int(from.z) * fine, speed: z * inverse / (1 << 42) },
+    x: Motion { start: Int(from.x) * fine, speed: speed_of(x, inverse) },
+    y: Motion { start: Int(from.y) * fine, speed: speed_of(y, inverse) },
+    z: Motion { start: Int(from.z) * fine, speed: speed_of(z, inverse) },
     length,
   }
 }
 
-pub fn ceil_sqrt(square: Size) -> Size {
+// Where the ball's center is at that step, rounded down.
+pub inline fn Flight.point_at(self, step: Distance) -> Point {
+  Point {
+    x: i32(@x.at(step) >> fine_bits),
+    y: i32(@y.at(step) >> fine_bits),
+    z: i32(@z.at(step) >> fine_bits),
+  }
+}
+
+// Rounds toward zero, with no branch.
+inline fn speed_of(change: Int, inverse: Int) -> Int {
+  (change * inverse + ((change >> 63) & ((1 << 42) - 1))) >> 42
+}
+
+pub inline fn ceil_sqrt(square: Size) -> Size {
   if square == 0 { 0 } else { (square - 1).isqrt() + 1 }
 }
 

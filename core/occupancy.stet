@@ -4,19 +4,12 @@
 // columns on each axis, so the players who overlap a rectangle are found by four loads, whatever
 // its size. Height is ignored, since arenas are mostly flat.
 
+import ./members { Member, Members }
 import ./space { Bounds, Point }
 
 const columns = 32
 
 type Column = Int where 0 <= it < columns
-
-// Players and doors are looked at in groups of this many, with a bit for each.
-pub const group_size = 128
-
-pub type Member = Int where 0 <= it < group_size
-pub type Members = [u64; 2]
-
-pub fn groups_of(count: Size) -> Size { (count + group_size - 1) / group_size }
 
 // A column is `1 << shift` millimeters wide. The first and the last reach on outward for ever.
 type Columns { low: i32, shift: Int where 0 <= it < 32 }
@@ -56,24 +49,23 @@ pub inline fn Grid.footprint(self, a: Point, b: Point, margin: u32) -> Footprint
 
 // For each column, the members that start in it or before it, and those that end in it or after it.
 type AxisMasks {
-  started: [Members; columns] = [[0; 2]; columns],
-  unfinished: [Members; columns] = [[0; 2]; columns],
+  started: [Members; columns] = [members.nobody; columns],
+  unfinished: [Members; columns] = [members.nobody; columns],
 }
 
 // A member who has hardly moved is already in these columns, and then nothing is written.
 fn AxisMasks.mark(edit self, member: Member, run: Run) {
-  (half, bit) = (member / 64, u64(1) << (member % 64))
-  if (@started[run.first][half] & bit) == 0 {
-    for column in run.first..columns { @started[column][half] |= bit }
+  if not @started[run.first].has(member) {
+    for column in run.first..columns { @started[column].add(member) }
   }
 
-  if (@unfinished[run.last][half] & bit) == 0 {
-    for column in 0..=run.last { @unfinished[column][half] |= bit }
+  if not @unfinished[run.last].has(member) {
+    for column in 0..=run.last { @unfinished[column].add(member) }
   }
 }
 
-inline fn AxisMasks.overlapping(self, run: Run, half: Int) -> u64 {
-  @started[run.last][half] & @unfinished[run.first][half]
+inline fn AxisMasks.overlapping(self, run: Run) -> Members {
+  @started[run.last].among(@unfinished[run.first])
 }
 
 pub type Occupancy { x: AxisMasks, y: AxisMasks }
@@ -86,10 +78,7 @@ pub fn Occupancy.mark(edit self, member: Member, footprint: Footprint) {
   @y.mark(member, footprint.y)
 }
 
-// Has a bit for every member whose footprint overlaps that one.
+// The members whose footprints overlap that one.
 pub inline fn Occupancy.overlapping(self, footprint: Footprint) -> Members {
-  [
-    @x.overlapping(footprint.x, 0) & @y.overlapping(footprint.y, 0),
-    @x.overlapping(footprint.x, 1) & @y.overlapping(footprint.y, 1),
-  ]
+  @x.overlapping(footprint.x).among(@y.overlapping(footprint.y))
 }

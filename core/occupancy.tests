@@ -1,4 +1,5 @@
 import ./flight { Flight, fine_bits }
+import ./members { group_size }
 import ./samples { at, box, everywhere }
 
 const floor = Grid(box(at(0, 0, 0), at(319, 319, 1)))
@@ -11,9 +12,9 @@ fn candidates(spots: [Point], from: Point, to: Point) -> Members {
 
 test "a throw leaves out the corners that its rectangle doesn't reach" {
   corners = [at(0, 0, 0), at(300, 20, 0), at(20, 300, 0), at(319, 319, 0)]
-  expect candidates(corners, at(0, 0, 0), at(319, 100, 0)) == [0b0011, 0]
-  expect candidates(corners, at(100, 319, 0), at(0, 0, 0)) == [0b0101, 0]
-  expect candidates(corners, at(100, 100, 0), at(200, 200, 0)) == [0, 0]
+  expect candidates(corners, at(0, 0, 0), at(319, 100, 0)) == Members { low: 0b0011, high: 0 }
+  expect candidates(corners, at(100, 319, 0), at(0, 0, 0)) == Members { low: 0b0101, high: 0 }
+  expect candidates(corners, at(100, 100, 0), at(200, 200, 0)) == members.nobody
 }
 
 type Nearby = Int where -40 <= it <= 560
@@ -31,14 +32,16 @@ test "whatever a throw passes over is a candidate, even outside the arena" (
     at((path.x.at(step) >> fine_bits) + 3, (path.y.at(step) >> fine_bits) - 3, 0)
   })
 
-  expect candidates(spots, from, to) == [~u64(0); 2]
+  expect candidates(spots, from, to) == Members.of(_ => true)
 }
 
 test "a member who is marked twice is found in both places" {
   var occupancy = vacant
   places = [at(300, 10, 0), at(10, 300, 0)].map(spot => floor.footprint(spot, spot, 0))
   for place in places { occupancy.mark(65, place) }
-  for place in places { expect occupancy.overlapping(place) == [0, 0b10] }
+  for place in places {
+    expect occupancy.overlapping(place) == Members { low: 0, high: 0b10 }
+  }
 }
 
 test "the largest arena uses all of its columns" {

@@ -77,11 +77,14 @@ const rounding_margin = 5
 pub fn reach(settings: Settings) -> u32 {
   var widest = 0
   for boxes in settings.stances {
-    for box in boxes {
-      (x, y) = (max(-Int(box.low.x), Int(box.high.x)), max(-Int(box.low.y), Int(box.high.y)))
-      widest = max(widest, ceil_sqrt(x * x + y * y))
-    }
+    for box in boxes { widest = max(widest, width_of(box)) }
   }
 
   u32(widest + settings.ball_radius + rounding_margin)
+}
+
+// How far a body's box reaches from the feet, seen from above.
+pub fn width_of(box: Bounds) -> Size {
+  (x, y) = (max(-Int(box.low.x), Int(box.high.x)), max(-Int(box.low.y), Int(box.high.y)))
+  ceil_sqrt(x * x + y * y)
 }

@@ -126,22 +126,22 @@ pub inline fn Timeline.locate(self, time: Int) -> Instant fails BadTime {
     }
   }
 
-  @instant_in(@frame_at(time), time)
+  @instant_in(@slot_at(time), time)
 }
 
-// Returns the last frame at or before a time that can be judged.
-pub inline fn Timeline.frame_at(self, time: Int) -> Size fails BadTime {
+// Returns the slot of the last frame at or before a time that can be judged.
+pub inline fn Timeline.slot_at(self, time: Int) -> Size fails BadTime {
   if not @earliest <= time <= @latest { fail @fault_of(time) }
-  @last_frame_by(time)
+  @slot_of(@last_frame_by(time))
 }
 
-// The frame has to be the one that `frame_at` gives for that time.
-pub inline fn Timeline.instant_in(self, frame: Size, time: Time) -> Instant {
-  earlier = @slot_of(frame)
-  if frame == @count - 1 { return Instant { earlier, later: earlier, weight: 0 } }
+// The slot has to be the one that `slot_at` gives for that time.
+pub inline fn Timeline.instant_in(self, earlier: Size, time: Time) -> Instant {
+  if time == @latest { return Instant { earlier, later: earlier, weight: 0 } }
 
-  (start, end) = (@time_of(frame), @time_of(frame + 1))
-  Instant { earlier, later: @slot_of(frame + 1), weight: weight_of(time - start, end - start) }
+  (start, end) = (@times[earlier], @times[earlier + 1])
+  later = if earlier + 1 < @slots { earlier + 1 } else { 0 }
+  Instant { earlier, later, weight: weight_of(time - start, end - start) }
 }
 
 // Why a time that can't be judged is refused.
@@ -208,8 +208,10 @@ fn Timeline.search_for(self, time: Int) -> Size {
   frame
 }
 
-fn weight_of(elapsed: Time, gap: Time) -> Weight {
+inline fn weight_of(elapsed: Time, gap: Time) -> Weight {
   require elapsed < gap
 
+  if elapsed < 1 << 47 { return elapsed * whole_weight / gap }
+  hint.cold_path()
   Int(i128(elapsed) * whole_weight / gap)
 }

@@ -1,0 +1,51 @@
+// Players and doors are looked at in groups, and this is a set of one group's members.
+
+import masks
+
+pub const group_size = 128
+
+pub type Member = Int where 0 <= it < group_size
+
+// A bit for each member, from the lowest bit of `low`.
+pub data Members { low: u64, high: u64 }
+
+pub const nobody = Members { low: 0, high: 0 }
+
+pub fn groups_of(count: Size) -> Size { (count + group_size - 1) / group_size }
+
+pub inline fn Members.of(is_in: fn(Member) -> Bool) -> Members {
+  Members { low: masks.bitmask_x64(k => is_in(k)), high: masks.bitmask_x64(k => is_in(64 + k)) }
+}
+
+pub inline fn Members.is_empty(self) -> Bool { (@low | @high) == 0 }
+
+pub inline fn Members.has(self, member: Member) -> Bool {
+  (((if member < 64 { @low } else { @high }) >> (member % 64)) & 1) == 1
+}
+
+pub inline fn Members.add(edit self, member: Member) {
+  if member < 64 { @low |= u64(1) << member } else { @high |= u64(1) << (member - 64) }
+}
+
+pub inline fn Members.among(self, others: Members) -> Members {
+  Members { low: @low & others.low, high: @high & others.high }
+}
+
+// A number that's outside the group changes nothing.
+pub inline fn Members.without(self, number: Int) -> Members {
+  (half, others) = (number >> 6, ~(u64(1) << (number & 63)))
+  Members {
+    low: if half == 0 { @low & others } else { @low },
+    high: if half == 1 { @high & others } else { @high },
+  }
+}
+
+// Takes out the lowest member. Which half that's in would be hard to predict, so there's no branch
+// on it.
+pub inline fn Members.pop(edit self) -> Member? {
+  if @is_empty() { return none }
+  is_high = Int(@low == 0)
+  member = masks.first_set_bit(@low) + is_high * masks.first_set_bit(@high)
+  (@low, @high) = (masks.clear_first_set_bit(@low), @high & (@high -% u64(is_high)))
+  member
+}
