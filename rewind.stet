@@ -12,7 +12,6 @@ import hint
 import masks
 import ./core/bodies { Parts, parts_at_once }
 import ./core/contact
-import ./core/course { Course }
 import ./core/doors { Doors }
 import ./core/floor { Floor, FloorMask }
 import ./core/lineup { Strip }
@@ -22,7 +21,7 @@ import ./core/poses { Lattice, Packed, Posture, Quantizer, Spot }
 import ./core/settings
 import ./core/space
 import ./core/timeline { Instant, Timeline }
-import ./core/flight { Flight, LastStep }
+import ./core/flight { Course, Flight }
 
 pub type Radius = flight.Radius
 pub type Distance = flight.Distance
@@ -87,7 +86,7 @@ Verdict is Shown {
 }
 
 // Players move little in a tick, so this many frames in a row share their masks.
-const frames_per_spell = 16
+const frames_per_spell = 32
 
 // What covers the moments from one frame until the next: the masks of that spell, and a distance
 // from each player's spot, in steps of the lattice.
@@ -359,61 +358,23 @@ pub simd fn History.judge(self, time: Int, throw: Throw) -> Verdict {
 
   slot = @timeline.slot_at(time) catch reason { return :refused(:bad_time(reason)) }
   if not 0 <= throw.thrower < @settings.players { return :refused(:unknown_thrower) }
-  if not floor.is_short(throw.from, throw.to) { return @follow(slot, time, throw, true, true) }
 
-  cell = @floor.cell_between(throw.from, throw.to)
-  is_near_door = @door_floor.has(cell)
-  is_near_player = @player_floors[@covers[slot].spell].has(cell)
-  if is_near_door | is_near_player {
-    @follow(slot, time, throw, is_near_door, is_near_player)
-  } else {
-    :missed
+  var is_near_door = true, is_near_player = true
+  if @floor.cell_of(throw.from, throw.to) is some(cell) {
+    is_near_door = @door_floor.has(cell)
+    is_near_player = @player_floors[@covers[slot].spell].has(cell)
+    if not (is_near_door | is_near_player) { return :missed }
   }
-}
 
-// The first thing that the ball touches, of those that were tried so far. Doors are numbered below
-// zero, so that in a tie the lower `rank` wins.
-data Nearest { distance: Distance, rank: Int = nothing, stance: Stance = 0, part: Size = 0 }
-
-const nothing = Int.max_value()
-
-// Follows the ball, past whichever of the doors and the players it may come near.
-//
-// The functions that its loops call aren't inlined, or the compiler would first copy all that they
-// read to the stack, which takes longer than the usual single pass.
-simd fn History.follow(
-  self,
-  slot: Size,
-  time: Time,
-  throw: Throw,
-  is_near_door: Bool,
-  is_near_player: Bool,
-) -> Verdict {
-  hint.no_inline()
-  path = Flight.between(throw.from, throw.to) else return :refused(:too_long)
-  var nearest = Nearest { distance: path.length }
-  course = Course(throw.from, throw.to, path.length)
+  course = Course.between(throw.from, throw.to) else return :refused(:too_long)
+  var nearest = Nearest { distance: course.length }
   if is_near_door {
-    for group in 0..@doors.group_count() {
-      var crossed = @doors_crossed(slot, group, course)
-      while crossed.pop() is some(member) {
-        door = group * group_size + member
-        distance = contact.first(path, @settings.doors[door], @settings.ball_radius, path.length)
-          else continue
-        nearest.rank = if distance < nearest.distance + Int(nearest.rank == nothing) {
-          door - @settings.doors.size
-        } else {
-          nearest.rank
-        }
-
-        nearest.distance = min(nearest.distance, distance)
-      }
-    }
+    for group in 0..@doors.group_count() { @try_doors(slot, group, course, throw, edit nearest) }
   }
 
   if is_near_player {
     for group in 0..groups_of(@settings.players) {
-      @try_group(slot, group, time, throw.thrower, course, path, edit nearest)
+      @try_players(slot, group, time, throw.thrower, course, edit nearest)
     }
   }
 
@@ -430,43 +391,64 @@ simd fn History.follow(
   })
 }
 
-simd fn History.doors_crossed(self, slot: Size, group: Size, course: Course) -> Members {
+// The first thing that the ball touches, of those that were tried so far. Doors are numbered below
+// zero, so that in a tie the lower `rank` wins.
+data Nearest { distance: Distance, rank: Int = nothing, stance: Stance = 0, part: Size = 0 }
+
+const nothing = Int.max_value()
+
+simd fn History.try_doors(
+  self,
+  slot: Size,
+  group: Size,
+  course: Course,
+  throw: Throw,
+  edit nearest: Nearest,
+) {
   hint.no_inline()
-  @doors.crossed_by(@doors.stroke(course), group).among(@closed_in(slot, group))
+  var crossed =
+    @doors.crossed_by(@doors.stroke(throw.from, throw.to), group).among(@closed_in(slot, group))
+  while crossed.pop() is some(member) {
+    door = group * group_size + member
+    distance =
+      contact.first_with_door(course, @settings.doors[door], @settings.ball_radius) else continue
+    is_first = distance < nearest.distance + Int(nearest.rank == nothing)
+    nearest.rank = if is_first { door - @settings.doors.size } else { nearest.rank }
+    nearest.distance = min(nearest.distance, distance)
+  }
 }
 
 // Tries the players of one group whom the ball may touch, in the order that it would get to them.
-simd fn History.try_group(
+simd fn History.try_players(
   self,
   slot: Size,
   group: Size,
   time: Time,
   thrower: Int,
   course: Course,
-  path: Flight,
   edit nearest: Nearest,
 ) {
   hint.no_inline()
   cover = @covers[slot]
   first_player = group * group_size
-  footprint = @grid.footprint(course.from, path.point_at(nearest.distance), 0)
+  footprint = @grid.footprint_of(course, nearest.distance)
   nearby = @player_masks[cover.spell * groups_of(@settings.players) + group].overlapping(footprint)
     .without(thrower - first_player)
   if nearby.is_empty() { return }
 
   // A spot can be up to a step off along each axis, which is under two in all.
-  strip = Strip(course, path, @lattice, @reach + ((Int(cover.stray) + 2) << @lattice.shift))
+  strip = Strip(course, @lattice, @reach + ((Int(cover.stray) + 2) << @lattice.shift))
   spots = @spots[slot * @settings.players + first_player..][..group_size]
   var candidates = strip.holds(spots, nearest.distance).among(nearby)
   while not candidates.is_empty() {
-    var others = copy candidates, least = Int.max_value()
+    var others = copy candidates, least: Size = 1 << 56
     while others.pop() is some(member) {
       least = min(least, Int(strip.place_of(spots[member])) * group_size + member)
     }
 
     if least / group_size > strip.end_at(nearest.distance) { return }
     candidates = candidates.without(least % group_size)
-    @try_player(first_player + least % group_size, slot, time, path, edit nearest)
+    @try_player(first_player + least % group_size, slot, time, course, edit nearest)
   }
 }
 
@@ -475,12 +457,12 @@ simd fn History.try_player(
   player: Size,
   slot: Size,
   time: Time,
-  path: Flight,
+  course: Course,
   edit nearest: Nearest,
 ) {
   hint.no_inline()
   pose = @pose_in(@timeline.instant_in(slot, time), player) else return
-  seen = path.seen_from(pose.position, Int(pose.yaw) / 64)
+  seen = course.seen_from(pose.position, Int(pose.yaw) / 64)
   var last = nearest.distance - Int(player > nearest.rank)
   for chunk, parts in @bodies[pose.stance] {
     var near = u64(parts.near(seen))

@@ -7,7 +7,8 @@ import ./tests/matches { random_match }
 // The plain version, which tries every door and every box of every player, all the way along.
 fn History.judge_plainly(self, time: Int, throw: Throw) -> Verdict {
   _ = @pose_at(time, 0) catch reason { return :refused(:bad_time(reason)) }
-  path = Flight.between(throw.from, throw.to) else return :refused(:too_long)
+  course = Course.between(throw.from, throw.to) else return :refused(:too_long)
+  path = course.flight()
   var contacts = List<(Int, Verdict)>()
   for door, space in @settings.doors {
     if not @was_closed(time, door) { continue }
@@ -18,7 +19,7 @@ fn History.judge_plainly(self, time: Int, throw: Throw) -> Verdict {
   for number in 0..@settings.players {
     if number == throw.thrower { continue }
     pose = @pose_at(time, number) else continue
-    seen = path.seen_from(pose.position, Int(pose.yaw) / 64)
+    seen = course.seen_from(pose.position, Int(pose.yaw) / 64)
     for part, space in @settings.stances[pose.stance] {
       distance = seen.first_contact(space, @settings.ball_radius, path.length) else continue
       contacts.push(

@@ -1,7 +1,6 @@
 // Picks out the boxes of a body that a flight passes close to, several at once. It may pick one
 // that the ball misses, but it never leaves out one that the ball touches.
 
-import hint
 import ./flight { Flight, Radius, fine, fine_bits }
 import ./settings
 import ./space { Bounds }
@@ -72,8 +71,7 @@ inline fn limited(reading: Int) -> i32 { i32(reading.clamp(-(1 << 30), 1 << 30))
 
 // Has a bit for each box that the flight's line passes close to, both from above and from the side.
 // The flight is as the player sees it.
-pub simd fn Parts.near(self, seen: Flight) -> u8 {
-  hint.no_inline()
+pub inline fn Parts.near(self, seen: Flight) -> u8 {
   (x, y, z) = (seen.x.start >> fine_bits, seen.y.start >> fine_bits, seen.z.start >> fine_bits)
   (speed_x, speed_y) = (seen.x.speed, seen.y.speed)
   coarser_by = dropped_bits + @shift

@@ -3,7 +3,7 @@
 // over.
 
 import hint
-import ./flight { Distance, Flight, LastStep, Motion, Radius, fine }
+import ./flight { Course, Distance, Flight, LastStep, Motion, Radius, Speed, fine, moved }
 import ./space { Bounds }
 
 // Three squares of a gap below this add up within 64 bits. It's more than the largest radius.
@@ -49,12 +49,7 @@ inline fn Approach.first_within_reach(self) -> Int {
   (x_way, y_way) = (@x.way_to_go(@reach), @y.way_to_go(@reach))
   (x_speed, y_speed) = (@x.speed.abs(), @y.speed.abs())
   is_x = (x_way >> 16) * y_speed >= (y_way >> 16) * x_speed
-  way = if is_x { x_way } else { y_way }
-  speed = max(if is_x { x_speed } else { y_speed }, 1)
-
-  // This is `way.ceil_div(speed)`, lifted above 32 bits. The compiler has a branch for numbers that
-  // fit in those, which would be hard to predict.
-  (way - 1 + (speed << 33)) / speed - (1 << 33) + 1
+  steps_to_cover(if is_x { x_way } else { y_way }, if is_x { x_speed } else { y_speed })
 }
 
 // Returns the first step, up to `last`, at which the ball touches the box.
@@ -67,11 +62,11 @@ pub simd fn first(path: Flight, box: Bounds, radius: Radius, last: LastStep) -> 
   x = Near.of(approach.x.gap(step)) else return search(path, box, radius, last)
   y = Near.of(approach.y.gap(step)) else return search(path, box, radius, last)
   z = Near.of(approach.z.gap(step)) else return search(path, box, radius, last)
-  excess = x * x + y * y + z * z - approach.reach * approach.reach
+  excess = excess_of(x, y, z, radius)
   if excess <= 0 { return step }
 
   // The squared gap is convex, so once it has stopped shrinking it never does again.
-  slope = x * path.x.speed + y * path.y.speed + z * path.z.speed
+  slope = slope_of(x, y, z, path)
   if slope <= 0 { return none }
 
   // While the ball stays outside the box along the same axes, the excess after k more steps is
@@ -96,6 +91,44 @@ pub simd fn first(path: Flight, box: Bounds, radius: Radius, last: LastStep) -> 
   }
 
   search(path, box, radius, last)
+}
+
+// How much more the squared gap is than the squared radius.
+fn excess_of(x: Near, y: Near, z: Near, radius: Radius) -> Int {
+  x * x + y * y + z * z - (radius * fine) * (radius * fine)
+}
+
+// Half of how fast the squared gap is shrinking.
+fn slope_of(x: Near, y: Near, z: Near, path: Flight) -> Int {
+  x * path.x.speed + y * path.y.speed + z * path.z.speed
+}
+
+// The same as `first`, for a box so large that the ball usually meets the flat of an upright side.
+pub inline fn first_with_door(course: Course, box: Bounds, radius: Radius) -> Distance? {
+  (low_x, high_x) = (Int(box.low.x) - course.from.x, Int(box.high.x) - course.from.x)
+  (low_y, high_y) = (Int(box.low.y) - course.from.y, Int(box.high.y) - course.from.y)
+  x_way = (if course.x < 0 { -high_x } else { low_x }) - radius
+  y_way = (if course.y < 0 { -high_y } else { low_y }) - radius
+  is_x = x_way * course.y.abs() > y_way * course.x.abs()
+  way = if is_x { x_way } else { y_way }
+  if way > 0 {
+    step = steps_to_cover(way * fine, (if is_x { course.x } else { course.y }).abs())
+    if step > course.length { return none }
+
+    aside = moved(if is_x { course.y } else { course.x }, step)
+    height = course.from.z + moved(course.z, step)
+    (low, high) = (if is_x { low_y } else { low_x }, if is_x { high_y } else { high_x })
+    if low <= aside < high and box.low.z <= height < box.high.z { return step }
+  }
+
+  first(course.flight(), box, radius, course.length)
+}
+
+// This is `way.ceil_div(speed)`, lifted above 32 bits. The compiler has a branch for numbers that
+// fit in those, which would be hard to predict. With no speed, it's as if there were the least.
+inline fn steps_to_cover(way: Size, speed: Size) -> Int {
+  least = max(speed, 1)
+  (way - 1 + (least << 33)) / least - (1 << 33) + 1
 }
 
 // How much a step takes off a gap. One that's closed stays closed.

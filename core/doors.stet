@@ -4,11 +4,10 @@
 // out one that the ball touches.
 
 import hint
-import ./course { Course }
 import ./flight { Radius }
 import ./members { Members, group_size }
 import ./poses { Lattice }
-import ./space { Bounds }
+import ./space { Bounds, Point }
 
 const lanes = 32
 const rows = group_size / lanes
@@ -31,7 +30,7 @@ inline fn Chart.y_of(self, y: Int) -> Int { (y - @middle_y) >> @shift }
 
 inline fn on_chart(place: Int) -> i16 { i16(place.clamp(-32768, 32767)) }
 
-pub type Doors { chart: Chart, groups: List<Outlines> }
+pub type Doors { chart: Chart, count: Size, groups: List<Outlines> }
 
 pub fn Doors.new(boxes: [Bounds], radius: Radius, lattice: Lattice) -> Doors {
   chart = Chart { middle_x: lattice.middle_x, middle_y: lattice.middle_y, shift: lattice.shift + 1 }
@@ -49,7 +48,7 @@ pub fn Doors.new(boxes: [Bounds], radius: Radius, lattice: Lattice) -> Doors {
     outlines.y[1][row][lane] = on_chart(chart.y_of(box.high.y + margin) + 1)
   }
 
-  Doors { chart, groups }
+  Doors { chart, count: boxes.size, groups }
 }
 
 pub fn Doors.group_count(self) -> Size { @groups.size }
@@ -65,9 +64,9 @@ pub type Stroke {
   offset: i16 where -16384 <= it <= 16384 = 0,
 }
 
-pub inline fn Doors.stroke(self, course: Course) -> Stroke {
-  (from_x, to_x) = (@chart.x_of(course.from.x), @chart.x_of(course.to.x))
-  (from_y, to_y) = (@chart.y_of(course.from.y), @chart.y_of(course.to.y))
+pub inline fn Doors.stroke(self, from: Point, to: Point) -> Stroke {
+  (from_x, to_x) = (@chart.x_of(from.x), @chart.x_of(to.x))
+  (from_y, to_y) = (@chart.y_of(from.y), @chart.y_of(to.y))
   (low_x, high_x) = (min(from_x, to_x), max(from_x, to_x))
   (low_y, high_y) = (min(from_y, to_y), max(from_y, to_y))
 
@@ -82,7 +81,8 @@ pub inline fn Doors.stroke(self, course: Course) -> Stroke {
     }
   }
 
-  (across_x, across_y) = (-course.y, course.x)
+  bits = ((high_x - low_x) | (high_y - low_y)).bit_width()
+  (across_x, across_y) = (((from_y - to_y) * 16384) >> bits, ((to_x - from_x) * 16384) >> bits)
   Stroke {
     low_x: i16(low_x),
     high_x: i16(high_x),
@@ -110,6 +110,7 @@ pub inline fn Doors.crossed_by(self, stroke: Stroke, group: Size) -> Members {
   (least_x, least_y) = (Int(stroke.across_x < 0), Int(stroke.across_y < 0))
   var crossed = [u64(0); 2]
   for row in 0..rows {
+    if group * group_size + row * lanes >= @count { break }
     var found: u32 = 0
     for k in 0..lanes {
       overlaps = (x[0][row][k] <= stroke.high_x)

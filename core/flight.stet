@@ -3,6 +3,7 @@
 // The ball advances a millimeter at a time, and the answer is the first of those steps at which it
 // touches. Positions along the way are in fine units, of which a millimeter has `fine`.
 
+import arrays
 import math { tau }
 
 part lemmas/flight
@@ -36,35 +37,49 @@ pub fn Motion.at(self, step: Distance) -> Int { @start + @speed * step }
 
 pub data Flight { x: Motion, y: Motion, z: Motion, length: Distance }
 
+// A flight through the world, which starts on a whole millimeter and has steps of at most one.
+pub data Course { from: Point, x: Speed, y: Speed, z: Speed, length: Distance }
+
+pub type Speed = Int where -fine <= it <= fine
+
 type Change = Int where -max_length <= it <= max_length
 
 // Returns none if the points are more than `max_length` apart.
-pub inline fn Flight.between(from: Point, to: Point) -> Flight? {
+pub inline fn Course.between(from: Point, to: Point) -> Course? {
   x = try Change.of(Int(to.x) - from.x)
   y = try Change.of(Int(to.y) - from.y)
   z = try Change.of(Int(to.z) - from.z)
 
   // Rounding up keeps a step within a millimeter, so that the ball can't skip over a thin door.
-  length = try Distance.of(ceil_sqrt(x * x + y * y + z * z))
+  length = try Distance.of(ceil_sqrt(squared_length(x, y, z)))
 
   // One division serves all three axes. It's exact, since its error is under 1 in 2^62 / length.
   inverse = (1 << 62) / max(length, 1) + 1
+  Course { from, x: speed_of(x, inverse), y: speed_of(y, inverse), z: speed_of(z, inverse), length }
+}
+
+fn squared_length(x: Change, y: Change, z: Change) -> Size { x * x + y * y + z * z }
+
+pub fn Course.flight(self) -> Flight {
   Flight {
-    x: Motion { start: Int(from.x) * fine, speed: speed_of(x, inverse) },
-    y: Motion { start: Int(from.y) * fine, speed: speed_of(y, inverse) },
-    z: Motion { start: Int(from.z) * fine, speed: speed_of(z, inverse) },
-    length,
+    x: Motion { start: Int(@from.x) * fine, speed: @x },
+    y: Motion { start: Int(@from.y) * fine, speed: @y },
+    z: Motion { start: Int(@from.z) * fine, speed: @z },
+    length: @length,
   }
 }
 
-// Where the ball's center is at that step, rounded down.
-pub inline fn Flight.point_at(self, step: Distance) -> Point {
-  Point {
-    x: i32(@x.at(step) >> fine_bits),
-    y: i32(@y.at(step) >> fine_bits),
-    z: i32(@z.at(step) >> fine_bits),
-  }
-}
+pub fn Flight.between(from: Point, to: Point) -> Flight? { Course.between(from, to)?.flight() }
+
+// How far that many steps take the ball along one axis, in millimeters and rounded down.
+pub fn moved(speed: Speed, steps: Distance) -> Int { (speed * steps) >> fine_bits }
+
+// A speed with only its top bits, so that the product of that and an i16 fits in 30 bits.
+pub type Bearing = Int where -(1 << bearing_bits) <= it <= 1 << bearing_bits
+
+pub const bearing_bits = 14
+
+pub fn bearing(speed: Speed) -> Bearing { speed >> (fine_bits - bearing_bits) }
 
 // Rounds toward zero, with no branch.
 inline fn speed_of(change: Int, inverse: Int) -> Int {
@@ -75,22 +90,24 @@ pub inline fn ceil_sqrt(square: Size) -> Size {
   if square == 0 { 0 } else { (square - 1).isqrt() + 1 }
 }
 
-const sines: List<i32> = List.filled_by(headings, heading => {
+type Sine = i32 where -fine <= it <= fine
+
+const sines: [Sine; headings] = arrays.filled_by(heading => {
   i32(
     ((tau * F64(heading) / F64(headings)).sin() * F64(fine)).round().to_int()
       else panic("a sine is finite")
   )
 })
 
-// Returns the same flight as a player would describe it: from their feet, with x straight ahead and
-// y to their left. The flight has to be one that `between` made.
-pub inline fn Flight.seen_from(self, feet: Point, heading: Heading) -> Flight {
+// Returns the flight as a player would describe it: from their feet, with x straight ahead and y to
+// their left.
+pub inline fn Course.seen_from(self, feet: Point, heading: Heading) -> Flight {
   (sin, cos) = (Int(sines[heading]), Int(sines[(heading + headings / 4) % headings]))
-  (x, y) = ((@x.start >> fine_bits) - feet.x, (@y.start >> fine_bits) - feet.y)
+  (x, y) = (Int(@from.x) - feet.x, Int(@from.y) - feet.y)
   Flight {
-    x: Motion { start: x * cos + y * sin, speed: round_fine(@x.speed * cos + @y.speed * sin) },
-    y: Motion { start: y * cos - x * sin, speed: round_fine(@y.speed * cos - @x.speed * sin) },
-    z: Motion { start: @z.start - Int(feet.z) * fine, speed: @z.speed },
+    x: Motion { start: x * cos + y * sin, speed: round_fine(@x * cos + @y * sin) },
+    y: Motion { start: y * cos - x * sin, speed: round_fine(@y * cos - @x * sin) },
+    z: Motion { start: (Int(@from.z) - feet.z) * fine, speed: @z },
     length: @length,
   }
 }

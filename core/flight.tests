@@ -1,7 +1,8 @@
 import random
 import ./samples { at, box, everywhere }
 
-fn flight(from: Point, to: Point) -> Flight { Flight.between(from, to) else panic("it's too long") }
+fn course(from: Point, to: Point) -> Course { Course.between(from, to) else panic("it's too long") }
+fn flight(from: Point, to: Point) -> Flight { course(from, to).flight() }
 
 fn contact(path: Flight, target: Bounds, radius: Radius) -> Distance? {
   path.first_contact(target, radius, path.length)
@@ -36,7 +37,7 @@ test "a flight can be a kilometer long, and no longer" {
 }
 
 test "a player who faces along y has the world's x on their right" {
-  seen = flight(at(130, 500, 70), at(130, 200, 70)).seen_from(at(100, 100, 20), headings / 4)
+  seen = course(at(130, 500, 70), at(130, 200, 70)).seen_from(at(100, 100, 20), headings / 4)
   expect seen == flight(at(400, -30, 50), at(100, -30, 50))
 }
 
@@ -70,7 +71,7 @@ fn near(edit rng: random.Rng, spread: Int) -> Point {
 test "skipping ahead finds the same contact as trying every step" (seed: u32) {
   var rng = random.new(seed)
   for scale in [4, 20, 100, max_radius] {
-    path = flight(near(edit rng, scale), near(edit rng, scale))
+    path = course(near(edit rng, scale), near(edit rng, scale))
       .seen_from(at(0, 0, 0), rng.below(headings))
     low = near(edit rng, scale / 2)
     target = box(
@@ -99,5 +100,5 @@ test "nothing overflows at the ends of the world" (
   )
   path = flight(start, end)
   expect contact(path, everywhere, max_radius) == 0
-  _ = contact(path.seen_from(feet, heading), target, max_radius)
+  _ = contact(course(start, end).seen_from(feet, heading), target, max_radius)
 }

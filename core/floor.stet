@@ -6,7 +6,8 @@
 import ./space { Bounds, Point }
 
 // Along each axis, in millimeters. That's one tick of 30 m/s, at 60 ticks a second.
-const longest_stretch = 512
+const longest_stretch = 1 << stretch_bits
+const stretch_bits = 9
 
 const cells = 128
 const scale_bits = 32
@@ -14,19 +15,25 @@ const scale_bits = 32
 type Index = Int where 0 <= it < cells
 
 // Cuts one side of the arena into cells. It works in half millimeters, as a middle may be at one.
-type Axis { low: i32, span: u32, scale: Int where 0 <= it <= cells << scale_bits }
-  where 2 * Int(span) * scale < cells << scale_bits
+type Axis {
+  low: Int where -(1 << 32) <= it < 1 << 32,
+  span: Int where 0 <= it < 1 << 33,
+  scale: Int where 0 <= it <= cells << scale_bits,
+} where span * scale < cells << scale_bits
 
 fn Axis.new(low: i32, high: i32) -> Axis {
   require low <= high
 
-  span = u32(Int(high) - low)
-  Axis { low, span, scale: (cells << scale_bits) / (2 * Int(span) + 1) }
+  span = 2 * (Int(high) - low)
+  Axis { low: 2 * Int(low), span, scale: (cells << scale_bits) / (span + 1) }
 }
 
-// The first and the last cell reach on outward for ever.
-inline fn Axis.between(self, a: Int, b: Int) -> Index {
-  ((a + b - 2 * Int(@low)).clamp(0, 2 * Int(@span)) * @scale) >> scale_bits
+inline fn Axis.cell_of(self, halves: Int) -> Index? {
+  if 0 <= halves - @low <= @span { ((halves - @low) * @scale) >> scale_bits } else { none }
+}
+
+fn Axis.nearest_cell(self, halves: Int) -> Index {
+  ((halves - @low).clamp(0, @span) * @scale) >> scale_bits
 }
 
 pub type Floor { x: Axis, y: Axis }
@@ -39,13 +46,15 @@ pub fn Floor.new(arena: Bounds) -> Floor {
 
 pub data Cell { x: Index, y: Index }
 
-pub inline fn is_short(from: Point, to: Point) -> Bool {
+// The cell that has the middle of a stretch, if that's short and over the arena.
+pub inline fn Floor.cell_of(self, from: Point, to: Point) -> Cell? {
   (x, y, z) = (Int(to.x) - from.x, Int(to.y) - from.y, Int(to.z) - from.z)
-  max(x.abs(), max(y.abs(), z.abs())) <= longest_stretch
-}
+  if ((x + longest_stretch) | (y + longest_stretch) | (z + longest_stretch)) >> (stretch_bits + 1)
+      != 0 {
+    return none
+  }
 
-pub inline fn Floor.cell_between(self, from: Point, to: Point) -> Cell {
-  Cell { x: @x.between(from.x, to.x), y: @y.between(from.y, to.y) }
+  Cell { x: try @x.cell_of(Int(from.x) + to.x), y: try @y.cell_of(Int(from.y) + to.y) }
 }
 
 pub type FloorMask { rows: [[u64; cells / 64]; cells] }
@@ -58,9 +67,9 @@ pub fn FloorMask.mark(edit self, floor: Floor, a: Point, b: Point, reach: u32) {
   margin = 2 * Int(reach) + longest_stretch
   (left, right) = (2 * Int(min(a.x, b.x)), 2 * Int(max(a.x, b.x)))
   (near, far) = (2 * Int(min(a.y, b.y)), 2 * Int(max(a.y, b.y)))
-  (first, last) = (floor.x.between(left, -margin), floor.x.between(right, margin))
+  (first, last) = (floor.x.nearest_cell(left - margin), floor.x.nearest_cell(right + margin))
   run = [bits_below(last + 1) & ~bits_below(first), bits_below(last - 63) & ~bits_below(first - 64)]
-  for y in floor.y.between(near, -margin)..=floor.y.between(far, margin) {
+  for y in floor.y.nearest_cell(near - margin)..=floor.y.nearest_cell(far + margin) {
     for half in 0..2 { @rows[y][half] |= run[half] }
   }
 }

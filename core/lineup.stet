@@ -3,8 +3,7 @@
 // It works on a whole group's packed spots at once, seen from above, before any is unpacked or
 // blended. It may pick a player whom the ball misses, but it never leaves out one that it touches.
 
-import ./course { Course, Part }
-import ./flight { Distance, Flight, fine_bits }
+import ./flight { Bearing, Course, Distance, bearing, bearing_bits, fine_bits }
 import ./members { Members, group_size }
 import ./poses { Lattice, Spot }
 
@@ -17,7 +16,13 @@ type Margin = Int where 0 <= it < 1 << 52
 // Readings are modulo 2^32, which can make a far spot look near, but never a near one look far.
 data Gauge { x: i16, y: i16, zero: u32 }
 
-inline fn Gauge.new(x: Part, y: Part, course: Course, lattice: Lattice, margin: Margin) -> Gauge {
+inline fn Gauge.new(
+  x: Bearing,
+  y: Bearing,
+  course: Course,
+  lattice: Lattice,
+  margin: Margin,
+) -> Gauge {
   start = x * (course.from.x - lattice.middle_x) + y * (course.from.y - lattice.middle_y)
   Gauge {
     x: i16(x >> lattice.x_finer_by),
@@ -41,16 +46,18 @@ pub type Strip {
   pace_bits: Int where 0 <= it < 64,
 }
 
-pub inline fn Strip.new(course: Course, path: Flight, lattice: Lattice, reach: Reach) -> Strip {
-  // The ball lags its line by under 2 mm, and rounding the direction moves a reading at the far end
-  // by under 2 for each millimeter. A gauge's own rounding is under 2^15 on the finer axis, and
-  // under 1 at its zero.
-  margin = (((reach + 2) * course.norm + (2 << course.size_bits)) >> lattice.shift) + (1 << 15) + 2
+pub inline fn Strip.new(course: Course, lattice: Lattice, reach: Reach) -> Strip {
+  (x, y) = (bearing(course.x), bearing(course.y))
+
+  // Rounding lengthens the direction by under 2, and turns it by under 2 in each step. A gauge's
+  // own rounding is under 2^15 on the finer axis, and under 1 at its zero.
+  margin =
+    ((reach * ((1 << bearing_bits) + 2) + 2 * course.length) >> lattice.shift) + (1 << 15) + 2
   Strip {
-    across: Gauge(-course.y, course.x, course, lattice, margin),
-    along: Gauge(course.x, course.y, course, lattice, margin),
+    across: Gauge(-y, x, course, lattice, margin),
+    along: Gauge(x, y, course, lattice, margin),
     margin,
-    pace: course.x * path.x.speed + course.y * path.y.speed,
+    pace: x * course.x + y * course.y,
     pace_bits: fine_bits + lattice.shift,
   }
 }

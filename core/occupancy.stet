@@ -4,10 +4,11 @@
 // columns on each axis, so the players who overlap a rectangle are found by four loads, whatever
 // its size. Height is ignored, since arenas are mostly flat.
 
+import ./flight { Course, Distance, moved }
 import ./members { Member, Members }
 import ./space { Bounds, Point }
 
-const columns = 32
+const columns = 16
 
 type Column = Int where 0 <= it < columns
 
@@ -31,6 +32,14 @@ inline fn Columns.run(self, a: i32, b: i32, margin: u32) -> Run {
   Run { first: @at(Int(min(a, b)) - margin), last: @at(Int(max(a, b)) + margin) }
 }
 
+// A run that leaves the grid at either end is widened to its edge, which takes one test and not
+// two.
+inline fn Columns.run_from(self, start: i32, change: Int) -> Run {
+  offset = Int(start) - @low
+  (first, last) = ((offset + min(change, 0)) >> @shift, (offset + max(change, 0)) >> @shift)
+  Run { first: Column.of(first) else 0, last: Column.of(last) else columns - 1 }
+}
+
 pub type Grid { x: Columns, y: Columns }
 
 // A rectangle of the floor.
@@ -45,6 +54,14 @@ pub fn Grid.new(arena: Bounds) -> Grid {
 // Covers the rectangle that has those two corners, and a margin all round it.
 pub inline fn Grid.footprint(self, a: Point, b: Point, margin: u32) -> Footprint {
   Footprint { x: @x.run(a.x, b.x, margin), y: @y.run(a.y, b.y, margin) }
+}
+
+// Covers the first steps of a course.
+pub inline fn Grid.footprint_of(self, course: Course, steps: Distance) -> Footprint {
+  Footprint {
+    x: @x.run_from(course.from.x, moved(course.x, steps)),
+    y: @y.run_from(course.from.y, moved(course.y, steps)),
+  }
 }
 
 // For each column, the members that start in it or before it, and those that end in it or after it.

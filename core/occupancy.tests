@@ -7,7 +7,8 @@ const floor = Grid(box(at(0, 0, 0), at(319, 319, 1)))
 fn candidates(spots: [Point], from: Point, to: Point) -> Members {
   var occupancy = vacant
   for member, spot in spots { occupancy.mark(member, floor.footprint(spot, spot, 3)) }
-  occupancy.overlapping(floor.footprint(from, to, 0))
+  course = Course.between(from, to) else panic("it's too long")
+  occupancy.overlapping(floor.footprint_of(course, course.length))
 }
 
 test "a throw leaves out the corners that its rectangle doesn't reach" {
@@ -46,5 +47,5 @@ test "a member who is marked twice is found in both places" {
 
 test "the largest arena uses all of its columns" {
   grid = Grid(everywhere)
-  expect grid.x.at(-(1 << 40)) == 0 and grid.x.at(0) == 16 and grid.x.at(1 << 40) == 31
+  expect grid.x.at(-(1 << 40)) == 0 and grid.x.at(0) == 8 and grid.x.at(1 << 40) == 15
 }
