@@ -13,15 +13,15 @@ import masks
 import ./core/bodies { Parts, parts_at_once }
 import ./core/contact
 import ./core/doors { Doors }
+import ./core/flight { Course, Flight }
 import ./core/floor { Floor, FloorMask }
 import ./core/lineup { Strip }
 import ./core/members { Members, group_size, groups_of }
-import ./core/occupancy { Grid, Occupancy }
-import ./core/poses { Lattice, Packed, Posture, Quantizer, Spot }
+import ./core/poses { Packed, Posture, Quantizer, Spot }
 import ./core/settings
 import ./core/space
 import ./core/timeline { Instant, Timeline }
-import ./core/flight { Course, Flight }
+import ./core/whereabouts { Row, Whereabouts }
 
 pub type Radius = flight.Radius
 pub type Distance = flight.Distance
@@ -85,38 +85,22 @@ Verdict is Shown {
   }
 }
 
-// Players move little in a tick, so this many frames in a row share their masks.
-const frames_per_spell = 32
-
-// What covers the moments from one frame until the next: the masks of that spell, and a distance
-// from each player's spot, in steps of the lattice.
-data Cover { spell: u32, stray: u32 }
-
 // All of its memory is allocated when it's made.
 pub type History {
   settings: Settings,
   quantizer: Quantizer,
-  lattice: Lattice,
-  grid: Grid,
   floor: Floor,
-  // A ball that's further than this from a player's feet, seen from above, misses them.
-  reach: u32,
   bodies: List<List<Parts>>,  // One for each stance.
   doors: Doors,
   door_floor: FloorMask,
   generations: List<Int?>,  // Each player's, in the newest frame.
   timeline: Timeline,
+  whereabouts: Whereabouts,
 
   // Each of these has a row for each slot of the timeline.
   spots: List<Spot>,  // There's room at the end to read a whole group from the last row.
   postures: List<Posture>,
   closed: List<Members>,  // A bit for each door.
-  covers: List<Cover>,
-
-  // These have a row for each spell. Spells are a ring too, which outlasts the frames'.
-  player_floors: List<FloorMask>,
-  player_masks: List<Occupancy>,
-  frames_in_spell: Size = 0,
 }
   claim @postures.size == @timeline.capacity() * @settings.players
     and @spots.size == @postures.size + group_size
@@ -132,7 +116,6 @@ pub fn History.new(take setup: Settings) -> History fails SettingsError {
   }
 
   setup.validate()
-  grid = Grid(setup.arena)
   quantizer = Quantizer(setup.arena)
   ground = Floor(setup.arena)
   var door_floor = floor.bare
@@ -142,27 +125,19 @@ pub fn History.new(take setup: Settings) -> History fails SettingsError {
 
   History {
     quantizer,
-    lattice: quantizer.lattice(),
-    grid,
     floor: ground,
     door_floor,
     bodies: setup.stances.map(boxes => bodies.parts_of(boxes, setup.ball_radius)),
-    reach: settings.reach(setup),
     doors: Doors(setup.doors, setup.ball_radius, quantizer.lattice()),
     generations: List.filled(setup.players, none),
     timeline: Timeline(setup.frames, setup.rewind_limit),
+    whereabouts: Whereabouts(setup),
     spots: List.filled(setup.frames * setup.players + group_size, poses.absent.spot),
     postures: List.filled(setup.frames * setup.players, poses.absent.posture),
     closed: List.filled(setup.frames * groups_of(setup.doors.size), members.nobody),
-    covers: List.filled(setup.frames, Cover { spell: 0, stray: 0 }),
-    player_floors: List.filled(spells_in(setup.frames), floor.bare),
-    player_masks: List.filled(spells_in(setup.frames) * groups_of(setup.players), occupancy.vacant),
     settings: setup,
   }
 }
-
-// The most spells that so many frames in a row can be in.
-fn spells_in(frames: Int) -> Int { (frames - 1).ceil_div(frames_per_spell) + 1 }
 
 // The time of the newest frame.
 pub fn History.now(self) -> Time? { @timeline.now() }
@@ -200,8 +175,18 @@ pub fn History.record(edit self, time: Time, players: [Player?], closed: [Bool])
   slot = @timeline.add(time)
   @store_poses(slot, players)
   @store_doors(slot, closed)
-  if previous is some(earlier) { @cover_moves(earlier, slot) }
-  @cover_frame(slot, if previous is some(earlier) { @covers[earlier].spell } else { 0 })
+  @whereabouts.add(
+    row_of(previous else slot, @spots, @postures, players.size),
+    row_of(slot, @spots, @postures, players.size),
+  )
+}
+
+fn row_of(slot: Size, spots: [Spot], postures: [Posture], players: Size) -> Row {
+  Row {
+    slot,
+    spots: spots[slot * players..][..players],
+    postures: postures[slot * players..][..players],
+  }
 }
 
 fn History.store_poses(edit self, slot: Size, players: [Player?]) {
@@ -224,50 +209,6 @@ fn History.store_doors(edit self, slot: Size, closed: [Bool]) {
     @closed[slot * groups + group] =
       Members.of(member => closed.get(group * group_size + member) == true)
   }
-}
-
-// Widens the earlier frame's cover, to take in the way to the later one.
-fn History.cover_moves(edit self, earlier: Size, later: Size) {
-  var furthest = 0
-  for player in 0..@settings.players {
-    if not @packed(later, player).is_continuous() { continue }
-    from = @quantizer.unpack(@packed(earlier, player))?.position else continue
-    to = @quantizer.unpack(@packed(later, player))?.position else continue
-    @mark(@covers[earlier].spell, player, from, to)
-    (x, y) = ((Int(to.x) - from.x).abs(), (Int(to.y) - from.y).abs())
-    furthest = max(furthest, max(x, y) + min(x, y) / 2 + 1)
-  }
-
-  @covers[earlier].stray = u32((furthest >> @lattice.shift) + 1)
-}
-
-// Gives a new frame its cover, in that spell or else the next.
-fn History.cover_frame(edit self, slot: Size, last_spell: u32) {
-  groups = groups_of(@settings.players)
-  var spell = last_spell
-  if @frames_in_spell == frames_per_spell {
-    spell = u32((Int(spell) + 1) % spells_in(@settings.frames))
-    @player_masks[spell * groups..][..groups].fill(occupancy.vacant)
-    @player_floors[spell] = floor.bare
-    @frames_in_spell = 0
-  }
-
-  for player in 0..@settings.players {
-    feet = @quantizer.unpack(@packed(slot, player))?.position else continue
-    @mark(spell, player, feet, feet)
-  }
-
-  @covers[slot] = Cover { spell, stray: 0 }
-  @frames_in_spell += 1
-}
-
-fn History.mark(edit self, spell: u32, player: Size, from: Point, to: Point) {
-  @player_floors[spell].mark(@floor, from, to, @reach)
-  groups = groups_of(@settings.players)
-  @player_masks[spell * groups + player / group_size].mark(
-    player % group_size,
-    @grid.footprint(from, to, @reach),
-  )
 }
 
 fn History.packed(self, slot: Size, player: Size) -> Packed {
@@ -362,7 +303,7 @@ pub simd fn History.judge(self, time: Int, throw: Throw) -> Verdict {
   var is_near_door = true, is_near_player = true
   if @floor.cell_of(throw.from, throw.to) is some(cell) {
     is_near_door = @door_floor.has(cell)
-    is_near_player = @player_floors[@covers[slot].spell].has(cell)
+    is_near_player = @whereabouts.is_anyone_near(slot, cell)
     if not (is_near_door | is_near_player) { return :missed }
   }
 
@@ -429,15 +370,11 @@ simd fn History.try_players(
   edit nearest: Nearest,
 ) {
   hint.no_inline()
-  cover = @covers[slot]
   first_player = group * group_size
-  footprint = @grid.footprint_of(course, nearest.distance)
-  nearby = @player_masks[cover.spell * groups_of(@settings.players) + group].overlapping(footprint)
-    .without(thrower - first_player)
+  nearby = @whereabouts.near(slot, group, course, nearest.distance).without(thrower - first_player)
   if nearby.is_empty() { return }
 
-  // A spot can be up to a step off along each axis, which is under two in all.
-  strip = Strip(course, @lattice, @reach + ((Int(cover.stray) + 2) << @lattice.shift))
+  strip = Strip(course, @whereabouts.lattice, @whereabouts.reach_from_spot(slot))
   spots = @spots[slot * @settings.players + first_player..][..group_size]
   var candidates = strip.holds(spots, nearest.distance).among(nearby)
   while not candidates.is_empty() {

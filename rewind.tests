@@ -67,9 +67,7 @@ test "recording never grows the ring" {
   var history = History(gym())
   for tick in 0..100 { history.record(tick, [player(0, 0), none, none], [true]) }
   expect history.postures.size == 8 * 3 and history.spots.size == 8 * 3 + group_size
-  expect history.player_masks.size == 2
-    and history.player_floors.size == 2
-    and history.closed.size == 8
+  expect history.closed.size == 8
 }
 
 // Rounding is at its worst for a tip that's a kilometer out, and a throw that has come as far.

@@ -35,8 +35,11 @@ pub data Packed { spot: Spot, posture: Posture }
 
 pub const absent = Packed { spot: Spot { x: 0, y: 0 }, posture: Posture { z: 0, rest: 0 } }
 
-pub fn Packed.is_present(self) -> Bool { (@posture.rest & is_present_bit) != 0 }
-pub fn Packed.is_continuous(self) -> Bool { (@posture.rest & is_continuous_bit) != 0 }
+pub fn Posture.is_present(self) -> Bool { (@rest & is_present_bit) != 0 }
+pub fn Posture.is_continuous(self) -> Bool { (@rest & is_continuous_bit) != 0 }
+
+pub fn Packed.is_present(self) -> Bool { @posture.is_present() }
+pub fn Packed.is_continuous(self) -> Bool { @posture.is_continuous() }
 fn Packed.heading(self) -> Heading { Int(@posture.rest) % headings }
 fn Packed.stance(self) -> Stance { (Int(@posture.rest) >> stance_shift) % max_stances }
 
@@ -106,6 +109,13 @@ pub data Lattice {
   y_finer_by: Shift,
 }
 
+// At least the distance between two spots, in steps of the coarser axis.
+pub fn Lattice.steps_between(self, a: Spot, b: Spot) -> Size {
+  x = ((Int(a.x) - b.x).abs() >> @x_finer_by) + 1
+  y = ((Int(a.y) - b.y).abs() >> @y_finer_by) + 1
+  max(x, y) + min(x, y) / 2 + 1
+}
+
 pub fn Quantizer.lattice(self) -> Lattice {
   shift = max(@x.shift, @y.shift)
   Lattice {
@@ -143,6 +153,11 @@ pub fn Quantizer.unpack(self, packed: Packed) -> Pose? {
     yaw: u16(packed.heading() * yaws_per_heading),
     stance: packed.stance(),
   }
+}
+
+// A point that's over or under the feet.
+pub fn Quantizer.point_over(self, spot: Spot) -> Point {
+  Point { x: @x.unpack(spot.x), y: @y.unpack(spot.y), z: 0 }
 }
 
 // Returns the pose at a moment between two neighboring frames. A player who didn't get to the later

@@ -33,7 +33,7 @@ test "a long match is judged as the plain version judges it, all the way through
     stride: one_of(edit rng, [0, 50, 50, 1500]),
   }
 
-  for _ in 0..rng.between(1, 60) {
+  for _ in 0..rng.between(1, one_of(edit rng, [60, 60, 150])) {
     frame = next_frame(edit rng, game, pace)
     history.record(frame.time, frame.players, frame.closed)
     game.frames.push(frame)
@@ -53,7 +53,7 @@ fn crowded_settings(edit rng: Rng) -> Settings {
     stances: List.filled_by(one_of(edit rng, [1, 2, 16]), _ => body(edit rng)),
     doors: List.filled_by(one_of(edit rng, [0, 5, 5, 96, 135]), _ => wall(edit rng, arena)),
     ball_radius: one_of(edit rng, [0, 1, 105, 105, 1000]),
-    frames: one_of(edit rng, [2, 7, 16, 17, 18, 40]),
+    frames: one_of(edit rng, [2, 7, 17, 32, 33, 34, 70]),
     rewind_limit: one_of(edit rng, [100_000, Int.max_value(), Int.max_value()]),
   }
 }
