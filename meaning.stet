@@ -30,8 +30,9 @@ spec fn History.can_rewind_to(self, time: Int) -> Bool {
 }
 
 spec fn History.is_closed_in(self, slot: Int, door: Int) -> Bool {
-  @closed.get(slot * groups_of(@settings.doors.size) + door / group_size) is some(closed)
-    and closed.has(door % group_size)
+  (@closed.get(slot * groups_of(@settings.doors.size) + door / group_size) else members.nobody).has(
+    door % group_size
+  )
 }
 
 // Whether the door is closed in the last frame at or before that time.

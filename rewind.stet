@@ -108,7 +108,7 @@ pub type History {
   claim @closed.size == @timeline.capacity() * groups_of(@settings.doors.size)
 
 pub fn History.new(take setup: Settings) -> History fails SettingsError {
-  tested claim if succeeds {
+  claim if succeeds {
     result.now() is none
       and result.timeline.rewind_limit == (old setup).rewind_limit
       and result.settings == old setup
@@ -146,20 +146,20 @@ pub fn History.now(self) -> Time? { @timeline.now() }
 // which is none for one who isn't in play, and for each door, which is true if it's closed. A frame
 // that's rejected changes nothing.
 pub fn History.record(edit self, time: Time, players: [Player?], closed: [Bool]) fails FrameError {
-  tested claim if fails { identical(self, old self) } else { @now() == time }
-  tested claim @timeline.rewind_limit == old @timeline.rewind_limit and @settings == old @settings
-  tested claim if succeeds { @has_newest(players, old @generations) }
-  tested claim if succeeds {
+  claim if fails { identical(self, old self) } else { @now() == time }
+  claim @timeline.rewind_limit == old @timeline.rewind_limit and @settings == old @settings
+  claim if succeeds { @has_newest(players, old @generations) }
+  claim if succeeds {
     every slot in 0..@timeline.capacity() {
       slot == @timeline.newest_slot() or @has_same_poses(old self, slot)
     }
   }
 
-  tested claim if succeeds and @timeline.newest_slot() is some(newest) {
+  claim if succeeds and @timeline.newest_slot() is some(newest) {
     every door, is_closed in closed { @is_closed_in(newest, door) == is_closed }
   }
 
-  tested claim if succeeds {
+  claim if succeeds {
     every slot in 0..@timeline.capacity() {
       slot == @timeline.newest_slot() or every door in 0..closed.size {
         @is_closed_in(slot, door) == (old self).is_closed_in(slot, door)
@@ -190,6 +190,13 @@ fn row_of(slot: Size, spots: [Spot], postures: [Posture], players: Size) -> Row 
 }
 
 fn History.store_poses(edit self, slot: Size, players: [Player?]) {
+  require slot < @timeline.capacity(), players.size == @settings.players
+  claim every number in 0..players.size {
+    @is_stored(slot, number, players[number], (old @generations)[number])
+  }
+
+  claim every other in 0..@timeline.capacity() { other == slot or @has_same_poses(old self, other) }
+
   for number, entry in players {
     packed = if entry is some(player) {
       @quantizer.pack(player.pose, is_continuous: @generations[number] == player.generation)
@@ -204,8 +211,20 @@ fn History.store_poses(edit self, slot: Size, players: [Player?]) {
 }
 
 fn History.store_doors(edit self, slot: Size, closed: [Bool]) {
+  require slot < @timeline.capacity(), closed.size == @settings.doors.size
+  claim every door, is_closed in closed { @is_closed_in(slot, door) == is_closed }
+  claim every other in 0..@timeline.capacity() {
+    other == slot or every door in 0..closed.size {
+      @is_closed_in(other, door) == (old self).is_closed_in(other, door)
+    }
+  }
+
   groups = groups_of(closed.size)
   for group in 0..groups {
+    invariant every done in 0..min(group * group_size, closed.size) {
+      @closed[slot * groups + done / group_size].has(done % group_size) == closed[done]
+    }
+
     @closed[slot * groups + group] =
       Members.of(member => closed.get(group * group_size + member) == true)
   }
@@ -217,6 +236,10 @@ fn History.packed(self, slot: Size, player: Size) -> Packed {
 }
 
 fn History.validate_frame(self, time: Time, players: [Player?], closed: [Bool]) fails FrameError {
+  claim if succeeds {
+    players.size == @settings.players and closed.size == @settings.doors.size
+  }
+
   if not @timeline.can_add(time) { fail :not_after_newest }
   if players.size != @settings.players { fail :wrong_player_count }
   if closed.size != @settings.doors.size { fail :wrong_door_count }
@@ -229,7 +252,7 @@ fn History.validate_frame(self, time: Time, players: [Player?], closed: [Bool]) 
 
 // Where a player was at that time, or none if there was no such player in play.
 pub simd fn History.pose_at(self, time: Int, player: Int) -> Pose? fails BadTime {
-  tested claim if succeeds and 0 <= player < @settings.players {
+  claim if succeeds and 0 <= player < @settings.players {
     every frame in 0..@timeline.count - 1 {
       if @timeline.is_last_by(frame, time)
           and not @packed(@timeline.slot_of(frame + 1), player).is_continuous() {
@@ -264,27 +287,28 @@ fn History.closed_in(self, slot: Size, group: Size) -> Members {
 // Says what the ball touches first, in the world as it was at that time. The time and the throw can
 // come straight from a client. In a tie, a door comes before a player, and then the lower number.
 pub simd fn History.judge(self, time: Int, throw: Throw) -> Verdict {
-  tested claim if @now() is some(now) and time > now { result == :refused(:bad_time(:in_future)) }
-  tested claim if @now() is some(now) and time < now - @timeline.rewind_limit {
+  claim if @now() is some(now) and time > now { result == :refused(:bad_time(:in_future)) }
+  claim if @now() is some(now) and time < now - @timeline.rewind_limit {
     result == :refused(:bad_time(:beyond_rewind_limit))
   }
 
-  tested claim if @can_rewind_to(time) {
+  claim if @can_rewind_to(time) {
     result is not :refused(:bad_time(_))
   } else {
     result is :refused(:bad_time(_))
   }
 
-  tested claim (result is not :refused(_))
+  claim (result is not :refused(_))
     == (@can_rewind_to(time)
       and 0 <= throw.thrower < @settings.players
       and Flight.between(throw.from, throw.to) is not none)
 
   // Nobody is tagged at or beyond the place where the ball touches a closed door.
   tested claim if result is not :refused(_) and Flight.between(throw.from, throw.to) is some(line) {
-    every door in 0..@settings.doors.size {
-      every step in 0..=line.length {
-        if @is_closed_at(time, door) and @touches_door(line, door, step) { result.stops_by(step) }
+    every door, space in @settings.doors {
+      if line.first_contact(space, @settings.ball_radius, line.length) is some(step)
+          and @is_closed_at(time, door) {
+        result.stops_by(step)
       }
     }
   }
@@ -350,6 +374,8 @@ simd fn History.try_doors(
   var crossed =
     @doors.crossed_by(@doors.stroke(throw.from, throw.to), group).among(@closed_in(slot, group))
   while crossed.pop() is some(member) {
+    decreases crossed.as_number()
+
     door = group * group_size + member
     distance =
       contact.first_with_door(course, @settings.doors[door], @settings.ball_radius) else continue
@@ -378,14 +404,12 @@ simd fn History.try_players(
   spots = @spots[slot * @settings.players + first_player..][..group_size]
   var candidates = strip.holds(spots, nearest.distance).among(nearby)
   while not candidates.is_empty() {
-    var others = copy candidates, least: Size = 1 << 56
-    while others.pop() is some(member) {
-      least = min(least, Int(strip.place_of(spots[member])) * group_size + member)
-    }
+    decreases candidates.as_number()
 
-    if least / group_size > strip.end_at(nearest.distance) { return }
-    candidates = candidates.without(least % group_size)
-    @try_player(first_player + least % group_size, slot, time, course, edit nearest)
+    member = candidates.least_by(member => strip.place_of(spots[member]))
+    if strip.place_of(spots[member]) > strip.end_at(nearest.distance) { return }
+    candidates = candidates.without(member)
+    @try_player(first_player + member, slot, time, course, edit nearest)
   }
 }
 

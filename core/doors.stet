@@ -53,15 +53,18 @@ pub fn Doors.new(boxes: [Bounds], radius: Radius, lattice: Lattice) -> Doors {
 
 pub fn Doors.group_count(self) -> Size { @groups.size }
 
+// Half of an i16's range, so that two products' high halves add up within one.
+type Half = i16 where -16384 <= it <= 16384
+
 // A throw on the chart: the rectangle around it, and its line, on which `across` gives `offset`.
 pub type Stroke {
   low_x: i16,
   high_x: i16,
   low_y: i16,
   high_y: i16,
-  across_x: i16 = 0,
-  across_y: i16 = 0,
-  offset: i16 where -16384 <= it <= 16384 = 0,
+  across_x: Half = 0,
+  across_y: Half = 0,
+  offset: Half = 0,
 }
 
 pub inline fn Doors.stroke(self, from: Point, to: Point) -> Stroke {
@@ -98,10 +101,10 @@ pub inline fn Doors.stroke(self, from: Point, to: Point) -> Stroke {
 const rounding = 4
 
 inline fn Stroke.across(self, x: i16, y: i16) -> i16 {
-  high_half(x, @across_x) +% high_half(y, @across_y)
+  high_half(x, @across_x) + high_half(y, @across_y)
 }
 
-inline fn high_half(a: i16, b: i16) -> i16 { i16((i32(a) * i32(b)) >> 16) }
+inline fn high_half(a: i16, b: Half) -> i16 { i16((i32(a) * i32(b)) >> 16) }
 
 // Has a bit for each door that overlaps the stroke's rectangle, and has corners on both sides of
 // its line. The bits after the last door mean nothing.

@@ -46,6 +46,9 @@ type Change = Int where -max_length <= it <= max_length
 
 // Returns none if the points are more than `max_length` apart.
 pub inline fn Course.between(from: Point, to: Point) -> Course? {
+  claim if from.is_within(max_length / 2, to) { result is not none }
+  claim never panics
+
   x = try Change.of(Int(to.x) - from.x)
   y = try Change.of(Int(to.y) - from.y)
   z = try Change.of(Int(to.z) - from.z)
@@ -53,8 +56,14 @@ pub inline fn Course.between(from: Point, to: Point) -> Course? {
   // Rounding up keeps a step within a millimeter, so that the ball can't skip over a thin door.
   length = try Distance.of(ceil_sqrt(squared_length(x, y, z)))
 
+  prove x.abs() <= length and y.abs() <= length and z.abs() <= length
+
   // One division serves all three axes. It's exact, since its error is under 1 in 2^62 / length.
   inverse = (1 << 62) / max(length, 1) + 1
+  prove length * inverse <= (1 << 62) + length
+  prove x.abs() * inverse <= length * inverse
+  prove y.abs() * inverse <= length * inverse
+  prove z.abs() * inverse <= length * inverse
   Course { from, x: speed_of(x, inverse), y: speed_of(y, inverse), z: speed_of(z, inverse), length }
 }
 
@@ -69,7 +78,11 @@ pub fn Course.flight(self) -> Flight {
   }
 }
 
-pub fn Flight.between(from: Point, to: Point) -> Flight? { Course.between(from, to)?.flight() }
+pub fn Flight.between(from: Point, to: Point) -> Flight? {
+  claim never panics
+
+  Course.between(from, to)?.flight()
+}
 
 // How far that many steps take the ball along one axis, in millimeters and rounded down.
 pub fn moved(speed: Speed, steps: Distance) -> Int { (speed * steps) >> fine_bits }

@@ -48,6 +48,8 @@ pub data Cell { x: Index, y: Index }
 
 // The cell that has the middle of a stretch, if that's short and over the arena.
 pub inline fn Floor.cell_of(self, from: Point, to: Point) -> Cell? {
+  claim if result is not none { from.is_within(longest_stretch, to) }
+
   (x, y, z) = (Int(to.x) - from.x, Int(to.y) - from.y, Int(to.z) - from.z)
   if ((x + longest_stretch) | (y + longest_stretch) | (z + longest_stretch)) >> (stretch_bits + 1)
       != 0 {

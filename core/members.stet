@@ -14,6 +14,8 @@ pub const nobody = Members { low: 0, high: 0 }
 pub fn groups_of(count: Size) -> Size { (count + group_size - 1) / group_size }
 
 pub inline fn Members.of(is_in: fn(Member) -> Bool) -> Members {
+  claim every member: Member { result.has(member) == is_in(member) }
+
   Members { low: masks.bitmask_x64(k => is_in(k)), high: masks.bitmask_x64(k => is_in(64 + k)) }
 }
 
@@ -31,8 +33,13 @@ pub inline fn Members.among(self, others: Members) -> Members {
   Members { low: @low & others.low, high: @high & others.high }
 }
 
+// This goes down whenever a member is taken out.
+pub spec fn Members.as_number(self) -> Int { Int(@low) + @high }
+
 // A number that's outside the group changes nothing.
 pub inline fn Members.without(self, number: Int) -> Members {
+  claim if 0 <= number < group_size and @has(number) { result.as_number() < @as_number() }
+
   (half, others) = (number >> 6, ~(u64(1) << (number & 63)))
   Members {
     low: if half == 0 { @low & others } else { @low },
@@ -43,9 +50,38 @@ pub inline fn Members.without(self, number: Int) -> Members {
 // Takes out the lowest member. Which half that's in would be hard to predict, so there's no branch
 // on it.
 pub inline fn Members.pop(edit self) -> Member? {
+  claim (result is none) == (old self).is_empty()
+  claim if result is some(member) {
+    (old self).has(member) and @as_number() < (old self).as_number()
+  }
+
+  claim every other: Member {
+    if @has(other) { (old self).has(other) }
+  }
+
   if @is_empty() { return none }
   is_high = Int(@low == 0)
   member = masks.first_set_bit(@low) + is_high * masks.first_set_bit(@high)
   (@low, @high) = (masks.clear_first_set_bit(@low), @high & (@high -% u64(is_high)))
   member
+}
+
+// The member with the lowest key, or the lowest of those if several have it.
+pub inline fn Members.least_by(self, key_of: fn(Member) -> u32) -> Member {
+  require not @is_empty()
+  claim @has(result)
+
+  var others = copy self, least: Size = 1 << 56
+  while others.pop() is some(member) {
+    invariant every other: Member {
+      if others.has(other) { @has(other) }
+    }
+
+    invariant if least == 1 << 56 { others == self } else { @has(least % group_size) }
+    decreases others.as_number()
+
+    least = min(least, Int(key_of(member)) * group_size + member)
+  }
+
+  least % group_size
 }

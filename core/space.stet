@@ -2,6 +2,11 @@
 
 pub data Point { x: i32, y: i32, z: i32 }
 
+// Whether the points are at most that far apart along every axis.
+pub spec fn Point.is_within(self, most: Int, other: Point) -> Bool {
+  -most <= other.x - @x <= most and -most <= other.y - @y <= most and -most <= other.z - @z <= most
+}
+
 // A box whose sides are parallel to the axes. It includes its own surface.
 pub data Bounds { low: Point, high: Point }
 
