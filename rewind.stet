@@ -385,7 +385,10 @@ simd fn History.try_doors(
   }
 }
 
-// Tries the players of one group whom the ball may touch, in the order that it would get to them.
+const most_put_in_order = 8
+
+// Tries the players of one group whom the ball may touch. Taking them in the order that it would
+// get to them saves trying those who are behind a tag.
 simd fn History.try_players(
   self,
   slot: Size,
@@ -403,6 +406,16 @@ simd fn History.try_players(
   strip = Strip(course, @whereabouts.lattice, @whereabouts.reach_from_spot(slot))
   spots = @spots[slot * @settings.players + first_player..][..group_size]
   var candidates = strip.holds(spots, nearest.distance).among(nearby)
+
+  // Finding the first each time would take too long in a heap of players.
+  while candidates.count() > most_put_in_order and candidates.pop() is some(member) {
+    decreases candidates.as_number()
+
+    if strip.place_of(spots[member]) <= strip.end_at(nearest.distance) {
+      @try_player(first_player + member, slot, time, course, edit nearest)
+    }
+  }
+
   while not candidates.is_empty() {
     decreases candidates.as_number()
 

@@ -3,11 +3,13 @@
 // It works on a whole group's packed spots at once, seen from above, before any is unpacked or
 // blended. It may pick a player whom the ball misses, but it never leaves out one that it touches.
 
-import ./flight { Bearing, Course, Distance, bearing, bearing_bits, fine_bits }
+import hint
+import ./flight { Bearing, Course, Distance, bearing, bearing_bits, ceil_sqrt, fine, fine_bits }
 import ./members { Members, group_size }
 import ./poses { Lattice, Spot }
 
 const lanes = 16
+const steep = fine / 2
 
 type Reach = Int where 0 <= it <= 1 << 34
 type Margin = Int where 0 <= it < 1 << 52
@@ -47,7 +49,11 @@ pub type Strip {
 }
 
 pub inline fn Strip.new(course: Course, lattice: Lattice, reach: Reach) -> Strip {
-  (x, y) = (bearing(course.x), bearing(course.y))
+  (x, y) = if course.z.abs() < steep {
+    (bearing(course.x), bearing(course.y))
+  } else {
+    steep_direction(course)
+  }
 
   // Rounding lengthens the direction by under 2, and turns it by under 2 in each step. A gauge's
   // own rounding is under 2^15 on the finer axis, and under 1 at its zero.
@@ -60,6 +66,15 @@ pub inline fn Strip.new(course: Course, lattice: Lattice, reach: Reach) -> Strip
     pace: x * course.x + y * course.y,
     pace_bits: fine_bits + lattice.shift,
   }
+}
+
+// A steep flight hardly moves over the floor, and a strip measured by its speed would be far too
+// wide.
+fn steep_direction(course: Course) -> (Bearing, Bearing) {
+  hint.no_inline()
+  size = ceil_sqrt(course.x * course.x + course.y * course.y)
+  if size == 0 { return (1 << bearing_bits, 0) }
+  (course.x * (1 << bearing_bits) / size, course.y * (1 << bearing_bits) / size)
 }
 
 // How far along the strip a spot is.

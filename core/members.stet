@@ -21,6 +21,8 @@ pub inline fn Members.of(is_in: fn(Member) -> Bool) -> Members {
 
 pub inline fn Members.is_empty(self) -> Bool { (@low | @high) == 0 }
 
+pub inline fn Members.count(self) -> Size { @low.count_ones() + @high.count_ones() }
+
 pub inline fn Members.has(self, member: Member) -> Bool {
   (((if member < 64 { @low } else { @high }) >> (member % 64)) & 1) == 1
 }
