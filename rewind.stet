@@ -14,7 +14,7 @@ import ./core/bodies { Parts, parts_at_once }
 import ./core/contact
 import ./core/doors { Doors }
 import ./core/flight { Course, Flight }
-import ./core/floor { Floor, FloorMask }
+import ./core/floor { FloorMask }
 import ./core/lineup { Strip }
 import ./core/members { Members, group_size, groups_of }
 import ./core/poses { Packed, Posture, Quantizer, Spot }
@@ -89,7 +89,6 @@ Verdict is Shown {
 pub type History {
   settings: Settings,
   quantizer: Quantizer,
-  floor: Floor,
   bodies: List<List<Parts>>,  // One for each stance.
   doors: Doors,
   door_floor: FloorMask,
@@ -106,6 +105,8 @@ pub type History {
     and @spots.size == @postures.size + group_size
     and @generations.size == @settings.players
   claim @closed.size == @timeline.capacity() * groups_of(@settings.doors.size)
+  claim @doors == Doors(@settings.doors, @settings.ball_radius, @whereabouts.lattice)
+  claim @door_floor == doors.floor_mask(@settings.doors, @settings.ball_radius, @whereabouts.floor)
 
 pub fn History.new(take setup: Settings) -> History fails SettingsError {
   claim if succeeds {
@@ -116,22 +117,15 @@ pub fn History.new(take setup: Settings) -> History fails SettingsError {
   }
 
   setup.validate()
-  quantizer = Quantizer(setup.arena)
-  ground = Floor(setup.arena)
-  var door_floor = floor.bare
-  for door in setup.doors {
-    door_floor.mark(ground, door.low, door.high, u32(setup.ball_radius))
-  }
-
+  whereabouts = Whereabouts(setup)
   History {
-    quantizer,
-    floor: ground,
-    door_floor,
+    quantizer: Quantizer(setup.arena),
+    door_floor: doors.floor_mask(setup.doors, setup.ball_radius, whereabouts.floor),
     bodies: setup.stances.map(boxes => bodies.parts_of(boxes, setup.ball_radius)),
-    doors: Doors(setup.doors, setup.ball_radius, quantizer.lattice()),
+    doors: Doors(setup.doors, setup.ball_radius, whereabouts.lattice),
     generations: List.filled(setup.players, none),
     timeline: Timeline(setup.frames, setup.rewind_limit),
-    whereabouts: Whereabouts(setup),
+    whereabouts,
     spots: List.filled(setup.frames * setup.players + group_size, poses.absent.spot),
     postures: List.filled(setup.frames * setup.players, poses.absent.posture),
     closed: List.filled(setup.frames * groups_of(setup.doors.size), members.nobody),
@@ -324,8 +318,9 @@ pub simd fn History.judge(self, time: Int, throw: Throw) -> Verdict {
   slot = @timeline.slot_at(time) catch reason { return :refused(:bad_time(reason)) }
   if not 0 <= throw.thrower < @settings.players { return :refused(:unknown_thrower) }
 
+  // Most of the short stretches of a flight are far from everything.
   var is_near_door = true, is_near_player = true
-  if @floor.cell_of(throw.from, throw.to) is some(cell) {
+  if @whereabouts.floor.cell_of(throw.from, throw.to) is some(cell) {
     is_near_door = @door_floor.has(cell)
     is_near_player = @whereabouts.is_anyone_near(slot, cell)
     if not (is_near_door | is_near_player) { return :missed }
@@ -362,6 +357,10 @@ data Nearest { distance: Distance, rank: Int = nothing, stance: Stance = 0, part
 
 const nothing = Int.max_value()
 
+// Tries the closed doors of one group that the throw crosses.
+//
+// This and the functions below aren't inlined. The compiler would copy all that they read to the
+// stack before the loop that calls them, which takes longer than that loop's usual single pass.
 simd fn History.try_doors(
   self,
   slot: Size,
@@ -426,6 +425,7 @@ simd fn History.try_players(
   }
 }
 
+// Rebuilds one player's pose, and tries their boxes.
 simd fn History.try_player(
   self,
   player: Size,

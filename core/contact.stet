@@ -3,11 +3,14 @@
 // over.
 
 import hint
-import ./flight { Course, Distance, Flight, LastStep, Motion, Radius, Speed, fine, moved }
+import ./flight { Course, Distance, Flight, LastStep, Motion, Radius, fine, moved }
 import ./space { Bounds }
 
 // Three squares of a gap below this add up within 64 bits. It's more than the largest radius.
 type Near = Int where -(1 << 30) < it < 1 << 30
+
+// Up to this many steps, the excess that's worked out for a jump fits in 64 bits.
+const longest_jump = 256
 
 // Where a box's two sides are along one axis, measured from the ball's center in fine units.
 data Sides { low: Int, high: Int, speed: Int }
@@ -52,6 +55,10 @@ inline fn Approach.first_within_reach(self) -> Int {
   steps_to_cover(if is_x { x_way } else { y_way }, if is_x { x_speed } else { y_speed })
 }
 
+inline fn Approach.has_gaps(self, step: Int, x: Int, y: Int, z: Int) -> Bool {
+  ((@x.gap(step) ^ x) | (@y.gap(step) ^ y) | (@z.gap(step) ^ z)) == 0
+}
+
 // Returns the first step, up to `last`, at which the ball touches the box.
 pub simd fn first(path: Flight, box: Bounds, radius: Radius, last: LastStep) -> Distance? {
   hint.no_inline()
@@ -70,17 +77,14 @@ pub simd fn first(path: Flight, box: Bounds, radius: Radius, last: LastStep) -> 
   if slope <= 0 { return none }
 
   // While the ball stays outside the box along the same axes, the excess after k more steps is
-  // `excess - 2 * slope * k + curve * k * k`. The guess is just past that's lower root, or else its
-  // lowest point.
+  // `excess - 2 * slope * k + curve * k * k`. The guess is the step after its lower root, or after
+  // its lowest point if it has no root.
   (x_speed, y_speed, z_speed) = (closing(path.x, x), closing(path.y, y), closing(path.z, z))
   curve = x_speed * x_speed + y_speed * y_speed + z_speed * z_speed
   root = max((slope >> 24) * (slope >> 24) - (curve >> 20) * (excess >> 28), 1).isqrt()
   k = (slope - ((root - 1) << 24)) / max(curve, 1) + 1
-  if 1 <= k <= 256
-      and ((approach.x.gap(step + k) - x + k * x_speed)
-          | (approach.y.gap(step + k) - y + k * y_speed)
-          | (approach.z.gap(step + k) - z + k * z_speed))
-        == 0 {
+  if 1 <= k <= longest_jump
+      and approach.has_gaps(step + k, x - k * x_speed, y - k * y_speed, z - k * z_speed) {
     before = excess - (k - 1) * (2 * slope - (k - 1) * curve)
     there = excess - k * (2 * slope - k * curve)
     if before > 0 and there <= 0 {
@@ -111,6 +115,9 @@ pub inline fn first_with_door(course: Course, box: Bounds, radius: Radius) -> Di
   y_way = (if course.y < 0 { -high_y } else { low_y }) - radius
   is_x = x_way * course.y.abs() > y_way * course.x.abs()
   way = if is_x { x_way } else { y_way }
+
+  // This is the first step within reach of that side. It touches, if it's also in front of the
+  // side.
   if way > 0 {
     step = steps_to_cover(way * fine, (if is_x { course.x } else { course.y }).abs())
     if step > course.length { return none }

@@ -5,6 +5,7 @@
 
 import hint
 import ./flight { Radius }
+import ./floor { Floor, FloorMask }
 import ./members { Members, group_size }
 import ./poses { Lattice }
 import ./space { Bounds, Point }
@@ -51,6 +52,13 @@ pub fn Doors.new(boxes: [Bounds], radius: Radius, lattice: Lattice) -> Doors {
   Doors { chart, count: boxes.size, groups }
 }
 
+// The cells of the floor where a short stretch may touch a door.
+pub fn floor_mask(boxes: [Bounds], radius: Radius, ground: Floor) -> FloorMask {
+  var mask = floor.bare
+  for box in boxes { mask.mark(ground, box.low, box.high, u32(radius)) }
+  mask
+}
+
 pub fn Doors.group_count(self) -> Size { @groups.size }
 
 // Half of an i16's range, so that two products' high halves add up within one.
@@ -84,6 +92,8 @@ pub inline fn Doors.stroke(self, from: Point, to: Point) -> Stroke {
     }
   }
 
+  // The direction is scaled to 14 bits. It isn't taken from the flight's speeds, so that this can
+  // run while those are still being divided.
   bits = ((high_x - low_x) | (high_y - low_y)).bit_width()
   (across_x, across_y) = (((from_y - to_y) * 16384) >> bits, ((to_x - from_x) * 16384) >> bits)
   Stroke {

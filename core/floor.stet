@@ -50,11 +50,11 @@ pub data Cell { x: Index, y: Index }
 pub inline fn Floor.cell_of(self, from: Point, to: Point) -> Cell? {
   claim if result is not none { from.is_within(longest_stretch, to) }
 
-  (x, y, z) = (Int(to.x) - from.x, Int(to.y) - from.y, Int(to.z) - from.z)
-  if ((x + longest_stretch) | (y + longest_stretch) | (z + longest_stretch)) >> (stretch_bits + 1)
-      != 0 {
-    return none
-  }
+  // One test does all three axes, so that there's only one branch to mispredict.
+  x = Int(to.x) - from.x + longest_stretch
+  y = Int(to.y) - from.y + longest_stretch
+  z = Int(to.z) - from.z + longest_stretch
+  if (x | y | z) >> (stretch_bits + 1) != 0 { return none }
 
   Cell { x: try @x.cell_of(Int(from.x) + to.x), y: try @y.cell_of(Int(from.y) + to.y) }
 }

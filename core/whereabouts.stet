@@ -24,7 +24,7 @@ pub type Whereabouts {
   quantizer: Quantizer,
   pub readonly lattice: Lattice,
   grid: Grid,
-  floor: Floor,
+  pub readonly floor: Floor,
   groups: Size,
 
   // A ball that's further than this from a player's feet, seen from above, misses them.
