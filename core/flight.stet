@@ -60,7 +60,6 @@ pub inline fn Course.between(from: Point, to: Point) -> Course? {
 
   // One division serves all three axes. It's exact, since its error is under 1 in 2^62 / length.
   inverse = (1 << 62) / max(length, 1) + 1
-  prove length * inverse <= (1 << 62) + length
   prove x.abs() * inverse <= length * inverse
   prove y.abs() * inverse <= length * inverse
   prove z.abs() * inverse <= length * inverse

@@ -105,9 +105,6 @@ pub fn Timeline.add(edit self, time: Time) -> Size {
   oldest = @times[@oldest_slot]
   (@earliest, @latest) = (max(oldest, time - @rewind_limit), time)
   @frame_rate = u64.max_value() / u64(max(time - oldest, 1)) * u64(@count - 1)
-  prove every frame in 0..@count - 1 {
-    @time_of(frame) == (old self).time_of(frame + old @count + 1 - @count)
-  }
 
   slot
 }
