@@ -8,7 +8,6 @@ pub module
 
 part meaning
 
-import hint
 import masks
 import ./core/bodies { Parts, parts_at_once }
 import ./core/contact
@@ -358,9 +357,6 @@ data Nearest { distance: Distance, rank: Int = nothing, stance: Stance = 0, part
 const nothing = Int.max_value()
 
 // Tries the closed doors of one group that the throw crosses.
-//
-// This and the functions below aren't inlined. The compiler would copy all that they read to the
-// stack before the loop that calls them, which takes longer than that loop's usual single pass.
 simd fn History.try_doors(
   self,
   slot: Size,
@@ -369,7 +365,6 @@ simd fn History.try_doors(
   throw: Throw,
   edit nearest: Nearest,
 ) {
-  hint.no_inline()
   var crossed =
     @doors.crossed_by(@doors.stroke(throw.from, throw.to), group).among(@closed_in(slot, group))
   while crossed.pop() is some(member) {
@@ -397,7 +392,6 @@ simd fn History.try_players(
   course: Course,
   edit nearest: Nearest,
 ) {
-  hint.no_inline()
   first_player = group * group_size
   nearby = @whereabouts.near(slot, group, course, nearest.distance).without(thrower - first_player)
   if nearby.is_empty() { return }
@@ -426,6 +420,9 @@ simd fn History.try_players(
 }
 
 // Rebuilds one player's pose, and tries their boxes.
+//
+// With `contact.first` inside it, this is too large to be inlined. That makes a claim a tenth
+// faster, since the loops above would set up all that it reads for their usual single pass.
 simd fn History.try_player(
   self,
   player: Size,
@@ -434,7 +431,6 @@ simd fn History.try_player(
   course: Course,
   edit nearest: Nearest,
 ) {
-  hint.no_inline()
   pose = @pose_in(@timeline.instant_in(slot, time), player) else return
   seen = course.seen_from(pose.position, Int(pose.yaw) / 64)
   var last = nearest.distance - Int(player > nearest.rank)

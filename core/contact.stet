@@ -2,7 +2,6 @@
 // several. The second jump is only a guess until it's checked, and if it's wrong that search takes
 // over.
 
-import hint
 import ./flight { Course, Distance, Flight, LastStep, Motion, Radius, fine, moved }
 import ./space { Bounds }
 
@@ -60,8 +59,7 @@ inline fn Approach.has_gaps(self, step: Int, x: Int, y: Int, z: Int) -> Bool {
 }
 
 // Returns the first step, up to `last`, at which the ball touches the box.
-pub simd fn first(path: Flight, box: Bounds, radius: Radius, last: LastStep) -> Distance? {
-  hint.no_inline()
+pub inline fn first(path: Flight, box: Bounds, radius: Radius, last: LastStep) -> Distance? {
   approach = Approach(path, box, radius)
   step = approach.first_within_reach()
   if step > last { return none }
@@ -144,6 +142,5 @@ inline fn closing(motion: Motion, gap: Int) -> Int {
 }
 
 fn search(path: Flight, box: Bounds, radius: Radius, last: LastStep) -> Distance? {
-  hint.no_inline()
   path.first_contact(box, radius, last)
 }

@@ -3,7 +3,6 @@
 // It works on coarse 16-bit outlines. It may pick a door that the ball misses, but it never leaves
 // out one that the ball touches.
 
-import hint
 import ./flight { Radius }
 import ./floor { Floor, FloorMask }
 import ./members { Members, group_size }
@@ -83,7 +82,6 @@ pub inline fn Doors.stroke(self, from: Point, to: Point) -> Stroke {
 
   // The outlines aren't true beyond the chart's edge, so a throw that goes there has no line.
   if min(low_x, low_y) <= -32767 or max(high_x, high_y) >= 32766 {
-    hint.cold_path()
     return Stroke {
       low_x: on_chart(low_x),
       high_x: on_chart(high_x),

@@ -3,7 +3,6 @@
 // The ball advances a millimeter at a time, and the answer is the first of those steps at which it
 // touches. Positions along the way are in fine units, of which a millimeter has `fine`.
 
-import arrays
 import math { tau }
 
 part lemmas/flight
@@ -104,7 +103,7 @@ pub inline fn ceil_sqrt(square: Size) -> Size {
 
 type Sine = i32 where -fine <= it <= fine
 
-const sines: [Sine; headings] = arrays.filled_by(heading => {
+const sines: List<Sine> = List.filled_by(headings, heading => {
   i32(
     ((tau * F64(heading) / F64(headings)).sin() * F64(fine)).round().to_int()
       else panic("a sine is finite")

@@ -3,7 +3,6 @@
 // It works on a whole group's packed spots at once, seen from above, before any is unpacked or
 // blended. It may pick a player whom the ball misses, but it never leaves out one that it touches.
 
-import hint
 import ./flight { Bearing, Course, Distance, bearing, bearing_bits, ceil_sqrt, fine, fine_bits }
 import ./members { Members, group_size }
 import ./poses { Lattice, Spot }
@@ -71,7 +70,6 @@ pub inline fn Strip.new(course: Course, lattice: Lattice, reach: Reach) -> Strip
 // A steep flight hardly moves over the floor, and a strip measured by its speed would be far too
 // wide.
 fn steep_direction(course: Course) -> (Bearing, Bearing) {
-  hint.no_inline()
   size = ceil_sqrt(course.x * course.x + course.y * course.y)
   if size == 0 { return (1 << bearing_bits, 0) }
   (course.x * (1 << bearing_bits) / size, course.y * (1 << bearing_bits) / size)

@@ -1,8 +1,6 @@
 // The times of the frames in the ring. This decides which moments can be judged, and which two
 // slots each one is made from. What the slots hold is kept elsewhere.
 
-import hint
-
 // Microseconds on the server's clock, from any start that it likes.
 pub type Time = Int where it >= 0
 
@@ -191,7 +189,6 @@ fn Timeline.search_for(self, time: Int) -> Size {
   require @count > 0, @time_of(0) <= time
   claim result < @count and @is_last_by(result, time)
 
-  hint.no_inline()
   var frame: Size = 0, left = @count
   while left > 1 {
     invariant left >= 1 and frame + left <= @count and @time_of(frame) <= time
@@ -209,6 +206,5 @@ inline fn weight_of(elapsed: Time, gap: Time) -> Weight {
   require elapsed < gap
 
   if elapsed < 1 << 47 { return elapsed * whole_weight / gap }
-  hint.cold_path()
   Int(i128(elapsed) * whole_weight / gap)
 }

@@ -2,7 +2,6 @@
 // frame as it was given, and tries every door and every box of every player. It uses nothing of the
 // package's but its types.
 
-import arrays
 import math { tau }
 import rewind { BadTime, Block, Bounds, Point, Pose, Tag, Throw, Verdict }
 import ../core/samples { at }
@@ -78,9 +77,10 @@ fn line_of(throw: Throw) -> Line? {
   square = change.sum(side => i128(side) * side)
   steps = 1_000_001.partition_point(count => count * count < square)
   if steps > 1_000_000 { return none }
+  speeds = change.map(side => side * fine / max(steps, 1))
   Line {
-    start: arrays.map(from, side => side * fine),
-    speed: arrays.map(change, side => side * fine / max(steps, 1)),
+    start: [from[0] * fine, from[1] * fine, from[2] * fine],
+    speed: [speeds[0], speeds[1], speeds[2]],
     steps,
   }
 }
