@@ -59,25 +59,32 @@ Your server has three jobs of its own:
 - Recording and judging use only integers. Rounding can shift a box against the ball by about 3 mm on top of that, and by 1/65,536 of how far the player moved in that tick.
 
 ## Speed
-bench/main.stet keeps 3 s at 128 ticks a second, and judges 5,000 claims a tick, each at its own random time. On one core of a 2.7 GHz Xeon:
+These times are for one core of a 2.7 GHz Xeon with AVX-512.
 
-| Players | Doors | Ring | Recording a frame | 5,000 claims | Without the masks and the quick test |
-|-:|-:|-:|-:|-:|-:|
-| 12 | 4 | 0.4 MB | under 1 µs | 1.0 ms | 3.4 ms |
-| 64 | 16 | 0.6 MB | 1 µs | 1.2 ms | 16 ms |
-| 1,000 | 200 | 9.4 MB | 17 µs | 7.8 ms | 235 ms |
+bench/busy.stet plays a match of 128 players among 96 walls and doors, keeps 3 s at 128 ticks a second, and judges 5,000 claims a tick. Those take 0.5 ms, or 100 ns each, and 120 ns with only AVX2. Recording a frame takes 3 µs, and the history takes 0.5 MB.
+
+bench/main.stet keeps the same 3 s for matches of other sizes, with each claim at its own random time:
+
+| Players | Doors | History | Recording a frame | 5,000 claims |
+|-:|-:|-:|-:|-:|
+| 12 | 4 | 0.1 MB | under 1 µs | 0.6 ms |
+| 64 | 16 | 0.3 MB | 1 µs | 0.6 ms |
+| 1,000 | 200 | 3.3 MB | 15 µs | 2.2 ms |
+
+Most of the speed comes from passing over players who are far from a throw. A player who leaps across the arena without a new `generation` could be anywhere along the leap, which makes the claims of that tick several times slower.
 
 ## What's proved
 These hold for every call that returns.
 - A claim after the newest frame is refused as in the future, and one before the rewind limit as beyond it. The only other refusals are for a time that the ring doesn't hold, an unknown thrower, or a throw that was measured as too long.
 - When a player's generation changes between two frames, or they arrive or leave, `pose_at` holds them as they were until the second frame. Later frames don't change an earlier moment's pose. That `judge` tags players at those same poses is only tested.
-- Nobody is tagged at or after a step at which the ball touches a door that was closed in the last frame at or before the claimed time, and such a throw isn't called a miss. A throw is only blocked by a closed door that it touches. Measuring a throw and cutting it into steps is only tested.
-- The search for a contact with a box finds exactly the first step that touches it.
+- A frame's doors are stored as they were given, and recording it changes no other stored frame's doors. That `judge` heeds them is only tested.
 - A rejected frame changes nothing. `record` and `judge` never allocate, and `judge` always ends.
 
 Judging can't change the history, since `judge` only has read access to it. The compiler enforces that.
 
 ## What's only tested
-- That good frames are accepted, and that packing, blending and turning are as precise as stated. Verdicts on random matches are compared with a model in floats (tests/model.tests).
-- That skipping distant players never changes a verdict, and that the first player touched is the one tagged. They are compared with a plain version that tries everyone (rewind.tests).
+- That nobody is tagged at or after a step at which the ball touches a door that was closed in the last frame at or before the claimed time, that such a throw isn't called a miss, and that a throw is only blocked by a closed door that it touches. These are the two `tested` claims on `judge`.
+- That a contact with a box is at exactly the first step that touches it. The jumps that find most contacts are compared with a slower search, and only that search is proved (core/contact.tests).
+- That skipping distant players, doors and body boxes never changes a verdict, and that the first thing touched is the one named. Every answer on random matches is compared with a plain version that tries everything (tests/exactness.tests). test/busy.sh checks the built vector code on a million claims.
+- That good frames are accepted, that throws are measured and cut into steps correctly, and that packing, blending and turning are as precise as stated. Verdicts on random matches are compared with a model in floats (tests/model.tests).
 - That no claim causes a panic. Indexes and sums that aren't proved safe are checked at run time.
