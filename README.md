@@ -67,8 +67,8 @@ bench/main.stet keeps the same 3 s for matches of other sizes, with each claim a
 
 | Players | Doors | History | Recording a frame | 5,000 claims |
 |-:|-:|-:|-:|-:|
-| 12 | 4 | 0.1 MB | under 1 µs | 0.6 ms |
-| 64 | 16 | 0.3 MB | 1 µs | 0.6 ms |
+| 12 | 4 | 0.1 MB | 1 µs | 0.7 ms |
+| 64 | 16 | 0.3 MB | 1 µs | 0.7 ms |
 | 1,000 | 200 | 3.3 MB | 15 µs | 2.2 ms |
 
 Most of the speed comes from passing over players who are far from a throw. A player who leaps across the arena without a new `generation` could be anywhere along the leap, which makes the claims of that tick several times slower.
