@@ -137,3 +137,17 @@ test "any claim at all gets a verdict, in the largest world" (
   shorter = Throw { thrower: 0, from: throw.from, to }
   expect history.judge(time, shorter) == history.judge_plainly(time, shorter)
 }
+
+// The ball all but stops closing in on the door's edge, so the next step worth trying is further
+// off than a Size can hold.
+test "a large ball that creeps past a door's edge misses it" {
+  var history = History(Settings {
+    ..gym(),
+    doors: [box(at(1000, 999, each(524_270..524_300)), at(2000, 2000, 600_000))],
+    ball_radius: 1000,
+  })
+
+  history.record(0, [none, none, none], [true])
+  expect history.judge(0, Throw { thrower: 0, from: at(0, 0, 0), to: at(1, -1, 999_999) })
+    == :missed
+}

@@ -7,6 +7,7 @@ import math { tau }
 
 part lemmas/flight
 
+import ./lemmas/arithmetic { factor_cancels, is_no_longer, root_is_bounded }
 import ./poses { Heading, headings }
 import ./space { Bounds, Point }
 
@@ -43,11 +44,37 @@ pub type Speed = Int where -fine <= it <= fine
 
 type Change = Int where -max_length <= it <= max_length
 
+// Whether this is the straight line to that point: it takes the fewest steps of at most a
+// millimeter, and each speed is the true one, rounded toward zero.
+pub spec fn Course.leads_to(self, to: Point) -> Bool {
+  square = @from.squared_distance_to(to)
+  square <= @length * @length
+    and (@length == 0 or (@length - 1) * (@length - 1) < square)
+    and is_speed_for(@x, to.x - @from.x, @length)
+    and is_speed_for(@y, to.y - @from.y, @length)
+    and is_speed_for(@z, to.z - @from.z, @length)
+}
+
+// Whether that many steps make the change, but for less than a fine unit in each.
+pub spec fn is_speed_for(speed: Int, change: Int, steps: Int) -> Bool {
+  short_by = change * fine - speed * steps
+  if change > 0 {
+    speed >= 0 and 0 <= short_by < steps
+  } else if change < 0 {
+    speed <= 0 and -steps < short_by <= 0
+  } else {
+    speed == 0
+  }
+}
+
 // Returns none if the points are more than `max_length` apart.
 pub inline fn Course.between(from: Point, to: Point) -> Course? {
+  claim (result is none) == (from.squared_distance_to(to) > max_length * max_length)
+  claim if result is some(course) { course.from == from and course.leads_to(to) }
   claim if from.is_within(max_length / 2, to) { result is not none }
   claim never panics
 
+  proof no_side_is_longer(to.x - from.x, to.y - from.y, to.z - from.z, max_length)
   x = try Change.of(Int(to.x) - from.x)
   y = try Change.of(Int(to.y) - from.y)
   z = try Change.of(Int(to.z) - from.z)
@@ -55,13 +82,13 @@ pub inline fn Course.between(from: Point, to: Point) -> Course? {
   // Rounding up keeps a step within a millimeter, so that the ball can't skip over a thin door.
   length = try Distance.of(ceil_sqrt(squared_length(x, y, z)))
 
-  prove x.abs() <= length and y.abs() <= length and z.abs() <= length
+  proof no_side_is_longer(x, y, z, length)
 
   // One division serves all three axes. It's exact, since its error is under 1 in 2^62 / length.
   inverse = (1 << 62) / max(length, 1) + 1
-  prove x.abs() * inverse <= length * inverse
-  prove y.abs() * inverse <= length * inverse
-  prove z.abs() * inverse <= length * inverse
+  proof inverse_is_exact(x, length, inverse)
+  proof inverse_is_exact(y, length, inverse)
+  proof inverse_is_exact(z, length, inverse)
   Course { from, x: speed_of(x, inverse), y: speed_of(y, inverse), z: speed_of(z, inverse), length }
 }
 
@@ -98,6 +125,9 @@ inline fn speed_of(change: Int, inverse: Int) -> Int {
 }
 
 pub inline fn ceil_sqrt(square: Size) -> Size {
+  claim square <= result * result
+  claim result == 0 or (result - 1) * (result - 1) < square
+
   if square == 0 { 0 } else { (square - 1).isqrt() + 1 }
 }
 
@@ -163,6 +193,7 @@ pub spec fn Flight.touches(self, box: Bounds, radius: Int, step: Int) -> Bool {
 pub fn Flight.first_contact(self, box: Bounds, radius: Radius, last: LastStep) -> Distance? {
   claim if result is some(contact) { contact <= last and @touches(box, radius, contact) }
   claim every earlier in 0..(result else last + 1) { not @touches(box, radius, earlier) }
+  claim never panics
 
   var step = 0
   while step <= last {
@@ -179,7 +210,8 @@ pub fn Flight.first_contact(self, box: Bounds, radius: Radius, last: LastStep) -
 
 // Returns how many steps, starting with this one, surely don't touch the box. That's 0 only if this
 // one does touch it, and none if no later one will.
-inline fn Flight.steps_clear_of(self, box: Bounds, radius: Radius, step: Distance) -> Size? {
+inline fn Flight.steps_clear_of(self, box: Bounds, radius: Radius, step: Distance) -> Int? {
+  claim if result is some(skip) { 0 <= skip < 1 << 62 }
   claim (result == 0) == @touches(box, radius, step)
   claim every later in step..=max_length {
     if result is none or (result is some(skip) and later < step + skip) {

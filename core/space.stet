@@ -7,6 +7,11 @@ pub spec fn Point.is_within(self, most: Int, other: Point) -> Bool {
   -most <= other.x - @x <= most and -most <= other.y - @y <= most and -most <= other.z - @z <= most
 }
 
+pub spec fn Point.squared_distance_to(self, other: Point) -> Int {
+  (x, y, z) = (other.x - @x, other.y - @y, other.z - @z)
+  x * x + y * y + z * z
+}
+
 // A box whose sides are parallel to the axes. It includes its own surface.
 pub data Bounds { low: Point, high: Point }
 

@@ -1,6 +1,53 @@
-// Why the steps that a flight skips can't touch the box.
+// Why a course follows its throw, and why the steps that a flight skips can't touch the box.
 
 part of flight
+
+pub proof fn no_side_is_longer(x: Int, y: Int, z: Int, length: Int) {
+  require length >= 0
+  claim if x * x + y * y + z * z <= length * length {
+    -length <= x <= length and -length <= y <= length and -length <= z <= length
+  }
+
+  if x * x + y * y + z * z <= length * length {
+    root_is_bounded(x, length)
+    root_is_bounded(y, length)
+    root_is_bounded(z, length)
+  }
+}
+
+proof fn inverse_is_exact(change: Change, length: Distance, inverse: Int) {
+  require -length <= change <= length, inverse == (1 << 62) / max(length, 1) + 1
+  claim -(1 << 62) - length <= change * inverse <= (1 << 62) + length
+  claim -fine <= speed_of(change, inverse) <= fine
+  claim is_speed_for(speed_of(change, inverse), change, length)
+
+  if change > 0 {
+    quotient_is_exact(change, length, inverse)
+    prove (change >> 63) & ((1 << 42) - 1) == 0
+    prove speed_of(change, inverse) == (change * inverse) >> 42
+  } else if change < 0 {
+    quotient_is_exact(-change, length, inverse)
+    prove (change >> 63) & ((1 << 42) - 1) == (1 << 42) - 1
+    prove speed_of(change, inverse) == -((-change * inverse) >> 42)
+  }
+}
+
+proof fn quotient_is_exact(change: Int, length: Distance, inverse: Int) {
+  spec speed = (change * inverse) >> 42
+
+  require 0 < change <= length, inverse == (1 << 62) / length + 1
+
+  claim 0 <= change * inverse <= (1 << 62) + length
+  claim 0 <= speed <= fine and 0 <= change * fine - speed * length < length
+
+  prove 1 << 62 < inverse * length <= (1 << 62) + length
+  mul_monotonic(change, length, inverse)
+  mul_monotonic(1 << 62, inverse * length, change)
+  mul_monotonic(inverse * length, (1 << 62) + length, change)
+  product_grows(change, length, max_length, max_length)
+  mul_monotonic(speed * (1 << 42), change * inverse, length)
+  mul_monotonic(change * inverse + 1, (speed + 1) * (1 << 42), length)
+}
 
 proof fn one_axis_is_enough(
   path: Flight,
