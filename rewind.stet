@@ -100,6 +100,7 @@ pub type History {
   postures: List<Posture>,
   closed: List<Members>,  // A bit for each door.
 }
+  claim @settings.is_valid()
   claim @postures.size == @timeline.capacity() * @settings.players
     and @spots.size == @postures.size + group_size
     and @generations.size == @settings.players

@@ -189,6 +189,13 @@ pub spec fn Flight.touches(self, box: Bounds, radius: Int, step: Int) -> Bool {
   x * x + y * y + z * z <= (radius * fine) * (radius * fine)
 }
 
+// Whether that's the first step up to `last` at which the ball touches the box, or none if there's
+// no such step.
+pub spec fn Flight.first_touches(self, box: Bounds, radius: Int, last: Int, contact: Int?) -> Bool {
+  (if contact is some(step) { 0 <= step <= last and @touches(box, radius, step) } else { true })
+    and every earlier in 0..(contact else last + 1) { not @touches(box, radius, earlier) }
+}
+
 // Returns the first step, up to `last`, at which the ball touches the box.
 pub fn Flight.first_contact(self, box: Bounds, radius: Radius, last: LastStep) -> Distance? {
   claim if result is some(contact) { contact <= last and @touches(box, radius, contact) }

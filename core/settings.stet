@@ -54,7 +54,22 @@ const around_feet = Bounds {
   high: Point { x: max_length, y: max_length, z: max_length },
 }
 
+pub spec fn is_body_box(box: Bounds) -> Bool {
+  box.is_solid() and around_feet.has(box.low) and around_feet.has(box.high)
+}
+
+pub spec fn Settings.is_valid(self) -> Bool {
+  @arena.is_solid()
+    and (every door in @doors { door.is_solid() })
+    and 1 <= @stances.size <= max_stances
+    and every boxes in @stances {
+      every box in boxes { is_body_box(box) }
+    }
+}
+
 pub fn Settings.validate(self) fails SettingsError {
+  claim succeeds == @is_valid()
+
   if not @arena.is_solid() { fail :flat_arena }
   if @doors.find_where(door => not door.is_solid()) is some(door) { fail :flat_door(door) }
   if not 1 <= @stances.size <= max_stances { fail :wrong_stance_count }
