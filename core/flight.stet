@@ -9,7 +9,7 @@ part lemmas/flight
 
 import ./lemmas/arithmetic { factor_cancels, is_no_longer, root_is_bounded }
 import ./poses { Heading, headings }
-import ./space { Bounds, Point }
+import ./space { Area, Bounds, Point }
 
 pub const fine_bits = 20
 pub const fine = 1 << fine_bits
@@ -54,6 +54,10 @@ pub spec fn Course.leads_to(self, to: Point) -> Bool {
     and is_speed_for(@y, to.y - @from.y, @length)
     and is_speed_for(@z, to.z - @from.z, @length)
 }
+
+// The millimeter of the floor that the ball's center is over, after that many steps.
+pub spec fn Course.x_at(self, step: Int) -> Int { @from.x + ((@x * step) >> fine_bits) }
+pub spec fn Course.y_at(self, step: Int) -> Int { @from.y + ((@y * step) >> fine_bits) }
 
 // Whether that many steps make the change, but for less than a fine unit in each.
 pub spec fn is_speed_for(speed: Int, change: Int, steps: Int) -> Bool {

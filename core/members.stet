@@ -19,7 +19,14 @@ pub inline fn Members.of(is_in: fn(Member) -> Bool) -> Members {
   Members { low: masks.bitmask_x64(k => is_in(k)), high: masks.bitmask_x64(k => is_in(64 + k)) }
 }
 
-pub inline fn Members.is_empty(self) -> Bool { (@low | @high) == 0 }
+pub inline fn Members.is_empty(self) -> Bool {
+  claim result == (self == nobody)
+  claim every member: Member {
+    if result { not @has(member) }
+  }
+
+  (@low | @high) == 0
+}
 
 pub inline fn Members.count(self) -> Size { @low.count_ones() + @high.count_ones() }
 
@@ -28,10 +35,14 @@ pub inline fn Members.has(self, member: Member) -> Bool {
 }
 
 pub inline fn Members.add(edit self, member: Member) {
+  claim every other: Member { @has(other) == (other == member or (old self).has(other)) }
+
   if member < 64 { @low |= u64(1) << member } else { @high |= u64(1) << (member - 64) }
 }
 
 pub inline fn Members.among(self, others: Members) -> Members {
+  claim every member: Member { result.has(member) == (@has(member) and others.has(member)) }
+
   Members { low: @low & others.low, high: @high & others.high }
 }
 
@@ -40,6 +51,7 @@ pub spec fn Members.as_number(self) -> Int { Int(@low) + @high }
 
 // A number that's outside the group changes nothing.
 pub inline fn Members.without(self, number: Int) -> Members {
+  claim every member: Member { result.has(member) == (@has(member) and member != number) }
   claim if 0 <= number < group_size and @has(number) { result.as_number() < @as_number() }
 
   (half, others) = (number >> 6, ~(u64(1) << (number & 63)))
@@ -57,14 +69,22 @@ pub inline fn Members.pop(edit self) -> Member? {
     (old self).has(member) and @as_number() < (old self).as_number()
   }
 
+  claim every other: Member { @has(other) == ((old self).has(other) and result != other) }
+
   claim every other: Member {
-    if @has(other) { (old self).has(other) }
+    if (old self).has(other) { result is some(member) and member <= other }
   }
 
   if @is_empty() { return none }
   is_high = Int(@low == 0)
   member = masks.first_set_bit(@low) + is_high * masks.first_set_bit(@high)
+  spec high = @high
   (@low, @high) = (masks.clear_first_set_bit(@low), @high & (@high -% u64(is_high)))
+  prove @high == if is_high == 1 { masks.clear_first_set_bit(high) } else { high }
+  prove every k in 0..64 {
+    @has(k) == has_bit(@low, k) and @has(64 + k) == has_bit(@high, k)
+  }
+
   member
 }
 
@@ -72,6 +92,9 @@ pub inline fn Members.pop(edit self) -> Member? {
 pub inline fn Members.least_by(self, key_of: fn(Member) -> u32) -> Member {
   require not @is_empty()
   claim @has(result)
+  claim every member: Member {
+    if @has(member) { key_of(result) <= key_of(member) }
+  }
 
   var others = copy self, least: Size = 1 << 56
   while others.pop() is some(member) {
@@ -79,7 +102,16 @@ pub inline fn Members.least_by(self, key_of: fn(Member) -> u32) -> Member {
       if others.has(other) { @has(other) }
     }
 
-    invariant if least == 1 << 56 { others == self } else { @has(least % group_size) }
+    invariant if least == 1 << 56 {
+      others == self
+    } else {
+      @has(least % group_size) and key_of(least % group_size) == least / group_size
+    }
+
+    invariant every done: Member {
+      if @has(done) and not others.has(done) { least / group_size <= key_of(done) }
+    }
+
     decreases others.as_number()
 
     least = min(least, Int(key_of(member)) * group_size + member)

@@ -4,9 +4,12 @@
 // columns on each axis, so the players who overlap a rectangle are found by four loads, whatever
 // its size. Height is ignored, since arenas are mostly flat.
 
+part lemmas/occupancy
+
 import ./flight { Course, Distance, moved }
 import ./members { Member, Members }
-import ./space { Bounds, Point }
+import ./lemmas/arithmetic { shift_keeps_order }
+import ./space { Area, Bounds, Point }
 
 const columns = 16
 
@@ -23,6 +26,10 @@ fn Columns.new(low: i32, high: i32) -> Columns {
 
 inline fn Columns.at(self, coordinate: Int) -> Column {
   ((coordinate - @low) >> @shift).clamp(0, columns - 1)
+}
+
+spec fn Columns.column_of(self, coordinate: Int) -> Int {
+  min(max((coordinate - @low) >> @shift, 0), columns - 1)
 }
 
 // The columns from `first` to `last`, with both included.
@@ -53,6 +60,8 @@ pub fn Grid.new(arena: Bounds) -> Grid {
 
 // Covers the rectangle that has those two corners, and a margin all round it.
 pub inline fn Grid.footprint(self, a: Point, b: Point, margin: u32) -> Footprint {
+  claim @is_footprint(result, Area.around(a, b, margin))
+
   Footprint { x: @x.run(a.x, b.x, margin), y: @y.run(a.y, b.y, margin) }
 }
 
@@ -69,15 +78,55 @@ type AxisMasks {
   started: [Members; columns] = [members.nobody; columns],
   unfinished: [Members; columns] = [members.nobody; columns],
 }
+  // Whoever has started stays started, and whoever is unfinished was so before.
+  claim every member: Member {
+    every later in 0..columns {
+      every earlier in 0..later {
+        (not @started[earlier].has(member) or @started[later].has(member))
+          and (not @unfinished[later].has(member) or @unfinished[earlier].has(member))
+      }
+    }
+  }
 
 // A member who has hardly moved is already in these columns, and then nothing is written.
 fn AxisMasks.mark(edit self, member: Member, run: Run) {
-  if not @started[run.first].has(member) {
-    for column in run.first..columns { @started[column].add(member) }
+  claim every other: Member {
+    every column in 0..columns {
+      @started[column].has(other)
+        == ((old @started)[column].has(other) or (other == member and column >= run.first))
+    }
   }
 
-  if not @unfinished[run.last].has(member) {
-    for column in 0..=run.last { @unfinished[column].add(member) }
+  claim every other: Member {
+    every column in 0..columns {
+      @unfinished[column].has(other)
+        == ((old @unfinished)[column].has(other) or (other == member and column <= run.last))
+    }
+  }
+
+  if not @started[run.first].has(member) { add_to(edit @started, member, run.first, columns) }
+  if not @unfinished[run.last].has(member) { add_to(edit @unfinished, member, 0, run.last + 1) }
+}
+
+inline fn add_to(edit sets: [Members; columns], member: Member, first: Column, end: Size) {
+  require end <= columns
+  claim every other: Member {
+    every column in 0..columns {
+      sets[column].has(other)
+        == ((old sets)[column].has(other) or (other == member and first <= column < end))
+    }
+  }
+
+  for next in first..end {
+    invariant every other: Member {
+      every column in 0..columns {
+        sets[column].has(other)
+          == ((old sets)[column].has(other)
+            or (other == member and first <= column < min(next, end)))
+      }
+    }
+
+    sets[next].add(member)
   }
 }
 
@@ -89,13 +138,54 @@ pub type Occupancy { x: AxisMasks, y: AxisMasks }
 
 pub const vacant = Occupancy { x: AxisMasks {}, y: AxisMasks {} }
 
+// Whether a member's footprint takes in the area.
+pub spec fn Occupancy.covers(self, grid: Grid, member: Member, area: Area) -> Bool {
+  opaque
+  @x.started[grid.x.column_of(area.low_x)].has(member)
+    and @x.unfinished[grid.x.column_of(area.high_x)].has(member)
+    and @y.started[grid.y.column_of(area.low_y)].has(member)
+    and @y.unfinished[grid.y.column_of(area.high_y)].has(member)
+}
+
+// Whether a member has been marked at all.
+pub spec fn Occupancy.knows(self, member: Member) -> Bool { @x.started[columns - 1].has(member) }
+
+pub spec fn Grid.is_footprint(self, footprint: Footprint, area: Area) -> Bool {
+  footprint.x.first == @x.column_of(area.low_x)
+    and footprint.x.last == @x.column_of(area.high_x)
+    and footprint.y.first == @y.column_of(area.low_y)
+    and footprint.y.last == @y.column_of(area.high_y)
+}
+
 // Widens a member's footprint to take in another.
 pub fn Occupancy.mark(edit self, member: Member, footprint: Footprint) {
+  claim every grid: Grid {
+    every area: Area {
+      if grid.is_footprint(footprint, area) { @covers(grid, member, area) }
+    }
+  }
+
+  claim every grid: Grid {
+    every other: Member {
+      every area: Area {
+        if (old self).covers(grid, other, area) { @covers(grid, other, area) }
+      }
+    }
+  }
+
+  claim every other: Member {
+    @knows(other) == (other == member or (old self).knows(other))
+  }
+
   @x.mark(member, footprint.x)
   @y.mark(member, footprint.y)
 }
 
 // The members whose footprints overlap that one.
 pub inline fn Occupancy.overlapping(self, footprint: Footprint) -> Members {
+  claim every member: Member {
+    if result.has(member) { @knows(member) }
+  }
+
   @x.overlapping(footprint.x).among(@y.overlapping(footprint.y))
 }

@@ -21,3 +21,27 @@ pub fn Bounds.has(self, point: Point) -> Bool {
 
 // Whether the box is at least a millimeter thick along each axis.
 pub fn Bounds.is_solid(self) -> Bool { @low.x < @high.x and @low.y < @high.y and @low.z < @high.z }
+
+// A rectangle of the floor, with its edges.
+pub spec data Area { low_x: Int, high_x: Int, low_y: Int, high_y: Int }
+
+// The rectangle that has those two corners, with a margin all round it.
+pub spec fn Area.around(a: Point, b: Point, margin: Int) -> Area {
+  Area {
+    low_x: min(a.x, b.x) - margin,
+    high_x: max(a.x, b.x) + margin,
+    low_y: min(a.y, b.y) - margin,
+    high_y: max(a.y, b.y) + margin,
+  }
+}
+
+pub spec fn Area.has(self, x: Int, y: Int) -> Bool {
+  @low_x <= x <= @high_x and @low_y <= y <= @high_y
+}
+
+pub spec fn Area.has_all_of(self, other: Area) -> Bool {
+  @low_x <= other.low_x
+    and other.high_x <= @high_x
+    and @low_y <= other.low_y
+    and other.high_y <= @high_y
+}

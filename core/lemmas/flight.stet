@@ -49,6 +49,37 @@ proof fn quotient_is_exact(change: Int, length: Distance, inverse: Int) {
   mul_monotonic(change * inverse + 1, (speed + 1) * (1 << 42), length)
 }
 
+// The ball moves one way along each axis.
+pub proof fn moves_one_way(speed: Int, step: Int, later: Int) {
+  spec (gone, further) = ((speed * step) >> fine_bits, (speed * later) >> fine_bits)
+
+  require 0 <= step <= later
+
+  claim if speed >= 0 {
+    0 <= speed * step <= speed * later
+  } else {
+    speed * later <= speed * step <= 0
+  }
+
+  claim min(further, 0) <= gone <= max(further, 0)
+
+  if speed >= 0 {
+    mul_nonnegative(step, speed)
+    mul_monotonic(step, later, speed)
+  } else {
+    mul_nonnegative(step, -speed)
+    mul_monotonic(step, later, -speed)
+  }
+}
+
+pub proof fn stays_between_ends(course: Course, to: Point, step: Int) {
+  require course.leads_to(to), 0 <= step <= course.length
+  claim Area.around(course.from, to, 0).has(course.x_at(step), course.y_at(step))
+
+  moves_one_way(course.x, step, course.length)
+  moves_one_way(course.y, step, course.length)
+}
+
 proof fn one_axis_is_enough(
   path: Flight,
   box: Bounds,

@@ -1,0 +1,70 @@
+// Why a member is found by every course that passes over what was marked for them.
+
+part of occupancy
+
+pub proof fn vacant_knows_nobody() {
+  claim every member: Member { not vacant.knows(member) }
+}
+
+proof fn columns_keep_order(side: Columns, a: Int, b: Int) {
+  require a <= b
+  claim side.column_of(a) <= side.column_of(b)
+
+  shift_keeps_order(a - side.low, b - side.low, side.shift)
+}
+
+pub proof fn covers_less(masks: Occupancy, grid: Grid, member: Member, area: Area, less: Area) {
+  require masks.covers(grid, member, area), area.has_all_of(less)
+  claim masks.covers(grid, member, less)
+
+  columns_keep_order(grid.x, area.low_x, less.low_x)
+  columns_keep_order(grid.x, less.high_x, area.high_x)
+  columns_keep_order(grid.y, area.low_y, less.low_y)
+  columns_keep_order(grid.y, less.high_y, area.high_y)
+  unfold masks.covers(grid, member, area)
+  unfold masks.covers(grid, member, less)
+}
+
+proof fn runs_overlap(side: Columns, start: i32, change: Int, low: Int, high: Int, place: Int) {
+  require -flight.max_length <= change <= flight.max_length
+  require low <= place <= high, start + min(change, 0) <= place <= start + max(change, 0)
+  claim side.column_of(low) <= side.run_from(start, change).last
+  claim side.run_from(start, change).first <= side.column_of(high)
+
+  shift_keeps_order(low - side.low, start - side.low + max(change, 0), side.shift)
+  shift_keeps_order(start - side.low + min(change, 0), high - side.low, side.shift)
+}
+
+pub proof fn course_is_found(
+  masks: Occupancy,
+  grid: Grid,
+  member: Member,
+  area: Area,
+  course: Course,
+  step: Distance,
+  steps: Distance,
+) {
+  require masks.covers(grid, member, area), area.has(course.x_at(step), course.y_at(step))
+  require step <= steps
+  claim masks.overlapping(grid.footprint_of(course, steps)).has(member)
+
+  flight.moves_one_way(course.x, step, steps)
+  flight.moves_one_way(course.y, step, steps)
+  runs_overlap(
+    grid.x,
+    course.from.x,
+    moved(course.x, steps),
+    area.low_x,
+    area.high_x,
+    course.x_at(step),
+  )
+  runs_overlap(
+    grid.y,
+    course.from.y,
+    moved(course.y, steps),
+    area.low_y,
+    area.high_y,
+    course.y_at(step),
+  )
+  unfold masks.covers(grid, member, area)
+}
