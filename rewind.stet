@@ -11,16 +11,18 @@ part meaning
 import masks
 import ./core/bodies { Parts, parts_at_once }
 import ./core/contact
+import ./core/door_states { DoorStates }
 import ./core/doors { Doors }
 import ./core/flight { Course, Flight }
 import ./core/floor { FloorMask }
 import ./core/lineup { Strip }
-import ./core/members { Members, group_size, groups_of }
-import ./core/poses { Packed, Posture, Quantizer, Spot }
+import ./core/members { group_size, groups_of }
+import ./core/poses { Quantizer }
+import ./core/roster { Roster }
 import ./core/settings
 import ./core/space
 import ./core/timeline { Instant, Timeline }
-import ./core/whereabouts { Row, Whereabouts }
+import ./core/whereabouts { Whereabouts }
 
 pub type Radius = flight.Radius
 pub type Distance = flight.Distance
@@ -30,15 +32,11 @@ pub type Stance = poses.Stance
 pub type Point = space.Point
 pub type Bounds = space.Bounds
 pub type Pose = poses.Pose
+pub type Player = roster.Player
 pub type Settings = settings.Settings
 pub type SettingsError = settings.SettingsError
 pub type Time = timeline.Time
 pub type BadTime = timeline.BadTime
-
-// A player in one frame. Change `generation` whenever they teleport or respawn, or someone else
-// takes their number: two poses are only blended if their generations are equal. It's a count and
-// not a flag so that a jump isn't lost along with a frame that was skipped or rejected.
-pub data Player { pose: Pose, generation: Int }
 
 pub type FrameError =
   | not_after_newest
@@ -87,24 +85,19 @@ Verdict is Shown {
 // All of its memory is allocated when it's made.
 pub type History {
   settings: Settings,
-  quantizer: Quantizer,
   bodies: List<List<Parts>>,  // One for each stance.
   doors: Doors,
   door_floor: FloorMask,
-  generations: List<Int?>,  // Each player's, in the newest frame.
   timeline: Timeline,
   whereabouts: Whereabouts,
-
-  // Each of these has a row for each slot of the timeline.
-  spots: List<Spot>,  // There's room at the end to read a whole group from the last row.
-  postures: List<Posture>,
-  closed: List<Members>,  // A bit for each door.
+  roster: Roster,
+  door_states: DoorStates,
 }
   claim @settings.is_valid()
-  claim @postures.size == @timeline.capacity() * @settings.players
-    and @spots.size == @postures.size + group_size
-    and @generations.size == @settings.players
-  claim @closed.size == @timeline.capacity() * groups_of(@settings.doors.size)
+  claim @roster.slots == @timeline.capacity()
+    and @roster.players == @settings.players
+    and @roster.quantizer.arena() == @settings.arena
+  claim @door_states.slots == @timeline.capacity() and @door_states.doors == @settings.doors.size
   claim @doors == Doors(@settings.doors, @settings.ball_radius, @whereabouts.lattice)
   claim @door_floor == doors.floor_mask(@settings.doors, @settings.ball_radius, @whereabouts.floor)
 
@@ -119,16 +112,13 @@ pub fn History.new(take setup: Settings) -> History fails SettingsError {
   setup.validate()
   whereabouts = Whereabouts(setup)
   History {
-    quantizer: Quantizer(setup.arena),
     door_floor: doors.floor_mask(setup.doors, setup.ball_radius, whereabouts.floor),
     bodies: setup.stances.map(boxes => bodies.parts_of(boxes, setup.ball_radius)),
     doors: Doors(setup.doors, setup.ball_radius, whereabouts.lattice),
-    generations: List.filled(setup.players, none),
     timeline: Timeline(setup.frames, setup.rewind_limit),
     whereabouts,
-    spots: List.filled(setup.frames * setup.players + group_size, poses.absent.spot),
-    postures: List.filled(setup.frames * setup.players, poses.absent.posture),
-    closed: List.filled(setup.frames * groups_of(setup.doors.size), members.nobody),
+    roster: Roster(Quantizer(setup.arena), setup.frames, setup.players),
+    door_states: DoorStates(setup.frames, setup.doors.size),
     settings: setup,
   }
 }
@@ -140,9 +130,10 @@ pub fn History.now(self) -> Time? { @timeline.now() }
 // which is none for one who isn't in play, and for each door, which is true if it's closed. A frame
 // that's rejected changes nothing.
 pub fn History.record(edit self, time: Time, players: [Player?], closed: [Bool]) fails FrameError {
+  claim succeeds == (old self).is_good_frame(time, players, closed)
   claim if fails { identical(self, old self) } else { @now() == time }
   claim @timeline.rewind_limit == old @timeline.rewind_limit and @settings == old @settings
-  claim if succeeds { @has_newest(players, old @generations) }
+  claim if succeeds { @has_newest(players, old @roster.generations) }
   claim if succeeds {
     every slot in 0..@timeline.capacity() {
       slot == @timeline.newest_slot() or @has_same_poses(old self, slot)
@@ -150,13 +141,13 @@ pub fn History.record(edit self, time: Time, players: [Player?], closed: [Bool])
   }
 
   claim if succeeds and @timeline.newest_slot() is some(newest) {
-    every door, is_closed in closed { @is_closed_in(newest, door) == is_closed }
+    every door, is_closed in closed { @door_states.is_closed(newest, door) == is_closed }
   }
 
   claim if succeeds {
     every slot in 0..@timeline.capacity() {
       slot == @timeline.newest_slot() or every door in 0..closed.size {
-        @is_closed_in(slot, door) == (old self).is_closed_in(slot, door)
+        @door_states.is_closed(slot, door) == (old @door_states).is_closed(slot, door)
       }
     }
   }
@@ -167,72 +158,14 @@ pub fn History.record(edit self, time: Time, players: [Player?], closed: [Bool])
 
   previous = @timeline.newest_slot()
   slot = @timeline.add(time)
-  @store_poses(slot, players)
-  @store_doors(slot, closed)
-  @whereabouts.add(
-    row_of(previous else slot, @spots, @postures, players.size),
-    row_of(slot, @spots, @postures, players.size),
-  )
-}
-
-fn row_of(slot: Size, spots: [Spot], postures: [Posture], players: Size) -> Row {
-  Row {
-    slot,
-    spots: spots[slot * players..][..players],
-    postures: postures[slot * players..][..players],
-  }
-}
-
-fn History.store_poses(edit self, slot: Size, players: [Player?]) {
-  require slot < @timeline.capacity(), players.size == @settings.players
-  claim every number in 0..players.size {
-    @is_stored(slot, number, players[number], (old @generations)[number])
-  }
-
-  claim every other in 0..@timeline.capacity() { other == slot or @has_same_poses(old self, other) }
-
-  for number, entry in players {
-    packed = if entry is some(player) {
-      @quantizer.pack(player.pose, is_continuous: @generations[number] == player.generation)
-    } else {
-      poses.absent
-    }
-
-    @spots[slot * @settings.players + number] = packed.spot
-    @postures[slot * @settings.players + number] = packed.posture
-    @generations[number] = entry?.generation
-  }
-}
-
-fn History.store_doors(edit self, slot: Size, closed: [Bool]) {
-  require slot < @timeline.capacity(), closed.size == @settings.doors.size
-  claim every door, is_closed in closed { @is_closed_in(slot, door) == is_closed }
-  claim every other in 0..@timeline.capacity() {
-    other == slot or every door in 0..closed.size {
-      @is_closed_in(other, door) == (old self).is_closed_in(other, door)
-    }
-  }
-
-  groups = groups_of(closed.size)
-  for group in 0..groups {
-    invariant every done in 0..min(group * group_size, closed.size) {
-      @closed[slot * groups + done / group_size].has(done % group_size) == closed[done]
-    }
-
-    @closed[slot * groups + group] =
-      Members.of(member => closed.get(group * group_size + member) == true)
-  }
-}
-
-fn History.packed(self, slot: Size, player: Size) -> Packed {
-  at = slot * @settings.players + player
-  Packed { spot: @spots[at], posture: @postures[at] }
+  @roster.store(slot, players)
+  @door_states.store(slot, closed)
+  @whereabouts.add(@roster.row(previous else slot), @roster.row(slot))
 }
 
 fn History.validate_frame(self, time: Time, players: [Player?], closed: [Bool]) fails FrameError {
-  claim if succeeds {
-    players.size == @settings.players and closed.size == @settings.doors.size
-  }
+  claim succeeds == @is_good_frame(time, players, closed)
+  claim never panics
 
   if not @timeline.can_add(time) { fail :not_after_newest }
   if players.size != @settings.players { fail :wrong_player_count }
@@ -249,8 +182,8 @@ pub simd fn History.pose_at(self, time: Int, player: Int) -> Pose? fails BadTime
   claim if succeeds and 0 <= player < @settings.players {
     every frame in 0..@timeline.count - 1 {
       if @timeline.is_last_by(frame, time)
-          and not @packed(@timeline.slot_of(frame + 1), player).is_continuous() {
-        result == @quantizer.unpack(@packed(@timeline.slot_of(frame), player))
+          and not @roster.entry(@timeline.slot_of(frame + 1), player).is_continuous() {
+        result == @roster.quantizer.unpack(@roster.entry(@timeline.slot_of(frame), player))
       }
     }
   }
@@ -260,9 +193,12 @@ pub simd fn History.pose_at(self, time: Int, player: Int) -> Pose? fails BadTime
 }
 
 inline fn History.pose_in(self, instant: Instant, player: Size) -> Pose? {
-  @quantizer.between(
-    @packed(instant.earlier, player),
-    @packed(instant.later, player),
+  proved require instant.earlier < @roster.slots, instant.later < @roster.slots
+  proved require player < @roster.players
+
+  @roster.quantizer.between(
+    @roster.packed(instant.earlier, player),
+    @roster.packed(instant.later, player),
     instant.weight,
   )
 }
@@ -270,12 +206,10 @@ inline fn History.pose_in(self, instant: Instant, player: Size) -> Pose? {
 // Whether a door was closed in the last frame at or before that time.
 pub simd fn History.was_closed(self, time: Int, door: Size) -> Bool fails BadTime {
   require door < @settings.doors.size
+  claim succeeds == @timeline.can_rewind_to(time)
+  claim if succeeds { result == @is_closed_at(time, door) }
 
-  @closed_in(@timeline.slot_at(time), door / group_size).has(door % group_size)
-}
-
-fn History.closed_in(self, slot: Size, group: Size) -> Members {
-  @closed[slot * groups_of(@settings.doors.size) + group]
+  @door_states.closed_in(@timeline.slot_at(time), door / group_size).has(door % group_size)
 }
 
 // Says what the ball touches first, in the world as it was at that time. The time and the throw can
@@ -286,14 +220,14 @@ pub simd fn History.judge(self, time: Int, throw: Throw) -> Verdict {
     result == :refused(:bad_time(:beyond_rewind_limit))
   }
 
-  claim if @can_rewind_to(time) {
+  claim if @timeline.can_rewind_to(time) {
     result is not :refused(:bad_time(_))
   } else {
     result is :refused(:bad_time(_))
   }
 
   claim (result is not :refused(_))
-    == (@can_rewind_to(time)
+    == (@timeline.can_rewind_to(time)
       and 0 <= throw.thrower < @settings.players
       and Flight.between(throw.from, throw.to) is not none)
 
@@ -366,8 +300,10 @@ simd fn History.try_doors(
   throw: Throw,
   edit nearest: Nearest,
 ) {
-  var crossed =
-    @doors.crossed_by(@doors.stroke(throw.from, throw.to), group).among(@closed_in(slot, group))
+  proved require slot < @door_states.slots, group < groups_of(@settings.doors.size)
+
+  var crossed = @doors.crossed_by(@doors.stroke(throw.from, throw.to), group)
+    .among(@door_states.closed_in(slot, group))
   while crossed.pop() is some(member) {
     decreases crossed.as_number()
 
@@ -393,12 +329,15 @@ simd fn History.try_players(
   course: Course,
   edit nearest: Nearest,
 ) {
+  proved require @timeline.can_rewind_to(time), slot == @timeline.slot_of(@timeline.frame_at(time))
+  proved require group < groups_of(@settings.players)
+
   first_player = group * group_size
   nearby = @whereabouts.near(slot, group, course, nearest.distance).without(thrower - first_player)
   if nearby.is_empty() { return }
 
   strip = Strip(course, @whereabouts.lattice, @whereabouts.reach_from_spot(slot))
-  spots = @spots[slot * @settings.players + first_player..][..group_size]
+  spots = @roster.spots_from(slot, first_player)
   var candidates = strip.holds(spots, nearest.distance).among(nearby)
 
   // Finding the first each time would take too long in a heap of players.
@@ -432,6 +371,9 @@ simd fn History.try_player(
   course: Course,
   edit nearest: Nearest,
 ) {
+  proved require @timeline.can_rewind_to(time), slot == @timeline.slot_of(@timeline.frame_at(time))
+  proved require player < @settings.players
+
   pose = @pose_in(@timeline.instant_in(slot, time), player) else return
   seen = course.seen_from(pose.position, Int(pose.yaw) / 64)
   var last = nearest.distance - Int(player > nearest.rank)

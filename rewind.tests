@@ -66,8 +66,8 @@ test "the furthest corner of a body isn't skipped, at the end of the longest thr
 test "recording never grows the ring" {
   var history = History(gym())
   for tick in 0..100 { history.record(tick, [player(0, 0), none, none], [true]) }
-  expect history.postures.size == 8 * 3 and history.spots.size == 8 * 3 + group_size
-  expect history.closed.size == 8
+  expect history.roster.slots == 8 and history.roster.players == 3
+  expect history.door_states.slots == 8
 }
 
 // Rounding is at its worst for a tip that's a kilometer out, and a throw that has come as far.

@@ -46,6 +46,8 @@ fn Packed.stance(self) -> Stance { (Int(@posture.rest) >> stance_shift) % max_st
 // Turns one coordinate into a count of steps, which is -32768 at `low`. A step is `1 << shift`
 // millimeters.
 type Ruler { low: i32, high: i32, shift: Int where 0 <= it <= 16 } where low <= high
+  // The steps are the finest that reach from end to end.
+  claim @high - @low < 65536 << @shift and (@shift == 0 or 32768 << @shift <= @high - @low)
 
 // Takes the finest steps with which 16 bits reach from end to end.
 fn Ruler.new(low: i32, high: i32) -> Ruler {
@@ -56,9 +58,18 @@ fn Ruler.new(low: i32, high: i32) -> Ruler {
 
 fn Ruler.pack(self, coordinate: i32) -> i16 {
   require @low <= coordinate <= @high
+  claim @at(result) < @high + (1 << @shift)
+  claim is_close(@unpack(result), coordinate, @high - @low)
+  claim never panics
 
   nearest = (Int(coordinate) - @low + ((1 << @shift) >> 1)) >> @shift
   i16(min(nearest, 0xffff) - 32768)  // The last half of the last step has nothing to round up to.
+}
+
+// Whether a coordinate is kept as precisely as it should be, along a side of that length. Up to
+// 65,535 mm that's exactly.
+spec fn is_close(kept: Int, given: Int, side: Int) -> Bool {
+  -side <= (kept - given) * 65536 <= side
 }
 
 // The nearest step can be just past the arena's end, and then the end itself is nearer still.
@@ -81,6 +92,7 @@ pub type Quantizer { x: Ruler, y: Ruler, z: Ruler }
 
 pub fn Quantizer.new(arena: Bounds) -> Quantizer {
   require arena.is_solid()
+  claim result.arena() == arena
 
   Quantizer {
     x: Ruler(arena.low.x, arena.high.x),
@@ -127,10 +139,32 @@ pub fn Quantizer.lattice(self) -> Lattice {
   }
 }
 
+// Whether a pose is the given one, as precisely as an arena keeps it.
+pub spec fn Pose.is_close_to(self, given: Pose, arena: Bounds) -> Bool {
+  is_close(@position.x, given.position.x, arena.high.x - arena.low.x)
+    and is_close(@position.y, given.position.y, arena.high.y - arena.low.y)
+    and is_close(@position.z, given.position.z, arena.high.z - arena.low.z)
+    and (@yaw - given.yaw + 65536 + yaws_per_heading / 2) % 65536 <= yaws_per_heading
+    and @stance == given.stance
+}
+
+// Whether a packed pose unpacks to one that's close to the given one.
+pub spec fn Quantizer.keeps(self, given: Pose, packed: Packed) -> Bool {
+  opaque
+  @unpack(packed) is some(kept) and kept.is_close_to(given, @arena()) and @has(packed.spot)
+}
+
+// Whether a spot is less than a step beyond the arena's far ends.
+pub spec fn Quantizer.has(self, spot: Spot) -> Bool {
+  @x.at(spot.x) < @x.high + (1 << @x.shift) and @y.at(spot.y) < @y.high + (1 << @y.shift)
+}
+
 pub fn Quantizer.pack(self, pose: Pose, is_continuous: Bool) -> Packed {
   require @arena().has(pose.position)
   claim result.is_present() and result.is_continuous() == is_continuous
   claim result.stance() == pose.stance and result.heading() == nearest_heading(pose.yaw)
+  claim @keeps(pose, result)
+  claim never panics
 
   flags = if is_continuous { is_present_bit | is_continuous_bit } else { is_present_bit }
   Packed {

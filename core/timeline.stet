@@ -96,15 +96,35 @@ pub fn Timeline.add(edit self, time: Time) -> Size {
       and @slot_of(frame) != result
   }
 
+  claim never panics
+
+  proof if @count > 0 { ticks_take_time(self, @count - 1, 0) }
+  proof if @count > 1 { ticks_take_time(self, @count - 1, 1) }
   (slot, second_slot) = (@slot_of(@count), @slot_of(1))
   (@times[slot], @times[slot + @slots]) = (time, time)
   if @count < @slots { @count += 1 } else { @oldest_slot = second_slot }
 
   oldest = @times[@oldest_slot]
   (@earliest, @latest) = (max(oldest, time - @rewind_limit), time)
-  @frame_rate = u64.max_value() / u64(max(time - oldest, 1)) * u64(@count - 1)
+  @frame_rate = rate_of(@count - 1, time - oldest)
 
   slot
+}
+
+fn rate_of(ticks: Size, span: Time) -> u64 {
+  proved require ticks <= span
+  claim never panics
+
+  proof mul_monotonic(ticks, max(span, 1), ((1 << 64) - 1) / max(span, 1))
+  u64.max_value() / u64(max(span, 1)) * u64(ticks)
+}
+
+// Each tick takes at least a microsecond.
+proof fn ticks_take_time(line: Timeline, later: Int, earlier: Int) {
+  require 0 <= earlier <= later < line.count
+  claim line.time_of(later) - line.time_of(earlier) >= later - earlier
+
+  if earlier < later { ticks_take_time(line, later - 1, earlier) }
 }
 
 pub inline fn Timeline.locate(self, time: Int) -> Instant fails BadTime {
@@ -121,17 +141,29 @@ pub inline fn Timeline.locate(self, time: Int) -> Instant fails BadTime {
     }
   }
 
+  claim if succeeds { result == @instant_at(time) }
+
   @instant_in(@slot_at(time), time)
 }
 
 // Returns the slot of the last frame at or before a time that can be judged.
 pub inline fn Timeline.slot_at(self, time: Int) -> Size fails BadTime {
+  claim succeeds == @can_rewind_to(time)
+  claim if @now() is some(newest) and time > newest { fails :in_future }
+  claim if @now() is some(newest) and time < newest - @rewind_limit { fails :beyond_rewind_limit }
+  claim if succeeds { result == @slot_of(@frame_at(time)) and result < @capacity() }
+  claim never panics
+
   if not @earliest <= time <= @latest { fail @fault_of(time) }
   @slot_of(@last_frame_by(time))
 }
 
 // The slot has to be the one that `slot_at` gives for that time.
 pub inline fn Timeline.instant_in(self, earlier: Size, time: Time) -> Instant {
+  proved require @can_rewind_to(time), earlier == @slot_of(@frame_at(time))
+  claim result == @instant_at(time) and result.earlier < @capacity() and result.later < @capacity()
+  claim never panics
+
   if time == @latest { return Instant { earlier, later: earlier, weight: 0 } }
 
   (start, end) = (@times[earlier], @times[earlier + 1])
@@ -144,6 +176,36 @@ fn Timeline.fault_of(self, time: Int) -> BadTime {
   now = @now() else return :not_recorded
   if time > now { return :in_future }
   if time < now - @rewind_limit { :beyond_rewind_limit } else { :not_recorded }
+}
+
+pub spec fn Timeline.can_rewind_to(self, time: Int) -> Bool {
+  @now() is some(now) and now - @rewind_limit <= time <= now and time >= @time_of(0)
+}
+
+// The last frame at or before a time that can be judged.
+pub spec fn Timeline.frame_at(self, time: Int) -> Int {
+  opaque
+
+  claim 0 <= result < max(@count, 1)
+  claim if @count > 0 and @time_of(0) <= time { @is_last_by(result, time) }
+
+  @last_by_among(@count, time)
+}
+
+spec fn Timeline.last_by_among(self, frames: Int, time: Int) -> Int {
+  require 0 <= frames <= @count
+  claim 0 <= result < max(frames, 1)
+  claim result == 0 or @time_of(result) <= time
+  claim every later in result + 1..frames { time < @time_of(later) }
+
+  if frames <= 1 { return 0 }
+  if @time_of(frames - 1) <= time { frames - 1 } else { @last_by_among(frames - 1, time) }
+}
+
+pub spec fn Timeline.instant_at(self, time: Int) -> Instant {
+  require @can_rewind_to(time)
+
+  @instant_after(@frame_at(time), time)
 }
 
 // Whether that frame is the last one at or before the time.
@@ -168,6 +230,7 @@ spec fn Timeline.instant_after(self, frame: Size, time: Time) -> Instant {
 inline fn Timeline.last_frame_by(self, time: Int) -> Size {
   require @count > 0, @earliest <= time <= @latest
   claim result < @count and @is_last_by(result, time)
+  claim never panics
 
   if @count >= window {
     frames_back = Int(u64(@latest - time).mul_high(@frame_rate))

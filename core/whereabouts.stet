@@ -8,7 +8,8 @@ import ./floor { Cell, Floor, FloorMask }
 import ./flight { Course, Distance }
 import ./members { Members, group_size, groups_of }
 import ./occupancy { Grid, Occupancy }
-import ./poses { Lattice, Posture, Quantizer, Spot }
+import ./poses { Lattice, Quantizer, Spot }
+import ./roster { Row }
 import ./settings { Settings }
 
 const frames_per_spell = 32
@@ -58,9 +59,6 @@ pub fn Whereabouts.new(setup: Settings) -> Whereabouts {
     marked_at: List.filled(setup.players, none),
   }
 }
-
-// One frame's packed poses, with an entry for each player.
-pub data Row { slot: Size, spots: [Spot], postures: [Posture] }
 
 // Takes in a new frame, and the way to it from the one before. For the first frame, both are the
 // same.

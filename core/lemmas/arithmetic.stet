@@ -29,3 +29,19 @@ pub proof fn shift_keeps_order(a: Int, b: Int, shift: Int) {
   require 0 <= shift < 63, a <= b
   claim a >> shift <= b >> shift
 }
+
+// These two are about a list that holds a table, a row after another.
+pub proof fn row_is_inside(row: Int, rows: Int, width: Int) {
+  require 0 <= row < rows, width >= 0
+  claim 0 <= row * width and row * width + width <= rows * width
+
+  mul_monotonic(row + 1, rows, width)
+}
+
+pub proof fn rows_are_apart(row: Int, other: Int, width: Int) {
+  require width >= 0
+  claim row == other or row * width + width <= other * width or other * width + width <= row * width
+
+  if row < other { mul_monotonic(row + 1, other, width) }
+  if other < row { mul_monotonic(other + 1, row, width) }
+}

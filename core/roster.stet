@@ -1,0 +1,156 @@
+// The players' packed poses in each slot of the ring.
+
+import ./lemmas/arithmetic { row_is_inside, rows_are_apart }
+import ./members { group_size }
+import ./poses { Packed, Pose, Posture, Quantizer, Spot }
+
+// A player in one frame. Change `generation` whenever they teleport or respawn, or someone else
+// takes their number: two poses are only blended if their generations are equal. It's a count and
+// not a flag so that a jump isn't lost along with a frame that was skipped or rejected.
+pub data Player { pose: Pose, generation: Int }
+
+// One frame's packed poses, with an entry for each player.
+pub data Row { slot: Size, spots: [Spot], postures: [Posture] }
+
+pub spec fn Row.packed(self, player: Int) -> Packed {
+  require 0 <= player < min(@spots.size, @postures.size)
+
+  Packed { spot: @spots[player], posture: @postures[player] }
+}
+
+pub type Roster {
+  pub readonly quantizer: Quantizer,
+  pub readonly slots: Size,
+  pub readonly players: Size,
+  pub readonly generations: List<Int?>,  // Each player's, in the frame that was stored last.
+
+  // Each of these has a row for each slot.
+  spots: List<Spot>,  // There's room at the end to read a whole group from the last row.
+  postures: List<Posture>,
+}
+  claim @postures.size == @slots * @players
+    and @spots.size == @postures.size + group_size
+    and @generations.size == @players
+
+// What a slot holds for a player.
+pub spec fn Roster.entry(self, slot: Int, player: Int) -> Packed {
+  at = slot * @players + player
+  Packed {
+    spot: @spots.get(at) else poses.absent.spot,
+    posture: @postures.get(at) else poses.absent.posture,
+  }
+}
+
+// How a player is stored, given the generation that they had in the frame before.
+pub spec fn Roster.is_stored(self, slot: Int, number: Int, entry: Player?, before: Int?) -> Bool {
+  packed = @entry(slot, number)
+  if entry is some(player) {
+    packed.is_continuous() == (before == player.generation)
+      and @quantizer.keeps(player.pose, packed)
+  } else {
+    packed == poses.absent
+  }
+}
+
+pub fn Roster.new(quantizer: Quantizer, slots: Size, players: Size) -> Roster {
+  claim result.quantizer == quantizer and result.slots == slots and result.players == players
+
+  Roster {
+    quantizer,
+    slots,
+    players,
+    generations: List.filled(players, none),
+    spots: List.filled(slots * players + group_size, poses.absent.spot),
+    postures: List.filled(slots * players, poses.absent.posture),
+  }
+}
+
+pub fn Roster.store(edit self, slot: Size, players: [Player?]) {
+  require slot < @slots, players.size == @players
+  proved require every entry in players {
+    if entry is some(player) { @quantizer.arena().has(player.pose.position) }
+  }
+
+  claim @quantizer == old @quantizer and @slots == old @slots and @players == old @players
+  claim every number, entry in players {
+    @is_stored(slot, number, entry, (old @generations)[number])
+      and @generations[number] == entry?.generation
+  }
+
+  claim every other in 0..@slots {
+    other == slot
+      or every player in 0..@players { @entry(other, player) == (old self).entry(other, player) }
+  }
+
+  claim never panics
+
+  proof row_is_inside(slot, @slots, @players)
+  first = slot * @players
+  for number, entry in players {
+    invariant @spots.size == old @spots.size and @postures.size == old @postures.size
+    invariant @generations.size == @players
+    invariant every done in 0..number {
+      @is_stored(slot, done, players[done], (old @generations)[done])
+        and @generations[done] == players[done]?.generation
+    }
+
+    invariant every later in number..@players { @generations[later] == (old @generations)[later] }
+    invariant every at in 0..@postures.size {
+      first <= at < first + @players
+        or (@spots[at] == (old @spots)[at] and @postures[at] == (old @postures)[at])
+    }
+
+    packed = if entry is some(player) {
+      @quantizer.pack(player.pose, is_continuous: @generations[number] == player.generation)
+    } else {
+      poses.absent
+    }
+
+    @spots[first + number] = packed.spot
+    @postures[first + number] = packed.posture
+    @generations[number] = entry?.generation
+  }
+
+  prove every other in 0..@slots {
+    other == slot
+      or every player in 0..@players { @entry(other, player) == (old self).entry(other, player) }
+  } by {
+    rows_are_apart(slot, other, @players)
+    row_is_inside(other, @slots, @players)
+  }
+}
+
+pub fn Roster.packed(self, slot: Size, player: Size) -> Packed {
+  proved require slot < @slots, player < @players
+  claim result == @entry(slot, player)
+  claim never panics
+
+  proof row_is_inside(slot, @slots, @players)
+  at = slot * @players + player
+  Packed { spot: @spots[at], posture: @postures[at] }
+}
+
+pub fn Roster.row(self, slot: Size) -> Row {
+  proved require slot < @slots
+  claim result.slot == slot and result.spots.size == @players and result.postures.size == @players
+  claim every player in 0..@players { result.packed(player) == @entry(slot, player) }
+  claim never panics
+
+  proof row_is_inside(slot, @slots, @players)
+  Row {
+    slot,
+    spots: @spots[slot * @players..][..@players],
+    postures: @postures[slot * @players..][..@players],
+  }
+}
+
+// A whole group's spots, from that player on. Those after the last player mean nothing.
+pub inline fn Roster.spots_from(self, slot: Size, first: Size) -> [Spot] {
+  proved require slot < @slots, first < @players
+  claim result.size == group_size
+  claim every member in 0..group_size { result[member] == @entry(slot, first + member).spot }
+  claim never panics
+
+  proof row_is_inside(slot, @slots, @players)
+  @spots[slot * @players + first..][..group_size]
+}
