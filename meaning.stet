@@ -36,12 +36,20 @@ spec fn History.is_closed_at(self, time: Int, door: Int) -> Bool {
   @door_states.is_closed(@timeline.slot_of(@timeline.frame_at(time)), door)
 }
 
-spec fn History.touches_door(self, path: Flight, door: Int, step: Int) -> Bool {
-  @settings.doors.get(door) is some(space) and path.touches(space, @settings.ball_radius, step)
+// Whether the ball touches that door at that step of its course, and the door was closed.
+spec fn History.hits_door(self, time: Int, course: Course, door: Int, step: Int) -> Bool {
+  opaque
+  @settings.doors.get(door) is some(box)
+    and @is_closed_at(time, door)
+    and 0 <= step <= course.length
+    and course.flight().touches(box, @settings.ball_radius, step)
 }
 
-// Whether the ball was blocked by that step, or tagged someone before it.
-spec fn Verdict.stops_by(self, step: Int) -> Bool {
-  (self is :tagged(tag) and tag.distance < step)
-    or (self is :blocked(block) and block.distance <= step)
+// Whether the ball was stopped before that step, or else at it, by that door or a lower one.
+spec fn Verdict.stops_by_door(self, door: Int, step: Int) -> Bool {
+  match self {
+    :tagged(tag) => tag.distance < step
+    :blocked(block) => block.distance < step or (block.distance == step and block.door <= door)
+    :missed | :refused(_) => false
+  }
 }

@@ -6,21 +6,21 @@
 
 pub module
 
-part meaning
+part meaning, lemmas/judging
 
 import masks
 import ./core/bodies { Parts, parts_at_once }
 import ./core/contact
 import ./core/door_states { DoorStates }
-import ./core/doors { Doors }
-import ./core/flight { Course, Flight }
+import ./core/doors { Doors, Stroke }
+import ./core/flight { Course }
 import ./core/floor { FloorMask }
 import ./core/lineup { Strip }
-import ./core/members { group_size, groups_of }
+import ./core/members { Member, group_size, groups_of }
 import ./core/poses { Quantizer }
 import ./core/roster { Roster }
 import ./core/settings
-import ./core/space
+import ./core/space { Area }
 import ./core/timeline { Instant, Timeline }
 import ./core/whereabouts { Whereabouts }
 
@@ -98,8 +98,10 @@ pub type History {
     and @roster.players == @settings.players
     and @roster.quantizer.arena() == @settings.arena
   claim @door_states.slots == @timeline.capacity() and @door_states.doors == @settings.doors.size
-  claim @doors == Doors(@settings.doors, @settings.ball_radius, @whereabouts.lattice)
-  claim @door_floor == doors.floor_mask(@settings.doors, @settings.ball_radius, @whereabouts.floor)
+  claim @doors.are_drawn_for(@settings.doors, @settings.ball_radius)
+  claim every door in @settings.doors {
+    @door_floor.covers(@whereabouts.floor, Area.around(door.low, door.high, @settings.ball_radius))
+  }
 
 pub fn History.new(take setup: Settings) -> History fails SettingsError {
   claim if succeeds {
@@ -229,21 +231,21 @@ pub simd fn History.judge(self, time: Int, throw: Throw) -> Verdict {
   claim (result is not :refused(_))
     == (@timeline.can_rewind_to(time)
       and 0 <= throw.thrower < @settings.players
-      and Flight.between(throw.from, throw.to) is not none)
+      and throw.from.squared_distance_to(throw.to) <= flight.max_length * flight.max_length)
 
-  // Nobody is tagged at or beyond the place where the ball touches a closed door.
-  tested claim if result is not :refused(_) and Flight.between(throw.from, throw.to) is some(line) {
-    every door, space in @settings.doors {
-      if line.first_contact(space, @settings.ball_radius, line.length) is some(step)
-          and @is_closed_at(time, door) {
-        result.stops_by(step)
+  // Nobody is tagged at or beyond any place where the ball touches a closed door.
+  claim if result is not :refused(_) and Course.between(throw.from, throw.to) is some(path) {
+    every door: Size {
+      every step: Distance {
+        if @hits_door(time, path, door, step) { result.stops_by_door(door, step) }
       }
     }
   }
 
   // Only a closed door blocks a throw, and only if the ball touches it.
-  tested claim if result is :blocked(stop) and Flight.between(throw.from, throw.to) is some(line) {
-    @is_closed_at(time, stop.door) and @touches_door(line, stop.door, stop.distance)
+  claim if result is :blocked(stop) {
+    Course.between(throw.from, throw.to) is some(path)
+      and @hits_door(time, path, stop.door, stop.distance)
   }
 
   claim never allocates
@@ -256,6 +258,10 @@ pub simd fn History.judge(self, time: Int, throw: Throw) -> Verdict {
   var is_near_door = true, is_near_player = true
   if @whereabouts.floor.cell_of(throw.from, throw.to) is some(cell) {
     is_near_door = @door_floor.has(cell)
+    proof if not is_near_door and Course.between(throw.from, throw.to) is some(path) {
+      no_door_is_hit(self, time, path, throw.to)
+    }
+
     is_near_player = @whereabouts.is_anyone_near(slot, cell)
     if not (is_near_door | is_near_player) { return :missed }
   }
@@ -263,11 +269,19 @@ pub simd fn History.judge(self, time: Int, throw: Throw) -> Verdict {
   course = Course.between(throw.from, throw.to) else return :refused(:too_long)
   var nearest = Nearest { distance: course.length }
   if is_near_door {
-    for group in 0..@doors.group_count() { @try_doors(slot, group, course, throw, edit nearest) }
+    for group in 0..@doors.group_count() {
+      invariant @is_real(nearest, time, course)
+      invariant @has_tried_doors(nearest, time, course, group * group_size)
+
+      @try_doors(slot, group, time, course, throw, edit nearest)
+    }
   }
 
+  spec after_doors = nearest
   if is_near_player {
     for group in 0..groups_of(@settings.players) {
+      invariant nearest == after_doors or (nearest.is_tag() and nearest.is_as_near_as(after_doors))
+
       @try_players(slot, group, time, throw.thrower, course, edit nearest)
     }
   }
@@ -296,20 +310,57 @@ simd fn History.try_doors(
   self,
   slot: Size,
   group: Size,
+  time: Time,
   course: Course,
   throw: Throw,
   edit nearest: Nearest,
 ) {
-  proved require slot < @door_states.slots, group < groups_of(@settings.doors.size)
+  proved require @is_slot_at(slot, time), group < groups_of(@settings.doors.size)
+  proved require course.from == throw.from, course.leads_to(throw.to)
+  proved require @is_real(nearest, time, course)
+  proved require @has_tried_doors(nearest, time, course, group * group_size)
+  claim @is_real(nearest, time, course)
+  claim @has_tried_doors(nearest, time, course, (group + 1) * group_size)
+  claim never panics
 
-  var crossed = @doors.crossed_by(@doors.stroke(throw.from, throw.to), group)
-    .among(@door_states.closed_in(slot, group))
+  (stroke, first_door) = (@doors.stroke(throw.from, throw.to), group * group_size)
+  var crossed = @doors.crossed_by(stroke, group).among(@door_states.closed_in(slot, group))
+  prove every member: Member {
+    every step: Distance {
+      if @hits_door(time, course, first_door + member, step) { crossed.has(member) }
+    }
+  } by {
+    hit_door_is_crossed(self, time, course, throw.to, stroke, first_door + member, step)
+  }
+
   while crossed.pop() is some(member) {
+    invariant @is_real(nearest, time, course)
+    invariant nearest.rank == nothing
+      or nearest.rank + @settings.doors.size < first_door + group_size
+    invariant nearest.rank == nothing or nearest.rank < 0
+    invariant every left: Member {
+      if crossed.has(left) {
+        first_door + left < @settings.doors.size
+          and @is_closed_at(time, first_door + left)
+          and (nearest.rank == nothing or nearest.rank + @settings.doors.size < first_door + left)
+      }
+    }
+
+    invariant every door in 0..first_door + group_size {
+      every step: Distance {
+        if @hits_door(time, course, door, step) {
+          (door >= first_door and crossed.has(door - first_door))
+            or nearest.is_by(step, door - @settings.doors.size)
+        }
+      }
+    }
+
     decreases crossed.as_number()
 
-    door = group * group_size + member
-    distance =
-      contact.first_with_door(course, @settings.doors[door], @settings.ball_radius) else continue
+    door = first_door + member
+    found = contact.first_with_door(course, @settings.doors[door], @settings.ball_radius)
+    proof first_hit_on_door(self, time, course, door, found)
+    distance = found else continue
     is_first = distance < nearest.distance + Int(nearest.rank == nothing)
     nearest.rank = if is_first { door - @settings.doors.size } else { nearest.rank }
     nearest.distance = min(nearest.distance, distance)
@@ -329,8 +380,8 @@ simd fn History.try_players(
   course: Course,
   edit nearest: Nearest,
 ) {
-  proved require @timeline.can_rewind_to(time), slot == @timeline.slot_of(@timeline.frame_at(time))
-  proved require group < groups_of(@settings.players)
+  proved require @is_slot_at(slot, time), group < groups_of(@settings.players)
+  claim nearest == old nearest or (nearest.is_tag() and nearest.is_as_near_as(old nearest))
 
   first_player = group * group_size
   nearby = @whereabouts.near(slot, group, course, nearest.distance).without(thrower - first_player)
@@ -371,8 +422,8 @@ simd fn History.try_player(
   course: Course,
   edit nearest: Nearest,
 ) {
-  proved require @timeline.can_rewind_to(time), slot == @timeline.slot_of(@timeline.frame_at(time))
-  proved require player < @settings.players
+  proved require @is_slot_at(slot, time), player < @settings.players
+  claim nearest == old nearest or (nearest.is_tag() and nearest.is_as_near_as(old nearest))
 
   pose = @pose_in(@timeline.instant_in(slot, time), player) else return
   seen = course.seen_from(pose.position, Int(pose.yaw) / 64)

@@ -3,14 +3,22 @@
 // It works on coarse 16-bit outlines. It may pick a door that the ball misses, but it never leaves
 // out one that the ball touches.
 
-import ./flight { Radius }
+part lemmas/doors
+
+import masks
+import ./flight { Course, Radius, fine }
 import ./floor { Floor, FloorMask }
-import ./members { Members, group_size }
+import ./lemmas/arithmetic {
+  factor_cancels, product_is_bounded, shift_keeps_order, shift_rounds_down,
+}
+import ./members { Member, Members, group_size, groups_of }
 import ./poses { Lattice }
-import ./space { Bounds, Point }
+import ./space { Area, Bounds, Point }
 
 const lanes = 32
 const rows = group_size / lanes
+
+type Row = Int where 0 <= it < rows
 
 // The low and the high side of each door of a group, along one axis.
 type Sides = [[[i16; lanes]; rows]; 2]
@@ -32,7 +40,16 @@ inline fn on_chart(place: Int) -> i16 { i16(place.clamp(-32768, 32767)) }
 
 pub type Doors { chart: Chart, count: Size, groups: List<Outlines> }
 
+// Whether these are the outlines of those boxes, for a ball of that radius.
+pub spec fn Doors.are_drawn_for(self, boxes: [Bounds], radius: Int) -> Bool {
+  @count == boxes.size
+    and @groups.size == groups_of(@count)
+    and every door, box in boxes { outline_in(@groups, door) == @chart.outline_of(box, radius) }
+}
+
 pub fn Doors.new(boxes: [Bounds], radius: Radius, lattice: Lattice) -> Doors {
+  claim result.are_drawn_for(boxes, radius)
+
   chart = Chart { middle_x: lattice.middle_x, middle_y: lattice.middle_y, shift: lattice.shift + 1 }
 
   // The ball lags its line by under a millimeter, and the chart moves that line by under a step.
@@ -40,6 +57,11 @@ pub fn Doors.new(boxes: [Bounds], radius: Radius, lattice: Lattice) -> Doors {
   nowhere = [[[i16(0); lanes]; rows]; 2]
   var groups = List.filled(boxes.size.ceil_div(group_size), Outlines { x: nowhere, y: nowhere })
   for door, box in boxes {
+    invariant groups.size == groups_of(boxes.size)
+    invariant every done in 0..door {
+      outline_in(groups, done) == chart.outline_of(boxes[done], radius)
+    }
+
     edit outlines = groups[door / group_size]
     (row, lane) = (door % group_size / lanes, door % lanes)
     outlines.x[0][row][lane] = on_chart(chart.x_of(box.low.x - margin))
@@ -53,8 +75,19 @@ pub fn Doors.new(boxes: [Bounds], radius: Radius, lattice: Lattice) -> Doors {
 
 // The cells of the floor where a short stretch may touch a door.
 pub fn floor_mask(boxes: [Bounds], radius: Radius, ground: Floor) -> FloorMask {
+  claim every box in boxes {
+    result.covers(ground, Area.around(box.low, box.high, radius))
+  }
+
   var mask = floor.bare
-  for box in boxes { mask.mark(ground, box.low, box.high, u32(radius)) }
+  for door, box in boxes {
+    invariant every done in 0..door {
+      mask.covers(ground, Area.around(boxes[done].low, boxes[done].high, radius))
+    }
+
+    mask.mark(ground, box.low, box.high, u32(radius))
+  }
+
   mask
 }
 
@@ -75,6 +108,9 @@ pub type Stroke {
 }
 
 pub inline fn Doors.stroke(self, from: Point, to: Point) -> Stroke {
+  claim @is_stroke(result, from, to)
+  claim never panics
+
   (from_x, to_x) = (@chart.x_of(from.x), @chart.x_of(to.x))
   (from_y, to_y) = (@chart.y_of(from.y), @chart.y_of(to.y))
   (low_x, high_x) = (min(from_x, to_x), max(from_x, to_x))
@@ -94,6 +130,10 @@ pub inline fn Doors.stroke(self, from: Point, to: Point) -> Stroke {
   // run while those are still being divided.
   bits = ((high_x - low_x) | (high_y - low_y)).bit_width()
   (across_x, across_y) = (((from_y - to_y) * 16384) >> bits, ((to_x - from_x) * 16384) >> bits)
+  proof fits_in_bits(high_x - low_x, high_y - low_y, bits)
+  proof across_is_square(to_x - from_x, to_y - from_y, bits, across_x, across_y)
+  proof product_is_bounded(across_x, 16384, from_x, 32767)
+  proof product_is_bounded(across_y, 16384, from_y, 32767)
   Stroke {
     low_x: i16(low_x),
     high_x: i16(high_x),
@@ -117,25 +157,40 @@ inline fn high_half(a: i16, b: Half) -> i16 { i16((i32(a) * i32(b)) >> 16) }
 // Has a bit for each door that overlaps the stroke's rectangle, and has corners on both sides of
 // its line. The bits after the last door mean nothing.
 pub inline fn Doors.crossed_by(self, stroke: Stroke, group: Size) -> Members {
-  (x, y) = (@groups[group].x, @groups[group].y)
-  (least_x, least_y) = (Int(stroke.across_x < 0), Int(stroke.across_y < 0))
+  proved require group < @group_count()
+  claim every member: Member {
+    if @is_crossed(stroke, group * group_size + member) { result.has(member) }
+  }
+
+  claim never panics
+
+  outlines = @groups[group]
   var crossed = [u64(0); 2]
   for row in 0..rows {
-    if group * group_size + row * lanes >= @count { break }
-    var found: u32 = 0
-    for k in 0..lanes {
-      overlaps = (x[0][row][k] <= stroke.high_x)
-        & (x[1][row][k] >= stroke.low_x)
-        & (y[0][row][k] <= stroke.high_y)
-        & (y[1][row][k] >= stroke.low_y)
-      least = stroke.across(x[least_x][row][k], y[least_y][row][k])
-      most = stroke.across(x[1 - least_x][row][k], y[1 - least_y][row][k])
-      straddles = (least <= stroke.offset + rounding) & (most >= stroke.offset - rounding)
-      found |= if overlaps & straddles { u32(1) << k } else { 0 }
+    invariant every member in 0..row * lanes {
+      if stroke.crosses(outlines.of(member)) { has_bit(crossed[member / 64], member % 64) }
     }
 
-    crossed[row / 2] |= u64(found) << (row % 2 * lanes)
+    if group * group_size + row * lanes >= @count { break }
+    crossed[row / 2] |= u64(stroke.crossed_in(outlines, row)) << (row % 2 * lanes)
   }
 
   Members { low: crossed[0], high: crossed[1] }
+}
+
+inline fn Stroke.crossed_in(self, outlines: Outlines, row: Row) -> u32 {
+  claim every k in 0..lanes { has_bit(result, k) == @crosses(outlines.of(row * lanes + k)) }
+  claim never panics
+
+  (x, y) = (outlines.x, outlines.y)
+  (least_x, least_y) = (Int(@across_x < 0), Int(@across_y < 0))
+  masks.bitmask_x32(k => {
+    overlaps = (x[0][row][k] <= @high_x)
+      & (x[1][row][k] >= @low_x)
+      & (y[0][row][k] <= @high_y)
+      & (y[1][row][k] >= @low_y)
+    least = @across(x[least_x][row][k], y[least_y][row][k])
+    most = @across(x[1 - least_x][row][k], y[1 - least_y][row][k])
+    overlaps & (least <= @offset + rounding) & (most >= @offset - rounding)
+  })
 }

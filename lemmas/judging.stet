@@ -1,0 +1,122 @@
+// Why `judge` finds the first thing that the ball touches, though it tries so few.
+
+part of rewind
+
+spec fn History.is_slot_at(self, slot: Int, time: Int) -> Bool {
+  @timeline.can_rewind_to(time) and slot == @timeline.slot_of(@timeline.frame_at(time))
+}
+
+// Whether this comes no later than a touch at that step by the door or player of that rank.
+spec fn Nearest.is_by(self, step: Int, rank: Int) -> Bool {
+  @distance < step or (@distance == step and @rank <= rank)
+}
+
+spec fn Nearest.is_as_near_as(self, other: Nearest) -> Bool { @is_by(other.distance, other.rank) }
+
+spec fn Nearest.is_tag(self) -> Bool { 0 <= @rank < nothing }
+
+// Whether the ball really touches what was found.
+spec fn History.is_real(self, nearest: Nearest, time: Int, course: Course) -> Bool {
+  if nearest.rank == nothing { return nearest.distance == course.length }
+  nearest.distance <= course.length
+    and @hits_door(time, course, nearest.rank + @settings.doors.size, nearest.distance)
+}
+
+// Whether just that many doors have been tried.
+spec fn History.has_tried_doors(
+  self,
+  nearest: Nearest,
+  time: Int,
+  course: Course,
+  count: Int,
+) -> Bool {
+  (nearest.rank == nothing or nearest.rank < min(count - @settings.doors.size, 0))
+    and every door in 0..count {
+      every step: Distance {
+        if @hits_door(time, course, door, step) { nearest.is_by(step, door - @settings.doors.size) }
+      }
+    }
+}
+
+proof fn hit_door_is_real(history: History, time: Int, course: Course, door: Int, step: Int) {
+  about history.hits_door(time, course, door, step)
+  claim if history.hits_door(time, course, door, step) {
+    0 <= door < history.settings.doors.size and 0 <= step <= course.length
+  }
+
+  unfold history.hits_door(time, course, door, step)
+}
+
+proof fn hit_door_is_crossed(
+  history: History,
+  time: Int,
+  course: Course,
+  to: Point,
+  stroke: Stroke,
+  door: Int,
+  step: Int,
+) {
+  require course.leads_to(to), history.doors.is_stroke(stroke, course.from, to)
+  claim if history.hits_door(time, course, door, step) {
+    history.is_closed_at(time, door) and history.doors.is_crossed(stroke, door)
+  }
+
+  unfold history.hits_door(time, course, door, step)
+  if history.hits_door(time, course, door, step) {
+    (boxes, radius) = (history.settings.doors, history.settings.ball_radius)
+    doors.touched_door_is_crossed(history.doors, boxes, radius, stroke, course, to, door, step)
+  }
+}
+
+proof fn first_hit_on_door(
+  history: History,
+  time: Int,
+  course: Course,
+  door: Size,
+  found: Distance?,
+) {
+  spec radius = history.settings.ball_radius
+
+  require door < history.settings.doors.size, history.is_closed_at(time, door)
+  require course.flight().first_touches(history.settings.doors[door], radius, course.length, found)
+
+  claim if found is some(step) { history.hits_door(time, course, door, step) }
+  claim every step: Distance {
+    if history.hits_door(time, course, door, step) { found is some(first) and first <= step }
+  } by {
+    unfold history.hits_door(time, course, door, step)
+  }
+}
+
+proof fn hit_door_is_on_floor(
+  history: History,
+  time: Int,
+  course: Course,
+  to: Point,
+  door: Int,
+  step: Int,
+) {
+  spec ground = history.whereabouts.floor
+
+  require course.leads_to(to), history.hits_door(time, course, door, step)
+
+  claim if ground.cell_of(course.from, to) is some(cell) { history.door_floor.has(cell) }
+
+  unfold history.hits_door(time, course, door, step)
+  (box, radius) = (history.settings.doors[door], history.settings.ball_radius)
+  (area, x, y) = (Area.around(box.low, box.high, radius), course.x_at(step), course.y_at(step))
+  flight.within_reach_on_each_axis(course.flight(), box, radius, step)
+  flight.stays_between_ends(course, to, step)
+  floor.stretch_is_found(history.door_floor, ground, area, course.from, to, x, y)
+}
+
+proof fn no_door_is_hit(history: History, time: Int, course: Course, to: Point) {
+  require course.leads_to(to)
+  require history.whereabouts.floor.cell_of(course.from, to) is some(cell)
+    and not history.door_floor.has(cell)
+  claim every door: Size {
+    every step: Distance { not history.hits_door(time, course, door, step) }
+  } by {
+    hit_door_is_on_floor(history, time, course, to, door, step)
+  }
+}
