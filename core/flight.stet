@@ -5,9 +5,12 @@
 
 import math { tau }
 
-part lemmas/flight
+part lemmas/flight, lemmas/turning
 
-import ./lemmas/arithmetic { factor_cancels, is_no_longer, root_is_bounded }
+import ./lemmas/arithmetic {
+  factor_cancels, is_no_longer, length_grows, length_is_bounded, length_scales, lengths_add_up,
+  product_is_bounded, root_is_bounded,
+}
 import ./poses { Heading, headings }
 import ./space { Area, Bounds, Point }
 
@@ -58,6 +61,14 @@ pub spec fn Course.leads_to(self, to: Point) -> Bool {
 // The millimeter of the floor that the ball's center is over, after that many steps.
 pub spec fn Course.x_at(self, step: Int) -> Int { @from.x + ((@x * step) >> fine_bits) }
 pub spec fn Course.y_at(self, step: Int) -> Int { @from.y + ((@y * step) >> fine_bits) }
+
+// Whether a step takes the ball at most a millimeter over the floor.
+pub spec fn Course.is_steady(self) -> Bool { is_no_longer(@x, @y, fine) }
+
+// Whether the ball's center is within that many millimeters of a place, seen from above.
+pub spec fn Course.is_near(self, step: Int, x: Int, y: Int, reach: Int) -> Bool {
+  is_no_longer((@from.x - x) * fine + @x * step, (@from.y - y) * fine + @y * step, reach * fine)
+}
 
 // Whether that many steps make the change, but for less than a fine unit in each.
 pub spec fn is_speed_for(speed: Int, change: Int, steps: Int) -> Bool {
@@ -137,17 +148,25 @@ pub inline fn ceil_sqrt(square: Size) -> Size {
 
 type Sine = i32 where -fine <= it <= fine
 
-const sines: List<Sine> = List.filled_by(headings, heading => {
+// Rounding changes its length by under a fine unit. The build tests that for each heading.
+type Turn { sin: Sine, cos: Sine }
+  where (fine - 1) * (fine - 1) <= Int(sin) * sin + Int(cos) * cos <= (fine + 1) * (fine + 1)
+
+const turns: List<Turn> = List.filled_by(headings, heading => {
+  Turn { sin: sine_of(heading), cos: sine_of((heading + headings / 4) % headings) }
+})
+
+fn sine_of(heading: Int) -> Sine {
   i32(
     ((tau * F64(heading) / F64(headings)).sin() * F64(fine)).round().to_int()
       else panic("a sine is finite")
   )
-})
+}
 
 // Returns the flight as a player would describe it: from their feet, with x straight ahead and y to
 // their left.
 pub inline fn Course.seen_from(self, feet: Point, heading: Heading) -> Flight {
-  (sin, cos) = (Int(sines[heading]), Int(sines[(heading + headings / 4) % headings]))
+  (sin, cos) = (Int(turns[heading].sin), Int(turns[heading].cos))
   (x, y) = (Int(@from.x) - feet.x, Int(@from.y) - feet.y)
   Flight {
     x: Motion { start: x * cos + y * sin, speed: round_fine(@x * cos + @y * sin) },

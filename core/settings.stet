@@ -1,6 +1,7 @@
 // What a game says about itself, once.
 
-import ./flight { Radius, ceil_sqrt, max_length }
+import ./flight { Radius, ceil_sqrt, is_no_wider, max_length }
+import ./lemmas/arithmetic { length_grows, product_is_bounded }
 import ./poses { max_stances }
 import ./space { Bounds, Point }
 import ./timeline { Time }
@@ -87,19 +88,68 @@ pub fn Settings.validate(self) fails SettingsError {
 // much again across the largest body. Finding a step's column drops up to one more.
 const rounding_margin = 5
 
-// How far from a player's feet, seen from above, the center of a ball that touches them can be. The
-// settings have to be valid.
+// No body box reaches further than this from the feet, seen from above.
+pub const max_width = 1_414_214
+
+// Whether a ball that touches any body has its center that near the feet, seen from above.
+pub spec fn Settings.is_reach(self, reach: Int) -> Bool {
+  width = reach - @ball_radius - rounding_margin
+  0 <= width <= max_width and every boxes in @stances { fit_in(boxes, width) }
+}
+
+// Whether each box is within that distance of the feet, seen from above.
+pub spec fn fit_in(boxes: [Bounds], width: Int) -> Bool {
+  every box in boxes { is_body_box(box) and width_of(box) <= width }
+}
+
+// How far from a player's feet, seen from above, the center of a ball that touches them can be.
 pub fn reach(settings: Settings) -> u32 {
+  proved require settings.is_valid()
+  claim settings.is_reach(result)
+
   var widest = 0
-  for boxes in settings.stances {
-    for box in boxes { widest = max(widest, width_of(box)) }
+  for stance, boxes in settings.stances {
+    invariant 0 <= widest <= max_width
+    invariant every done in 0..stance { fit_in(settings.stances[done], widest) }
+
+    widest = max(widest, widest_of(boxes))
   }
 
   u32(widest + settings.ball_radius + rounding_margin)
 }
 
+pub fn widest_of(boxes: [Bounds]) -> Size {
+  proved require every box in boxes { is_body_box(box) }
+  claim result <= max_width and fit_in(boxes, result)
+
+  var widest = 0
+  for at, box in boxes {
+    invariant 0 <= widest <= max_width and fit_in(boxes[..at], widest)
+
+    widest = max(widest, width_of(box))
+  }
+
+  widest
+}
+
+pub proof fn box_fits(boxes: [Bounds], part: Int, width: Int) {
+  spec box = boxes[part]
+
+  require 0 <= part < boxes.size, fit_in(boxes, width)
+
+  claim is_body_box(box) and is_no_wider(box, width)
+
+  length_grows(max(-box.low.x, box.high.x), max(-box.low.y, box.high.y), width_of(box), width)
+}
+
 // How far a body's box reaches from the feet, seen from above.
 pub fn width_of(box: Bounds) -> Size {
+  proved require is_body_box(box)
+  claim result <= max_width and is_no_wider(box, result)
+  claim never panics
+
   (x, y) = (max(-Int(box.low.x), Int(box.high.x)), max(-Int(box.low.y), Int(box.high.y)))
+  proof product_is_bounded(x, max_length, x, max_length)
+  proof product_is_bounded(y, max_length, y, max_length)
   ceil_sqrt(x * x + y * y)
 }

@@ -41,8 +41,9 @@ pub type Whereabouts {
   marked_at: List<Spot?>,
 }
 
-// The settings have to be valid.
 pub fn Whereabouts.new(setup: Settings) -> Whereabouts {
+  proved require setup.is_valid()
+
   // This is the most spells that the ring's frames can be in.
   spells = (setup.frames - 1).ceil_div(frames_per_spell) + 1
   quantizer = Quantizer(setup.arena)

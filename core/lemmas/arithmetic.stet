@@ -45,3 +45,63 @@ pub proof fn rows_are_apart(row: Int, other: Int, width: Int) {
   if row < other { mul_monotonic(row + 1, other, width) }
   if other < row { mul_monotonic(other + 1, row, width) }
 }
+
+// This is the Cauchy-Schwarz inequality.
+pub proof fn dot_is_bounded(a: Int, b: Int, most_ab: Int, c: Int, d: Int, most_cd: Int) {
+  require is_no_longer(a, b, most_ab), is_no_longer(c, d, most_cd)
+  claim -(most_ab * most_cd) <= a * c + b * d <= most_ab * most_cd
+
+  product_grows(a * a + b * b, c * c + d * d, most_ab * most_ab, most_cd * most_cd)
+  prove (a * d - b * c) * (a * d - b * c) >= 0
+  root_is_bounded(a * c + b * d, most_ab * most_cd)
+}
+
+// This is the triangle inequality.
+pub proof fn lengths_add_up(a: Int, b: Int, most_ab: Int, c: Int, d: Int, most_cd: Int) {
+  require is_no_longer(a, b, most_ab), is_no_longer(c, d, most_cd)
+  claim is_no_longer(a + c, b + d, most_ab + most_cd)
+
+  dot_is_bounded(a, b, most_ab, c, d, most_cd)
+}
+
+pub proof fn length_scales(x: Int, y: Int, length: Int, factor: Int) {
+  require factor > 0
+  claim is_no_longer(x * factor, y * factor, length * factor) == is_no_longer(x, y, length)
+
+  prove (length * factor >= 0) == (length >= 0)
+  prove factor * factor > 0
+
+  if x * x + y * y <= length * length {
+    mul_monotonic(x * x + y * y, length * length, factor * factor)
+  } else {
+    mul_monotonic(length * length + 1, x * x + y * y, factor * factor)
+  }
+}
+
+// A vector whose sides are no longer than another's is no longer than that one.
+pub proof fn length_is_bounded(x: Int, y: Int, most_x: Int, most_y: Int, length: Int, longer: Int) {
+  require -most_x <= x <= most_x, -most_y <= y <= most_y
+  require is_no_longer(most_x, most_y, length), length <= longer
+  claim is_no_longer(x, y, longer)
+
+  product_is_bounded(x, most_x, x, most_x)
+  product_is_bounded(y, most_y, y, most_y)
+  product_grows(length, length, longer, longer)
+}
+
+pub proof fn length_grows(x: Int, y: Int, length: Int, longer: Int) {
+  require is_no_longer(x, y, length), length <= longer
+  claim is_no_longer(x, y, longer)
+
+  product_grows(length, length, longer, longer)
+}
+
+pub proof fn sides_are_bounded(x: Int, y: Int, length: Int) {
+  require is_no_longer(x, y, length)
+  claim -length <= x <= length and -length <= y <= length
+
+  prove x * x >= 0 and y * y >= 0
+
+  root_is_bounded(x, length)
+  root_is_bounded(y, length)
+}
