@@ -98,6 +98,10 @@ pub type History {
     and @roster.players == @settings.players
     and @roster.quantizer.arena() == @settings.arena
   claim @door_states.slots == @timeline.capacity() and @door_states.doors == @settings.doors.size
+  claim @bodies.size == @settings.stances.size and every stance, boxes in @settings.stances {
+    bodies.are_parts_of(@bodies[stance], boxes, @settings.ball_radius)
+  }
+
   claim @doors.are_drawn_for(@settings.doors, @settings.ball_radius)
   claim every door in @settings.doors {
     @door_floor.covers(@whereabouts.floor, Area.around(door.low, door.high, @settings.ball_radius))
