@@ -271,6 +271,7 @@ pub simd fn History.judge(self, time: Int, throw: Throw) -> Verdict {
   }
 
   course = Course.between(throw.from, throw.to) else return :refused(:too_long)
+  proof flight.course_is_steady(course, throw.to)
   var nearest = Nearest { distance: course.length }
   if is_near_door {
     for group in 0..@doors.group_count() {
@@ -384,7 +385,7 @@ simd fn History.try_players(
   course: Course,
   edit nearest: Nearest,
 ) {
-  proved require @is_slot_at(slot, time), group < groups_of(@settings.players)
+  proved require @is_slot_at(slot, time), group < groups_of(@settings.players), course.is_steady()
   claim nearest == old nearest or (nearest.is_tag() and nearest.is_as_near_as(old nearest))
 
   first_player = group * group_size

@@ -3,8 +3,15 @@
 // It works on a whole group's packed spots at once, seen from above, before any is unpacked or
 // blended. It may pick a player whom the ball misses, but it never leaves out one that it touches.
 
+part lemmas/lineup
+
+import masks
 import ./flight { Bearing, Course, Distance, bearing, bearing_bits, ceil_sqrt, fine, fine_bits }
-import ./members { Members, group_size }
+import ./lemmas/arithmetic {
+  dot_is_bounded, factor_cancels, is_no_longer, length_grows, length_is_bounded, length_scales,
+  lengths_add_up, product_is_bounded, shift_rounds_down, sides_are_bounded,
+}
+import ./members { Member, Members, group_size }
 import ./poses { Lattice, Spot }
 
 const lanes = 16
@@ -43,16 +50,28 @@ pub type Strip {
   margin: Margin,
 
   // The ball's own reading along the strip grows by this much in a step, out of 2^pace_bits.
-  pace: Int where -(1 << 38) <= it <= 1 << 38,
+  pace: Int where 0 <= it <= 1 << 38,
   pace_bits: Int where 0 <= it < 64,
 }
 
 pub inline fn Strip.new(course: Course, lattice: Lattice, reach: Reach) -> Strip {
-  (x, y) = if course.z.abs() < steep {
-    (bearing(course.x), bearing(course.y))
-  } else {
-    steep_direction(course)
-  }
+  proved require course.is_steady()
+  claim result.is_for(course, lattice, reach)
+  claim never panics
+
+  (x, y) = direction_of(course)
+  Strip.toward(x, y, course, lattice, reach)
+}
+
+inline fn Strip.toward(
+  x: Bearing,
+  y: Bearing,
+  course: Course,
+  lattice: Lattice,
+  reach: Reach,
+) -> Strip {
+  proved require is_direction(x, y, course)
+  claim never panics
 
   // Rounding lengthens the direction by under 2, and turns it by under 2 in each step. A gauge's
   // own rounding is under 2^15 on the finer axis, and under 1 at its zero.
@@ -67,12 +86,34 @@ pub inline fn Strip.new(course: Course, lattice: Lattice, reach: Reach) -> Strip
   }
 }
 
+inline fn direction_of(course: Course) -> (Bearing, Bearing) {
+  proved require course.is_steady()
+  claim is_direction(result.0, result.1, course)
+  claim never panics
+
+  if course.z.abs() >= steep { return steep_direction(course) }
+
+  (x, y) = (bearing(course.x), bearing(course.y))
+  proof scaled_speed_is_direction(x, y, course, fine)
+  (x, y)
+}
+
 // A steep flight hardly moves over the floor, and a strip measured by its speed would be far too
 // wide.
 fn steep_direction(course: Course) -> (Bearing, Bearing) {
+  proved require course.is_steady()
+  claim is_direction(result.0, result.1, course)
+  claim never panics
+
   size = ceil_sqrt(course.x * course.x + course.y * course.y)
+  proof sides_are_bounded(course.x, course.y, size)
   if size == 0 { return (1 << bearing_bits, 0) }
-  (course.x * (1 << bearing_bits) / size, course.y * (1 << bearing_bits) / size)
+
+  proof quotient_is_bearing(course.x, size)
+  proof quotient_is_bearing(course.y, size)
+  (x, y) = (course.x * (1 << bearing_bits) / size, course.y * (1 << bearing_bits) / size)
+  proof scaled_speed_is_direction(x, y, course, size)
+  (x, y)
 }
 
 // How far along the strip a spot is.
@@ -80,27 +121,42 @@ pub inline fn Strip.place_of(self, spot: Spot) -> u32 { @along.read(spot) }
 
 // Nobody whose place is beyond this can be touched by that step.
 pub inline fn Strip.end_at(self, step: Distance) -> Int {
+  claim result >= 0
+  claim never panics
+
   ((step * @pace) >> @pace_bits) + 2 * @margin
+}
+
+// Whether a spot is in the strip, as far as that step.
+pub spec fn Strip.has(self, spot: Spot, step: Distance) -> Bool {
+  @across.read(spot) <= 2 * @margin and @place_of(spot) <= @end_at(step)
 }
 
 // Has a bit for each spot in the strip, as far as that step.
 pub inline fn Strip.holds(self, spots: [Spot], step: Distance) -> Members {
   require spots.size == group_size
+  claim every member: Member {
+    if @has(spots[member], step) { result.has(member) }
+  }
+
+  claim never panics
 
   (width, end) = (highest_reading(2 * @margin), highest_reading(@end_at(step)))
   var held = [u64(0); 2]
   for row in 0..group_size / lanes {
-    var found: u16 = 0
-    for k in 0..lanes {
-      spot = spots[row * lanes + k]
-      is_held = (@across.read(spot) <= width) & (@along.read(spot) <= end)
-      found |= if is_held { u16(1) << k } else { 0 }
+    invariant every member in 0..row * lanes {
+      if @is_within(spots[member], width, end) { has_bit(held[member / 64], member % 64) }
     }
 
+    found = masks.bitmask_x16(k => @is_within(spots[row * lanes + k], width, end))
     held[row / 4] |= u64(found) << (row % 4 * lanes)
   }
 
   Members { low: held[0], high: held[1] }
+}
+
+inline fn Strip.is_within(self, spot: Spot, width: u32, end: u32) -> Bool {
+  (@across.read(spot) <= width) & (@along.read(spot) <= end)
 }
 
 // A limit that's beyond every reading lets them all pass.

@@ -1,6 +1,9 @@
 // Packs a player's pose into eight bytes, and rebuilds the pose between two frames.
 
-import ./space { Bounds, Point }
+part lemmas/poses
+
+import ./lemmas/arithmetic { is_no_longer, length_is_bounded, length_scales, shift_rounds_down }
+import ./space { Area, Bounds, Point }
 import ./timeline { Weight, weight_bits, whole_weight }
 
 pub const max_stances = 16
@@ -41,7 +44,7 @@ pub fn Posture.is_continuous(self) -> Bool { (@rest & is_continuous_bit) != 0 }
 pub fn Packed.is_present(self) -> Bool { @posture.is_present() }
 pub fn Packed.is_continuous(self) -> Bool { @posture.is_continuous() }
 fn Packed.heading(self) -> Heading { Int(@posture.rest) % headings }
-fn Packed.stance(self) -> Stance { (Int(@posture.rest) >> stance_shift) % max_stances }
+pub fn Packed.stance(self) -> Stance { (Int(@posture.rest) >> stance_shift) % max_stances }
 
 // Turns one coordinate into a count of steps, which is -32768 at `low`. A step is `1 << shift`
 // millimeters.
@@ -78,12 +81,19 @@ fn Ruler.unpack(self, steps: i16) -> i32 { i32(min(@at(steps), Int(@high))) }
 fn Ruler.at(self, steps: i16) -> Int { @low + ((Int(steps) + 32768) << @shift) }
 
 inline fn Ruler.blend(self, earlier: i16, later: i16, weight: Weight) -> i32 {
+  claim min(@unpack(earlier), @unpack(later)) <= result <= max(@unpack(earlier), @unpack(later))
+  claim never panics
+
   from = Int(@unpack(earlier))
   i32(from + part_of(@unpack(later) - from, weight))
 }
 
 // Returns that much of a change, to the nearest whole number.
 inline fn part_of(change: Int, weight: Weight) -> Int {
+  proved require -(1 << 32) <= change <= 1 << 32
+  claim min(change, 0) <= result <= max(change, 0)
+  claim never panics
+
   (change * weight + whole_weight / 2) >> weight_bits
 }
 
@@ -119,10 +129,21 @@ pub data Lattice {
   shift: Shift,
   x_finer_by: Shift,
   y_finer_by: Shift,
+} where min(x_finer_by, y_finer_by) == 0 and max(x_finer_by, y_finer_by) <= shift
+
+pub spec fn Lattice.x_of(self, spot: Spot) -> Int {
+  @middle_x + spot.x * (1 << (@shift - @x_finer_by))
+}
+
+pub spec fn Lattice.y_of(self, spot: Spot) -> Int {
+  @middle_y + spot.y * (1 << (@shift - @y_finer_by))
 }
 
 // At least the distance between two spots, in steps of the coarser axis.
 pub fn Lattice.steps_between(self, a: Spot, b: Spot) -> Size {
+  claim result < 1 << 17
+  claim if a == b { result == 2 }
+
   x = ((Int(a.x) - b.x).abs() >> @x_finer_by) + 1
   y = ((Int(a.y) - b.y).abs() >> @y_finer_by) + 1
   max(x, y) + min(x, y) / 2 + 1
@@ -194,10 +215,28 @@ pub fn Quantizer.point_over(self, spot: Spot) -> Point {
   Point { x: @x.unpack(spot.x), y: @y.unpack(spot.y), z: 0 }
 }
 
+// The rectangle between the feet at two spots, with a margin all round it.
+pub spec fn Quantizer.area_between(self, a: Spot, b: Spot, margin: Int) -> Area {
+  Area.around(@point_over(a), @point_over(b), margin)
+}
+
+// The spot that a player moves toward until the next frame.
+pub spec fn Packed.heads_for(self, later: Packed) -> Spot {
+  if later.is_continuous() { later.spot } else { @spot }
+}
+
 // Returns the pose at a moment between two neighboring frames. A player who didn't get to the later
 // pose by ordinary movement stays at the earlier one.
 pub inline fn Quantizer.between(self, earlier: Packed, later: Packed, weight: Weight) -> Pose? {
   claim if not later.is_continuous() or weight == 0 { result == @unpack(earlier) }
+  claim (result is not none) == earlier.is_present()
+  claim if result is some(pose) {
+    pose.stance == earlier.stance()
+      and @area_between(earlier.spot, earlier.heads_for(later), 0)
+        .has(pose.position.x, pose.position.y)
+  }
+
+  claim never panics
 
   if not earlier.is_present() { return none }
   target = if later.is_continuous() { later } else { earlier }

@@ -1,0 +1,53 @@
+// How far a player's feet can be from where a lattice puts their spot.
+
+part of poses
+
+proof fn side_is_near_spot(ruler: Ruler, finer_by: Shift, a: i16, b: i16, place: Int) {
+  spec steps = (max(Int(a) - b, Int(b) - a) >> finer_by) + 1
+  spec most = steps * (1 << (ruler.shift + finer_by))
+
+  require ruler.at(a) < ruler.high + (1 << ruler.shift), ruler.shift + finer_by <= 16
+  require min(ruler.unpack(a), ruler.unpack(b)) <= place <= max(ruler.unpack(a), ruler.unpack(b))
+
+  claim -most <= place - (ruler.at(0) + a * (1 << ruler.shift)) <= most
+
+  shift_rounds_down(max(Int(a) - b, Int(b) - a), finer_by)
+  mul_monotonic(max(max(Int(a) - b, Int(b) - a), 1), steps * (1 << finer_by), 1 << ruler.shift)
+  prove steps * (1 << finer_by) * (1 << ruler.shift) == most
+  cases ruler.shift
+}
+
+proof fn octagon_is_wider(x: Int, y: Int) {
+  require x >= 0, y >= 0
+  claim is_no_longer(x, y, max(x, y) + min(x, y) / 2 + 1)
+
+  (long, short) = (max(x, y), min(x, y))
+  product_grows(short, short, long, 2 * (short / 2 + 1))
+  prove (short / 2 + 1) * (short / 2 + 1) >= 0
+}
+
+pub proof fn feet_are_near_spot(quantizer: Quantizer, a: Spot, b: Spot, feet: Point) {
+  spec lattice = quantizer.lattice()
+  spec apart = lattice.steps_between(a, b) * (1 << lattice.shift)
+
+  require quantizer.has(a), quantizer.area_between(a, b, 0).has(feet.x, feet.y)
+
+  claim is_no_longer(feet.x - lattice.x_of(a), feet.y - lattice.y_of(a), apart)
+
+  x = (max(Int(a.x) - b.x, Int(b.x) - a.x) >> lattice.x_finer_by) + 1
+  y = (max(Int(a.y) - b.y, Int(b.y) - a.y) >> lattice.y_finer_by) + 1
+  unit = 1 << lattice.shift
+  side_is_near_spot(quantizer.x, lattice.x_finer_by, a.x, b.x, feet.x)
+  side_is_near_spot(quantizer.y, lattice.y_finer_by, a.y, b.y, feet.y)
+  octagon_is_wider(x, y)
+  prove lattice.steps_between(a, b) == max(x, y) + min(x, y) / 2 + 1
+  length_scales(x, y, lattice.steps_between(a, b), unit)
+  length_is_bounded(
+    feet.x - lattice.x_of(a),
+    feet.y - lattice.y_of(a),
+    x * unit,
+    y * unit,
+    apart,
+    apart,
+  )
+}
