@@ -6,7 +6,7 @@
 
 pub module
 
-part meaning, lemmas/judging
+part meaning, lemmas/judging, lemmas/recording
 
 import masks
 import ./core/bodies { Parts, parts_at_once }
@@ -17,7 +17,7 @@ import ./core/flight { Course }
 import ./core/floor { FloorMask }
 import ./core/lineup { Strip }
 import ./core/members { Member, group_size, groups_of }
-import ./core/poses { Quantizer }
+import ./core/poses { Packed, Quantizer }
 import ./core/roster { Roster }
 import ./core/settings
 import ./core/space { Area }
@@ -98,6 +98,13 @@ pub type History {
     and @roster.players == @settings.players
     and @roster.quantizer.arena() == @settings.arena
   claim @door_states.slots == @timeline.capacity() and @door_states.doors == @settings.doors.size
+  claim @whereabouts.slots() == @timeline.capacity()
+    and @whereabouts.players() == @settings.players
+    and @whereabouts.quantizer == @roster.quantizer
+    and @settings.is_reach(@whereabouts.reach)
+
+  // The masks have every player of every frame, all the way to the next.
+  claim is_tracked(@whereabouts, @timeline, @roster, @settings.stances.size)
   claim @bodies.size == @settings.stances.size and every stance, boxes in @settings.stances {
     bodies.are_parts_of(@bodies[stance], boxes, @settings.ball_radius)
   }
@@ -159,6 +166,7 @@ pub fn History.record(edit self, time: Time, players: [Player?], closed: [Bool])
   }
 
   claim never allocates
+  claim never panics
 
   @validate_frame(time, players, closed)
 
@@ -166,7 +174,16 @@ pub fn History.record(edit self, time: Time, players: [Player?], closed: [Bool])
   slot = @timeline.add(time)
   @roster.store(slot, players)
   @door_states.store(slot, closed)
+  proof stored_frame_is_sound(
+    @roster,
+    slot,
+    players,
+    old @roster.generations,
+    @settings.stances.size,
+  )
+  proof ready_for_frame(old self, @roster, slot)
   @whereabouts.add(@roster.row(previous else slot), @roster.row(slot))
+  proof tracking_goes_on(old self, @whereabouts, @timeline, @roster, slot)
 }
 
 fn History.validate_frame(self, time: Time, players: [Player?], closed: [Bool]) fails FrameError {

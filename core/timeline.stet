@@ -84,6 +84,7 @@ pub fn Timeline.can_add(self, time: Time) -> Bool { @count == 0 or time > @time_
 pub fn Timeline.add(edit self, time: Time) -> Size {
   require @can_add(time)
   claim @now() == time and @newest_slot() == result and result < @capacity()
+  claim result == (old self).slot_of(old @count)
   claim @capacity() == old @capacity() and @rewind_limit == old @rewind_limit
 
   // Only the oldest frame is ever dropped, and only if there's no room. The others stay in their

@@ -51,3 +51,24 @@ pub proof fn feet_are_near_spot(quantizer: Quantizer, a: Spot, b: Spot, feet: Po
     apart,
   )
 }
+
+proof fn near_steps_unpack_near(ruler: Ruler, shift: Shift, a: i16, b: i16, most: Size) {
+  require ruler.shift <= shift, -(most >> shift) <= a - b <= most >> shift
+  claim -most <= ruler.unpack(a) - ruler.unpack(b) <= most
+
+  shift_rounds_down(most, shift)
+  arithmetic.product_is_bounded(a - b, most >> shift, 1 << ruler.shift, 1 << shift)
+}
+
+pub proof fn near_spots_unpack_near(quantizer: Quantizer, mark: Spot, spot: Spot, most: Size) {
+  spec shift = quantizer.lattice().shift
+  spec feet = quantizer.point_over(spot)
+
+  require -(most >> shift) <= spot.x - mark.x <= most >> shift
+  require -(most >> shift) <= spot.y - mark.y <= most >> shift
+
+  claim quantizer.area_between(mark, mark, most).has(feet.x, feet.y)
+
+  near_steps_unpack_near(quantizer.x, shift, spot.x, mark.x, most)
+  near_steps_unpack_near(quantizer.y, shift, spot.y, mark.y, most)
+}

@@ -1,0 +1,197 @@
+// Why the masks keep up with the frames, as the ring goes round.
+
+part of rewind
+
+// Whether a packed pose is one that a good frame could have.
+spec fn is_sound(packed: Packed, quantizer: Quantizer, stances: Int) -> Bool {
+  if packed.is_present() {
+    quantizer.has(packed.spot) and packed.stance() < stances
+  } else {
+    not packed.is_continuous()
+  }
+}
+
+// Whether a player of one slot is found all the way to the next.
+spec fn is_followed(places: Whereabouts, ring: Roster, slot: Int, next: Int, player: Int) -> Bool {
+  packed = ring.entry(slot, player)
+  not packed.is_present()
+    or places.follows(slot, player, packed.spot, packed.heads_for(ring.entry(next, player)))
+}
+
+spec fn is_up_to_date(places: Whereabouts, ring: Roster, newest: Int) -> Bool {
+  places.is_at(newest) and every player in 0..ring.players {
+    packed = ring.entry(newest, player)
+    if packed.is_present() { places.is_ready_for(newest, player, packed.spot) }
+  }
+}
+
+spec fn is_frame_tracked(
+  places: Whereabouts,
+  times: Timeline,
+  ring: Roster,
+  stances: Int,
+  frame: Int,
+) -> Bool {
+  opaque
+
+  require 0 <= frame < times.count
+
+  (slot, next) = (times.slot_of(frame), times.slot_of(min(frame + 1, times.count - 1)))
+  every player in 0..ring.players {
+    is_sound(ring.entry(slot, player), ring.quantizer, stances)
+      and is_followed(places, ring, slot, next, player)
+  }
+}
+
+spec fn is_tracked(places: Whereabouts, times: Timeline, ring: Roster, stances: Int) -> Bool {
+  opaque
+  newest = times.newest_slot() else return places.is_new()
+  is_up_to_date(places, ring, newest)
+    and every frame in 0..times.count { is_frame_tracked(places, times, ring, stances, frame) }
+}
+
+proof fn stored_frame_is_sound(
+  ring: Roster,
+  slot: Int,
+  players: [Player?],
+  before: [Int?],
+  stances: Int,
+) {
+  require players.size == ring.players, before.size == ring.players
+  require every number, entry in players { ring.is_stored(slot, number, entry, before[number]) }
+  require every entry in players {
+    if entry is some(player) { player.pose.stance < stances }
+  }
+
+  claim every number in 0..ring.players {
+    is_sound(ring.entry(slot, number), ring.quantizer, stances)
+  } by {
+    if players[number] is some(player) {
+      unfold ring.quantizer.keeps(player.pose, ring.entry(slot, number))
+    }
+  }
+}
+
+// Whether a ring of poses has just had that slot stored.
+spec fn History.has_next_poses(self, ring: Roster, slot: Int) -> Bool {
+  ring.quantizer == @roster.quantizer
+    and ring.players == @roster.players
+    and ring.slots == @roster.slots
+    and slot == @timeline.slot_of(@timeline.count)
+    and (every player in 0..ring.players {
+      is_sound(ring.entry(slot, player), ring.quantizer, @settings.stances.size)
+    })
+    and every other in 0..ring.slots {
+      other == slot or every player in 0..ring.players {
+        ring.entry(other, player) == @roster.entry(other, player)
+      }
+    }
+}
+
+proof fn ready_for_frame(history: History, ring: Roster, slot: Int) {
+  spec (places, times, stances) =
+    (history.whereabouts, history.timeline, history.settings.stances.size)
+
+  require history.has_next_poses(ring, slot)
+
+  claim if times.newest_slot() is some(newest) {
+    newest != slot
+      and slot == (if newest + 1 < ring.slots { newest + 1 } else { 0 })
+      and is_up_to_date(places, ring, newest)
+      and every player in 0..ring.players {
+        is_sound(ring.entry(newest, player), ring.quantizer, stances)
+      }
+  } else {
+    places.is_new()
+  }
+
+  unfold is_tracked(places, times, history.roster, stances)
+  if times.count > 0 {
+    unfold is_frame_tracked(places, times, history.roster, stances, times.count - 1)
+  }
+}
+
+// Whether the times and the masks have just taken in a frame at that slot.
+spec fn History.has_next_masks(
+  self,
+  places: Whereabouts,
+  times: Timeline,
+  ring: Roster,
+  slot: Int,
+) -> Bool {
+  previous = @timeline.newest_slot() else slot
+  times.capacity() == @timeline.capacity()
+    and times.count == min(@timeline.count + 1, times.capacity())
+    and times.newest_slot() == slot
+    and (every frame in 0..times.count - 1 {
+      times.slot_of(frame) == @timeline.slot_of(frame + @timeline.count + 1 - times.count)
+    })
+    and is_up_to_date(places, ring, slot)
+    and (previous == slot
+      or every player in 0..ring.players { is_followed(places, ring, previous, slot, player) })
+    and every other in 0..ring.slots {
+      every player in 0..ring.players {
+        every from: poses.Spot {
+          every to: poses.Spot {
+            if other != previous
+                and other != slot
+                and @whereabouts.follows(other, player, from, to) {
+              places.follows(other, player, from, to)
+            }
+          }
+        }
+      }
+    }
+}
+
+proof fn frame_stays_tracked(
+  history: History,
+  places: Whereabouts,
+  times: Timeline,
+  ring: Roster,
+  slot: Int,
+  frame: Int,
+) {
+  spec stances = history.settings.stances.size
+
+  require history.has_next_poses(ring, slot), history.has_next_masks(places, times, ring, slot)
+  require 0 <= frame < times.count
+
+  claim is_frame_tracked(places, times, ring, stances, frame)
+
+  unfold is_frame_tracked(places, times, ring, stances, frame)
+  if frame < times.count - 1 {
+    before = frame + history.timeline.count + 1 - times.count
+    unfold is_tracked(history.whereabouts, history.timeline, history.roster, stances)
+    prove is_frame_tracked(history.whereabouts, history.timeline, history.roster, stances, before)
+    unfold is_frame_tracked(history.whereabouts, history.timeline, history.roster, stances, before)
+    (own, next) = (times.slot_of(frame), times.slot_of(frame + 1))
+    prove own != slot and own == history.timeline.slot_of(before)
+    if frame < times.count - 2 {
+      prove next != slot
+        and next == history.timeline.slot_of(before + 1)
+        and history.timeline.newest_slot() != own
+      prove every player in 0..ring.players { is_followed(places, ring, own, next, player) }
+    }
+  }
+}
+
+proof fn tracking_goes_on(
+  history: History,
+  places: Whereabouts,
+  times: Timeline,
+  ring: Roster,
+  slot: Int,
+) {
+  spec stances = history.settings.stances.size
+
+  require history.has_next_poses(ring, slot), history.has_next_masks(places, times, ring, slot)
+
+  claim is_tracked(places, times, ring, stances)
+
+  prove every frame in 0..times.count { is_frame_tracked(places, times, ring, stances, frame) } by {
+    frame_stays_tracked(history, places, times, ring, slot, frame)
+  }
+
+  unfold is_tracked(places, times, ring, stances)
+}
