@@ -53,3 +53,57 @@ spec fn Verdict.stops_by_door(self, door: Int, step: Int) -> Bool {
     :missed | :refused(_) => false
   }
 }
+
+// Where a player is at a time: the packed poses of the frames around it, blended. It's what
+// `pose_at` returns.
+spec fn History.pose_then(self, time: Int, player: Int) -> Pose? {
+  opaque
+  if not (@timeline.can_rewind_to(time) and 0 <= player < @settings.players) { return none }
+  instant = @timeline.instant_at(time)
+  @roster.quantizer.between(
+    @roster.entry(instant.earlier, player),
+    @roster.entry(instant.later, player),
+    instant.weight,
+  )
+}
+
+// Whether the ball touches that box of someone in that pose, at that step of its course.
+spec fn History.hits_pose(self, pose: Pose, course: Course, part: Int, step: Int) -> Bool {
+  @settings.stances.get(pose.stance) is some(boxes)
+    and boxes.get(part) is some(box)
+    and 0 <= step <= course.length
+    and course.seen_from(pose.position, Int(pose.yaw) / 64)
+      .touches(box, @settings.ball_radius, step)
+}
+
+// The same, of a player as they were at that time.
+spec fn History.hits_player(
+  self,
+  time: Int,
+  course: Course,
+  player: Int,
+  part: Int,
+  step: Int,
+) -> Bool {
+  opaque
+  @pose_then(time, player) is some(pose) and @hits_pose(pose, course, part, step)
+}
+
+// Whether the ball touches the player where the tag says, and none of their earlier boxes there.
+spec fn History.is_true_tag(self, time: Int, course: Course, tag: Tag) -> Bool {
+  @pose_then(time, tag.player)?.stance == tag.stance
+    and @hits_player(time, course, tag.player, tag.part, tag.distance)
+    and every earlier in 0..tag.part {
+      not @hits_player(time, course, tag.player, earlier, tag.distance)
+    }
+}
+
+// Whether the ball was stopped before that step, or else at it, by a door, that player or a lower
+// one.
+spec fn Verdict.stops_by_player(self, player: Int, step: Int) -> Bool {
+  match self {
+    :tagged(tag) => tag.distance < step or (tag.distance == step and tag.player <= player)
+    :blocked(block) => block.distance <= step
+    :missed | :refused(_) => false
+  }
+}

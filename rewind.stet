@@ -6,7 +6,7 @@
 
 pub module
 
-part meaning, lemmas/judging, lemmas/recording
+part meaning, lemmas/recording, lemmas/blocking, lemmas/tagging
 
 import masks
 import ./core/bodies { Parts, parts_at_once }
@@ -16,8 +16,8 @@ import ./core/doors { Doors, Stroke }
 import ./core/flight { Course }
 import ./core/floor { FloorMask }
 import ./core/lineup { Strip }
-import ./core/members { Member, group_size, groups_of }
-import ./core/poses { Packed, Quantizer }
+import ./core/members { Member, Members, group_size, groups_of }
+import ./core/poses { Packed, Quantizer, Spot }
 import ./core/roster { Roster }
 import ./core/settings
 import ./core/space { Area }
@@ -202,6 +202,8 @@ fn History.validate_frame(self, time: Time, players: [Player?], closed: [Bool]) 
 
 // Where a player was at that time, or none if there was no such player in play.
 pub simd fn History.pose_at(self, time: Int, player: Int) -> Pose? fails BadTime {
+  claim succeeds == @timeline.can_rewind_to(time)
+  claim if succeeds { result == @pose_then(time, player) }
   claim if succeeds and 0 <= player < @settings.players {
     every frame in 0..@timeline.count - 1 {
       if @timeline.is_last_by(frame, time)
@@ -269,7 +271,28 @@ pub simd fn History.judge(self, time: Int, throw: Throw) -> Verdict {
       and @hits_door(time, path, stop.door, stop.distance)
   }
 
+  // A throw that touches anyone but its thrower doesn't miss, and isn't stopped any later.
+  claim if result is not :refused(_) and Course.between(throw.from, throw.to) is some(path) {
+    every player: Size {
+      every part: Size {
+        every step: Distance {
+          if player != throw.thrower and @hits_player(time, path, player, part, step) {
+            result.stops_by_player(player, step)
+          }
+        }
+      }
+    }
+  }
+
+  // Nobody is tagged unless the ball touches them, where `pose_at` has them.
+  claim if result is :tagged(tag) {
+    tag.player != throw.thrower
+      and Course.between(throw.from, throw.to) is some(path)
+      and @is_true_tag(time, path, tag)
+  }
+
   claim never allocates
+  claim never panics
   claim terminates
 
   slot = @timeline.slot_at(time) catch reason { return :refused(:bad_time(reason)) }
@@ -279,11 +302,12 @@ pub simd fn History.judge(self, time: Int, throw: Throw) -> Verdict {
   var is_near_door = true, is_near_player = true
   if @whereabouts.floor.cell_of(throw.from, throw.to) is some(cell) {
     is_near_door = @door_floor.has(cell)
-    proof if not is_near_door and Course.between(throw.from, throw.to) is some(path) {
-      no_door_is_hit(self, time, path, throw.to)
+    is_near_player = @whereabouts.is_anyone_near(slot, cell)
+    proof if Course.between(throw.from, throw.to) is some(path) {
+      if not is_near_door { no_door_is_hit(self, time, path, throw.to) }
+      if not is_near_player { no_player_is_hit(self, slot, time, path, throw.to) }
     }
 
-    is_near_player = @whereabouts.is_anyone_near(slot, cell)
     if not (is_near_door | is_near_player) { return :missed }
   }
 
@@ -292,7 +316,7 @@ pub simd fn History.judge(self, time: Int, throw: Throw) -> Verdict {
   var nearest = Nearest { distance: course.length }
   if is_near_door {
     for group in 0..@doors.group_count() {
-      invariant @is_real(nearest, time, course)
+      invariant @is_door_or_nothing(nearest, time, course)
       invariant @has_tried_doors(nearest, time, course, group * group_size)
 
       @try_doors(slot, group, time, course, throw, edit nearest)
@@ -302,7 +326,10 @@ pub simd fn History.judge(self, time: Int, throw: Throw) -> Verdict {
   spec after_doors = nearest
   if is_near_player {
     for group in 0..groups_of(@settings.players) {
-      invariant nearest == after_doors or (nearest.is_tag() and nearest.is_as_near_as(after_doors))
+      invariant @is_after(nearest, after_doors, time, course, throw.thrower)
+      invariant every player in 0..group * group_size {
+        player == throw.thrower or @has_tried(nearest, time, course, player)
+      }
 
       @try_players(slot, group, time, throw.thrower, course, edit nearest)
     }
@@ -339,9 +366,9 @@ simd fn History.try_doors(
 ) {
   proved require @is_slot_at(slot, time), group < groups_of(@settings.doors.size)
   proved require course.from == throw.from, course.leads_to(throw.to)
-  proved require @is_real(nearest, time, course)
+  proved require @is_door_or_nothing(nearest, time, course)
   proved require @has_tried_doors(nearest, time, course, group * group_size)
-  claim @is_real(nearest, time, course)
+  claim @is_door_or_nothing(nearest, time, course)
   claim @has_tried_doors(nearest, time, course, (group + 1) * group_size)
   claim never panics
 
@@ -356,7 +383,7 @@ simd fn History.try_doors(
   }
 
   while crossed.pop() is some(member) {
-    invariant @is_real(nearest, time, course)
+    invariant @is_door_or_nothing(nearest, time, course)
     invariant nearest.rank == nothing
       or nearest.rank + @settings.doors.size < first_door + group_size
     invariant nearest.rank == nothing or nearest.rank < 0
@@ -402,29 +429,49 @@ simd fn History.try_players(
   course: Course,
   edit nearest: Nearest,
 ) {
-  proved require @is_slot_at(slot, time), group < groups_of(@settings.players), course.is_steady()
-  claim nearest == old nearest or (nearest.is_tag() and nearest.is_as_near_as(old nearest))
+  proved require @is_slot_at(slot, time), group < groups_of(@settings.players)
+  proved require course.is_steady(), nearest.distance <= course.length, thrower >= 0
+  claim @is_after(nearest, old nearest, time, course, thrower)
+  claim every player in group * group_size..(group + 1) * group_size {
+    player == thrower or @has_tried(nearest, time, course, player)
+  }
+
+  claim never panics
 
   first_player = group * group_size
-  nearby = @whereabouts.near(slot, group, course, nearest.distance).without(thrower - first_player)
+  marked = @whereabouts.near(slot, group, course, nearest.distance)
+  prove every member: Member {
+    marked.has(member) or @has_tried(nearest, time, course, first_player + member)
+  } by {
+    hit_players_are_met(self, slot, time, course, first_player + member)
+  }
+
+  nearby = marked.without(thrower - first_player)
   if nearby.is_empty() { return }
 
   strip = Strip(course, @whereabouts.lattice, @whereabouts.reach_from_spot(slot))
   spots = @roster.spots_from(slot, first_player)
   var candidates = strip.holds(spots, nearest.distance).among(nearby)
+  proof hit_spots_are_held(self, slot, time, course, nearest, strip, spots, first_player)
 
   // Finding the first each time would take too long in a heap of players.
   while candidates.count() > most_put_in_order and candidates.pop() is some(member) {
+    invariant @is_after(nearest, old nearest, time, course, thrower)
+    invariant @has_tried_all_but(candidates, nearest, time, course, first_player, thrower)
     decreases candidates.as_number()
 
+    proof hit_spots_are_held(self, slot, time, course, nearest, strip, spots, first_player)
     if strip.place_of(spots[member]) <= strip.end_at(nearest.distance) {
       @try_player(first_player + member, slot, time, course, edit nearest)
     }
   }
 
   while not candidates.is_empty() {
+    invariant @is_after(nearest, old nearest, time, course, thrower)
+    invariant @has_tried_all_but(candidates, nearest, time, course, first_player, thrower)
     decreases candidates.as_number()
 
+    proof hit_spots_are_held(self, slot, time, course, nearest, strip, spots, first_player)
     member = candidates.least_by(member => strip.place_of(spots[member]))
     if strip.place_of(spots[member]) > strip.end_at(nearest.distance) { return }
     candidates = candidates.without(member)
@@ -445,18 +492,44 @@ simd fn History.try_player(
   edit nearest: Nearest,
 ) {
   proved require @is_slot_at(slot, time), player < @settings.players
-  claim nearest == old nearest or (nearest.is_tag() and nearest.is_as_near_as(old nearest))
+  proved require course.is_steady(), nearest.distance <= course.length
+  claim nearest == old nearest or @is_nearer_tag(nearest, old nearest, time, course, player)
+  claim @has_tried(nearest, time, course, player)
+  claim never panics
 
-  pose = @pose_in(@timeline.instant_in(slot, time), player) else return
+  found = @pose_in(@timeline.instant_in(slot, time), player)
+  prove found == @pose_then(time, player)
+  proof pose_is_sound(self, time, player)
+  pose = found else return
   seen = course.seen_from(pose.position, Int(pose.yaw) / 64)
   var last = nearest.distance - Int(player > nearest.rank)
   for chunk, parts in @bodies[pose.stance] {
+    invariant @is_tried_to(last, nearest, old nearest, time, course, player)
+    invariant every part in 0..chunk * parts_at_once {
+      @is_missed_to(last, time, course, player, part)
+    }
+
+    first_part = chunk * parts_at_once
     var near = u64(parts.near(seen))
+    proof hit_parts_are_picked(self, time, course, player, pose, chunk)
     while near != 0 {
-      part = chunk * parts_at_once + masks.first_set_bit(near)
+      invariant @is_tried_to(last, nearest, old nearest, time, course, player)
+      invariant every k in 0..64 {
+        if has_bit(near, k) {
+          k < parts_at_once and first_part + k < @settings.stances[pose.stance].size
+        }
+      }
+
+      invariant every part in 0..first_part + parts_at_once {
+        has_bit(near, part - first_part) or @is_missed_to(last, time, course, player, part)
+      }
+
+      part = first_part + masks.first_set_bit(near)
       near = masks.clear_first_set_bit(near)
       box = @settings.stances[pose.stance][part]
-      distance = contact.first(seen, box, @settings.ball_radius, last) else continue
+      contact_step = contact.first(seen, box, @settings.ball_radius, last)
+      proof first_hit_on_part(self, time, course, player, pose, part, last, contact_step)
+      distance = contact_step else continue
       nearest = Nearest { distance, rank: player, stance: pose.stance, part }
       last = distance - 1
     }

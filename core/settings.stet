@@ -93,9 +93,11 @@ pub const max_width = 1_414_214
 
 // Whether a ball that touches any body has its center that near the feet, seen from above.
 pub spec fn Settings.is_reach(self, reach: Int) -> Bool {
-  width = reach - @ball_radius - rounding_margin
+  width = @width_for(reach)
   0 <= width <= max_width and every boxes in @stances { fit_in(boxes, width) }
 }
+
+pub spec fn Settings.width_for(self, reach: Int) -> Int { reach - @ball_radius - rounding_margin }
 
 // Whether each box is within that distance of the feet, seen from above.
 pub spec fn fit_in(boxes: [Bounds], width: Int) -> Bool {

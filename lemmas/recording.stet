@@ -131,8 +131,8 @@ spec fn History.has_next_masks(
       or every player in 0..ring.players { is_followed(places, ring, previous, slot, player) })
     and every other in 0..ring.slots {
       every player in 0..ring.players {
-        every from: poses.Spot {
-          every to: poses.Spot {
+        every from: Spot {
+          every to: Spot {
             if other != previous
                 and other != slot
                 and @whereabouts.follows(other, player, from, to) {

@@ -1,4 +1,4 @@
-// Why `judge` finds the first thing that the ball touches, though it tries so few.
+// Why `judge` finds the first closed door that the ball touches, though it tries so few.
 
 part of rewind
 
@@ -13,10 +13,8 @@ spec fn Nearest.is_by(self, step: Int, rank: Int) -> Bool {
 
 spec fn Nearest.is_as_near_as(self, other: Nearest) -> Bool { @is_by(other.distance, other.rank) }
 
-spec fn Nearest.is_tag(self) -> Bool { 0 <= @rank < nothing }
-
-// Whether the ball really touches what was found.
-spec fn History.is_real(self, nearest: Nearest, time: Int, course: Course) -> Bool {
+// Whether what was found is a door that the ball really touches, or else nothing.
+spec fn History.is_door_or_nothing(self, nearest: Nearest, time: Int, course: Course) -> Bool {
   if nearest.rank == nothing { return nearest.distance == course.length }
   nearest.distance <= course.length
     and @hits_door(time, course, nearest.rank + @settings.doors.size, nearest.distance)
