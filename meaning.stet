@@ -32,17 +32,23 @@ spec fn History.has_same_poses(self, other: History, slot: Size) -> Bool {
 }
 
 // Whether the door is closed in the last frame at or before that time.
-spec fn History.is_closed_at(self, time: Int, door: Int) -> Bool {
+internal spec fn History.is_closed_at(self, time: Int, door: Int) -> Bool {
   @door_states.is_closed(@timeline.slot_of(@timeline.frame_at(time)), door)
 }
 
-// Whether the ball touches that door at that step of its course, and the door was closed.
-spec fn History.hits_door(self, time: Int, course: Course, door: Int, step: Int) -> Bool {
-  opaque
+internal spec fn History.arena(self) -> Bounds { @settings.arena }
+
+// Whether the ball touches the space of that door, at that step of its course.
+internal spec fn History.reaches_door(self, course: Course, door: Int, step: Int) -> Bool {
   @settings.doors.get(door) is some(box)
-    and @is_closed_at(time, door)
     and 0 <= step <= course.length
     and course.flight().touches(box, @settings.ball_radius, step)
+}
+
+// Whether the ball touches that door at that step of its course, and the door was closed.
+internal spec fn History.hits_door(self, time: Int, course: Course, door: Int, step: Int) -> Bool {
+  opaque
+  @reaches_door(course, door, step) and @is_closed_at(time, door)
 }
 
 // Whether the ball was stopped before that step, or else at it, by that door or a lower one.
@@ -56,7 +62,7 @@ spec fn Verdict.stops_by_door(self, door: Int, step: Int) -> Bool {
 
 // Where a player is at a time: the packed poses of the frames around it, blended. It's what
 // `pose_at` returns.
-spec fn History.pose_then(self, time: Int, player: Int) -> Pose? {
+internal spec fn History.pose_then(self, time: Int, player: Int) -> Pose? {
   opaque
   if not (@timeline.can_rewind_to(time) and 0 <= player < @settings.players) { return none }
   instant = @timeline.instant_at(time)
@@ -68,7 +74,7 @@ spec fn History.pose_then(self, time: Int, player: Int) -> Pose? {
 }
 
 // Whether the ball touches that box of someone in that pose, at that step of its course.
-spec fn History.hits_pose(self, pose: Pose, course: Course, part: Int, step: Int) -> Bool {
+internal spec fn History.hits_pose(self, pose: Pose, course: Course, part: Int, step: Int) -> Bool {
   @settings.stances.get(pose.stance) is some(boxes)
     and boxes.get(part) is some(box)
     and 0 <= step <= course.length
@@ -77,7 +83,7 @@ spec fn History.hits_pose(self, pose: Pose, course: Course, part: Int, step: Int
 }
 
 // The same, of a player as they were at that time.
-spec fn History.hits_player(
+internal spec fn History.hits_player(
   self,
   time: Int,
   course: Course,
@@ -105,5 +111,42 @@ spec fn Verdict.stops_by_player(self, player: Int, step: Int) -> Bool {
     :tagged(tag) => tag.distance < step or (tag.distance == step and tag.player <= player)
     :blocked(block) => block.distance <= step
     :missed | :refused(_) => false
+  }
+}
+
+// Whether the moments from the newest frame of `before` until now have that frame's doors, and have
+// each player on the way from there, or else still there.
+internal spec fn History.goes_on_from(self, before: History, time: Int) -> Bool {
+  opaque
+  start = before.now() else return true
+  end = @now() else return false
+  if not (start <= time < end and @timeline.can_rewind_to(time)) { return true }
+  (every door in 0..@settings.doors.size {
+    @is_closed_at(time, door) == before.is_closed_at(start, door)
+  }) and every player in 0..@settings.players { @moves_on_from(before, start, time, end, player) }
+}
+
+spec fn History.moves_on_from(
+  self,
+  before: History,
+  start: Int,
+  time: Int,
+  end: Int,
+  player: Int,
+) -> Bool {
+  require start < end
+
+  generation = before.roster.generations.get(player) else none
+  if generation is none or generation != (@roster.generations.get(player) else none) {
+    return @pose_then(time, player) == before.pose_then(start, player)
+  }
+
+  weight = (time - start) * timeline.whole_weight / (end - start)
+  if before.pose_then(start, player) is some(from) {
+    @pose_then(end, player) is some(to)
+      and @pose_then(time, player) is some(pose)
+      and pose.is_blend_of(from, to, weight)
+  } else {
+    true
   }
 }

@@ -1,6 +1,8 @@
 // Laws about several calls. This file is only here for its proofs, and users can't import it.
 
-import ./rewind { History, Player }
+import ./core/flight { Course }
+import ./core/timeline { whole_weight }
+import ./rewind { History, Player, Throw }
 
 pub data Frame { time: rewind.Time, players: List<Player?>, closed: List<Bool> }
 
@@ -31,4 +33,134 @@ pub fn the_past_stays_put(edit history: History, frame: Frame, player: Size, tim
   before = history.pose_at(time, player)
   history.record(frame.time, frame.players, frame.closed)
   history.pose_at(time, player) == before
+}
+
+// A frame reads back as it was given, as precisely as the arena keeps a pose.
+pub fn a_player_reads_back(edit history: History, frame: Frame, player: Size) -> ProofOnly<Bool> {
+  require player < frame.players.size
+  claim if succeeds { result }
+
+  history.record(frame.time, frame.players, frame.closed)
+  pose = history.pose_at(frame.time, player) catch _ { return proof_only(false) }
+  proof_only(
+    if frame.players[player] is some(given) {
+      pose is some(kept) and kept.is_close_to(given.pose, history.arena())
+    } else {
+      pose is none
+    }
+  )
+}
+
+// Between two frames, a player of one generation is as far along as the time is.
+pub fn a_move_is_blended(
+  edit history: History,
+  first: Frame,
+  second: Frame,
+  player: Size,
+  time: Int,
+) -> ProofOnly<Bool> {
+  require player < first.players.size, player < second.players.size
+  require first.players[player]?.generation == second.players[player]?.generation
+  require first.players[player] is not none, first.time <= time < second.time
+  claim if succeeds { result }
+
+  history.record(first.time, first.players, first.closed)
+  start = history.pose_at(first.time, player)
+  spec earlier = history
+  history.record(second.time, second.players, second.closed)
+  proof rewind.last_tick_goes_on(earlier, history, second.players, time)
+  proof unfold history.goes_on_from(earlier, time)
+  (between, end) = (history.pose_at(time, player), history.pose_at(second.time, player))
+  spec weight = (time - first.time) * whole_weight / (second.time - first.time)
+  proof_only(
+    start is some(from)
+      and end is some(to)
+      and between is some(pose)
+      and pose.is_blend_of(from, to, weight)
+  )
+}
+
+// Until the frame that shows a teleport or a respawn, I can only be tagged where I stood before it.
+pub fn nobody_is_tagged_along_a_jump(
+  edit history: History,
+  first: Frame,
+  second: Frame,
+  player: Size,
+  time: Int,
+  throw: Throw,
+) -> ProofOnly<Bool> {
+  require player < first.players.size, player < second.players.size
+  require first.players[player]?.generation != second.players[player]?.generation
+  require first.time <= time < second.time
+  claim if succeeds { result }
+
+  history.record(first.time, first.players, first.closed)
+  before = history.pose_at(first.time, player)
+  prove if before is some(stood) {
+    first.players[player] is some(given) and stood.is_close_to(given.pose, history.arena())
+  }
+
+  spec earlier = history
+  history.record(second.time, second.players, second.closed)
+  proof rewind.last_tick_goes_on(earlier, history, second.players, time)
+  proof unfold history.goes_on_from(earlier, time)
+  :tagged(tag) = history.judge(time, throw) else return proof_only(true)
+  if tag.player != player { return proof_only(true) }
+
+  prove history.pose_then(time, player) == before
+  proof if Course.between(throw.from, throw.to) is some(path) {
+    unfold history.hits_player(time, path, player, tag.part, tag.distance)
+  }
+
+  proof_only(
+    first.players[player] is some(given)
+      and before is some(stood)
+      and stood.is_close_to(given.pose, history.arena())
+      and Course.between(throw.from, throw.to) is some(course)
+      and history.hits_pose(stood, course, tag.part, tag.distance)
+  )
+}
+
+// Nobody tags me through a door that a frame had as closed, until the next frame.
+pub fn nobody_is_tagged_through_a_door(
+  edit history: History,
+  first: Frame,
+  second: Frame,
+  door: Size,
+  time: Int,
+  throw: Throw,
+) -> ProofOnly<Bool> {
+  require door < first.closed.size, first.closed[door]
+  require first.time <= time < second.time
+  claim if succeeds { result }
+
+  history.record(first.time, first.players, first.closed)
+  prove history.is_closed_at(first.time, door)
+  spec earlier = history
+  history.record(second.time, second.players, second.closed)
+  proof rewind.last_tick_goes_on(earlier, history, second.players, time)
+  proof unfold history.goes_on_from(earlier, time)
+  :tagged(tag) = history.judge(time, throw) else return proof_only(true)
+
+  prove history.is_closed_at(time, door)
+  proof if Course.between(throw.from, throw.to) is some(path) {
+    prove every step in 0..=tag.distance { not history.reaches_door(path, door, step) } by {
+      prove not history.hits_door(time, path, door, step)
+      unfold history.hits_door(time, path, door, step)
+    }
+  }
+
+  proof_only(
+    Course.between(throw.from, throw.to) is some(course)
+      and every step in 0..=tag.distance { not history.reaches_door(course, door, step) }
+  )
+}
+
+// Recording a frame doesn't open or close a door at an earlier moment.
+pub fn the_doors_stay_put(edit history: History, frame: Frame, door: Size, time: Int) -> Bool {
+  claim if succeeds { result }
+
+  before = history.was_closed(time, door)
+  history.record(frame.time, frame.players, frame.closed)
+  history.was_closed(time, door) == before
 }

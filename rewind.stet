@@ -165,6 +165,7 @@ pub fn History.record(edit self, time: Time, players: [Player?], closed: [Bool])
     }
   }
 
+  claim if succeeds { @is_next_after(old self, players) }
   claim never allocates
   claim never panics
 

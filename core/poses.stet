@@ -81,6 +81,7 @@ fn Ruler.unpack(self, steps: i16) -> i32 { i32(min(@at(steps), Int(@high))) }
 fn Ruler.at(self, steps: i16) -> Int { @low + ((Int(steps) + 32768) << @shift) }
 
 inline fn Ruler.blend(self, earlier: i16, later: i16, weight: Weight) -> i32 {
+  claim is_part_of(result - @unpack(earlier), @unpack(later) - @unpack(earlier), weight)
   claim min(@unpack(earlier), @unpack(later)) <= result <= max(@unpack(earlier), @unpack(later))
   claim never panics
 
@@ -88,9 +89,15 @@ inline fn Ruler.blend(self, earlier: i16, later: i16, weight: Weight) -> i32 {
   i32(from + part_of(@unpack(later) - from, weight))
 }
 
+// Whether that's within a half of that much of a change.
+spec fn is_part_of(part: Int, change: Int, weight: Int) -> Bool {
+  -whole_weight <= 2 * (part * whole_weight - change * weight) <= whole_weight
+}
+
 // Returns that much of a change, to the nearest whole number.
 inline fn part_of(change: Int, weight: Weight) -> Int {
   proved require -(1 << 32) <= change <= 1 << 32
+  claim is_part_of(result, change, weight)
   claim min(change, 0) <= result <= max(change, 0)
   claim never panics
 
@@ -220,6 +227,22 @@ pub spec fn Quantizer.area_between(self, a: Spot, b: Spot, margin: Int) -> Area 
   Area.around(@point_over(a), @point_over(b), margin)
 }
 
+// How many headings there are from one yaw to another, the short way round. An exact half turn goes
+// toward lower yaw.
+spec fn headings_between(from: Int, to: Int) -> Int {
+  ahead = (to - from + 65536) % 65536 / yaws_per_heading
+  if ahead < headings / 2 { ahead } else { ahead - headings }
+}
+
+// Whether a pose is that far from one to another, to the nearest millimeter and heading.
+pub spec fn Pose.is_blend_of(self, from: Pose, to: Pose, weight: Int) -> Bool {
+  is_part_of(@position.x - from.position.x, to.position.x - from.position.x, weight)
+    and is_part_of(@position.y - from.position.y, to.position.y - from.position.y, weight)
+    and is_part_of(@position.z - from.position.z, to.position.z - from.position.z, weight)
+    and is_part_of(headings_between(from.yaw, @yaw), headings_between(from.yaw, to.yaw), weight)
+    and @stance == from.stance
+}
+
 // The spot that a player moves toward until the next frame.
 pub spec fn Packed.heads_for(self, later: Packed) -> Spot {
   if later.is_continuous() { later.spot } else { @spot }
@@ -230,6 +253,10 @@ pub spec fn Packed.heads_for(self, later: Packed) -> Spot {
 pub inline fn Quantizer.between(self, earlier: Packed, later: Packed, weight: Weight) -> Pose? {
   claim if not later.is_continuous() or weight == 0 { result == @unpack(earlier) }
   claim (result is not none) == earlier.is_present()
+  claim if later.is_continuous() and @unpack(earlier) is some(from) and @unpack(later) is some(to) {
+    result is some(pose) and pose.is_blend_of(from, to, weight)
+  }
+
   claim if result is some(pose) {
     pose.stance == earlier.stance()
       and @area_between(earlier.spot, earlier.heads_for(later), 0)
@@ -244,6 +271,8 @@ pub inline fn Quantizer.between(self, earlier: Packed, later: Packed, weight: We
   // A turn goes the short way round.
   turn = ((target.heading() - earlier.heading() + headings / 2) & (headings - 1)) - headings / 2
   heading = (earlier.heading() + part_of(turn, weight)) & (headings - 1)
+  proof turn_is_short(earlier.heading(), target.heading(), turn)
+  proof turn_is_made(earlier.heading(), part_of(turn, weight), heading)
   Pose {
     position: Point {
       x: @x.blend(earlier.spot.x, target.spot.x, weight),

@@ -195,3 +195,91 @@ proof fn tracking_goes_on(
 
   unfold is_tracked(places, times, ring, stances)
 }
+
+// Whether this is `before` with one more frame, which has those players.
+internal spec fn History.is_next_after(self, before: History, players: [Player?]) -> Bool {
+  opaque
+  slot = before.timeline.newest_slot() else return true
+  @settings == before.settings
+    and @roster.quantizer == before.roster.quantizer
+    and @timeline.count >= 2
+    and @timeline.slot_of(@timeline.count - 2) == slot
+    and before.now() == @timeline.time_of(@timeline.count - 2)
+    and @has_newest(players, before.roster.generations)
+    and @has_same_poses(before, slot)
+    and every door in 0..@settings.doors.size {
+      @door_states.is_closed(slot, door) == before.door_states.is_closed(slot, door)
+    }
+}
+
+proof fn player_goes_on(
+  before: History,
+  after: History,
+  players: [Player?],
+  start: Int,
+  time: Int,
+  end: Int,
+  player: Int,
+) {
+  spec (times, count) = (after.timeline, after.timeline.count)
+
+  require after.is_next_after(before, players), before.now() == start, after.now() == end
+  require start <= time < end, times.can_rewind_to(time), 0 <= player < after.settings.players
+
+  claim after.moves_on_from(before, start, time, end, player)
+
+  unfold after.is_next_after(before, players)
+  prove before.timeline.frame_at(start) == before.timeline.count - 1
+  prove times.frame_at(time) == count - 2 and times.frame_at(end) == count - 1
+  quantizer = after.roster.quantizer
+  from = after.roster.entry(times.slot_of(count - 2), player)
+  to = after.roster.entry(times.slot_of(count - 1), player)
+  weight = (time - start) * timeline.whole_weight / (end - start)
+  prove times.instant_at(time).weight == weight
+  prove before.pose_then(start, player) == quantizer.unpack(from) by {
+    unfold before.pose_then(start, player)
+  }
+
+  prove after.pose_then(end, player) == quantizer.unpack(to) by {
+    unfold after.pose_then(end, player)
+  }
+
+  prove after.pose_then(time, player)
+      == quantizer.between(from, to, times.instant_at(time).weight) by {
+    unfold after.pose_then(time, player)
+  }
+
+  prove after.roster.is_stored(
+    times.slot_of(count - 1),
+    player,
+    players[player],
+    before.roster.generations[player],
+  )
+  if players[player] is some(given) { unfold quantizer.keeps(given.pose, to) }
+}
+
+internal proof fn last_tick_goes_on(
+  before: History,
+  after: History,
+  players: [Player?],
+  time: Int,
+) {
+  require after.is_next_after(before, players), after.now() is not none
+  claim after.goes_on_from(before, time)
+
+  unfold after.goes_on_from(before, time)
+  if before.now() is some(start)
+      and after.now() is some(end)
+      and start <= time < end
+      and after.timeline.can_rewind_to(time) {
+    prove every player in 0..after.settings.players {
+      after.moves_on_from(before, start, time, end, player)
+    } by {
+      player_goes_on(before, after, players, start, time, end, player)
+    }
+
+    unfold after.is_next_after(before, players)
+    prove before.timeline.frame_at(start) == before.timeline.count - 1
+    prove after.timeline.frame_at(time) == after.timeline.count - 2
+  }
+}

@@ -1,4 +1,4 @@
-// How far a player's feet can be from where a lattice puts their spot.
+// How far a player's feet can be from where a lattice puts their spot, and why a turn is short.
 
 part of poses
 
@@ -71,4 +71,14 @@ pub proof fn near_spots_unpack_near(quantizer: Quantizer, mark: Spot, spot: Spot
 
   near_steps_unpack_near(quantizer.x, shift, spot.x, mark.x, most)
   near_steps_unpack_near(quantizer.y, shift, spot.y, mark.y, most)
+}
+
+proof fn turn_is_short(from: Heading, to: Heading, turn: Int) {
+  require turn == ((to - from + headings / 2) & (headings - 1)) - headings / 2
+  claim turn == headings_between(from * yaws_per_heading, to * yaws_per_heading)
+}
+
+proof fn turn_is_made(from: Heading, turn: Int, to: Int) {
+  require -headings / 2 <= turn < headings / 2, to == (from + turn) & (headings - 1)
+  claim turn == headings_between(from * yaws_per_heading, to * yaws_per_heading)
 }
