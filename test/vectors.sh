@@ -1,0 +1,13 @@
+#!/bin/sh
+# The tests run vector code a lane at a time, and the proofs are about the source. So this compares
+# the built code with the plain version, at each width, on arenas and crowds of every size. The
+# counts are the plain version's, and show that each kind of verdict is reached.
+set -eu
+expected='Tally { tagged: 43521, blocked: 21084, missed: 57058, later_players: 2559, later_doors: 304, wrong: 0 }'
+program=$(mktemp -d)/sweep
+trap 'rm -r "$(dirname "$program")"' EXIT
+for width in '' --no-avx512; do
+  stet build tests/sweep.stet -o "$program" $width
+  printed=$("$program" 400)
+  [ "$printed" = "$expected" ] || { echo "it printed: $printed"; exit 1; }
+done

@@ -1,0 +1,65 @@
+// Compares the built package with the plain version, on as many matches as it's asked for. Tests
+// run vector code a lane at a time, so test/vectors.sh runs this.
+
+import random
+import rewind { History, Verdict }
+import ./crowds { close_call, crowded_settings, next_frame, random_pace }
+import ./matches { Match, one_of }
+import ./plain
+
+const claims_per_frame = 5
+
+// `later_doors` and `later_players` count the verdicts that name one beyond the first group.
+data Tally {
+  tagged: Int = 0,
+  blocked: Int = 0,
+  missed: Int = 0,
+  later_players: Int = 0,
+  later_doors: Int = 0,
+  wrong: Int = 0,
+}
+
+fn Tally.add(edit self, verdict: Verdict) {
+  match verdict {
+    :tagged(tag) => {
+      @tagged += 1
+      @later_players += Int(tag.player >= 128)
+    }
+    :blocked(block) => {
+      @blocked += 1
+      @later_doors += Int(block.door >= 128)
+    }
+    :missed => @missed += 1
+    :refused(_) => {}
+  }
+}
+
+fn play(seed: Int, edit tally: Tally) {
+  var rng = random.new(seed)
+  var settings = crowded_settings(edit rng)
+  if rng.chance(0.2) { settings.players = one_of(edit rng, [129, 256, 300]) }
+  var game = Match { settings, frames: [] }
+  var history = History(game.settings)
+  pace = random_pace(edit rng)
+  for _ in 0..rng.between(1, 150) {
+    frame = next_frame(edit rng, game, pace)
+    history.record(frame.time, frame.players, frame.closed)
+    game.frames.push(frame)
+    for _ in 0..claims_per_frame {
+      (time, throw) = close_call(edit rng, game)
+      (verdict, expected) = (history.judge(time, throw), plain.judge(game, time, throw))
+      tally.add(expected)
+      if verdict != expected {
+        Log.line("match {seed}, {throw} at {time}: {verdict}, and not {expected}")
+        tally.wrong += 1
+      }
+    }
+  }
+}
+
+fn main() -> u8 {
+  var tally = Tally {}
+  for seed in 0..(Env.args().first()?.to_int() else 1000) { play(seed, edit tally) }
+  Console.print("{tally}")
+  if tally.wrong == 0 { 0 } else { 1 }
+}
