@@ -115,6 +115,7 @@ pub type History {
   }
 
 pub fn History.new(take setup: Settings) -> History fails SettingsError {
+  claim succeeds == (old setup).is_valid()
   claim if succeeds {
     result.now() is none
       and result.timeline.rewind_limit == (old setup).rewind_limit
@@ -146,6 +147,17 @@ pub fn History.record(edit self, time: Time, players: [Player?], closed: [Bool])
   claim succeeds == (old self).is_good_frame(time, players, closed)
   claim if fails { identical(self, old self) } else { @now() == time }
   claim @timeline.rewind_limit == old @timeline.rewind_limit and @settings == old @settings
+
+  // Only the oldest frame is ever dropped, and only from a full ring.
+  claim if succeeds {
+    @timeline.count == min(old @timeline.count + 1, @timeline.capacity())
+      and every frame in 0..@timeline.count - 1 {
+        @timeline.time_of(frame)
+          == (old @timeline).time_of(frame + old @timeline.count + 1 - @timeline.count)
+      }
+  }
+
+  claim @timeline.capacity() == old @timeline.capacity()
   claim if succeeds { @has_newest(players, old @roster.generations) }
   claim if succeeds {
     every slot in 0..@timeline.capacity() {
@@ -214,6 +226,8 @@ pub simd fn History.pose_at(self, time: Int, player: Int) -> Pose? fails BadTime
     }
   }
 
+  claim never panics
+
   instant = @timeline.locate(time)
   if 0 <= player < @settings.players { @pose_in(instant, player) } else { none }
 }
@@ -234,6 +248,7 @@ pub simd fn History.was_closed(self, time: Int, door: Size) -> Bool fails BadTim
   require door < @settings.doors.size
   claim succeeds == @timeline.can_rewind_to(time)
   claim if succeeds { result == @is_closed_at(time, door) }
+  claim never panics
 
   @door_states.closed_in(@timeline.slot_at(time), door / group_size).has(door % group_size)
 }

@@ -1,4 +1,5 @@
-// Why the masks keep up with the frames, as the ring goes round.
+// Why the masks keep up with the frames as the ring goes round, and what a new frame makes of the
+// moments before it.
 
 part of rewind
 
@@ -210,6 +211,43 @@ internal spec fn History.is_next_after(self, before: History, players: [Player?]
     and every door in 0..@settings.doors.size {
       @door_states.is_closed(slot, door) == before.door_states.is_closed(slot, door)
     }
+}
+
+// Whether the moments from the newest frame of `before` until now have that frame's doors, and have
+// each player on the way from there, or else still there.
+internal spec fn History.goes_on_from(self, before: History, time: Int) -> Bool {
+  opaque
+  start = before.now() else return true
+  end = @now() else return false
+  if not (start <= time < end and @timeline.can_rewind_to(time)) { return true }
+  (every door in 0..@settings.doors.size {
+    @is_closed_at(time, door) == before.is_closed_at(start, door)
+  }) and every player in 0..@settings.players { @moves_on_from(before, start, time, end, player) }
+}
+
+spec fn History.moves_on_from(
+  self,
+  before: History,
+  start: Int,
+  time: Int,
+  end: Int,
+  player: Int,
+) -> Bool {
+  require start < end
+
+  generation = before.roster.generations.get(player) else none
+  if generation is none or generation != (@roster.generations.get(player) else none) {
+    return @pose_then(time, player) == before.pose_then(start, player)
+  }
+
+  weight = (time - start) * timeline.whole_weight / (end - start)
+  if before.pose_then(start, player) is some(from) {
+    @pose_then(end, player) is some(to)
+      and @pose_then(time, player) is some(pose)
+      and pose.is_blend_of(from, to, weight)
+  } else {
+    true
+  }
 }
 
 proof fn player_goes_on(
