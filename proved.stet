@@ -139,14 +139,11 @@ pub fn nobody_is_tagged_through_a_door(
   spec earlier = history
   history.record(second.time, second.players, second.closed)
   proof rewind.last_tick_goes_on(earlier, history, second.players, time)
-  proof unfold history.goes_on_from(earlier, time)
   :tagged(tag) = history.judge(time, throw) else return proof_only(true)
 
-  prove history.is_closed_at(time, door)
   proof if Course.between(throw.from, throw.to) is some(path) {
     prove every step in 0..=tag.distance { not history.reaches_door(path, door, step) } by {
       prove not history.hits_door(time, path, door, step)
-      unfold history.hits_door(time, path, door, step)
     }
   }
 

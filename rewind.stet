@@ -332,6 +332,7 @@ pub simd fn History.judge(self, time: Int, throw: Throw) -> Verdict {
   var nearest = Nearest { distance: course.length }
   if is_near_door {
     for group in 0..@doors.group_count() {
+      // What's been found is a real touch, and no door of the earlier groups is touched before it.
       invariant @is_door_or_nothing(nearest, time, course)
       invariant @has_tried_doors(nearest, time, course, group * group_size)
 
@@ -399,10 +400,8 @@ simd fn History.try_doors(
   }
 
   while crossed.pop() is some(member) {
-    invariant @is_door_or_nothing(nearest, time, course)
     invariant nearest.rank == nothing
       or nearest.rank + @settings.doors.size < first_door + group_size
-    invariant nearest.rank == nothing or nearest.rank < 0
     invariant every left: Member {
       if crossed.has(left) {
         first_door + left < @settings.doors.size

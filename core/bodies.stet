@@ -4,9 +4,7 @@
 part lemmas/bodies
 
 import ./flight { Distance, Flight, Radius, fine, fine_bits }
-import ./lemmas/arithmetic {
-  dot_is_bounded, factor_cancels, product_is_bounded, shift_rounds_down, sides_are_bounded,
-}
+import ./lemmas/arithmetic { dot_is_bounded, product_is_bounded, sides_are_bounded }
 import ./settings { is_body_box, max_width }
 import ./space { Bounds }
 
@@ -66,7 +64,6 @@ pub fn parts_of(boxes: [Bounds], radius: Radius) -> List<Parts> {
   var chunks = List<Parts>()
   for chunk in 0..boxes.size.ceil_div(parts_at_once) {
     invariant chunks.size == chunk
-    invariant every done, parts in chunks { parts.are_from(boxes, done * parts_at_once, radius) }
 
     first = chunk * parts_at_once
     chunks.push(Parts(boxes[first..min(first + parts_at_once, boxes.size)], radius))

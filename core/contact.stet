@@ -97,12 +97,10 @@ pub inline fn first(path: Flight, box: Bounds, radius: Radius, last: LastStep) -
   prove y == gap_at(path.y, box.low.y, box.high.y, step)
   prove z == gap_at(path.z, box.low.z, box.high.z, step)
   prove excess == excess_at(path, box, radius, step)
-  proof touches_by_excess(path, box, radius, step)
   if excess <= 0 { return step }
 
   // The squared gap is convex, so once it has stopped shrinking it never does again.
   slope = slope_of(x, y, z, path)
-  prove slope == slope_at(path, box, step)
   if slope <= 0 {
     proof clear_from(path, box, radius, step)
     return none
@@ -116,10 +114,6 @@ pub inline fn first(path: Flight, box: Bounds, radius: Radius, last: LastStep) -
   k = guess_steps(excess, slope, curve)
   if 1 <= k <= longest_jump
       and approach.has_gaps(step + k, x - k * x_speed, y - k * y_speed, z - k * z_speed) {
-    prove curve == curve_at(path, box, step)
-    prove is_even(path.x, box.low.x, box.high.x, step, k)
-    prove is_even(path.y, box.low.y, box.high.y, step, k)
-    prove is_even(path.z, box.low.z, box.high.z, step, k)
     proof jump_decides(path, box, radius, step, k, excess, slope, curve)
     before = excess_after(k - 1, excess, slope, curve)
     there = excess_after(k, excess, slope, curve)

@@ -76,6 +76,5 @@ pub fn DoorStates.closed_in(self, slot: Size, group: Size) -> Members {
 
   claim never panics
 
-  proof row_is_inside(slot, @slots, groups_of(@doors))
   @groups[slot * groups_of(@doors) + group]
 }

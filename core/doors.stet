@@ -8,9 +8,7 @@ part lemmas/doors
 import masks
 import ./flight { Course, Radius, fine }
 import ./floor { Floor, FloorMask }
-import ./lemmas/arithmetic {
-  factor_cancels, product_is_bounded, shift_keeps_order, shift_rounds_down,
-}
+import ./lemmas/arithmetic { factor_cancels, product_is_bounded, shift_rounds_down }
 import ./members { Member, Members, group_size, groups_of }
 import ./poses { Lattice }
 import ./space { Area, Bounds, Point }
@@ -57,7 +55,6 @@ pub fn Doors.new(boxes: [Bounds], radius: Radius, lattice: Lattice) -> Doors {
   nowhere = [[[i16(0); lanes]; rows]; 2]
   var groups = List.filled(boxes.size.ceil_div(group_size), Outlines { x: nowhere, y: nowhere })
   for door, box in boxes {
-    invariant groups.size == groups_of(boxes.size)
     invariant every done in 0..door {
       outline_in(groups, done) == chart.outline_of(boxes[done], radius)
     }
@@ -80,13 +77,7 @@ pub fn floor_mask(boxes: [Bounds], radius: Radius, ground: Floor) -> FloorMask {
   }
 
   var mask = floor.bare
-  for door, box in boxes {
-    invariant every done in 0..door {
-      mask.covers(ground, Area.around(boxes[done].low, boxes[done].high, radius))
-    }
-
-    mask.mark(ground, box.low, box.high, u32(radius))
-  }
+  for box in boxes { mask.mark(ground, box.low, box.high, u32(radius)) }
 
   mask
 }

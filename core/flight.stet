@@ -7,10 +7,7 @@ import math { tau }
 
 part lemmas/flight, lemmas/turning
 
-import ./lemmas/arithmetic {
-  factor_cancels, is_no_longer, length_grows, length_is_bounded, length_scales, lengths_add_up,
-  product_is_bounded, root_is_bounded,
-}
+import ./lemmas/arithmetic { is_no_longer, length_is_bounded, lengths_add_up }
 import ./poses { Heading, headings }
 import ./space { Area, Bounds, Point }
 
@@ -89,15 +86,12 @@ pub inline fn Course.between(from: Point, to: Point) -> Course? {
   claim if from.is_within(max_length / 2, to) { result is not none }
   claim never panics
 
-  proof no_side_is_longer(to.x - from.x, to.y - from.y, to.z - from.z, max_length)
   x = try Change.of(Int(to.x) - from.x)
   y = try Change.of(Int(to.y) - from.y)
   z = try Change.of(Int(to.z) - from.z)
 
   // Rounding up keeps a step within a millimeter, so that the ball can't skip over a thin door.
   length = try Distance.of(ceil_sqrt(squared_length(x, y, z)))
-
-  proof no_side_is_longer(x, y, z, length)
 
   // One division serves all three axes. It's exact, since its error is under 1 in 2^62 / length.
   inverse = (1 << 62) / max(length, 1) + 1

@@ -33,14 +33,12 @@ fn Axis.new(low: i32, high: i32) -> Axis {
 inline fn Axis.cell_of(self, halves: Int) -> Index? {
   claim if result is some(cell) { cell == @cell_near(halves) }
 
-  proof cells_keep_order(self, halves, halves)
   if 0 <= halves - @low <= @span { ((halves - @low) * @scale) >> scale_bits } else { none }
 }
 
 fn Axis.nearest_cell(self, halves: Int) -> Index {
   claim result == @cell_near(halves)
 
-  proof cells_keep_order(self, halves, halves)
   ((halves - @low).clamp(0, @span) * @scale) >> scale_bits
 }
 
@@ -110,7 +108,6 @@ pub fn FloorMask.mark(edit self, floor: Floor, a: Point, b: Point, reach: u32) {
   (near, far) = (2 * Int(min(a.y, b.y)), 2 * Int(max(a.y, b.y)))
   (first, last) = (floor.x.nearest_cell(left - margin), floor.x.nearest_cell(right + margin))
   run = [bits_below(last + 1) & ~bits_below(first), bits_below(last - 63) & ~bits_below(first - 64)]
-  prove every x in first..=last { has_column(run, x) }
 
   (first_row, last_row) = (floor.y.nearest_cell(near - margin), floor.y.nearest_cell(far + margin))
   for y in first_row..last_row + 1 {

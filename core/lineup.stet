@@ -8,8 +8,8 @@ part lemmas/lineup
 import masks
 import ./flight { Bearing, Course, Distance, bearing, bearing_bits, ceil_sqrt, fine, fine_bits }
 import ./lemmas/arithmetic {
-  dot_is_bounded, factor_cancels, is_no_longer, length_grows, length_is_bounded, length_scales,
-  lengths_add_up, product_is_bounded, shift_rounds_down, sides_are_bounded,
+  dot_is_bounded, is_no_longer, lengths_add_up, product_is_bounded, shift_rounds_down,
+  sides_are_bounded,
 }
 import ./members { Member, Members, group_size }
 import ./poses { Lattice, Spot }
@@ -92,10 +92,7 @@ inline fn direction_of(course: Course) -> (Bearing, Bearing) {
   claim never panics
 
   if course.z.abs() >= steep { return steep_direction(course) }
-
-  (x, y) = (bearing(course.x), bearing(course.y))
-  proof scaled_speed_is_direction(x, y, course, fine)
-  (x, y)
+  (bearing(course.x), bearing(course.y))
 }
 
 // A steep flight hardly moves over the floor, and a strip measured by its speed would be far too
@@ -109,8 +106,6 @@ fn steep_direction(course: Course) -> (Bearing, Bearing) {
   proof sides_are_bounded(course.x, course.y, size)
   if size == 0 { return (1 << bearing_bits, 0) }
 
-  proof quotient_is_bearing(course.x, size)
-  proof quotient_is_bearing(course.y, size)
   (x, y) = (course.x * (1 << bearing_bits) / size, course.y * (1 << bearing_bits) / size)
   proof scaled_speed_is_direction(x, y, course, size)
   (x, y)

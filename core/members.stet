@@ -81,9 +81,6 @@ pub inline fn Members.pop(edit self) -> Member? {
   spec high = @high
   (@low, @high) = (masks.clear_first_set_bit(@low), @high & (@high -% u64(is_high)))
   prove @high == if is_high == 1 { masks.clear_first_set_bit(high) } else { high }
-  prove every k in 0..64 {
-    @has(k) == has_bit(@low, k) and @has(64 + k) == has_bit(@high, k)
-  }
 
   member
 }

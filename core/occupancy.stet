@@ -8,7 +8,6 @@ part lemmas/occupancy
 
 import ./flight { Course, Distance, moved }
 import ./members { Member, Members }
-import ./lemmas/arithmetic { shift_keeps_order }
 import ./space { Area, Bounds, Point }
 
 const columns = 16
@@ -117,17 +116,7 @@ inline fn add_to(edit sets: [Members; columns], member: Member, first: Column, e
     }
   }
 
-  for next in first..end {
-    invariant every other: Member {
-      every column in 0..columns {
-        sets[column].has(other)
-          == ((old sets)[column].has(other)
-            or (other == member and first <= column < min(next, end)))
-      }
-    }
-
-    sets[next].add(member)
-  }
+  for next in first..end { sets[next].add(member) }
 }
 
 inline fn AxisMasks.overlapping(self, run: Run) -> Members {

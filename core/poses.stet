@@ -2,7 +2,7 @@
 
 part lemmas/poses
 
-import ./lemmas/arithmetic { is_no_longer, length_is_bounded, length_scales, shift_rounds_down }
+import ./lemmas/arithmetic { is_no_longer, length_is_bounded, length_scales }
 import ./space { Area, Bounds, Point }
 import ./timeline { Weight, weight_bits, whole_weight }
 
@@ -271,8 +271,6 @@ pub inline fn Quantizer.between(self, earlier: Packed, later: Packed, weight: We
   // A turn goes the short way round.
   turn = ((target.heading() - earlier.heading() + headings / 2) & (headings - 1)) - headings / 2
   heading = (earlier.heading() + part_of(turn, weight)) & (headings - 1)
-  proof turn_is_short(earlier.heading(), target.heading(), turn)
-  proof turn_is_made(earlier.heading(), part_of(turn, weight), heading)
   Pose {
     position: Point {
       x: @x.blend(earlier.spot.x, target.spot.x, weight),

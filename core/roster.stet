@@ -1,6 +1,5 @@
 // The players' packed poses in each slot of the ring.
 
-import ./lemmas/arithmetic { row_is_inside, rows_are_apart }
 import ./members { group_size }
 import ./poses { Packed, Pose, Posture, Quantizer, Spot }
 
@@ -84,22 +83,8 @@ pub fn Roster.store(edit self, slot: Size, players: [Player?]) {
 
   claim never panics
 
-  proof row_is_inside(slot, @slots, @players)
   first = slot * @players
   for number, entry in players {
-    invariant @spots.size == old @spots.size and @postures.size == old @postures.size
-    invariant @generations.size == @players
-    invariant every done in 0..number {
-      @is_stored(slot, done, players[done], (old @generations)[done])
-        and @generations[done] == players[done]?.generation
-    }
-
-    invariant every later in number..@players { @generations[later] == (old @generations)[later] }
-    invariant every at in 0..@postures.size {
-      first <= at < first + @players
-        or (@spots[at] == (old @spots)[at] and @postures[at] == (old @postures)[at])
-    }
-
     packed = if entry is some(player) {
       @quantizer.pack(player.pose, is_continuous: @generations[number] == player.generation)
     } else {
@@ -110,14 +95,6 @@ pub fn Roster.store(edit self, slot: Size, players: [Player?]) {
     @postures[first + number] = packed.posture
     @generations[number] = entry?.generation
   }
-
-  prove every other in 0..@slots {
-    other == slot
-      or every player in 0..@players { @entry(other, player) == (old self).entry(other, player) }
-  } by {
-    rows_are_apart(slot, other, @players)
-    row_is_inside(other, @slots, @players)
-  }
 }
 
 pub fn Roster.packed(self, slot: Size, player: Size) -> Packed {
@@ -125,7 +102,6 @@ pub fn Roster.packed(self, slot: Size, player: Size) -> Packed {
   claim result == @entry(slot, player)
   claim never panics
 
-  proof row_is_inside(slot, @slots, @players)
   at = slot * @players + player
   Packed { spot: @spots[at], posture: @postures[at] }
 }
@@ -136,7 +112,6 @@ pub fn Roster.row(self, slot: Size) -> Row {
   claim every player in 0..@players { result.packed(player) == @entry(slot, player) }
   claim never panics
 
-  proof row_is_inside(slot, @slots, @players)
   Row {
     slot,
     spots: @spots[slot * @players..][..@players],
@@ -151,6 +126,5 @@ pub inline fn Roster.spots_from(self, slot: Size, first: Size) -> [Spot] {
   claim every member in 0..group_size { result[member] == @entry(slot, first + member).spot }
   claim never panics
 
-  proof row_is_inside(slot, @slots, @players)
   @spots[slot * @players + first..][..group_size]
 }

@@ -1,7 +1,6 @@
 // What a game says about itself, once.
 
 import ./flight { Radius, ceil_sqrt, is_no_wider, max_length }
-import ./lemmas/arithmetic { length_grows, product_is_bounded }
 import ./poses { max_stances }
 import ./space { Bounds, Point }
 import ./timeline { Time }
@@ -110,12 +109,7 @@ pub fn reach(settings: Settings) -> u32 {
   claim settings.is_reach(result)
 
   var widest = 0
-  for stance, boxes in settings.stances {
-    invariant 0 <= widest <= max_width
-    invariant every done in 0..stance { fit_in(settings.stances[done], widest) }
-
-    widest = max(widest, widest_of(boxes))
-  }
+  for boxes in settings.stances { widest = max(widest, widest_of(boxes)) }
 
   u32(widest + settings.ball_radius + rounding_margin)
 }
@@ -125,11 +119,7 @@ pub fn widest_of(boxes: [Bounds]) -> Size {
   claim result <= max_width and fit_in(boxes, result)
 
   var widest = 0
-  for at, box in boxes {
-    invariant 0 <= widest <= max_width and fit_in(boxes[..at], widest)
-
-    widest = max(widest, width_of(box))
-  }
+  for box in boxes { widest = max(widest, width_of(box)) }
 
   widest
 }
@@ -140,8 +130,6 @@ pub proof fn box_fits(boxes: [Bounds], part: Int, width: Int) {
   require 0 <= part < boxes.size, fit_in(boxes, width)
 
   claim is_body_box(box) and is_no_wider(box, width)
-
-  length_grows(max(-box.low.x, box.high.x), max(-box.low.y, box.high.y), width_of(box), width)
 }
 
 // How far a body's box reaches from the feet, seen from above.
@@ -151,7 +139,5 @@ pub fn width_of(box: Bounds) -> Size {
   claim never panics
 
   (x, y) = (max(-Int(box.low.x), Int(box.high.x)), max(-Int(box.low.y), Int(box.high.y)))
-  proof product_is_bounded(x, max_length, x, max_length)
-  proof product_is_bounded(y, max_length, y, max_length)
   ceil_sqrt(x * x + y * y)
 }

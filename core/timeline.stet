@@ -99,7 +99,6 @@ pub fn Timeline.add(edit self, time: Time) -> Size {
 
   claim never panics
 
-  proof if @count > 0 { ticks_take_time(self, @count - 1, 0) }
   proof if @count > 1 { ticks_take_time(self, @count - 1, 1) }
   (slot, second_slot) = (@slot_of(@count), @slot_of(1))
   (@times[slot], @times[slot + @slots]) = (time, time)
@@ -116,7 +115,6 @@ fn rate_of(ticks: Size, span: Time) -> u64 {
   proved require ticks <= span
   claim never panics
 
-  proof mul_monotonic(ticks, max(span, 1), ((1 << 64) - 1) / max(span, 1))
   u64.max_value() / u64(max(span, 1)) * u64(ticks)
 }
 

@@ -8,7 +8,6 @@ part lemmas/whereabouts
 
 import ./floor { Cell, Floor, FloorMask }
 import ./flight { Course, Distance }
-import ./lemmas/arithmetic { row_is_inside, rows_are_apart, shift_rounds_down }
 import ./members { Member, Members, group_size, groups_of }
 import ./occupancy { Grid, Occupancy }
 import ./poses { Lattice, Quantizer, Spot }
@@ -77,7 +76,6 @@ pub fn Whereabouts.new(setup: Settings) -> Whereabouts {
   spells = (setup.frames - 1).ceil_div(frames_per_spell) + 1
   if spells > 1 << 32 { panic("no memory holds that many frames") }
 
-  proof occupancy.vacant_knows_nobody()
   quantizer = Quantizer(setup.arena)
   Whereabouts {
     quantizer,
@@ -156,20 +154,8 @@ fn Whereabouts.start_spell(edit self) {
   @spell = if Int(@spell) + 1 < @floors.size { @spell + 1 } else { 0 }
   @frames_in_spell = 0
   @floors[@spell] = floor.bare
-  proof row_is_inside(@spell, @floors.size, @groups)
   @masks[@spell * @groups..][..@groups].fill(occupancy.vacant)
   @marked_at.fill(none)
-
-  proof occupancy.vacant_knows_nobody()
-  prove every spell in 0..@floors.size {
-    every group in 0..@groups {
-      @masks_of(spell, group)
-        == if spell == @spell { occupancy.vacant } else { (old self).masks_of(spell, group) }
-    }
-  } by {
-    rows_are_apart(spell, @spell, @groups)
-    row_is_inside(spell, @floors.size, @groups)
-  }
 }
 
 // Returns how far anyone strays on the way.
@@ -187,7 +173,6 @@ fn Whereabouts.mark_moves(edit self, starts: [Spot], later: Row) -> Stray {
   var furthest: Stray = 0
   for player, end in later.spots {
     invariant @floors.size == old @floors.size and @players() == old @players()
-    invariant every spell in 0..@floors.size { @keeps_marks_of(old self, spell) }
     invariant every done in 0..player {
       @has_moved(old self, done, starts[done], later.packed(done), furthest)
     }
@@ -221,7 +206,6 @@ fn Whereabouts.mark(edit self, player: Size, start: Spot, end: Spot) {
 
   (from, to) = (@quantizer.point_over(start), @quantizer.point_over(end))
   @floors[@spell].mark(@floor, from, to, @reach + slack)
-  proof row_is_inside(@spell, @floors.size, @groups)
   @masks[@spell * @groups + player / group_size].mark(
     player % group_size,
     @grid.footprint(from, to, @reach + slack),
@@ -248,15 +232,6 @@ fn Whereabouts.mark(edit self, player: Size, start: Spot, end: Spot) {
     area,
     Area.around(to, to, @reach + slack),
   )
-  prove every spell in 0..@floors.size {
-    every group in 0..@groups {
-      (spell == @spell and group == player / group_size)
-        or @masks_of(spell, group) == (old self).masks_of(spell, group)
-    }
-  } by {
-    rows_are_apart(spell, @spell, @groups)
-    row_is_inside(spell, @floors.size, @groups)
-  }
 }
 
 // If this is false, a short stretch whose middle is in that cell of the arena's floor touches
@@ -290,7 +265,6 @@ pub inline fn Whereabouts.near(
   claim never panics
 
   spell = @covers[slot].spell
-  proof row_is_inside(spell, @floors.size, @groups)
   found = @masks[spell * @groups + group].overlapping(@grid.footprint_of(course, steps))
   prove every member: Member {
     if found.has(member) { @knows(spell, group * group_size + member) }
@@ -301,7 +275,6 @@ pub inline fn Whereabouts.near(
       if @may_meet(slot, group * group_size + member, course, step) { found.has(member) }
     }
   } by {
-    unfold @may_meet(slot, group * group_size + member, course, step)
     occupancy.course_is_found(
       @masks_of(spell, group),
       @grid,

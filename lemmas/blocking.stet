@@ -41,8 +41,6 @@ proof fn hit_door_is_real(history: History, time: Int, course: Course, door: Int
   claim if history.hits_door(time, course, door, step) {
     0 <= door < history.settings.doors.size and 0 <= step <= course.length
   }
-
-  unfold history.hits_door(time, course, door, step)
 }
 
 proof fn hit_door_is_crossed(
@@ -59,7 +57,6 @@ proof fn hit_door_is_crossed(
     history.is_closed_at(time, door) and history.doors.is_crossed(stroke, door)
   }
 
-  unfold history.hits_door(time, course, door, step)
   if history.hits_door(time, course, door, step) {
     (boxes, radius) = (history.settings.doors, history.settings.ball_radius)
     doors.touched_door_is_crossed(history.doors, boxes, radius, stroke, course, to, door, step)
@@ -81,8 +78,6 @@ proof fn first_hit_on_door(
   claim if found is some(step) { history.hits_door(time, course, door, step) }
   claim every step: Distance {
     if history.hits_door(time, course, door, step) { found is some(first) and first <= step }
-  } by {
-    unfold history.hits_door(time, course, door, step)
   }
 }
 
@@ -100,7 +95,6 @@ proof fn hit_door_is_on_floor(
 
   claim if ground.cell_of(course.from, to) is some(cell) { history.door_floor.has(cell) }
 
-  unfold history.hits_door(time, course, door, step)
   (box, radius) = (history.settings.doors[door], history.settings.ball_radius)
   (area, x, y) = (Area.around(box.low, box.high, radius), course.x_at(step), course.y_at(step))
   flight.within_reach_on_each_axis(course.flight(), box, radius, step)

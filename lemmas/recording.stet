@@ -66,10 +66,6 @@ proof fn stored_frame_is_sound(
 
   claim every number in 0..ring.players {
     is_sound(ring.entry(slot, number), ring.quantizer, stances)
-  } by {
-    if players[number] is some(player) {
-      unfold ring.quantizer.keeps(player.pose, ring.entry(slot, number))
-    }
   }
 }
 
@@ -106,7 +102,6 @@ proof fn ready_for_frame(history: History, ring: Roster, slot: Int) {
     places.is_new()
   }
 
-  unfold is_tracked(places, times, history.roster, stances)
   if times.count > 0 {
     unfold is_frame_tracked(places, times, history.roster, stances, times.count - 1)
   }
@@ -160,20 +155,11 @@ proof fn frame_stays_tracked(
 
   claim is_frame_tracked(places, times, ring, stances, frame)
 
-  unfold is_frame_tracked(places, times, ring, stances, frame)
   if frame < times.count - 1 {
     before = frame + history.timeline.count + 1 - times.count
-    unfold is_tracked(history.whereabouts, history.timeline, history.roster, stances)
     prove is_frame_tracked(history.whereabouts, history.timeline, history.roster, stances, before)
-    unfold is_frame_tracked(history.whereabouts, history.timeline, history.roster, stances, before)
     (own, next) = (times.slot_of(frame), times.slot_of(frame + 1))
     prove own != slot and own == history.timeline.slot_of(before)
-    if frame < times.count - 2 {
-      prove next != slot
-        and next == history.timeline.slot_of(before + 1)
-        and history.timeline.newest_slot() != own
-      prove every player in 0..ring.players { is_followed(places, ring, own, next, player) }
-    }
   }
 }
 
@@ -193,8 +179,6 @@ proof fn tracking_goes_on(
   prove every frame in 0..times.count { is_frame_tracked(places, times, ring, stances, frame) } by {
     frame_stays_tracked(history, places, times, ring, slot, frame)
   }
-
-  unfold is_tracked(places, times, ring, stances)
 }
 
 // Whether this is `before` with one more frame, which has those players.
@@ -272,8 +256,6 @@ proof fn player_goes_on(
   quantizer = after.roster.quantizer
   from = after.roster.entry(times.slot_of(count - 2), player)
   to = after.roster.entry(times.slot_of(count - 1), player)
-  weight = (time - start) * timeline.whole_weight / (end - start)
-  prove times.instant_at(time).weight == weight
   prove before.pose_then(start, player) == quantizer.unpack(from) by {
     unfold before.pose_then(start, player)
   }
@@ -282,10 +264,7 @@ proof fn player_goes_on(
     unfold after.pose_then(end, player)
   }
 
-  prove after.pose_then(time, player)
-      == quantizer.between(from, to, times.instant_at(time).weight) by {
-    unfold after.pose_then(time, player)
-  }
+  prove after.pose_then(time, player) == quantizer.between(from, to, times.instant_at(time).weight)
 
   prove after.roster.is_stored(
     times.slot_of(count - 1),
@@ -305,7 +284,6 @@ internal proof fn last_tick_goes_on(
   require after.is_next_after(before, players), after.now() is not none
   claim after.goes_on_from(before, time)
 
-  unfold after.goes_on_from(before, time)
   if before.now() is some(start)
       and after.now() is some(end)
       and start <= time < end
@@ -315,9 +293,5 @@ internal proof fn last_tick_goes_on(
     } by {
       player_goes_on(before, after, players, start, time, end, player)
     }
-
-    unfold after.is_next_after(before, players)
-    prove before.timeline.frame_at(start) == before.timeline.count - 1
-    prove after.timeline.frame_at(time) == after.timeline.count - 2
   }
 }

@@ -107,9 +107,6 @@ proof fn hit_player_is_real(
       and pose.stance < history.settings.stances.size
       and 0 <= part < history.settings.stances[pose.stance].size
   }
-
-  unfold history.hits_player(time, course, player, part, step)
-  unfold history.pose_then(time, player)
 }
 
 // A pose has a stance of the settings, and is somewhere on the way that the masks follow.
@@ -129,10 +126,7 @@ proof fn pose_is_sound(history: History, time: Int, player: Int) {
   }
 
   stances = history.settings.stances.size
-  unfold history.pose_then(time, player)
-  unfold is_tracked(history.whereabouts, times, ring, stances)
   prove is_frame_tracked(history.whereabouts, times, ring, stances, times.frame_at(time))
-  unfold is_frame_tracked(history.whereabouts, times, ring, stances, times.frame_at(time))
 }
 
 proof fn hit_player_is_near(
@@ -256,8 +250,6 @@ proof fn hit_parts_are_picked(
 
   claim every k in 0..parts_at_once {
     if parts.picks(k, seen) { first_part + k < boxes.size }
-  } by {
-    bodies.picked_box_is_present(parts, k, seen)
   }
 
   claim every part in first_part..first_part + parts_at_once {
@@ -303,7 +295,5 @@ proof fn first_hit_on_part(
 
   claim every step: Distance {
     if history.hits_player(time, course, player, part, step) { step >= (found else last + 1) }
-  } by {
-    unfold history.hits_player(time, course, player, part, step)
   }
 }

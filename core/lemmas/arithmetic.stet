@@ -25,25 +25,15 @@ pub proof fn shift_rounds_down(a: Int, shift: Int) {
   claim (a >> shift) * (1 << shift) <= a < ((a >> shift) + 1) * (1 << shift)
 }
 
-pub proof fn shift_keeps_order(a: Int, b: Int, shift: Int) {
-  require 0 <= shift < 63, a <= b
-  claim a >> shift <= b >> shift
-}
-
 // These two are about a list that holds a table, a row after another.
 pub proof fn row_is_inside(row: Int, rows: Int, width: Int) {
   require 0 <= row < rows, width >= 0
   claim 0 <= row * width and row * width + width <= rows * width
-
-  mul_monotonic(row + 1, rows, width)
 }
 
 pub proof fn rows_are_apart(row: Int, other: Int, width: Int) {
   require width >= 0
   claim row == other or row * width + width <= other * width or other * width + width <= row * width
-
-  if row < other { mul_monotonic(row + 1, other, width) }
-  if other < row { mul_monotonic(other + 1, row, width) }
 }
 
 // This is the Cauchy-Schwarz inequality.
@@ -67,15 +57,6 @@ pub proof fn lengths_add_up(a: Int, b: Int, most_ab: Int, c: Int, d: Int, most_c
 pub proof fn length_scales(x: Int, y: Int, length: Int, factor: Int) {
   require factor > 0
   claim is_no_longer(x * factor, y * factor, length * factor) == is_no_longer(x, y, length)
-
-  prove (length * factor >= 0) == (length >= 0)
-  prove factor * factor > 0
-
-  if x * x + y * y <= length * length {
-    mul_monotonic(x * x + y * y, length * length, factor * factor)
-  } else {
-    mul_monotonic(length * length + 1, x * x + y * y, factor * factor)
-  }
 }
 
 // A vector whose sides are no longer than another's is no longer than that one.
@@ -83,25 +64,9 @@ pub proof fn length_is_bounded(x: Int, y: Int, most_x: Int, most_y: Int, length:
   require -most_x <= x <= most_x, -most_y <= y <= most_y
   require is_no_longer(most_x, most_y, length), length <= longer
   claim is_no_longer(x, y, longer)
-
-  product_is_bounded(x, most_x, x, most_x)
-  product_is_bounded(y, most_y, y, most_y)
-  product_grows(length, length, longer, longer)
-}
-
-pub proof fn length_grows(x: Int, y: Int, length: Int, longer: Int) {
-  require is_no_longer(x, y, length), length <= longer
-  claim is_no_longer(x, y, longer)
-
-  product_grows(length, length, longer, longer)
 }
 
 pub proof fn sides_are_bounded(x: Int, y: Int, length: Int) {
   require is_no_longer(x, y, length)
   claim -length <= x <= length and -length <= y <= length
-
-  prove x * x >= 0 and y * y >= 0
-
-  root_is_bounded(x, length)
-  root_is_bounded(y, length)
 }

@@ -46,9 +46,6 @@ proof fn side_is_near(seen: Flight, box: Bounds, radius: Radius, step: Int, x: I
   gap_x = seen.x.start + speed_x * step - seen.x.nearest(step, box.low.x, box.high.x)
   gap_y = seen.y.start + speed_y * step - seen.y.nearest(step, box.low.y, box.high.y)
   flight.touch_is_within_radius(seen, box, radius, step)
-  off_x = (x - (seen.x.start >> fine_bits)) * fine + gap_x - speed_x * step
-  off_y = (y - (seen.y.start >> fine_bits)) * fine + gap_y - speed_y * step
-  prove -fine <= off_x <= fine and -fine <= off_y <= fine
   cross_is_small(
     x - (seen.x.start >> fine_bits),
     y - (seen.y.start >> fine_bits),
@@ -82,7 +79,6 @@ proof fn cross_is_small(
   sides_are_bounded(speed_x, speed_y, fine + 2)
   dot_is_bounded(gap_x, gap_y, radius * fine, speed_y, -speed_x, fine + 2)
   product_is_bounded(off_x, fine, speed_y, fine + 2)
-  product_is_bounded(off_y, fine, speed_x, fine + 2)
 }
 
 // What a place between two sides reads as, when both it and the speed have lost bits.
@@ -97,9 +93,6 @@ proof fn reading_is_between(place: Int, low: Int, high: Int, shift: Int, speed: 
   claim (middle - half - 2 * extent) * (256 * unit) <= 2 * place * speed
   claim 2 * place * speed <= (middle + half + 2 * extent) * (256 * unit)
 
-  shift_rounds_down(low, shift)
-  shift_rounds_down(-high, shift)
-  product_is_bounded(place, extent * unit, speed - 256 * across, 256)
   if across >= 0 {
     mul_monotonic(first * unit, place, across)
     mul_monotonic(place, last * unit, across)
@@ -119,8 +112,6 @@ proof fn limits_survive_shift(least: Int, most: Int, middle: Int, margin: Int, s
 
   claim least <= (middle >> bits) + (margin >> bits) + 2
   claim (middle >> bits) - (margin >> bits) - 2 <= most
-
-  cases shift
 }
 
 spec fn level_of(seen: Flight) -> Int {
@@ -147,13 +138,6 @@ proof fn passes_feet_soon(seen: Flight, step: Distance, reach: Int) {
   sides_are_bounded(speed_x, speed_y, fine + 2)
   dot_is_bounded(x, y, reach * fine, speed_x, speed_y, fine + 2)
   product_is_bounded(seen.x.start - (seen.x.start >> fine_bits) * fine, fine, speed_x, fine + 2)
-  product_is_bounded(seen.y.start - (seen.y.start >> fine_bits) * fine, fine, speed_y, fine + 2)
-  product_is_bounded(
-    step,
-    flight.max_length,
-    speed_x * speed_x + speed_y * speed_y - level_of(seen) * fine,
-    fine,
-  )
 }
 
 proof fn height_is_near(seen: Flight, step: Distance, reach: Int) {
@@ -165,18 +149,10 @@ proof fn height_is_near(seen: Flight, step: Distance, reach: Int) {
 
   claim 0 <= level_of(seen) and -margin <= z * level_of(seen) - height_of(seen) <= margin
 
-  along = (seen.x.start >> fine_bits) * seen.x.speed + (seen.y.start >> fine_bits) * seen.y.speed
   passes_feet_soon(seen, step, reach)
   prove seen.x.speed * seen.x.speed >= 0 and seen.y.speed * seen.y.speed >= 0
-  prove 0 <= level_of(seen) <= 2 * fine
   off = (z - (seen.z.start >> fine_bits)) * fine - seen.z.speed * step
   product_is_bounded(off, fine, level_of(seen), 2 * fine)
-  product_is_bounded(
-    seen.z.speed,
-    max(seen.z.speed, -seen.z.speed),
-    step * level_of(seen) + (along >> fine_bits) * fine,
-    (reach + 8) * fine,
-  )
 }
 
 proof fn height_is_between(
@@ -196,14 +172,7 @@ proof fn height_is_between(
 
   claim (bottom * rise - extent) * (256 * unit) <= z * level <= (top * rise + extent) * (256 * unit)
 
-  shift_rounds_down(low, shift)
-  shift_rounds_down(-high, shift)
   mul_monotonic(bottom * unit, z, level)
-  mul_monotonic(z, top * unit, level)
-  product_is_bounded(bottom, extent, level - 256 * rise, 256)
-  product_is_bounded(top, extent, level - 256 * rise, 256)
-  mul_monotonic((bottom * rise - extent) * 256, bottom * level, unit)
-  mul_monotonic(top * level, (top * rise + extent) * 256, unit)
 }
 
 proof fn touched_box_passes_beside(
@@ -242,7 +211,6 @@ proof fn touched_box_passes_beside(
     2 * (parts.radius + 3) * fine,
     parts.shift,
   )
-  prove -(1 << 29) <= middle <= 1 << 29 and -(1 << 29) <= half <= 1 << 29
 }
 
 proof fn touched_box_passes_in_height(
@@ -259,7 +227,6 @@ proof fn touched_box_passes_in_height(
 
   claim top >= sieve.lowest and bottom <= sieve.highest
 
-  unfold parts.holds(k, box, parts.radius)
   z = (seen.z.start + seen.z.speed * step) >> fine_bits
   margin = max(seen.z.speed, -seen.z.speed) * (parts.reach + 8) + 4 * fine
   flight.touch_is_within_width(seen, box, parts.radius, step, parts.reach - parts.radius)
@@ -275,7 +242,6 @@ proof fn touched_box_passes_in_height(
     level_of(seen),
   )
   limits_survive_shift(bottom - extent, top + extent, height_of(seen), margin, parts.shift)
-  prove -(1 << 30) <= bottom <= 1 << 30 and -(1 << 30) <= top <= 1 << 30
 }
 
 pub proof fn touched_box_is_picked(
@@ -289,15 +255,6 @@ pub proof fn touched_box_is_picked(
   require parts.holds(k, box, radius), seen.is_steady(), seen.touches(box, radius, step)
   claim parts.picks(k, seen)
 
-  unfold parts.holds(k, box, radius)
-  unfold parts.picks(k, seen)
   touched_box_passes_beside(parts, k, box, seen, step)
   touched_box_passes_in_height(parts, k, box, seen, step)
-}
-
-pub proof fn picked_box_is_present(parts: Parts, k: Int, seen: Flight) {
-  require parts.picks(k, seen)
-  claim parts.is_present(k)
-
-  unfold parts.picks(k, seen)
 }

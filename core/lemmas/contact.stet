@@ -21,23 +21,6 @@ spec fn slope_at(path: Flight, box: Bounds, step: Int) -> Int {
     + gap_at(path.z, box.low.z, box.high.z, step) * path.z.speed
 }
 
-proof fn gap_is_outside(motion: Motion, low: Int, high: Int, step: Int) {
-  spec gap = gap_at(motion, low, high, step)
-
-  require low < high
-
-  claim gap * gap == motion.outside(step, low, high) * motion.outside(step, low, high)
-}
-
-proof fn touches_by_excess(path: Flight, box: Bounds, radius: Int, step: Int) {
-  require box.is_solid()
-  claim path.touches(box, radius, step) == (excess_at(path, box, radius, step) <= 0)
-
-  gap_is_outside(path.x, box.low.x, box.high.x, step)
-  gap_is_outside(path.y, box.low.y, box.high.y, step)
-  gap_is_outside(path.z, box.low.z, box.high.z, step)
-}
-
 // A squared gap is convex, so it's never under its tangent.
 proof fn gap_above_tangent(motion: Motion, low: Int, high: Int, step: Int, other: Int) {
   spec gap = gap_at(motion, low, high, step)
@@ -46,13 +29,6 @@ proof fn gap_above_tangent(motion: Motion, low: Int, high: Int, step: Int, other
   require low < high
 
   claim then * then >= gap * gap - 2 * (other - step) * (gap * motion.speed)
-
-  prove (then - gap) * (then - gap) >= 0
-  if gap > 0 {
-    mul_monotonic(gap - (other - step) * motion.speed, then, gap)
-  } else if gap < 0 {
-    mul_monotonic(then, gap - (other - step) * motion.speed, -gap)
-  }
 }
 
 proof fn clear_by_tangent(path: Flight, box: Bounds, radius: Int, step: Int, other: Int) {
@@ -63,13 +39,11 @@ proof fn clear_by_tangent(path: Flight, box: Bounds, radius: Int, step: Int, oth
   gap_above_tangent(path.x, box.low.x, box.high.x, step, other)
   gap_above_tangent(path.y, box.low.y, box.high.y, step, other)
   gap_above_tangent(path.z, box.low.z, box.high.z, step, other)
-  touches_by_excess(path, box, radius, other)
 }
 
 proof fn clear_from(path: Flight, box: Bounds, radius: Int, step: Int) {
   require box.is_solid(), excess_at(path, box, radius, step) > 0, slope_at(path, box, step) <= 0
   claim every later in step..=flight.max_length { not path.touches(box, radius, later) } by {
-    mul_nonnegative(later - step, -slope_at(path, box, step))
     clear_by_tangent(path, box, radius, step, later)
   }
 }
@@ -77,7 +51,6 @@ proof fn clear_from(path: Flight, box: Bounds, radius: Int, step: Int) {
 proof fn clear_up_to(path: Flight, box: Bounds, radius: Int, step: Int) {
   require box.is_solid(), excess_at(path, box, radius, step) > 0, slope_at(path, box, step) >= 0
   claim every earlier in 0..=step { not path.touches(box, radius, earlier) } by {
-    mul_nonnegative(step - earlier, slope_at(path, box, step))
     clear_by_tangent(path, box, radius, step, earlier)
   }
 }
@@ -88,13 +61,6 @@ spec fn is_short_of(motion: Motion, low: Int, high: Int, radius: Int, steps: Int
   steps * max(max(motion.speed, -motion.speed), 1) < side - radius * fine
 }
 
-proof fn short_is_outside(motion: Motion, low: Int, high: Int, radius: Int, steps: Int, step: Int) {
-  require 0 <= step <= steps, is_short_of(motion, low, high, radius, steps)
-  claim motion.outside(step, low, high) > radius * fine
-
-  mul_monotonic(step, steps, max(max(motion.speed, -motion.speed), 1))
-}
-
 proof fn clear_while_short(path: Flight, box: Bounds, radius: Radius, step: Int) {
   spec is_x = is_short_of(path.x, box.low.x, box.high.x, radius, step - 1)
 
@@ -102,11 +68,6 @@ proof fn clear_while_short(path: Flight, box: Bounds, radius: Radius, step: Int)
 
   claim every earlier in 0..step { not path.touches(box, radius, earlier) } by {
     flight.within_reach_on_each_axis(path, box, radius, earlier)
-    if is_x {
-      short_is_outside(path.x, box.low.x, box.high.x, radius, step - 1, earlier)
-    } else {
-      short_is_outside(path.y, box.low.y, box.high.y, radius, step - 1, earlier)
-    }
   }
 }
 
@@ -146,9 +107,6 @@ proof fn gap_is_even(motion: Motion, low: Int, high: Int, step: Int, k: Int) {
   } else {
     mul_nonnegative(k - 1, -motion.speed)
   }
-
-  prove before == gap - (k - 1) * speed
-  cases gap == 0
 }
 
 proof fn jump_decides(
@@ -182,11 +140,7 @@ proof fn jump_decides(
   gap_is_even(path.x, box.low.x, box.high.x, step, k)
   gap_is_even(path.y, box.low.y, box.high.y, step, k)
   gap_is_even(path.z, box.low.z, box.high.z, step, k)
-  prove before == excess_at(path, box, radius, step + k - 1)
   prove there == excess_at(path, box, radius, step + k)
-  prove slope - (k - 1) * curve == slope_at(path, box, step + k - 1)
-  prove slope - k * curve == slope_at(path, box, step + k)
-  touches_by_excess(path, box, radius, step + k)
   if before > 0 and (there <= 0 or (k - 1) * curve <= slope) {
     clear_up_to(path, box, radius, step + k - 1)
   }
@@ -203,7 +157,4 @@ proof fn touches_side(path: Flight, box: Bounds, radius: Int, step: Int) {
   require (x == 0 and y <= radius * fine) or (y == 0 and x <= radius * fine)
 
   claim path.touches(box, radius, step)
-
-  product_grows(x, x, radius * fine, radius * fine)
-  product_grows(y, y, radius * fine, radius * fine)
 }

@@ -71,8 +71,6 @@ spec fn Stroke.follows(self, chart: Chart, from: Point, to: Point) -> Bool {
 proof fn fits_in_bits(a: Size, b: Size, bits: Int) {
   require a < 65536, b < 65536, bits == (a | b).bit_width()
   claim 0 <= bits <= 16 and a < 1 << bits and b < 1 << bits
-
-  prove a <= a | b and b <= a | b and a | b < 65536
 }
 
 proof fn across_is_square(x: Int, y: Int, bits: Int, across_x: Int, across_y: Int) {
@@ -84,15 +82,8 @@ proof fn across_is_square(x: Int, y: Int, bits: Int, across_x: Int, across_y: In
   claim -16384 <= across_x <= 16384 and -16384 <= across_y <= 16384
   claim -most_drift <= across_x * x + across_y * y <= most_drift
 
-  shift_rounds_down(-y * 16384, bits)
-  shift_rounds_down(x * 16384, bits)
-  factor_cancels(across_x, 16384, unit)
-  factor_cancels(across_y, 16384, unit)
-  factor_cancels(-16383, across_x + 2, unit)
   product_is_bounded(-y * 16384 - across_x * unit, unit, x, 65536)
   product_is_bounded(x * 16384 - across_y * unit, unit, y, 65536)
-  factor_cancels(across_x * x + across_y * y, most_drift, unit)
-  factor_cancels(-most_drift, across_x * x + across_y * y, unit)
 }
 
 // Whether the point that's `done` out of `whole` of the way from one number to another is between
@@ -120,8 +111,6 @@ proof fn line_passes_near(
 
   if length > 0 {
     product_is_bounded(step, fine, (to - from) * fine - speed * length, length)
-    mul_monotonic(low * fine, from * fine + speed * step, length)
-    mul_monotonic(from * fine + speed * step, high * fine, length)
   }
 }
 
@@ -146,16 +135,6 @@ proof fn chart_passes_near(
 
   shift_rounds_down(from, shift)
   shift_rounds_down(to, shift)
-  shift_rounds_down(low - unit, shift)
-  shift_rounds_down(high + unit, shift)
-  mul_monotonic(start * unit, from, whole - done)
-  mul_monotonic(end * unit, to, done)
-  mul_monotonic(from, (start + 1) * unit, whole - done)
-  mul_monotonic(to, (end + 1) * unit, done)
-  mul_monotonic((first + 1) * unit, low, whole)
-  mul_monotonic(high, last * unit, whole)
-  factor_cancels(first * whole, start * whole + done * (end - start), unit)
-  factor_cancels(start * whole + done * (end - start), last * whole, unit)
 }
 
 proof fn passes_on_chart(from: Int, to: Int, done: Int, whole: Int, low: Int, high: Int) {
@@ -163,43 +142,6 @@ proof fn passes_on_chart(from: Int, to: Int, done: Int, whole: Int, low: Int, hi
   claim low <= max(from, to) and min(from, to) <= high
   claim if -32768 <= min(from, to) and max(from, to) <= 32767 {
     passes_between(from, to, done, whole, drawn(low), drawn(high))
-  }
-
-  mul_monotonic(from, max(from, to), whole - done)
-  mul_monotonic(to, max(from, to), done)
-  mul_monotonic(min(from, to), from, whole - done)
-  mul_monotonic(min(from, to), to, done)
-  factor_cancels(low, max(from, to), whole)
-  factor_cancels(min(from, to), high, whole)
-  if -32768 <= min(from, to) and max(from, to) <= 32767 {
-    mul_monotonic(-32768, min(from, to), whole)
-    mul_monotonic(max(from, to), 32767, whole)
-  }
-}
-
-// A reading on the line is between those of the two sides.
-proof fn sides_bound_reading(
-  from: Int,
-  to: Int,
-  done: Int,
-  whole: Int,
-  low: Int,
-  high: Int,
-  across: Int,
-) {
-  spec on_line = from * whole + done * (to - from)
-
-  require passes_between(from, to, done, whole, low, high)
-
-  claim (if across < 0 { high } else { low }) * across * whole <= on_line * across
-  claim on_line * across <= (if across < 0 { low } else { high }) * across * whole
-
-  if across < 0 {
-    mul_monotonic(low * whole, on_line, -across)
-    mul_monotonic(on_line, high * whole, -across)
-  } else {
-    mul_monotonic(low * whole, on_line, across)
-    mul_monotonic(on_line, high * whole, across)
   }
 }
 
@@ -228,8 +170,6 @@ proof fn corners_straddle(
   claim stroke.reading_at(least_x, least_y) <= stroke.offset + rounding
   claim stroke.reading_at(most_x, most_y) >= stroke.offset - rounding
 
-  sides_bound_reading(from_x, to_x, done, whole, outline.low_x, outline.high_x, x)
-  sides_bound_reading(from_y, to_y, done, whole, outline.low_y, outline.high_y, y)
   product_is_bounded(done, whole, drift, most_drift)
   factor_cancels(least_x * x + least_y * y, x * from_x + y * from_y + most_drift, whole)
   factor_cancels(x * from_x + y * from_y - most_drift, most_x * x + most_y * y, whole)
@@ -357,7 +297,5 @@ pub proof fn touched_door_is_crossed(
   require course.flight().touches(boxes[door], radius, step)
   claim doors.is_crossed(stroke, door)
 
-  unfold doors.is_stroke(stroke, course.from, to)
-  unfold doors.is_crossed(stroke, door)
   touched_outline_is_crossed(doors.chart, stroke, boxes[door], radius, course, to, step)
 }

@@ -2,19 +2,6 @@
 
 part of flight
 
-pub proof fn no_side_is_longer(x: Int, y: Int, z: Int, length: Int) {
-  require length >= 0
-  claim if x * x + y * y + z * z <= length * length {
-    -length <= x <= length and -length <= y <= length and -length <= z <= length
-  }
-
-  if x * x + y * y + z * z <= length * length {
-    root_is_bounded(x, length)
-    root_is_bounded(y, length)
-    root_is_bounded(z, length)
-  }
-}
-
 proof fn inverse_is_exact(change: Change, length: Distance, inverse: Int) {
   require -length <= change <= length, inverse == (1 << 62) / max(length, 1) + 1
   claim -(1 << 62) - length <= change * inverse <= (1 << 62) + length
@@ -23,12 +10,8 @@ proof fn inverse_is_exact(change: Change, length: Distance, inverse: Int) {
 
   if change > 0 {
     quotient_is_exact(change, length, inverse)
-    prove (change >> 63) & ((1 << 42) - 1) == 0
-    prove speed_of(change, inverse) == (change * inverse) >> 42
   } else if change < 0 {
     quotient_is_exact(-change, length, inverse)
-    prove (change >> 63) & ((1 << 42) - 1) == (1 << 42) - 1
-    prove speed_of(change, inverse) == -((-change * inverse) >> 42)
   }
 }
 
@@ -41,12 +24,7 @@ proof fn quotient_is_exact(change: Int, length: Distance, inverse: Int) {
   claim 0 <= speed <= fine and 0 <= change * fine - speed * length < length
 
   prove 1 << 62 < inverse * length <= (1 << 62) + length
-  mul_monotonic(change, length, inverse)
   mul_monotonic(1 << 62, inverse * length, change)
-  mul_monotonic(inverse * length, (1 << 62) + length, change)
-  product_grows(change, length, max_length, max_length)
-  mul_monotonic(speed * (1 << 42), change * inverse, length)
-  mul_monotonic(change * inverse + 1, (speed + 1) * (1 << 42), length)
 }
 
 // The ball moves one way along each axis.
@@ -62,22 +40,11 @@ pub proof fn moves_one_way(speed: Int, step: Int, later: Int) {
   }
 
   claim min(further, 0) <= gone <= max(further, 0)
-
-  if speed >= 0 {
-    mul_nonnegative(step, speed)
-    mul_monotonic(step, later, speed)
-  } else {
-    mul_nonnegative(step, -speed)
-    mul_monotonic(step, later, -speed)
-  }
 }
 
 pub proof fn stays_between_ends(course: Course, to: Point, step: Int) {
   require course.leads_to(to), 0 <= step <= course.length
   claim Area.around(course.from, to, 0).has(course.x_at(step), course.y_at(step))
-
-  moves_one_way(course.x, step, course.length)
-  moves_one_way(course.y, step, course.length)
 }
 
 proof fn one_axis_is_enough(

@@ -2,27 +2,20 @@
 
 part of occupancy
 
-pub proof fn vacant_knows_nobody() {
-  claim every member: Member { not vacant.knows(member) }
-}
-
 proof fn columns_keep_order(side: Columns, a: Int, b: Int) {
   require a <= b
   claim side.column_of(a) <= side.column_of(b)
-
-  shift_keeps_order(a - side.low, b - side.low, side.shift)
 }
 
 pub proof fn covers_less(masks: Occupancy, grid: Grid, member: Member, area: Area, less: Area) {
   require masks.covers(grid, member, area), area.has_all_of(less)
   claim masks.covers(grid, member, less)
 
+  // A smaller area starts in no earlier column, and ends in no later one.
   columns_keep_order(grid.x, area.low_x, less.low_x)
   columns_keep_order(grid.x, less.high_x, area.high_x)
   columns_keep_order(grid.y, area.low_y, less.low_y)
   columns_keep_order(grid.y, less.high_y, area.high_y)
-  unfold masks.covers(grid, member, area)
-  unfold masks.covers(grid, member, less)
 }
 
 proof fn runs_overlap(side: Columns, start: i32, change: Int, low: Int, high: Int, place: Int) {
@@ -30,9 +23,6 @@ proof fn runs_overlap(side: Columns, start: i32, change: Int, low: Int, high: In
   require low <= place <= high, start + min(change, 0) <= place <= start + max(change, 0)
   claim side.column_of(low) <= side.run_from(start, change).last
   claim side.run_from(start, change).first <= side.column_of(high)
-
-  shift_keeps_order(low - side.low, start - side.low + max(change, 0), side.shift)
-  shift_keeps_order(start - side.low + min(change, 0), high - side.low, side.shift)
 }
 
 pub proof fn course_is_found(

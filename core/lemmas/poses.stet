@@ -1,4 +1,4 @@
-// How far a player's feet can be from where a lattice puts their spot, and why a turn is short.
+// How far a player's feet can be from where a lattice puts their spot.
 
 part of poses
 
@@ -11,19 +11,13 @@ proof fn side_is_near_spot(ruler: Ruler, finer_by: Shift, a: i16, b: i16, place:
 
   claim -most <= place - (ruler.at(0) + a * (1 << ruler.shift)) <= most
 
-  shift_rounds_down(max(Int(a) - b, Int(b) - a), finer_by)
   mul_monotonic(max(max(Int(a) - b, Int(b) - a), 1), steps * (1 << finer_by), 1 << ruler.shift)
   prove steps * (1 << finer_by) * (1 << ruler.shift) == most
-  cases ruler.shift
 }
 
 proof fn octagon_is_wider(x: Int, y: Int) {
   require x >= 0, y >= 0
   claim is_no_longer(x, y, max(x, y) + min(x, y) / 2 + 1)
-
-  (long, short) = (max(x, y), min(x, y))
-  product_grows(short, short, long, 2 * (short / 2 + 1))
-  prove (short / 2 + 1) * (short / 2 + 1) >= 0
 }
 
 pub proof fn feet_are_near_spot(quantizer: Quantizer, a: Spot, b: Spot, feet: Point) {
@@ -40,7 +34,6 @@ pub proof fn feet_are_near_spot(quantizer: Quantizer, a: Spot, b: Spot, feet: Po
   side_is_near_spot(quantizer.x, lattice.x_finer_by, a.x, b.x, feet.x)
   side_is_near_spot(quantizer.y, lattice.y_finer_by, a.y, b.y, feet.y)
   octagon_is_wider(x, y)
-  prove lattice.steps_between(a, b) == max(x, y) + min(x, y) / 2 + 1
   length_scales(x, y, lattice.steps_between(a, b), unit)
   length_is_bounded(
     feet.x - lattice.x_of(a),
@@ -55,9 +48,6 @@ pub proof fn feet_are_near_spot(quantizer: Quantizer, a: Spot, b: Spot, feet: Po
 proof fn near_steps_unpack_near(ruler: Ruler, shift: Shift, a: i16, b: i16, most: Size) {
   require ruler.shift <= shift, -(most >> shift) <= a - b <= most >> shift
   claim -most <= ruler.unpack(a) - ruler.unpack(b) <= most
-
-  shift_rounds_down(most, shift)
-  arithmetic.product_is_bounded(a - b, most >> shift, 1 << ruler.shift, 1 << shift)
 }
 
 pub proof fn near_spots_unpack_near(quantizer: Quantizer, mark: Spot, spot: Spot, most: Size) {
@@ -70,15 +60,4 @@ pub proof fn near_spots_unpack_near(quantizer: Quantizer, mark: Spot, spot: Spot
   claim quantizer.area_between(mark, mark, most).has(feet.x, feet.y)
 
   near_steps_unpack_near(quantizer.x, shift, spot.x, mark.x, most)
-  near_steps_unpack_near(quantizer.y, shift, spot.y, mark.y, most)
-}
-
-proof fn turn_is_short(from: Heading, to: Heading, turn: Int) {
-  require turn == ((to - from + headings / 2) & (headings - 1)) - headings / 2
-  claim turn == headings_between(from * yaws_per_heading, to * yaws_per_heading)
-}
-
-proof fn turn_is_made(from: Heading, turn: Int, to: Int) {
-  require -headings / 2 <= turn < headings / 2, to == (from + turn) & (headings - 1)
-  claim turn == headings_between(from * yaws_per_heading, to * yaws_per_heading)
 }

@@ -9,14 +9,8 @@ pub proof fn course_is_steady(course: Course, to: Point) {
 
   claim course.is_steady()
 
-  no_side_is_longer(x, y, to.z - course.from.z, length)
   if length > 0 {
-    prove (to.z - course.from.z) * (to.z - course.from.z) >= 0
     (most_x, most_y) = (max(x, -x), max(y, -y))
-    prove is_no_longer(most_x, most_y, length)
-    length_scales(most_x, most_y, length, fine)
-    moves_one_way(course.x, 0, length)
-    moves_one_way(course.y, 0, length)
     length_is_bounded(
       course.x * length,
       course.y * length,
@@ -25,19 +19,7 @@ pub proof fn course_is_steady(course: Course, to: Point) {
       length * fine,
       length * fine,
     )
-    length_scales(course.x, course.y, fine, length)
   }
-}
-
-proof fn turning_hardly_lengthens(turn: Turn, x: Int, y: Int, length: Int) {
-  spec (sin, cos) = (Int(turn.sin), Int(turn.cos))
-
-  require is_no_longer(x, y, length)
-
-  claim is_no_longer(x * cos + y * sin, y * cos - x * sin, length * (fine + 1))
-
-  prove x * x + y * y >= 0
-  product_grows(x * x + y * y, sin * sin + cos * cos, length * length, (fine + 1) * (fine + 1))
 }
 
 proof fn turning_hardly_shortens(
@@ -54,9 +36,6 @@ proof fn turning_hardly_shortens(
   require is_no_longer(turned_x, turned_y, length * (fine - 1))
 
   claim is_no_longer(x, y, length)
-
-  prove x * x + y * y >= 0
-  mul_monotonic((fine - 1) * (fine - 1), sin * sin + cos * cos, x * x + y * y)
 }
 
 // What `round_fine` adds to an amount.
@@ -64,8 +43,6 @@ spec fn rounding_of(amount: Int) -> Int { ((amount + fine / 2) >> fine_bits) * f
 
 proof fn rounding_is_short(a: Int, b: Int) {
   claim is_no_longer(rounding_of(a), rounding_of(b), fine)
-
-  length_is_bounded(rounding_of(a), rounding_of(b), fine / 2, fine / 2, fine, fine)
 }
 
 // Whether a step takes the ball at most a millimeter over the floor, but for rounding.
@@ -79,10 +56,8 @@ pub proof fn seen_is_steady(course: Course, feet: Point, heading: Heading) {
 
   claim course.seen_from(feet, heading).is_steady()
 
-  turning_hardly_lengthens(turns[heading], course.x, course.y, fine)
   rounding_is_short(x, y)
   lengths_add_up(x, y, fine * (fine + 1), rounding_of(x), rounding_of(y), fine)
-  length_scales((x + fine / 2) >> fine_bits, (y + fine / 2) >> fine_bits, fine + 2, fine)
 }
 
 // The point between two sides that's nearest to the ball's center, in fine units.
@@ -100,8 +75,6 @@ pub proof fn touch_is_within_radius(path: Flight, box: Bounds, radius: Radius, s
 
   (most_x, most_y) =
     (path.x.outside(step, box.low.x, box.high.x), path.y.outside(step, box.low.y, box.high.y))
-  z = path.z.outside(step, box.low.z, box.high.z)
-  prove z * z >= 0
   length_is_bounded(x, y, most_x, most_y, radius * fine, radius * fine)
 }
 
@@ -126,7 +99,6 @@ pub proof fn touch_is_within_width(
   (near_x, near_y) =
     (path.x.nearest(step, box.low.x, box.high.x), path.y.nearest(step, box.low.y, box.high.y))
   (most_x, most_y) = (max(-box.low.x, box.high.x), max(-box.low.y, box.high.y))
-  length_scales(most_x, most_y, width, fine)
   length_is_bounded(near_x, near_y, most_x * fine, most_y * fine, width * fine, width * fine)
   touch_is_within_radius(path, box, radius, step)
   lengths_add_up(near_x, near_y, width * fine, x - near_x, y - near_y, radius * fine)
@@ -156,12 +128,6 @@ pub proof fn touch_is_near_feet(
   (seen_x, seen_y) = (seen.x.start + seen.x.speed * step, seen.y.start + seen.y.speed * step)
   off_x = rounding_of(course.x * cos + course.y * sin)
   off_y = rounding_of(course.y * cos - course.x * sin)
-  prove seen.x.speed * fine == course.x * cos + course.y * sin + off_x
-  prove seen.y.speed * fine == course.y * cos - course.x * sin + off_y
-  multiply_both_sides(seen.x.speed * fine, course.x * cos + course.y * sin + off_x, step)
-  multiply_both_sides(seen.y.speed * fine, course.y * cos - course.x * sin + off_y, step)
-  prove x * cos + y * sin == seen_x * fine - off_x * step
-  prove y * cos - x * sin == seen_y * fine - off_y * step
 
   touch_is_within_width(seen, box, radius, step, width)
   drift_is_short(seen_x, seen_y, width + radius, off_x, off_y, step)
@@ -185,24 +151,7 @@ proof fn drift_is_short(x: Int, y: Int, reach: Int, off_x: Int, off_y: Int, step
     (reach + 3) * fine * (fine - 1),
   )
 
-  length_scales(x, y, reach * fine, fine)
-  product_is_bounded(off_x, fine / 2, step, fine)
-  product_is_bounded(off_y, fine / 2, step, fine)
-  length_is_bounded(
-    -off_x * step,
-    -off_y * step,
-    fine * fine / 2,
-    fine * fine / 2,
-    fine * fine,
-    fine * fine,
-  )
   lengths_add_up(x * fine, y * fine, reach * fine * fine, -off_x * step, -off_y * step, fine * fine)
-  length_grows(
-    x * fine - off_x * step,
-    y * fine - off_y * step,
-    (reach + 1) * fine * fine,
-    (reach + 3) * fine * (fine - 1),
-  )
 }
 
 // A ball that's near one place is nearly as near to another.
@@ -224,7 +173,6 @@ pub proof fn is_near_too(
 
   claim course.is_near(step, x, y, most)
 
-  length_scales(feet.x - x, feet.y - y, apart, fine)
   lengths_add_up(
     ball_x,
     ball_y,
@@ -232,12 +180,6 @@ pub proof fn is_near_too(
     (feet.x - x) * fine,
     (feet.y - y) * fine,
     apart * fine,
-  )
-  length_grows(
-    ball_x + (feet.x - x) * fine,
-    ball_y + (feet.y - y) * fine,
-    (reach + apart) * fine,
-    most * fine,
   )
 }
 

@@ -119,7 +119,6 @@ proof fn both_cover_less(
   claim mask.covers(ground, less) and masks.covers(grid, member, less)
 
   floor.covers_less(mask, ground, area, less)
-  occupancy.covers_less(masks, grid, member, area, less)
 }
 
 proof fn less_is_marked(places: Whereabouts, spell: Int, player: Int, area: Area, less: Area) {
@@ -147,7 +146,6 @@ proof fn slack_is_marked(places: Whereabouts, player: Int, start: Spot, end: Spo
 
   if places.marked_at[player] is some(mark) {
     poses.near_spots_unpack_near(places.quantizer, mark, start, slack)
-    poses.near_spots_unpack_near(places.quantizer, mark, end, slack)
     marked = places.quantizer.area_between(mark, mark, places.reach + slack)
     less_is_marked(places, places.spell, player, marked, area)
   }
@@ -175,7 +173,6 @@ pub proof fn near_player_is_found(
   flight.near_is_over(course, step, feet, places.reach)
   area = places.quantizer.area_between(from, to, places.reach)
   less_is_marked(places, places.covers[slot].spell, player, area, under_ball(course, step))
-  unfold places.may_meet(slot, player, course, step)
 
   poses.feet_are_near_spot(places.quantizer, from, to, feet)
   mul_monotonic(lattice.steps_between(from, to), places.covers[slot].stray + 2, 1 << lattice.shift)
@@ -204,8 +201,6 @@ pub proof fn met_player_is_on_floor(
   require course.leads_to(to), 0 <= step <= course.length
   claim if places.floor.cell_of(course.from, to) is some(cell) { places.is_anyone_near(slot, cell) }
 
-  unfold places.may_meet(slot, player, course, step)
-  flight.stays_between_ends(course, to, step)
   (mask, x, y) = (places.floors[places.covers[slot].spell], course.x_at(step), course.y_at(step))
   floor.stretch_is_found(mask, places.floor, under_ball(course, step), course.from, to, x, y)
 }
