@@ -2,13 +2,18 @@
 
 part of rewind
 
+spec fn is_inside(point: Point, box: Bounds) -> Bool {
+  Area.around(box.low, box.high, 0).has(point.x, point.y) and box.low.z <= point.z <= box.high.z
+}
+
 spec fn History.is_good_frame(self, time: Int, players: [Player?], closed: [Bool]) -> Bool {
   (if @now() is some(now) { time > now } else { true })
     and players.size == @settings.players
     and closed.size == @settings.doors.size
     and every entry in players {
       if entry is some(player) {
-        @settings.arena.has(player.pose.position) and player.pose.stance < @settings.stances.size
+        is_inside(player.pose.position, @settings.arena)
+          and player.pose.stance < @settings.stances.size
       }
     }
 }

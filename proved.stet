@@ -1,7 +1,6 @@
 // Laws about several calls. This file is only here for its proofs, and users can't import it.
 
 import ./core/flight { Course }
-import ./core/timeline { whole_weight }
 import ./rewind { History, Player, Throw }
 
 pub data Frame { time: rewind.Time, players: List<Player?>, closed: List<Bool> }
@@ -71,7 +70,7 @@ pub fn a_move_is_blended(
   proof rewind.last_tick_goes_on(earlier, history, second.players, time)
   proof unfold history.goes_on_from(earlier, time)
   (between, end) = (history.pose_at(time, player), history.pose_at(second.time, player))
-  spec weight = (time - first.time) * whole_weight / (second.time - first.time)
+  spec weight = (time - first.time) * 65_536 / (second.time - first.time)
   proof_only(
     start is some(from)
       and end is some(to)

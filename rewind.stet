@@ -20,7 +20,7 @@ import ./core/members { Member, Members, group_size, groups_of }
 import ./core/poses { Packed, Quantizer, Spot }
 import ./core/roster { Roster }
 import ./core/settings
-import ./core/space { Area }
+import ./core/space { Area, kilometer }
 import ./core/timeline { Instant, Timeline }
 import ./core/whereabouts { Whereabouts }
 
@@ -270,7 +270,10 @@ pub simd fn History.judge(self, time: Int, throw: Throw) -> Verdict {
   claim (result is not :refused(_))
     == (@timeline.can_rewind_to(time)
       and 0 <= throw.thrower < @settings.players
-      and throw.from.squared_distance_to(throw.to) <= flight.max_length * flight.max_length)
+      and throw.from.squared_distance_to(throw.to) <= kilometer * kilometer)
+
+  claim (result == :refused(:unknown_thrower))
+    == (@timeline.can_rewind_to(time) and not 0 <= throw.thrower < @settings.players)
 
   // Nobody is tagged at or beyond any place where the ball touches a closed door.
   claim if result is not :refused(_) and Course.between(throw.from, throw.to) is some(path) {

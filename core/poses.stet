@@ -172,7 +172,7 @@ pub spec fn Pose.is_close_to(self, given: Pose, arena: Bounds) -> Bool {
   is_close(@position.x, given.position.x, arena.high.x - arena.low.x)
     and is_close(@position.y, given.position.y, arena.high.y - arena.low.y)
     and is_close(@position.z, given.position.z, arena.high.z - arena.low.z)
-    and (@yaw - given.yaw + 65536 + yaws_per_heading / 2) % 65536 <= yaws_per_heading
+    and (@yaw - given.yaw + 65536 + 32) % 65536 <= 64
     and @stance == given.stance
 }
 

@@ -2,7 +2,7 @@
 
 import ./flight { Radius, ceil_sqrt, is_no_wider, max_length }
 import ./poses { max_stances }
-import ./space { Bounds, Point }
+import ./space { Bounds, Point, kilometer }
 import ./timeline { Time }
 
 pub data Settings {
@@ -55,13 +55,19 @@ const around_feet = Bounds {
 }
 
 pub spec fn is_body_box(box: Bounds) -> Bool {
-  box.is_solid() and around_feet.has(box.low) and around_feet.has(box.high)
+  -kilometer <= box.low.x < box.high.x <= kilometer
+    and -kilometer <= box.low.y < box.high.y <= kilometer
+    and -kilometer <= box.low.z < box.high.z <= kilometer
+}
+
+spec fn is_thick(box: Bounds) -> Bool {
+  min(box.high.x - box.low.x, min(box.high.y - box.low.y, box.high.z - box.low.z)) >= 1
 }
 
 pub spec fn Settings.is_valid(self) -> Bool {
-  @arena.is_solid()
-    and (every door in @doors { door.is_solid() })
-    and 1 <= @stances.size <= max_stances
+  is_thick(@arena)
+    and (every door in @doors { is_thick(door) })
+    and 1 <= @stances.size <= 16
     and every boxes in @stances {
       every box in boxes { is_body_box(box) }
     }

@@ -1,5 +1,8 @@
 // Points and boxes. Lengths are in millimeters, and z is up.
 
+// The claims state their limits by this, so that a slip in one of the code's own can't change them.
+pub const kilometer = 1_000_000
+
 pub data Point { x: i32, y: i32, z: i32 }
 
 // Whether the points are at most that far apart along every axis.
