@@ -74,17 +74,35 @@ bench/main.stet keeps the same 3 s for matches of other sizes, with each claim a
 Most of the speed comes from passing over players who are far from a throw. A player who leaps across the arena without a new `generation` could be anywhere along the leap, which makes the claims of that tick several times slower.
 
 ## What's proved
-These hold for every call that returns.
-- A claim after the newest frame is refused as in the future, and one before the rewind limit as beyond it. The only other refusals are for a time that the ring doesn't hold, an unknown thrower, or a throw that was measured as too long.
-- When a player's generation changes between two frames, or they arrive or leave, `pose_at` holds them as they were until the second frame. Later frames don't change an earlier moment's pose. That `judge` tags players at those same poses is only tested.
-- A frame's doors are stored as they were given, and recording it changes no other stored frame's doors. That `judge` heeds them is only tested.
-- A rejected frame changes nothing. `record` and `judge` never allocate, and `judge` always ends.
+These hold for any settings, frames and claims. The claims are in rewind.stet, the terms that they use are in meaning.stet, and the laws about several calls are in proved.stet.
+
+**Refusals**
+- A claim after the newest frame is refused as in the future, and one before the rewind limit as beyond it. The only other refusals are for a time that the ring doesn't hold, then an unknown thrower, and then a throw whose ends are over 1 km apart. Every other claim is judged.
+
+**Verdicts**
+- The ball starts at `from`, and goes straight toward `to` in the fewest steps of at most a millimeter. It ends less than a millimeter short along each axis.
+- Nobody is tagged at or after a step at which the ball touches a door that was closed in the last frame at or before the claimed time. Only such a door blocks a throw, and only at a step where the ball touches it.
+- A tag is of someone other than the thrower, at a step where the ball touches that box of theirs, in the pose that `pose_at` gives.
+- A throw that touches a closed door or another player is never a miss, and the verdict names the first thing touched, at the first step that touches it. In a tie a door wins, then the lower number, and then the earlier box. So skipping distant players, doors and boxes never changes a verdict.
+- Until the frame that shows a teleport, a respawn or a departure, a player can only be tagged where they stood before it. One who arrives isn't there until their frame.
+
+**Frames**
+- Settings are accepted exactly if they're within the limits above. So is a frame, if it's later than the last, has lists of the right sizes, and has each player in the arena with a known stance. A rejected frame changes nothing.
+- A frame reads back as it was given: its doors and stances exactly, and its positions and yaws as precisely as stated above. Only the oldest frame is ever dropped, and only from a full ring.
+- Between two frames, a player whose generation is unchanged is as far along as the time is, to 1/65,536 of the tick and the nearest millimeter, and turns the short way.
+- Later frames don't change an earlier moment's poses or doors.
+
+**Crashes**
+- `judge`, `pose_at` and `record` never panic, and nor does `was_closed` for a door that exists. `judge` always ends. `record` and `judge` never allocate.
 
 Judging can't change the history, since `judge` only has read access to it. The compiler enforces that.
 
 ## What's only tested
-- That nobody is tagged at or after a step at which the ball touches a door that was closed in the last frame at or before the claimed time, that such a throw isn't called a miss, and that a throw is only blocked by a closed door that it touches. These are the two `tested` claims on `judge`.
-- That a contact with a box is at exactly the first step that touches it. The jumps that find most contacts are compared with a slower search, and only that search is proved (core/contact.tests).
-- That skipping distant players, doors and body boxes never changes a verdict, and that the first thing touched is the one named. Every answer on random matches is compared with a plain version that tries everything (tests/exactness.tests). test/busy.sh checks the built vector code on a million claims.
-- That good frames are accepted, that throws are measured and cut into steps correctly, and that packing, blending and turning are as precise as stated. Verdicts on random matches are compared with a model in floats (tests/model.tests).
-- That no claim causes a panic. Indexes and sums that aren't proved safe are checked at run time.
+- **That a throw is turned to a player's heading correctly.** The claims about touching a body take the flight as the player sees it, from the code's own `Course.seen_from` and its table of sines. Whether that measures it from their feet, and turns it by the right angle, is only tested, and so is the 3 mm that rounding can shift a box. Verdicts on random matches are compared with a model in floats (tests/model.tests), and with a plain version that tries everything (tests/exactness.tests).
+- **That the built vector code does what its source says.** With and without AVX-512, test/vectors.sh compares it with the plain version on 400 matches of many sizes, and test/busy.sh checks a million claims of the benchmark's match.
+- **Which reason is given** for settings or a frame that's rejected.
+
+Nothing checks the speed but the benchmarks, and no proof limits how long a claim takes.
+
+## What's checked at run time
+`was_closed` panics for a door that doesn't exist. `History(settings)` isn't proved not to panic, and does if the ring is far too large for any memory.
