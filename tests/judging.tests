@@ -68,6 +68,21 @@ test "a ball that starts on a closed door goes nowhere" {
     == :blocked(Block { door: 0, distance: 0 })
 }
 
+test "the smallest ball can't slip out of a room where two of its walls meet" {
+  var history = History(Settings {
+    ..gym(),
+    doors: [
+      box(at(2000, -5000, 0), at(2200, 2000, 3000)),
+      box(at(-5000, 2000, 0), at(2000, 2200, 3000)),
+    ],
+    ball_radius: 0,
+  })
+
+  history.record(0, [player(0, 0), player(4000, 4000), none], [true, true])
+  throw = Throw { thrower: 0, from: at(0, 0, 1200), to: at(5000, 5000, 1200) }
+  expect history.judge(0, throw) == :blocked(Block { door: 0, distance: 2828 })
+}
+
 test "the nearest player is tagged, and the lower number in a tie" {
   expect played([(player(4000, 0), player(2000, 0), false)]).judge(0, straight()) == tag(2, 1800)
   expect played([(player(2000, 0), player(2000, 0), false)]).judge(0, straight()) == tag(1, 1800)
