@@ -56,6 +56,19 @@ internal spec fn History.hits_door(self, time: Int, course: Course, door: Int, s
   @reaches_door(course, door, step) and @is_closed_at(time, door)
 }
 
+// Whether the ball's center is in that door at any point of its course, and the door was closed.
+internal spec fn History.enters_door(
+  self,
+  time: Int,
+  course: Course,
+  door: Int,
+  point: Midstep,
+) -> Bool {
+  @settings.doors.get(door) is some(box)
+    and course.flight().enters(box, point)
+    and @is_closed_at(time, door)
+}
+
 // Whether the ball was stopped before that step, or else at it, by that door or a lower one.
 spec fn Verdict.stops_by_door(self, door: Int, step: Int) -> Bool {
   match self {
@@ -98,6 +111,21 @@ internal spec fn History.hits_player(
 ) -> Bool {
   opaque
   @pose_then(time, player) is some(pose) and @hits_pose(pose, course, part, step)
+}
+
+// Whether the ball's center is in that box of a player at any point of its course.
+internal spec fn History.enters_player(
+  self,
+  time: Int,
+  course: Course,
+  player: Int,
+  part: Int,
+  point: Midstep,
+) -> Bool {
+  @pose_then(time, player) is some(pose)
+    and @settings.stances.get(pose.stance) is some(boxes)
+    and boxes.get(part) is some(box)
+    and course.seen_from(pose.position, Int(pose.yaw) / 64).enters(box, point)
 }
 
 // Whether the ball touches the player where the tag says, and none of their earlier boxes there.

@@ -1,6 +1,6 @@
 // Laws about several calls. This file is only here for its proofs, and users can't import it.
 
-import ./core/flight { Course }
+import ./core/flight { Course, Midstep }
 import ./rewind { History, Player, Throw }
 
 pub data Frame { time: rewind.Time, players: List<Player?>, closed: List<Bool> }
@@ -149,6 +149,63 @@ pub fn nobody_is_tagged_through_a_door(
   proof_only(
     Course.between(throw.from, throw.to) is some(course)
       and every step in 0..=tag.distance { not history.reaches_door(course, door, step) }
+  )
+}
+
+// A ball doesn't slip through a closed door between two steps, however little of it is in the way.
+// So doors that meet have no crack between them.
+pub fn no_ball_slips_through_a_door(
+  history: History,
+  time: Int,
+  throw: Throw,
+  door: Size,
+  point: Midstep,
+) -> ProofOnly<Bool> {
+  claim result
+
+  course = Course.between(throw.from, throw.to) else return proof_only(true)
+  verdict = history.judge(time, throw)
+  spec is_entered = history.enters_door(time, course, door, point)
+  proof if is_entered {
+    rewind.entered_door_is_hit(history, time, course, throw.to, door, point)
+  }
+
+  proof_only(
+    not is_entered or match verdict {
+      :tagged(tag) => tag.distance <= point.step
+      :blocked(block) => block.distance <= point.step + 1
+      :missed => false
+      :refused(_) => true
+    }
+  )
+}
+
+// Nor does it slip through a player.
+pub fn no_ball_slips_through_a_player(
+  history: History,
+  time: Int,
+  throw: Throw,
+  player: Size,
+  part: Size,
+  point: Midstep,
+) -> ProofOnly<Bool> {
+  require player != throw.thrower
+  claim result
+
+  course = Course.between(throw.from, throw.to) else return proof_only(true)
+  verdict = history.judge(time, throw)
+  spec is_entered = history.enters_player(time, course, player, part, point)
+  proof if is_entered {
+    rewind.entered_player_is_hit(history, time, course, throw.to, player, part, point)
+  }
+
+  proof_only(
+    not is_entered or match verdict {
+      :tagged(tag) => tag.distance <= point.step + 1
+      :blocked(block) => block.distance <= point.step + 1
+      :missed => false
+      :refused(_) => true
+    }
   )
 }
 

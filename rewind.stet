@@ -13,7 +13,7 @@ import ./core/bodies { Parts, parts_at_once }
 import ./core/contact
 import ./core/door_states { DoorStates }
 import ./core/doors { Doors, Stroke }
-import ./core/flight { Course }
+import ./core/flight { Course, Midstep }
 import ./core/floor { FloorMask }
 import ./core/lineup { Strip }
 import ./core/members { Member, Members, group_size, groups_of }

@@ -206,6 +206,22 @@ pub spec fn Flight.touches(self, box: Bounds, radius: Int, step: Int) -> Bool {
   x * x + y * y + z * z <= (radius * fine) * (radius * fine)
 }
 
+// Any point of a flight, which is `part / whole` of the way from one step to the next.
+pub data Midstep { step: Distance, part: Size, whole: Size } where part <= whole and whole > 0
+
+spec fn Motion.is_between(self, low: Int, high: Int, point: Midstep) -> Bool {
+  center = (@start + @speed * point.step) * point.whole + @speed * point.part
+  low * fine * point.whole <= center <= high * fine * point.whole
+}
+
+// Whether the ball's center is in the box, or on it, at that point.
+pub spec fn Flight.enters(self, box: Bounds, point: Midstep) -> Bool {
+  point.step < @length
+    and @x.is_between(box.low.x, box.high.x, point)
+    and @y.is_between(box.low.y, box.high.y, point)
+    and @z.is_between(box.low.z, box.high.z, point)
+}
+
 // Whether that's the first step up to `last` at which the ball touches the box, or none if there's
 // no such step.
 pub spec fn Flight.first_touches(self, box: Bounds, radius: Int, last: Int, contact: Int?) -> Bool {

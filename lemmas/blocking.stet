@@ -112,3 +112,22 @@ proof fn no_door_is_hit(history: History, time: Int, course: Course, to: Point) 
     hit_door_is_on_floor(history, time, course, to, door, step)
   }
 }
+
+internal proof fn entered_door_is_hit(
+  history: History,
+  time: Int,
+  course: Course,
+  to: Point,
+  door: Int,
+  point: Midstep,
+) {
+  spec settings = history.settings
+
+  require course.leads_to(to), history.enters_door(time, course, door, point)
+
+  claim history.hits_door(time, course, door, point.nearest_step())
+
+  flight.course_is_steady(course, to)
+  flight.entering_touches(course.flight(), settings.doors[door], settings.ball_radius, point)
+  unfold history.hits_door(time, course, door, point.nearest_step())
+}

@@ -297,3 +297,25 @@ proof fn first_hit_on_part(
     if history.hits_player(time, course, player, part, step) { step >= (found else last + 1) }
   }
 }
+
+internal proof fn entered_player_is_hit(
+  history: History,
+  time: Int,
+  course: Course,
+  to: Point,
+  player: Int,
+  part: Int,
+  point: Midstep,
+) {
+  require course.leads_to(to), history.enters_player(time, course, player, part, point)
+  claim history.hits_player(time, course, player, part, point.nearest_step())
+
+  if history.pose_then(time, player) is some(pose) {
+    (heading, box) = (Int(pose.yaw) / 64, history.settings.stances[pose.stance][part])
+    seen = course.seen_from(pose.position, heading)
+    flight.course_is_steady(course, to)
+    flight.seen_is_steady(course, pose.position, heading)
+    flight.entering_touches(seen, box, history.settings.ball_radius, point)
+    unfold history.hits_player(time, course, player, part, point.nearest_step())
+  }
+}
