@@ -54,7 +54,7 @@ Your server has three jobs of its own:
 - **Decide what a tag is worth.** It may name a teammate, or someone who has respawned since the claimed time.
 
 ## Precision and limits
-- The ball is round, with a radius of up to 1 m. A throw is a straight line of up to 1 km, followed in steps of at most a millimeter. A body has up to 16 stances, each with any number of boxes within 1 km of the feet along each axis. There can be any number of players and doors.
+- The ball is round, with a radius of up to 1 m. A radius of 0 counts as 1 mm. A throw is a straight line of up to 1 km, followed in steps of at most a millimeter. A body has up to 16 stances, each with any number of boxes within 1 km of the feet along each axis. There can be any number of players and doors.
 - A pose takes 8 bytes. Positions are exact along a side of up to 65.5 m, and on a longer side are within 1/65,536 of its length. A yaw is kept to 1/1024 of a turn.
 - Recording and judging use only integers. Rounding can shift a box against the ball by about 3 mm on top of that, and by 1/65,536 of how far the player moved in that tick.
 
@@ -84,6 +84,7 @@ These hold for any settings, frames and claims. The claims are in rewind.stet, t
 - Nobody is tagged at or after a step at which the ball touches a door that was closed in the last frame at or before the claimed time. Only such a door blocks a throw, and only at a step where the ball touches it.
 - A tag is of someone other than the thrower, at a step where the ball touches that box of theirs, in the pose that `pose_at` gives.
 - A throw that touches a closed door or another player is never a miss, and the verdict names the first thing touched, at the first step that touches it. In a tie a door wins, then the lower number, and then the earlier box. So skipping distant players, doors and boxes never changes a verdict.
+- The ball's center never slips through a closed door or another player between two steps, so walls that meet have no crack between them.
 - Until the frame that shows a teleport, a respawn or a departure, a player can only be tagged where they stood before it. One who arrives isn't there until their frame.
 
 **Frames**

@@ -93,7 +93,7 @@ pub type History {
   roster: Roster,
   door_states: DoorStates,
 }
-  claim @settings.is_valid()
+  claim @settings.is_valid() and @settings.ball_radius >= 1
   claim @roster.slots == @timeline.capacity()
     and @roster.players == @settings.players
     and @roster.quantizer.arena() == @settings.arena
@@ -119,11 +119,14 @@ pub fn History.new(take setup: Settings) -> History fails SettingsError {
   claim if succeeds {
     result.now() is none
       and result.timeline.rewind_limit == (old setup).rewind_limit
-      and result.settings == old setup
+      and result.settings == Settings { ..old setup, ball_radius: max((old setup).ball_radius, 1) }
       and result.timeline.capacity() == (old setup).frames
   }
 
   setup.validate()
+
+  // A mere point could be on one side of a corner at one step, and on the other at the next.
+  setup.ball_radius = max(setup.ball_radius, 1)
   whereabouts = Whereabouts(setup)
   History {
     door_floor: doors.floor_mask(setup.doors, setup.ball_radius, whereabouts.floor),

@@ -19,6 +19,7 @@ pub data Settings {
   // The space that each door fills while it's closed. A wall is a door that never opens.
   doors: List<Bounds>,
 
+  // A radius of 0 counts as 1, so that the ball can't slip past a corner between two steps.
   ball_radius: Radius,
 
   // How many frames the ring holds. To cover the rewind limit, it needs one more than the ticks in

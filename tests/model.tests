@@ -120,7 +120,8 @@ fn check_verdict(game: Match, time: Int, throw: Throw, verdict: Verdict) {
     :refused(_) => panic("a good claim was refused")
   }
 
-  (from, to, radius) = (vector(throw.from), vector(throw.to), F64(game.settings.ball_radius))
+  (from, to, radius) =
+    (vector(throw.from), vector(throw.to), F64(max(game.settings.ball_radius, 1)))
   var end = to
   if contact is some((owner, distance)) {
     expect F64(distance) < apart(from, to) + 1.0

@@ -134,10 +134,11 @@ pub fn judge(game: Match, time: Int, throw: Throw) -> Verdict {
   if not 0 <= throw.thrower < settings.players { return :refused(:unknown_thrower) }
   line = line_of(throw) else return :refused(:too_long)
 
+  radius = max(settings.ball_radius, 1)
   var contacts = List<(Int, Verdict)>()
   for door, box in settings.doors {
     if not moment.earlier.closed[door] { continue }
-    distance = line.first_contact(box, settings.ball_radius) else continue
+    distance = line.first_contact(box, radius) else continue
     contacts.push((distance, :blocked(Block { door, distance })))
   }
 
@@ -146,7 +147,7 @@ pub fn judge(game: Match, time: Int, throw: Throw) -> Verdict {
     pose = moment.pose_of(player, settings.arena) else continue
     seen = line.seen_from(pose)
     for part, box in settings.stances[pose.stance] {
-      distance = seen.first_contact(box, settings.ball_radius) else continue
+      distance = seen.first_contact(box, radius) else continue
       contacts.push((distance, :tagged(Tag { player, stance: pose.stance, part, distance })))
     }
   }
