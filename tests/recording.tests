@@ -47,6 +47,16 @@ test "a runner is blended, and a teleporter isn't" {
   expect history.pose_at(1500, 2)?.position == at(2500, 0, 0)
 }
 
+test "all but a half turn goes the short way, and an exact one goes toward lower yaw" {
+  (first, second, halfway) =
+    each((0, 32_767, 16_384), (31, 32_736, 16_384), (0, 32_768, 49_152), (0, 32_769, 49_152))
+  history = played([
+    (player(0, 0, yaw: u16(first)), none, false),
+    (player(0, 0, yaw: u16(second)), none, false),
+  ])
+  expect history.pose_at(500, 1)?.yaw == u16(halfway)
+}
+
 test "a player is nowhere while they're out of play" {
   history =
     played([(player(1000, 0), none, false), (none, none, false), (player(3000, 0), none, false)])
