@@ -79,6 +79,32 @@ pub fn a_move_is_blended(
   )
 }
 
+// However far I spin in a tick, I face as I'm drawn: that far along the short way between the yaws
+// that the game gave.
+pub fn a_turn_goes_the_short_way(
+  edit history: History,
+  first: Frame,
+  second: Frame,
+  player: Size,
+  time: Int,
+) -> ProofOnly<Bool> {
+  require player < first.players.size, player < second.players.size
+  require first.players[player]?.generation == second.players[player]?.generation
+  require first.players[player] is not none, first.time <= time < second.time
+  claim if succeeds { result }
+
+  history.record(first.time, first.players, first.closed)
+  history.record(second.time, second.players, second.closed)
+  between = history.pose_at(time, player)
+  spec weight = (time - first.time) * 65_536 / (second.time - first.time)
+  proof_only(
+    first.players[player] is some(from)
+      and second.players[player] is some(to)
+      and between is some(pose)
+      and pose.has_turned(from.pose.yaw, to.pose.yaw, weight)
+  )
+}
+
 // Until the frame that shows a teleport or a respawn, I can only be tagged where I stood before it.
 pub fn nobody_is_tagged_along_a_jump(
   edit history: History,

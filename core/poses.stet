@@ -227,6 +227,16 @@ pub spec fn Quantizer.area_between(self, a: Spot, b: Spot, margin: Int) -> Area 
   Area.around(@point_over(a), @point_over(b), margin)
 }
 
+// The change from one yaw to another, the short way round. An exact half turn goes toward lower
+// yaw.
+pub spec fn short_turn(from: Int, to: Int) -> Int { (to - from + 65536 + 32768) % 65536 - 32768 }
+
+// Whether a pose is that far through the short turn between two yaws, to within a heading.
+pub spec fn Pose.has_turned(self, from: Int, to: Int, weight: Int) -> Bool {
+  exact = from * whole_weight + short_turn(from, to) * weight
+  ((@yaw + 64) * whole_weight - exact).floor_mod(65536 * whole_weight) <= 128 * whole_weight
+}
+
 // How many headings there are from one yaw to another, the short way round. An exact half turn goes
 // toward lower yaw.
 spec fn headings_between(from: Int, to: Int) -> Int {

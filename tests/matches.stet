@@ -73,8 +73,8 @@ fn next_entry(edit rng: Rng, settings: Settings, entry: Player?) -> Player? {
   nearby = near(edit rng, last.pose.position, 300)
   position = if settings.arena.has(nearby) and rng.chance(0.8) { nearby } else { anywhere }
 
-  // A turn of very nearly a half could go either way once it's rounded, and both would be right.
-  yaw = u16.wrap(Int(last.pose.yaw) + rng.between(-32_600, 32_600))
+  turn = if rng.chance(0.2) { 32_768 + rng.between(-70, 70) } else { rng.below(65536) }
+  yaw = u16.wrap(Int(last.pose.yaw) + turn)
   Player {
     pose: Pose { position, yaw, stance },
     generation: last.generation + Int(rng.chance(0.2)),
