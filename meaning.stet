@@ -20,13 +20,12 @@ spec fn History.is_good_frame(self, time: Int, players: [Player?], closed: [Bool
 
 // Whether the newest frame has those players as they were given, and lets just those move smoothly
 // whose generation is the same as before.
-spec fn History.has_newest(self, players: [Player?], before: [Int?]) -> Bool {
+spec fn History.has_newest(self, players: [Player?], before: [Player?]) -> Bool {
   @timeline.newest_slot() is some(slot)
     and players.size == @settings.players
     and before.size == players.size
     and every number, entry in players {
-      @roster.is_stored(slot, number, entry, before[number])
-        and @roster.generations[number] == entry?.generation
+      @roster.is_stored(slot, number, entry, before[number]) and @roster.newest[number] == entry
     }
 }
 

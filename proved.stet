@@ -1,6 +1,7 @@
 // Laws about several calls. This file is only here for its proofs, and users can't import it.
 
 import ./core/flight { Course, Midstep }
+import ./core/poses
 import ./rewind { History, Player, Throw }
 
 pub data Frame { time: rewind.Time, players: List<Player?>, closed: List<Bool> }
@@ -50,7 +51,8 @@ pub fn a_player_reads_back(edit history: History, frame: Frame, player: Size) ->
   )
 }
 
-// Between two frames, a player of one generation is as far along as the time is.
+// Between two frames, a player of one generation is as far along as the time is. However far they
+// spin, that's along the short way between the yaws that the game gave.
 pub fn a_move_is_blended(
   edit history: History,
   first: Frame,
@@ -60,48 +62,26 @@ pub fn a_move_is_blended(
 ) -> ProofOnly<Bool> {
   require player < first.players.size, player < second.players.size
   require first.players[player]?.generation == second.players[player]?.generation
-  require first.players[player] is not none, first.time <= time < second.time
+  require first.time <= time < second.time
   claim if succeeds { result }
 
+  leaving = first.players[player] else return proof_only(true)
+  arriving = second.players[player] else return proof_only(false)
   history.record(first.time, first.players, first.closed)
-  start = history.pose_at(first.time, player)
+  from = history.pose_at(first.time, player) else return proof_only(false)
+  prove from.has_yaw_near(leaving.pose.yaw)
   spec earlier = history
   history.record(second.time, second.players, second.closed)
+  to = history.pose_at(second.time, player) else return proof_only(false)
+  prove to.has_yaw_near(arriving.pose.yaw)
   proof rewind.last_tick_goes_on(earlier, history, second.players, time)
   proof unfold history.goes_on_from(earlier, time)
-  (between, end) = (history.pose_at(time, player), history.pose_at(second.time, player))
+  pose = history.pose_at(time, player) else return proof_only(false)
   spec weight = (time - first.time) * 65_536 / (second.time - first.time)
+  proof poses.blend_has_turned(pose, from, to, leaving.pose.yaw, arriving.pose.yaw, weight)
   proof_only(
-    start is some(from)
-      and end is some(to)
-      and between is some(pose)
-      and pose.is_blend_of(from, to, weight)
-  )
-}
-
-// However far I spin in a tick, I face as I'm drawn: that far along the short way between the yaws
-// that the game gave.
-pub fn a_turn_goes_the_short_way(
-  edit history: History,
-  first: Frame,
-  second: Frame,
-  player: Size,
-  time: Int,
-) -> ProofOnly<Bool> {
-  require player < first.players.size, player < second.players.size
-  require first.players[player]?.generation == second.players[player]?.generation
-  require first.players[player] is not none, first.time <= time < second.time
-  claim if succeeds { result }
-
-  history.record(first.time, first.players, first.closed)
-  history.record(second.time, second.players, second.closed)
-  between = history.pose_at(time, player)
-  spec weight = (time - first.time) * 65_536 / (second.time - first.time)
-  proof_only(
-    first.players[player] is some(from)
-      and second.players[player] is some(to)
-      and between is some(pose)
-      and pose.has_turned(from.pose.yaw, to.pose.yaw, weight)
+    pose.is_blend_of(from, to, leaving.turns_up_to(arriving), weight)
+      and pose.has_turned(leaving.pose.yaw, arriving.pose.yaw, weight)
   )
 }
 

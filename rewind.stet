@@ -161,7 +161,7 @@ pub fn History.record(edit self, time: Time, players: [Player?], closed: [Bool])
   }
 
   claim @timeline.capacity() == old @timeline.capacity()
-  claim if succeeds { @has_newest(players, old @roster.generations) }
+  claim if succeeds { @has_newest(players, old @roster.newest) }
   claim if succeeds {
     every slot in 0..@timeline.capacity() {
       slot == @timeline.newest_slot() or @has_same_poses(old self, slot)
@@ -190,13 +190,7 @@ pub fn History.record(edit self, time: Time, players: [Player?], closed: [Bool])
   slot = @timeline.add(time)
   @roster.store(slot, players)
   @door_states.store(slot, closed)
-  proof stored_frame_is_sound(
-    @roster,
-    slot,
-    players,
-    old @roster.generations,
-    @settings.stances.size,
-  )
+  proof stored_frame_is_sound(@roster, slot, players, old @roster.newest, @settings.stances.size)
   proof ready_for_frame(old self, @roster, slot)
   @whereabouts.add(@roster.row(previous else slot), @roster.row(slot))
   proof tracking_goes_on(old self, @whereabouts, @timeline, @roster, slot)

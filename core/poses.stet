@@ -13,8 +13,7 @@ pub const headings = 1024
 
 const yaws_per_heading = 65536 / headings
 const stance_shift = 10
-const is_present_bit: u16 = 1 << 14
-const is_continuous_bit: u16 = 1 << 15
+const arrival_shift = 14
 
 pub type Heading = Int where 0 <= it < headings
 pub type Stance = Int where 0 <= it < max_stances
@@ -27,8 +26,14 @@ pub fn nearest_heading(yaw: u16) -> Heading {
   (Int(yaw) + yaws_per_heading / 2) / yaws_per_heading % headings
 }
 
-// From its lowest bit, `rest` has the heading (10 bits), the stance (4), whether the player is
-// there at all, and whether they came from the previous frame's pose by ordinary movement.
+// How a player got to a pose from the previous frame's: not at all, by a jump, or by ordinary
+// movement. The way that they turned is kept because rounding can make a turn exactly a half.
+const stayed_away = 0
+const jumped = 1
+const turned_down = 2
+const turned_up = 3
+
+// From its lowest bit, `rest` has the heading (10 bits), the stance (4) and one of those (2).
 pub data Posture { z: i16, rest: u16 }
 
 // Where the feet are, seen from above. The ring keeps these apart, so that many are read at once.
@@ -38,11 +43,13 @@ pub data Packed { spot: Spot, posture: Posture }
 
 pub const absent = Packed { spot: Spot { x: 0, y: 0 }, posture: Posture { z: 0, rest: 0 } }
 
-pub fn Posture.is_present(self) -> Bool { (@rest & is_present_bit) != 0 }
-pub fn Posture.is_continuous(self) -> Bool { (@rest & is_continuous_bit) != 0 }
+fn Posture.arrival(self) -> Int { Int(@rest) >> arrival_shift }
+pub fn Posture.is_present(self) -> Bool { @arrival() != stayed_away }
+pub fn Posture.is_continuous(self) -> Bool { @arrival() > jumped }
 
 pub fn Packed.is_present(self) -> Bool { @posture.is_present() }
 pub fn Packed.is_continuous(self) -> Bool { @posture.is_continuous() }
+pub fn Packed.has_turned_up(self) -> Bool { @posture.arrival() == turned_up }
 fn Packed.heading(self) -> Heading { Int(@posture.rest) % headings }
 pub fn Packed.stance(self) -> Stance { (Int(@posture.rest) >> stance_shift) % max_stances }
 
@@ -167,12 +174,17 @@ pub fn Quantizer.lattice(self) -> Lattice {
   }
 }
 
+// Whether a pose has the heading that's nearest to that yaw.
+pub spec fn Pose.has_yaw_near(self, given: Int) -> Bool {
+  @yaw % 64 == 0 and -32 < short_turn(given, @yaw) <= 32
+}
+
 // Whether a pose is the given one, as precisely as an arena keeps it.
 pub spec fn Pose.is_close_to(self, given: Pose, arena: Bounds) -> Bool {
   is_close(@position.x, given.position.x, arena.high.x - arena.low.x)
     and is_close(@position.y, given.position.y, arena.high.y - arena.low.y)
     and is_close(@position.z, given.position.z, arena.high.z - arena.low.z)
-    and (@yaw - given.yaw + 65536 + 32) % 65536 <= 64
+    and @has_yaw_near(given.yaw)
     and @stance == given.stance
 }
 
@@ -187,19 +199,28 @@ pub spec fn Quantizer.has(self, spot: Spot) -> Bool {
   @x.at(spot.x) < @x.high + (1 << @x.shift) and @y.at(spot.y) < @y.high + (1 << @y.shift)
 }
 
-pub fn Quantizer.pack(self, pose: Pose, is_continuous: Bool) -> Packed {
+// `from_yaw` is the previous frame's, if the player came from there by ordinary movement.
+pub fn Quantizer.pack(self, pose: Pose, from_yaw: u16?) -> Packed {
   require @arena().has(pose.position)
-  claim result.is_present() and result.is_continuous() == is_continuous
+  claim result.is_present() and result.is_continuous() == (from_yaw is not none)
+  claim if from_yaw is some(from) { result.has_turned_up() == (short_turn(from, pose.yaw) >= 0) }
   claim result.stance() == pose.stance and result.heading() == nearest_heading(pose.yaw)
   claim @keeps(pose, result)
   claim never panics
 
-  flags = if is_continuous { is_present_bit | is_continuous_bit } else { is_present_bit }
+  arrival = if from_yaw is some(from) {
+    if pose.yaw -% from < 32768 { turned_up } else { turned_down }
+  } else {
+    jumped
+  }
+
   Packed {
     spot: Spot { x: @x.pack(pose.position.x), y: @y.pack(pose.position.y) },
     posture: Posture {
       z: @z.pack(pose.position.z),
-      rest: u16(nearest_heading(pose.yaw) | (pose.stance << stance_shift)) | flags,
+      rest: u16(
+        nearest_heading(pose.yaw) + (pose.stance << stance_shift) + (arrival << arrival_shift)
+      ),
     },
   }
 }
@@ -237,19 +258,24 @@ pub spec fn Pose.has_turned(self, from: Int, to: Int, weight: Int) -> Bool {
   ((@yaw + 64) * whole_weight - exact).floor_mod(65536 * whole_weight) <= 128 * whole_weight
 }
 
-// How many headings there are from one yaw to another, the short way round. An exact half turn goes
-// toward lower yaw.
-spec fn headings_between(from: Int, to: Int) -> Int {
+// How many headings there are from one yaw to another, the short way round. `is_up` says whether an
+// exact half turn goes toward higher yaw.
+spec fn headings_between(from: Int, to: Int, is_up: Bool) -> Int {
   ahead = (to - from + 65536) % 65536 / yaws_per_heading
-  if ahead < headings / 2 { ahead } else { ahead - headings }
+  if ahead < headings / 2 or (ahead == headings / 2 and is_up) { ahead } else { ahead - headings }
 }
 
 // Whether a pose is that far from one to another, to the nearest millimeter and heading.
-pub spec fn Pose.is_blend_of(self, from: Pose, to: Pose, weight: Int) -> Bool {
+pub spec fn Pose.is_blend_of(self, from: Pose, to: Pose, is_up: Bool, weight: Int) -> Bool {
   is_part_of(@position.x - from.position.x, to.position.x - from.position.x, weight)
     and is_part_of(@position.y - from.position.y, to.position.y - from.position.y, weight)
     and is_part_of(@position.z - from.position.z, to.position.z - from.position.z, weight)
-    and is_part_of(headings_between(from.yaw, @yaw), headings_between(from.yaw, to.yaw), weight)
+    and is_part_of(
+      headings_between(from.yaw, @yaw, is_up),
+      headings_between(from.yaw, to.yaw, is_up),
+      weight,
+    )
+    and @yaw % 64 == 0
     and @stance == from.stance
 }
 
@@ -264,7 +290,7 @@ pub inline fn Quantizer.between(self, earlier: Packed, later: Packed, weight: We
   claim if not later.is_continuous() or weight == 0 { result == @unpack(earlier) }
   claim (result is not none) == earlier.is_present()
   claim if later.is_continuous() and @unpack(earlier) is some(from) and @unpack(later) is some(to) {
-    result is some(pose) and pose.is_blend_of(from, to, weight)
+    result is some(pose) and pose.is_blend_of(from, to, later.has_turned_up(), weight)
   }
 
   claim if result is some(pose) {
@@ -278,8 +304,9 @@ pub inline fn Quantizer.between(self, earlier: Packed, later: Packed, weight: We
   if not earlier.is_present() { return none }
   target = if later.is_continuous() { later } else { earlier }
 
-  // A turn goes the short way round.
-  turn = ((target.heading() - earlier.heading() + headings / 2) & (headings - 1)) - headings / 2
+  // A turn goes the short way round, and one that was rounded to a half goes the way that it did.
+  most_down = headings / 2 - Int(target.has_turned_up())
+  turn = ((target.heading() - earlier.heading() + most_down) & (headings - 1)) - most_down
   heading = (earlier.heading() + part_of(turn, weight)) & (headings - 1)
   Pose {
     position: Point {

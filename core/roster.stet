@@ -1,12 +1,17 @@
 // The players' packed poses in each slot of the ring.
 
 import ./members { group_size }
-import ./poses { Packed, Pose, Posture, Quantizer, Spot }
+import ./poses { Packed, Pose, Posture, Quantizer, Spot, short_turn }
 
 // A player in one frame. Change `generation` whenever they teleport or respawn, or someone else
 // takes their number: two poses are only blended if their generations are equal. It's a count and
 // not a flag so that a jump isn't lost along with a frame that was skipped or rejected.
 pub data Player { pose: Pose, generation: Int }
+
+// Whether the short way to the later entry's yaw is toward higher yaw.
+pub spec fn Player.turns_up_to(self, later: Player) -> Bool {
+  short_turn(@pose.yaw, later.pose.yaw) >= 0
+}
 
 // One frame's packed poses, with an entry for each player.
 pub data Row { slot: Size, spots: [Spot], postures: [Posture] }
@@ -21,7 +26,7 @@ pub type Roster {
   pub readonly quantizer: Quantizer,
   pub readonly slots: Size,
   pub readonly players: Size,
-  pub readonly generations: List<Int?>,  // Each player's, in the frame that was stored last.
+  pub readonly newest: List<Player?>,  // The frame that was stored last, as it was given.
 
   // Each of these has a row for each slot.
   spots: List<Spot>,  // There's room at the end to read a whole group from the last row.
@@ -29,7 +34,7 @@ pub type Roster {
 }
   claim @postures.size == @slots * @players
     and @spots.size == @postures.size + group_size
-    and @generations.size == @players
+    and @newest.size == @players
 
 // What a slot holds for a player.
 pub spec fn Roster.entry(self, slot: Int, player: Int) -> Packed {
@@ -40,11 +45,20 @@ pub spec fn Roster.entry(self, slot: Int, player: Int) -> Packed {
   }
 }
 
-// How a player is stored, given the generation that they had in the frame before.
-pub spec fn Roster.is_stored(self, slot: Int, number: Int, entry: Player?, before: Int?) -> Bool {
+// How a player is stored, given their entry in the frame before.
+pub spec fn Roster.is_stored(
+  self,
+  slot: Int,
+  number: Int,
+  entry: Player?,
+  before: Player?,
+) -> Bool {
   packed = @entry(slot, number)
   if entry is some(player) {
-    packed.is_continuous() == (before == player.generation)
+    packed.is_continuous() == (before?.generation == player.generation)
+      and (if packed.is_continuous() and before is some(last) {
+        packed.has_turned_up() == last.turns_up_to(player)
+      })
       and @quantizer.keeps(player.pose, packed)
   } else {
     packed == poses.absent
@@ -58,7 +72,7 @@ pub fn Roster.new(quantizer: Quantizer, slots: Size, players: Size) -> Roster {
     quantizer,
     slots,
     players,
-    generations: List.filled(players, none),
+    newest: List.filled(players, none),
     spots: List.filled(slots * players + group_size, poses.absent.spot),
     postures: List.filled(slots * players, poses.absent.posture),
   }
@@ -72,8 +86,7 @@ pub fn Roster.store(edit self, slot: Size, players: [Player?]) {
 
   claim @quantizer == old @quantizer and @slots == old @slots and @players == old @players
   claim every number, entry in players {
-    @is_stored(slot, number, entry, (old @generations)[number])
-      and @generations[number] == entry?.generation
+    @is_stored(slot, number, entry, (old @newest)[number]) and @newest[number] == entry
   }
 
   claim every other in 0..@slots {
@@ -86,14 +99,16 @@ pub fn Roster.store(edit self, slot: Size, players: [Player?]) {
   first = slot * @players
   for number, entry in players {
     packed = if entry is some(player) {
-      @quantizer.pack(player.pose, is_continuous: @generations[number] == player.generation)
+      before = @newest[number]
+      from_yaw = if before?.generation == player.generation { before?.pose.yaw } else { none }
+      @quantizer.pack(player.pose, from_yaw)
     } else {
       poses.absent
     }
 
     @spots[first + number] = packed.spot
     @postures[first + number] = packed.posture
-    @generations[number] = entry?.generation
+    @newest[number] = entry
   }
 }
 

@@ -23,9 +23,8 @@ test "a runner is found for as long as the ring has their frame, and is forgotte
   (frames, stride) = (each(2, 32, 33, 34, 70), each(70, 300))
   var places = Whereabouts(yard(frames)), trail = List<poses.Packed>()
   for frame in 0..200 {
-    trail.push(
-      places.quantizer.pack(poses.Pose { position: at(frame * stride, 500, 0) }, frame > 0)
-    )
+    pose = poses.Pose { position: at(frame * stride, 500, 0) }
+    trail.push(places.quantizer.pack(pose, if frame > 0 { pose.yaw } else { none }))
     (before, now) = (trail[max(frame - 1, 0)], trail[frame])
     places.add(
       Row { slot: max(frame - 1, 0) % frames, spots: [before.spot], postures: [before.posture] },

@@ -5,11 +5,7 @@ part of rewind
 
 // Whether a packed pose is one that a good frame could have.
 spec fn is_sound(packed: Packed, quantizer: Quantizer, stances: Int) -> Bool {
-  if packed.is_present() {
-    quantizer.has(packed.spot) and packed.stance() < stances
-  } else {
-    not packed.is_continuous()
-  }
+  if packed.is_present() { quantizer.has(packed.spot) and packed.stance() < stances }
 }
 
 // Whether a player of one slot is found all the way to the next.
@@ -55,7 +51,7 @@ proof fn stored_frame_is_sound(
   ring: Roster,
   slot: Int,
   players: [Player?],
-  before: [Int?],
+  before: [Player?],
   stances: Int,
 ) {
   require players.size == ring.players, before.size == ring.players
@@ -190,7 +186,7 @@ internal spec fn History.is_next_after(self, before: History, players: [Player?]
     and @timeline.count >= 2
     and @timeline.slot_of(@timeline.count - 2) == slot
     and before.now() == @timeline.time_of(@timeline.count - 2)
-    and @has_newest(players, before.roster.generations)
+    and @has_newest(players, before.roster.newest)
     and @has_same_poses(before, slot)
     and every door in 0..@settings.doors.size {
       @door_states.is_closed(slot, door) == before.door_states.is_closed(slot, door)
@@ -219,16 +215,19 @@ spec fn History.moves_on_from(
 ) -> Bool {
   require start < end
 
-  generation = before.roster.generations.get(player) else none
-  if generation is none or generation != (@roster.generations.get(player) else none) {
+  (first, second) =
+    (before.roster.newest.get(player) else none, @roster.newest.get(player) else none)
+  if first is none or first?.generation != second?.generation {
     return @pose_then(time, player) == before.pose_then(start, player)
   }
 
   weight = (time - start) * timeline.whole_weight / (end - start)
   if before.pose_then(start, player) is some(from) {
-    @pose_then(end, player) is some(to)
+    first is some(earlier)
+      and second is some(later)
+      and @pose_then(end, player) is some(to)
       and @pose_then(time, player) is some(pose)
-      and pose.is_blend_of(from, to, weight)
+      and pose.is_blend_of(from, to, earlier.turns_up_to(later), weight)
   } else {
     true
   }
@@ -270,7 +269,7 @@ proof fn player_goes_on(
     times.slot_of(count - 1),
     player,
     players[player],
-    before.roster.generations[player],
+    before.roster.newest[player],
   )
   if players[player] is some(given) { unfold quantizer.keeps(given.pose, to) }
 }

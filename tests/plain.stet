@@ -49,8 +49,9 @@ fn Moment.pose_of(self, number: Size, arena: Bounds) -> Pose? {
     from
   }
 
-  (first, second) = ((Int(from.yaw) + 32) / 64, (Int(to.yaw) + 32) / 64)
-  heading = first + @part_of((second - first + 512).floor_mod(1024) - 512)
+  end = Int(from.yaw) + i16.wrap(Int(to.yaw) - from.yaw)
+  (first, second) = ((Int(from.yaw) + 32) / 64, (end + 32).floor_div(64))
+  heading = first + @part_of(second - first)
   Pose {
     position: at(
       @blend(from.position.x, to.position.x, arena.low.x, arena.high.x),

@@ -61,3 +61,30 @@ pub proof fn near_spots_unpack_near(quantizer: Quantizer, mark: Spot, spot: Spot
 
   near_steps_unpack_near(quantizer.x, shift, spot.x, mark.x, most)
 }
+
+// Each end of a turn is off by half a heading at most, and the blend's own rounding adds as much.
+pub proof fn blend_has_turned(
+  pose: Pose,
+  from: Pose,
+  to: Pose,
+  first: Int,
+  second: Int,
+  weight: Weight,
+) {
+  spec is_up = short_turn(first, second) >= 0
+
+  require 0 <= first < 65536, 0 <= second < 65536
+  require from.has_yaw_near(first),
+    to.has_yaw_near(second),
+    pose.is_blend_of(from, to, is_up, weight)
+
+  claim pose.has_turned(first, second, weight)
+
+  (early, late) = (short_turn(first, from.yaw), short_turn(second, to.yaw))
+  (whole, part) =
+    (headings_between(from.yaw, to.yaw, is_up), headings_between(from.yaw, pose.yaw, is_up))
+  prove whole * 64 == short_turn(first, second) + late - early
+  off = (early + part * 64) * whole_weight - short_turn(first, second) * weight
+  prove -32 * whole_weight <= early * (whole_weight - weight) + late * weight <= 32 * whole_weight
+  prove -64 * whole_weight <= off <= 64 * whole_weight
+}

@@ -60,10 +60,7 @@ pub spec fn Whereabouts.follows(self, slot: Int, player: Int, from: Spot, to: Sp
 }
 
 pub spec fn Whereabouts.fits(self, row: Row) -> Bool {
-  row.slot < @slots()
-    and row.spots.size == @players()
-    and row.postures.size == @players()
-    and every posture in row.postures { posture.is_present() or not posture.is_continuous() }
+  row.slot < @slots() and row.spots.size == @players() and row.postures.size == @players()
 }
 
 pub spec fn Whereabouts.is_new(self) -> Bool {
