@@ -113,9 +113,6 @@ pub fn nobody_is_tagged_along_a_jump(
   if tag.player != player { return proof_only(true) }
 
   prove history.pose_then(time, player) == before
-  proof if Course.between(throw.from, throw.to) is some(path) {
-    unfold history.hits_player(time, path, player, tag.part, tag.distance)
-  }
 
   proof_only(
     first.players[player] is some(given)

@@ -63,8 +63,6 @@ pub fn parts_of(boxes: [Bounds], radius: Radius) -> List<Parts> {
 
   var chunks = List<Parts>()
   for chunk in 0..boxes.size.ceil_div(parts_at_once) {
-    invariant chunks.size == chunk
-
     first = chunk * parts_at_once
     chunks.push(Parts(boxes[first..min(first + parts_at_once, boxes.size)], radius))
   }

@@ -129,5 +129,4 @@ internal proof fn entered_door_is_hit(
 
   flight.course_is_steady(course, to)
   flight.entering_touches(course.flight(), settings.doors[door], settings.ball_radius, point)
-  unfold history.hits_door(time, course, door, point.nearest_step())
 }

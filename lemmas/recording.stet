@@ -154,8 +154,6 @@ proof fn frame_stays_tracked(
   if frame < times.count - 1 {
     before = frame + history.timeline.count + 1 - times.count
     prove is_frame_tracked(history.whereabouts, history.timeline, history.roster, stances, before)
-    (own, next) = (times.slot_of(frame), times.slot_of(frame + 1))
-    prove own != slot and own == history.timeline.slot_of(before)
   }
 }
 

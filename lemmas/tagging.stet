@@ -259,7 +259,6 @@ proof fn hit_parts_are_picked(
       }
     }
   } by {
-    unfold history.hits_player(time, course, player, part, step)
     flight.seen_is_steady(course, pose.position, Int(pose.yaw) / 64)
     bodies.touched_box_is_picked(
       parts,
@@ -316,6 +315,5 @@ internal proof fn entered_player_is_hit(
     flight.course_is_steady(course, to)
     flight.seen_is_steady(course, pose.position, heading)
     flight.entering_touches(seen, box, history.settings.ball_radius, point)
-    unfold history.hits_player(time, course, player, part, point.nearest_step())
   }
 }

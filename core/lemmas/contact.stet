@@ -101,12 +101,6 @@ proof fn gap_is_even(motion: Motion, low: Int, high: Int, step: Int, k: Int) {
   claim there * there == gap * gap - k * (2 * (gap * motion.speed) - k * (speed * speed))
   claim before * motion.speed == gap * motion.speed - (k - 1) * (speed * speed)
   claim there * motion.speed == gap * motion.speed - k * (speed * speed)
-
-  if motion.speed >= 0 {
-    mul_nonnegative(k - 1, motion.speed)
-  } else {
-    mul_nonnegative(k - 1, -motion.speed)
-  }
 }
 
 proof fn jump_decides(

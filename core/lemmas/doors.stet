@@ -132,9 +132,6 @@ proof fn chart_passes_near(
   require passes_between(from, to, done, whole, low, high)
 
   claim passes_between(start, end, done, whole, first, last)
-
-  shift_rounds_down(from, shift)
-  shift_rounds_down(to, shift)
 }
 
 proof fn passes_on_chart(from: Int, to: Int, done: Int, whole: Int, low: Int, high: Int) {

@@ -82,20 +82,13 @@ pub spec fn Midstep.nearest_step(self) -> Int { @step + Int(2 * @part > @whole) 
 proof fn nearest_step_is_close(motion: Motion, low: Int, high: Int, point: Midstep) {
   require -fine - 2 <= motion.speed <= fine + 2, motion.is_between(low, high, point)
   claim motion.outside(point.nearest_step(), low, high) <= fine / 2 + 1
-
-  center = motion.start + motion.speed * point.nearest_step()
-  off = point.part - (point.nearest_step() - point.step) * point.whole
-  arithmetic.product_is_bounded(motion.speed, fine + 2, 2 * off, point.whole)
-  arithmetic.factor_cancels(low * fine - center, fine / 2 + 1, point.whole)
-  arithmetic.factor_cancels(center - high * fine, fine / 2 + 1, point.whole)
 }
 
-// Half a step along each axis is under a millimeter in all.
 pub proof fn entering_touches(path: Flight, box: Bounds, radius: Radius, point: Midstep) {
   require radius >= 1, path.is_steady(), -fine <= path.z.speed <= fine, path.enters(box, point)
   claim path.touches(box, radius, point.nearest_step())
 
-  arithmetic.sides_are_bounded(path.x.speed, path.y.speed, fine + 2)
+  // Half a step along each axis is under a millimeter in all.
   nearest_step_is_close(path.x, box.low.x, box.high.x, point)
   nearest_step_is_close(path.y, box.low.y, box.high.y, point)
   nearest_step_is_close(path.z, box.low.z, box.high.z, point)

@@ -84,7 +84,5 @@ pub proof fn blend_has_turned(
   (whole, part) =
     (headings_between(from.yaw, to.yaw, is_up), headings_between(from.yaw, pose.yaw, is_up))
   prove whole * 64 == short_turn(first, second) + late - early
-  off = (early + part * 64) * whole_weight - short_turn(first, second) * weight
   prove -32 * whole_weight <= early * (whole_weight - weight) + late * weight <= 32 * whole_weight
-  prove -64 * whole_weight <= off <= 64 * whole_weight
 }

@@ -172,7 +172,6 @@ pub proof fn near_player_is_found(
   less_is_marked(places, places.covers[slot].spell, player, area, under_ball(course, step))
 
   poses.feet_are_near_spot(places.quantizer, from, to, feet)
-  mul_monotonic(lattice.steps_between(from, to), places.covers[slot].stray + 2, 1 << lattice.shift)
   apart = lattice.steps_between(from, to) * (1 << lattice.shift)
   flight.is_near_too(
     course,
