@@ -5,11 +5,15 @@
 - **When does something change between two frames?** A door, a stance, a teleport, an arrival and a departure all take effect at the first frame that shows them. Until then the earlier frame holds, so the game's clients have to draw them that way too.
 - **What is "now"?** It is the time of the newest frame, since the package reads no clock. The future and the rewind limit are both measured from it.
 - **Must the throw start at the thrower?** The spec doesn't say so, and the package doesn't check it. A thrower sees themselves in the present and the others in the past, so only the game knows where the ball could have been.
+- **Should a throw that ends exactly as it touches someone count?** It nearly always misses, since the ball stops a fraction of a millimeter short. The game has to aim a little past. The alternative is to fly a few millimeters beyond `to`, which would also tag some near misses.
+- **Should one player outside the arena cost the whole frame?** It does, and `record` fails. If the game carries on, a door that closed in that frame stays open until the next one, and people can be tagged through it. The alternative is to record the frame without that player.
+- **Should an arena be refused if its doors are too thin for it?** It isn't. In a 2 km arena feet are rounded by up to 16 mm, so someone who leans on a closed 10 mm door can be tagged from its other side. The alternatives are to refuse such settings, or to spend more than 8 bytes on a pose.
+- **Should a tag say which generation it hit?** It gives only a number. If that has changed hands since the claimed time, the game has to notice, or it will tag the newcomer.
 
 ## Rules that must always hold
 1. A claim from the future, or from beyond the rewind limit, is refused.
 2. I'm never tagged somewhere along a teleport or a respawn, where I never stood.
-3. Nobody tags me through a door that was closed at that moment.
+3. Nobody tags me through a door that was closed at that moment, or through the joint between two.
 4. Judging a claim never changes the history, so no claim affects another's verdict.
 5. If my throw hit someone as I saw them, it counts, and it tags the first one that it touched. Skipping distant players never changes a verdict.
 6. No claim, however odd, crashes or hangs the server.

@@ -48,14 +48,16 @@ demo/main.stet is a longer example. Build it with `stet build demo/main.stet -o 
 | `pose_at(time, player)`, `was_closed(time, door)` | Return what `judge` would see at that time. |
 | `now()` | Returns the newest frame's time. |
 
-Your server has three jobs of its own:
+Your server has five jobs of its own:
 - **Change a player's `generation`** whenever they teleport or respawn, or someone else takes their number. That is how the package knows not to interpolate.
+- **Keep every player inside the arena,** or pass none for them. Otherwise the whole frame is rejected, along with any door that closed in it.
+- **End a throw a few millimeters past where it lands.** The ball can stop just short of `to`, so a throw that ends exactly as it touches someone usually misses.
 - **Check who is throwing, and from where.** Take `thrower` from the connection. Any time and any points are safe to pass, but a client could claim to throw from the far side of a door.
-- **Decide what a tag is worth.** It may name a teammate, or someone who has respawned since the claimed time.
+- **Decide what a tag is worth.** It may name a teammate, someone who has respawned since the claimed time, or a number that someone else has taken since.
 
 ## Precision and limits
 - The ball is round, with a radius of up to 1 m. A radius of 0 counts as 1 mm. A throw is a straight line of up to 1 km, followed in steps of at most a millimeter. A body has up to 16 stances, each with any number of boxes within 1 km of the feet along each axis. There can be any number of players and doors.
-- A pose takes 8 bytes. Positions are exact along a side of up to 65.5 m, and on a longer side are within 1/65,536 of its length. A yaw is kept to 1/1024 of a turn.
+- A pose takes 8 bytes. Positions are exact along a side of up to 65.5 m, and on a longer side are within 1/65,536 of its length. So keep doors thicker than that, or someone who leans on one can be rounded through it. A yaw is kept to 1/1024 of a turn.
 - Recording and judging use only integers. Rounding can shift a box against the ball by about 3 mm on top of that, and by 1/65,536 of how far the player moved in that tick.
 
 ## Speed
@@ -83,14 +85,14 @@ These hold for any settings, frames and claims. The claims are in rewind.stet, t
 - The ball starts at `from`, and goes straight toward `to` in the fewest steps of at most a millimeter. It ends less than a millimeter short along each axis.
 - Nobody is tagged at or after a step at which the ball touches a door that was closed in the last frame at or before the claimed time. Only such a door blocks a throw, and only at a step where the ball touches it.
 - A tag is of someone other than the thrower, at a step where the ball touches that box of theirs, in the pose that `pose_at` gives.
-- A throw that touches a closed door or another player is never a miss, and the verdict names the first thing touched, at the first step that touches it. In a tie a door wins, then the lower number, and then the earlier box. So skipping distant players, doors and boxes never changes a verdict.
+- A throw that touches a closed door or another player at any of its steps is never a miss, and the verdict names the first thing touched, at the first step that touches it. In a tie a door wins, then the lower number, and then the earlier box. So skipping distant players, doors and boxes never changes a verdict.
 - The ball's center never slips through a closed door or another player between two steps, so walls that meet have no crack between them.
 - Until the frame that shows a teleport, a respawn or a departure, a player can only be tagged where they stood before it. One who arrives isn't there until their frame.
 
 **Frames**
-- Settings are accepted exactly if they're within the limits above. So is a frame, if it's later than the last, has lists of the right sizes, and has each player in the arena with a known stance. A rejected frame changes nothing.
+- Settings are accepted exactly if no box is flat and the stances are within the limits above. A frame is accepted exactly if it's later than the last, has lists of the right sizes, and has each player in the arena with a known stance. A rejected frame changes nothing.
 - A frame reads back as it was given: its doors and stances exactly, and its positions and yaws as precisely as stated above. Only the oldest frame is ever dropped, and only from a full ring.
-- Between two frames, a player whose generation is unchanged is as far along as the time is, to 1/65,536 of the tick and the nearest millimeter, and turns the short way.
+- Between two frames, a player whose generation is unchanged is as far along as the time is, to 1/65,536 of the tick and the nearest millimeter, and turns the short way between the yaws that were given, to within 1/1024 of a turn.
 - Later frames don't change an earlier moment's poses or doors.
 
 **Crashes**
@@ -101,9 +103,11 @@ Judging can't change the history, since `judge` only has read access to it. The 
 ## What's only tested
 - **That a throw is turned to a player's heading correctly.** The claims about touching a body take the flight as the player sees it, from the code's own `Course.seen_from` and its table of sines. Whether that measures it from their feet, and turns it by the right angle, is only tested, and so is the 3 mm that rounding can shift a box. Verdicts on random matches are compared with a model in floats (tests/model.tests), and with a plain version that tries everything (tests/exactness.tests).
 - **That the built vector code does what its source says.** With and without AVX-512, test/vectors.sh compares it with the plain version on 400 matches of many sizes, and test/busy.sh checks a million claims of the benchmark's match.
-- **Which reason is given** for settings or a frame that's rejected.
+- **Which reason is given** for settings or a frame that's rejected, for a time that the ring doesn't hold, and by `pose_at` and `was_closed`.
 
 Nothing checks the speed but the benchmarks, and no proof limits how long a claim takes.
 
 ## What's checked at run time
+Some values are limited by their types, and your own code panics if it passes one that's out of range: a negative frame time or rewind limit, a stance outside 0 to 15, a radius outside 0 to 1000, or fewer than 2 frames. So check a stance that comes from a client.
+
 `was_closed` panics for a door that doesn't exist. `History(settings)` isn't proved not to panic, and does if the ring is far too large for any memory.
