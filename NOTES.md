@@ -1,11 +1,6 @@
 # Notes
 
 ## Open questions about the spec
-- **Does a throw take time?** The spec gives one claimed time, so a throw is a straight line that is judged against that one moment. A game with slow or arcing balls judges each tick's stretch of the flight.
-- **When does something change between two frames?** A door, a stance, a teleport, an arrival and a departure all take effect at the first frame that shows them. Until then the earlier frame holds, so the game's clients have to draw them that way too.
-- **What is "now"?** It is the time of the newest frame, since the package reads no clock. The future and the rewind limit are both measured from it.
-- **Must the throw start at the thrower?** The spec doesn't say so, and the package doesn't check it. A thrower sees themselves in the present and the others in the past, so only the game knows where the ball could have been.
-- **Should a throw that ends exactly as it touches someone count?** It nearly always misses, since the ball stops a fraction of a millimeter short. The game has to aim a little past. The alternative is to fly a few millimeters beyond `to`, which would also tag some near misses.
 - **Should one player outside the arena cost the whole frame?** It does, and `record` fails. If the game carries on, a door that closed in that frame stays open until the next one, and people can be tagged through it. The alternative is to record the frame without that player.
 - **Should an arena be refused if its doors are too thin for it?** It isn't. In a 2 km arena feet are rounded by up to 16 mm, so someone who leans on a closed 10 mm door can be tagged from its other side. The alternatives are to refuse such settings, or to spend more than 8 bytes on a pose.
 - **Should a tag say which generation it hit?** It gives only a number. If that has changed hands since the claimed time, the game has to notice, or it will tag the newcomer.
@@ -19,6 +14,11 @@
 6. No claim, however odd, crashes or hangs the server.
 
 ## Other rules
+- "Now" is the newest frame's time. The future and the rewind limit are both measured from it.
+- A door, a stance, a teleport, an arrival and a departure all take effect at the first frame that shows them. Until then the earlier frame holds, so the game's clients have to draw them that way too.
+- A throw is one straight line, judged at one moment. A game with slow or arcing balls judges each tick's stretch of the flight.
+- The ball never flies beyond `to`, and may stop just short, so a game aims a few millimeters past.
+- The game checks who is throwing, and from where. The throw needn't start at the thrower.
 - A claim exactly at the newest frame, or exactly at the rewind limit, is judged.
 - If a claim is wrong in several ways, the reason given is its time, then its thrower, then its length.
 - Touching counts. In a tie a door beats a player, and then the lower number or the earlier body box wins.
