@@ -1,0 +1,36 @@
+// Ways in which a player could be tagged unfairly, in the game of README.md's example.
+
+import rewind { History, Player, Pose, Settings, Throw }
+import ../core/samples { at, box }
+import ./gym { player }
+
+fn hall() -> Settings {
+  Settings {
+    arena: box(at(-9000, -9000, 0), at(9000, 9000, 4000)),
+    players: 3,
+    stances: [[box(at(-150, -250, 0), at(150, 250, 1800))]],
+    doors: [box(at(4000, -600, 0), at(4050, 600, 2200))],
+    ball_radius: 105,
+    frames: 64,
+    rewind_limit: 1_000_000,
+  }
+}
+
+// Player 0 stands at the origin, and player 1 is usually behind the doorway.
+fn lineup(first: Player? = player(8000, 0), second: Player? = player(0, 5000)) -> List<Player?> {
+  [player(0, 0), first, second]
+}
+
+fn verdict(history: History, time: Int, x: Int = 12_000, y: Int = 0) -> Text {
+  "{history.judge(time, Throw { thrower: 0, from: at(0, 0, 1400), to: at(x, y, 1400) })}"
+}
+
+const under_the_floor = Player { pose: Pose { position: at(0, 5000, -1) }, generation: 0 }
+
+test "a door that closes while someone is under the floor still blocks" {
+  var history = History(hall())
+  history.record(0, lineup(), [false])
+  history.record(100_000, lineup(second: under_the_floor), [true]) catch _ {}
+  history.record(200_000, lineup(), [true])
+  expect verdict(history, each(100_000, 150_000)) == "blocked by door 0 after 3895 mm"
+}
