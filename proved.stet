@@ -2,7 +2,7 @@
 
 import ./core/flight { Course, Midstep }
 import ./core/poses
-import ./rewind { History, Player, Throw }
+import ./rewind { History, Player, Point, Throw }
 
 pub data Frame { time: rewind.Time, players: List<Player?>, closed: List<Bool> }
 
@@ -44,6 +44,38 @@ pub fn a_player_reads_back(edit history: History, frame: Frame, player: Size) ->
   pose = history.pose_at(frame.time, player) catch _ { return proof_only(false) }
   proof_only(
     if frame.players[player] is some(given) {
+      pose is some(kept) and kept.is_close_to(given.pose, history.arena())
+    } else {
+      pose is none
+    }
+  )
+}
+
+// If a frame can be recorded, so can the same frame with one player's feet anywhere at all.
+// Everyone else's pose and every door then read back.
+pub fn a_stray_costs_nobody_else(
+  edit history: History,
+  frame: Frame,
+  stray: Size,
+  feet: Point,
+  other: Size,
+  door: Size,
+) -> ProofOnly<Bool> {
+  require stray < frame.players.size, other < frame.players.size, other != stray
+  claim result
+
+  var trial = copy history, players = copy frame.players
+  trial.record(frame.time, players, frame.closed) catch _ { return proof_only(true) }
+  if edit players[stray] is some(moved) { moved.pose.position = feet }
+  history.record(frame.time, players, frame.closed) catch _ { return proof_only(false) }
+  if frame.closed.get(door) is some(is_closed) {
+    was_closed = history.was_closed(frame.time, door) catch _ { return proof_only(false) }
+    if was_closed != is_closed { return proof_only(false) }
+  }
+
+  pose = history.pose_at(frame.time, other) catch _ { return proof_only(false) }
+  proof_only(
+    if frame.players[other] is some(given) and history.arena().has(given.pose.position) {
       pose is some(kept) and kept.is_close_to(given.pose, history.arena())
     } else {
       pose is none

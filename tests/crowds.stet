@@ -3,7 +3,7 @@
 import random { Rng }
 import rewind { Bounds, Player, Point, Pose, Settings, Throw }
 import ../core/samples { at, box }
-import ./matches { Frame, Match, inside, near, one_of, sized }
+import ./matches { Frame, Match, inside, near, one_of, outside, sized }
 import ./plain
 
 pub fn crowded_settings(edit rng: Rng) -> Settings {
@@ -98,6 +98,10 @@ fn next_entry(edit rng: Rng, settings: Settings, entry: Player?, stride: Int) ->
     position: within(settings.arena, near(edit rng, player.pose.position, stride)),
     yaw: if rng.chance(0.3) { u16(16384 * rng.below(4)) } else { u16(rng.below(65536)) },
     stance: rng.below(settings.stances.size),
+  }
+
+  if rng.chance(0.01) {
+    player.pose.position = outside(edit rng, settings.arena, player.pose.position)
   }
 
   player

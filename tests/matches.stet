@@ -1,4 +1,5 @@
-// Makes up matches at random: tiny and huge arenas, crowds, uneven ticks, jumps and absences.
+// Makes up matches at random: tiny and huge arenas, crowds, uneven ticks, jumps, absences and
+// players who stray outside.
 
 import random { Rng }
 import rewind { Bounds, History, Player, Point, Pose, Settings, Throw }
@@ -6,6 +7,16 @@ import ../core/samples { at, box }
 
 pub data Frame { time: Int, players: List<Player?>, closed: List<Bool> }
 pub data Match { settings: Settings, frames: List<Frame> }
+
+// A player who is outside the arena counts as none.
+pub fn Frame.in_play(self, number: Size, arena: Bounds) -> Player? {
+  player = try @players[number]
+  Point { x, y, z } = player.pose.position
+  is_inside = arena.low.x <= x <= arena.high.x
+    and arena.low.y <= y <= arena.high.y
+    and arena.low.z <= z <= arena.high.z
+  if is_inside { player } else { none }
+}
 
 pub fn random_match(edit rng: Rng) -> Match {
   settings = random_settings(edit rng)
@@ -71,7 +82,8 @@ fn next_entry(edit rng: Rng, settings: Settings, entry: Player?) -> Player? {
   }
 
   nearby = near(edit rng, last.pose.position, 300)
-  position = if settings.arena.has(nearby) and rng.chance(0.8) { nearby } else { anywhere }
+  var position = if settings.arena.has(nearby) and rng.chance(0.8) { nearby } else { anywhere }
+  if rng.chance(0.05) { position = outside(edit rng, settings.arena, position) }
 
   turn = if rng.chance(0.2) { 32_768 + rng.between(-70, 70) } else { rng.below(65536) }
   yaw = u16.wrap(Int(last.pose.yaw) + turn)
@@ -89,6 +101,19 @@ pub fn inside(edit rng: Rng, space: Bounds) -> Point {
     rng.between(space.low.y, space.high.y),
     rng.between(space.low.z, space.high.z),
   )
+}
+
+// Moves a point out through one of the six sides.
+pub fn outside(edit rng: Rng, space: Bounds, point: Point) -> Point {
+  beyond = i32(one_of(edit rng, [1, 1, 5000]))
+  match rng.below(6) {
+    0 => Point { ..point, x: space.low.x - beyond }
+    1 => Point { ..point, x: space.high.x + beyond }
+    2 => Point { ..point, y: space.low.y - beyond }
+    3 => Point { ..point, y: space.high.y + beyond }
+    4 => Point { ..point, z: space.low.z - beyond }
+    else => Point { ..point, z: space.high.z + beyond }
+  }
 }
 
 pub fn near(edit rng: Rng, point: Point, spread: Int) -> Point {

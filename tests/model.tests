@@ -42,7 +42,8 @@ fn solids_at(game: Match, time: Int, thrower: Int) -> List<Solid> {
     F64(time - frame.time) / F64(next.time - frame.time)
   }
 
-  step = F64((Int(game.settings.arena.high.x) - game.settings.arena.low.x) / 65536)
+  arena = game.settings.arena
+  step = F64((Int(arena.high.x) - arena.low.x) / 65536)
 
   var solids = List<Solid>()
   for door, box in game.settings.doors {
@@ -57,11 +58,11 @@ fn solids_at(game: Match, time: Int, thrower: Int) -> List<Solid> {
     }
   }
 
-  for number, entry in frame.players {
-    player = entry else continue
+  for number in 0..game.settings.players {
+    player = frame.in_play(number, arena) else continue
     if number == thrower { continue }
     from = player.pose
-    to = if next.players[number] is some(later) and later.generation == player.generation {
+    to = if next.in_play(number, arena) is some(later) and later.generation == player.generation {
       later.pose
     } else {
       from

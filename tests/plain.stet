@@ -41,9 +41,9 @@ fn Moment.blend(self, from: Int, to: Int, low: Int, high: Int) -> Int {
 }
 
 fn Moment.pose_of(self, number: Size, arena: Bounds) -> Pose? {
-  player = try @earlier.players[number]
+  player = try @earlier.in_play(number, arena)
   from = player.pose
-  to = if @later.players[number] is some(next) and next.generation == player.generation {
+  to = if @later.in_play(number, arena) is some(next) and next.generation == player.generation {
     next.pose
   } else {
     from

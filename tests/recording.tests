@@ -1,6 +1,7 @@
-import rewind { History, Settings }
+import rewind { History, Player, Settings }
 import ../core/samples { at, box }
 import ./gym { gym, played, player }
+import ./matches { Frame }
 
 test "settings that couldn't be judged are rejected" {
   flat = box(at(0, 0, 0), at(9, 0, 9))
@@ -32,6 +33,18 @@ test "a rejected frame changes nothing, and doesn't hide the teleport that it ha
 
   history.record(1000, [none, jumped, none], [false])
   expect history.pose_at(999, 1)?.position == at(1000, 0, 0)
+}
+
+test "a player outside the arena is recorded exactly as none is" (frames: List<[Player?; 3]>) {
+  settings = Settings { ..gym(), stances: List.filled(16, gym().stances[0]) }
+  var history = History(settings), without_strays = History(settings)
+  for time, players in frames {
+    frame = Frame { time, players: copy players[..], closed: [time % 2 == 0] }
+    in_play = List.filled_by(3, number => frame.in_play(number, settings.arena))
+    history.record(time, frame.players, frame.closed)
+    without_strays.record(time, in_play, frame.closed)
+    expect history == without_strays
+  }
 }
 
 test "a runner is blended, and a teleporter isn't" {
