@@ -1,7 +1,6 @@
 # Notes
 
 ## Open questions about the spec
-- **Should one player outside the arena cost the whole frame?** It does, and `record` fails. If the game carries on, a door that closed in that frame stays open until the next one, and people can be tagged through it. The alternative is to record the frame without that player.
 - **Should an arena be refused if its doors are too thin for it?** It isn't. In a 2 km arena feet are rounded by up to 16 mm, so someone who leans on a closed 10 mm door can be tagged from its other side. The alternatives are to refuse such settings, or to spend more than 8 bytes on a pose.
 - **Should a tag say which generation it hit?** It gives only a number. If that has changed hands since the claimed time, the game has to notice, or it will tag the newcomer.
 
@@ -12,6 +11,7 @@
 4. Judging a claim never changes the history, so no claim affects another's verdict.
 5. If my throw hit someone as I saw them, it counts, and it tags the first one that it touched. Skipping distant players never changes a verdict.
 6. No claim, however odd, crashes or hangs the server.
+7. Wherever one player's feet are, everyone else's poses and the doors are recorded.
 
 ## Other rules
 - "Now" is the newest frame's time. The future and the rewind limit are both measured from it.

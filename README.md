@@ -43,14 +43,14 @@ demo/main.stet is a longer example. Build it with `stet build demo/main.stet -o 
 | Call | What it does |
 |-|-|
 | `History(settings)` | Allocates the ring. It fails if a box is flat or inside out, or the stances are beyond the limits below. |
-| `record(time, players, closed)` | Adds a frame, in place of the oldest. It fails if the time isn't later than the last, a list has the wrong size, or a player is outside the arena or has an unknown stance. |
+| `record(time, players, closed)` | Adds a frame, in place of the oldest. A player whose feet are outside the arena is recorded as none. It returns a `LeftOut`, with the `count` of those and the `lowest` of their numbers, if there are any. It fails if the time isn't later than the last, a list has the wrong size, or any player has an unknown stance, even one who is outside. |
 | `judge(time, throw)` | Returns `:tagged(tag)`, `:blocked(block)`, `:missed` or `:refused(reason)`. It only reads, so threads can share a history, as with `parallel.map`. |
 | `pose_at(time, player)`, `was_closed(time, door)` | Return what `judge` would see at that time. |
 | `now()` | Returns the newest frame's time. |
 
 Your server has five jobs of its own:
 - **Change a player's `generation`** whenever they teleport or respawn, or someone else takes their number. That is how the package knows not to interpolate.
-- **Keep every player inside the arena,** or pass none for them. Otherwise the whole frame is rejected, along with any door that closed in it.
+- **Bring back a player who leaves the arena.** They can't be tagged while they're outside it, even by a millimeter, so look at what `record` returns.
 - **End a throw a few millimeters past where it lands.** The ball can stop just short of `to`, so a throw that ends exactly as it touches someone usually misses.
 - **Check who is throwing, and from where.** Take `thrower` from the connection. Any time and any points are safe to pass, but a client could claim to throw from the far side of a door.
 - **Decide what a tag is worth.** It may name a teammate, someone who has respawned since the claimed time, or a number that someone else has taken since.
@@ -87,11 +87,12 @@ These hold for any settings, frames and claims. The claims are in rewind.stet, t
 - A tag is of someone other than the thrower, at a step where the ball touches that box of theirs, in the pose that `pose_at` gives.
 - A throw that touches a closed door or another player at any of its steps is never a miss, and the verdict names the first thing touched, at the first step that touches it. In a tie a door wins, then the lower number, and then the earlier box. So skipping distant players, doors and boxes never changes a verdict.
 - The ball's center never slips through a closed door or another player between two steps, so walls that meet have no crack between them.
-- Until the frame that shows a teleport, a respawn or a departure, a player can only be tagged where they stood before it. One who arrives isn't there until their frame.
+- Until the frame that shows a teleport, a respawn, a departure or a step outside the arena, a player can only be tagged where they stood before it. One who arrives isn't there until their frame.
 
 **Frames**
-- Settings are accepted exactly if no box is flat and the stances are within the limits above. A frame is accepted exactly if it's later than the last, has lists of the right sizes, and has each player in the arena with a known stance. A rejected frame changes nothing.
-- A frame reads back as it was given: its doors and stances exactly, and its positions and yaws as precisely as stated above. Only the oldest frame is ever dropped, and only from a full ring.
+- Settings are accepted exactly if no box is flat and the stances are within the limits above. A frame is accepted exactly if it's later than the last, has lists of the right sizes, and gives each player a known stance, wherever their feet are. A rejected frame changes nothing.
+- A player outside the arena is recorded as out of play, and `record` returns exactly how many there were, and the lowest of their numbers.
+- The rest of a frame reads back as it was given: its doors and stances exactly, and its positions and yaws as precisely as stated above. Only the oldest frame is ever dropped, and only from a full ring.
 - Between two frames, a player whose generation is unchanged is as far along as the time is, to 1/65,536 of the tick and the nearest millimeter, and turns the short way between the yaws that were given, to within 1/1024 of a turn.
 - Later frames don't change an earlier moment's poses or doors.
 

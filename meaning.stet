@@ -2,29 +2,23 @@
 
 part of rewind
 
-spec fn is_inside(point: Point, box: Bounds) -> Bool {
-  Area.around(box.low, box.high, 0).has(point.x, point.y) and box.low.z <= point.z <= box.high.z
-}
-
 spec fn History.is_good_frame(self, time: Int, players: [Player?], closed: [Bool]) -> Bool {
   (if @now() is some(now) { time > now } else { true })
     and players.size == @settings.players
     and closed.size == @settings.doors.size
     and every entry in players {
-      if entry is some(player) {
-        is_inside(player.pose.position, @settings.arena)
-          and player.pose.stance < @settings.stances.size
-      }
+      if entry is some(player) { player.pose.stance < @settings.stances.size }
     }
 }
 
-// Whether the newest frame has those players as they were given, and lets just those move smoothly
-// whose generation is the same as before.
+// Whether the newest frame has those of the players who are in the arena as they were given, and
+// lets just those move smoothly whose generation is the same as before.
 spec fn History.has_newest(self, players: [Player?], before: [Player?]) -> Bool {
   @timeline.newest_slot() is some(slot)
     and players.size == @settings.players
     and before.size == players.size
-    and every number, entry in players {
+    and every number, given in players {
+      entry = in_play(given, @settings.arena)
       @roster.is_stored(slot, number, entry, before[number]) and @roster.newest[number] == entry
     }
 }

@@ -2,9 +2,15 @@
 
 import ./core/flight { Course, Midstep }
 import ./core/poses
+import ./core/roster { in_play }
 import ./rewind { History, Player, Point, Throw }
 
 pub data Frame { time: rewind.Time, players: List<Player?>, closed: List<Bool> }
+
+// What a frame has for a player, which is none if they're outside the history's arena.
+spec fn Frame.entry(self, player: Int, history: History) -> Player? {
+  in_play(try @players.get(player), history.arena())
+}
 
 // After any history, a player who teleports, respawns, arrives or leaves between two frames stays
 // just as they were until the second frame.
@@ -16,7 +22,8 @@ pub fn a_jump_is_never_blended(
   time: Int,
 ) -> Bool {
   require player < first.players.size, player < second.players.size
-  require first.players[player]?.generation != second.players[player]?.generation
+  proved require first.entry(player, history)?.generation
+    != second.entry(player, history)?.generation
   require first.time <= time < second.time
   claim if succeeds { result }
 
@@ -35,7 +42,8 @@ pub fn the_past_stays_put(edit history: History, frame: Frame, player: Size, tim
   history.pose_at(time, player) == before
 }
 
-// A frame reads back as it was given, as precisely as the arena keeps a pose.
+// A frame reads back as it was given, as precisely as the arena keeps a pose. A player who is
+// outside the arena reads back as none.
 pub fn a_player_reads_back(edit history: History, frame: Frame, player: Size) -> ProofOnly<Bool> {
   require player < frame.players.size
   claim if succeeds { result }
@@ -43,7 +51,7 @@ pub fn a_player_reads_back(edit history: History, frame: Frame, player: Size) ->
   history.record(frame.time, frame.players, frame.closed)
   pose = history.pose_at(frame.time, player) catch _ { return proof_only(false) }
   proof_only(
-    if frame.players[player] is some(given) {
+    if frame.entry(player, history) is some(given) {
       pose is some(kept) and kept.is_close_to(given.pose, history.arena())
     } else {
       pose is none
@@ -75,7 +83,7 @@ pub fn a_stray_costs_nobody_else(
 
   pose = history.pose_at(frame.time, other) catch _ { return proof_only(false) }
   proof_only(
-    if frame.players[other] is some(given) and history.arena().has(given.pose.position) {
+    if frame.entry(other, history) is some(given) {
       pose is some(kept) and kept.is_close_to(given.pose, history.arena())
     } else {
       pose is none
@@ -93,11 +101,13 @@ pub fn a_move_is_blended(
   time: Int,
 ) -> ProofOnly<Bool> {
   require player < first.players.size, player < second.players.size
-  require first.players[player]?.generation == second.players[player]?.generation
+  proved require first.entry(player, history)?.generation
+    == second.entry(player, history)?.generation
+  proved require first.entry(player, history) is not none
   require first.time <= time < second.time
   claim if succeeds { result }
 
-  leaving = first.players[player] else return proof_only(true)
+  leaving = first.players[player] else return proof_only(false)
   arriving = second.players[player] else return proof_only(false)
   history.record(first.time, first.players, first.closed)
   from = history.pose_at(first.time, player) else return proof_only(false)
@@ -127,14 +137,15 @@ pub fn nobody_is_tagged_along_a_jump(
   throw: Throw,
 ) -> ProofOnly<Bool> {
   require player < first.players.size, player < second.players.size
-  require first.players[player]?.generation != second.players[player]?.generation
+  proved require first.entry(player, history)?.generation
+    != second.entry(player, history)?.generation
   require first.time <= time < second.time
   claim if succeeds { result }
 
   history.record(first.time, first.players, first.closed)
   before = history.pose_at(first.time, player)
   prove if before is some(stood) {
-    first.players[player] is some(given) and stood.is_close_to(given.pose, history.arena())
+    first.entry(player, history) is some(given) and stood.is_close_to(given.pose, history.arena())
   }
 
   spec earlier = history
@@ -147,7 +158,7 @@ pub fn nobody_is_tagged_along_a_jump(
   prove history.pose_then(time, player) == before
 
   proof_only(
-    first.players[player] is some(given)
+    first.entry(player, history) is some(given)
       and before is some(stood)
       and stood.is_close_to(given.pose, history.arena())
       and Course.between(throw.from, throw.to) is some(course)

@@ -18,7 +18,7 @@ import ./core/floor { FloorMask }
 import ./core/lineup { Strip }
 import ./core/members { Member, Members, group_size, groups_of }
 import ./core/poses { Packed, Quantizer, Spot }
-import ./core/roster { Roster }
+import ./core/roster { Roster, in_play }
 import ./core/settings
 import ./core/space { Area, kilometer }
 import ./core/timeline { Instant, Timeline }
@@ -33,6 +33,7 @@ pub type Point = space.Point
 pub type Bounds = space.Bounds
 pub type Pose = poses.Pose
 pub type Player = roster.Player
+pub type LeftOut = roster.LeftOut
 pub type Settings = settings.Settings
 pub type SettingsError = settings.SettingsError
 pub type Time = timeline.Time
@@ -42,7 +43,6 @@ pub type FrameError =
   | not_after_newest
   | wrong_player_count
   | wrong_door_count
-  | outside_arena(Size)
   | unknown_stance(Size)
 
 FrameError is Shown {
@@ -51,7 +51,6 @@ FrameError is Shown {
       :not_after_newest => "the frame's time isn't after the newest frame's"
       :wrong_player_count => "the frame doesn't have one entry for each player"
       :wrong_door_count => "the frame doesn't have one entry for each door"
-      :outside_arena(player) => "player {player} is outside the arena"
       :unknown_stance(player) => "player {player} has a stance that isn't in the settings"
     }
   }
@@ -146,8 +145,16 @@ pub fn History.now(self) -> Time? { @timeline.now() }
 // Adds a frame, in place of the oldest one if the ring is full. It has an entry for each player,
 // which is none for one who isn't in play, and for each door, which is true if it's closed. A frame
 // that's rejected changes nothing.
-pub fn History.record(edit self, time: Time, players: [Player?], closed: [Bool]) fails FrameError {
+//
+// A player whose feet are outside the arena is recorded as none, and the result says so.
+pub fn History.record(
+  edit self,
+  time: Time,
+  players: [Player?],
+  closed: [Bool],
+) -> ignorable LeftOut fails FrameError {
   claim succeeds == (old self).is_good_frame(time, players, closed)
+  claim if succeeds { result.is_for(players, @settings.arena) }
   claim if fails { identical(self, old self) } else { @now() == time }
   claim @timeline.rewind_limit == old @timeline.rewind_limit and @settings == old @settings
 
@@ -188,12 +195,13 @@ pub fn History.record(edit self, time: Time, players: [Player?], closed: [Bool])
 
   previous = @timeline.newest_slot()
   slot = @timeline.add(time)
-  @roster.store(slot, players)
+  left_out = @roster.store(slot, players)
   @door_states.store(slot, closed)
   proof stored_frame_is_sound(@roster, slot, players, old @roster.newest, @settings.stances.size)
   proof ready_for_frame(old self, @roster, slot)
   @whereabouts.add(@roster.row(previous else slot), @roster.row(slot))
   proof tracking_goes_on(old self, @whereabouts, @timeline, @roster, slot)
+  left_out
 }
 
 fn History.validate_frame(self, time: Time, players: [Player?], closed: [Bool]) fails FrameError {
@@ -205,7 +213,6 @@ fn History.validate_frame(self, time: Time, players: [Player?], closed: [Bool]) 
   if closed.size != @settings.doors.size { fail :wrong_door_count }
   for number, entry in players {
     player = entry else continue
-    if not @settings.arena.has(player.pose.position) { fail :outside_arena(number) }
     if player.pose.stance >= @settings.stances.size { fail :unknown_stance(number) }
   }
 }

@@ -2,6 +2,7 @@
 
 import ./members { group_size }
 import ./poses { Packed, Pose, Posture, Quantizer, Spot, short_turn }
+import ./space { Area, Bounds, Point }
 
 // A player in one frame. Change `generation` whenever they teleport or respawn, or someone else
 // takes their number: two poses are only blended if their generations are equal. It's a count and
@@ -11,6 +12,30 @@ pub data Player { pose: Pose, generation: Int }
 // Whether the short way to the later entry's yaw is toward higher yaw.
 pub spec fn Player.turns_up_to(self, later: Player) -> Bool {
   short_turn(@pose.yaw, later.pose.yaw) >= 0
+}
+
+spec fn is_inside(point: Point, box: Bounds) -> Bool {
+  Area.around(box.low, box.high, 0).has(point.x, point.y) and box.low.z <= point.z <= box.high.z
+}
+
+spec fn is_stray(entry: Player?, arena: Bounds) -> Bool {
+  entry is some(player) and not is_inside(player.pose.position, arena)
+}
+
+// What a frame's entry counts as. A player whose feet are outside the arena isn't in play.
+pub spec fn in_play(entry: Player?, arena: Bounds) -> Player? {
+  if is_stray(entry, arena) { none } else { entry }
+}
+
+// How many of a frame's players were outside the arena, and the lowest of their numbers.
+pub data LeftOut { count: Size, lowest: Size? }
+
+pub spec fn LeftOut.is_for(self, players: [Player?], arena: Bounds) -> Bool {
+  @count == players.count(entry => is_stray(entry, arena))
+    and (every number in 0..min(@lowest else players.size, players.size) {
+      not is_stray(players[number], arena)
+    })
+    and if @lowest is some(number) { number < players.size and is_stray(players[number], arena) }
 }
 
 // One frame's packed poses, with an entry for each player.
@@ -26,7 +51,7 @@ pub type Roster {
   pub readonly quantizer: Quantizer,
   pub readonly slots: Size,
   pub readonly players: Size,
-  pub readonly newest: List<Player?>,  // The frame that was stored last, as it was given.
+  pub readonly newest: List<Player?>,  // Who was in play in the last frame, as they were given.
 
   // Each of these has a row for each slot.
   spots: List<Spot>,  // There's room at the end to read a whole group from the last row.
@@ -78,14 +103,13 @@ pub fn Roster.new(quantizer: Quantizer, slots: Size, players: Size) -> Roster {
   }
 }
 
-pub fn Roster.store(edit self, slot: Size, players: [Player?]) {
+// Stores a player who is outside the arena as none.
+pub fn Roster.store(edit self, slot: Size, players: [Player?]) -> LeftOut {
   require slot < @slots, players.size == @players
-  proved require every entry in players {
-    if entry is some(player) { @quantizer.arena().has(player.pose.position) }
-  }
-
+  claim result.is_for(players, @quantizer.arena())
   claim @quantizer == old @quantizer and @slots == old @slots and @players == old @players
-  claim every number, entry in players {
+  claim every number, given in players {
+    entry = in_play(given, @quantizer.arena())
     @is_stored(slot, number, entry, (old @newest)[number]) and @newest[number] == entry
   }
 
@@ -97,7 +121,16 @@ pub fn Roster.store(edit self, slot: Size, players: [Player?]) {
   claim never panics
 
   first = slot * @players
-  for number, entry in players {
+  var left_out = LeftOut { count: 0, lowest: none }
+  for number, given in players {
+    invariant left_out.is_for(players[..number], @quantizer.arena())
+
+    var entry = given
+    if given is some(player) and not @quantizer.arena().has(player.pose.position) {
+      entry = none
+      left_out = LeftOut { count: left_out.count + 1, lowest: left_out.lowest else number }
+    }
+
     packed = if entry is some(player) {
       before = @newest[number]
       from_yaw = if before?.generation == player.generation { before?.pose.yaw } else { none }
@@ -110,6 +143,8 @@ pub fn Roster.store(edit self, slot: Size, players: [Player?]) {
     @postures[first + number] = packed.posture
     @newest[number] = entry
   }
+
+  left_out
 }
 
 pub fn Roster.packed(self, slot: Size, player: Size) -> Packed {

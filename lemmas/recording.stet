@@ -55,7 +55,10 @@ proof fn stored_frame_is_sound(
   stances: Int,
 ) {
   require players.size == ring.players, before.size == ring.players
-  require every number, entry in players { ring.is_stored(slot, number, entry, before[number]) }
+  require every number, entry in players {
+    ring.is_stored(slot, number, in_play(entry, ring.quantizer.arena()), before[number])
+  }
+
   require every entry in players {
     if entry is some(player) { player.pose.stance < stances }
   }
@@ -263,13 +266,14 @@ proof fn player_goes_on(
 
   prove after.pose_then(time, player) == quantizer.between(from, to, times.instant_at(time).weight)
 
+  entry = in_play(players[player], after.settings.arena)
   prove after.roster.is_stored(
     times.slot_of(count - 1),
     player,
-    players[player],
+    entry,
     before.roster.newest[player],
   )
-  if players[player] is some(given) { unfold quantizer.keeps(given.pose, to) }
+  if entry is some(given) { unfold quantizer.keeps(given.pose, to) }
 }
 
 internal proof fn last_tick_goes_on(

@@ -3,7 +3,7 @@
 # the built code with the plain version, at each width, on arenas and crowds of every size. The
 # counts are the plain version's, and show that each kind of verdict is reached.
 set -eu
-expected='Tally { tagged: 43498, blocked: 21444, missed: 56721, later_players: 2558, later_doors: 308, wrong: 0 }'
+expected='Tally { tagged: 43163, blocked: 21838, missed: 56510, later_players: 2551, later_doors: 287, wrong: 0 }'
 program=$(mktemp -d)/sweep
 trap 'rm -r "$(dirname "$program")"' EXIT
 for width in '' --no-avx512; do

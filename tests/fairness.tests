@@ -1,6 +1,6 @@
 // Ways in which a player could be tagged unfairly, in the game of README.md's example.
 
-import rewind { History, Player, Pose, Settings, Throw }
+import rewind { History, LeftOut, Player, Pose, Settings, Throw }
 import ../core/samples { at, box }
 import ./gym { player }
 
@@ -26,11 +26,39 @@ fn verdict(history: History, time: Int, x: Int = 12_000, y: Int = 0) -> Text {
 }
 
 const under_the_floor = Player { pose: Pose { position: at(0, 5000, -1) }, generation: 0 }
+const nobody = LeftOut { count: 0, lowest: none }
 
 test "a door that closes while someone is under the floor still blocks" {
   var history = History(hall())
-  history.record(0, lineup(), [false])
-  history.record(100_000, lineup(second: under_the_floor), [true]) catch _ {}
-  history.record(200_000, lineup(), [true])
+  expect history.record(0, lineup(), [false]) == nobody
+  expect history.record(100_000, lineup(second: under_the_floor), [true])
+    == LeftOut { count: 1, lowest: 2 }
+  expect history.record(200_000, lineup(), [true]) == nobody
   expect verdict(history, each(100_000, 150_000)) == "blocked by door 0 after 3895 mm"
+}
+
+test "someone under the floor is out of play until the frame that has them back" {
+  var history = History(hall())
+  history.record(0, lineup(), [false])
+  history.record(100_000, lineup(second: under_the_floor), [true])
+  history.record(200_000, lineup(), [true])
+  expect verdict(history, 99_999, 0, 9000) == "tagged player 2 on part 0 after 4645 mm"
+  for time in [100_000, 199_999] {
+    expect verdict(history, time, 0, 9000) == "missed"
+    expect history.pose_at(time, 2) is none
+  }
+
+  expect verdict(history, 200_000, 0, 9000) == "tagged player 2 on part 0 after 4645 mm"
+}
+
+test "every stray is counted, and a stray's unknown stance still gets the frame rejected" {
+  var history = History(hall())
+  history.record(0, lineup(), [false])
+  strays = lineup(player(9001, 0), player(0, -2_000_000_000))
+  expect history.record(100_000, strays, [false]) == LeftOut { count: 2, lowest: 1 }
+  expect history.now() == 100_000
+
+  crouching = lineup(player(9001, 0), player(0, -2_000_000_000, stance: 1))
+  expect history.record(200_000, crouching, [false]) fails :unknown_stance(2)
+  expect history.now() == 100_000
 }

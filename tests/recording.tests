@@ -1,4 +1,4 @@
-import rewind { History, Player, Settings }
+import rewind { History, LeftOut, Player, Settings }
 import ../core/samples { at, box }
 import ./gym { gym, played, player }
 import ./matches { Frame }
@@ -23,10 +23,9 @@ test "a rejected frame changes nothing, and doesn't hide the teleport that it ha
   expect history.record(0, [none, jumped, none], [false]) fails :not_after_newest
   expect history.record(500, [none, jumped], [false]) fails :wrong_player_count
   expect history.record(500, [none, jumped, none], []) fails :wrong_door_count
-  expect history.record(500, [none, jumped, player(20_001, 0)], [false]) fails :outside_arena(2)
   expect history.record(
     500,
-    [none, jumped, player(0, 0, stance: 2)],
+    [none, jumped, player(each(0, 20_001), 0, stance: 2)],
     [false],
   ) fails :unknown_stance(2)
   expect history.now() == 0 and history.was_closed(0, 0)
@@ -41,8 +40,10 @@ test "a player outside the arena is recorded exactly as none is" (frames: List<[
   for time, players in frames {
     frame = Frame { time, players: copy players[..], closed: [time % 2 == 0] }
     in_play = List.filled_by(3, number => frame.in_play(number, settings.arena))
-    history.record(time, frame.players, frame.closed)
-    without_strays.record(time, in_play, frame.closed)
+    strays = [0, 1, 2].filter(number => in_play[number] != players[number])
+    expect history.record(time, frame.players, frame.closed)
+      == LeftOut { count: strays.size, lowest: strays.first() }
+    expect without_strays.record(time, in_play, frame.closed) == LeftOut { count: 0, lowest: none }
     expect history == without_strays
   }
 }
