@@ -62,3 +62,22 @@ test "every stray is counted, and a stray's unknown stance still gets the frame 
   expect history.record(200_000, crouching, [false]) fails :unknown_stance(2)
   expect history.now() == 100_000
 }
+
+// Player 1 leans on the far side of a closed door, which starts at x = 4011 in a 2 km arena.
+fn verdict_on_leaner(door_end: Int) -> Text {
+  var history = History(Settings {
+    ..hall(),
+    arena: box(at(-1_000_000, -1_000_000, 0), at(1_000_000, 1_000_000, 4000)),
+    doors: [box(at(4011, -600, 0), at(door_end, 600, 2200))],
+  }) catch reason {
+    return "{reason}"
+  }
+
+  history.record(0, lineup(player(door_end + 150, 0)), [true])
+  verdict(history, 0)
+}
+
+test "a large arena's door is refused unless it protects someone who leans on it" {
+  expect verdict_on_leaner(each(4021, 4041)) == "door 0 is too thin for the arena"
+  expect verdict_on_leaner(4042) == "blocked by door 0 after 3906 mm"
+}
