@@ -35,6 +35,7 @@ internal spec fn History.is_closed_at(self, time: Int, door: Int) -> Bool {
 }
 
 internal spec fn History.arena(self) -> Bounds { @settings.arena }
+internal spec fn History.door_spaces(self) -> [Bounds] { @settings.doors }
 
 // Whether the ball touches the space of that door, at that step of its course.
 internal spec fn History.reaches_door(self, course: Course, door: Int, step: Int) -> Bool {

@@ -198,6 +198,31 @@ pub fn nobody_is_tagged_through_a_door(
   )
 }
 
+// Rounding never moves my feet by as much as any door is thick. So if I lean on one side of a door,
+// it doesn't carry me to the other.
+pub fn nobody_is_rounded_through_a_door(
+  edit history: History,
+  frame: Frame,
+  player: Size,
+) -> ProofOnly<Bool> {
+  require player < frame.players.size
+  claim if succeeds { result }
+
+  history.record(frame.time, frame.players, frame.closed)
+  kept = history.pose_at(frame.time, player)?.position else return proof_only(true)
+  given = frame.players[player]?.pose.position else return proof_only(false)
+  proof_only(
+    every door in history.door_spaces() {
+      door.low.x < door.high.x + kept.x - given.x
+        and door.low.y < door.high.y + kept.y - given.y
+        and door.low.z < door.high.z + kept.z - given.z
+        and door.low.x + kept.x - given.x < door.high.x
+        and door.low.y + kept.y - given.y < door.high.y
+        and door.low.z + kept.z - given.z < door.high.z
+    }
+  )
+}
+
 // A ball doesn't slip through a closed door between two steps, however little of it is in the way.
 // So doors that meet have no crack between them.
 pub fn no_ball_slips_through_a_door(

@@ -1,8 +1,10 @@
 // Ways in which a player could be tagged unfairly, in the game of README.md's example.
 
-import rewind { History, LeftOut, Player, Pose, Settings, Throw }
+import random
+import rewind { History, LeftOut, Player, Point, Pose, Settings, Throw }
 import ../core/samples { at, box }
 import ./gym { player }
+import ./matches { one_of }
 
 fn hall() -> Settings {
   Settings {
@@ -80,4 +82,41 @@ fn verdict_on_leaner(door_end: Int) -> Text {
 test "a large arena's door is refused unless it protects someone who leans on it" {
   expect verdict_on_leaner(each(4021, 4041)) == "door 0 is too thin for the arena"
   expect verdict_on_leaner(4042) == "blocked by door 0 after 3906 mm"
+}
+
+// The point that's `along` on one axis, and `across` on both of the others.
+fn on_axis(axis: Int, along: Int, across: Int = 0) -> Point {
+  match axis {
+    0 => at(along, across, across)
+    1 => at(across, along, across)
+    else => at(across, across, along)
+  }
+}
+
+test "every door that's accepted protects someone who leans on it" (seed: u32) {
+  var rng = random.new(seed)
+  (axis, direction) = (each(0..3), each(-1, 1))
+  side = (1 << rng.between(15, 30)) + one_of(edit rng, [-1, 0, 1, rng.below(30_000)])
+  thickness = max(1, side / 65_536 + one_of(edit rng, [-side / 100_000, 0, 1, 1]))
+  feet = one_of(edit rng, [rng.below(side), side - rng.below(thickness + 1)])
+  (near, far) = (feet - direction * (200 + thickness), feet - direction * 200)
+  var history = History(Settings {
+    ..hall(),
+    arena: box(at(0, 0, 0), on_axis(axis, side, 1000)),
+    stances: [[box(at(-200, -200, -200), at(200, 200, 200))]],
+    doors: [box(on_axis(axis, min(near, far), -900), on_axis(axis, max(near, far), 900))],
+  }) catch _ {
+    expect thickness * 65_536 <= side
+    return
+  }
+
+  leaner = Player { pose: Pose { position: on_axis(axis, feet) }, generation: 0 }
+  history.record(0, [none, leaner, none], [true])
+  throw = Throw {
+    thrower: 0,
+    from: on_axis(axis, near - direction * 50_000),
+    to: on_axis(axis, feet),
+  }
+
+  expect history.judge(0, throw) is :blocked(_)
 }
