@@ -1,7 +1,6 @@
 # Notes
 
 ## Open questions about the spec
-- **Should an arena be refused if its doors are too thin for it?** It isn't. In a 2 km arena feet are rounded by up to 16 mm, so someone who leans on a closed 10 mm door can be tagged from its other side. The alternatives are to refuse such settings, or to spend more than 8 bytes on a pose.
 - **Should a tag say which generation it hit?** It gives only a number. If that has changed hands since the claimed time, the game has to notice, or it will tag the newcomer.
 
 ## Rules that must always hold
@@ -12,6 +11,7 @@
 5. If my throw hit someone as I saw them, it counts, and it tags the first one that it touched. Skipping distant players never changes a verdict.
 6. No claim, however odd, crashes or hangs the server.
 7. Wherever one player's feet are, everyone else's poses and the doors are recorded.
+8. Rounding never moves my feet by as much as a door is thick.
 
 ## Other rules
 - "Now" is the newest frame's time. The future and the rewind limit are both measured from it.
@@ -21,6 +21,7 @@
 - The game checks who is throwing, and from where. The throw needn't start at the thrower.
 - A claim exactly at the newest frame, or exactly at the rewind limit, is judged.
 - If a claim is wrong in several ways, the reason given is its time, then its thrower, then its length.
+- A door that's too thin is only the reason for refusing settings if nothing else is wrong with them, and the lowest such door is named.
 - Touching counts. In a tie a door beats a player, and then the lower number or the earlier body box wins.
 - A ball that starts out touching a closed door is blocked at once, even if it's moving away.
 - The ball passes through its thrower, who needn't have been in play at the claimed time.

@@ -42,7 +42,7 @@ demo/main.stet is a longer example. Build it with `stet build demo/main.stet -o 
 
 | Call | What it does |
 |-|-|
-| `History(settings)` | Allocates the ring. It fails if a box is flat or inside out, or the stances are beyond the limits below. |
+| `History(settings)` | Allocates the ring. It fails if a box is flat or inside out, or the stances or a door's thickness are beyond the limits below. |
 | `record(time, players, closed)` | Adds a frame, in place of the oldest. A player whose feet are outside the arena is recorded as none. It returns a `LeftOut`, with the `count` of those and the `lowest` of their numbers, if there are any. It fails if the time isn't later than the last, a list has the wrong size, or any player has an unknown stance, even one who is outside. |
 | `judge(time, throw)` | Returns `:tagged(tag)`, `:blocked(block)`, `:missed` or `:refused(reason)`. It only reads, so threads can share a history, as with `parallel.map`. |
 | `pose_at(time, player)`, `was_closed(time, door)` | Return what `judge` would see at that time. |
@@ -57,8 +57,10 @@ Your server has five jobs of its own:
 
 ## Precision and limits
 - The ball is round, with a radius of up to 1 m. A radius of 0 counts as 1 mm. A throw is a straight line of up to 1 km, followed in steps of at most a millimeter. A body has up to 16 stances, each with any number of boxes within 1 km of the feet along each axis. There can be any number of players and doors.
-- A pose takes 8 bytes. Positions are exact along a side of up to 65.5 m, and on a longer side are within 1/65,536 of its length. So keep doors thicker than that, or someone who leans on one can be rounded through it. A yaw is kept to 1/1024 of a turn.
+- A pose takes 8 bytes. Positions are exact along a side of up to 65.5 m, and on a longer side are within 1/65,536 of its length. A yaw is kept to 1/1024 of a turn.
 - Recording and judging use only integers. Rounding can shift a box against the ball by about 3 mm on top of that, and by 1/65,536 of how far the player moved in that tick.
+- Along each of x, y and z, every door must be thicker than 1/65,536 of the arena's side along that axis, or the settings are refused with "door N is too thin for the arena". That's at least 1 mm along a side of up to 65.5 m, and 31 mm along one of 2 km.
+- So rounding someone's feet never takes them through a door, but it can use up nearly all of that least thickness. The remaining rounding can then still put a body through a very thin door, by up to about 3 mm, plus 6 mm for each meter that its box reaches from the feet, since the yaw is rounded. That's 5 mm for the example's body, so make each door that much thicker than the limit.
 
 ## Speed
 These times are for one core of a 2.7 GHz Xeon with AVX-512.
@@ -90,9 +92,10 @@ These hold for any settings, frames and claims. The claims are in rewind.stet, t
 - Until the frame that shows a teleport, a respawn, a departure or a step outside the arena, a player can only be tagged where they stood before it. One who arrives isn't there until their frame.
 
 **Frames**
-- Settings are accepted exactly if no box is flat and the stances are within the limits above. A frame is accepted exactly if it's later than the last, has lists of the right sizes, and gives each player a known stance, wherever their feet are. A rejected frame changes nothing.
+- Settings are accepted exactly if no box is flat, and the stances and the doors' thickness are within the limits above. A frame is accepted exactly if it's later than the last, has lists of the right sizes, and gives each player a known stance, wherever their feet are. A rejected frame changes nothing.
 - A player outside the arena is recorded as out of play, and `record` returns exactly how many there were, and the lowest of their numbers.
 - The rest of a frame reads back as it was given: its doors and stances exactly, and its positions and yaws as precisely as stated above. Only the oldest frame is ever dropped, and only from a full ring.
+- Along each axis, a frame's feet read back less than any door's thickness from where they were given.
 - Between two frames, a player whose generation is unchanged is as far along as the time is, to 1/65,536 of the tick and the nearest millimeter, and turns the short way between the yaws that were given, to within 1/1024 of a turn.
 - Later frames don't change an earlier moment's poses or doors.
 
@@ -102,7 +105,7 @@ These hold for any settings, frames and claims. The claims are in rewind.stet, t
 Judging can't change the history, since `judge` only has read access to it. The compiler enforces that.
 
 ## What's only tested
-- **That a throw is turned to a player's heading correctly.** The claims about touching a body take the flight as the player sees it, from the code's own `Course.seen_from` and its table of sines. Whether that measures it from their feet, and turns it by the right angle, is only tested, and so is the 3 mm that rounding can shift a box. Verdicts on random matches are compared with a model in floats (tests/model.tests), and with a plain version that tries everything (tests/exactness.tests).
+- **That a throw is turned to a player's heading correctly.** The claims about touching a body take the flight as the player sees it, from the code's own `Course.seen_from` and its table of sines. Whether that measures it from their feet, and turns it by the right angle, is only tested, and so are the 3 mm that rounding can shift a box, and how far a body can still get through a thin door. Verdicts on random matches are compared with a model in floats (tests/model.tests), and with a plain version that tries everything (tests/exactness.tests).
 - **That the built vector code does what its source says.** With and without AVX-512, test/vectors.sh compares it with the plain version on 400 matches of many sizes, and test/busy.sh checks a million claims of the benchmark's match.
 - **Which reason is given** for settings or a frame that's rejected, for a time that the ring doesn't hold, and by `pose_at` and `was_closed`.
 

@@ -209,8 +209,10 @@ pub fn nobody_is_rounded_through_a_door(
   claim if succeeds { result }
 
   history.record(frame.time, frame.players, frame.closed)
-  kept = history.pose_at(frame.time, player)?.position else return proof_only(true)
-  given = frame.players[player]?.pose.position else return proof_only(false)
+  pose = history.pose_at(frame.time, player) else return proof_only(true)
+  stood = frame.players[player]?.pose else return proof_only(false)
+  prove pose.is_close_to(stood, history.arena())
+  (kept, given) = (pose.position, stood.position)
   proof_only(
     every door in history.door_spaces() {
       door.low.x < door.high.x + kept.x - given.x

@@ -16,7 +16,8 @@ pub data Settings {
   // The body boxes of each stance, measured from the feet, with x straight ahead and y to the left.
   stances: List<List<Bounds>>,
 
-  // The space that each door fills while it's closed. A wall is a door that never opens.
+  // The space that each door fills while it's closed. A wall is a door that never opens. Along each
+  // axis it has to be thicker than 1/65,536 of the arena, which is how far feet can be rounded.
   doors: List<Bounds>,
 
   // A radius of 0 counts as 1, so that the ball can't slip past a corner between two steps.
@@ -37,6 +38,7 @@ pub type SettingsError =
   | wrong_stance_count
   | flat_body_box(Size)
   | body_too_large(Size)
+  | thin_door(Size)
 
 SettingsError is Shown {
   fn text(self) -> Text {
@@ -46,6 +48,7 @@ SettingsError is Shown {
       :wrong_stance_count => "there must be from 1 to {max_stances} stances"
       :flat_body_box(stance) => "a box of stance {stance} is flat or inside out"
       :body_too_large(stance) => "a box of stance {stance} is over {max_length} mm from the feet"
+      :thin_door(door) => "door {door} is too thin for the arena"
     }
   }
 }
@@ -65,9 +68,15 @@ spec fn is_thick(box: Bounds) -> Bool {
   min(box.high.x - box.low.x, min(box.high.y - box.low.y, box.high.z - box.low.z)) >= 1
 }
 
+spec fn is_thick_for(door: Bounds, arena: Bounds) -> Bool {
+  (door.high.x - door.low.x) * 65_536 > arena.high.x - arena.low.x
+    and (door.high.y - door.low.y) * 65_536 > arena.high.y - arena.low.y
+    and (door.high.z - door.low.z) * 65_536 > arena.high.z - arena.low.z
+}
+
 pub spec fn Settings.is_valid(self) -> Bool {
   is_thick(@arena)
-    and (every door in @doors { is_thick(door) })
+    and (every door in @doors { is_thick(door) and is_thick_for(door, @arena) })
     and 1 <= @stances.size <= 16
     and every boxes in @stances {
       every box in boxes { is_body_box(box) }
@@ -88,6 +97,15 @@ pub fn Settings.validate(self) fails SettingsError {
       }
     }
   }
+
+  if @doors.find_where(door => is_too_thin(door, @arena)) is some(door) { fail :thin_door(door) }
+}
+
+// Whether rounding the feet of someone who leans on the door could take them through it.
+fn is_too_thin(door: Bounds, arena: Bounds) -> Bool {
+  Int(door.high.x) - door.low.x <= (Int(arena.high.x) - arena.low.x) / 65_536
+    or Int(door.high.y) - door.low.y <= (Int(arena.high.y) - arena.low.y) / 65_536
+    or Int(door.high.z) - door.low.z <= (Int(arena.high.z) - arena.low.z) / 65_536
 }
 
 // Turning a flight to a player's heading rounds it: by under 1.5 mm over the longest flight, and as

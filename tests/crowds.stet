@@ -3,7 +3,7 @@
 import random { Rng }
 import rewind { Bounds, Player, Point, Pose, Settings, Throw }
 import ../core/samples { at, box }
-import ./matches { Frame, Match, inside, near, one_of, outside, sized }
+import ./matches { Frame, Match, inside, near, one_of, outside, sized, thickened }
 import ./plain
 
 pub fn crowded_settings(edit rng: Rng) -> Settings {
@@ -15,7 +15,10 @@ pub fn crowded_settings(edit rng: Rng) -> Settings {
     arena,
     players: one_of(edit rng, [2, 2, 17, 17, 128, 135]),
     stances: List.filled_by(one_of(edit rng, [1, 2, 16]), _ => body(edit rng)),
-    doors: List.filled_by(one_of(edit rng, [0, 5, 5, 96, 135]), _ => wall(edit rng, arena)),
+    doors: List.filled_by(
+      one_of(edit rng, [0, 5, 5, 96, 135]),
+      _ => thickened(wall(edit rng, arena), arena),
+    ),
     ball_radius: one_of(edit rng, [0, 1, 105, 105, 1000]),
     frames: one_of(edit rng, [2, 7, 17, 32, 33, 34, 70]),
     rewind_limit: one_of(edit rng, [100_000, Int.max_value(), Int.max_value()]),

@@ -1,5 +1,6 @@
 // Ways in which a player could be tagged unfairly, in the game of README.md's example.
 
+import math { tau }
 import random
 import rewind { History, LeftOut, Player, Point, Pose, Settings, Throw }
 import ../core/samples { at, box }
@@ -84,6 +85,27 @@ test "a large arena's door is refused unless it protects someone who leans on it
   expect verdict_on_leaner(4042) == "blocked by door 0 after 3906 mm"
 }
 
+test "the lowest door that's too thin is named, unless something else is wrong" {
+  doors = [box(at(0, 0, 0), at(1, 1000, 1000)), box(at(0, 0, 0), at(1000, 1, 1000))]
+  long = Settings {
+    ..hall(),
+    arena: box(at(0, 0, 0), at(9000, 65_535, 4000)),
+    doors: copy doors[..],
+  }
+
+  expect History(long) succeeds
+
+  longer = Settings { ..long, arena: box(at(0, 0, 0), at(9000, 65_536, 4000)) }
+  expect History(longer) fails :thin_door(1)
+  expect History(Settings { ..longer, doors: longer.doors + longer.doors }) fails :thin_door(1)
+
+  (flat, tower) = (box(at(0, 0, 0), at(9, 0, 9)), box(at(0, 0, 0), at(9, 9, 1_000_001)))
+  expect History(Settings { ..longer, doors: longer.doors + [flat] }) fails :flat_door(2)
+  expect History(Settings { ..longer, stances: [] }) fails :wrong_stance_count
+  expect History(Settings { ..longer, stances: [[flat]] }) fails :flat_body_box(0)
+  expect History(Settings { ..longer, stances: [[tower]] }) fails :body_too_large(0)
+}
+
 // The point that's `along` on one axis, and `across` on both of the others.
 fn on_axis(axis: Int, along: Int, across: Int = 0) -> Point {
   match axis {
@@ -119,4 +141,20 @@ test "every door that's accepted protects someone who leans on it" (seed: u32) {
   }
 
   expect history.judge(0, throw) is :blocked(_)
+}
+
+// Their corner is against the door halfway through a turn, when a yaw is rounded the most.
+test "5 mm of door is enough for the rest of the rounding" (yaw: u16, turn: i8) {
+  var history = History(Settings { ..hall(), doors: [box(at(3995, -600, 0), at(4000, 600, 2200))] })
+  angle = tau * F64(yaw) / 65_536.0
+  depth = (150.0 * angle.cos().abs() + 250.0 * angle.sin().abs()).ceil().to_int()
+    else panic("it's finite")
+  for time, facing in [Int(yaw) - turn, Int(yaw) + turn] {
+    history.record(2 * time, lineup(player(4000 + depth, 0, yaw: u16.wrap(facing))), [true])
+  }
+
+  for y in -300..=300 by 20 {
+    throw = Throw { thrower: 0, from: at(0, y, 1400), to: at(12_000, y, 1400) }
+    expect history.judge(1, throw) is :blocked(_)
+  }
 }

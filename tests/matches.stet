@@ -64,7 +64,7 @@ fn random_settings(edit rng: Rng) -> Settings {
       List.filled_by(rng.below(4), _ => sized(edit rng, near(edit rng, at(0, 0, 0), body), body))
     }),
     doors: List.filled_by(one_of(edit rng, [0, 3, 3, 70]), _ => {
-      sized(edit rng, near(edit rng, inside(edit rng, arena), 500), 2000)
+      thickened(sized(edit rng, near(edit rng, inside(edit rng, arena), 500), 2000), arena)
     }),
     ball_radius: one_of(edit rng, [0, 20, 105, 105, 1000]),
     frames: rng.between(2, 8),
@@ -128,5 +128,17 @@ pub fn sized(edit rng: Rng, low: Point, most: Int) -> Bounds {
   box(
     low,
     at(low.x + rng.between(1, most), low.y + rng.between(1, most), low.z + rng.between(1, most)),
+  )
+}
+
+// A door that's too thin for the arena becomes the thinnest that it allows.
+pub fn thickened(door: Bounds, arena: Bounds) -> Bounds {
+  box(
+    door.low,
+    at(
+      max(Int(door.high.x), door.low.x + (Int(arena.high.x) - arena.low.x) / 65_536 + 1),
+      max(Int(door.high.y), door.low.y + (Int(arena.high.y) - arena.low.y) / 65_536 + 1),
+      max(Int(door.high.z), door.low.z + (Int(arena.high.z) - arena.low.z) / 65_536 + 1),
+    ),
   )
 }
