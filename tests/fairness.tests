@@ -158,3 +158,16 @@ test "5 mm of door is enough for the rest of the rounding" (yaw: u16, turn: i8) 
     expect history.judge(1, throw) is :blocked(_)
   }
 }
+
+const current = "tagged player 1 on part 0 after 7745 mm"
+const stale = "tagged player 1 on part 0 after 7745 mm, no longer current"
+
+test "a tag is no longer current once someone else has taken the number" {
+  var history = History(hall())
+  history.record(0, lineup(), [false])
+  expect verdict(history, 0) == current
+
+  history.record(100_000, lineup(player(-8000, 0, generation: 1)), [false])
+  expect verdict(history, each(0, 99_999)) == stale
+  expect verdict(history, 100_000, -12_000) == current
+}
