@@ -166,6 +166,32 @@ pub fn nobody_is_tagged_along_a_jump(
   )
 }
 
+// A tag is never current if its player has left, jumped or been replaced since the claimed time,
+// and always is otherwise. `seen` is the last frame by that time, and `later` is all that came
+// after it.
+pub fn a_tag_is_current_until_its_player_changes(
+  edit history: History,
+  seen: Frame,
+  later: [Frame],
+  player: Size,
+  time: Int,
+  throw: Throw,
+) -> ProofOnly<Bool> {
+  require seen.time <= time, every frame in later { time < frame.time }
+  claim if succeeds { result }
+
+  history.record(seen.time, seen.players, seen.closed)
+  for frame in later { history.record(frame.time, frame.players, frame.closed) }
+  :tagged(tag) = history.judge(time, throw) else return proof_only(true)
+  if tag.player != player { return proof_only(true) }
+
+  proof_only(
+    tag.is_current
+      == (seen.entry(player, history) is some(hit)
+        and every frame in later { frame.entry(player, history)?.generation == hit.generation })
+  )
+}
+
 // Nobody tags me through a door that a frame had as closed, until the next frame.
 pub fn nobody_is_tagged_through_a_door(
   edit history: History,

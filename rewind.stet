@@ -60,7 +60,10 @@ FrameError is Shown {
 pub data Throw { thrower: Int, from: Point, to: Point }
 
 // `part` is a position in that stance's list of boxes. `distance` is how far the ball had flown.
-pub data Tag { player: Size, stance: Stance, part: Size, distance: Distance }
+//
+// A tag is current if every frame, from the last one at or before the claimed time up to the
+// newest, has the player in play with the same generation.
+pub data Tag { player: Size, stance: Stance, part: Size, distance: Distance, is_current: Bool }
 pub data Block { door: Size, distance: Distance }
 
 pub type Refusal = bad_time(BadTime) | unknown_thrower | too_long
@@ -369,6 +372,7 @@ pub simd fn History.judge(self, time: Int, throw: Throw) -> Verdict {
     stance: nearest.stance,
     part: nearest.part,
     distance: nearest.distance,
+    is_current: true,
   })
 }
 

@@ -20,15 +20,25 @@ fn History.judge_plainly(self, time: Int, throw: Throw) -> Verdict {
     if number == throw.thrower { continue }
     pose = @pose_at(time, number) else continue
     seen = course.seen_from(pose.position, Int(pose.yaw) / 64)
+    is_current = @has_only_moved_after(time, number)
     for part, space in @settings.stances[pose.stance] {
       distance = seen.first_contact(space, @settings.ball_radius, path.length) else continue
       contacts.push(
-        (distance, :tagged(Tag { player: number, stance: pose.stance, part, distance }))
+        (distance, :tagged(Tag { player: number, stance: pose.stance, part, distance, is_current }))
       )
     }
   }
 
   contacts.sorted_by(contact => contact.0).first()?.1 else :missed
+}
+
+fn History.has_only_moved_after(self, time: Int, number: Size) -> Bool {
+  for frame in 0..@timeline.count {
+    packed = @roster.packed(@timeline.slot_of(frame), number)
+    if @timeline.time_of(frame) > time and not packed.is_continuous() { return false }
+  }
+
+  true
 }
 
 test "skipping distant players and doors never changes a verdict" (seed: u32) {

@@ -48,6 +48,7 @@ spec fn History.is_nearer_tag(
       stance: nearest.stance,
       part: nearest.part,
       distance: nearest.distance,
+      is_current: true,
     })
 }
 

@@ -9,7 +9,7 @@ fn straight(height: Int = 1200) -> Throw {
 }
 
 fn tag(number: Size, distance: Int, part: Size = torso, stance: u8 = 0) -> Verdict {
-  :tagged(Tag { player: number, stance, part, distance })
+  :tagged(Tag { player: number, stance, part, distance, is_current: true })
 }
 
 const at_the_door: Verdict = :blocked(Block { door: 0, distance: 4900 })

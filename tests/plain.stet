@@ -129,6 +129,13 @@ fn Line.first_contact(self, box: Bounds, radius: Int) -> Int? {
   if @squared_gap(box, step) <= touching { step } else { none }
 }
 
+fn is_current(game: Match, time: Int, player: Size) -> Bool {
+  seen = game.frames.find_last_where(frame => frame.time <= time) else panic("it was judged")
+  generations =
+    game.frames[seen..].map(frame => frame.in_play(player, game.settings.arena)?.generation)
+  generations.all(generation => generation is not none and generation == generations[0])
+}
+
 pub fn judge(game: Match, time: Int, throw: Throw) -> Verdict {
   settings = game.settings
   moment = moment_at(game, time) catch reason { return :refused(:bad_time(reason)) }
@@ -149,7 +156,15 @@ pub fn judge(game: Match, time: Int, throw: Throw) -> Verdict {
     seen = line.seen_from(pose)
     for part, box in settings.stances[pose.stance] {
       distance = seen.first_contact(box, radius) else continue
-      contacts.push((distance, :tagged(Tag { player, stance: pose.stance, part, distance })))
+      tag = Tag {
+        player,
+        stance: pose.stance,
+        part,
+        distance,
+        is_current: is_current(game, time, player),
+      }
+
+      contacts.push((distance, :tagged(tag)))
     }
   }
 

@@ -12,6 +12,7 @@ const claims_per_frame = 5
 // `later_doors` and `later_players` count the verdicts that name one beyond the first group.
 data Tally {
   tagged: Int = 0,
+  no_longer_current: Int = 0,
   blocked: Int = 0,
   missed: Int = 0,
   later_players: Int = 0,
@@ -23,6 +24,7 @@ fn Tally.add(edit self, verdict: Verdict) {
   match verdict {
     :tagged(tag) => {
       @tagged += 1
+      @no_longer_current += Int(not tag.is_current)
       @later_players += Int(tag.player >= 128)
     }
     :blocked(block) => {
