@@ -1,7 +1,7 @@
 # Notes
 
 ## Open questions about the spec
-- **Should a tag say which generation it hit?** It gives only a number. If that has changed hands since the claimed time, the game has to notice, or it will tag the newcomer.
+None.
 
 ## Rules that must always hold
 1. A claim from the future, or from beyond the rewind limit, is refused.
@@ -12,6 +12,7 @@
 6. No claim, however odd, crashes or hangs the server.
 7. Wherever one player's feet are, everyone else's poses and the doors are recorded.
 8. Rounding never moves my feet by as much as a door is thick.
+9. A tag is never current if its player has left, jumped or been replaced since the claimed time, and always is otherwise.
 
 ## Other rules
 - "Now" is the newest frame's time. The future and the rewind limit are both measured from it.

@@ -53,7 +53,7 @@ Your server has five jobs of its own:
 - **Bring back a player who leaves the arena.** They can't be tagged while they're outside it, even by a millimeter, so look at what `record` returns.
 - **End a throw a few millimeters past where it lands.** The ball can stop just short of `to`, so a throw that ends exactly as it touches someone usually misses.
 - **Check who is throwing, and from where.** Take `thrower` from the connection. Any time and any points are safe to pass, but a client could claim to throw from the far side of a door.
-- **Decide what a tag is worth.** It may name a teammate, someone who has respawned since the claimed time, or a number that someone else has taken since.
+- **Decide what a tag is worth.** It may name a teammate. Look at `is_current` too, which is true exactly if every frame, from the last one at or before the claimed time up to the newest, has that player in play with the same generation. Otherwise they have left, jumped, strayed outside the arena or been replaced since, and the tag prints with ", no longer current". A respawn only counts once you've recorded it, so two claims in one tick can both be current.
 
 ## Precision and limits
 - The ball is round, with a radius of up to 1 m. A radius of 0 counts as 1 mm. A throw is a straight line of up to 1 km, followed in steps of at most a millimeter. A body has up to 16 stances, each with any number of boxes within 1 km of the feet along each axis. There can be any number of players and doors.
@@ -87,6 +87,7 @@ These hold for any settings, frames and claims. The claims are in rewind.stet, t
 - The ball starts at `from`, and goes straight toward `to` in the fewest steps of at most a millimeter. It ends less than a millimeter short along each axis.
 - Nobody is tagged at or after a step at which the ball touches a door that was closed in the last frame at or before the claimed time. Only such a door blocks a throw, and only at a step where the ball touches it.
 - A tag is of someone other than the thrower, at a step where the ball touches that box of theirs, in the pose that `pose_at` gives.
+- A tag is current exactly if every frame from the claimed time's on has its player in play with the same generation, however many frames there were.
 - A throw that touches a closed door or another player at any of its steps is never a miss, and the verdict names the first thing touched, at the first step that touches it. In a tie a door wins, then the lower number, and then the earlier box. So skipping distant players, doors and boxes never changes a verdict.
 - The ball's center never slips through a closed door or another player between two steps, so walls that meet have no crack between them.
 - Until the frame that shows a teleport, a respawn, a departure or a step outside the arena, a player can only be tagged where they stood before it. One who arrives isn't there until their frame.

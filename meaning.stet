@@ -23,6 +23,31 @@ spec fn History.has_newest(self, players: [Player?], before: [Player?]) -> Bool 
     }
 }
 
+// Whether a player has been in play with one generation since that time. A law in proved.stet shows
+// that this agrees with the frames that were given.
+internal spec fn History.has_stayed_since(self, time: Int, player: Int) -> Bool {
+  @roster.arrivals.get(player) is some(some(arrival)) and arrival <= time
+}
+
+// A player's generation in the newest frame, or none if they aren't in play.
+internal spec fn History.generation_of(self, player: Int) -> Int? {
+  (try @roster.newest.get(player))?.generation
+}
+
+// Whether a frame at `now` has carried on the stay of each player whose generation is the same as
+// before, and has begun one for each of the others who are in play.
+spec fn History.has_stays_after(self, before: History, now: Int) -> Bool {
+  every player in 0..@settings.players {
+    every time: Int {
+      @has_stayed_since(time, player)
+        == (@generation_of(player) is some(generation)
+          and (time >= now
+            or (before.generation_of(player) == generation
+              and before.has_stayed_since(time, player))))
+    }
+  }
+}
+
 spec fn History.has_same_poses(self, other: History, slot: Size) -> Bool {
   every player in 0..@settings.players {
     @roster.entry(slot, player) == other.roster.entry(slot, player)

@@ -181,7 +181,20 @@ pub fn a_tag_is_current_until_its_player_changes(
   claim if succeeds { result }
 
   history.record(seen.time, seen.players, seen.closed)
-  for frame in later { history.record(frame.time, frame.players, frame.closed) }
+  spec start = history
+  spec generation = seen.entry(player, history)?.generation
+  for done, frame in later {
+    invariant history.arena() == start.arena()
+    invariant history.has_stayed_since(time, player)
+      == (generation is not none
+        and every k in 0..done { later[k].entry(player, start)?.generation == generation })
+    invariant if history.has_stayed_since(time, player) {
+      history.generation_of(player) == generation
+    }
+
+    history.record(frame.time, frame.players, frame.closed)
+  }
+
   :tagged(tag) = history.judge(time, throw) else return proof_only(true)
   if tag.player != player { return proof_only(true) }
 

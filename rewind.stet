@@ -72,7 +72,10 @@ pub type Verdict = tagged(Tag) | blocked(Block) | missed | refused(Refusal)
 Verdict is Shown {
   fn text(self) -> Text {
     match self {
-      :tagged(tag) => "tagged player {tag.player} on part {tag.part} after {tag.distance} mm"
+      :tagged(tag) => {
+        caveat = if tag.is_current { "" } else { ", no longer current" }
+        "tagged player {tag.player} on part {tag.part} after {tag.distance} mm{caveat}"
+      }
       :blocked(block) => "blocked by door {block.door} after {block.distance} mm"
       :missed => "missed"
       :refused(:bad_time(:in_future)) => "refused: the time is in the future"
@@ -99,6 +102,10 @@ pub type History {
   claim @roster.slots == @timeline.capacity()
     and @roster.players == @settings.players
     and @roster.quantizer.arena() == @settings.arena
+  claim every arrival in @roster.arrivals {
+    if arrival is some(time) { @timeline.now() is some(now) and time <= now }
+  }
+
   claim @door_states.slots == @timeline.capacity() and @door_states.doors == @settings.doors.size
   claim @whereabouts.slots() == @timeline.capacity()
     and @whereabouts.players() == @settings.players
@@ -190,6 +197,7 @@ pub fn History.record(
     }
   }
 
+  claim if succeeds { @has_stays_after(old self, time) }
   claim if succeeds { @is_next_after(old self, players) }
   claim never allocates
   claim never panics
@@ -198,7 +206,7 @@ pub fn History.record(
 
   previous = @timeline.newest_slot()
   slot = @timeline.add(time)
-  left_out = @roster.store(slot, players)
+  left_out = @roster.store(slot, time, players)
   @door_states.store(slot, closed)
   proof stored_frame_is_sound(@roster, slot, players, old @roster.newest, @settings.stances.size)
   proof ready_for_frame(old self, @roster, slot)
@@ -317,6 +325,8 @@ pub simd fn History.judge(self, time: Int, throw: Throw) -> Verdict {
       and @is_true_tag(time, path, tag)
   }
 
+  claim if result is :tagged(tag) { tag.is_current == @has_stayed_since(time, tag.player) }
+
   claim never allocates
   claim never panics
   claim terminates
@@ -367,13 +377,19 @@ pub simd fn History.judge(self, time: Int, throw: Throw) -> Verdict {
     return :blocked(Block { door: nearest.rank + @settings.doors.size, distance: nearest.distance })
   }
 
-  :tagged(Tag {
+  :tagged(@tag_of(nearest, time))
+}
+
+inline fn History.tag_of(self, nearest: Nearest, time: Int) -> Tag {
+  proved require 0 <= nearest.rank < @settings.players
+
+  Tag {
     player: nearest.rank,
     stance: nearest.stance,
     part: nearest.part,
     distance: nearest.distance,
-    is_current: true,
-  })
+    is_current: @roster.has_stayed_since(time, nearest.rank),
+  }
 }
 
 // The first thing that the ball touches, of those that were tried so far. Doors are numbered below

@@ -3,6 +3,7 @@
 import ./members { group_size }
 import ./poses { Packed, Pose, Posture, Quantizer, Spot, short_turn }
 import ./space { Area, Bounds, Point }
+import ./timeline { Time }
 
 // A player in one frame. Change `generation` whenever they teleport or respawn, or someone else
 // takes their number: two poses are only blended if their generations are equal. It's a count and
@@ -53,6 +54,10 @@ pub type Roster {
   pub readonly players: Size,
   pub readonly newest: List<Player?>,  // Who was in play in the last frame, as they were given.
 
+  // For each of those, the time of the frame in which they arrived, jumped or took the number. It
+  // may have left the ring long ago.
+  pub readonly arrivals: List<Time?>,
+
   // Each of these has a row for each slot.
   spots: List<Spot>,  // There's room at the end to read a whole group from the last row.
   postures: List<Posture>,
@@ -60,6 +65,8 @@ pub type Roster {
   claim @postures.size == @slots * @players
     and @spots.size == @postures.size + group_size
     and @newest.size == @players
+    and @arrivals.size == @players
+  claim every number in 0..@players { (@arrivals[number] is none) == (@newest[number] is none) }
 
 // What a slot holds for a player.
 pub spec fn Roster.entry(self, slot: Int, player: Int) -> Packed {
@@ -92,25 +99,34 @@ pub spec fn Roster.is_stored(
 
 pub fn Roster.new(quantizer: Quantizer, slots: Size, players: Size) -> Roster {
   claim result.quantizer == quantizer and result.slots == slots and result.players == players
+  claim every arrival in result.arrivals { arrival is none }
 
   Roster {
     quantizer,
     slots,
     players,
     newest: List.filled(players, none),
+    arrivals: List.filled(players, none),
     spots: List.filled(slots * players + group_size, poses.absent.spot),
     postures: List.filled(slots * players, poses.absent.posture),
   }
 }
 
 // Stores a player who is outside the arena as none.
-pub fn Roster.store(edit self, slot: Size, players: [Player?]) -> LeftOut {
+pub fn Roster.store(edit self, slot: Size, time: Time, players: [Player?]) -> LeftOut {
   require slot < @slots, players.size == @players
   claim result.is_for(players, @quantizer.arena())
   claim @quantizer == old @quantizer and @slots == old @slots and @players == old @players
   claim every number, given in players {
     entry = in_play(given, @quantizer.arena())
     @is_stored(slot, number, entry, (old @newest)[number]) and @newest[number] == entry
+  }
+
+  claim every number in 0..@players {
+    if @newest[number] is some(player) {
+      has_stayed = (old @newest)[number]?.generation == player.generation
+      @arrivals[number] == if has_stayed { (old @arrivals)[number] } else { time }
+    }
   }
 
   claim every other in 0..@slots {
@@ -142,9 +158,20 @@ pub fn Roster.store(edit self, slot: Size, players: [Player?]) -> LeftOut {
     @spots[first + number] = packed.spot
     @postures[first + number] = packed.posture
     @newest[number] = entry
+    if not packed.is_continuous() {
+      @arrivals[number] = if entry is none { none } else { time }
+    }
   }
 
   left_out
+}
+
+// Whether a player has been in play with one generation, from that time up to the newest frame.
+pub inline fn Roster.has_stayed_since(self, time: Int, player: Size) -> Bool {
+  proved require player < @players
+  claim never panics
+
+  @arrivals[player] is some(arrival) and arrival <= time
 }
 
 pub fn Roster.packed(self, slot: Size, player: Size) -> Packed {

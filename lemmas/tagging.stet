@@ -43,13 +43,7 @@ spec fn History.is_nearer_tag(
   nearest.rank == player
     and 0 <= player < @settings.players
     and nearest.is_as_near_as(before)
-    and @is_true_tag(time, course, Tag {
-      player,
-      stance: nearest.stance,
-      part: nearest.part,
-      distance: nearest.distance,
-      is_current: true,
-    })
+    and @is_true_tag(time, course, @tag_of(nearest, time))
 }
 
 // Whether that's what trying some opponents can make of `before`.

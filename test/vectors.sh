@@ -3,7 +3,7 @@
 # the built code with the plain version, at each width, on arenas and crowds of every size. The
 # counts are the plain version's, and show that each kind of verdict is reached.
 set -eu
-expected='Tally { tagged: 42581, blocked: 22884, missed: 56046, later_players: 2531, later_doors: 298, wrong: 0 }'
+expected='Tally { tagged: 42581, no_longer_current: 11338, blocked: 22884, missed: 56046, later_players: 2531, later_doors: 298, wrong: 0 }'
 program=$(mktemp -d)/sweep
 trap 'rm -r "$(dirname "$program")"' EXIT
 for width in '' --no-avx512; do

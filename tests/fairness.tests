@@ -45,7 +45,8 @@ test "someone under the floor is out of play until the frame that has them back"
   history.record(0, lineup(), [false])
   history.record(100_000, lineup(second: under_the_floor), [true])
   history.record(200_000, lineup(), [true])
-  expect verdict(history, 99_999, 0, 9000) == "tagged player 2 on part 0 after 4645 mm"
+  expect verdict(history, 99_999, 0, 9000)
+    == "tagged player 2 on part 0 after 4645 mm, no longer current"
   for time in [100_000, 199_999] {
     expect verdict(history, time, 0, 9000) == "missed"
     expect history.pose_at(time, 2) is none
@@ -170,4 +171,35 @@ test "a tag is no longer current once someone else has taken the number" {
   history.record(100_000, lineup(player(-8000, 0, generation: 1)), [false])
   expect verdict(history, each(0, 99_999)) == stale
   expect verdict(history, 100_000, -12_000) == current
+}
+
+test "a generation that comes back doesn't make a tag current, and only its own player's counts" {
+  var changed = History(hall()), unchanged = History(hall())
+  for tick, generation in [0, 1, 0] {
+    changed.record(tick * 100_000, lineup(player(8000, 0, generation)), [false])
+    unchanged.record(tick * 100_000, lineup(second: player(0, 5000, generation)), [false])
+  }
+
+  expect verdict(changed, each(0, 150_000)) == stale
+  expect verdict(changed, 200_000) == current
+  expect verdict(unchanged, each(0, 150_000, 200_000)) == current
+}
+
+test "a jump that has left the ring doesn't make a later tag stale" {
+  var history = History(Settings { ..hall(), frames: 2 })
+  for tick, generation in [0, 1, 1, 1] {
+    history.record(tick * 100_000, lineup(player(8000, 0, generation)), [false])
+  }
+
+  expect verdict(history, each(200_000, 250_000)) == current
+}
+
+test "a tag is no longer current once its player has left, but a rejected frame doesn't count" {
+  var history = History(hall())
+  history.record(0, lineup(), [false])
+  expect history.record(100_000, lineup(none), []) fails :wrong_door_count
+  expect verdict(history, 0) == current
+
+  history.record(100_000, lineup(none), [false])
+  expect verdict(history, 0) == stale
 }
