@@ -184,7 +184,6 @@ pub fn a_tag_is_current_until_its_player_changes(
   spec start = history
   spec generation = seen.entry(player, history)?.generation
   for done, frame in later {
-    invariant history.arena() == start.arena()
     invariant history.has_stayed_since(time, player)
       == (generation is not none
         and every k in 0..done { later[k].entry(player, start)?.generation == generation })

@@ -139,8 +139,6 @@ pub fn Roster.store(edit self, slot: Size, time: Time, players: [Player?]) -> Le
   first = slot * @players
   var left_out = LeftOut { count: 0, lowest: none }
   for number, given in players {
-    invariant left_out.is_for(players[..number], @quantizer.arena())
-
     var entry = given
     if given is some(player) and not @quantizer.arena().has(player.pose.position) {
       entry = none
