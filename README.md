@@ -87,7 +87,7 @@ These hold for any settings, frames and claims. The claims are in rewind.stet, t
 - The ball starts at `from`, and goes straight toward `to` in the fewest steps of at most a millimeter. It ends less than a millimeter short along each axis.
 - Nobody is tagged at or after a step at which the ball touches a door that was closed in the last frame at or before the claimed time. Only such a door blocks a throw, and only at a step where the ball touches it.
 - A tag is of someone other than the thrower, at a step where the ball touches that box of theirs, in the pose that `pose_at` gives.
-- A tag is current exactly if every frame from the claimed time's on has its player in play with the same generation, however many frames there were.
+- A tag is current exactly if every frame, from the last one at or before the claimed time up to the newest, has its player in play with the same generation.
 - A throw that touches a closed door or another player at any of its steps is never a miss, and the verdict names the first thing touched, at the first step that touches it. In a tie a door wins, then the lower number, and then the earlier box. So skipping distant players, doors and boxes never changes a verdict.
 - The ball's center never slips through a closed door or another player between two steps, so walls that meet have no crack between them.
 - Until the frame that shows a teleport, a respawn, a departure or a step outside the arena, a player can only be tagged where they stood before it. One who arrives isn't there until their frame.
