@@ -13,15 +13,20 @@ None.
 7. Wherever one player's feet are, everyone else's poses and the doors are recorded.
 8. Rounding never moves my feet by as much as a door is thick.
 9. A tag is never current if its player has left, jumped or been replaced since the claimed time, and always is otherwise.
+10. My lob ends the same way, at the same time and point, whether it's judged all at once or bit by bit as the frames arrive. Only whether its tag is still current may differ.
+11. Rules 1 to 9 hold for a lob too, at each moment of its flight. Its tag is current or not from when it touched, and not from its release.
 
 ## Other rules
 - "Now" is the newest frame's time. The future and the rewind limit are both measured from it.
 - A door, a stance, a teleport, an arrival and a departure all take effect at the first frame that shows them. Until then the earlier frame holds, so the game's clients have to draw them that way too.
-- A throw is one straight line, judged at one moment. A game with slow or arcing balls judges each tick's stretch of the flight.
+- A throw is one straight line, judged at one moment. A slow or arcing ball is a lob, which is cut at every whole millisecond after its release and at every frame's time. Each stretch is judged as a throw at the moment when it begins, and the first that doesn't miss decides.
+- A lob is only judged from the time that it's asked about, so whatever it touched before then doesn't count. Its release may be older than the rewind limit or the ring.
+- No stretch begins at the newest frame's time, so a lob that's asked about from then is still flying, whatever it's touching.
+- A lob passes through whoever has its thrower's number, for its whole flight.
 - The ball never flies beyond `to`, and may stop just short, so a game aims a few millimeters past.
 - The game checks who is throwing, and from where. The throw needn't start at the thrower.
 - A claim exactly at the newest frame, or exactly at the rewind limit, is judged.
-- If a claim is wrong in several ways, the reason given is its time, then its thrower, then its length.
+- If a claim is wrong in several ways, the reason given is its time, then its thrower, then its length. For a lob, it's the time, the thrower, the limits, and then whether the time is in the flight.
 - A door that's too thin is only the reason for refusing settings if nothing else is wrong with them, and the lowest such door is named.
 - Touching counts. In a tie a door beats a player, and then the lower number or the earlier body box wins.
 - A ball that starts out touching a closed door is blocked at once, even if it's moving away.
