@@ -1,0 +1,64 @@
+// Where a slow ball is at each moment, as it falls.
+
+import ./space { Point }
+
+// In millimeters a second.
+pub data Velocity { x: Int, y: Int, z: Int }
+
+// A ball that leaves `start` at the time `release`, and flies for `duration` microseconds.
+// `gravity` pulls it down, in millimeters a second squared. It passes through its own thrower.
+pub data Lob {
+  thrower: Int,
+  release: Int,
+  start: Point,
+  velocity: Velocity,
+  gravity: Int,
+  duration: Int,
+}
+
+const second = 1_000_000
+
+// Within these, a height is worked out exactly in 64 bits, and every point fits in a Point.
+const max_coordinate = 2_000_000_000
+const max_speed = 100_000
+const max_gravity = 50_000
+const max_duration = 10 * second
+
+// Microseconds since the release.
+pub type Age = Int where 0 <= it <= max_duration
+
+type Coordinate = Int where -max_coordinate <= it <= max_coordinate
+type Speed = Int where -max_speed <= it <= max_speed
+type Gravity = Int where 0 <= it <= max_gravity
+
+// The motion of the ball's center along one axis, before gravity.
+data Drift { start: Coordinate, speed: Speed }
+
+fn Drift.of(start: i32, speed: Int) -> Drift? {
+  Drift { start: try Coordinate.of(start), speed: try Speed.of(speed) }
+}
+
+// The flight of a lob that's within the limits.
+pub data Arc { x: Drift, y: Drift, z: Drift, gravity: Gravity, duration: Age }
+
+// Returns none if the lob is beyond the limits.
+pub inline fn Arc.of(lob: Lob) -> Arc? {
+  if lob.duration < 1 { return none }
+  Arc {
+    x: try Drift.of(lob.start.x, lob.velocity.x),
+    y: try Drift.of(lob.start.y, lob.velocity.y),
+    z: try Drift.of(lob.start.z, lob.velocity.z),
+    gravity: try Gravity.of(lob.gravity),
+    duration: try Age.of(lob.duration),
+  }
+}
+
+// The ball's center, rounded down to whole millimeters.
+pub inline fn Arc.at(self, age: Age) -> Point {
+  rise = (2 * second * @z.speed - @gravity * age) * age
+  Point {
+    x: i32(@x.start + (@x.speed * age).floor_div(second)),
+    y: i32(@y.start + (@y.speed * age).floor_div(second)),
+    z: i32(@z.start + rise.floor_div(2 * second * second)),
+  }
+}
