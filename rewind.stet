@@ -1,14 +1,16 @@
 // Keeps the last few seconds of a game's poses and doors, so that its server can judge each throw
 // as the thrower saw it.
 //
-// Call `History.record` once a tick, and `History.judge` for each claim. Lengths are in millimeters
-// with z up, and times are in microseconds on the server's clock.
+// Call `History.record` once a tick, and `History.judge` for each straight throw. A ball that takes
+// time is for `History.judge_lob`, in lobs.stet. Lengths are in millimeters with z up, and times
+// are in microseconds on the server's clock.
 
 pub module
 
-part meaning, lemmas/recording, lemmas/blocking, lemmas/tagging
+part lobs, meaning, lemmas/recording, lemmas/blocking, lemmas/tagging
 
 import masks
+import ./core/arcs { Age, Arc }
 import ./core/bodies { Parts, parts_at_once }
 import ./core/contact
 import ./core/door_states { DoorStates }

@@ -121,6 +121,15 @@ pub fn Flight.between(from: Point, to: Point) -> Flight? {
 // How far that many steps take the ball along one axis, in millimeters and rounded down.
 pub fn moved(speed: Speed, steps: Distance) -> Int { (speed * steps) >> fine_bits }
 
+// The ball's center after that many steps, rounded down to whole millimeters.
+pub fn Course.point_at(self, step: Distance) -> Point {
+  Point {
+    x: i32(@from.x + moved(@x, step)),
+    y: i32(@from.y + moved(@y, step)),
+    z: i32(@from.z + moved(@z, step)),
+  }
+}
+
 // A speed with only its top bits, so that the product of that and an i16 fits in 30 bits.
 pub type Bearing = Int where -(1 << bearing_bits) <= it <= 1 << bearing_bits
 

@@ -170,6 +170,9 @@ pub inline fn Timeline.instant_in(self, earlier: Size, time: Time) -> Instant {
   Instant { earlier, later, weight: weight_of(time - start, end - start) }
 }
 
+// The time of the first frame after a moment, whose slot is the one that `slot_at` gives.
+pub inline fn Timeline.next_time(self, slot: Size) -> Time { @times[slot + 1] }
+
 // Why a time that can't be judged is refused.
 fn Timeline.fault_of(self, time: Int) -> BadTime {
   now = @now() else return :not_recorded

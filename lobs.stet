@@ -1,0 +1,104 @@
+// Judges a ball that takes time and arcs, as a run of short straight throws.
+
+part of rewind
+
+pub type Lob = arcs.Lob
+pub type Velocity = arcs.Velocity
+
+// `time` is when the stretch that touched began, and `point` is where the ball's center was at the
+// touch. The rest is as in the Tag or the Block of a throw at that time.
+pub data LobTag {
+  player: Size,
+  stance: Stance,
+  part: Size,
+  time: Time,
+  point: Point,
+  is_current: Bool,
+}
+
+pub data LobBlock { door: Size, time: Time, point: Point }
+
+pub type LobRefusal = bad_time(BadTime) | unknown_thrower | beyond_limits | outside_flight
+
+// A lob that's still flying has the newest frame's time, which is the time to ask from next.
+pub type LobVerdict =
+  | tagged(LobTag)
+  | blocked(LobBlock)
+  | missed
+  | still_flying(Time)
+  | refused(LobRefusal)
+
+LobVerdict is Shown {
+  fn text(self) -> Text {
+    match self {
+      :tagged(tag) => {
+        caveat = if tag.is_current { "" } else { ", no longer current" }
+        "tagged player {tag.player} on part {tag.part} {touch_text(tag.time, tag.point)}{caveat}"
+      }
+      :blocked(block) => "blocked by door {block.door} {touch_text(block.time, block.point)}"
+      :missed => "missed"
+      :still_flying(time) => "still flying at {time} us"
+      :refused(:bad_time(reason)) => "{Verdict.refused(:bad_time(reason))}"
+      :refused(:unknown_thrower) => "{Verdict.refused(:unknown_thrower)}"
+      :refused(:beyond_limits) => "refused: the lob is beyond the limits"
+      :refused(:outside_flight) => "refused: the time is outside the flight"
+    }
+  }
+}
+
+fn touch_text(time: Time, point: Point) -> Text {
+  "at {time} us, at ({point.x}, {point.y}, {point.z})"
+}
+
+const millisecond = 1000
+
+// Follows a lob from that time to its end, or to the newest frame if that comes sooner, and says
+// what the ball touches first. Ask from its release, and then from each time at which it's still
+// flying. The flight is cut at every whole millisecond after the release and at every frame, and
+// each stretch is judged as a straight throw at the moment when it begins.
+pub simd fn History.judge_lob(self, time: Int, lob: Lob) -> LobVerdict {
+  _ = @timeline.slot_at(time) catch reason { return :refused(:bad_time(reason)) }
+  if not 0 <= lob.thrower < @settings.players { return :refused(:unknown_thrower) }
+  arc = Arc.of(lob) else return :refused(:beyond_limits)
+  if not time - arc.duration < lob.release <= time { return :refused(:outside_flight) }
+
+  // The lob's end may be too late for an Int, so this counts from the release.
+  var age: Age = time - lob.release
+  while age < arc.duration {
+    start = lob.release + age
+    if start == @now() { return :still_flying(start) }
+    slot = @timeline.slot_at(start) catch _ { panic("it's between two times that can be judged") }
+    tick_end = age + min(@timeline.next_time(slot) - start, arc.duration - age)
+    if @follow(lob, arc, age, tick_end) is some(verdict) { return verdict }
+    age = tick_end
+  }
+
+  :missed
+}
+
+// Judges the stretches between two ages that have no frame between them. Returns none if they all
+// miss.
+simd fn History.follow(self, lob: Lob, arc: Arc, first: Age, last: Age) -> LobVerdict? {
+  var age: Age = first, from = arc.at(first)
+  while age < last {
+    (time, next) = (lob.release + age, min(age - age % millisecond + millisecond, last))
+    throw = Throw { thrower: lob.thrower, from, to: arc.at(next) }
+    match @judge(time, throw) {
+      :tagged(Tag { player, stance, part, distance, is_current }) => {
+        point = throw.point_at(distance)
+        return :tagged(LobTag { player, stance, part, time, point, is_current })
+      }
+      :blocked(Block { door, distance }) => {
+        return :blocked(LobBlock { door, time, point: throw.point_at(distance) })
+      }
+      :missed => (age, from) = (next, throw.to)
+      :refused(_) => panic("a stretch is short, and its time and its thrower were checked")
+    }
+  }
+
+  none
+}
+
+fn Throw.point_at(self, step: Distance) -> Point {
+  Course.between(@from, @to)?.point_at(step) else panic("it was judged, so it isn't too long")
+}
