@@ -1,7 +1,7 @@
 // Makes up long and crowded matches a frame at a time, and throws that pass close to things.
 
 import random { Rng }
-import rewind { Bounds, Player, Point, Pose, Settings, Throw }
+import rewind { Bounds, Lob, Player, Point, Pose, Settings, Throw, Velocity }
 import ../core/samples { at, box }
 import ./matches { Frame, Match, inside, near, one_of, outside, sized, thickened }
 import ./plain
@@ -139,4 +139,36 @@ pub fn close_call(edit rng: Rng, game: Match) -> (Int, Throw) {
     1 => (time, Throw { thrower, from: aim, to: from })
     else => (time, Throw { thrower, from, to: beyond })
   }
+}
+
+// A lob that's at one of a close call's ends, or at its middle, at about that call's time. It's
+// asked about from up to `lead` before then, and flies on for up to as long after.
+pub fn close_lob(edit rng: Rng, game: Match, lead: Int) -> (Int, Lob) {
+  (time, throw) = close_call(edit rng, game)
+  (from, to) = (throw.from, throw.to)
+  middle = at((Int(from.x) + to.x) / 2, (Int(from.y) + to.y) / 2, (Int(from.z) + to.z) / 2)
+  aim = [from, to, middle][rng.below(3)]
+  age = one_of(edit rng, [0, rng.below(lead), rng.below(lead), rng.below(9_000_000)])
+  gravity = one_of(edit rng, [0, 9810, 50_000])
+
+  // Some are at the top of their arc just then.
+  rising = if rng.chance(0.3) { min(gravity * age / 1_000_000, 100_000) } else { speed(edit rng) }
+  var lob = Lob {
+    thrower: throw.thrower,
+    release: time - age,
+    start: at(0, 0, 0),
+    velocity: Velocity { x: speed(edit rng), y: speed(edit rng), z: rising },
+    gravity,
+    duration: age + rng.between(1, lead),
+  }
+
+  moved = plain.center_of(lob, time)
+  lob.start = at(aim.x - moved.x, aim.y - moved.y, aim.z - moved.z)
+  oldest = game.frames.last_items(game.settings.frames)[0].time
+  (max(time - rng.below(lead), max(lob.release, oldest)), lob)
+}
+
+fn speed(edit rng: Rng) -> Int {
+  most = one_of(edit rng, [0, 1000, 30_000, 100_000, 100_000])
+  rng.between(-most, most)
 }

@@ -3,7 +3,9 @@
 // package's but its types.
 
 import math { tau }
-import rewind { BadTime, Block, Bounds, Point, Pose, Tag, Throw, Verdict }
+import rewind {
+  BadTime, Block, Bounds, Lob, LobBlock, LobTag, LobVerdict, Point, Pose, Tag, Throw, Verdict,
+}
 import ../core/samples { at }
 import ./matches { Frame, Match }
 
@@ -169,4 +171,70 @@ pub fn judge(game: Match, time: Int, throw: Throw) -> Verdict {
   }
 
   contacts.sorted_by(contact => contact.0).first()?.1 else :missed
+}
+
+// One coordinate of a ball's center, that many microseconds after its release.
+fn flown_to(start: Int, speed: Int, gravity: Int, age: Int) -> Int {
+  whole: i128 = 2_000_000_000_000
+  exact = start * whole + i128(speed) * age * 2_000_000 - i128(gravity) * age * age
+  Int(exact / whole) - Int(exact % whole < 0)
+}
+
+pub fn center_of(lob: Lob, time: Int) -> Point {
+  age = time - lob.release
+  at(
+    flown_to(lob.start.x, lob.velocity.x, 0, age),
+    flown_to(lob.start.y, lob.velocity.y, 0, age),
+    flown_to(lob.start.z, lob.velocity.z, lob.gravity, age),
+  )
+}
+
+fn is_within_limits(lob: Lob) -> Bool {
+  coordinates(lob.start).all(place => -2_000_000_000 <= place <= 2_000_000_000)
+    and [lob.velocity.x, lob.velocity.y, lob.velocity.z].all(speed => -100_000 <= speed <= 100_000)
+    and 0 <= lob.gravity <= 50_000
+    and 1 <= lob.duration <= 10_000_000
+}
+
+fn point_along(throw: Throw, step: Int) -> Point {
+  line = line_of(throw) else panic("it was judged")
+  center = [0, 1, 2].map(axis => (line.start[axis] + line.speed[axis] * step).floor_div(fine))
+  at(center[0], center[1], center[2])
+}
+
+pub fn judge_lob(game: Match, from: Int, lob: Lob) -> LobVerdict {
+  _ = moment_at(game, from) catch reason { return :refused(:bad_time(reason)) }
+  if not 0 <= lob.thrower < game.settings.players { return :refused(:unknown_thrower) }
+  if not is_within_limits(lob) { return :refused(:beyond_limits) }
+  end = i128(lob.release) + lob.duration
+  if from < lob.release or from >= end { return :refused(:outside_flight) }
+
+  now = game.frames[game.frames.size - 1].time
+  stop = Int(min(end, i128(now)))
+  var cuts = game.frames.map(frame => frame.time) + [from, stop]
+  for age in 0..=min(lob.duration, stop - lob.release) by 1000 { cuts.push(lob.release + age) }
+  cuts = cuts.filter(cut => from <= cut <= stop).sorted()
+  cuts.dedup()
+  for next in 1..cuts.size {
+    time = cuts[next - 1]
+    throw = Throw {
+      thrower: lob.thrower,
+      from: center_of(lob, time),
+      to: center_of(lob, cuts[next]),
+    }
+
+    match judge(game, time, throw) {
+      :tagged(Tag { player, stance, part, distance, is_current }) => {
+        point = point_along(throw, distance)
+        return :tagged(LobTag { player, stance, part, time, point, is_current })
+      }
+      :blocked(Block { door, distance }) => {
+        return :blocked(LobBlock { door, time, point: point_along(throw, distance) })
+      }
+      :missed => {}
+      :refused(_) => panic("a stretch is short")
+    }
+  }
+
+  if end <= now { :missed } else { :still_flying(now) }
 }

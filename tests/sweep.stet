@@ -2,8 +2,8 @@
 // run vector code a lane at a time, so test/vectors.sh runs this.
 
 import random
-import rewind { History, Verdict }
-import ./crowds { close_call, crowded_settings, next_frame, random_pace }
+import rewind { History, LobVerdict, Verdict }
+import ./crowds { close_call, close_lob, crowded_settings, next_frame, random_pace }
 import ./matches { Match, one_of }
 import ./plain
 
@@ -36,8 +36,34 @@ fn Tally.add(edit self, verdict: Verdict) {
   }
 }
 
-fn play(seed: Int, edit tally: Tally) {
-  var rng = random.new(seed)
+// `on_the_way` counts the lobs that touch something after their first stretch.
+data LobTally {
+  tagged: Int = 0,
+  blocked: Int = 0,
+  missed: Int = 0,
+  flying: Int = 0,
+  on_the_way: Int = 0,
+  wrong: Int = 0,
+}
+
+fn LobTally.add(edit self, verdict: LobVerdict, from: Int) {
+  match verdict {
+    :tagged(tag) => {
+      @tagged += 1
+      @on_the_way += Int(tag.time > from)
+    }
+    :blocked(block) => {
+      @blocked += 1
+      @on_the_way += Int(block.time > from)
+    }
+    :missed => @missed += 1
+    :still_flying(_) => @flying += 1
+    :refused(_) => {}
+  }
+}
+
+fn play(seed: Int, edit tally: Tally, edit lobs: LobTally) {
+  var rng = random.new(seed), lob_rng = random.new(seed + 1_000_000)
   var settings = crowded_settings(edit rng)
   if rng.chance(0.2) { settings.players = one_of(edit rng, [129, 256, 300]) }
   var game = Match { settings, frames: [] }
@@ -56,12 +82,21 @@ fn play(seed: Int, edit tally: Tally) {
         tally.wrong += 1
       }
     }
+
+    (time, lob) = close_lob(edit lob_rng, game, lead: 20_000)
+    (verdict, expected) = (history.judge_lob(time, lob), plain.judge_lob(game, time, lob))
+    lobs.add(expected, time)
+    if verdict != expected {
+      Log.line("match {seed}, {lob} from {time}: {verdict}, and not {expected}")
+      lobs.wrong += 1
+    }
   }
 }
 
 fn main() -> u8 {
-  var tally = Tally {}
-  for seed in 0..(Env.args().first()?.to_int() else 1000) { play(seed, edit tally) }
+  var tally = Tally {}, lobs = LobTally {}
+  for seed in 0..(Env.args().first()?.to_int() else 1000) { play(seed, edit tally, edit lobs) }
   Console.print("{tally}")
-  if tally.wrong == 0 { 0 } else { 1 }
+  Console.print("{lobs}")
+  if tally.wrong + lobs.wrong == 0 { 0 } else { 1 }
 }
