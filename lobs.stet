@@ -69,11 +69,48 @@ pub simd fn History.judge_lob(self, time: Int, lob: Lob) -> LobVerdict {
     if start == @now() { return :still_flying(start) }
     slot = @timeline.slot_at(start) catch _ { panic("it's between two times that can be judged") }
     tick_end = age + min(@timeline.next_time(slot) - start, arc.duration - age)
-    if @follow(lob, arc, age, tick_end) is some(verdict) { return verdict }
+
+    // Most ticks of a flight are far from everything.
+    space = arc.bounds(age, tick_end)
+    if @has_door_near(slot, space) or @has_opponent_near(slot, lob.thrower, space) {
+      if @follow(lob, arc, age, tick_end) is some(verdict) { return verdict }
+    }
+
     age = tick_end
   }
 
   :missed
+}
+
+// If this is false, no throw inside that space touches a door that's closed in that slot.
+simd fn History.has_door_near(self, slot: Size, space: Bounds) -> Bool {
+  patch = @doors.patch(space)
+  for group in 0..@doors.group_count() {
+    var crossed = @doors.crossed_by(patch, group).among(@door_states.closed_in(slot, group))
+    while crossed.pop() is some(member) {
+      door = @settings.doors[group * group_size + member]
+      if door.is_near(space, u32(@settings.ball_radius)) { return true }
+    }
+  }
+
+  false
+}
+
+// If this is false, no throw inside that space tags anyone, from that slot's frame until the next.
+simd fn History.has_opponent_near(self, slot: Size, thrower: Size, space: Bounds) -> Bool {
+  (lattice, reach) = (@whereabouts.lattice, @whereabouts.reach_from_spot(slot))
+  for group in 0..groups_of(@settings.players) {
+    first_player = group * group_size
+    spots = @roster.spots_from(slot, first_player)
+    var marked = @whereabouts.around(slot, group, space).without(thrower - first_player)
+    while marked.pop() is some(member) {
+      if space.is_over(lattice.x_of(spots[member]), lattice.y_of(spots[member]), reach) {
+        return true
+      }
+    }
+  }
+
+  false
 }
 
 // Judges the stretches between two ages that have no frame between them. Returns none if they all

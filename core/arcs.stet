@@ -1,6 +1,6 @@
 // Where a slow ball is at each moment, as it falls.
 
-import ./space { Point }
+import ./space { Bounds, Point }
 
 // In millimeters a second.
 pub data Velocity { x: Int, y: Int, z: Int }
@@ -60,5 +60,17 @@ pub inline fn Arc.at(self, age: Age) -> Point {
     x: i32(@x.start + (@x.speed * age).floor_div(second)),
     y: i32(@y.start + (@y.speed * age).floor_div(second)),
     z: i32(@z.start + rise.floor_div(2 * second * second)),
+  }
+}
+
+// A box that has the ball's center at every age from `first` to `last`.
+pub inline fn Arc.bounds(self, first: Age, last: Age) -> Bounds {
+  (from, to) = (@at(first), @at(last))
+
+  // An arc rises less than this over the straight line between its ends.
+  bulge = @gravity * (last - first) * (last - first) / (8 * second * second) + 1
+  Bounds {
+    low: Point { x: min(from.x, to.x), y: min(from.y, to.y), z: min(from.z, to.z) },
+    high: Point { x: max(from.x, to.x), y: max(from.y, to.y), z: max(from.z, to.z) + i32(bulge) },
   }
 }

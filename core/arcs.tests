@@ -58,3 +58,15 @@ test "a lob that's just beyond any limit has no arc" {
 
   expect Arc.of(lob) is none
 }
+
+test "the ball stays within the bounds of any part of its flight" (arc: Arc, ages: [Age; 3]) {
+  [first, age, last] = ages.sorted() else panic("there are three")
+  expect arc.bounds(first, last).has(arc.at(age))
+}
+
+// Both ends are a hair under 1401, and the top is exactly there.
+test "the bounds have the top of an arc that's rounded down at both ends" {
+  lob = Lob { ..usual, velocity: Velocity { x: 0, y: 0, z: 2 }, gravity: 2 }
+  expect center(lob, each(999_000, 1_001_000)) == at(0, 0, 1400)
+  expect Arc.of(lob)?.bounds(999_000, 1_001_000).high.z == 1401
+}

@@ -136,6 +136,16 @@ pub inline fn Doors.stroke(self, from: Point, to: Point) -> Stroke {
   }
 }
 
+// A stroke with no line, which stands for every throw inside that space.
+pub inline fn Doors.patch(self, space: Bounds) -> Stroke {
+  Stroke {
+    low_x: on_chart(@chart.x_of(space.low.x)),
+    high_x: on_chart(@chart.x_of(space.high.x)),
+    low_y: on_chart(@chart.y_of(space.low.y)),
+    high_y: on_chart(@chart.y_of(space.high.y)),
+  }
+}
+
 // Rounding the direction moves a reading by under 2, and each of its two products loses under 1.
 const rounding = 4
 

@@ -145,11 +145,11 @@ pub data Lattice {
   y_finer_by: Shift,
 } where min(x_finer_by, y_finer_by) == 0 and max(x_finer_by, y_finer_by) <= shift
 
-pub spec fn Lattice.x_of(self, spot: Spot) -> Int {
+pub inline fn Lattice.x_of(self, spot: Spot) -> Int {
   @middle_x + spot.x * (1 << (@shift - @x_finer_by))
 }
 
-pub spec fn Lattice.y_of(self, spot: Spot) -> Int {
+pub inline fn Lattice.y_of(self, spot: Spot) -> Int {
   @middle_y + spot.y * (1 << (@shift - @y_finer_by))
 }
 

@@ -25,6 +25,21 @@ pub fn Bounds.has(self, point: Point) -> Bool {
 // Whether the box is at least a millimeter thick along each axis.
 pub fn Bounds.is_solid(self) -> Bool { @low.x < @high.x and @low.y < @high.y and @low.z < @high.z }
 
+// Whether the gap between two boxes is at most `reach` along every axis.
+pub inline fn Bounds.is_near(self, other: Bounds, reach: u32) -> Bool {
+  (Int(@low.x) - reach <= other.high.x)
+    & (other.low.x <= Int(@high.x) + reach)
+    & (Int(@low.y) - reach <= other.high.y)
+    & (other.low.y <= Int(@high.y) + reach)
+    & (Int(@low.z) - reach <= other.high.z)
+    & (other.low.z <= Int(@high.z) + reach)
+}
+
+// The same, of a box and a place on the floor, seen from above.
+pub inline fn Bounds.is_over(self, x: Int, y: Int, reach: Size) -> Bool {
+  (@low.x - reach <= x) & (x <= @high.x + reach) & (@low.y - reach <= y) & (y <= @high.y + reach)
+}
+
 // A rectangle of the floor, with its edges.
 pub spec data Area { low_x: Int, high_x: Int, low_y: Int, high_y: Int }
 

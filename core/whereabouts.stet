@@ -13,7 +13,7 @@ import ./occupancy { Grid, Occupancy }
 import ./poses { Lattice, Quantizer, Spot }
 import ./roster { Row }
 import ./settings { Settings }
-import ./space { Area, Point }
+import ./space { Area, Bounds, Point }
 
 const frames_per_spell = 32
 
@@ -287,6 +287,13 @@ pub inline fn Whereabouts.near(
   }
 
   found
+}
+
+// The members of a group whom a ball inside that space may touch.
+pub inline fn Whereabouts.around(self, slot: Size, group: Size, space: Bounds) -> Members {
+  @masks[@covers[slot].spell * @groups + group].overlapping(
+    @grid.footprint(space.low, space.high, 0)
+  )
 }
 
 // How far from a player's spot in that slot the ball can be, when it touches them.
