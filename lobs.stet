@@ -57,6 +57,32 @@ const millisecond = 1000
 // flying. The flight is cut at every whole millisecond after the release and at every frame, and
 // each stretch is judged as a straight throw at the moment when it begins.
 pub simd fn History.judge_lob(self, time: Int, lob: Lob) -> LobVerdict {
+  spec is_askable = @timeline.can_rewind_to(time) and 0 <= lob.thrower < @settings.players
+
+  claim if @now() is some(now) and time > now { result == :refused(:bad_time(:in_future)) }
+  claim if @now() is some(now) and time < now - @timeline.rewind_limit {
+    result == :refused(:bad_time(:beyond_rewind_limit))
+  }
+
+  claim (result is :refused(:bad_time(_))) == not @timeline.can_rewind_to(time)
+  claim (result == :refused(:unknown_thrower)) == (@timeline.can_rewind_to(time) and not is_askable)
+  claim (result == :refused(:beyond_limits)) == (is_askable and not lob.is_within_limits())
+  claim (result is not :refused(_)) == @can_follow(lob, time)
+
+  // The first stretch that doesn't miss decides.
+  claim if result is :tagged(_) | :blocked(_) { @is_first_touch(lob, time, result) }
+  claim if result is :missed {
+    @now() is some(now) and lob.end() <= now and @misses_until(lob, time, lob.end())
+  }
+
+  claim if result is :still_flying(now) {
+    now == @now() and now < lob.end() and @misses_until(lob, time, now)
+  }
+
+  claim never allocates
+  claim never panics
+  claim terminates
+
   _ = @timeline.slot_at(time) catch reason { return :refused(:bad_time(reason)) }
   if not 0 <= lob.thrower < @settings.players { return :refused(:unknown_thrower) }
   arc = Arc.of(lob) else return :refused(:beyond_limits)
@@ -65,15 +91,25 @@ pub simd fn History.judge_lob(self, time: Int, lob: Lob) -> LobVerdict {
   // The lob's end may be too late for an Int, so this counts from the release.
   var age: Age = time - lob.release
   while age < arc.duration {
+    invariant time <= lob.release + age and age <= arc.duration
+    invariant @timeline.can_rewind_to(lob.release + age)
+    invariant lob.release + age == time or age == arc.duration or @is_cut(lob, lob.release + age)
+    invariant @misses_until(lob, time, lob.release + age)
+    decreases arc.duration - age
+
     start = lob.release + age
     if start == @now() { return :still_flying(start) }
     slot = @timeline.slot_at(start) catch _ { panic("it's between two times that can be judged") }
+    proof timeline.next_frame_is_later(@timeline, start)
     tick_end = age + min(@timeline.next_time(slot) - start, arc.duration - age)
+    prove @is_tick_of(lob, arc, age, tick_end)
 
     // Most ticks of a flight are far from everything.
     space = arc.bounds(age, tick_end)
     if @has_door_near(slot, space) or @has_opponent_near(slot, lob.thrower, space) {
       if @follow(lob, arc, age, tick_end) is some(verdict) { return verdict }
+    } else {
+      proof clear_tick_misses(self, slot, lob, arc, age, tick_end)
     }
 
     age = tick_end
@@ -84,10 +120,32 @@ pub simd fn History.judge_lob(self, time: Int, lob: Lob) -> LobVerdict {
 
 // If this is false, no throw inside that space touches a door that's closed in that slot.
 simd fn History.has_door_near(self, slot: Size, space: Bounds) -> Bool {
+  proved require slot < @timeline.capacity()
+  claim result or every door in 0..@settings.doors.size { not @is_door_near(slot, door, space) }
+  claim never panics
+
   patch = @doors.patch(space)
+  prove every door in 0..@settings.doors.size {
+    if @is_door_near(slot, door, space) { @doors.is_crossed(patch, door) }
+  } by {
+    doors.near_door_is_crossed(@doors, @settings.doors, @settings.ball_radius, space, door)
+  }
+
   for group in 0..@doors.group_count() {
+    invariant every door in 0..group * group_size { not @is_door_near(slot, door, space) }
+
     var crossed = @doors.crossed_by(patch, group).among(@door_states.closed_in(slot, group))
     while crossed.pop() is some(member) {
+      invariant every left: Member {
+        if crossed.has(left) { group * group_size + left < @settings.doors.size }
+      }
+
+      invariant every door in group * group_size..(group + 1) * group_size {
+        if @is_door_near(slot, door, space) { crossed.has(door - group * group_size) }
+      }
+
+      decreases crossed.as_number()
+
       door = @settings.doors[group * group_size + member]
       if door.is_near(space, u32(@settings.ball_radius)) { return true }
     }
@@ -98,12 +156,31 @@ simd fn History.has_door_near(self, slot: Size, space: Bounds) -> Bool {
 
 // If this is false, no throw inside that space tags anyone, from that slot's frame until the next.
 simd fn History.has_opponent_near(self, slot: Size, thrower: Size, space: Bounds) -> Bool {
+  proved require slot < @timeline.capacity()
+  claim result or every player in 0..@settings.players {
+    player == thrower or not @is_player_near(slot, player, space)
+  }
+
+  claim never panics
+
   (lattice, reach) = (@whereabouts.lattice, @whereabouts.reach_from_spot(slot))
   for group in 0..groups_of(@settings.players) {
+    invariant every player in 0..group * group_size {
+      player == thrower or not @is_player_near(slot, player, space)
+    }
+
     first_player = group * group_size
     spots = @roster.spots_from(slot, first_player)
     var marked = @whereabouts.around(slot, group, space).without(thrower - first_player)
     while marked.pop() is some(member) {
+      invariant every player in first_player..first_player + group_size {
+        if player != thrower and @is_player_near(slot, player, space) {
+          marked.has(player - first_player)
+        }
+      }
+
+      decreases marked.as_number()
+
       if space.is_over(lattice.x_of(spots[member]), lattice.y_of(spots[member]), reach) {
         return true
       }
@@ -116,10 +193,28 @@ simd fn History.has_opponent_near(self, slot: Size, thrower: Size, space: Bounds
 // Judges the stretches between two ages that have no frame between them. Returns none if they all
 // miss.
 simd fn History.follow(self, lob: Lob, arc: Arc, first: Age, last: Age) -> LobVerdict? {
+  spec start = lob.release + first
+
+  proved require @is_tick_of(lob, arc, first, last)
+
+  claim if result is some(verdict) {
+    @is_first_touch(lob, start, verdict)
+  } else {
+    @misses_until(lob, start, lob.release + last)
+  }
+
+  claim never panics
+
   var age: Age = first, from = arc.at(first)
   while age < last {
+    invariant first <= age <= last and from == arc.at(age)
+    invariant age == first or age == last or age % millisecond == 0
+    invariant @misses_until(lob, start, lob.release + age)
+    decreases last - age
+
     (time, next) = (lob.release + age, min(age - age % millisecond + millisecond, last))
     throw = Throw { thrower: lob.thrower, from, to: arc.at(next) }
+    proof stretch_is_thrown(self, lob, arc, first, last, age, next)
     match @judge(time, throw) {
       :tagged(Tag { player, stance, part, distance, is_current }) => {
         point = throw.point_at(distance)
@@ -137,5 +232,11 @@ simd fn History.follow(self, lob: Lob, arc: Arc, first: Age, last: Age) -> LobVe
 }
 
 fn Throw.point_at(self, step: Distance) -> Point {
-  Course.between(@from, @to)?.point_at(step) else panic("it was judged, so it isn't too long")
+  proved require Course.between(@from, @to) is some(path) and step <= path.length
+  claim Course.between(@from, @to) is some(path) and path.is_at(step, result)
+  claim never panics
+
+  course = Course.between(@from, @to) else panic("it was judged, so it isn't too long")
+  proof flight.stays_between_ends(course, @to, step)
+  course.point_at(step)
 }

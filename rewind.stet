@@ -7,7 +7,7 @@
 
 pub module
 
-part lobs, meaning, lemmas/recording, lemmas/blocking, lemmas/tagging
+part lobs, meaning, lemmas/recording, lemmas/blocking, lemmas/tagging, lemmas/lobbing
 
 import masks
 import ./core/arcs { Age, Arc }
@@ -17,6 +17,7 @@ import ./core/door_states { DoorStates }
 import ./core/doors { Doors, Stroke }
 import ./core/flight { Course, Midstep }
 import ./core/floor { FloorMask }
+import ./core/lemmas/arithmetic
 import ./core/lineup { Strip }
 import ./core/members { Member, Members, group_size, groups_of }
 import ./core/poses { Packed, Quantizer, Spot }

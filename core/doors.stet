@@ -138,6 +138,8 @@ pub inline fn Doors.stroke(self, from: Point, to: Point) -> Stroke {
 
 // A stroke with no line, which stands for every throw inside that space.
 pub inline fn Doors.patch(self, space: Bounds) -> Stroke {
+  claim never panics
+
   Stroke {
     low_x: on_chart(@chart.x_of(space.low.x)),
     high_x: on_chart(@chart.x_of(space.high.x)),

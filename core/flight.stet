@@ -55,9 +55,15 @@ pub spec fn Course.leads_to(self, to: Point) -> Bool {
     and is_speed_for(@z, to.z - @from.z, @length)
 }
 
-// The millimeter of the floor that the ball's center is over, after that many steps.
+// The millimeter that the ball's center is in, after that many steps.
 pub spec fn Course.x_at(self, step: Int) -> Int { @from.x + ((@x * step) >> fine_bits) }
 pub spec fn Course.y_at(self, step: Int) -> Int { @from.y + ((@y * step) >> fine_bits) }
+pub spec fn Course.z_at(self, step: Int) -> Int { @from.z + ((@z * step) >> fine_bits) }
+
+// Whether the ball's center rounds down to that point, after that many steps.
+pub spec fn Course.is_at(self, step: Int, point: Point) -> Bool {
+  point.x == @x_at(step) and point.y == @y_at(step) and point.z == @z_at(step)
+}
 
 // Whether a step takes the ball at most a millimeter over the floor.
 pub spec fn Course.is_steady(self) -> Bool { is_no_longer(@x, @y, fine) }

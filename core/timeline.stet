@@ -170,8 +170,19 @@ pub inline fn Timeline.instant_in(self, earlier: Size, time: Time) -> Instant {
   Instant { earlier, later, weight: weight_of(time - start, end - start) }
 }
 
-// The time of the first frame after a moment, whose slot is the one that `slot_at` gives.
-pub inline fn Timeline.next_time(self, slot: Size) -> Time { @times[slot + 1] }
+// The time of the first frame after a moment, whose slot has to be the one that `slot_at` gives.
+pub inline fn Timeline.next_time(self, slot: Size) -> Time {
+  proved require slot < @capacity()
+  claim every time: Int {
+    if @can_rewind_to(time) and time != @now() and slot == @slot_of(@frame_at(time)) {
+      result == @time_after(time)
+    }
+  }
+
+  claim never panics
+
+  @times[slot + 1]
+}
 
 // Why a time that can't be judged is refused.
 fn Timeline.fault_of(self, time: Int) -> BadTime {
@@ -208,6 +219,31 @@ pub spec fn Timeline.instant_at(self, time: Int) -> Instant {
   require @can_rewind_to(time)
 
   @instant_after(@frame_at(time), time)
+}
+
+// Whether there's a frame at just that time.
+pub spec fn Timeline.has_frame_at(self, time: Int) -> Bool {
+  @count > 0 and @time_of(@frame_at(time)) == time
+}
+
+// The time of the first frame after a time that can be judged, or else of the newest.
+pub spec fn Timeline.time_after(self, time: Int) -> Int {
+  if @count == 0 { time } else { @time_of(min(@frame_at(time) + 1, @count - 1)) }
+}
+
+// Every moment until the next frame is made from the same one.
+pub proof fn tick_goes_on(line: Timeline, start: Int, time: Int) {
+  require line.can_rewind_to(start), start <= time < line.time_after(start)
+  claim line.can_rewind_to(time) and line.frame_at(time) == line.frame_at(start)
+  claim time == start or not line.has_frame_at(time)
+}
+
+pub proof fn next_frame_is_later(line: Timeline, time: Int) {
+  spec next = line.time_after(time)
+
+  require line.can_rewind_to(time), time != line.now()
+
+  claim time < next and line.can_rewind_to(next) and line.has_frame_at(next)
 }
 
 // Whether that frame is the last one at or before the time.

@@ -291,6 +291,13 @@ pub inline fn Whereabouts.near(
 
 // The members of a group whom a ball inside that space may touch.
 pub inline fn Whereabouts.around(self, slot: Size, group: Size, space: Bounds) -> Members {
+  proved require slot < @slots(), group < groups_of(@players())
+  claim every member: Member {
+    result.has(member) == @is_around(slot, group * group_size + member, space)
+  }
+
+  claim never panics
+
   @masks[@covers[slot].spell * @groups + group].overlapping(
     @grid.footprint(space.low, space.high, 0)
   )

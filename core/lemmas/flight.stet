@@ -45,6 +45,18 @@ pub proof fn moves_one_way(speed: Int, step: Int, later: Int) {
 pub proof fn stays_between_ends(course: Course, to: Point, step: Int) {
   require course.leads_to(to), 0 <= step <= course.length
   claim Area.around(course.from, to, 0).has(course.x_at(step), course.y_at(step))
+  claim min(course.from.z, to.z) <= course.z_at(step) <= max(course.from.z, to.z)
+}
+
+pub proof fn stays_inside(course: Course, to: Point, step: Int, space: Bounds) {
+  require course.leads_to(to), 0 <= step <= course.length, space.has(course.from), space.has(to)
+  claim space.low.x * fine <= course.from.x * fine + course.x * step <= space.high.x * fine
+  claim space.low.y * fine <= course.from.y * fine + course.y * step <= space.high.y * fine
+  claim space.low.z * fine <= course.from.z * fine + course.z * step <= space.high.z * fine
+
+  moves_one_way(course.x, step, course.length)
+  moves_one_way(course.y, step, course.length)
+  moves_one_way(course.z, step, course.length)
 }
 
 proof fn one_axis_is_enough(

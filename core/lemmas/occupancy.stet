@@ -58,3 +58,25 @@ pub proof fn course_is_found(
   )
   unfold masks.covers(grid, member, area)
 }
+
+pub proof fn place_is_found(
+  masks: Occupancy,
+  grid: Grid,
+  member: Member,
+  area: Area,
+  space: Bounds,
+  x: Int,
+  y: Int,
+) {
+  spec under = Area.around(space.low, space.high, 0)
+
+  require masks.covers(grid, member, area), area.has(x, y), under.has(x, y)
+
+  claim masks.overlapping(grid.footprint(space.low, space.high, 0)).has(member)
+
+  columns_keep_order(grid.x, area.low_x, under.high_x)
+  columns_keep_order(grid.x, under.low_x, area.high_x)
+  columns_keep_order(grid.y, area.low_y, under.high_y)
+  columns_keep_order(grid.y, under.low_y, area.high_y)
+  unfold masks.covers(grid, member, area)
+}

@@ -200,3 +200,40 @@ pub proof fn met_player_is_on_floor(
   (mask, x, y) = (places.floors[places.covers[slot].spell], course.x_at(step), course.y_at(step))
   floor.stretch_is_found(mask, places.floor, under_ball(course, step), course.from, to, x, y)
 }
+
+// Whether what's marked for a player overlaps the floor under that space.
+pub spec fn Whereabouts.is_around(self, slot: Int, player: Int, space: Bounds) -> Bool {
+  opaque
+  @covers.get(slot) is some(cover)
+    and player >= 0
+    and @masks_of(cover.spell, player / group_size)
+      .overlapping(@grid.footprint(space.low, space.high, 0))
+      .has(player % group_size)
+}
+
+pub proof fn met_player_is_around(
+  places: Whereabouts,
+  slot: Size,
+  player: Int,
+  course: Course,
+  step: Int,
+  space: Bounds,
+) {
+  spec (x, y) = (course.x_at(step), course.y_at(step))
+
+  require places.may_meet(slot, player, course, step), slot < places.slots()
+  require Area.around(space.low, space.high, 0).has(x, y)
+
+  claim places.is_around(slot, player, space)
+
+  masks = places.masks_of(places.covers[slot].spell, player / group_size)
+  occupancy.place_is_found(
+    masks,
+    places.grid,
+    player % group_size,
+    under_ball(course, step),
+    space,
+    x,
+    y,
+  )
+}
