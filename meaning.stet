@@ -247,3 +247,12 @@ internal spec fn History.can_follow(self, lob: Lob, time: Int) -> Bool {
     and lob.is_within_limits()
     and lob.release <= time < lob.end()
 }
+
+// Whether two verdicts are the same, but for whether a tag is current.
+internal spec fn LobVerdict.ends_as(self, other: LobVerdict) -> Bool {
+  if self is :tagged(tag) and other is :tagged(other_tag) {
+    LobTag { ..tag, is_current: other_tag.is_current } == other_tag
+  } else {
+    self == other
+  }
+}

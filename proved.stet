@@ -3,7 +3,7 @@
 import ./core/flight { Course, Midstep }
 import ./core/poses
 import ./core/roster { in_play }
-import ./rewind { History, Player, Point, Throw }
+import ./rewind { History, Lob, Player, Point, Throw }
 
 pub data Frame { time: rewind.Time, players: List<Player?>, closed: List<Bool> }
 
@@ -327,4 +327,33 @@ pub fn the_doors_stay_put(edit history: History, frame: Frame, door: Size, time:
   before = history.was_closed(time, door)
   history.record(frame.time, frame.players, frame.closed)
   history.was_closed(time, door) == before
+}
+
+// My lob ends the same way, at the same time and point, whether it's judged all at once or after
+// each frame. The first is only possible while the time that it's asked from can still be judged.
+pub fn a_lob_ends_the_same_way_bit_by_bit(
+  edit history: History,
+  later: [Frame],
+  time: Int,
+  lob: Lob,
+) -> ProofOnly<Bool> {
+  claim if succeeds { result }
+
+  var verdict = history.judge_lob(time, lob)
+  if verdict is :refused(_) { return proof_only(true) }
+
+  for frame in later {
+    invariant history.now() is some(now) and time <= now
+    invariant history.judge_lob(time, lob) is :refused(:bad_time(_))
+      or (history.can_follow(lob, time) and verdict.ends_as(history.judge_lob(time, lob)))
+
+    spec before = history
+    history.record(frame.time, frame.players, frame.closed)
+    proof rewind.past_is_kept(before, history)
+    proof rewind.lob_goes_on(before, history, time, lob, verdict)
+    if verdict is :still_flying(newest) { verdict = history.judge_lob(newest, lob) }
+  }
+
+  at_once = history.judge_lob(time, lob)
+  proof_only(at_once is :refused(:bad_time(_)) or verdict.ends_as(at_once))
 }

@@ -7,7 +7,13 @@
 
 pub module
 
-part lobs, meaning, lemmas/recording, lemmas/blocking, lemmas/tagging, lemmas/lobbing
+part lobs
+part meaning
+part lemmas/recording
+part lemmas/blocking
+part lemmas/tagging
+part lemmas/lobbing
+part lemmas/resuming
 
 import masks
 import ./core/arcs { Age, Arc }
@@ -202,6 +208,7 @@ pub fn History.record(
 
   claim if succeeds { @has_stays_after(old self, time) }
   claim if succeeds { @is_next_after(old self, players) }
+  claim if succeeds { @has_slots_of(old self) }
   claim never allocates
   claim never panics
 
