@@ -60,6 +60,7 @@ internal spec fn History.is_closed_at(self, time: Int, door: Int) -> Bool {
 }
 
 internal spec fn History.arena(self) -> Bounds { @settings.arena }
+internal spec fn History.ball_radius(self) -> Int { @settings.ball_radius }
 internal spec fn History.door_spaces(self) -> [Bounds] { @settings.doors }
 
 // Whether the ball touches the space of that door, at that step of its course.

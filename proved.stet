@@ -357,3 +357,31 @@ pub fn a_lob_ends_the_same_way_bit_by_bit(
   at_once = history.judge_lob(time, lob)
   proof_only(at_once is :refused(:bad_time(_)) or verdict.ends_as(at_once))
 }
+
+// However its flight is cut up, a lob doesn't pass through a closed door. If the ball's center is
+// in one at any microsecond that was followed, it has been stopped by then. Rounding can take a
+// ball with a radius under 4 mm past a door's very edge.
+pub fn no_lob_passes_through_a_door(
+  history: History,
+  time: Int,
+  lob: Lob,
+  door: Size,
+  moment: Int,
+) -> ProofOnly<Bool> {
+  claim result
+
+  verdict = history.judge_lob(time, lob)
+  if verdict is :refused(_) { return proof_only(true) }
+
+  spec is_in_door = history.ball_radius() >= 4
+    and history.now() is some(now)
+    and time <= moment < min(lob.end(), now)
+    and history.door_spaces().get(door) is some(space)
+    and space.has(lob.center_at(moment))
+    and history.is_closed_at(moment, door)
+  proof if is_in_door {
+    rewind.door_stops_a_stretch(history, lob, time, door, moment)
+  }
+
+  proof_only(not is_in_door or (verdict.touch_time() is some(touch) and touch <= moment))
+}

@@ -2,7 +2,7 @@
 
 part lemmas/arcs
 
-import ./lemmas/arithmetic { product_is_bounded }
+import ./lemmas/arithmetic { is_near_line, product_is_bounded }
 import ./space { Bounds, Point }
 
 // In millimeters a second.

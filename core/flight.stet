@@ -7,7 +7,9 @@ import math { tau }
 
 part lemmas/flight, lemmas/turning
 
-import ./lemmas/arithmetic { is_no_longer, length_is_bounded, lengths_add_up }
+import ./lemmas/arithmetic {
+  factor_cancels, is_near_line, is_no_longer, length_is_bounded, lengths_add_up, product_is_bounded,
+}
 import ./poses { Heading, headings }
 import ./space { Area, Bounds, Point }
 

@@ -175,3 +175,64 @@ proof fn clear_tick_misses(
     clear_stretch_misses(history, slot, lob, arc, first, last, time - lob.release)
   }
 }
+
+// When the stretch that has that moment begins.
+internal spec fn History.stretch_start(self, lob: Lob, first: Int, moment: Int) -> Int {
+  last_frame = if @timeline.count > 0 { @timeline.time_of(@timeline.frame_at(moment)) } else { 0 }
+  max(first, max(last_frame, moment - (moment - lob.release).floor_mod(1000)))
+}
+
+proof fn moment_is_in_a_stretch(history: History, lob: Lob, first: Int, moment: Int) {
+  spec start = history.stretch_start(lob, first, moment)
+  spec times = history.timeline
+
+  require history.can_follow(lob, first)
+  require history.now() is some(now) and first <= moment < min(lob.end(), now)
+
+  claim history.begins_stretch(lob, first, start) and history.can_follow(lob, start)
+  claim start <= moment < history.stretch_end(lob, start)
+  claim times.frame_at(start) == times.frame_at(moment)
+
+  prove times.is_last_by(times.frame_at(moment), start)
+  prove times.frame_at(start) == times.frame_at(moment)
+}
+
+internal proof fn door_stops_a_stretch(
+  history: History,
+  lob: Lob,
+  first: Int,
+  door: Size,
+  moment: Int,
+) {
+  spec start = history.stretch_start(lob, first, moment)
+
+  require history.can_follow(lob, first), history.settings.ball_radius >= 4
+  require history.now() is some(now) and first <= moment < min(lob.end(), now)
+  require door < history.settings.doors.size, history.is_closed_at(moment, door)
+  require history.settings.doors[door].has(lob.center_at(moment))
+
+  claim history.begins_stretch(lob, first, start) and 0 <= start <= moment
+  claim not history.stretch_misses(lob, start)
+
+  moment_is_in_a_stretch(history, lob, first, moment)
+  stretch_is_judged(history, lob, start)
+  (throw, end) = (history.stretch_at(lob, start), history.stretch_end(lob, start))
+  if Course.between(throw.from, throw.to) is some(course) {
+    arcs.stretch_is_short(lob, start, end)
+    arcs.ball_is_near_chord(lob, start, moment, end)
+    (box, radius) = (history.settings.doors[door], history.settings.ball_radius)
+    (done, whole) = (moment - start, end - start)
+    step = done * course.length / whole
+    flight.near_point_is_touched(
+      course,
+      throw.to,
+      lob.center_at(moment),
+      done,
+      whole,
+      step,
+      box,
+      radius,
+    )
+    prove history.hits_door(start, course, door, step)
+  }
+}

@@ -80,3 +80,54 @@ proof fn height_is_between(drift: Drift, gravity: Gravity, first: Age, age: Age,
 
   rise_is_between(drift.speed, gravity, first, age, last)
 }
+
+proof fn place_is_near_chord(
+  start: Int,
+  speed: Int,
+  gravity: Gravity,
+  first: Age,
+  age: Age,
+  last: Age,
+) {
+  spec (from, to) = (flown_to(start, speed, gravity, first), flown_to(start, speed, gravity, last))
+  spec place = flown_to(start, speed, gravity, age)
+  spec (done, whole) = (age - first, last - first)
+
+  require first <= age < last <= first + 1000
+
+  claim is_near_line(place, from, to, done, whole)
+
+  unit = 2_000_000_000_000
+  (low, middle, high) =
+    (rise_by(speed, gravity, first), rise_by(speed, gravity, age), rise_by(speed, gravity, last))
+  bulge = gravity * done * (whole - done)
+  prove (middle - low - bulge) * whole == (high - low) * done
+  product_is_bounded(done, 1000, whole - done, 1000)
+  product_is_bounded(gravity, 50_000, done * (whole - done), 1_000_000)
+
+  // These are what rounding takes off each of the three.
+  (a, b, c) =
+    (low - (from - start) * unit, middle - (place - start) * unit, high - (to - start) * unit)
+  prove 0 <= a < unit and 0 <= b < unit and 0 <= c < unit
+  prove ((place - from) * whole - (to - from) * done) * unit
+    == a * (whole - done) + c * done + (bulge - b) * whole
+  prove 0 <= a * (whole - done) <= unit * (whole - done)
+  prove 0 <= c * done <= unit * done
+  product_is_bounded(bulge, 50_000_000_000, whole, whole)
+  prove 0 <= b * whole <= unit * whole
+}
+
+pub proof fn ball_is_near_chord(lob: Lob, start: Int, time: Int, end: Int) {
+  spec (from, center, to) = (lob.center_at(start), lob.center_at(time), lob.center_at(end))
+
+  require lob.is_within_limits(), lob.release <= start <= time < end <= min(start + 1000, lob.end())
+
+  claim is_near_line(center.x, from.x, to.x, time - start, end - start)
+  claim is_near_line(center.y, from.y, to.y, time - start, end - start)
+  claim is_near_line(center.z, from.z, to.z, time - start, end - start)
+
+  (first, age, last) = (start - lob.release, time - lob.release, end - lob.release)
+  place_is_near_chord(lob.start.x, lob.velocity.x, 0, first, age, last)
+  place_is_near_chord(lob.start.y, lob.velocity.y, 0, first, age, last)
+  place_is_near_chord(lob.start.z, lob.velocity.z, lob.gravity, first, age, last)
+}

@@ -70,3 +70,8 @@ pub proof fn sides_are_bounded(x: Int, y: Int, length: Int) {
   require is_no_longer(x, y, length)
   claim -length <= x <= length and -length <= y <= length
 }
+
+// Whether a number is within 1.1 of the one that's `done` out of `whole` of the way between two.
+pub spec fn is_near_line(place: Int, from: Int, to: Int, done: Int, whole: Int) -> Bool {
+  -11 * whole <= 10 * ((place - from) * whole - (to - from) * done) <= 11 * whole
+}

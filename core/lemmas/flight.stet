@@ -105,3 +105,65 @@ pub proof fn entering_touches(path: Flight, box: Bounds, radius: Radius, point: 
   nearest_step_is_close(path.y, box.low.y, box.high.y, point)
   nearest_step_is_close(path.z, box.low.z, box.high.z, point)
 }
+
+// The last step before a point of the line is at most a millimeter from it.
+proof fn step_is_near(
+  from: Int,
+  to: Int,
+  speed: Speed,
+  length: Int,
+  place: Int,
+  done: Int,
+  whole: Int,
+  step: Int,
+) {
+  spec gap = (from - place) * fine + speed * step
+
+  require 0 <= length <= 2000, is_speed_for(speed, to - from, length)
+  require 0 <= done < whole, is_near_line(place, from, to, done, whole)
+  require 0 <= done * length - step * whole < whole
+
+  claim -9 * fine <= 4 * gap <= 9 * fine
+
+  (lag, short_by) = (done * length - step * whole, (to - from) * fine - speed * length)
+  product_is_bounded(speed, fine, lag, whole)
+  product_is_bounded(short_by, 2000, done, whole)
+  prove gap * whole
+    == ((to - from) * done - (place - from) * whole) * fine - speed * lag - short_by * done
+  factor_cancels(4 * gap, 9 * fine, whole)
+  factor_cancels(-9 * fine, 4 * gap, whole)
+}
+
+pub proof fn near_point_is_touched(
+  course: Course,
+  to: Point,
+  point: Point,
+  done: Int,
+  whole: Int,
+  step: Int,
+  box: Bounds,
+  radius: Radius,
+) {
+  spec from = course.from
+
+  require course.leads_to(to), from.is_within(1000, to), box.has(point), radius >= 4
+  require 0 <= done < whole, step == done * course.length / whole
+  require is_near_line(point.x, from.x, to.x, done, whole)
+  require is_near_line(point.y, from.y, to.y, done, whole)
+  require is_near_line(point.z, from.z, to.z, done, whole)
+
+  claim 0 <= step <= course.length and course.flight().touches(box, radius, step)
+
+  prove from.squared_distance_to(to) <= 3_000_000
+  prove course.length <= 2000
+  step_is_near(from.x, to.x, course.x, course.length, point.x, done, whole, step)
+  step_is_near(from.y, to.y, course.y, course.length, point.y, done, whole, step)
+  step_is_near(from.z, to.z, course.z, course.length, point.z, done, whole, step)
+  path = course.flight()
+  x = path.x.outside(step, box.low.x, box.high.x)
+  y = path.y.outside(step, box.low.y, box.high.y)
+  z = path.z.outside(step, box.low.z, box.high.z)
+  product_is_bounded(x, 9 * fine / 4, x, 9 * fine / 4)
+  product_is_bounded(y, 9 * fine / 4, y, 9 * fine / 4)
+  product_is_bounded(z, 9 * fine / 4, z, 9 * fine / 4)
+}
