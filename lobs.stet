@@ -94,6 +94,8 @@ pub simd fn History.judge_lob(self, time: Int, lob: Lob) -> LobVerdict {
     invariant time <= lob.release + age and age <= arc.duration
     invariant @timeline.can_rewind_to(lob.release + age)
     invariant lob.release + age == time or age == arc.duration or @is_cut(lob, lob.release + age)
+
+    // Every stretch so far has missed.
     invariant @misses_until(lob, time, lob.release + age)
     decreases arc.duration - age
 
@@ -102,7 +104,6 @@ pub simd fn History.judge_lob(self, time: Int, lob: Lob) -> LobVerdict {
     slot = @timeline.slot_at(start) catch _ { panic("it's between two times that can be judged") }
     proof timeline.next_frame_is_later(@timeline, start)
     tick_end = age + min(@timeline.next_time(slot) - start, arc.duration - age)
-    prove @is_tick_of(lob, arc, age, tick_end)
 
     // Most ticks of a flight are far from everything.
     space = arc.bounds(age, tick_end)
@@ -127,8 +128,6 @@ simd fn History.has_door_near(self, slot: Size, space: Bounds) -> Bool {
   patch = @doors.patch(space)
   prove every door in 0..@settings.doors.size {
     if @is_door_near(slot, door, space) { @doors.is_crossed(patch, door) }
-  } by {
-    doors.near_door_is_crossed(@doors, @settings.doors, @settings.ball_radius, space, door)
   }
 
   for group in 0..@doors.group_count() {
@@ -237,6 +236,5 @@ fn Throw.point_at(self, step: Distance) -> Point {
   claim never panics
 
   course = Course.between(@from, @to) else panic("it was judged, so it isn't too long")
-  proof flight.stays_between_ends(course, @to, step)
   course.point_at(step)
 }

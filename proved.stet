@@ -343,6 +343,7 @@ pub fn a_lob_ends_the_same_way_bit_by_bit(
   if verdict is :refused(_) { return proof_only(true) }
 
   for frame in later {
+    // After each frame, the verdict so far is the one that judging it all at once would give.
     invariant history.now() is some(now) and time <= now
     invariant history.judge_lob(time, lob) is :refused(:bad_time(_))
       or (history.can_follow(lob, time) and verdict.ends_as(history.judge_lob(time, lob)))

@@ -107,6 +107,7 @@ pub inline fn Arc.bounds(self, first: Age, last: Age) -> Bounds {
   claim every age: Age {
     if first <= age <= last { result.has(@at(age)) }
   } by {
+    // The ball moves one way over the floor, and only its height can turn back.
     drift_is_between(@x, first, age, last)
     drift_is_between(@y, first, age, last)
     height_is_between(@z, @gravity, first, age, last)

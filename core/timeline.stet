@@ -231,13 +231,6 @@ pub spec fn Timeline.time_after(self, time: Int) -> Int {
   if @count == 0 { time } else { @time_of(min(@frame_at(time) + 1, @count - 1)) }
 }
 
-// Every moment until the next frame is made from the same one.
-pub proof fn tick_goes_on(line: Timeline, start: Int, time: Int) {
-  require line.can_rewind_to(start), start <= time < line.time_after(start)
-  claim line.can_rewind_to(time) and line.frame_at(time) == line.frame_at(start)
-  claim time == start or not line.has_frame_at(time)
-}
-
 pub proof fn next_frame_is_later(line: Timeline, time: Int) {
   spec next = line.time_after(time)
 

@@ -103,7 +103,6 @@ internal proof fn stretch_is_judged(history: History, lob: Lob, time: Time) {
   claim history.judge(time, throw) is not :refused(_)
   claim Course.between(throw.from, throw.to) is not none
 
-  timeline.next_frame_is_later(history.timeline, time)
   arcs.stretch_is_short(lob, time, history.stretch_end(lob, time))
   prove Course.between(throw.from, throw.to) is not none
 }
@@ -127,11 +126,8 @@ proof fn stretch_is_thrown(
   claim history.timeline.frame_at(time) == history.timeline.frame_at(lob.release + first)
   claim history.stretch_at(lob, time) == throw
   claim history.judge(time, throw) is not :refused(_)
-  claim every moment in time + 1..lob.release + next { not history.is_cut(lob, moment) } by {
-    timeline.tick_goes_on(history.timeline, lob.release + first, moment)
-  }
+  claim every moment in time + 1..lob.release + next { not history.is_cut(lob, moment) }
 
-  timeline.tick_goes_on(history.timeline, lob.release + first, time)
   arcs.arc_follows_lob(lob, arc, age)
   arcs.arc_follows_lob(lob, arc, next)
   stretch_is_judged(history, lob, time)
@@ -192,9 +188,6 @@ proof fn moment_is_in_a_stretch(history: History, lob: Lob, first: Int, moment: 
   claim history.begins_stretch(lob, first, start) and history.can_follow(lob, start)
   claim start <= moment < history.stretch_end(lob, start)
   claim times.frame_at(start) == times.frame_at(moment)
-
-  prove times.is_last_by(times.frame_at(moment), start)
-  prove times.frame_at(start) == times.frame_at(moment)
 }
 
 internal proof fn door_stops_a_stretch(

@@ -91,7 +91,6 @@ internal proof fn past_is_kept(before: History, after: History) {
   claim after.has_past_of(before)
 
   if before.now() is some(end) {
-    prove end == after.timeline.time_of(after.timeline.count - 2)
     prove every time: Time {
       if time < end and after.timeline.can_rewind_to(time) { after.agrees_with(before, time) }
     } by {
@@ -169,10 +168,6 @@ proof fn lob_resumes(history: History, lob: Lob, time: Time, cut: Time) {
   require history.is_cut(lob, cut), history.misses_until(lob, time, cut)
 
   claim rest.ends_as(whole)
-
-  if whole.touch_time() is some(touch) and rest.touch_time() == touch {
-    stretch_ends_the_same(history, history, lob, touch, rest, whole)
-  }
 }
 
 proof fn stretches_stay_put(before: History, after: History, lob: Lob, first: Time, end: Time) {

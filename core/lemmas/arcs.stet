@@ -14,7 +14,7 @@ pub proof fn stretch_is_short(lob: Lob, start: Int, end: Int) {
 
   (first, last) = (start - lob.release, end - lob.release)
   move_is_short(lob.start.x, lob.velocity.x, 0, first, last)
-  move_is_short(lob.start.y, lob.velocity.y, 0, first, last)
+  move_is_short(lob.start.y, lob.velocity.y, 0, first, last)  // The same goes for each axis.
   move_is_short(lob.start.z, lob.velocity.z, lob.gravity, first, last)
 }
 
@@ -23,13 +23,6 @@ proof fn move_is_short(start: Int, speed: Speed, gravity: Gravity, first: Age, l
   claim -1000
     <= flown_to(start, speed, gravity, last) - flown_to(start, speed, gravity, first)
     <= 1000
-
-  product_is_bounded(
-    last - first,
-    1000,
-    2_000_000 * speed - gravity * (first + last),
-    1_200_000_000_000,
-  )
 }
 
 proof fn drift_is_between(drift: Drift, first: Age, age: Age, last: Age) {
@@ -101,16 +94,12 @@ proof fn place_is_near_chord(
   (low, middle, high) =
     (rise_by(speed, gravity, first), rise_by(speed, gravity, age), rise_by(speed, gravity, last))
   bulge = gravity * done * (whole - done)
-  prove (middle - low - bulge) * whole == (high - low) * done
-  product_is_bounded(done, 1000, whole - done, 1000)
-  product_is_bounded(gravity, 50_000, done * (whole - done), 1_000_000)
 
   // These are what rounding takes off each of the three.
   (a, b, c) =
     (low - (from - start) * unit, middle - (place - start) * unit, high - (to - start) * unit)
-  prove 0 <= a < unit and 0 <= b < unit and 0 <= c < unit
   prove ((place - from) * whole - (to - from) * done) * unit
-    == a * (whole - done) + c * done + (bulge - b) * whole
+    == a * (whole - done) + c * done + (bulge - b) * whole  // The gap is only those and the bulge.
   prove 0 <= a * (whole - done) <= unit * (whole - done)
   prove 0 <= c * done <= unit * done
   product_is_bounded(bulge, 50_000_000_000, whole, whole)

@@ -296,18 +296,3 @@ pub proof fn touched_door_is_crossed(
 
   touched_outline_is_crossed(doors.chart, stroke, boxes[door], radius, course, to, step)
 }
-
-pub proof fn near_door_is_crossed(
-  doors: Doors,
-  boxes: [Bounds],
-  radius: Radius,
-  space: Bounds,
-  door: Int,
-) {
-  require doors.are_drawn_for(boxes, radius), 0 <= door < boxes.size
-  claim if boxes[door].is_near(space, u32(radius)) { doors.is_crossed(doors.patch(space), door) }
-
-  if boxes[door].is_near(space, u32(radius)) {
-    prove doors.patch(space).crosses(doors.chart.outline_of(boxes[door], radius))
-  }
-}

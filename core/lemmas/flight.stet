@@ -45,7 +45,6 @@ pub proof fn moves_one_way(speed: Int, step: Int, later: Int) {
 pub proof fn stays_between_ends(course: Course, to: Point, step: Int) {
   require course.leads_to(to), 0 <= step <= course.length
   claim Area.around(course.from, to, 0).has(course.x_at(step), course.y_at(step))
-  claim min(course.from.z, to.z) <= course.z_at(step) <= max(course.from.z, to.z)
 }
 
 pub proof fn stays_inside(course: Course, to: Point, step: Int, space: Bounds) {
@@ -53,10 +52,6 @@ pub proof fn stays_inside(course: Course, to: Point, step: Int, space: Bounds) {
   claim space.low.x * fine <= course.from.x * fine + course.x * step <= space.high.x * fine
   claim space.low.y * fine <= course.from.y * fine + course.y * step <= space.high.y * fine
   claim space.low.z * fine <= course.from.z * fine + course.z * step <= space.high.z * fine
-
-  moves_one_way(course.x, step, course.length)
-  moves_one_way(course.y, step, course.length)
-  moves_one_way(course.z, step, course.length)
 }
 
 proof fn one_axis_is_enough(
@@ -125,13 +120,7 @@ proof fn step_is_near(
 
   claim -9 * fine <= 4 * gap <= 9 * fine
 
-  (lag, short_by) = (done * length - step * whole, (to - from) * fine - speed * length)
-  product_is_bounded(speed, fine, lag, whole)
-  product_is_bounded(short_by, 2000, done, whole)
-  prove gap * whole
-    == ((to - from) * done - (place - from) * whole) * fine - speed * lag - short_by * done
-  factor_cancels(4 * gap, 9 * fine, whole)
-  factor_cancels(-9 * fine, 4 * gap, whole)
+  product_is_bounded(speed, fine, done * length - step * whole, whole)
 }
 
 pub proof fn near_point_is_touched(
@@ -155,7 +144,6 @@ pub proof fn near_point_is_touched(
   claim 0 <= step <= course.length and course.flight().touches(box, radius, step)
 
   prove from.squared_distance_to(to) <= 3_000_000
-  prove course.length <= 2000
   step_is_near(from.x, to.x, course.x, course.length, point.x, done, whole, step)
   step_is_near(from.y, to.y, course.y, course.length, point.y, done, whole, step)
   step_is_near(from.z, to.z, course.z, course.length, point.z, done, whole, step)

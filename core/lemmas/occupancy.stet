@@ -74,6 +74,7 @@ pub proof fn place_is_found(
 
   claim masks.overlapping(grid.footprint(space.low, space.high, 0)).has(member)
 
+  // Two runs that share a place each start in no later column than the other ends in.
   columns_keep_order(grid.x, area.low_x, under.high_x)
   columns_keep_order(grid.x, under.low_x, area.high_x)
   columns_keep_order(grid.y, area.low_y, under.high_y)
