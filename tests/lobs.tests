@@ -183,3 +183,30 @@ test "a lob is judged up to the clock's last moment, though it ends after that" 
   expect verdict(history, Lob { ..usual, release: end - 387_500 })
     == "tagged player 1 on part 0 at {end - 500} us, at (7745, 0, 1400)"
 }
+
+test "the longest lob is followed to its very last stretch" {
+  var history = History(Settings { ..hall(), rewind_limit: 10_000_000 })
+  for time in [0, 10_000_000] {
+    history.record(time, [player(0, 0), player(8000, 0)], [false])
+  }
+
+  slow = Lob {
+    ..usual,
+    start: at(-2254, 0, 1400),
+    velocity: velocity(1000, 0, 0),
+    duration: 10_000_000,
+  }
+
+  expect verdict(history, slow) == "tagged player 1 on part 0 at 9998000 us, at (7745, 0, 1400)"
+  expect verdict(history, Lob { ..slow, start: at(-2255, 0, 1400) })
+    == "tagged player 1 on part 0 at 9999000 us, at (7745, 0, 1400)"
+  expect verdict(history, Lob { ..slow, start: at(-2256, 0, 1400) }) == "missed"
+}
+
+test "a lob can't be followed across a gap between frames that's longer than the rewind limit" {
+  var history = History(Settings { ..hall(), rewind_limit: 150_000 })
+  history.record(0, [player(0, 0), player(8000, 0)], [false])
+  expect verdict(history) == "still flying at 0 us"
+  history.record(150_001, [player(0, 0), player(8000, 0)], [false])
+  expect verdict(history) == "refused: the time is beyond the rewind limit"
+}
