@@ -22,6 +22,7 @@ None.
 - A throw is one straight line, judged at one moment. A slow or arcing ball is a lob, which is cut at every whole millisecond after its release and at every frame's time. Each stretch is judged as a throw at the moment when it begins, and the first that doesn't miss decides.
 - A lob is only judged from the time that it's asked about, so whatever it touched before then doesn't count. Its release may be older than the rewind limit or the ring.
 - No stretch begins at the newest frame's time, so a lob that's asked about from then is still flying, whatever it's touching.
+- A lob whose time to ask from has passed beyond the rewind limit or the ring is refused, even if that's only because the frames were far apart. It isn't picked up from a later time.
 - A lob passes through whoever has its thrower's number, for its whole flight.
 - The ball never flies beyond `to`, and may stop just short, so a game aims a few millimeters past.
 - The game checks who is throwing, and from where. The throw needn't start at the thrower.

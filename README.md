@@ -1,5 +1,5 @@
 # rewind
-A Stet package that keeps the last few seconds of a game's player poses and door states, so that the server can judge each throw as its player saw it. You record a frame every tick. Given a claimed time and a throw, it says who was tagged, which door was in the way, that the throw missed, or why the claim was refused.
+A Stet package that keeps the last few seconds of a game's player poses and door states, so that the server can judge each throw as its player saw it. You record a frame every tick. Given a claimed time and a throw, it says who was tagged, which door was in the way, that the throw missed, or why the claim was refused. It does the same for a [lob](#lobs), which is a ball that takes time and arcs.
 
 Add it to your program with `stet add PATH/TO/THIS/FOLDER game/rewind`. Lengths are in millimeters with z up, and times are in microseconds on the server's clock.
 
@@ -45,6 +45,7 @@ demo/main.stet is a longer example. Build it with `stet build demo/main.stet -o 
 | `History(settings)` | Allocates the ring. It fails if a box is flat or inside out, or the stances or a door's thickness are beyond the limits below. |
 | `record(time, players, closed)` | Adds a frame, in place of the oldest. A player whose feet are outside the arena is recorded as none. It returns a `LeftOut`, with the `count` of those and the `lowest` of their numbers, if there are any. It fails if the time isn't later than the last, a list has the wrong size, or any player has an unknown stance, even one who is outside. |
 | `judge(time, throw)` | Returns `:tagged(tag)`, `:blocked(block)`, `:missed` or `:refused(reason)`. It only reads, so threads can share a history, as with `parallel.map`. |
+| `judge_lob(time, lob)` | Follows a lob from that time, and returns one of the same four kinds of verdict, or `:still_flying(now)`. It only reads too. |
 | `pose_at(time, player)`, `was_closed(time, door)` | Return what `judge` would see at that time. |
 | `now()` | Returns the newest frame's time. |
 
@@ -55,8 +56,67 @@ Your server has five jobs of its own:
 - **Check who is throwing, and from where.** Take `thrower` from the connection. Any time and any points are safe to pass, but a client could claim to throw from the far side of a door.
 - **Decide what a tag is worth.** It may name a teammate. Look at `is_current` too, which is true exactly if every frame, from the last one at or before the claimed time up to the newest, has that player in play with the same generation. Otherwise they have left, jumped, strayed outside the arena or been replaced since, and the tag prints with ", no longer current". A respawn only counts once you've recorded it, so two claims in one tick can both be current.
 
+## Lobs
+A lob has a release time, a start, a velocity in mm/s, a downward gravity in mm/s², and a duration. The history remembers nothing about lobs, so keep each one with the time to ask from. That's its release at first, and then the time at which it was still flying.
+
+```stet
+import game/rewind { Bounds, History, Lob, Player, Point, Pose, Settings, Velocity }
+
+fn at(x: i32, y: i32, z: i32) -> Point { Point { x, y, z } }
+
+fn standing(x: i32, y: i32) -> Player? {
+  Player { pose: Pose { position: at(x, y, 0) }, generation: 0 }
+}
+
+fn main() {
+  floor = Bounds { low: at(-9000, -9000, -100), high: at(9000, 9000, 0) }
+  var history = History(Settings {
+    arena: Bounds { low: at(-9000, -9000, 0), high: at(9000, 9000, 4000) },
+    players: 2,
+    stances: [[Bounds { low: at(-150, -250, 0), high: at(150, 250, 1800) }]],
+    doors: [floor],
+    ball_radius: 105,
+    frames: 64,
+    rewind_limit: 1_000_000,
+  })
+
+  lob = Lob {
+    thrower: 0,
+    release: 0,
+    start: at(0, 0, 1400),
+    velocity: Velocity { x: 8000, y: 0, z: 2000 },
+    gravity: 9810,
+    duration: 3_000_000,
+  }
+
+  // The ball falls short of player 1.
+  var from = lob.release
+  for tick in 0..=15 {
+    history.record(tick * 200_000, [standing(0, 0), standing(8000, 0)], closed: [true])
+    verdict = history.judge_lob(from, lob)
+    Console.print("{verdict}")
+    :still_flying(now) = verdict else break
+    from = now
+  }
+}
+```
+```text
+still flying at 0 us
+still flying at 200000 us
+still flying at 400000 us
+still flying at 600000 us
+blocked by door 0 at 756000 us, at (6052, 0, 105)
+```
+The flight is followed to its end, or to the newest frame if that comes sooner. It's cut at every whole millisecond after the release and at every frame's time, and each stretch is judged as a straight throw at the moment when it begins. The first that doesn't miss decides. A tag or a block has that stretch's `time`, and the `point` where the ball's center was, rounded down. A tag's `is_current` counts from that time.
+
+- **Only a door stops a ball,** so add the floor as one that's always closed, and make it reach as far as a ball can fly. It blocks straight throws too.
+- **Keep the time to ask from yourself.** Nothing before it is judged, so a client who chose it could skip a door. Check the thrower and the start as you would for a throw, and that the velocity and the gravity are your game's.
+- **Ask again before that time is too old.** It's refused just as a throw's is, once it's beyond the rewind limit or the ring, though the release itself can be older. So a gap between two frames that's longer than the rewind limit loses every lob in the air.
+
 ## Precision and limits
 - The ball is round, with a radius of up to 1 m. A radius of 0 counts as 1 mm. A throw is a straight line of up to 1 km, followed in steps of at most a millimeter. A body has up to 16 stances, each with any number of boxes within 1 km of the feet along each axis. There can be any number of players and doors.
+- A lob starts within ±2,000,000,000 mm and moves at up to ±100,000 mm/s along each axis. Its gravity is from 0 to 50,000 mm/s², and it lasts from 1 µs to 10 s. Any other is refused.
+- Each end of a lob's stretch is exact, and then rounded down to a millimeter. Players stand still during a stretch, so a runner at 10 m/s can be up to 10 mm behind, and a graze that lasts under a millisecond can be missed.
 - A pose takes 8 bytes. Positions are exact along a side of up to 65.5 m, and on a longer side are within 1/65,536 of its length. A yaw is kept to 1/1024 of a turn.
 - Recording and judging use only integers. Rounding can shift a box against the ball by about 3 mm on top of that, and by 1/65,536 of how far the player moved in that tick.
 - Along each of x, y and z, every door must be thicker than 1/65,536 of the arena's side along that axis, or the settings are refused with "door N is too thin for the arena". That's at least 1 mm along a side of up to 65.5 m, and 31 mm along one of 2 km.
@@ -77,8 +137,12 @@ bench/main.stet keeps the same 3 s for matches of other sizes, with each claim a
 
 Most of the speed comes from passing over players who are far from a throw. A player who leaps across the arena without a new `generation` could be anywhere along the leap, which makes the claims of that tick several times slower.
 
+bench/lobs.stet puts a floor under the busy match, and keeps 5,000 lobs in the air. Following them all through a tick of 7.8 ms takes 1.0 ms, or 200 ns each, and 250 ns with only AVX2. A new lob that's 20 to 250 ms late takes 4 µs to catch up. These times are for a slower machine, a 2.1 GHz Xeon on which the 5,000 straight claims take 0.8 ms.
+
+A lob passes over each tick in which it's far from every closed door and, seen from above, every opponent. Any other tick costs a throw for each millisecond. So one call can cost as much as 10,000 throws and one more for each frame, or fewer if the rewind limit is under 10 s. A ball that hangs over 128 players, all on one spot, takes 17 ms for each second that's followed. Limit how many lobs a client can have in the air.
+
 ## What's proved
-These hold for any settings, frames and claims. The claims are in rewind.stet, the terms that they use are in meaning.stet, and the laws about several calls are in proved.stet.
+These hold for any settings, frames and claims. The claims are in rewind.stet and lobs.stet, the terms that they use are in meaning.stet, and the laws about several calls are in proved.stet.
 
 **Refusals**
 - A claim after the newest frame is refused as in the future, and one before the rewind limit as beyond it. The only other refusals are for a time that the ring doesn't hold, then an unknown thrower, and then a throw whose ends are over 1 km apart. Every other claim is judged.
@@ -92,6 +156,13 @@ These hold for any settings, frames and claims. The claims are in rewind.stet, t
 - The ball's center never slips through a closed door or another player between two steps, so walls that meet have no crack between them.
 - Until the frame that shows a teleport, a respawn, a departure or a step outside the arena, a player can only be tagged where they stood before it. One who arrives isn't there until their frame.
 
+**Lobs**
+- A lob is refused for a time that a throw would be refused for, then for an unknown thrower, then for being beyond the limits above, and then for a time outside its flight. Every other lob is judged.
+- Each end of a stretch is where the formula for a falling ball puts it, rounded down. The verdict is the one that `judge` gives for the first stretch that doesn't miss, with that stretch's time and the point of its touching step. So all that's proved of a throw holds for each stretch, and passing over a tick never changes a verdict.
+- If every stretch misses, the lob has missed if it ends by the newest frame, and otherwise is still flying at that frame's time.
+- A lob that's followed after each frame ends the same way, at the same time and point, as if it were judged all at once, but for whether its tag is current. That's proved while the history can still judge it all at once. For a flight that outlasts the rewind limit or the ring, or a game that asks less often, it's only tested.
+- If the ball's center is in a closed door at any microsecond that was followed, the lob has been stopped by then. That's for a radius of at least 4 mm, since rounding may take a smaller ball past a door's very edge. A ball of any size is still proved not to slip through a door along a stretch.
+
 **Frames**
 - Settings are accepted exactly if no box is flat, and the stances and the doors' thickness are within the limits above. A frame is accepted exactly if it's later than the last, has lists of the right sizes, and gives each player a known stance, wherever their feet are. A rejected frame changes nothing.
 - A player outside the arena is recorded as out of play, and `record` returns exactly how many there were, and the lowest of their numbers.
@@ -101,13 +172,13 @@ These hold for any settings, frames and claims. The claims are in rewind.stet, t
 - Later frames don't change an earlier moment's poses or doors.
 
 **Crashes**
-- `judge`, `pose_at` and `record` never panic, and nor does `was_closed` for a door that exists. `judge` always ends. `record` and `judge` never allocate.
+- `judge`, `judge_lob`, `pose_at` and `record` never panic, and nor does `was_closed` for a door that exists. `judge` and `judge_lob` always end. They and `record` never allocate.
 
-Judging can't change the history, since `judge` only has read access to it. The compiler enforces that.
+Judging can't change the history, since `judge` and `judge_lob` only have read access to it. The compiler enforces that.
 
 ## What's only tested
 - **That a throw is turned to a player's heading correctly.** The claims about touching a body take the flight as the player sees it, from the code's own `Course.seen_from` and its table of sines. Whether that measures it from their feet, and turns it by the right angle, is only tested, and so are the 3 mm that rounding can shift a box, and how far a body can still get through a thin door. Verdicts on random matches are compared with a model in floats (tests/model.tests), and with a plain version that tries everything (tests/exactness.tests).
-- **That the built vector code does what its source says.** With and without AVX-512, test/vectors.sh compares it with the plain version on 400 matches of many sizes, and test/busy.sh checks a million claims of the benchmark's match.
+- **That the built vector code does what its source says.** With and without AVX-512, test/vectors.sh compares it with the plain version on 400 matches of many sizes, for throws and lobs. test/busy.sh checks a million claims of the benchmark's match, and test/lobs.sh checks 57,000 lobs.
 - **Which reason is given** for settings or a frame that's rejected, for a time that the ring doesn't hold, and by `pose_at` and `was_closed`.
 
 Nothing checks the speed but the benchmarks, and no proof limits how long a claim takes.
