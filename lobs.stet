@@ -180,9 +180,8 @@ simd fn History.has_opponent_near(self, slot: Size, thrower: Size, space: Bounds
 
       decreases marked.as_number()
 
-      if space.is_over(lattice.x_of(spots[member]), lattice.y_of(spots[member]), reach) {
-        return true
-      }
+      (x, y) = lattice.locate(spots[member])
+      if space.is_over(x, y, reach) { return true }
     }
   }
 

@@ -145,12 +145,23 @@ pub data Lattice {
   y_finer_by: Shift,
 } where min(x_finer_by, y_finer_by) == 0 and max(x_finer_by, y_finer_by) <= shift
 
-pub inline fn Lattice.x_of(self, spot: Spot) -> Int {
+pub spec fn Lattice.x_of(self, spot: Spot) -> Int {
   @middle_x + spot.x * (1 << (@shift - @x_finer_by))
 }
 
-pub inline fn Lattice.y_of(self, spot: Spot) -> Int {
+pub spec fn Lattice.y_of(self, spot: Spot) -> Int {
   @middle_y + spot.y * (1 << (@shift - @y_finer_by))
+}
+
+// A spot's x and y, in millimeters.
+pub inline fn Lattice.locate(self, spot: Spot) -> (Int, Int) {
+  claim result == (@x_of(spot), @y_of(spot))
+  claim never panics
+
+  (
+    @middle_x + (Int(spot.x) << (@shift - @x_finer_by)),
+    @middle_y + (Int(spot.y) << (@shift - @y_finer_by)),
+  )
 }
 
 // At least the distance between two spots, in steps of the coarser axis.
