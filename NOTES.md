@@ -1,7 +1,7 @@
 # Notes
 
 ## Open questions about the spec
-None.
+- **What should happen when a hand reaches through a closed door?** In the README's first example, someone who leans on the door has the hand (600, 0, 1400) on its far side. By the ticket for hand throws they could tag through it, which rule 3 forbids. So for now that tag becomes "blocked by door N after 0 mm", and no other verdict changes. Should it be a refusal instead, and should a miss or a block from there change too?
 
 ## Rules that must always hold
 1. A claim from the future, or from beyond the rewind limit, is refused.
@@ -15,6 +15,9 @@ None.
 9. A tag is never current if its player has left, jumped or been replaced since the claimed time, and always is otherwise.
 10. My lob ends the same way, at the same time and point, whether it's judged all at once or bit by bit as the frames arrive. Only whether its tag is still current may differ.
 11. Rules 1 to 9 hold for a lob too, at each moment of its flight. Its tag is current or not from when it touched, and not from its release.
+12. In a hand throw, my ball leaves from where my hand was at the claimed time, however I've moved or turned since.
+13. I can't make a hand throw at a moment when I wasn't in play.
+14. Rules 1 to 9 hold for a hand throw too. For rule 3, a hand that reaches through a closed door tags nobody.
 
 ## Other rules
 - "Now" is the newest frame's time. The future and the rewind limit are both measured from it.
@@ -25,13 +28,15 @@ None.
 - A lob whose time to ask from has passed beyond the rewind limit or the ring is refused, even if that's only because the frames were far apart. It isn't picked up from a later time.
 - A lob passes through whoever has its thrower's number, for its whole flight.
 - The ball never flies beyond `to`, and may stop just short, so a game aims a few millimeters past.
-- The game checks who is throwing, and from where. The throw needn't start at the thrower.
+- The game checks who is throwing. It also checks where a straight throw or a lob starts, which needn't be at the thrower.
+- A hand is placed by the pose as the history keeps it, with its rounded yaw, and then rounded to the nearest millimeter. It's the same in every stance, and may be outside the arena.
+- A hand reaches through a closed door if the arm does. The arm goes straight up or down from the feet to the hand's height, where it mustn't cross a door's underside, and then level to the hand, where it mustn't touch a door once it has set out. So it clears a low wall, but doesn't bend round a corner. The lowest such door is named.
 - A claim exactly at the newest frame, or exactly at the rewind limit, is judged.
-- If a claim is wrong in several ways, the reason given is its time, then its thrower, then its length. For a lob, it's the time, the thrower, the limits, and then whether the time is in the flight.
+- If a claim is wrong in several ways, the reason given is its time, then its thrower, then its length. For a lob, it's the time, the thrower, the limits, and then whether the time is in the flight. For a hand throw, it's the time, the thrower, whether they were in play, the hand's reach, and then the length from the hand.
 - A door that's too thin is only the reason for refusing settings if nothing else is wrong with them, and the lowest such door is named.
 - Touching counts. In a tie a door beats a player, and then the lower number or the earlier body box wins.
 - A ball that starts out touching a closed door is blocked at once, even if it's moving away.
-- The ball passes through its thrower, who needn't have been in play at the claimed time.
+- The ball passes through its thrower. For a straight throw or a lob, they needn't have been in play at the claimed time.
 - The arena limits only where feet can be. Throws, doors and body boxes may reach outside it, and its sides block nothing. A wall is a door that is always recorded as closed.
 - A player turns the short way between frames. An exact half turn goes toward lower yaw.
 - Moving any distance is interpolated if the generation is unchanged, however long the gap between frames.
