@@ -187,6 +187,12 @@ pub inline fn Course.seen_from(self, feet: Point, heading: Heading) -> Flight {
   }
 }
 
+// Goes the other way, from a player's own axes to the world's x and y, to the nearest millimeter.
+pub inline fn turned(ahead: Change, left: Change, heading: Heading) -> (Int, Int) {
+  (sin, cos) = (Int(turns[heading].sin), Int(turns[heading].cos))
+  (round_fine(ahead * cos - left * sin), round_fine(ahead * sin + left * cos))
+}
+
 inline fn round_fine(amount: Int) -> Int { (amount + fine / 2) >> fine_bits }
 
 // How far the ball's center is outside a box along one axis, and how much a step takes off that.
