@@ -1,12 +1,14 @@
 // Keeps the last few seconds of a game's poses and doors, so that its server can judge each throw
 // as the thrower saw it.
 //
-// Call `History.record` once a tick, and `History.judge` for each straight throw. A ball that takes
-// time is for `History.judge_lob`, in lobs.stet. Lengths are in millimeters with z up, and times
-// are in microseconds on the server's clock.
+// Call `History.record` once a tick, and `History.judge` for each straight throw. One that starts
+// from the thrower's hand is for `History.judge_hand_throw`, in hand_throws.stet, and a ball that
+// takes time is for `History.judge_lob`, in lobs.stet. Lengths are in millimeters with z up, and
+// times are in microseconds on the server's clock.
 
 pub module
 
+part hand_throws
 part lobs
 part meaning
 part lemmas/recording
@@ -23,6 +25,7 @@ import ./core/door_states { DoorStates }
 import ./core/doors { Doors, Stroke }
 import ./core/flight { Course, Midstep }
 import ./core/floor { FloorMask }
+import ./core/hands
 import ./core/lemmas/arithmetic
 import ./core/lineup { Strip }
 import ./core/members { Member, Members, group_size, groups_of }

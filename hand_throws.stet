@@ -1,0 +1,42 @@
+// Judges a throw that starts from the thrower's hand, where the history has it.
+
+part of rewind
+
+// The ball flies straight from the hand toward `target`, which is a point in the world. `hand` is
+// measured from the thrower's feet as body boxes are, and has to come from the server.
+pub data HandThrow { thrower: Int, hand: Point, target: Point }
+
+pub type HandRefusal = bad_time(BadTime) | unknown_thrower | not_in_play | out_of_reach | too_long
+
+// Distances are counted from the hand.
+pub type HandVerdict = tagged(Tag) | blocked(Block) | missed | refused(HandRefusal)
+
+HandVerdict is Shown {
+  fn text(self) -> Text {
+    match self {
+      :tagged(tag) => "{Verdict.tagged(tag)}"
+      :blocked(block) => "{Verdict.blocked(block)}"
+      :missed => "{Verdict.missed}"
+      :refused(:bad_time(reason)) => "{Verdict.refused(:bad_time(reason))}"
+      :refused(:unknown_thrower) => "{Verdict.refused(:unknown_thrower)}"
+      :refused(:not_in_play) => "refused: the thrower wasn't in play"
+      :refused(:out_of_reach) => "refused: the hand is out of reach"
+      :refused(:too_long) => "{Verdict.refused(:too_long)}"
+    }
+  }
+}
+
+// Says what the ball touches first, when it leaves from where the thrower's hand was at that time.
+pub simd fn History.judge_hand_throw(self, time: Int, throw: HandThrow) -> HandVerdict {
+  found = @pose_at(time, throw.thrower) catch reason { return :refused(:bad_time(reason)) }
+  if not 0 <= throw.thrower < @settings.players { return :refused(:unknown_thrower) }
+  pose = found else return :refused(:not_in_play)
+  from = hands.place_of(throw.hand, pose) else return :refused(:out_of_reach)
+  match @judge(time, Throw { thrower: throw.thrower, from, to: throw.target }) {
+    :tagged(tag) => :tagged(tag)
+    :blocked(block) => :blocked(block)
+    :missed => :missed
+    :refused(:too_long) => :refused(:too_long)
+    :refused(:bad_time(_) | :unknown_thrower) => panic("the time and the thrower were checked")
+  }
+}

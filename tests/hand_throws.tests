@@ -1,0 +1,149 @@
+// Hand throws in the game of README.md's first example.
+
+import rewind { HandThrow, History, Player, Pose, Settings, Throw }
+import ../core/samples { at, box, everywhere }
+import ./gym { player }
+
+const tick = 100_000
+
+fn hall() -> Settings {
+  Settings {
+    arena: box(at(-9000, -9000, 0), at(9000, 9000, 4000)),
+    players: 2,
+    stances: [[box(at(-150, -250, 0), at(150, 250, 1800))]],
+    doors: [box(at(4000, -600, 0), at(4050, 600, 2200))],
+    ball_radius: 105,
+    frames: 64,
+    rewind_limit: 1_000_000,
+  }
+}
+
+// A frame every tick from time 0, with one of those entries for player 0.
+fn played(
+  throwers: [Player?],
+  opponent: Player? = player(8000, 0),
+  is_closed: Bool = false,
+  settings: Settings = hall(),
+) -> History {
+  var history = History(settings)
+  for frame, thrower in throwers {
+    history.record(frame * tick, [thrower, opponent], settings.doors.map(_ => is_closed))
+  }
+
+  history
+}
+
+fn still(thrower: Player? = player(0, 0)) -> List<Player?> { [thrower, thrower] }
+
+fn standing_at(x: Int, y: Int, z: Int) -> Player? {
+  Player { pose: Pose { position: at(x, y, z) }, generation: 0 }
+}
+
+const usual = HandThrow { thrower: 0, hand: at(600, 0, 1400), target: at(12_000, 0, 1400) }
+
+fn verdict(history: History, throw: HandThrow = usual, time: Int = 0) -> Text {
+  "{history.judge_hand_throw(time, throw)}"
+}
+
+fn tag_after(distance: Int) -> Text { "tagged player 1 on part 0 after {distance} mm" }
+
+const not_in_play = "refused: the thrower wasn't in play"
+const out_of_reach = "refused: the hand is out of reach"
+
+test "the distance is counted from the hand" {
+  expect verdict(played(still())) == tag_after(7145)
+  expect verdict(played(still(player(0, 0, yaw: 32_768)))) == tag_after(8345)
+  expect verdict(played(still(), is_closed: true)) == "blocked by door 0 after 3295 mm"
+}
+
+test "a right hand stays on the thrower's right" {
+  hand = at(600, -400, 1400)
+  north = played(still(player(0, 0, yaw: 16_384)), player(8000, 600))
+  expect verdict(north, HandThrow { ..usual, hand, target: at(12_000, 600, 1400) })
+    == tag_after(7345)
+
+  south = played(still(player(0, 0, yaw: 49_152)), player(-400, -5000))
+  expect verdict(south, HandThrow { ..usual, hand, target: at(-400, -9000, 1400) })
+    == tag_after(4045)
+}
+
+test "the hand moves with a runner, and not along a teleport" {
+  expect verdict(played([player(0, 0), player(1000, 0)]), time: 50_000) == tag_after(6645)
+
+  jumped = played([player(0, 0), player(1000, 0, generation: 1)])
+  expect verdict(jumped, time: 50_000) == tag_after(7145)
+  expect verdict(jumped, time: 100_000) == tag_after(6145)
+}
+
+test "the hand turns the short way between frames" {
+  history = played([player(0, 0, yaw: 57_344), player(0, 0, yaw: 8192)])
+  expect verdict(history, time: 50_000) == tag_after(7145)
+}
+
+test "the hand rises with the feet" {
+  (low, high) = (played(still(standing_at(0, 0, 505))), played(still(standing_at(0, 0, 506))))
+  expect verdict(low, HandThrow { ..usual, target: at(12_000, 0, 1905) }) == tag_after(7250)
+  expect verdict(high, HandThrow { ..usual, target: at(12_000, 0, 1906) }) == "missed"
+}
+
+test "what the thrower does later doesn't move the hand" (
+  x: i16,
+  y: i16,
+  yaw: u16,
+  generation: u8,
+) {
+  history = played(still() + [player(x, y, generation, yaw), none])
+  expect verdict(history, time: each(0, 50_000, 100_000)) == tag_after(7145)
+}
+
+test "only someone who is in play can make a hand throw" {
+  leaving = played([player(0, 0), none])
+  expect verdict(leaving, time: 99_999) == tag_after(7145)
+  expect verdict(leaving, time: 100_000) == not_in_play
+  expect verdict(played(still(player(9001, 0)))) == not_in_play
+
+  arriving = played([none, player(0, 0)])
+  expect verdict(arriving, time: 99_999) == not_in_play
+  expect verdict(arriving, time: 100_000) == tag_after(7145)
+}
+
+test "a straight throw's thrower still needn't be in play" {
+  throw = Throw { thrower: 0, from: usual.hand, to: usual.target }
+  expect "{played(still(none)).judge(0, throw)}" == tag_after(7145)
+}
+
+test "a hand throw's tag says whether it's still current" {
+  var history = played(still())
+  history.record(2 * tick, [player(0, 0), none], [false])
+  expect verdict(history) == "{tag_after(7145)}, no longer current"
+}
+
+test "the refusals are for the time, the thrower, being in play, the hand and then the length" {
+  wild = HandThrow { thrower: 0, hand: at(3001, 0, 1400), target: at(2_000_000, 0, 1400) }
+  stranger = HandThrow { ..wild, thrower: each(2, -1) }
+  expect verdict(played(still()), stranger, 100_001) == "refused: the time is in the future"
+  expect verdict(played(still()), stranger, -900_001)
+    == "refused: the time is beyond the rewind limit"
+  expect verdict(played(still()), stranger, -1) == "refused: the history doesn't hold that time"
+  expect verdict(played(still()), stranger) == "refused: there is no such thrower"
+  expect verdict(played(still(none)), wild) == not_in_play
+  expect verdict(played(still()), wild) == out_of_reach
+}
+
+test "a hand reaches 3 m, and a throw goes 1 km from it" {
+  history = played(still())
+  expect verdict(history, HandThrow { ..usual, hand: at(3000, 0, 1400) }) == tag_after(4745)
+  expect verdict(history, HandThrow { ..usual, target: at(1_000_600, 0, 1400) }) == tag_after(7145)
+  expect verdict(history, HandThrow { ..usual, target: at(1_000_601, 0, 1400) })
+    == "refused: the throw is longer than 1000000 mm"
+}
+
+test "a hand can be outside the arena, but not beyond the end of the world" {
+  end = Int(everywhere.high.x)
+  settings = Settings { ..hall(), arena: box(at(end - 9000, 0, 0), at(end - 599, 9000, 4000)) }
+  throw = HandThrow { ..usual, target: at(end - 9000, 0, 1400) }
+  history =
+    played([player(end - 600, 0), player(end - 599, 0)], player(end - 8000, 0), settings: settings)
+  expect verdict(history, throw) == tag_after(7745)
+  expect verdict(history, throw, tick) == out_of_reach
+}
