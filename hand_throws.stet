@@ -27,16 +27,35 @@ HandVerdict is Shown {
 }
 
 // Says what the ball touches first, when it leaves from where the thrower's hand was at that time.
+// A hand that reaches through a closed door tags nobody, and that door blocks the ball at once.
 pub simd fn History.judge_hand_throw(self, time: Int, throw: HandThrow) -> HandVerdict {
   found = @pose_at(time, throw.thrower) catch reason { return :refused(:bad_time(reason)) }
   if not 0 <= throw.thrower < @settings.players { return :refused(:unknown_thrower) }
   pose = found else return :refused(:not_in_play)
   from = hands.place_of(throw.hand, pose) else return :refused(:out_of_reach)
   match @judge(time, Throw { thrower: throw.thrower, from, to: throw.target }) {
-    :tagged(tag) => :tagged(tag)
+    :tagged(tag) => {
+      door = @door_on_arm(time, Arm { feet: pose.position, hand: from }) else return :tagged(tag)
+      :blocked(Block { door, distance: 0 })
+    }
     :blocked(block) => :blocked(block)
     :missed => :missed
     :refused(:too_long) => :refused(:too_long)
     :refused(:bad_time(_) | :unknown_thrower) => panic("the time and the thrower were checked")
   }
+}
+
+// The lowest of the doors that were closed at that time, and that the arm goes through.
+simd fn History.door_on_arm(self, time: Int, arm: Arm) -> Size? {
+  slot = @timeline.slot_at(time) catch _ { panic("the time was checked") }
+  patch = @doors.patch(arm.bounds())
+  for group in 0..@doors.group_count() {
+    var crossed = @doors.crossed_by(patch, group).among(@door_states.closed_in(slot, group))
+    while crossed.pop() is some(member) {
+      door = group * group_size + member
+      if arm.goes_through(@settings.doors[door]) { return door }
+    }
+  }
+
+  none
 }

@@ -25,7 +25,7 @@ import ./core/door_states { DoorStates }
 import ./core/doors { Doors, Stroke }
 import ./core/flight { Course, Midstep }
 import ./core/floor { FloorMask }
-import ./core/hands
+import ./core/hands { Arm }
 import ./core/lemmas/arithmetic
 import ./core/lineup { Strip }
 import ./core/members { Member, Members, group_size, groups_of }

@@ -1,6 +1,7 @@
 // Hand throws in the game of README.md's first example.
 
-import rewind { HandThrow, History, Player, Pose, Settings, Throw }
+import rewind { Bounds, HandThrow, History, Player, Pose, Settings, Throw }
+import ../core/hands
 import ../core/samples { at, box, everywhere }
 import ./gym { player }
 
@@ -146,4 +147,80 @@ test "a hand can be outside the arena, but not beyond the end of the world" {
     played([player(end - 600, 0), player(end - 599, 0)], player(end - 8000, 0), settings: settings)
   expect verdict(history, throw) == tag_after(7745)
   expect verdict(history, throw, tick) == out_of_reach
+}
+
+const at_the_arm = "blocked by door 0 after 0 mm"
+
+// The ball touches the door if the hand is within 105 mm of it, and is clear of it from 4156 on.
+test "a hand that reaches through a closed door tags nobody" {
+  for x in [3295, 3555, 3556, 3850, 4000, 4049] {
+    expect verdict(played(still(player(x, 0)), is_closed: true)) == at_the_arm
+    expect verdict(played(still(player(x, 0)))) == tag_after(7145 - x)
+  }
+
+  expect verdict(played(still(player(4050, 0)), is_closed: true)) == tag_after(3095)
+}
+
+test "a hand that's through a door but would tag nobody gets a straight throw's verdict" {
+  history = played(still(player(3850, 0)), is_closed: true)
+  expect verdict(history, HandThrow { ..usual, target: at(12_000, 5000, 1400) }) == "missed"
+  expect verdict(history, HandThrow { ..usual, target: at(0, 0, 1400) })
+    == "blocked by door 0 after 295 mm"
+}
+
+test "a door only stops an arm while it's closed" {
+  var history = History(hall())
+  for frame, is_closed in [false, true, false] {
+    history.record(frame * tick, [player(3850, 0), player(8000, 0)], [is_closed])
+  }
+
+  expect verdict(history, time: each(99_999, 200_000)) == tag_after(3295)
+  expect verdict(history, time: each(100_000, 199_999)) == at_the_arm
+}
+
+test "an arm clears a floor and a low wall, and the lowest door that it goes through is named" {
+  floor = box(at(-9000, -9000, -100), at(9000, 9000, 0))
+  low_wall = box(at(150, -600, 0), at(200, 600, 1399))
+  clear = Settings { ..hall(), doors: List.filled(130, floor) + [low_wall] }
+  expect verdict(played(still(), is_closed: true, settings: clear)) == tag_after(7145)
+
+  // The arm runs along the joint between these two.
+  halves = [box(at(300, 0, 0), at(301, 600, 2200)), box(at(300, -600, 0), at(301, 0, 2200))]
+  walled = Settings { ..clear, doors: clear.doors + halves }
+  expect verdict(played(still(), is_closed: true, settings: walled))
+    == "blocked by door 131 after 0 mm"
+}
+
+type Inside = Int where -499 <= it <= 499
+type Reach = Int where -3000 <= it <= 3000
+
+// The opponent stands where the hand is, so only a wall can save them.
+test "nobody in a sealed room tags anyone outside it" (
+  feet: (Inside, Inside, Inside),
+  hand: (Reach, Reach, Reach),
+  yaw: u16,
+) {
+  var walls = List<Bounds>()
+  for side in [-501, 500] {
+    walls.push(box(at(side, -500, -500), at(side + 1, 500, 500)))
+    walls.push(box(at(-500, side, -500), at(500, side + 1, 500)))
+    walls.push(box(at(-500, -500, side), at(500, 500, side + 1)))
+  }
+
+  settings = Settings {
+    ..hall(),
+    arena: box(at(-9000, -9000, -9000), at(9000, 9000, 9000)),
+    stances: [[box(at(-1, -1, -1), at(1, 1, 1))]],
+    doors: walls,
+    ball_radius: 1,
+  }
+
+  pose = Pose { position: at(feet.0, feet.1, feet.2), yaw: yaw / 64 * 64 }
+  throw = HandThrow { thrower: 0, hand: at(hand.0, hand.1, hand.2), target: at(0, 0, 0) }
+  place = hands.place_of(throw.hand, pose) else panic("it's in reach")
+  players = (still(Player { pose, generation: 0 }), standing_at(place.x, place.y, place.z))
+  is_inside = box(at(-498, -498, -498), at(498, 498, 498)).has(place)
+  expect played(players.0, players.1, false, settings).judge_hand_throw(0, throw) is :tagged(_)
+  expect (played(players.0, players.1, true, settings).judge_hand_throw(0, throw) is :tagged(_))
+    == is_inside
 }
