@@ -1,7 +1,7 @@
 // Makes up long and crowded matches a frame at a time, and throws that pass close to things.
 
 import random { Rng }
-import rewind { Bounds, Lob, Player, Point, Pose, Settings, Throw, Velocity }
+import rewind { Bounds, HandThrow, Lob, Player, Point, Pose, Settings, Throw, Velocity }
 import ../core/samples { at, box }
 import ./matches { Frame, Match, inside, near, one_of, outside, sized, thickened }
 import ./plain
@@ -139,6 +139,13 @@ pub fn close_call(edit rng: Rng, game: Match) -> (Int, Throw) {
     1 => (time, Throw { thrower, from: aim, to: from })
     else => (time, Throw { thrower, from, to: beyond })
   }
+}
+
+// A hand throw at a close call's end. Now and then the hand is just out of reach.
+pub fn close_hand_throw(edit rng: Rng, game: Match) -> (Int, HandThrow) {
+  (time, throw) = close_call(edit rng, game)
+  hand = near(edit rng, at(0, 0, 1000), one_of(edit rng, [0, 700, 700, 2000, 2000, 3010]))
+  (time, HandThrow { thrower: throw.thrower, hand, target: throw.to })
 }
 
 // A lob that's at one of a close call's ends, or at its middle, at about that call's time. It's

@@ -2,8 +2,10 @@
 // the ones that the model in floats is given, and their throws pass closer to things.
 
 import random
-import rewind { History, Lob, LobVerdict, Settings, Throw }
-import ./crowds { close_call, close_lob, crowded_settings, next_frame, random_pace }
+import rewind { HandThrow, History, Lob, LobVerdict, Settings, Throw }
+import ./crowds {
+  close_call, close_hand_throw, close_lob, crowded_settings, next_frame, random_pace,
+}
 import ./matches { Match, one_of, random_match }
 import ./plain
 
@@ -34,6 +36,28 @@ test "a long match is judged as the plain version judges it, all the way through
     game.frames.push(frame)
     (time, throw) = close_call(edit rng, game)
     expect_plain_answers(game, history, time, throw)
+  }
+}
+
+test "a hand throw is judged as the plain version judges it, whatever its numbers" (
+  seed: u32,
+  wild_time: Int,
+  wild: HandThrow,
+) {
+  var rng = random.new(seed)
+  game = random_match(edit rng)
+  history = game.history()
+  expect history.judge_hand_throw(wild_time, wild) == plain.judge_hand_throw(game, wild_time, wild)
+  for _ in 0..5 {
+    (time, fair) = close_hand_throw(edit rng, game)
+    for throw in [
+      fair,
+      HandThrow { ..fair, thrower: wild.thrower },
+      HandThrow { ..fair, hand: wild.hand },
+      HandThrow { ..fair, target: wild.target },
+    ] {
+      expect history.judge_hand_throw(time, throw) == plain.judge_hand_throw(game, time, throw)
+    }
   }
 }
 

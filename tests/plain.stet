@@ -4,7 +4,8 @@
 
 import math { tau }
 import rewind {
-  BadTime, Block, Bounds, Lob, LobBlock, LobTag, LobVerdict, Point, Pose, Tag, Throw, Verdict,
+  BadTime, Block, Bounds, HandThrow, HandVerdict, Lob, LobBlock, LobTag, LobVerdict, Point, Pose,
+  Tag, Throw, Verdict,
 }
 import ../core/samples { at }
 import ./matches { Frame, Match }
@@ -171,6 +172,66 @@ pub fn judge(game: Match, time: Int, throw: Throw) -> Verdict {
   }
 
   contacts.sorted_by(contact => contact.0).first()?.1 else :missed
+}
+
+pub fn place_of(hand: Point, pose: Pose) -> Point? {
+  if coordinates(hand).any(side => side.abs() > 3000) { return none }
+  (sin, cos) = (sine(Int(pose.yaw) / 64), sine(Int(pose.yaw) / 64 + 256))
+  place = [
+    pose.position.x + (hand.x * cos - hand.y * sin + fine / 2).floor_div(fine),
+    pose.position.y + (hand.x * sin + hand.y * cos + fine / 2).floor_div(fine),
+    Int(pose.position.z) + hand.z,
+  ]
+
+  if place.all(side => -(1 << 31) <= side < 1 << 31) {
+    at(place[0], place[1], place[2])
+  } else {
+    none
+  }
+}
+
+// If a line is in a box after its start, it's there at its end or as it crosses one of the sides.
+fn is_ever_in(box: Bounds, from: [Int; 3], to: [Int; 3]) -> Bool {
+  (low, high) = (coordinates(box.low), coordinates(box.high))
+  var shares: List<(Int, Int)> = [(1, 1)]
+  for axis in 0..3 {
+    change = to[axis] - from[axis]
+    for side in [low[axis], high[axis]] {
+      shares.push(((side - from[axis]) * change.sign(), change.abs()))
+    }
+  }
+
+  shares.any(
+    ((part, whole)) => 0 < part <= whole and [0, 1, 2].all(axis => {
+      low[axis] * whole <= from[axis] * (whole - part) + to[axis] * part <= high[axis] * whole
+    })
+  )
+}
+
+fn is_on_arm(door: Bounds, feet: Point, hand: Point) -> Bool {
+  ((feet.z < door.low.z) != (hand.z < door.low.z) and door.has(Point { ..feet, z: door.low.z }))
+    or is_ever_in(door, coordinates(Point { ..feet, z: hand.z }), coordinates(hand))
+}
+
+pub fn judge_hand_throw(game: Match, time: Int, throw: HandThrow) -> HandVerdict {
+  moment = moment_at(game, time) catch reason { return :refused(:bad_time(reason)) }
+  if not 0 <= throw.thrower < game.settings.players { return :refused(:unknown_thrower) }
+  pose = moment.pose_of(throw.thrower, game.settings.arena) else return :refused(:not_in_play)
+  from = place_of(throw.hand, pose) else return :refused(:out_of_reach)
+  match judge(game, time, Throw { thrower: throw.thrower, from, to: throw.target }) {
+    :tagged(tag) => {
+      for door, box in game.settings.doors {
+        if moment.earlier.closed[door] and is_on_arm(box, pose.position, from) {
+          return :blocked(Block { door, distance: 0 })
+        }
+      }
+
+      :tagged(tag)
+    }
+    :blocked(block) => :blocked(block)
+    :missed => :missed
+    :refused(_) => :refused(:too_long)
+  }
 }
 
 // One coordinate of a ball's center, that many microseconds after its release.

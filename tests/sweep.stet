@@ -1,9 +1,11 @@
 // Compares the built package with the plain version, on as many matches as it's asked for. Tests
 // run vector code a lane at a time, so test/vectors.sh runs this.
 
-import random
-import rewind { History, LobVerdict, Verdict }
-import ./crowds { close_call, close_lob, crowded_settings, next_frame, random_pace }
+import random { Rng }
+import rewind { HandThrow, HandVerdict, History, LobVerdict, Throw, Verdict }
+import ./crowds {
+  close_call, close_hand_throw, close_lob, crowded_settings, next_frame, random_pace,
+}
 import ./matches { Match, one_of }
 import ./plain
 
@@ -62,8 +64,57 @@ fn LobTally.add(edit self, verdict: LobVerdict, from: Int) {
   }
 }
 
-fn play(seed: Int, edit tally: Tally, edit lobs: LobTally) {
+// `at_the_arm` counts the throws that would have tagged someone, but for a door on the arm.
+data HandTally {
+  tagged: Int = 0,
+  blocked: Int = 0,
+  missed: Int = 0,
+  not_in_play: Int = 0,
+  out_of_reach: Int = 0,
+  at_the_arm: Int = 0,
+  wrong: Int = 0,
+}
+
+fn HandTally.add(edit self, game: Match, time: Int, throw: HandThrow, verdict: HandVerdict) {
+  match verdict {
+    :tagged(_) => @tagged += 1
+    :blocked(block) => {
+      @blocked += 1
+      @at_the_arm += Int(block.distance == 0 and would_tag(game, time, throw))
+    }
+    :missed => @missed += 1
+    :refused(:not_in_play) => @not_in_play += 1
+    :refused(:out_of_reach) => @out_of_reach += 1
+    :refused(_) => {}
+  }
+}
+
+fn would_tag(game: Match, time: Int, throw: HandThrow) -> Bool {
+  pose = plain.pose_at(game, time, throw.thrower) catch _ { none }
+  from = plain.place_of(throw.hand, pose else return false) else return false
+  plain.judge(game, time, Throw { thrower: throw.thrower, from, to: throw.target }) is :tagged(_)
+}
+
+fn compare_hand_throw(
+  seed: Int,
+  edit rng: Rng,
+  game: Match,
+  history: History,
+  edit hands: HandTally,
+) {
+  (time, throw) = close_hand_throw(edit rng, game)
+  verdict = history.judge_hand_throw(time, throw)
+  expected = plain.judge_hand_throw(game, time, throw)
+  hands.add(game, time, throw, expected)
+  if verdict != expected {
+    Log.line("match {seed}, {throw} at {time}: {verdict}, and not {expected}")
+    hands.wrong += 1
+  }
+}
+
+fn play(seed: Int, edit tally: Tally, edit lobs: LobTally, edit hands: HandTally) {
   var rng = random.new(seed), lob_rng = random.new(seed + 1_000_000)
+  var hand_rng = random.new(seed + 2_000_000)
   var settings = crowded_settings(edit rng)
   if rng.chance(0.2) { settings.players = one_of(edit rng, [129, 256, 300]) }
   var game = Match { settings, frames: [] }
@@ -83,6 +134,8 @@ fn play(seed: Int, edit tally: Tally, edit lobs: LobTally) {
       }
     }
 
+    compare_hand_throw(seed, edit hand_rng, game, history, edit hands)
+
     (time, lob) = close_lob(edit lob_rng, game, lead: 20_000)
     (verdict, expected) = (history.judge_lob(time, lob), plain.judge_lob(game, time, lob))
     lobs.add(expected, time)
@@ -94,9 +147,13 @@ fn play(seed: Int, edit tally: Tally, edit lobs: LobTally) {
 }
 
 fn main() -> u8 {
-  var tally = Tally {}, lobs = LobTally {}
-  for seed in 0..(Env.args().first()?.to_int() else 1000) { play(seed, edit tally, edit lobs) }
+  var tally = Tally {}, lobs = LobTally {}, hands = HandTally {}
+  for seed in 0..(Env.args().first()?.to_int() else 1000) {
+    play(seed, edit tally, edit lobs, edit hands)
+  }
+
   Console.print("{tally}")
   Console.print("{lobs}")
-  if tally.wrong + lobs.wrong == 0 { 0 } else { 1 }
+  Console.print("{hands}")
+  if tally.wrong + lobs.wrong + hands.wrong == 0 { 0 } else { 1 }
 }
