@@ -187,8 +187,19 @@ pub inline fn Course.seen_from(self, feet: Point, heading: Heading) -> Flight {
   }
 }
 
-// Goes the other way, from a player's own axes to the world's x and y, to the nearest millimeter.
+// Whether x and y are the nearest millimeters to where the table's sines turn a point. A half
+// rounds up.
+pub spec fn is_turned(x: Int, y: Int, ahead: Int, left: Int, heading: Heading) -> Bool {
+  Turn { sin, cos } = turns[heading]
+  -fine < 2 * (x * fine - (ahead * cos - left * sin)) <= fine
+    and -fine < 2 * (y * fine - (ahead * sin + left * cos)) <= fine
+}
+
+// Turns a point from a player's own axes to the world's x and y, which undoes `seen_from`.
 pub inline fn turned(ahead: Change, left: Change, heading: Heading) -> (Int, Int) {
+  claim is_turned(result.0, result.1, ahead, left, heading)
+  claim never panics
+
   (sin, cos) = (Int(turns[heading].sin), Int(turns[heading].cos))
   (round_fine(ahead * cos - left * sin), round_fine(ahead * sin + left * cos))
 }

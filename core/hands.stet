@@ -9,9 +9,32 @@ const max_reach = 3000
 
 type Reach = Int where -max_reach <= it <= max_reach
 
+spec fn is_place_of(place: Point, hand: Point, pose: Pose) -> Bool {
+  feet = pose.position
+  hand.is_within(3000, Point { x: 0, y: 0, z: 0 })
+    and flight.is_turned(place.x - feet.x, place.y - feet.y, hand.x, hand.y, Int(pose.yaw) / 64)
+    and place.z == feet.z + hand.z
+}
+
 // The hand is measured from the feet, with x straight ahead and y to the left. Returns none if it's
 // out of reach, or its place is beyond what a Point can hold.
 pub fn place_of(hand: Point, pose: Pose) -> Point? {
+  claim every place: Point { (result == place) == is_place_of(place, hand, pose) }
+
+  // It's exact at each quarter turn.
+  claim if result is some(place) {
+    offset = (place.x - pose.position.x, place.y - pose.position.y)
+    match pose.yaw {
+      0 => offset == (hand.x, hand.y)
+      16_384 => offset == (-hand.y, hand.x)
+      32_768 => offset == (-hand.x, -hand.y)
+      49_152 => offset == (hand.y, -hand.x)
+      else => true
+    }
+  }
+
+  claim never panics
+
   (ahead, left, up) = (try Reach.of(hand.x), try Reach.of(hand.y), try Reach.of(hand.z))
   (x, y) = flight.turned(ahead, left, Int(pose.yaw) / 64)
   feet = pose.position
@@ -21,6 +44,29 @@ pub fn place_of(hand: Point, pose: Pose) -> Point? {
 // An arm goes straight up or down from the feet to the hand's height, and then level to the hand.
 pub data Arm { feet: Point, hand: Point }
 
+// Any point of an arm's level part but its very start, as `part / whole` of the way to the hand.
+pub spec data Share { part: Int, whole: Int }
+
+spec fn Share.is_between(self, from: Int, to: Int, low: Int, high: Int) -> Bool {
+  low * @whole <= from * @whole + (to - from) * @part <= high * @whole
+}
+
+spec fn Arm.is_in(self, door: Bounds, share: Share) -> Bool {
+  0 < share.part <= share.whole
+    and share.is_between(@feet.x, @hand.x, door.low.x, door.high.x)
+    and share.is_between(@feet.y, @hand.y, door.low.y, door.high.y)
+    and door.low.z <= @hand.z <= door.high.z
+}
+
+// Whether the arm crosses a door's underside on its way up or down, or is in the door on the level.
+pub spec fn Arm.is_through(self, door: Bounds) -> Bool {
+  opaque
+  (door.low.x <= @feet.x <= door.high.x
+      and door.low.y <= @feet.y <= door.high.y
+      and (@feet.z < door.low.z) != (@hand.z < door.low.z))
+    or any share: Share { @is_in(door, share) }
+}
+
 pub fn Arm.bounds(self) -> Bounds {
   Bounds {
     low: Point { x: min(@feet.x, @hand.x), y: min(@feet.y, @hand.y), z: min(@feet.z, @hand.z) },
@@ -29,6 +75,11 @@ pub fn Arm.bounds(self) -> Bounds {
 }
 
 pub fn Arm.goes_through(self, door: Bounds) -> Bool {
+  proved require door.is_solid()
+  claim result == @is_through(door)
+  claim if result { door.is_near(@bounds(), 0) }
+  claim never panics
+
   @crosses_underside(door) or @meets_on_level(door)
 }
 
@@ -39,8 +90,28 @@ fn Arm.crosses_underside(self, door: Bounds) -> Bool {
 
 // The very start doesn't count, so that someone can throw with their back to a wall.
 fn Arm.meets_on_level(self, door: Bounds) -> Bool {
+  proved require door.is_solid()
+  claim every share: Share {
+    if @is_in(door, share) { result }
+  }
+
+  claim if result {
+    any share: Share { @is_in(door, share) }
+  }
+
   x = Passage(@feet.x, @hand.x, door.low.x, door.high.x)
   y = Passage(@feet.y, @hand.y, door.low.y, door.high.y)
+  spec is_met = door.low.z <= @hand.z <= door.high.z
+    and x.is_reached()
+    and y.is_reached()
+    and x.begins_by_end_of(y)
+    and y.begins_by_end_of(x)
+  prove if is_met {
+    @is_in(door, Share { part: 1, whole: 1 })
+      or @is_in(door, Share { part: x.leaves, whole: x.length })
+      or @is_in(door, Share { part: y.leaves, whole: y.length })
+  }
+
   door.low.z <= @hand.z <= door.high.z
     and x.is_reached()
     and y.is_reached()
