@@ -29,6 +29,37 @@ HandVerdict is Shown {
 // Says what the ball touches first, when it leaves from where the thrower's hand was at that time.
 // A hand that reaches through a closed door tags nobody, and that door blocks the ball at once.
 pub simd fn History.judge_hand_throw(self, time: Int, throw: HandThrow) -> HandVerdict {
+  spec is_askable = @timeline.can_rewind_to(time) and 0 <= throw.thrower < @settings.players
+  spec is_in_play = @pose_then(time, throw.thrower) is not none
+
+  claim if @now() is some(now) and time > now { result == :refused(:bad_time(:in_future)) }
+  claim if @now() is some(now) and time < now - @timeline.rewind_limit {
+    result == :refused(:bad_time(:beyond_rewind_limit))
+  }
+
+  claim (result is :refused(:bad_time(_))) == not @timeline.can_rewind_to(time)
+  claim (result == :refused(:unknown_thrower)) == (@timeline.can_rewind_to(time) and not is_askable)
+  claim (result == :refused(:not_in_play)) == (is_askable and not is_in_play)
+  claim (result == :refused(:out_of_reach)) == (is_in_play and @arm_then(time, throw) is none)
+
+  // The rest is as for a straight throw from the hand, unless a door on the arm stops a tag.
+  claim if @arm_then(time, throw) is some(arm) {
+    match @judge(time, Throw { thrower: throw.thrower, from: arm.hand, to: throw.target }) {
+      :tagged(tag) => if result is :blocked(block) {
+        block.distance == 0 and @is_first_on_arm(time, arm, block.door)
+      } else {
+        result == :tagged(tag) and @is_first_on_arm(time, arm, none)
+      }
+      :blocked(block) => result == :blocked(block)
+      :missed => result == :missed
+      :refused(reason) => reason == :too_long and result == :refused(:too_long)
+    }
+  }
+
+  claim never allocates
+  claim never panics
+  claim terminates
+
   found = @pose_at(time, throw.thrower) catch reason { return :refused(:bad_time(reason)) }
   if not 0 <= throw.thrower < @settings.players { return :refused(:unknown_thrower) }
   pose = found else return :refused(:not_in_play)
@@ -47,11 +78,36 @@ pub simd fn History.judge_hand_throw(self, time: Int, throw: HandThrow) -> HandV
 
 // The lowest of the doors that were closed at that time, and that the arm goes through.
 simd fn History.door_on_arm(self, time: Int, arm: Arm) -> Size? {
+  proved require @timeline.can_rewind_to(time)
+  claim @is_first_on_arm(time, arm, result)
+  claim never panics
+
   slot = @timeline.slot_at(time) catch _ { panic("the time was checked") }
   patch = @doors.patch(arm.bounds())
+  prove every door in 0..@settings.doors.size {
+    if @stops_arm(time, arm, door) { @doors.is_crossed(patch, door) }
+  } by {
+    prove arm.goes_through(@settings.doors[door]) == arm.is_through(@settings.doors[door])
+  }
+
   for group in 0..@doors.group_count() {
+    invariant every door in 0..group * group_size { not @stops_arm(time, arm, door) }
+
     var crossed = @doors.crossed_by(patch, group).among(@door_states.closed_in(slot, group))
     while crossed.pop() is some(member) {
+      invariant every left: Member {
+        if crossed.has(left) {
+          group * group_size + left < @settings.doors.size
+            and @is_closed_at(time, group * group_size + left)
+        }
+      }
+
+      invariant every door in group * group_size..(group + 1) * group_size {
+        if @stops_arm(time, arm, door) { crossed.has(door - group * group_size) }
+      }
+
+      decreases crossed.as_number()
+
       door = group * group_size + member
       if arm.goes_through(@settings.doors[door]) { return door }
     }

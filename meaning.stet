@@ -167,6 +167,23 @@ spec fn Verdict.stops_by_player(self, player: Int, step: Int) -> Bool {
   }
 }
 
+// The thrower's arm at that time, or none if they weren't in play or their hand is out of reach.
+internal spec fn History.arm_then(self, time: Int, throw: HandThrow) -> Arm? {
+  pose = try @pose_then(time, throw.thrower)
+  Arm { feet: pose.position, hand: try hands.place_of(throw.hand, pose) }
+}
+
+// Whether the arm goes through that door, and the door was closed.
+internal spec fn History.stops_arm(self, time: Int, arm: Arm, door: Int) -> Bool {
+  @settings.doors.get(door) is some(box) and @is_closed_at(time, door) and arm.is_through(box)
+}
+
+// Whether that's the lowest door that stops the arm, or none if no door does.
+spec fn History.is_first_on_arm(self, time: Int, arm: Arm, first: Int?) -> Bool {
+  (if first is some(door) { @stops_arm(time, arm, door) } else { true })
+    and every lower in 0..(first else @settings.doors.size) { not @stops_arm(time, arm, lower) }
+}
+
 // Whether a lob's flight is cut at that time, which is a whole millisecond after its release or the
 // time of a frame.
 internal spec fn History.is_cut(self, lob: Lob, time: Int) -> Bool {
