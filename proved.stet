@@ -3,7 +3,7 @@
 import ./core/flight { Course, Midstep }
 import ./core/poses
 import ./core/roster { in_play }
-import ./rewind { History, Lob, Player, Point, Throw }
+import ./rewind { HandThrow, History, Lob, Player, Point, Throw }
 
 pub data Frame { time: rewind.Time, players: List<Player?>, closed: List<Bool> }
 
@@ -385,4 +385,97 @@ pub fn no_lob_passes_through_a_door(
   }
 
   proof_only(not is_in_door or (verdict.touch_time() is some(touch) and touch <= moment))
+}
+
+// My ball leaves from where my hand was at the claimed time, however I've moved or turned since.
+pub fn a_hand_stays_where_it_was(
+  edit history: History,
+  later: [Frame],
+  time: Int,
+  throw: HandThrow,
+) -> ProofOnly<Bool> {
+  claim if succeeds { result }
+
+  pose = history.pose_at(time, throw.thrower)
+  spec arm = history.arm_then(time, throw)
+  for frame in later {
+    invariant history.now() is some(now) and time <= now
+    invariant history.judge_hand_throw(time, throw) is :refused(:bad_time(_))
+      or history.pose_then(time, throw.thrower) == pose
+
+    spec before = history
+    history.record(frame.time, frame.players, frame.closed)
+    proof rewind.pose_is_kept(before, history, time, throw.thrower)
+  }
+
+  verdict = history.judge_hand_throw(time, throw)
+  proof_only(verdict is :refused(:bad_time(_)) or history.arm_then(time, throw) == arm)
+}
+
+// I can't make a hand throw from a frame that doesn't have me in play, until the next frame. If it
+// does have me, I'm never told otherwise.
+pub fn only_a_player_in_play_has_a_hand(
+  edit history: History,
+  first: Frame,
+  second: Frame,
+  time: Int,
+  throw: HandThrow,
+) -> ProofOnly<Bool> {
+  require 0 <= throw.thrower < first.players.size
+  require first.time <= time < second.time
+  claim if succeeds { result }
+
+  spec is_out = first.entry(throw.thrower, history) is none
+  history.record(first.time, first.players, first.closed)
+  pose = history.pose_at(first.time, throw.thrower)
+  prove (pose is none) == is_out
+  at_once = history.judge_hand_throw(first.time, throw)
+  prove (at_once == :refused(:not_in_play)) == is_out
+  spec earlier = history
+  history.record(second.time, second.players, second.closed)
+  proof rewind.last_tick_goes_on(earlier, history, second.players, time)
+  proof unfold history.goes_on_from(earlier, time)
+  verdict = history.judge_hand_throw(time, throw)
+  prove verdict is :refused(:bad_time(_))
+    or (history.pose_then(time, throw.thrower) is none) == is_out
+  proof_only(
+    (at_once == :refused(:not_in_play)) == is_out
+      and (verdict is :refused(:bad_time(_)) or (verdict == :refused(:not_in_play)) == is_out)
+  )
+}
+
+// Nobody tags me with a hand throw through a door that a frame had as closed, until the next frame.
+// Neither their arm nor the ball gets through it.
+pub fn no_hand_throw_tags_through_a_door(
+  edit history: History,
+  first: Frame,
+  second: Frame,
+  door: Size,
+  time: Int,
+  throw: HandThrow,
+) -> ProofOnly<Bool> {
+  require door < first.closed.size, first.closed[door]
+  require first.time <= time < second.time
+  claim if succeeds { result }
+
+  history.record(first.time, first.players, first.closed)
+  prove history.is_closed_at(first.time, door)
+  spec earlier = history
+  history.record(second.time, second.players, second.closed)
+  proof rewind.last_tick_goes_on(earlier, history, second.players, time)
+  :tagged(tag) = history.judge_hand_throw(time, throw) else return proof_only(true)
+
+  proof if history.arm_then(time, throw) is some(reach)
+      and Course.between(reach.hand, throw.target) is some(path) {
+    prove every step in 0..=tag.distance { not history.reaches_door(path, door, step) } by {
+      prove not history.hits_door(time, path, door, step)
+    }
+  }
+
+  proof_only(
+    history.arm_then(time, throw) is some(arm)
+      and not arm.is_through(history.door_spaces()[door])
+      and Course.between(arm.hand, throw.target) is some(course)
+      and every step in 0..=tag.distance { not history.reaches_door(course, door, step) }
+  )
 }

@@ -1,4 +1,4 @@
-// Why later frames don't change how a lob has gone so far.
+// Why later frames don't change how a lob has gone so far, or where a hand was.
 
 part of rewind
 
@@ -83,6 +83,30 @@ proof fn moment_is_kept(before: History, after: History, time: Time) {
   } by {
     unfold after.pose_then(time, player)
     unfold before.pose_then(time, player)
+  }
+}
+
+// This holds at the time of the frame that was the newest, too.
+internal proof fn pose_is_kept(before: History, after: History, time: Int, player: Int) {
+  spec (times, earlier) = (after.timeline, before.timeline)
+
+  require after.has_frames_of(before), before.now() is some(end) and time <= end
+
+  claim if times.can_rewind_to(time) {
+    earlier.can_rewind_to(time) and after.pose_then(time, player) == before.pose_then(time, player)
+  }
+
+  if times.can_rewind_to(time) {
+    if time == before.now() {
+      prove before.now() == times.time_of(times.count - 2)
+      prove earlier.frame_at(time) == earlier.count - 1 and times.frame_at(time) == times.count - 2
+      prove after.roster.quantizer == before.roster.quantizer
+      prove after.has_same_poses(before, times.slot_of(times.count - 2))
+      unfold after.pose_then(time, player)
+      unfold before.pose_then(time, player)
+    } else {
+      moment_is_kept(before, after, time)
+    }
   }
 }
 
