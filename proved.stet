@@ -399,7 +399,6 @@ pub fn a_hand_stays_where_it_was(
   pose = history.pose_at(time, throw.thrower)
   spec arm = history.arm_then(time, throw)
   for frame in later {
-    invariant history.now() is some(now) and time <= now
     invariant history.judge_hand_throw(time, throw) is :refused(:bad_time(_))
       or history.pose_then(time, throw.thrower) == pose
 
