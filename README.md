@@ -1,5 +1,5 @@
 # rewind
-A Stet package that keeps the last few seconds of a game's player poses and door states, so that the server can judge each throw as its player saw it. You record a frame every tick. Given a claimed time and a throw, it says who was tagged, which door was in the way, that the throw missed, or why the claim was refused. It does the same for a [lob](#lobs), which is a ball that takes time and arcs.
+A Stet package that keeps the last few seconds of a game's player poses and door states, so that the server can judge each throw as its player saw it. You record a frame every tick. Given a claimed time and a throw, it says who was tagged, which door was in the way, that the throw missed, or why the claim was refused. It does the same for a [hand throw](#hand-throws), which starts from where the thrower's hand was, and for a [lob](#lobs), which is a ball that takes time and arcs.
 
 Add it to your program with `stet add PATH/TO/THIS/FOLDER game/rewind`. Lengths are in millimeters with z up, and times are in microseconds on the server's clock.
 
@@ -45,6 +45,7 @@ demo/main.stet is a longer example. Build it with `stet build demo/main.stet -o 
 | `History(settings)` | Allocates the ring. It fails if a box is flat or inside out, or the stances or a door's thickness are beyond the limits below. |
 | `record(time, players, closed)` | Adds a frame, in place of the oldest. A player whose feet are outside the arena is recorded as none. It returns a `LeftOut`, with the `count` of those and the `lowest` of their numbers, if there are any. It fails if the time isn't later than the last, a list has the wrong size, or any player has an unknown stance, even one who is outside. |
 | `judge(time, throw)` | Returns `:tagged(tag)`, `:blocked(block)`, `:missed` or `:refused(reason)`. It only reads, so threads can share a history, as with `parallel.map`. |
+| `judge_hand_throw(time, throw)` | Does the same for a throw from the thrower's hand, with two more reasons to refuse. It only reads too. |
 | `judge_lob(time, lob)` | Follows a lob from that time, and returns one of the same four kinds of verdict, or `:still_flying(now)`. It only reads too. |
 | `pose_at(time, player)`, `was_closed(time, door)` | Return what `judge` would see at that time. |
 | `now()` | Returns the newest frame's time. |
@@ -53,8 +54,51 @@ Your server has five jobs of its own:
 - **Change a player's `generation`** whenever they teleport or respawn, or someone else takes their number. That is how the package knows not to interpolate.
 - **Bring back a player who leaves the arena.** They can't be tagged while they're outside it, even by a millimeter, so look at what `record` returns.
 - **End a throw a few millimeters past where it lands.** The ball can stop just short of `to`, so a throw that ends exactly as it touches someone usually misses.
-- **Check who is throwing, and from where.** Take `thrower` from the connection. Any time and any points are safe to pass, but a client could claim to throw from the far side of a door.
+- **Check who is throwing, and from where.** Take `thrower` from the connection. Any time and any points are safe to pass, but a client could claim to throw from the far side of a door. A hand throw takes care of where.
 - **Decide what a tag is worth.** It may name a teammate. Look at `is_current` too, which is true exactly if every frame, from the last one at or before the claimed time up to the newest, has that player in play with the same generation. Otherwise they have left, jumped, strayed outside the arena or been replaced since, and the tag prints with ", no longer current". A respawn only counts once you've recorded it, so two claims in one tick can both be current.
+
+## Hand throws
+A hand throw has a thrower, a hand and a target. The hand is measured from the thrower's feet, as body boxes are, with x straight ahead, y to the left and z up. It moves and turns with the pose that `pose_at` gives for the claimed time. The ball flies straight from there toward the target, which is a point in the world, and distances are counted from the hand.
+
+```stet
+import game/rewind { Bounds, HandThrow, History, Player, Point, Pose, Settings }
+
+fn at(x: i32, y: i32, z: i32) -> Point { Point { x, y, z } }
+
+fn standing(x: i32, y: i32) -> Player? {
+  Player { pose: Pose { position: at(x, y, 0) }, generation: 0 }
+}
+
+fn main() {
+  var history = History(Settings {
+    arena: Bounds { low: at(-9000, -9000, 0), high: at(9000, 9000, 4000) },
+    players: 2,
+    stances: [[Bounds { low: at(-150, -250, 0), high: at(150, 250, 1800) }]],
+    doors: [Bounds { low: at(4000, -600, 0), high: at(4050, 600, 2200) }],
+    ball_radius: 105,
+    frames: 64,
+    rewind_limit: 1_000_000,
+  })
+
+  // Player 0 runs up to the door, which closes in their face, and then leaves the game.
+  history.record(0, [standing(0, 0), standing(8000, 0)], closed: [false])
+  history.record(500_000, [standing(3800, 0), standing(8000, 0)], closed: [true])
+  history.record(600_000, [none, standing(8000, 0)], closed: [true])
+
+  throw = HandThrow { thrower: 0, hand: at(600, 0, 1400), target: at(12_000, 0, 1400) }
+  for time in [0, 250_000, 500_000, 600_000] {
+    Console.print("{history.judge_hand_throw(time, throw)}")
+  }
+}
+```
+```text
+tagged player 1 on part 0 after 7145 mm
+tagged player 1 on part 0 after 5245 mm
+blocked by door 0 after 0 mm
+refused: the thrower wasn't in play
+```
+- **Supply the hand yourself,** and take only the time and the target from the client. If it depends on the stance, `pose_at` has that.
+- **A hand that reaches through a closed door tags nobody.** What would have been a tag is blocked by that door after 0 mm, as in the third line above. The arm is taken to go straight up from the feet to the hand's height, and then level to the hand, so it clears a low wall but doesn't bend round a corner.
 
 ## Lobs
 A lob has a release time, a start, a velocity in mm/s, a downward gravity in mm/s², and a duration. The history remembers nothing about lobs, so keep each one with the time to ask from. That's its release at first, and then the time at which it was still flying.
@@ -115,6 +159,7 @@ The flight is followed to its end, or to the newest frame if that comes sooner. 
 
 ## Precision and limits
 - The ball is round, with a radius of up to 1 m. A radius of 0 counts as 1 mm. A throw is a straight line of up to 1 km, followed in steps of at most a millimeter. A body has up to 16 stances, each with any number of boxes within 1 km of the feet along each axis. There can be any number of players and doors.
+- Each of a hand's three numbers is within ±3,000, and its place has to fit in a Point, or it's out of reach. That place is within 1 mm of the exact one for the pose that `pose_at` gives, and is exact at each quarter turn. The target is up to 1 km from it.
 - A lob starts within ±2,000,000,000 mm and moves at up to ±100,000 mm/s along each axis. Its gravity is from 0 to 50,000 mm/s², and it lasts from 1 µs to 10 s. Any other is refused.
 - Each end of a lob's stretch is exact, and then rounded down to a millimeter. Players stand still during a stretch, so a runner at 10 m/s can be up to 10 mm behind, and a graze that lasts under a millisecond can be missed.
 - A pose takes 8 bytes. Positions are exact along a side of up to 65.5 m, and on a longer side are within 1/65,536 of its length. A yaw is kept to 1/1024 of a turn.
@@ -141,8 +186,10 @@ bench/lobs.stet puts a floor under the busy match, and keeps 5,000 lobs in the a
 
 A lob passes over each tick in which it's far from every closed door and, seen from above, every opponent. Any other tick costs a throw for each millisecond. So one call can cost as much as 10,000 throws and one more for each frame, or fewer if the rewind limit is under 10 s. A ball that hangs over 128 players, all on one spot, takes 17 ms for each second that's followed. Limit how many lobs a client can have in the air.
 
+bench/hand_throws.stet aims 5,000 hand throws a tick at opponents anywhere in the busy match. On the slower machine they take 1.2 ms, or 240 ns each.
+
 ## What's proved
-These hold for any settings, frames and claims. The claims are in rewind.stet and lobs.stet, the terms that they use are in meaning.stet, and the laws about several calls are in proved.stet.
+These hold for any settings, frames and claims. The claims are in rewind.stet, hand_throws.stet and lobs.stet, the terms that they use are in meaning.stet, and the laws about several calls are in proved.stet.
 
 **Refusals**
 - A claim after the newest frame is refused as in the future, and one before the rewind limit as beyond it. The only other refusals are for a time that the ring doesn't hold, then an unknown thrower, and then a throw whose ends are over 1 km apart. Every other claim is judged.
@@ -155,6 +202,12 @@ These hold for any settings, frames and claims. The claims are in rewind.stet an
 - A throw that touches a closed door or another player at any of its steps is never a miss, and the verdict names the first thing touched, at the first step that touches it. In a tie a door wins, then the lower number, and then the earlier box. So skipping distant players, doors and boxes never changes a verdict.
 - The ball's center never slips through a closed door or another player between two steps, so walls that meet have no crack between them.
 - Until the frame that shows a teleport, a respawn, a departure or a step outside the arena, a player can only be tagged where they stood before it. One who arrives isn't there until their frame.
+
+**Hand throws**
+- A hand throw is refused for a time that a throw would be refused for, then for an unknown thrower, then for one who wasn't in play, then for a hand that's out of reach, and then for a target over 1 km from the hand. Every other one is judged.
+- The thrower wasn't in play exactly if the last frame at or before the claimed time doesn't have them in the arena.
+- The hand is placed from the pose that `pose_at` gives, and later frames don't move it. It's exact at each quarter turn. At any other yaw it's at the nearest millimeter to where the package's table of sines puts it, and that table is only tested.
+- The verdict is the one that `judge` gives for a throw from the hand, with one exception. A tag becomes a block after 0 mm exactly if the arm goes through a closed door, and the lowest such door is named. So nobody is tagged through a closed door, by the arm or by the ball.
 
 **Lobs**
 - A lob is refused for a time that a throw would be refused for, then for an unknown thrower, then for being beyond the limits above, and then for a time outside its flight. Every other lob is judged.
@@ -172,13 +225,14 @@ These hold for any settings, frames and claims. The claims are in rewind.stet an
 - Later frames don't change an earlier moment's poses or doors.
 
 **Crashes**
-- `judge`, `judge_lob`, `pose_at` and `record` never panic, and nor does `was_closed` for a door that exists. `judge` and `judge_lob` always end. They and `record` never allocate.
+- `judge`, `judge_hand_throw`, `judge_lob`, `pose_at` and `record` never panic, and nor does `was_closed` for a door that exists. The three that judge always end. They and `record` never allocate.
 
-Judging can't change the history, since `judge` and `judge_lob` only have read access to it. The compiler enforces that.
+Judging can't change the history, since `judge`, `judge_hand_throw` and `judge_lob` only have read access to it. The compiler enforces that.
 
 ## What's only tested
 - **That a throw is turned to a player's heading correctly.** The claims about touching a body take the flight as the player sees it, from the code's own `Course.seen_from` and its table of sines. Whether that measures it from their feet, and turns it by the right angle, is only tested, and so are the 3 mm that rounding can shift a box, and how far a body can still get through a thin door. Verdicts on random matches are compared with a model in floats (tests/model.tests), and with a plain version that tries everything (tests/exactness.tests).
-- **That the built vector code does what its source says.** With and without AVX-512, test/vectors.sh compares it with the plain version on 400 matches of many sizes, for throws and lobs. test/busy.sh checks a million claims of the benchmark's match, and test/lobs.sh checks 57,000 lobs.
+- **That a hand is within 1 mm of its exact place between the quarter turns.** core/hands.tests compares it with floats at each of the 1,024 headings.
+- **That the built vector code does what its source says.** With and without AVX-512, test/vectors.sh compares it with the plain version on 400 matches of many sizes, for throws, hand throws and lobs. test/busy.sh checks a million claims of the benchmark's match, and test/lobs.sh checks 57,000 lobs.
 - **Which reason is given** for settings or a frame that's rejected, for a time that the ring doesn't hold, and by `pose_at` and `was_closed`.
 
 Nothing checks the speed but the benchmarks, and no proof limits how long a claim takes.
