@@ -101,22 +101,20 @@ fn Arm.meets_on_level(self, door: Bounds) -> Bool {
 
   x = Passage(@feet.x, @hand.x, door.low.x, door.high.x)
   y = Passage(@feet.y, @hand.y, door.low.y, door.high.y)
-  spec is_met = door.low.z <= @hand.z <= door.high.z
+  is_met = door.low.z <= @hand.z <= door.high.z
     and x.is_reached()
     and y.is_reached()
     and x.begins_by_end_of(y)
     and y.begins_by_end_of(x)
+
+  // The arm's last point in the door is the hand, or else where it leaves along x or y.
   prove if is_met {
     @is_in(door, Share { part: 1, whole: 1 })
       or @is_in(door, Share { part: x.leaves, whole: x.length })
       or @is_in(door, Share { part: y.leaves, whole: y.length })
   }
 
-  door.low.z <= @hand.z <= door.high.z
-    and x.is_reached()
-    and y.is_reached()
-    and x.begins_by_end_of(y)
-    and y.begins_by_end_of(x)
+  is_met
 }
 
 // How far an arm goes along one axis, and how far along it would enter and leave a door's span.
