@@ -98,7 +98,7 @@ blocked by door 0 after 0 mm
 refused: the thrower wasn't in play
 ```
 - **Supply the hand yourself,** and take only the time and the target from the client. If it depends on the stance, `pose_at` has that.
-- **A hand that reaches through a closed door tags nobody.** What would have been a tag is blocked by that door after 0 mm, as in the third line above. The arm is taken to go straight up from the feet to the hand's height, and then level to the hand, so it clears a low wall but doesn't bend round a corner.
+- **A hand that reaches through a closed door tags nobody.** What would have been a tag is blocked by that door after 0 mm, as in the third line above. The arm is taken to go straight up from the feet to the hand's height, and then level to the hand, so it clears a low wall but doesn't bend round a corner. It fits through any crack, so make doors that belong together touch or overlap.
 
 ## Lobs
 A lob has a release time, a start, a velocity in mm/s, a downward gravity in mm/s², and a duration. The history remembers nothing about lobs, so keep each one with the time to ask from. That's its release at first, and then the time at which it was still flying.
@@ -205,9 +205,10 @@ These hold for any settings, frames and claims. The claims are in rewind.stet, h
 
 **Hand throws**
 - A hand throw is refused for a time that a throw would be refused for, then for an unknown thrower, then for one who wasn't in play, then for a hand that's out of reach, and then for a target over 1 km from the hand. Every other one is judged.
-- The thrower wasn't in play exactly if the last frame at or before the claimed time doesn't have them in the arena.
-- The hand is placed from the pose that `pose_at` gives, and later frames don't move it. It's exact at each quarter turn. At any other yaw it's at the nearest millimeter to where the package's table of sines puts it, and that table is only tested.
-- The verdict is the one that `judge` gives for a throw from the hand, with one exception. A tag becomes a block after 0 mm exactly if the arm goes through a closed door, and the lowest such door is named. So nobody is tagged through a closed door, by the arm or by the ball.
+- The thrower wasn't in play exactly if the last frame at or before the claimed time has nobody with their number in the arena. That goes by the number alone, so a newcomer can throw from the hand of its last owner, unless your server refuses times from before they joined.
+- The hand is placed from the pose that `pose_at` gives, and later frames don't move it. It's exact at each quarter turn. That it's within 1 mm at any other yaw is only tested.
+- The verdict is the one that `judge` gives for a throw from the hand, with one exception. A tag becomes a block after 0 mm exactly if the arm goes through a closed door, and the lowest such door is named.
+- So nobody is tagged if the arm or the ball goes through a closed door on the way. But the arm is a line with no thickness. It fits between bars, and between doors that are only 1 mm apart, and the ball then starts on the far side and can tag.
 
 **Lobs**
 - A lob is refused for a time that a throw would be refused for, then for an unknown thrower, then for being beyond the limits above, and then for a time outside its flight. Every other lob is judged.
@@ -231,7 +232,7 @@ Judging can't change the history, since `judge`, `judge_hand_throw` and `judge_l
 
 ## What's only tested
 - **That a throw is turned to a player's heading correctly.** The claims about touching a body take the flight as the player sees it, from the code's own `Course.seen_from` and its table of sines. Whether that measures it from their feet, and turns it by the right angle, is only tested, and so are the 3 mm that rounding can shift a box, and how far a body can still get through a thin door. Verdicts on random matches are compared with a model in floats (tests/model.tests), and with a plain version that tries everything (tests/exactness.tests).
-- **That a hand is within 1 mm of its exact place between the quarter turns.** core/hands.tests compares it with floats at each of the 1,024 headings.
+- **That a hand is within 1 mm of its exact place between the quarter turns.** It's proved to be where the table of sines puts it, to the nearest millimeter, but the table isn't proved. core/hands.tests compares it with floats at each of the 1,024 headings.
 - **That the built vector code does what its source says.** With and without AVX-512, test/vectors.sh compares it with the plain version on 400 matches of many sizes, for throws, hand throws and lobs. test/busy.sh checks a million claims of the benchmark's match, and test/lobs.sh checks 57,000 lobs.
 - **Which reason is given** for settings or a frame that's rejected, for a time that the ring doesn't hold, and by `pose_at` and `was_closed`.
 
