@@ -7,7 +7,7 @@ import ./gym { player }
 
 const tick = 100_000
 
-fn hall() -> Settings {
+pub fn hall() -> Settings {
   Settings {
     arena: box(at(-9000, -9000, 0), at(9000, 9000, 4000)),
     players: 2,
@@ -36,17 +36,17 @@ fn played(
 
 fn still(thrower: Player? = player(0, 0)) -> List<Player?> { [thrower, thrower] }
 
-fn standing_at(x: Int, y: Int, z: Int) -> Player? {
+pub fn standing_at(x: Int, y: Int, z: Int) -> Player? {
   Player { pose: Pose { position: at(x, y, z) }, generation: 0 }
 }
 
-const usual = HandThrow { thrower: 0, hand: at(600, 0, 1400), target: at(12_000, 0, 1400) }
+pub const usual = HandThrow { thrower: 0, hand: at(600, 0, 1400), target: at(12_000, 0, 1400) }
 
-fn verdict(history: History, throw: HandThrow = usual, time: Int = 0) -> Text {
+pub fn verdict(history: History, throw: HandThrow = usual, time: Int = 0) -> Text {
   "{history.judge_hand_throw(time, throw)}"
 }
 
-fn tag_after(distance: Int) -> Text { "tagged player 1 on part 0 after {distance} mm" }
+pub fn tag_after(distance: Int) -> Text { "tagged player 1 on part 0 after {distance} mm" }
 
 const not_in_play = "refused: the thrower wasn't in play"
 const out_of_reach = "refused: the hand is out of reach"
