@@ -1,10 +1,13 @@
 // What a hand throw's ball meets on its way out to the hand, in the game of README.md's first
 // example.
 
-import rewind { Bounds, HandThrow, History, Player, Settings }
+import random { Rng }
+import rewind { Bounds, HandThrow, History, Player, Point, Pose, Settings }
 import ../core/samples { at, box }
 import ./gym { player }
 import ./hand_throws { hall, usual, verdict }
+import ./matches { inside, near, one_of }
+import ./plain
 
 const stopped = "blocked by door 0 after 0 mm"
 const hall_door = hall().doors[0]
@@ -25,4 +28,55 @@ test "a closed door stops the ball on its way out, whatever it would have gone o
 
   history.record(1, players, [false, true])
   expect verdict(history, time: 1) == "blocked by door 1 after 4395 mm"
+}
+
+// Six walls round a room, which touch along their edges and don't overlap.
+fn walls_of(room: Bounds, thickness: i32) -> List<Bounds> {
+  Bounds { low, high } = room
+  [
+    box(Point { ..low, x: low.x - thickness }, Point { ..high, x: low.x }),
+    box(Point { ..low, y: low.y - thickness }, Point { ..high, y: low.y }),
+    box(Point { ..low, z: low.z - thickness }, Point { ..high, z: low.z }),
+    box(Point { ..low, x: high.x }, Point { ..high, x: high.x + thickness }),
+    box(Point { ..low, y: high.y }, Point { ..high, y: high.y + thickness }),
+    box(Point { ..low, z: high.z }, Point { ..high, z: high.z + thickness }),
+  ]
+}
+
+fn grown(space: Bounds, by: Int) -> Bounds {
+  Bounds { low, high } = space
+  box(at(low.x - by, low.y - by, low.z - by), at(high.x + by, high.y + by, high.z + by))
+}
+
+fn random_room(edit rng: Rng) -> Bounds {
+  low = near(edit rng, at(0, 0, 0), 1000)
+  sides = inside(edit rng, box(at(100, 100, 100), at(3000, 3000, 3000)))
+  box(low, at(low.x + sides.x, low.y + sides.y, low.z + sides.z))
+}
+
+// Tries some throws from those feet. The walls have to stop each one whose hand is outside.
+fn expect_no_way_out(edit rng: Rng, settings: Settings, room: Bounds, feet: Point) {
+  pose = Pose { position: feet, yaw: u16(one_of(edit rng, [0, 8192, rng.below(65_536)])) }
+  history = scene(settings.doors, [Player { pose, generation: 0 }], settings)
+  kept = history.pose_at(0, 0) else panic("they're in the arena")
+  for _ in 0..20 {
+    hand = near(edit rng, at(0, 0, 0), one_of(edit rng, [100, 1000, 3000]))
+    place = plain.place_of(hand, kept) else panic("it's in reach")
+    throw = HandThrow { thrower: 0, hand, target: near(edit rng, place, 5000) }
+    expect room.has(place)
+      or (history.judge_hand_throw(0, throw) is :blocked(block) and block.distance == 0)
+  }
+}
+
+test "no hand throw takes the ball out of a closed room" (seed: u32) {
+  var rng = random.new(seed)
+  room = random_room(edit rng)
+  settings = Settings {
+    ..hall(),
+    arena: grown(room, 9000),
+    doors: walls_of(room, i32(one_of(edit rng, [1, 50]))),
+    ball_radius: one_of(edit rng, [1, 20, 105, 300]),
+  }
+
+  expect_no_way_out(edit rng, settings, room, inside(edit rng, grown(room, -1)))
 }
