@@ -1,7 +1,7 @@
 # Notes
 
 ## Open questions about the spec
-- **What should happen when a hand reaches through a closed door?** In the README's first example, someone who leans on the door has the hand (600, 0, 1400) on its far side. By the ticket for hand throws they could tag through it, which rule 3 forbids. So for now that tag becomes "blocked by door N after 0 mm", and no other verdict changes. Should it be a refusal instead, and should a miss or a block from there change too?
+None.
 
 ## Rules that must always hold
 1. A claim from the future, or from beyond the rewind limit, is refused.
@@ -17,7 +17,7 @@
 11. Rules 1 to 9 hold for a lob too, at each moment of its flight. Its tag is current or not from when it touched, and not from its release.
 12. In a hand throw, my ball leaves from where my hand was at the claimed time, however I've moved or turned since.
 13. I can't make a hand throw at a moment when I wasn't in play.
-14. Rules 1 to 9 hold for a hand throw too. For rule 3, a hand that reaches through a closed door tags nobody.
+14. Rules 1 to 9 hold for a hand throw too. It never takes the ball through a closed door.
 
 ## Other rules
 - "Now" is the newest frame's time. The future and the rewind limit are both measured from it.

@@ -27,7 +27,7 @@ HandVerdict is Shown {
 }
 
 // Says what the ball touches first, when it leaves from where the thrower's hand was at that time.
-// A hand that reaches through a closed door tags nobody, and that door blocks the ball at once.
+// A closed door that the hand reaches through blocks the ball at once.
 pub simd fn History.judge_hand_throw(self, time: Int, throw: HandThrow) -> HandVerdict {
   spec is_askable = @timeline.can_rewind_to(time) and 0 <= throw.thrower < @settings.players
   spec is_in_play = @pose_then(time, throw.thrower) is not none
@@ -42,17 +42,13 @@ pub simd fn History.judge_hand_throw(self, time: Int, throw: HandThrow) -> HandV
   claim (result == :refused(:not_in_play)) == (is_askable and not is_in_play)
   claim (result == :refused(:out_of_reach)) == (is_in_play and @arm_then(time, throw) is none)
 
-  // The rest is as for a straight throw from the hand, unless a door on the arm stops a tag.
+  // The rest is as for a straight throw from the hand, unless there's a door on the arm.
   claim if @arm_then(time, throw) is some(arm) {
-    match @judge(time, Throw { thrower: throw.thrower, from: arm.hand, to: throw.target }) {
-      :tagged(tag) => if result is :blocked(block) {
-        block.distance == 0 and @is_first_on_arm(time, arm, block.door)
-      } else {
-        result == :tagged(tag) and @is_first_on_arm(time, arm, none)
-      }
-      :blocked(block) => result == :blocked(block)
-      :missed => result == :missed
-      :refused(reason) => reason == :too_long and result == :refused(:too_long)
+    flown = @judge(time, Throw { thrower: throw.thrower, from: arm.hand, to: throw.target })
+    if flown is :refused(_) or @is_first_on_arm(time, arm, none) {
+      result.is_same_as(flown)
+    } else {
+      result is :blocked(block) and block.distance == 0 and @is_first_on_arm(time, arm, block.door)
     }
   }
 
@@ -64,16 +60,20 @@ pub simd fn History.judge_hand_throw(self, time: Int, throw: HandThrow) -> HandV
   if not 0 <= throw.thrower < @settings.players { return :refused(:unknown_thrower) }
   pose = found else return :refused(:not_in_play)
   from = hands.place_of(throw.hand, pose) else return :refused(:out_of_reach)
-  match @judge(time, Throw { thrower: throw.thrower, from, to: throw.target }) {
-    :tagged(tag) => {
-      door = @door_on_arm(time, Arm { feet: pose.position, hand: from }) else return :tagged(tag)
-      :blocked(Block { door, distance: 0 })
-    }
+  flown: HandVerdict = match @judge(time, Throw {
+    thrower: throw.thrower,
+    from,
+    to: throw.target,
+  }) {
+    :tagged(tag) => :tagged(tag)
     :blocked(block) => :blocked(block)
     :missed => :missed
-    :refused(:too_long) => :refused(:too_long)
+    :refused(:too_long) => return :refused(:too_long)
     :refused(:bad_time(_) | :unknown_thrower) => panic("the time and the thrower were checked")
   }
+
+  door = @door_on_arm(time, Arm { feet: pose.position, hand: from }) else return flown
+  :blocked(Block { door, distance: 0 })
 }
 
 // The lowest of the doors that were closed at that time, and that the arm goes through.

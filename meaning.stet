@@ -173,6 +173,16 @@ internal spec fn History.arm_then(self, time: Int, throw: HandThrow) -> Arm? {
   Arm { feet: pose.position, hand: try hands.place_of(throw.hand, pose) }
 }
 
+// Whether it's what a straight throw got, whose time and thrower weren't refused.
+spec fn HandVerdict.is_same_as(self, straight: Verdict) -> Bool {
+  match straight {
+    :tagged(tag) => self == :tagged(tag)
+    :blocked(block) => self == :blocked(block)
+    :missed => self == :missed
+    :refused(reason) => reason == :too_long and self == :refused(:too_long)
+  }
+}
+
 // Whether the arm goes through that door, and the door was closed.
 internal spec fn History.stops_arm(self, time: Int, arm: Arm, door: Int) -> Bool {
   @settings.doors.get(door) is some(box) and @is_closed_at(time, door) and arm.is_through(box)

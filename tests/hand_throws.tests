@@ -161,11 +161,12 @@ test "a hand that reaches through a closed door tags nobody" {
   expect verdict(played(still(player(4050, 0)), is_closed: true)) == tag_after(3095)
 }
 
-test "a hand that's through a door but would tag nobody gets a straight throw's verdict" {
+test "a hand that's through a door is blocked wherever it aims, unless that's too far" {
   history = played(still(player(3850, 0)), is_closed: true)
-  expect verdict(history, HandThrow { ..usual, target: at(12_000, 5000, 1400) }) == "missed"
-  expect verdict(history, HandThrow { ..usual, target: at(0, 0, 1400) })
-    == "blocked by door 0 after 295 mm"
+  expect verdict(history, HandThrow { ..usual, target: at(12_000, 5000, 1400) }) == at_the_arm
+  expect verdict(history, HandThrow { ..usual, target: at(0, 0, 1400) }) == at_the_arm
+  expect verdict(history, HandThrow { ..usual, target: at(2_000_000, 0, 1400) })
+    == "refused: the throw is longer than 1000000 mm"
 }
 
 test "a door only stops an arm while it's closed" {

@@ -218,20 +218,24 @@ pub fn judge_hand_throw(game: Match, time: Int, throw: HandThrow) -> HandVerdict
   if not 0 <= throw.thrower < game.settings.players { return :refused(:unknown_thrower) }
   pose = moment.pose_of(throw.thrower, game.settings.arena) else return :refused(:not_in_play)
   from = place_of(throw.hand, pose) else return :refused(:out_of_reach)
-  match judge(game, time, Throw { thrower: throw.thrower, from, to: throw.target }) {
-    :tagged(tag) => {
-      for door, box in game.settings.doors {
-        if moment.earlier.closed[door] and is_on_arm(box, pose.position, from) {
-          return :blocked(Block { door, distance: 0 })
-        }
-      }
-
-      :tagged(tag)
-    }
+  flown: HandVerdict = match judge(game, time, Throw {
+    thrower: throw.thrower,
+    from,
+    to: throw.target,
+  }) {
+    :tagged(tag) => :tagged(tag)
     :blocked(block) => :blocked(block)
     :missed => :missed
-    :refused(_) => :refused(:too_long)
+    :refused(_) => return :refused(:too_long)
   }
+
+  for door, box in game.settings.doors {
+    if moment.earlier.closed[door] and is_on_arm(box, pose.position, from) {
+      return :blocked(Block { door, distance: 0 })
+    }
+  }
+
+  flown
 }
 
 // One coordinate of a ball's center, that many microseconds after its release.
