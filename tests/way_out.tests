@@ -5,7 +5,7 @@ import random { Rng }
 import rewind { Bounds, HandThrow, History, Player, Point, Pose, Settings }
 import ../core/samples { at, box }
 import ./gym { player }
-import ./hand_throws { hall, usual, verdict }
+import ./hand_throws { hall, standing_at, tag_after, usual, verdict }
 import ./matches { inside, near, one_of }
 import ./plain
 
@@ -79,4 +79,23 @@ test "no hand throw takes the ball out of a closed room" (seed: u32) {
   }
 
   expect_no_way_out(edit rng, settings, room, inside(edit rng, grown(room, -1)))
+}
+
+// Player 0 goes from one place to another between 0 and 50,000, with player 1 at (8000, 0, 0).
+fn stride(doors: List<Bounds>, from: Point, to: Point, settings: Settings = hall()) -> History {
+  var history = scene(doors, [standing_at(from.x, from.y, from.z), player(8000, 0)], settings)
+  history.record(50_000, [standing_at(to.x, to.y, to.z), player(8000, 0)], doors.map(_ => true))
+  history
+}
+
+test "the step under my feet doesn't block my throw" {
+  treads: List<Bounds> = [
+    box(at(300, -600, 140), at(600, 600, 180)),
+    box(at(600, -600, 320), at(900, 600, 360)),
+  ]
+  doors = copy treads[..each(1, 2)]
+  (below, above) = (at(250, 0, 0), at(400, 0, 180))
+  expect verdict(stride(doors, below, above), time: 25_000) == tag_after(6821)
+  expect verdict(stride(doors, above, below), time: 25_000) == tag_after(6821)
+  expect verdict(scene(treads, [standing_at(550, 0, 180), player(8000, 0)])) == tag_after(6597)
 }
