@@ -2,7 +2,7 @@
 // example.
 
 import random { Rng }
-import rewind { Bounds, HandThrow, History, Player, Point, Pose, Settings }
+import rewind { Bounds, HandThrow, History, Player, Point, Pose, Settings, Throw }
 import ../core/samples { at, box }
 import ./gym { player }
 import ./hand_throws { hall, standing_at, tag_after, usual, verdict }
@@ -98,4 +98,55 @@ test "the step under my feet doesn't block my throw" {
   expect verdict(stride(doors, below, above), time: 25_000) == tag_after(6821)
   expect verdict(stride(doors, above, below), time: 25_000) == tag_after(6821)
   expect verdict(scene(treads, [standing_at(550, 0, 180), player(8000, 0)])) == tag_after(6597)
+}
+
+// Nothing is on the way if the verdict is a straight throw's from the hand.
+fn expect_clear_way(history: History, time: Int, throw: HandThrow) {
+  pose = history.pose_at(time, throw.thrower) else panic("they're in play")
+  from = plain.place_of(throw.hand, pose) else panic("it's in reach")
+  straight = history.judge(time, Throw { thrower: throw.thrower, from, to: throw.target })
+  expect verdict(history, throw, time) == "{straight}"
+}
+
+// An arena that keeps feet exactly, or one that rounds them to 2 mm or to 32 mm.
+fn random_arena(edit rng: Rng) -> Bounds {
+  grown(box(at(0, 0, 0), at(0, 0, 0)), one_of(edit rng, [9000, 60_000, 1_000_000]))
+}
+
+test "no stairs that I run up or down are on the way" (seed: u32) {
+  var rng = random.new(seed)
+  (run, rise) = (rng.between(280, 400), rng.between(100, 200))
+  thickness = one_of(edit rng, [40, rise, 3000])
+  (x, y) = [(1, 0), (0, 1), (-1, 0), (0, -1)][rng.below(4)]
+  treads = List.filled_by(10, step => {
+    (from, to) = (step * run, (step + 1) * run)
+    box(
+      at(
+        min(x * from, x * to) - y.abs() * 600,
+        min(y * from, y * to) - x.abs() * 600,
+        step * rise - thickness,
+      ),
+      at(max(x * from, x * to) + y.abs() * 600, max(y * from, y * to) + x.abs() * 600, step * rise),
+    )
+  })
+
+  settings = Settings {
+    ..hall(),
+    arena: random_arena(edit rng),
+    ball_radius: one_of(edit rng, [1, 105, 300]),
+  }
+
+  // Feet that are within rounding of the next tread could be under it.
+  margin = (Int(settings.arena.high.x) - settings.arena.low.x) / 32_768
+  first = rng.between(3, 6)
+  places = [first, first + rng.between(-2, 2)].map(step => {
+    along = step * run + rng.between(margin, run - margin)
+    at(x * along, y * along, step * rise)
+  })
+
+  history = stride(treads, places[0], places[1], settings)
+  for time in 0..=50_000 by 2500 {
+    hand = at(rng.between(-600, 600), rng.between(-400, 400), rng.between(1400, 2400))
+    expect_clear_way(history, time, HandThrow { ..usual, hand })
+  }
 }
