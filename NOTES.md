@@ -31,6 +31,7 @@ None.
 - The game checks who is throwing. It also checks where a straight throw or a lob starts, which needn't be at the thrower.
 - A hand is placed by the pose as the history keeps it, with its rounded yaw, and then rounded to the nearest millimeter. It's the same in every stance, and may be outside the arena.
 - A hand reaches through a closed door if the arm does. The arm goes straight up or down from the feet to the hand's height, where it mustn't cross a door's underside, and then level to the hand, where it mustn't touch a door once it has set out. So it clears a low wall, but doesn't bend round a corner. The lowest such door is named.
+- Between two frames, a door is a step, and not something over my feet, if either frame has them as high as its underside and the lower one doesn't have them beneath it.
 - A claim exactly at the newest frame, or exactly at the rewind limit, is judged.
 - If a claim is wrong in several ways, the reason given is its time, then its thrower, then its length. For a lob, it's the time, the thrower, the limits, and then whether the time is in the flight. For a hand throw, it's the time, the thrower, whether they were in play, the hand's reach, and then the length from the hand.
 - A door that's too thin is only the reason for refusing settings if nothing else is wrong with them, and the lowest such door is named.

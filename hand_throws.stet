@@ -72,8 +72,21 @@ pub simd fn History.judge_hand_throw(self, time: Int, throw: HandThrow) -> HandV
     :refused(:bad_time(_) | :unknown_thrower) => panic("the time and the thrower were checked")
   }
 
-  door = @door_on_arm(time, Arm { feet: pose.position, hand: from }) else return flown
+  arm = Arm { footing: @footing_at(time, throw.thrower, pose), hand: from }
+  door = @door_on_arm(time, arm) else return flown
   :blocked(Block { door, distance: 0 })
+}
+
+simd fn History.footing_at(self, time: Int, player: Size, pose: Pose) -> Footing {
+  proved require @timeline.can_rewind_to(time), player < @settings.players
+  claim result == @footing_then(time, player, pose)
+  claim never panics
+
+  instant = @timeline.locate(time) catch _ { panic("the time was checked") }
+  (earlier, later) =
+    (@roster.packed(instant.earlier, player), @roster.packed(instant.later, player))
+  (from, to) = @roster.quantizer.stride(earlier, later, instant.weight)
+  Footing(pose.position, from, to)
 }
 
 // The lowest of the doors that were closed at that time, and that the arm goes through.

@@ -167,10 +167,23 @@ spec fn Verdict.stops_by_player(self, player: Int, step: Int) -> Bool {
   }
 }
 
+// How a player stands, whose pose that is at that time.
+spec fn History.footing_then(self, time: Int, player: Int, pose: Pose) -> Footing {
+  require @timeline.can_rewind_to(time)
+
+  instant = @timeline.instant_at(time)
+  (earlier, later) = (@roster.entry(instant.earlier, player), @roster.entry(instant.later, player))
+  (from, to) = @roster.quantizer.stride(earlier, later, instant.weight)
+  Footing(pose.position, from, to)
+}
+
 // The thrower's arm at that time, or none if they weren't in play or their hand is out of reach.
 internal spec fn History.arm_then(self, time: Int, throw: HandThrow) -> Arm? {
   pose = try @pose_then(time, throw.thrower)
-  Arm { feet: pose.position, hand: try hands.place_of(throw.hand, pose) }
+  Arm {
+    footing: @footing_then(time, throw.thrower, pose),
+    hand: try hands.place_of(throw.hand, pose),
+  }
 }
 
 // Whether it's what a straight throw got, whose time and thrower weren't refused.

@@ -25,6 +25,7 @@ import ./core/door_states { DoorStates }
 import ./core/doors { Doors, Stroke }
 import ./core/flight { Course, Midstep }
 import ./core/floor { FloorMask }
+import ./core/footing { Footing }
 import ./core/hands { Arm }
 import ./core/lemmas/arithmetic
 import ./core/lineup { Strip }

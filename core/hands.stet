@@ -1,6 +1,7 @@
 // Where a player's hand is in the world, and what their arm goes through to get there.
 
 import ./flight
+import ./footing { Footing }
 import ./poses { Pose }
 import ./space { Bounds, Point }
 
@@ -42,7 +43,7 @@ pub fn place_of(hand: Point, pose: Pose) -> Point? {
 }
 
 // An arm goes straight up or down from the feet to the hand's height, and then level to the hand.
-pub data Arm { feet: Point, hand: Point }
+pub data Arm { footing: Footing, hand: Point }
 
 // Any point of an arm's level part but its very start, as `part / whole` of the way to the hand.
 pub spec data Share { part: Int, whole: Int }
@@ -53,24 +54,29 @@ spec fn Share.is_between(self, from: Int, to: Int, low: Int, high: Int) -> Bool 
 
 spec fn Arm.is_in(self, door: Bounds, share: Share) -> Bool {
   0 < share.part <= share.whole
-    and share.is_between(@feet.x, @hand.x, door.low.x, door.high.x)
-    and share.is_between(@feet.y, @hand.y, door.low.y, door.high.y)
+    and share.is_between(@footing.feet.x, @hand.x, door.low.x, door.high.x)
+    and share.is_between(@footing.feet.y, @hand.y, door.low.y, door.high.y)
     and door.low.z <= @hand.z <= door.high.z
 }
 
 // Whether the arm crosses a door's underside on its way up or down, or is in the door on the level.
 pub spec fn Arm.is_through(self, door: Bounds) -> Bool {
   opaque
-  (door.low.x <= @feet.x <= door.high.x
-      and door.low.y <= @feet.y <= door.high.y
-      and (@feet.z < door.low.z) != (@hand.z < door.low.z))
+  (door.low.x <= @footing.feet.x <= door.high.x
+      and door.low.y <= @footing.feet.y <= door.high.y
+      and if @hand.z < door.low.z {
+        door.low.z <= @footing.feet.z
+      } else {
+        @footing.is_lower_than(door)
+      })
     or any share: Share { @is_in(door, share) }
 }
 
 pub fn Arm.bounds(self) -> Bounds {
+  feet = @footing.feet
   Bounds {
-    low: Point { x: min(@feet.x, @hand.x), y: min(@feet.y, @hand.y), z: min(@feet.z, @hand.z) },
-    high: Point { x: max(@feet.x, @hand.x), y: max(@feet.y, @hand.y), z: max(@feet.z, @hand.z) },
+    low: Point { x: min(feet.x, @hand.x), y: min(feet.y, @hand.y), z: min(feet.z, @hand.z) },
+    high: Point { x: max(feet.x, @hand.x), y: max(feet.y, @hand.y), z: max(feet.z, @hand.z) },
   }
 }
 
@@ -85,7 +91,9 @@ pub fn Arm.goes_through(self, door: Bounds) -> Bool {
 
 // Only the underside counts, since feet rest on a floor, and rounding can sink them into it.
 fn Arm.crosses_underside(self, door: Bounds) -> Bool {
-  door.is_over(@feet.x, @feet.y, 0) and min(@feet.z, @hand.z) < door.low.z <= max(@feet.z, @hand.z)
+  feet = @footing.feet
+  door.is_over(feet.x, feet.y, 0)
+    and if @hand.z < door.low.z { door.low.z <= feet.z } else { @footing.is_lower_than(door) }
 }
 
 // The very start doesn't count, so that someone can throw with their back to a wall.
@@ -99,8 +107,8 @@ fn Arm.meets_on_level(self, door: Bounds) -> Bool {
     any share: Share { @is_in(door, share) }
   }
 
-  x = Passage(@feet.x, @hand.x, door.low.x, door.high.x)
-  y = Passage(@feet.y, @hand.y, door.low.y, door.high.y)
+  x = Passage(@footing.feet.x, @hand.x, door.low.x, door.high.x)
+  y = Passage(@footing.feet.y, @hand.y, door.low.y, door.high.y)
   is_met = door.low.z <= @hand.z <= door.high.z
     and x.is_reached()
     and y.is_reached()

@@ -54,7 +54,7 @@ const wall = box(at(100, -100, 0), at(150, 100, 1000))
 const floor = box(at(-500, -500, -100), at(500, 500, 0))
 
 fn is_through(door: Bounds, feet: Point, hand: Point) -> Bool {
-  Arm { feet, hand }.goes_through(door)
+  Arm { footing: Footing(feet, feet, feet), hand }.goes_through(door)
 }
 
 test "an arm goes through a wall, unless it's short of it, over it or round it" {
@@ -92,12 +92,11 @@ test "an arm meets a door on the level just if one of its points does" (
   hand_x: Small,
   hand_y: Small,
 ) {
-  (arm, door) =
-    (Arm { feet: at(x, y, 0), hand: at(hand_x, hand_y, 0) }, box(at(-1, 0, 0), at(1, 1, 1)))
   enlarged = box(at(-840, 0, 0), at(840, 840, 1))
   points = List.filled_by(841, part => {
     at(x * 840 + (hand_x - x) * part, y * 840 + (hand_y - y) * part, 0)
   })
 
-  expect arm.goes_through(door) == points[1..].any(point => enlarged.has(point))
+  expect is_through(box(at(-1, 0, 0), at(1, 1, 1)), at(x, y, 0), at(hand_x, hand_y, 0))
+    == points[1..].any(point => enlarged.has(point))
 }

@@ -329,3 +329,15 @@ pub inline fn Quantizer.between(self, earlier: Packed, later: Packed, weight: We
     stance: earlier.stance(),
   }
 }
+
+// The feet in the two frames that `between` blends. At a frame's own time both are that frame's, so
+// that recording the next one changes nothing.
+pub fn Quantizer.stride(self, earlier: Packed, later: Packed, weight: Weight) -> (Point, Point) {
+  claim never panics
+
+  (@feet_of(earlier), @feet_of(if later.is_continuous() and weight > 0 { later } else { earlier }))
+}
+
+fn Quantizer.feet_of(self, packed: Packed) -> Point {
+  Point { ..@point_over(packed.spot), z: @z.unpack(packed.posture.z) }
+}

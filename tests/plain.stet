@@ -208,8 +208,27 @@ fn is_ever_in(box: Bounds, from: [Int; 3], to: [Int; 3]) -> Bool {
   )
 }
 
-fn is_on_arm(door: Bounds, feet: Point, hand: Point) -> Bool {
-  ((feet.z < door.low.z) != (hand.z < door.low.z) and door.has(Point { ..feet, z: door.low.z }))
+// A player's feet in each frame that has a say in their pose, with the lowest first.
+fn Moment.footprints(self, number: Size, arena: Bounds) -> List<Point> {
+  generation = @earlier.in_play(number, arena)?.generation
+  frames: List<Frame> = if @weight == 0 { [@earlier] } else { [@earlier, @later] }
+  frames
+    .filter(frame => frame.in_play(number, arena)?.generation == generation)
+    .filter_map(
+      frame => Moment { earlier: frame, later: frame, weight: 0 }.pose_of(number, arena)?.position
+    )
+    .sorted_by(feet => feet.z)
+}
+
+fn is_step(door: Bounds, footprints: [Point]) -> Bool {
+  footprints.any(feet => feet.z >= door.low.z)
+    and not door.has(Point { ..footprints[0], z: door.low.z })
+}
+
+fn is_on_arm(door: Bounds, feet: Point, footprints: [Point], hand: Point) -> Bool {
+  is_crossed = hand.z < door.low.z <= feet.z
+    or (feet.z < door.low.z <= hand.z and not is_step(door, footprints))
+  (is_crossed and door.has(Point { ..feet, z: door.low.z }))
     or is_ever_in(door, coordinates(Point { ..feet, z: hand.z }), coordinates(hand))
 }
 
@@ -229,8 +248,9 @@ pub fn judge_hand_throw(game: Match, time: Int, throw: HandThrow) -> HandVerdict
     :refused(_) => return :refused(:too_long)
   }
 
+  footprints = moment.footprints(throw.thrower, game.settings.arena)
   for door, box in game.settings.doors {
-    if moment.earlier.closed[door] and is_on_arm(box, pose.position, from) {
+    if moment.earlier.closed[door] and is_on_arm(box, pose.position, footprints, from) {
       return :blocked(Block { door, distance: 0 })
     }
   }

@@ -150,3 +150,10 @@ test "no stairs that I run up or down are on the way" (seed: u32) {
     expect_clear_way(history, time, HandThrow { ..usual, hand })
   }
 }
+
+test "a door that I'm beneath in one frame and on top of in the other isn't a step" {
+  hatch = box(at(-500, -500, 1000), at(500, 500, 1050))
+  (below, above) = (at(0, 0, 0), at(0, 0, 1050))
+  expect verdict(stride([hatch], below, above), time: each(0, 25_000)) == stopped
+  expect verdict(stride([hatch], above, below), time: each(25_000, 50_000)) == stopped
+}
