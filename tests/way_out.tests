@@ -157,3 +157,44 @@ test "a door that I'm beneath in one frame and on top of in the other isn't a st
   expect verdict(stride([hatch], below, above), time: each(0, 25_000)) == stopped
   expect verdict(stride([hatch], above, below), time: each(25_000, 50_000)) == stopped
 }
+
+fn gate(half_gap: Int) -> List<Bounds> {
+  [
+    box(at(4000, -600, 0), at(4050, -half_gap, 2200)),
+    box(at(4000, half_gap, 0), at(4050, 600, 2200)),
+  ]
+}
+
+test "a gap between two doors only lets the ball out if it fits" {
+  players = [player(3800, 0), player(8000, 0)]
+  expect verdict(scene(gate(each(1, 100, 105)), players)) == stopped
+  expect verdict(scene(gate(each(106, 150)), players)) == tag_after(3345)
+}
+
+test "nor does the ball go up through a crack in the ceiling" {
+  half_gap = each(0, 1)
+  panels: List<Bounds> = [
+    box(at(-3000, -3000, 2000), at(3000, -half_gap, 2050)),
+    box(at(-3000, half_gap, 2000), at(3000, 3000, 2050)),
+  ]
+
+  players = [player(0, 0), standing_at(8000, 0, 1000)]
+  overhead = HandThrow { thrower: 0, hand: at(600, 0, 2400), target: at(12_000, 0, 2400) }
+  whole = box(panels[0].low, panels[1].high)
+  expect verdict(scene(panels, players), overhead) == stopped
+  expect verdict(scene([whole], players), overhead) == stopped
+  expect verdict(scene(panels, players)) == tag_after(7145)
+}
+
+test "a wall at my back isn't on the way, and nor is a low one in front" {
+  wall = box(at(4001, -600, 0), at(4201, 600, 2200))
+  back = HandThrow { ..usual, target: at(-2000, 0, 1400) }
+  large_ball = Settings { ..hall(), ball_radius: 300 }
+  expect verdict(scene([wall], [player(4001, 0, yaw: 32_768), player(0, 0)]), back)
+    == tag_after(3146)
+  expect verdict(scene([wall], [player(3851, 0, yaw: 32_768), player(0, 0)], large_ball), back)
+    == tag_after(2801)
+
+  low_wall = box(at(4000, -600, 0), at(4050, 600, 1200))
+  expect verdict(scene([low_wall], [player(3800, 0), player(8000, 0)])) == tag_after(3345)
+}
