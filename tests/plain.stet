@@ -73,7 +73,7 @@ pub fn pose_at(game: Match, time: Int, number: Size) -> Pose? fails BadTime {
 // Where the ball's center starts and how far each step moves it, with `fine` units to a millimeter.
 data Line { start: [Int; 3], speed: [Int; 3], steps: Int }
 
-fn coordinates(point: Point) -> [Int; 3] { [point.x, point.y, point.z] }
+pub fn coordinates(point: Point) -> [Int; 3] { [point.x, point.y, point.z] }
 
 fn line_of(throw: Throw) -> Line? {
   (from, to) = (coordinates(throw.from), coordinates(throw.to))

@@ -198,3 +198,92 @@ test "a wall at my back isn't on the way, and nor is a low one in front" {
   low_wall = box(at(4000, -600, 0), at(4050, 600, 1200))
   expect verdict(scene([low_wall], [player(3800, 0), player(8000, 0)])) == tag_after(3345)
 }
+
+// What's left of a wall once a slit is cut across it, near that point.
+fn slit(edit rng: Rng, wall: Bounds, point: Point, width: Int) -> List<Bounds> {
+  (low, high) = (plain.coordinates(wall.low), plain.coordinates(wall.high))
+  across =
+    rng.choice([0, 1, 2].filter(axis => high[axis] - low[axis] >= width + 100)) else return [wall]
+  from = (plain.coordinates(point)[across] - rng.between(-20, width + 20)).clamp(
+    low[across] + 40,
+    high[across] - width - 40,
+  )
+  var first = copy high, second = copy low
+  (first[across], second[across]) = (from, from + width)
+  [
+    box(wall.low, at(first[0], first[1], first[2])),
+    box(at(second[0], second[1], second[2]), wall.high),
+  ]
+}
+
+// Either each wall has a narrow slit, or else one has a slit that's as wide as the ball.
+fn with_slits(edit rng: Rng, walls: [Bounds], point: Point, radius: Int) -> List<Bounds> {
+  if rng.chance(0.5) {
+    cut = rng.below(walls.size)
+    return walls[..cut] + slit(edit rng, walls[cut], point, 2 * radius) + walls[cut + 1..]
+  }
+
+  walls.flat_map(wall => slit(edit rng, wall, point, rng.between(0, radius)))
+}
+
+// Often a millimeter or a few from a wall, or from two or three of them.
+fn by_the_walls(edit rng: Rng, space: Bounds) -> Point {
+  (low, high) = (plain.coordinates(space.low), plain.coordinates(space.high))
+  place = [0, 1, 2].map(axis => {
+    away = rng.between(0, one_of(edit rng, [0, 0, 20, 90, high[axis] - low[axis]]))
+    if rng.chance(0.5) { low[axis] + away } else { high[axis] - away }
+  })
+
+  at(place[0], place[1], place[2])
+}
+
+fn random_body(edit rng: Rng) -> List<List<Bounds>> {
+  if rng.chance(0.5) { hall().stances } else { [[box(at(-1, -1, -1), at(1, 1, 1))]] }
+}
+
+test "no hand throw takes the ball out through a gap that it doesn't fit through" (seed: u32) {
+  var rng = random.new(seed)
+  room = random_room(edit rng)
+  feet = by_the_walls(edit rng, grown(room, -1))
+  ball_radius = one_of(edit rng, [1, 20, 105, 300])
+  walls = walls_of(room, i32(one_of(edit rng, [1, 50])))
+  settings = Settings {
+    ..hall(),
+    arena: grown(room, 9000),
+    stances: random_body(edit rng),
+    doors: with_slits(
+      edit rng,
+      walls,
+      Point { ..feet, z: feet.z + i32(rng.below(1400)) },
+      ball_radius,
+    ),
+    ball_radius,
+  }
+
+  expect_no_way_out(edit rng, settings, room, feet)
+}
+
+// I'm in the corner of a floor and two walls, each made of panels, and face away from both walls.
+test "no wall at my back is on the way, and nor is the floor" (seed: u32) {
+  var rng = random.new(seed)
+  arena = random_arena(edit rng)
+  margin = (Int(arena.high.x) - arena.low.x) / 32_768 + 1
+  room = random_room(edit rng)
+  away = [0, 1].map(_ => margin + one_of(edit rng, [0, rng.below(300), 2000]))
+  feet = at(room.low.x + away[0], room.low.y + away[1], room.low.z)
+  walls = walls_of(box(room.low, grown(room, 3000).high), 50)[..3]
+  settings = Settings {
+    ..hall(),
+    arena,
+    stances: random_body(edit rng),
+    doors: walls.flat_map(wall => slit(edit rng, wall, near(edit rng, feet, 300), 0)),
+    ball_radius: one_of(edit rng, [1, 105, 300]),
+  }
+
+  pose = Pose { position: feet, yaw: u16(rng.between(4096, 12_288)) }
+  history = scene(settings.doors, [Player { pose, generation: 0 }, player(8000, 8000)], settings)
+  for _ in 0..20 {
+    hand = at(rng.between(600, 2000), rng.between(-200, 200), rng.between(400, 2400))
+    expect_clear_way(history, 0, HandThrow { thrower: 0, hand, target: at(9000, 9000, 1400) })
+  }
+}
