@@ -287,3 +287,16 @@ test "no wall at my back is on the way, and nor is the floor" (seed: u32) {
     expect_clear_way(history, 0, HandThrow { thrower: 0, hand, target: at(9000, 9000, 1400) })
   }
 }
+
+test "nobody throws out through the corner where two walls touch" {
+  (corner, feet, reach) =
+    each((4000, 3999, 60_000), (4000, 3985, 1_000_000), (4000, 4000, 9000), (3990, 3985, 1_000_000))
+  walls: List<Bounds> = [
+    box(at(corner, 0, 0), at(corner + 50, corner, 2200)),
+    box(at(0, corner, 0), at(corner, corner + 50, 2200)),
+  ]
+
+  settings = Settings { ..hall(), arena: box(at(-reach, -reach, 0), at(reach, reach, 4000)) }
+  history = scene(walls, [player(feet, feet, yaw: 8192), player(8000, 8000)], settings)
+  expect verdict(history, HandThrow { ..usual, target: at(9000, 9000, 1400) }) == stopped
+}
