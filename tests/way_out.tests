@@ -300,3 +300,22 @@ test "nobody throws out through the corner where two walls touch" {
   history = scene(walls, [player(feet, feet, yaw: 8192), player(8000, 8000)], settings)
   expect verdict(history, HandThrow { ..usual, target: at(9000, 9000, 1400) }) == stopped
 }
+
+// Feet that are level with a door's underside are standing in it, so they stay below the ceiling.
+test "however my feet are rounded, the ball stays in the room that they were in" (seed: u32) {
+  var rng = random.new(seed)
+  (room, arena) = (random_room(edit rng), random_arena(edit rng))
+  thinnest = i32((Int(arena.high.x) - arena.low.x) / 65_536 + 1)
+  feet = by_the_walls(edit rng, box(room.low, Point { ..room.high, z: room.high.z - 1 }))
+  ball_radius = one_of(edit rng, [1, 20, 105])
+  walls = walls_of(room, i32(one_of(edit rng, [thinnest, 50])))
+  settings = Settings {
+    ..hall(),
+    arena,
+    stances: random_body(edit rng),
+    doors: if rng.chance(0.7) { walls } else { with_slits(edit rng, walls, feet, ball_radius) },
+    ball_radius,
+  }
+
+  expect_no_way_out(edit rng, settings, room, feet)
+}
