@@ -17,7 +17,7 @@ None.
 11. Rules 1 to 9 hold for a lob too, at each moment of its flight. Its tag is current or not from when it touched, and not from its release.
 12. In a hand throw, my ball leaves from where my hand was at the claimed time, however I've moved or turned since.
 13. I can't make a hand throw at a moment when I wasn't in play.
-14. Rules 1 to 9 hold for a hand throw too. It never takes the ball through a closed door.
+14. Rules 1 to 9 hold for a hand throw too. It never takes the ball through a closed door, or through a joint or a gap that the ball doesn't fit through.
 
 ## Other rules
 - "Now" is the newest frame's time. The future and the rewind limit are both measured from it.
@@ -30,7 +30,7 @@ None.
 - The ball never flies beyond `to`, and may stop just short, so a game aims a few millimeters past.
 - The game checks who is throwing. It also checks where a straight throw or a lob starts, which needn't be at the thrower.
 - A hand is placed by the pose as the history keeps it, with its rounded yaw, and then rounded to the nearest millimeter. It's the same in every stance, and may be outside the arena.
-- A hand reaches through a closed door if the arm does. The arm goes straight up or down from the feet to the hand's height, where it mustn't cross a door's underside, and then level to the hand, where it mustn't touch a door once it has set out. So it clears a low wall, but doesn't bend round a corner. The lowest such door is named.
+- A hand throw's ball starts in the body, as high as the hand or else at the top of the stance's boxes. It moves clear of the doors that it touches at the thrower's back or underfoot, and then goes straight up or down, and level to the hand. The first closed door that it touches blocks it.
 - Between two frames, a door is a step, and not something over my feet, if either frame has them as high as its underside and the lower one doesn't have them beneath it.
 - A claim exactly at the newest frame, or exactly at the rewind limit, is judged.
 - If a claim is wrong in several ways, the reason given is its time, then its thrower, then its length. For a lob, it's the time, the thrower, the limits, and then whether the time is in the flight. For a hand throw, it's the time, the thrower, whether they were in play, the hand's reach, and then the length from the hand.

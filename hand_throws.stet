@@ -27,7 +27,7 @@ HandVerdict is Shown {
 }
 
 // Says what the ball touches first, when it leaves from where the thrower's hand was at that time.
-// A closed door that the hand reaches through blocks the ball at once.
+// A closed door that the ball would meet on its way out to the hand blocks it at once.
 pub simd fn History.judge_hand_throw(self, time: Int, throw: HandThrow) -> HandVerdict {
   spec is_askable = @timeline.can_rewind_to(time) and 0 <= throw.thrower < @settings.players
   spec is_in_play = @pose_then(time, throw.thrower) is not none
@@ -42,14 +42,11 @@ pub simd fn History.judge_hand_throw(self, time: Int, throw: HandThrow) -> HandV
   claim (result == :refused(:not_in_play)) == (is_askable and not is_in_play)
   claim (result == :refused(:out_of_reach)) == (is_in_play and @arm_then(time, throw) is none)
 
-  // The rest is as for a straight throw from the hand, unless there's a door on the arm.
+  // The rest is as for a straight throw from the hand, unless something is on the way out to it.
   claim if @arm_then(time, throw) is some(arm) {
     flown = @judge(time, Throw { thrower: throw.thrower, from: arm.hand, to: throw.target })
-    if flown is :refused(_) or @is_first_on_arm(time, arm, none) {
-      result.is_same_as(flown)
-    } else {
-      result is :blocked(block) and block.distance == 0 and @is_first_on_arm(time, arm, block.door)
-    }
+    met = @judge_way_out(time, arm)
+    if flown is :refused(_) or met == :missed { result.is_same_as(flown) } else { result == met }
   }
 
   claim never allocates
@@ -59,12 +56,16 @@ pub simd fn History.judge_hand_throw(self, time: Int, throw: HandThrow) -> HandV
   found = @pose_at(time, throw.thrower) catch reason { return :refused(:bad_time(reason)) }
   if not 0 <= throw.thrower < @settings.players { return :refused(:unknown_thrower) }
   pose = found else return :refused(:not_in_play)
-  from = hands.place_of(throw.hand, pose) else return :refused(:out_of_reach)
-  flown: HandVerdict = match @judge(time, Throw {
-    thrower: throw.thrower,
-    from,
-    to: throw.target,
-  }) {
+  footing = @footing_at(time, throw.thrower, pose)
+  arm = arms.arm_of(
+    throw.hand,
+    pose,
+    @settings.stances[pose.stance],
+    footing,
+    @settings.ball_radius,
+  ) else return :refused(:out_of_reach)
+  straight = Throw { thrower: throw.thrower, from: arm.hand, to: throw.target }
+  flown: HandVerdict = match @judge(time, straight) {
     :tagged(tag) => :tagged(tag)
     :blocked(block) => :blocked(block)
     :missed => :missed
@@ -72,9 +73,8 @@ pub simd fn History.judge_hand_throw(self, time: Int, throw: HandThrow) -> HandV
     :refused(:bad_time(_) | :unknown_thrower) => panic("the time and the thrower were checked")
   }
 
-  arm = Arm { footing: @footing_at(time, throw.thrower, pose), hand: from }
-  door = @door_on_arm(time, arm) else return flown
-  :blocked(Block { door, distance: 0 })
+  met = @judge_way_out(time, arm)
+  if met == :missed { flown } else { met }
 }
 
 simd fn History.footing_at(self, time: Int, player: Size, pose: Pose) -> Footing {
@@ -87,44 +87,4 @@ simd fn History.footing_at(self, time: Int, player: Size, pose: Pose) -> Footing
     (@roster.packed(instant.earlier, player), @roster.packed(instant.later, player))
   (from, to) = @roster.quantizer.stride(earlier, later, instant.weight)
   Footing(pose.position, from, to)
-}
-
-// The lowest of the doors that were closed at that time, and that the arm goes through.
-simd fn History.door_on_arm(self, time: Int, arm: Arm) -> Size? {
-  proved require @timeline.can_rewind_to(time)
-  claim @is_first_on_arm(time, arm, result)
-  claim never panics
-
-  slot = @timeline.slot_at(time) catch _ { panic("the time was checked") }
-  patch = @doors.patch(arm.bounds())
-  prove every door in 0..@settings.doors.size {
-    if @stops_arm(time, arm, door) { @doors.is_crossed(patch, door) }
-  } by {
-    prove arm.goes_through(@settings.doors[door]) == arm.is_through(@settings.doors[door])
-  }
-
-  for group in 0..@doors.group_count() {
-    invariant every door in 0..group * group_size { not @stops_arm(time, arm, door) }
-
-    var crossed = @doors.crossed_by(patch, group).among(@door_states.closed_in(slot, group))
-    while crossed.pop() is some(member) {
-      invariant every left: Member {
-        if crossed.has(left) {
-          group * group_size + left < @settings.doors.size
-            and @is_closed_at(time, group * group_size + left)
-        }
-      }
-
-      invariant every door in group * group_size..(group + 1) * group_size {
-        if @stops_arm(time, arm, door) { crossed.has(door - group * group_size) }
-      }
-
-      decreases crossed.as_number()
-
-      door = group * group_size + member
-      if arm.goes_through(@settings.doors[door]) { return door }
-    }
-  }
-
-  none
 }

@@ -2,6 +2,8 @@
 
 part of rewind
 
+import ./core/hands
+
 spec fn History.is_good_frame(self, time: Int, players: [Player?], closed: [Bool]) -> Bool {
   (if @now() is some(now) { time > now } else { true })
     and players.size == @settings.players
@@ -180,10 +182,9 @@ spec fn History.footing_then(self, time: Int, player: Int, pose: Pose) -> Footin
 // The thrower's arm at that time, or none if they weren't in play or their hand is out of reach.
 internal spec fn History.arm_then(self, time: Int, throw: HandThrow) -> Arm? {
   pose = try @pose_then(time, throw.thrower)
-  Arm {
-    footing: @footing_then(time, throw.thrower, pose),
-    hand: try hands.place_of(throw.hand, pose),
-  }
+  footing = @footing_then(time, throw.thrower, pose)
+  body = try @settings.stances.get(pose.stance)
+  arms.arm_of(throw.hand, pose, body, footing, @settings.ball_radius)
 }
 
 // Whether it's what a straight throw got, whose time and thrower weren't refused.
@@ -196,15 +197,11 @@ spec fn HandVerdict.is_same_as(self, straight: Verdict) -> Bool {
   }
 }
 
-// Whether the arm goes through that door, and the door was closed.
-internal spec fn History.stops_arm(self, time: Int, arm: Arm, door: Int) -> Bool {
-  @settings.doors.get(door) is some(box) and @is_closed_at(time, door) and arm.is_through(box)
-}
+// The points that the ball goes through on its way out to the hand.
+internal spec fn History.way_then(self, time: Time, arm: Arm) -> [Point; 4] {
+  require @timeline.can_rewind_to(time)
 
-// Whether that's the lowest door that stops the arm, or none if no door does.
-spec fn History.is_first_on_arm(self, time: Int, arm: Arm, first: Int?) -> Bool {
-  (if first is some(door) { @stops_arm(time, arm, door) } else { true })
-    and every lower in 0..(first else @settings.doors.size) { not @stops_arm(time, arm, lower) }
+  arm.way(@clearing_for(time, arm))
 }
 
 // Whether a lob's flight is cut at that time, which is a whole millisecond after its release or the

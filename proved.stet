@@ -473,7 +473,12 @@ pub fn no_hand_throw_tags_through_a_door(
 
   proof_only(
     history.arm_then(time, throw) is some(arm)
-      and not arm.is_through(history.door_spaces()[door])
+      and (every leg in 0..3 {
+        way = history.way_then(time, arm)
+        way[leg] == way[leg + 1]
+          or (Course.between(way[leg], way[leg + 1]) is some(out)
+            and every step in 0..=out.length { not history.reaches_door(out, door, step) })
+      })
       and Course.between(arm.hand, throw.target) is some(course)
       and every step in 0..=tag.distance { not history.reaches_door(course, door, step) }
   )

@@ -9,6 +9,7 @@
 pub module
 
 part hand_throws
+part way_out
 part lobs
 part meaning
 part lemmas/recording
@@ -19,14 +20,14 @@ part lemmas/resuming
 
 import masks
 import ./core/arcs { Age, Arc }
+import ./core/arms { Arm, Clearing }
 import ./core/bodies { Parts, parts_at_once }
 import ./core/contact
 import ./core/door_states { DoorStates }
 import ./core/doors { Doors, Stroke }
 import ./core/flight { Course, Midstep }
 import ./core/floor { FloorMask }
-import ./core/footing { Footing }
-import ./core/hands { Arm }
+import ./core/footing { Footing, every_shaft }
 import ./core/lemmas/arithmetic
 import ./core/lineup { Strip }
 import ./core/members { Member, Members, group_size, groups_of }

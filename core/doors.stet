@@ -136,15 +136,15 @@ pub inline fn Doors.stroke(self, from: Point, to: Point) -> Stroke {
   }
 }
 
-// A stroke with no line, which stands for every throw inside that space.
-pub inline fn Doors.patch(self, space: Bounds) -> Stroke {
+// A stroke with no line, which stands for every throw within reach of that space.
+pub inline fn Doors.patch(self, space: Bounds, reach: u32 = 0) -> Stroke {
   claim never panics
 
   Stroke {
-    low_x: on_chart(@chart.x_of(space.low.x)),
-    high_x: on_chart(@chart.x_of(space.high.x)),
-    low_y: on_chart(@chart.y_of(space.low.y)),
-    high_y: on_chart(@chart.y_of(space.high.y)),
+    low_x: on_chart(@chart.x_of(Int(space.low.x) - reach)),
+    high_x: on_chart(@chart.x_of(Int(space.high.x) + reach)),
+    low_y: on_chart(@chart.y_of(Int(space.low.y) - reach)),
+    high_y: on_chart(@chart.y_of(Int(space.high.y) + reach)),
   }
 }
 

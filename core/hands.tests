@@ -1,5 +1,5 @@
 import math { tau }
-import ./samples { at, box, everywhere }
+import ./samples { at, everywhere }
 
 fn facing(yaw: u16, feet: Point = at(0, 0, 0)) -> Pose { Pose { position: feet, yaw } }
 
@@ -48,55 +48,4 @@ test "a hand can be at the ends of the world, and not beyond them" {
 
   expect place_of(at(out, out, 0), facing(32_768, corner))
     == at(corner.x - out, corner.y - out, corner.z)
-}
-
-const wall = box(at(100, -100, 0), at(150, 100, 1000))
-const floor = box(at(-500, -500, -100), at(500, 500, 0))
-
-fn is_through(door: Bounds, feet: Point, hand: Point) -> Bool {
-  Arm { footing: Footing(feet, feet, feet), hand }.goes_through(door)
-}
-
-test "an arm goes through a wall, unless it's short of it, over it or round it" {
-  for (clear, touching) in [
-    (at(99, 0, 500), at(100, 0, 500)),
-    (at(600, 0, 1001), at(600, 0, 1000)),
-    (at(600, 601, 500), at(600, 600, 500)),
-    (at(600, -601, 500), at(600, -600, 500)),
-  ] {
-    expect not is_through(wall, at(0, 0, 0), clear) and is_through(wall, at(0, 0, 0), touching)
-  }
-}
-
-test "someone whose feet are against a wall can reach away from it, and over it" {
-  (feet, away) = each((at(100, 0, 0), -600), (at(150, 0, 0), 600))
-  expect not is_through(wall, feet, at(feet.x + away, 0, 500))
-  expect not is_through(wall, feet, at(feet.x - away, 0, 1400))
-  expect is_through(wall, feet, at(feet.x - away, 0, 500))
-}
-
-test "an arm goes through a floor from below or from above, and not by standing on it" {
-  standing = at(0, 0, each(0, -99))
-  expect not is_through(floor, standing, at(600, 0, 1400))
-  expect is_through(floor, standing, at(600, 0, -101))
-  expect is_through(floor, at(0, 0, -101), at(600, 0, 1400))
-  expect not is_through(floor, at(501, 0, -101), at(0, 0, 1400))
-}
-
-type Small = Int where -4 <= it <= 4
-
-// No side of the arm is longer than 8, so it enters and leaves a door on an 840th of its length.
-test "an arm meets a door on the level just if one of its points does" (
-  x: Small,
-  y: Small,
-  hand_x: Small,
-  hand_y: Small,
-) {
-  enlarged = box(at(-840, 0, 0), at(840, 840, 1))
-  points = List.filled_by(841, part => {
-    at(x * 840 + (hand_x - x) * part, y * 840 + (hand_y - y) * part, 0)
-  })
-
-  expect is_through(box(at(-1, 0, 0), at(1, 1, 1)), at(x, y, 0), at(hand_x, hand_y, 0))
-    == points[1..].any(point => enlarged.has(point))
 }

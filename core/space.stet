@@ -18,6 +18,14 @@ pub spec fn Point.squared_distance_to(self, other: Point) -> Int {
 // A box whose sides are parallel to the axes. It includes its own surface.
 pub data Bounds { low: Point, high: Point }
 
+// The smallest box that has both points.
+pub fn Bounds.around(a: Point, b: Point) -> Bounds {
+  Bounds {
+    low: Point { x: min(a.x, b.x), y: min(a.y, b.y), z: min(a.z, b.z) },
+    high: Point { x: max(a.x, b.x), y: max(a.y, b.y), z: max(a.z, b.z) },
+  }
+}
+
 pub fn Bounds.has(self, point: Point) -> Bool {
   @low.x <= point.x <= @high.x and @low.y <= point.y <= @high.y and @low.z <= point.z <= @high.z
 }

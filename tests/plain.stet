@@ -2,6 +2,7 @@
 // frame as it was given, and tries every door and every box of every player. It uses nothing of the
 // package's but its types.
 
+import arrays
 import math { tau }
 import rewind {
   BadTime, Block, Bounds, HandThrow, HandVerdict, Lob, LobBlock, LobTag, LobVerdict, Point, Pose,
@@ -174,38 +175,23 @@ pub fn judge(game: Match, time: Int, throw: Throw) -> Verdict {
   contacts.sorted_by(contact => contact.0).first()?.1 else :missed
 }
 
+fn turned(ahead: Int, left: Int, pose: Pose) -> (Int, Int) {
+  (sin, cos) = (sine(Int(pose.yaw) / 64), sine(Int(pose.yaw) / 64 + 256))
+  (
+    (ahead * cos - left * sin + fine / 2).floor_div(fine),
+    (ahead * sin + left * cos + fine / 2).floor_div(fine),
+  )
+}
+
 pub fn place_of(hand: Point, pose: Pose) -> Point? {
   if coordinates(hand).any(side => side.abs() > 3000) { return none }
-  (sin, cos) = (sine(Int(pose.yaw) / 64), sine(Int(pose.yaw) / 64 + 256))
-  place = [
-    pose.position.x + (hand.x * cos - hand.y * sin + fine / 2).floor_div(fine),
-    pose.position.y + (hand.x * sin + hand.y * cos + fine / 2).floor_div(fine),
-    Int(pose.position.z) + hand.z,
-  ]
-
+  (x, y) = turned(hand.x, hand.y, pose)
+  place = [pose.position.x + x, pose.position.y + y, Int(pose.position.z) + hand.z]
   if place.all(side => -(1 << 31) <= side < 1 << 31) {
     at(place[0], place[1], place[2])
   } else {
     none
   }
-}
-
-// If a line is in a box after its start, it's there at its end or as it crosses one of the sides.
-fn is_ever_in(box: Bounds, from: [Int; 3], to: [Int; 3]) -> Bool {
-  (low, high) = (coordinates(box.low), coordinates(box.high))
-  var shares: List<(Int, Int)> = [(1, 1)]
-  for axis in 0..3 {
-    change = to[axis] - from[axis]
-    for side in [low[axis], high[axis]] {
-      shares.push(((side - from[axis]) * change.sign(), change.abs()))
-    }
-  }
-
-  shares.any(
-    ((part, whole)) => 0 < part <= whole and [0, 1, 2].all(axis => {
-      low[axis] * whole <= from[axis] * (whole - part) + to[axis] * part <= high[axis] * whole
-    })
-  )
 }
 
 // A player's feet in each frame that has a say in their pose, with the lowest first.
@@ -220,16 +206,124 @@ fn Moment.footprints(self, number: Size, arena: Bounds) -> List<Point> {
     .sorted_by(feet => feet.z)
 }
 
-fn is_step(door: Bounds, footprints: [Point]) -> Bool {
-  footprints.any(feet => feet.z >= door.low.z)
-    and not door.has(Point { ..footprints[0], z: door.low.z })
+// A thrower with a ball. `outward` is the way to the hand, as if that were half a millimeter ahead.
+data Thrower {
+  feet: Point,
+  footprints: List<Point>,
+  start: Point,
+  hand: Point,
+  outward: [Int; 3],
+  radius: Int,
 }
 
-fn is_on_arm(door: Bounds, feet: Point, footprints: [Point], hand: Point) -> Bool {
-  is_crossed = hand.z < door.low.z <= feet.z
-    or (feet.z < door.low.z <= hand.z and not is_step(door, footprints))
-  (is_crossed and door.has(Point { ..feet, z: door.low.z }))
-    or is_ever_in(door, coordinates(Point { ..feet, z: hand.z }), coordinates(hand))
+fn Thrower.is_below(self, door: Bounds) -> Bool {
+  is_step = @footprints.any(feet => feet.z >= door.low.z)
+    and not door.has(Point { ..@footprints[0], z: door.low.z })
+  @feet.z < door.low.z and not is_step
+}
+
+fn Thrower.is_above(self, door: Bounds) -> Bool {
+  is_sunk = [0, 1].all(
+    axis => coordinates(door.low)[axis] < coordinates(@feet)[axis] < coordinates(door.high)[axis]
+  )
+  not @is_below(door) and (is_sunk or @footprints.any(feet => feet.z >= door.high.z))
+}
+
+// From a point to the nearest point of a box.
+fn gap_between(point: Point, box: Bounds) -> [Int; 3] {
+  arrays.map([0, 1, 2], axis => {
+    from = coordinates(point)[axis]
+    from.clamp(coordinates(box.low)[axis], coordinates(box.high)[axis]) - from
+  })
+}
+
+fn Thrower.door_over_feet(self, doors: [(Int, Bounds)]) -> Int? {
+  beside = doors.filter(((_, box)) => box.low.z <= @start.z and not @is_above(box))
+
+  // These are in half millimeters, so that a door which is flush with the feet leaves a lane open.
+  lanes = [(-4 * @radius, -1), (-2 * @radius, 2 * @radius), (1, 4 * @radius)]
+  var closing = List<(Int, Bounds)>()
+  for x in lanes {
+    for y in lanes {
+      in_shaft = beside.filter(((_, box)) => {
+        2 * (Int(box.low.x) - @feet.x) <= x.1
+          and 2 * (Int(box.high.x) - @feet.x) >= x.0
+          and 2 * (Int(box.low.y) - @feet.y) <= y.1
+          and 2 * (Int(box.high.y) - @feet.y) >= y.0
+      })
+
+      if in_shaft.is_empty() { return none }
+      closing.append(in_shaft.filter(((_, box)) => @is_below(box)))
+    }
+  }
+
+  closing.min_by(((door, box)) => {
+    gap = gap_between(@feet, box)
+    (max(gap[0].abs(), gap[1].abs()), box.low.z, door)
+  })?.0
+}
+
+// A side of a door that the ball has to get clear of. It faces up its axis if `sign` is 1.
+data Side { axis: Size, sign: Int, place: Int }
+
+fn Side.has_behind(self, door: Bounds) -> Bool {
+  [door.low, door.high].all(corner => (coordinates(corner)[@axis] - @place) * @sign <= 0)
+}
+
+fn Thrower.sides_to_clear(self, door: Bounds) -> List<Side> {
+  gap = gap_between(@start, door)
+  if gap.sum(side => i128(side) * side) > @radius * @radius { return [] }
+  if @is_above(door)
+      and door.has(Point { ..@feet, z: door.high.z })
+      and door.high.z <= @start.z <= @hand.z {
+    return [Side { axis: 2, sign: 1, place: door.high.z }]
+  }
+
+  var behind = List<Side>(), is_ahead = false
+  for axis in [0, 1, 2].filter(each_axis => @outward[each_axis] != 0) {
+    (sign, from) = (@outward[axis].sign(), coordinates(@start)[axis])
+    is_ahead = is_ahead or Side { axis, sign: -sign, place: from }.has_behind(door)
+    if Side { axis, sign, place: from }.has_behind(door) {
+      behind.push(Side { axis, sign, place: from + gap[axis] })
+    }
+  }
+
+  if is_ahead and [0, 1, 2].sum(axis => gap[axis] * @outward[axis]) >= 0 { [] } else { behind }
+}
+
+fn Thrower.clear_of(self, sides: [Side], point: Point) -> Point {
+  place = [0, 1, 2].map(axis => {
+    var moved = coordinates(point)[axis]
+    for side in sides.filter(each_side => each_side.axis == axis) {
+      if (moved - side.place) * side.sign <= @radius {
+        moved = side.place + side.sign * (@radius + 1)
+      }
+    }
+
+    if i32.of(moved) is none { coordinates(point)[axis] } else { moved }
+  })
+
+  at(place[0], place[1], place[2])
+}
+
+fn first_door(doors: [(Int, Bounds)], from: Point, to: Point, radius: Int) -> Int? {
+  line = line_of(Throw { thrower: 0, from, to }) else panic("an arm is short")
+  doors.filter_map(((door, box)) => (try line.first_contact(box, radius), door)).min()?.1
+}
+
+fn Thrower.door_on_way(self, doors: [(Int, Bounds)]) -> Int? {
+  sides = doors.flat_map(((_, box)) => @sides_to_clear(box))
+  in_front = doors.filter(((_, box)) => not sides.any(side => side.has_behind(box)))
+  var way = [@start, Point { ..@start, z: @hand.z }, @hand].map(point => @clear_of(sides, point))
+  way.push(@hand)
+  way.dedup()
+
+  var door = @door_over_feet(doors) else first_door(in_front, @start, way[0], @radius)
+  for leg in 1..way.size {
+    door = door else first_door(doors, way[leg - 1], way[leg], @radius)
+  }
+
+  door
 }
 
 pub fn judge_hand_throw(game: Match, time: Int, throw: HandThrow) -> HandVerdict {
@@ -248,14 +342,24 @@ pub fn judge_hand_throw(game: Match, time: Int, throw: HandThrow) -> HandVerdict
     :refused(_) => return :refused(:too_long)
   }
 
-  footprints = moment.footprints(throw.thrower, game.settings.arena)
-  for door, box in game.settings.doors {
-    if moment.earlier.closed[door] and is_on_arm(box, pose.position, footprints, from) {
-      return :blocked(Block { door, distance: 0 })
-    }
+  (feet, settings) = (pose.position, game.settings)
+  heights = settings.stances[pose.stance].map(box => feet.z + Int(box.high.z)) + [Int(feet.z)]
+  start = at(feet.x, feet.y, Int(from.z).clamp(feet.z, heights.max() else feet.z))
+  (x, y) = turned(100 * Int(throw.hand.x) + 50, 100 * Int(throw.hand.y), pose)
+  thrower = Thrower {
+    feet,
+    footprints: moment.footprints(throw.thrower, settings.arena),
+    start,
+    hand: from,
+    outward: [x, y, 100 * (Int(from.z) - start.z)],
+    radius: max(settings.ball_radius, 1),
   }
 
-  flown
+  closed = List
+    .filled_by(settings.doors.size, door => (door, settings.doors[door]))
+    .filter(((door, _)) => moment.earlier.closed[door])
+  door = thrower.door_on_way(closed) else return flown
+  :blocked(Block { door, distance: 0 })
 }
 
 // One coordinate of a ball's center, that many microseconds after its release.

@@ -98,6 +98,9 @@ test "the step under my feet doesn't block my throw" {
   expect verdict(stride(doors, below, above), time: 25_000) == tag_after(6821)
   expect verdict(stride(doors, above, below), time: 25_000) == tag_after(6821)
   expect verdict(scene(treads, [standing_at(550, 0, 180), player(8000, 0)])) == tag_after(6597)
+
+  // A game may let feet sink a little.
+  expect verdict(scene(treads, [standing_at(550, 0, 179), player(8000, 0)])) == tag_after(6597)
 }
 
 // Nothing is on the way if the verdict is a straight throw's from the hand.
@@ -318,4 +321,66 @@ test "however my feet are rounded, the ball stays in the room that they were in"
   }
 
   expect_no_way_out(edit rng, settings, room, feet)
+}
+
+// With the smallest ball, which is then thrown at the hand's own place.
+fn is_on_way(door: Bounds, feet: Point, hand: Point) -> Bool {
+  settings = Settings { ..hall(), arena: grown(door, 9000), ball_radius: 1 }
+  history = scene([door], [standing_at(feet.x, feet.y, feet.z)], settings)
+  offset = at(hand.x - feet.x, hand.y - feet.y, hand.z - feet.z)
+  verdict(history, HandThrow { thrower: 0, hand: offset, target: hand }) == stopped
+}
+
+const screen = box(at(100, -100, 0), at(150, 100, 1000))
+
+test "a wall is on the way, unless the ball stops short of it, or goes over it or past it" {
+  for (clear, touching) in [
+    (at(98, 0, 500), at(99, 0, 500)),
+    (at(600, 0, 1002), at(600, 0, 1001)),
+    (at(600, 610, 500), at(600, 605, 500)),
+    (at(600, -610, 500), at(600, -605, 500)),
+  ] {
+    expect not is_on_way(screen, at(0, 0, 0), clear) and is_on_way(screen, at(0, 0, 0), touching)
+  }
+}
+
+test "someone whose feet are against a wall can reach away from it, and over it" {
+  (feet, away) = each((at(100, 0, 0), -600), (at(150, 0, 0), 600))
+  expect not is_on_way(screen, feet, at(feet.x + away, 0, 500))
+  expect not is_on_way(screen, feet, at(feet.x - away, 0, 1400))
+  expect is_on_way(screen, feet, at(feet.x - away, 0, 500))
+}
+
+test "a floor is on the way from below or from above, and not while I stand on it" {
+  floor = box(at(-500, -500, -100), at(500, 500, 0))
+  standing = at(0, 0, each(0, -99))
+  expect not is_on_way(floor, standing, at(600, 0, 1400))
+  expect is_on_way(floor, standing, at(600, 0, -101))
+  expect is_on_way(floor, at(0, 0, -101), at(600, 0, 1400))
+  expect not is_on_way(floor, at(501, 0, -101), at(0, 0, 1400))
+}
+
+test "a hand that's lower than the ball's radius can be held out from a ledge" {
+  ledge = box(at(-500, -500, -100), at(50, 500, 0))
+  throw = HandThrow { ..usual, hand: at(600, 0, 20), target: at(12_000, 0, 20) }
+  expect verdict(scene([ledge], [player(0, 0), player(8000, 0)]), throw) == tag_after(7145)
+}
+
+test "the ball doesn't squeeze between a door and a wall at my back" {
+  wall = box(at(-2000, -60, 0), at(2000, -10, 2200))
+  throw = HandThrow { ..usual, hand: at(600, 100, 1400), target: at(12_000, 100, 1400) }
+  for (gap, expected) in [(210, stopped), (250, tag_after(7145))] {
+    ajar = box(at(50, gap - 10, 0), at(60, 2000, 2200))
+    expect verdict(scene([ajar, wall], [player(0, 0), player(8000, 0)]), throw) == expected
+  }
+}
+
+test "nor through a corner whose walls don't quite meet" {
+  walls: List<Bounds> = [
+    box(at(4000, 0, 0), at(4050, 3900, 2200)),
+    box(at(0, 4000, 0), at(3900, 4050, 2200)),
+  ]
+  feet = each(3800, 3899, 3901, 3949)
+  history = scene(walls, [player(feet, feet, yaw: 8192), player(8000, 8000)])
+  expect verdict(history, HandThrow { ..usual, target: at(9000, 9000, 1400) }) == stopped
 }
