@@ -32,6 +32,7 @@ None.
 - A hand is placed by the pose as the history keeps it, with its rounded yaw, and then rounded to the nearest millimeter. It's the same in every stance, and may be outside the arena.
 - A hand throw's ball starts in the body, as high as the hand or else at the top of the stance's boxes. It moves clear of the doors that it touches at the thrower's back or underfoot, and then goes straight up or down, and level to the hand. The first closed door that it touches blocks it.
 - Between two frames, a door is a step, and not something over my feet, if either frame has them as high as its underside and the lower one doesn't have them beneath it.
+- A door that a hand throw's ball starts within rounding of blocks it, since the thrower could be on either side.
 - A claim exactly at the newest frame, or exactly at the rewind limit, is judged.
 - If a claim is wrong in several ways, the reason given is its time, then its thrower, then its length. For a lob, it's the time, the thrower, the limits, and then whether the time is in the flight. For a hand throw, it's the time, the thrower, whether they were in play, the hand's reach, and then the length from the hand.
 - A door that's too thin is only the reason for refusing settings if nothing else is wrong with them, and the lowest such door is named.

@@ -86,5 +86,5 @@ simd fn History.footing_at(self, time: Int, player: Size, pose: Pose) -> Footing
   (earlier, later) =
     (@roster.packed(instant.earlier, player), @roster.packed(instant.later, player))
   (from, to) = @roster.quantizer.stride(earlier, later, instant.weight)
-  Footing(pose.position, from, to)
+  Footing(pose.position, from, to, @roster.quantizer.rounding())
 }

@@ -176,7 +176,7 @@ spec fn History.footing_then(self, time: Int, player: Int, pose: Pose) -> Footin
   instant = @timeline.instant_at(time)
   (earlier, later) = (@roster.entry(instant.earlier, player), @roster.entry(instant.later, player))
   (from, to) = @roster.quantizer.stride(earlier, later, instant.weight)
-  Footing(pose.position, from, to)
+  Footing(pose.position, from, to, @roster.quantizer.rounding())
 }
 
 // The thrower's arm at that time, or none if they weren't in play or their hand is out of reach.

@@ -7,19 +7,19 @@ fn History.judge_way_out(self, time: Time, arm: Arm) -> HandVerdict {
   proved require @timeline.can_rewind_to(time)
   claim never panics
 
-  if @door_over_feet(time, arm) is some(door) { return :blocked(Block { door, distance: 0 }) }
-
-  // The ball is only let off touching a door while it moves straight into the clearing. After that
-  // it has to fit, or it could squeeze between a wall at the thrower's back and another door.
   clearing = @clearing_for(time, arm)
-  way = arm.way(clearing)
-  if @first_door(time, arm.start, way[0], clearing) is some(block) {
-    return :blocked(Block { ..block, distance: 0 })
-  }
+  at_start = @door_over_feet(time, arm) else @door_at_start(time, arm, clearing)
+  if at_start is some(door) { return :blocked(Block { door, distance: 0 }) }
 
+  // From here on no door is let off, or the ball could squeeze between one at the thrower's back
+  // and another.
+  way = arm.way(clearing)
   for leg in 0..3 {
     if way[leg] == way[leg + 1] { continue }
-    if @first_door(time, way[leg], way[leg + 1], Clearing {}) is some(block) {
+
+    // The last leg leaves the clearing. If that's into a door, the throw from the hand names it.
+    if leg == 2 and @first_door(time, arm.hand, arm.hand) is not none { break }
+    if @first_door(time, way[leg], way[leg + 1]) is some(block) {
       return :blocked(Block { ..block, distance: 0 })
     }
   }
@@ -34,8 +34,9 @@ fn History.door_over_feet(self, time: Time, arm: Arm) -> Size? {
   claim never panics
 
   space = Bounds.around(arm.footing.feet, arm.start)
+  reach = u32(2 * arm.radius + arm.footing.rounding.most())
   var closed: u16 = 0, nearest: (Int, Int, Size)? = none, next: Size = 0
-  while @closed_door_near(time, space, u32(2 * arm.radius), next) is some(door) {
+  while @closed_door_near(time, space, reach, next) is some(door) {
     next = door + 1
     box = @settings.doors[door]
     shafts = arm.shafts_closed_by(box)
@@ -64,8 +65,23 @@ fn History.clearing_for(self, time: Time, arm: Arm) -> Clearing {
   clearing
 }
 
-// The first closed door that the ball touches between two points, of those in the clearing.
-fn History.first_door(self, time: Time, from: Point, to: Point, clearing: Clearing) -> Block? {
+// The lowest closed door that keeps the ball from getting into the clearing.
+fn History.door_at_start(self, time: Time, arm: Arm, clearing: Clearing) -> Size? {
+  proved require @timeline.can_rewind_to(time)
+  claim never panics
+
+  (space, reach) = (arm.room_to_move(clearing), u32(arm.radius + arm.footing.rounding.most()))
+  var next: Size = 0
+  while @closed_door_near(time, space, reach, next) is some(door) {
+    next = door + 1
+    if arm.is_stopped_at_start(@settings.doors[door], clearing) { return door }
+  }
+
+  none
+}
+
+// The first closed door that the ball touches between two points.
+fn History.first_door(self, time: Time, from: Point, to: Point) -> Block? {
   proved require @timeline.can_rewind_to(time)
   claim never panics
 
@@ -75,7 +91,6 @@ fn History.first_door(self, time: Time, from: Point, to: Point, clearing: Cleari
   while @closed_door_near(time, space, u32(radius), next) is some(door) {
     next = door + 1
     box = @settings.doors[door]
-    if clearing.leaves_out(box) { continue }
     last = (first?.distance else course.length + 1) - 1
     distance = course.flight().first_contact(box, radius, last) else continue
     first = Block { door, distance }

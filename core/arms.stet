@@ -20,15 +20,17 @@ pub fn arm_of(hand: Point, pose: Pose, body: [Bounds], footing: Footing, radius:
   claim never panics
 
   place = try hands.place_of(hand, pose)
-  height = body.max_by(box => box.high.z)?.high.z else 0
-  carried = max(0, min(hand.z, height))
+
+  // Even the smallest body holds the ball out of a floor that rounding has sunk its feet into.
+  top = body.max_by(box => box.high.z)?.high.z else 0
+  carried = max(0, min(Int(hand.z), max(Int(top), 2 * Int(footing.rounding.z) + 1)))
 
   // This looks half a millimeter ahead of the hand, so that a thrower whose hand is overhead or to
   // the side still has a back.
   (x, y) = flight.turned(100 * Int(hand.x) + 50, 100 * Int(hand.y), Int(pose.yaw) / 64)
   Arm {
     footing,
-    start: Point { ..pose.position, z: pose.position.z + carried },
+    start: Point { ..pose.position, z: i32(pose.position.z + carried) },
     hand: place,
     outward: Direction { x, y, z: 100 * (Int(hand.z) - carried) },
     radius,
@@ -77,15 +79,17 @@ fn Clearing.nearest_clear(self, point: Point, radius: Radius) -> Point {
 }
 
 // Where a door is along one axis, for a ball that heads outward from its start. `closing` is the
-// gap between them times how fast it shrinks, and `front` is unlimited unless the door is behind.
-data Passage { is_ahead: Bool = false, closing: Int = 0, front: Span = Span {} }
+// gap between them times how fast it shrinks. If the door is behind, the ball leaves it at the
+// speed `leaving`, into the span `front`.
+data Passage { is_ahead: Bool = false, closing: Int = 0, leaving: Int = 0, front: Span = Span {} }
 
-fn Passage.new(start: i32, speed: Speed, low: i32, high: i32) -> Passage {
+// The start is taken to be as far back as rounding could have had it.
+fn Passage.new(start: i32, rounding: u16, speed: Speed, low: i32, high: i32) -> Passage {
   if speed == 0 { return Passage {} }
   (near, far) = if speed > 0 {
-    (Int(low) - start, Int(high) - start)
+    (Int(low) - start + rounding, Int(high) - start + rounding)
   } else {
-    (Int(start) - high, Int(start) - low)
+    (Int(start) - high + rounding, Int(start) - low + rounding)
   }
 
   if near >= 0 {
@@ -93,17 +97,16 @@ fn Passage.new(start: i32, speed: Speed, low: i32, high: i32) -> Passage {
   }
 
   if far > 0 { return Passage {} }
-  Passage {
-    closing: far * speed.abs(),
-    front: if speed > 0 { Span { low: high } } else { Span { high: low } },
-  }
+  front = if speed > 0 { Span { low: high } } else { Span { high: low } }
+  Passage { closing: far * speed.abs(), leaving: speed.abs(), front }
 }
 
-fn Arm.starts_against(self, door: Bounds) -> Bool {
-  x = @start.x.clamp(door.low.x, door.high.x) - Int(@start.x)
-  y = @start.y.clamp(door.low.y, door.high.y) - Int(@start.y)
-  z = @start.z.clamp(door.low.z, door.high.z) - Int(@start.z)
-  max(x.abs(), max(y.abs(), z.abs())) <= @radius and x * x + y * y + z * z <= @radius * @radius
+// Whether the ball touches the door from anywhere in that space.
+fn Arm.touches_from(self, space: Bounds, door: Bounds) -> Bool {
+  x = max(0, max(Int(door.low.x) - space.high.x, Int(space.low.x) - door.high.x))
+  y = max(0, max(Int(door.low.y) - space.high.y, Int(space.low.y) - door.high.y))
+  z = max(0, max(Int(door.low.z) - space.high.z, Int(space.low.z) - door.high.z))
+  max(x, max(y, z)) <= @radius and x * x + y * y + z * z <= @radius * @radius
 }
 
 // The space in front of a door, if the ball starts against it, and it's underfoot or the ball heads
@@ -112,18 +115,51 @@ pub fn Arm.clearing_from(self, door: Bounds) -> Clearing {
   proved require door.is_solid()
   claim never panics
 
-  if not @starts_against(door) { return Clearing {} }
+  if not @touches_from(Bounds.around(@start, @start), door) { return Clearing {} }
   if @footing.stands_on(door) and door.high.z <= @start.z <= @hand.z {
     return Clearing { z: Span { low: door.high.z } }
   }
 
-  x = Passage(@start.x, @outward.x, door.low.x, door.high.x)
-  y = Passage(@start.y, @outward.y, door.low.y, door.high.y)
-  z = Passage(@start.z, @outward.z, door.low.z, door.high.z)
+  rounding = @footing.rounding
+  x = Passage(@start.x, rounding.x, @outward.x, door.low.x, door.high.x)
+  y = Passage(@start.y, rounding.y, @outward.y, door.low.y, door.high.y)
+  z = Passage(@start.z, rounding.z, @outward.z, door.low.z, door.high.z)
 
   // From a door's very edge nothing is closing, but the ball could be slipping through a joint.
-  is_nearing = (x.is_ahead or y.is_ahead or z.is_ahead) and x.closing + y.closing + z.closing >= 0
-  if is_nearing { Clearing {} } else { Clearing { x: x.front, y: y.front, z: z.front } }
+  is_passing = x.is_ahead or y.is_ahead or z.is_ahead
+  if is_passing and x.closing + y.closing + z.closing >= 0 { return Clearing {} }
+
+  // Only the side that the ball leaves the fastest counts, or a post behind me would leave out both
+  // walls of a corner in front.
+  (by_x, by_y, by_z) = if is_passing {
+    (-x.closing, -y.closing, -z.closing)
+  } else {
+    (x.leaving, y.leaving, z.leaving)
+  }
+
+  if by_x >= max(by_y, by_z) { return Clearing { x: x.front } }
+  if by_y >= by_z { Clearing { y: y.front } } else { Clearing { z: z.front } }
+}
+
+// Whether the ball's center starts within rounding of the door, and so could be on either side.
+fn Arm.may_start_in(self, door: Bounds) -> Bool {
+  @footing.may_be_at(door)
+    and Int(door.low.z) - @footing.rounding.z <= @start.z <= Int(door.high.z) + @footing.rounding.z
+}
+
+// Everywhere that the ball could be as it moves from its start into the clearing, one axis at a
+// time and in any order. On just the straight line it could slide through a gap that it's wedged
+// in.
+pub fn Arm.room_to_move(self, clearing: Clearing) -> Bounds {
+  Bounds.around(@start, clearing.nearest_clear(@start, @radius))
+}
+
+pub fn Arm.is_stopped_at_start(self, door: Bounds, clearing: Clearing) -> Bool {
+  proved require door.is_solid()
+  claim never panics
+
+  (@may_start_in(door) and not @clearing_from(door).leaves_out(door))
+    or (@touches_from(@room_to_move(clearing), door) and not clearing.leaves_out(door))
 }
 
 // The points that the ball goes through, once it has moved from its start into the clearing.

@@ -1,31 +1,61 @@
-// What the recorded poses can tell about the doors at a player's feet.
+// What the recorded poses can tell about the doors at a player's feet. The feet may have been
+// rounded, so each answer is the one that's safe wherever they really were.
 
 import ./flight { Radius }
+import ./poses { Rounding }
 import ./space { Bounds, Point }
 
 // Between two frames the feet go in a straight line, which can cut through a step. So this also has
 // the feet in the lower of those frames, and their height in the other, which is `level`.
-pub data Footing { feet: Point, lower: Point, level: i32 }
+pub data Footing { feet: Point, lower: Point, level: i32, rounding: Rounding }
 
-pub fn Footing.new(feet: Point, from: Point, to: Point) -> Footing {
-  Footing { feet, lower: if from.z <= to.z { from } else { to }, level: max(from.z, to.z) }
+pub fn Footing.new(feet: Point, from: Point, to: Point, rounding: Rounding) -> Footing {
+  Footing {
+    feet,
+    lower: if from.z <= to.z { from } else { to },
+    level: max(from.z, to.z),
+    rounding,
+  }
 }
 
-// Whether the door's underside is above the feet. A step that they're getting on or off doesn't
+// How far the door's sides may reach from a point, seen from above.
+data Outline { low_x: Int, high_x: Int, low_y: Int, high_y: Int }
+
+fn Footing.outline(self, door: Bounds, from: Point) -> Outline {
+  Outline {
+    low_x: Int(door.low.x) - from.x - @rounding.x,
+    high_x: Int(door.high.x) - from.x + @rounding.x,
+    low_y: Int(door.low.y) - from.y - @rounding.y,
+    high_y: Int(door.high.y) - from.y + @rounding.y,
+  }
+}
+
+// Whether the feet are within rounding of the door, seen from above.
+pub fn Footing.may_be_at(self, door: Bounds) -> Bool {
+  Outline { low_x, high_x, low_y, high_y } = @outline(door, @feet)
+  low_x <= 0 <= high_x and low_y <= 0 <= high_y
+}
+
+// Whether the door's underside may be above the feet. A step that they're getting on or off doesn't
 // count, unless they're beneath it in the lower frame, and so pass right through it.
 pub fn Footing.is_lower_than(self, door: Bounds) -> Bool {
-  @level < door.low.z or (@feet.z < door.low.z and door.is_over(@lower.x, @lower.y, 0))
+  underside = Int(door.low.z) + @rounding.z
+  Outline { low_x, high_x, low_y, high_y } = @outline(door, @lower)
+  @level < underside or (@feet.z < underside and low_x < 0 < high_x and low_y < 0 < high_y)
 }
 
-// Whether the door is no higher than the feet, or they have sunk into it.
+// Whether the door is no higher than the feet, or they have sunk into it. If its top is only within
+// rounding of them they could be down beside it, unless they're on their way up or down a step.
 pub fn Footing.is_on_or_above(self, door: Bounds) -> Bool {
-  is_within_sides = door.low.x < @feet.x < door.high.x and door.low.y < @feet.y < door.high.y
-  not @is_lower_than(door) and (door.high.z <= @level or is_within_sides)
+  is_within_sides = Int(door.low.x) + @rounding.x < @feet.x < Int(door.high.x) - @rounding.x
+    and Int(door.low.y) + @rounding.y < @feet.y < Int(door.high.y) - @rounding.y
+  (lowest, highest) = (Int(@level) - @rounding.z, Int(@level) + @rounding.z)
+  is_stepping = Int(@lower.z) + @rounding.z < lowest
+  level = if is_stepping { highest } else { lowest }
+  not @is_lower_than(door) and (is_within_sides or door.high.z <= level)
 }
 
-pub fn Footing.stands_on(self, door: Bounds) -> Bool {
-  @is_on_or_above(door) and door.is_over(@feet.x, @feet.y, 0)
-}
+pub fn Footing.stands_on(self, door: Bounds) -> Bool { @is_on_or_above(door) and @may_be_at(door) }
 
 // How far to the side of the feet the door is, along x or y.
 pub fn Footing.gap_to(self, door: Bounds) -> Int {
@@ -39,8 +69,11 @@ pub fn Footing.gap_to(self, door: Bounds) -> Int {
 pub const every_shaft: u16 = 0b111_111_111
 
 pub fn Footing.shafts_closed_by(self, door: Bounds, radius: Radius) -> u16 {
-  x = lanes_met(Int(door.low.x) - @feet.x, Int(door.high.x) - @feet.x, radius)
-  y = lanes_met(Int(door.low.y) - @feet.y, Int(door.high.y) - @feet.y, radius)
+  Outline { low_x, high_x, low_y, high_y } = @outline(door, @feet)
+
+  // Feet that are at a door's very edge could be on either side of a joint.
+  if (low_x == 0 or high_x == 0) and (low_y == 0 or high_y == 0) { return every_shaft }
+  (x, y) = (lanes_met(low_x, high_x, radius), lanes_met(low_y, high_y, radius))
   u16((Int(x.0) + 2 * Int(x.1) + 4 * Int(x.2)) * (Int(y.0) + 8 * Int(y.1) + 64 * Int(y.2)))
 }
 

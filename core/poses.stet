@@ -70,10 +70,19 @@ fn Ruler.pack(self, coordinate: i32) -> i16 {
   require @low <= coordinate <= @high
   claim @at(result) < @high + (1 << @shift)
   claim is_close(@unpack(result), coordinate, @high - @low)
+  claim -Int(@rounding()) <= @unpack(result) - coordinate <= @rounding()
   claim never panics
 
   nearest = (Int(coordinate) - @low + ((1 << @shift) >> 1)) >> @shift
   i16(min(nearest, 0xffff) - 32768)  // The last half of the last step has nothing to round up to.
+}
+
+// The most that packing moves a coordinate. That's half a step, except past the last step.
+fn Ruler.rounding(self) -> u16 {
+  claim result * 65536 <= @high - @low
+  claim never panics
+
+  u16(max((1 << @shift) >> 1, @high - @at(32767)))
 }
 
 // Whether a coordinate is kept as precisely as it should be, along a side of that length. Up to
@@ -131,6 +140,15 @@ pub fn Quantizer.arena(self) -> Bounds {
     high: Point { x: @x.high, y: @y.high, z: @z.high },
   }
 }
+
+// How far packed feet can be from where they were given, along each axis.
+pub data Rounding { x: u16, y: u16, z: u16 }
+
+pub fn Quantizer.rounding(self) -> Rounding {
+  Rounding { x: @x.rounding(), y: @y.rounding(), z: @z.rounding() }
+}
+
+pub fn Rounding.most(self) -> u16 { max(@x, max(@y, @z)) }
 
 type Shift = Int where 0 <= it <= 16
 

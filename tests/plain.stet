@@ -30,10 +30,15 @@ fn moment_at(game: Match, time: Int) -> Moment fails BadTime {
   Moment { earlier: kept[frame], later: kept[frame + 1], weight: Int(weight) }
 }
 
+fn step_for(side: Int) -> Int {
+  var step = 1
+  while side / step > 65535 { step *= 2 }
+  step
+}
+
 // A coordinate as the ring keeps it.
 fn quantized(coordinate: Int, low: Int, high: Int) -> Int {
-  var step = 1
-  while (high - low) / step > 65535 { step *= 2 }
+  step = step_for(high - low)
   min(low + min((coordinate - low + step / 2) / step, 65535) * step, high)
 }
 
@@ -213,20 +218,47 @@ data Thrower {
   start: Point,
   hand: Point,
   outward: [Int; 3],
+  rounding: [Int; 3],
   radius: Int,
 }
 
+// The worst that rounding does is half way between two steps, or at the arena's far end.
+fn rounding_in(arena: Bounds) -> [Int; 3] {
+  arrays.map([0, 1, 2], axis => {
+    (low, high) = (coordinates(arena.low)[axis], coordinates(arena.high)[axis])
+    max(step_for(high - low) / 2, high - quantized(high, low, high))
+  })
+}
+
+// Where a door's two sides may be along an axis, measured from a point that was rounded.
+fn Thrower.sides_of(self, door: Bounds, from: Point, axis: Int) -> (Int, Int) {
+  (
+    coordinates(door.low)[axis] - coordinates(from)[axis] - @rounding[axis],
+    coordinates(door.high)[axis] - coordinates(from)[axis] + @rounding[axis],
+  )
+}
+
+fn Thrower.may_be_in(self, door: Bounds, point: Point, axes: [Int]) -> Bool {
+  axes.map(axis => @sides_of(door, point, axis)).all(((low, high)) => low <= 0 <= high)
+}
+
 fn Thrower.is_below(self, door: Bounds) -> Bool {
-  is_step = @footprints.any(feet => feet.z >= door.low.z)
-    and not door.has(Point { ..@footprints[0], z: door.low.z })
-  @feet.z < door.low.z and not is_step
+  underside = door.low.z + @rounding[2]
+  was_beneath =
+    [0, 1].map(axis => @sides_of(door, @footprints[0], axis)).all(((low, high)) => low < 0 < high)
+  is_step = @footprints.any(feet => feet.z >= underside) and not was_beneath
+  @feet.z < underside and not is_step
 }
 
 fn Thrower.is_above(self, door: Bounds) -> Bool {
-  is_sunk = [0, 1].all(
-    axis => coordinates(door.low)[axis] < coordinates(@feet)[axis] < coordinates(door.high)[axis]
-  )
-  not @is_below(door) and (is_sunk or @footprints.any(feet => feet.z >= door.high.z))
+  is_sunk = [0, 1].all(axis => {
+    (low, high) = @sides_of(door, @feet, axis)
+    low + 2 * @rounding[axis] < 0 < high - 2 * @rounding[axis]
+  })
+
+  (lower, level) = (@footprints[0].z, @footprints[@footprints.size - 1].z)
+  doubt = if level - Int(lower) > 2 * @rounding[2] { -@rounding[2] } else { @rounding[2] }
+  not @is_below(door) and (is_sunk or level >= door.high.z + doubt)
 }
 
 // From a point to the nearest point of a box.
@@ -246,10 +278,9 @@ fn Thrower.door_over_feet(self, doors: [(Int, Bounds)]) -> Int? {
   for x in lanes {
     for y in lanes {
       in_shaft = beside.filter(((_, box)) => {
-        2 * (Int(box.low.x) - @feet.x) <= x.1
-          and 2 * (Int(box.high.x) - @feet.x) >= x.0
-          and 2 * (Int(box.low.y) - @feet.y) <= y.1
-          and 2 * (Int(box.high.y) - @feet.y) >= y.0
+        ((west, east), (south, north)) = (@sides_of(box, @feet, 0), @sides_of(box, @feet, 1))
+        ([west, east].has(0) and [south, north].has(0))
+          or (2 * west <= x.1 and 2 * east >= x.0 and 2 * south <= y.1 and 2 * north >= y.0)
       })
 
       if in_shaft.is_empty() { return none }
@@ -270,25 +301,28 @@ fn Side.has_behind(self, door: Bounds) -> Bool {
   [door.low, door.high].all(corner => (coordinates(corner)[@axis] - @place) * @sign <= 0)
 }
 
-fn Thrower.sides_to_clear(self, door: Bounds) -> List<Side> {
-  gap = gap_between(@start, door)
-  if gap.sum(side => i128(side) * side) > @radius * @radius { return [] }
-  if @is_above(door)
-      and door.has(Point { ..@feet, z: door.high.z })
-      and door.high.z <= @start.z <= @hand.z {
-    return [Side { axis: 2, sign: 1, place: door.high.z }]
+fn Thrower.touches(self, center: Point, door: Bounds) -> Bool {
+  gap_between(center, door).sum(side => i128(side) * side) <= @radius * @radius
+}
+
+fn Thrower.side_to_clear(self, door: Bounds) -> Side? {
+  if not @touches(@start, door) { return none }
+  if @is_above(door) and @may_be_in(door, @feet, [0, 1]) and door.high.z <= @start.z <= @hand.z {
+    return Side { axis: 2, sign: 1, place: door.high.z }
   }
 
-  var behind = List<Side>(), is_ahead = false
+  var behind = List<Side>(), is_ahead = false, closing = [0; 3]
   for axis in [0, 1, 2].filter(each_axis => @outward[each_axis] != 0) {
-    (sign, from) = (@outward[axis].sign(), coordinates(@start)[axis])
+    sign = @outward[axis].sign()
+    from = coordinates(@start)[axis] - sign * @rounding[axis]
+    place = from.clamp(coordinates(door.low)[axis], coordinates(door.high)[axis])
+    closing[axis] = (place - from) * @outward[axis]
     is_ahead = is_ahead or Side { axis, sign: -sign, place: from }.has_behind(door)
-    if Side { axis, sign, place: from }.has_behind(door) {
-      behind.push(Side { axis, sign, place: from + gap[axis] })
-    }
+    if Side { axis, sign, place: from }.has_behind(door) { behind.push(Side { axis, sign, place }) }
   }
 
-  if is_ahead and [0, 1, 2].sum(axis => gap[axis] * @outward[axis]) >= 0 { [] } else { behind }
+  if is_ahead and closing.sum() >= 0 { return none }
+  behind.min_by(side => if is_ahead { closing[side.axis] } else { -@outward[side.axis].abs() })
 }
 
 fn Thrower.clear_of(self, sides: [Side], point: Point) -> Point {
@@ -312,13 +346,24 @@ fn first_door(doors: [(Int, Bounds)], from: Point, to: Point, radius: Int) -> In
 }
 
 fn Thrower.door_on_way(self, doors: [(Int, Bounds)]) -> Int? {
-  sides = doors.flat_map(((_, box)) => @sides_to_clear(box))
-  in_front = doors.filter(((_, box)) => not sides.any(side => side.has_behind(box)))
+  sides = doors.filter_map(((_, box)) => @side_to_clear(box))
   var way = [@start, Point { ..@start, z: @hand.z }, @hand].map(point => @clear_of(sides, point))
-  way.push(@hand)
+  if not doors.any(((_, box)) => @touches(@hand, box)) { way.push(@hand) }
   way.dedup()
 
-  var door = @door_over_feet(doors) else first_door(in_front, @start, way[0], @radius)
+  at_start = doors.first_where(((_, box)) => {
+    // This is the nearest that the ball can come to the door as it moves clear.
+    place = [0, 1, 2].map(axis => {
+      (from, to) = (coordinates(@start)[axis], coordinates(way[0])[axis])
+      (from + gap_between(@start, box)[axis]).clamp(min(from, to), max(from, to))
+    })
+
+    (@may_be_in(box, @start, [0, 1, 2]) and @side_to_clear(box) is none)
+      or (@touches(at(place[0], place[1], place[2]), box)
+        and not sides.any(side => side.has_behind(box)))
+  })
+
+  var door = @door_over_feet(doors) else at_start?.0
   for leg in 1..way.size {
     door = door else first_door(doors, way[leg - 1], way[leg], @radius)
   }
@@ -343,7 +388,9 @@ pub fn judge_hand_throw(game: Match, time: Int, throw: HandThrow) -> HandVerdict
   }
 
   (feet, settings) = (pose.position, game.settings)
-  heights = settings.stances[pose.stance].map(box => feet.z + Int(box.high.z)) + [Int(feet.z)]
+  rounding = rounding_in(settings.arena)
+  heights = settings.stances[pose.stance].map(box => feet.z + Int(box.high.z))
+    + [feet.z + 2 * rounding[2] + 1]
   start = at(feet.x, feet.y, Int(from.z).clamp(feet.z, heights.max() else feet.z))
   (x, y) = turned(100 * Int(throw.hand.x) + 50, 100 * Int(throw.hand.y), pose)
   thrower = Thrower {
@@ -352,6 +399,7 @@ pub fn judge_hand_throw(game: Match, time: Int, throw: HandThrow) -> HandVerdict
     start,
     hand: from,
     outward: [x, y, 100 * (Int(from.z) - start.z)],
+    rounding,
     radius: max(settings.ball_radius, 1),
   }
 

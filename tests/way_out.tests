@@ -6,7 +6,7 @@ import rewind { Bounds, HandThrow, History, Player, Point, Pose, Settings, Throw
 import ../core/samples { at, box }
 import ./gym { player }
 import ./hand_throws { hall, standing_at, tag_after, usual, verdict }
-import ./matches { inside, near, one_of }
+import ./matches { inside, near, one_of, sized, thickened }
 import ./plain
 
 const stopped = "blocked by door 0 after 0 mm"
@@ -57,7 +57,13 @@ fn random_room(edit rng: Rng) -> Bounds {
 // Tries some throws from those feet. The walls have to stop each one whose hand is outside.
 fn expect_no_way_out(edit rng: Rng, settings: Settings, room: Bounds, feet: Point) {
   pose = Pose { position: feet, yaw: u16(one_of(edit rng, [0, 8192, rng.below(65_536)])) }
-  history = scene(settings.doors, [Player { pose, generation: 0 }], settings)
+
+  // Something at my back mustn't help the ball out.
+  posts = List.filled_by(rng.below(3), _ => {
+    thickened(sized(edit rng, near(edit rng, feet, 200), 200), settings.arena)
+  })
+
+  history = scene(settings.doors + posts, [Player { pose, generation: 0 }], settings)
   kept = history.pose_at(0, 0) else panic("they're in the arena")
   for _ in 0..20 {
     hand = near(edit rng, at(0, 0, 0), one_of(edit rng, [100, 1000, 3000]))
@@ -99,7 +105,8 @@ test "the step under my feet doesn't block my throw" {
   expect verdict(stride(doors, above, below), time: 25_000) == tag_after(6821)
   expect verdict(scene(treads, [standing_at(550, 0, 180), player(8000, 0)])) == tag_after(6597)
 
-  // A game may let feet sink a little.
+  // The next tread's edge can be right over my feet, and a game may let them sink a little.
+  expect verdict(scene(treads, [standing_at(600, 0, 180), player(8000, 0)])) == tag_after(6547)
   expect verdict(scene(treads, [standing_at(550, 0, 179), player(8000, 0)])) == tag_after(6597)
 }
 
@@ -111,10 +118,10 @@ fn expect_clear_way(history: History, time: Int, throw: HandThrow) {
   expect verdict(history, throw, time) == "{straight}"
 }
 
+fn cube(reach: Int) -> Bounds { box(at(-reach, -reach, -reach), at(reach, reach, reach)) }
+
 // An arena that keeps feet exactly, or one that rounds them to 2 mm or to 32 mm.
-fn random_arena(edit rng: Rng) -> Bounds {
-  grown(box(at(0, 0, 0), at(0, 0, 0)), one_of(edit rng, [9000, 60_000, 1_000_000]))
-}
+fn random_arena(edit rng: Rng) -> Bounds { cube(one_of(edit rng, [9000, 60_000, 1_000_000])) }
 
 test "no stairs that I run up or down are on the way" (seed: u32) {
   var rng = random.new(seed)
@@ -274,12 +281,20 @@ test "no wall at my back is on the way, and nor is the floor" (seed: u32) {
   room = random_room(edit rng)
   away = [0, 1].map(_ => margin + one_of(edit rng, [0, rng.below(300), 2000]))
   feet = at(room.low.x + away[0], room.low.y + away[1], room.low.z)
-  walls = walls_of(box(room.low, grown(room, 3000).high), 50)[..3]
+  walls = walls_of(box(room.low, grown(room, 3000).high), 50)
+
+  // Where heights are rounded, the next panel of a floor could be a little above my feet.
+  floor: List<Bounds> = if margin == 1 {
+    slit(edit rng, walls[2], near(edit rng, feet, 300), 0)
+  } else {
+    [walls[2]]
+  }
+
   settings = Settings {
     ..hall(),
     arena,
     stances: random_body(edit rng),
-    doors: walls.flat_map(wall => slit(edit rng, wall, near(edit rng, feet, 300), 0)),
+    doors: walls[..2].flat_map(wall => slit(edit rng, wall, near(edit rng, feet, 300), 0)) + floor,
     ball_radius: one_of(edit rng, [1, 105, 300]),
   }
 
@@ -383,4 +398,101 @@ test "nor through a corner whose walls don't quite meet" {
   feet = each(3800, 3899, 3901, 3949)
   history = scene(walls, [player(feet, feet, yaw: 8192), player(8000, 8000)])
   expect verdict(history, HandThrow { ..usual, target: at(9000, 9000, 1400) }) == stopped
+}
+
+test "nor up the outside of a corner, past a ceiling that my head is through" {
+  room = box(at(0, 0, 0), at(3000, 3000, 1700))
+  history = scene(walls_of(room, 50), [player(0, 0, yaw: 8192)])
+  expect verdict(history, HandThrow { ..usual, hand: at(600, 0, 2400) })
+    == "blocked by door 5 after 0 mm"
+}
+
+test "a wall at my back blocks if I'm within rounding of it, and not from further off" {
+  wall = box(at(4001, -600, 0), at(4201, 600, 2200))
+  back = HandThrow { ..usual, target: at(-2000, 0, 1400) }
+  wide = Settings { ..hall(), arena: box(at(-60_000, -60_000, 0), at(60_000, 60_000, 4000)) }
+  expect verdict(scene([wall], [player(4001, 0, yaw: 32_768), player(0, 0)], wide), back) == stopped
+  expect verdict(scene([wall], [player(4000, 0, yaw: 32_768), player(0, 0)], wide), back)
+    == tag_after(3145)
+}
+
+test "the smallest body can throw from a floor that rounding has sunk it into" {
+  doors: List<Bounds> = [
+    box(at(-500, -500, -50), at(500, 500, 9)),
+    box(at(-100, -500, 9), at(-64, 500, 3000)),
+  ]
+  settings = Settings {
+    ..hall(),
+    arena: cube(1_000_000),
+    stances: [[box(at(-1, -1, -1), at(1, 1, 1))]],
+  }
+
+  history = scene(doors, [standing_at(0, 0, 9)], settings)
+  expect verdict(history, HandThrow { ..usual, hand: at(600, 0, 2400) }) == "missed"
+}
+
+test "a post at my back doesn't let the ball out through a corner in front" {
+  doors: List<Bounds> = [
+    box(at(4000, 0, 0), at(4050, 3900, 2200)),
+    box(at(0, 4000, 0), at(3900, 4050, 2200)),
+    box(at(3800, 3800, 0), at(3900, 3900, 2200)),
+  ]
+
+  history = scene(doors, [player(3901, 3901, yaw: 8192), player(8000, 8000)])
+  expect verdict(history, HandThrow { ..usual, target: at(9000, 9000, 1400) }) == stopped
+}
+
+test "nor does a wall at my back push it out through a gap that it's wedged in" {
+  doors: List<Bounds> = [
+    box(at(600, -50, 0), at(2000, 0, 2200)),
+    box(at(-2000, -50, 0), at(0, 0, 2200)),
+    box(at(-2000, 116, 0), at(2000, 166, 2200)),
+  ]
+
+  history = scene(doors, [player(69, 1)], Settings { ..hall(), ball_radius: 300 })
+  expect verdict(history, HandThrow { ..usual, hand: at(230, -1160, 1400) }) == stopped
+}
+
+test "feet that are rounded to the top of a wall don't get past the ceiling that it meets" {
+  doors: List<Bounds> = [
+    box(at(-500, -500, 479), at(500, -1, 481)),
+    box(at(-500, -1, 0), at(500, 1, 479)),
+  ]
+  settings = Settings { ..hall(), arena: cube(60_000), ball_radius: 1 }
+  history = scene(doors, [standing_at(0, -1, 478)], settings)
+  expect verdict(history, HandThrow { ..usual, hand: at(75, 48, 37) }) == stopped
+}
+
+test "nor out through the end of a slit in that ceiling" {
+  doors: List<Bounds> = [
+    box(at(-500, -500, 1256), at(777, -9, 1306)),
+    box(at(-500, 11, 1256), at(777, 500, 1306)),
+    box(at(777, -500, 0), at(827, 500, 1256)),
+  ]
+
+  settings = Settings { ..hall(), arena: cube(60_000), ball_radius: 20 }
+  expect verdict(scene(doors, [standing_at(777, 0, 1255)], settings)) == stopped
+}
+
+test "nor down through the edge of a floor, where a slit in it meets one in the wall" {
+  doors: List<Bounds> = [
+    box(at(-700, -900, -50), at(0, -3, 0)),
+    box(at(-700, 14, -50), at(0, 900, 0)),
+    box(at(0, -900, 0), at(50, -89, 2200)),
+    box(at(0, 14, 0), at(50, 900, 2200)),
+  ]
+
+  expect verdict(scene(doors, [player(0, 0)]), HandThrow { ..usual, hand: at(468, 430, -733) })
+    == "blocked by door 1 after 0 mm"
+}
+
+test "nor through a slit in the wall, just under the ceiling" {
+  doors: List<Bounds> = [
+    box(at(-500, -500, 1895), at(500, -1, 1897)),
+    box(at(-500, -1, 0), at(-4, 1, 1895)),
+    box(at(24, -1, 0), at(500, 1, 1895)),
+  ]
+
+  history = scene(doors, [standing_at(0, -1, 1894)], Settings { ..hall(), arena: cube(60_000) })
+  expect verdict(history, HandThrow { ..usual, hand: at(0, 600, 1400) }) == stopped
 }
