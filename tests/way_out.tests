@@ -496,3 +496,19 @@ test "nor through a slit in the wall, just under the ceiling" {
   history = scene(doors, [standing_at(0, -1, 1894)], Settings { ..hall(), arena: cube(60_000) })
   expect verdict(history, HandThrow { ..usual, hand: at(0, 600, 1400) }) == stopped
 }
+
+test "an opponent between me and my hand is tagged at once" {
+  near_one = player(each(345, 344, 300), 0)
+  expect verdict(scene([], [player(0, 0), near_one])) == tag_after(0)
+  expect verdict(scene([], [player(0, 0), near_one, player(8000, 0)])) == tag_after(0)
+}
+
+test "an opponent at my back isn't on the way" {
+  settings = Settings { ..hall(), ball_radius: each(105, 300) }
+  expect verdict(scene([], [player(0, 0), player(-300, 0)], settings)) == "missed"
+}
+
+test "a door or an opponent decides, whichever the ball meets first" {
+  expect verdict(scene([hall_door], [player(3550, 0), player(3850, 0)])) == tag_after(0)
+  expect verdict(scene([hall_door], [player(3800, 0), player(4200, 0)])) == stopped
+}
