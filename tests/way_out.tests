@@ -512,3 +512,57 @@ test "a door or an opponent decides, whichever the ball meets first" {
   expect verdict(scene([hall_door], [player(3550, 0), player(3850, 0)])) == tag_after(0)
   expect verdict(scene([hall_door], [player(3800, 0), player(4200, 0)])) == stopped
 }
+
+// The target is the hand's own place, so the way out is all that the ball does.
+test "my ball never passes through an opponent on its way out to my hand" (seed: u32) {
+  var rng = random.new(seed)
+  settings = Settings {
+    ..hall(),
+    arena: cube(9000),
+    stances: hall().stances + [[sized(edit rng, near(edit rng, at(0, 0, 0), 200), 600)]],
+    ball_radius: one_of(edit rng, [1, 105, 300]),
+  }
+
+  pose = Pose { position: at(0, 0, 0), yaw: u16(rng.below(1024) * 64) }
+  hand = inside(edit rng, box(at(-3000, -3000, 0), at(3000, 3000, 3000)))
+  place = plain.place_of(hand, pose) else panic("it's in reach")
+  (head, corner) = (at(0, 0, min(place.z, 1800)), at(0, 0, place.z))
+  for _ in 0..20 {
+    along = rng.below(100)
+    aim = at(place.x * along / 100, place.y * along / 100, place.z - rng.below(1000))
+    opponent = Pose {
+      position: near(edit rng, aim, 400),
+      yaw: u16(rng.below(65_536)),
+      stance: rng.below(2),
+    }
+
+    players: List<Player?> = [
+      Player { pose, generation: 0 },
+      Player { pose: opponent, generation: 0 },
+    ]
+    history = scene([], players, settings)
+    throw = HandThrow { thrower: 0, hand, target: place }
+
+    // One whom the ball touches before it has left me may be at my back.
+    if is_tag(history, head, corner) { continue }
+    expect (history.judge_hand_throw(0, throw) is :tagged(_))
+      == (is_tag(history, corner, place) or is_tag(history, place, place))
+  }
+}
+
+fn is_tag(history: History, from: Point, to: Point) -> Bool {
+  history.judge(0, Throw { thrower: 0, from, to }) is :tagged(_)
+}
+
+test "no opponent at my back is on the way, however they stand" (seed: u32) {
+  var rng = random.new(seed)
+  settings = Settings { ..hall(), ball_radius: one_of(edit rng, [105, 300, 1000]) }
+
+  // No corner of a body is 300 mm from its feet, so all of this one is behind me.
+  behind = player(-rng.between(300, 600), rng.between(-600, 600), yaw: u16(rng.below(65_536)))
+  history = scene([], [player(0, 0), behind, player(8000, 0)], settings)
+  expect_clear_way(history, 0, HandThrow {
+    ..usual,
+    hand: at(rng.between(0, 1500), 0, rng.between(0, 3000)),
+  })
+}
