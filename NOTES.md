@@ -18,6 +18,7 @@ None.
 12. In a hand throw, my ball leaves from where my hand was at the claimed time, however I've moved or turned since.
 13. I can't make a hand throw at a moment when I wasn't in play.
 14. Rules 1 to 9 hold for a hand throw too. It never takes the ball through a closed door, or through a joint or a gap that the ball doesn't fit through.
+15. My ball never passes through an opponent on its way out to my hand.
 
 ## Other rules
 - "Now" is the newest frame's time. The future and the rewind limit are both measured from it.
@@ -30,7 +31,7 @@ None.
 - The ball never flies beyond `to`, and may stop just short, so a game aims a few millimeters past.
 - The game checks who is throwing. It also checks where a straight throw or a lob starts, which needn't be at the thrower.
 - A hand is placed by the pose as the history keeps it, with its rounded yaw, and then rounded to the nearest millimeter. It's the same in every stance, and may be outside the arena.
-- A hand throw's ball starts in the body, as high as the hand or else at the top of the stance's boxes. It moves clear of the doors that it touches at the thrower's back or underfoot, and then goes straight up or down, and level to the hand. The first closed door that it touches blocks it.
+- A hand throw's ball starts in the body, as high as the hand or else at the top of the stance's boxes. It moves clear of the doors that it touches at the thrower's back or underfoot, and then goes straight up or down, and level to the hand. The first closed door or opponent that it touches decides.
 - Between two frames, a door is a step, and not something over my feet, if either frame has them as high as its underside and the lower one doesn't have them beneath it.
 - A door that a hand throw's ball starts within rounding of blocks it, since the thrower could be on either side.
 - A claim exactly at the newest frame, or exactly at the rewind limit, is judged.

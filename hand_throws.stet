@@ -27,7 +27,7 @@ HandVerdict is Shown {
 }
 
 // Says what the ball touches first, when it leaves from where the thrower's hand was at that time.
-// A closed door that the ball would meet on its way out to the hand blocks it at once.
+// But the first closed door or opponent on its way out to the hand decides, after 0 mm.
 pub simd fn History.judge_hand_throw(self, time: Int, throw: HandThrow) -> HandVerdict {
   spec is_askable = @timeline.can_rewind_to(time) and 0 <= throw.thrower < @settings.players
   spec is_in_play = @pose_then(time, throw.thrower) is not none
@@ -45,7 +45,7 @@ pub simd fn History.judge_hand_throw(self, time: Int, throw: HandThrow) -> HandV
   // The rest is as for a straight throw from the hand, unless something is on the way out to it.
   claim if @arm_then(time, throw) is some(arm) {
     flown = @judge(time, Throw { thrower: throw.thrower, from: arm.hand, to: throw.target })
-    met = @judge_way_out(time, arm)
+    met = @judge_way_out(time, throw.thrower, arm)
     if flown is :refused(_) or met == :missed { result.is_same_as(flown) } else { result == met }
   }
 
@@ -73,7 +73,7 @@ pub simd fn History.judge_hand_throw(self, time: Int, throw: HandThrow) -> HandV
     :refused(:bad_time(_) | :unknown_thrower) => panic("the time and the thrower were checked")
   }
 
-  met = @judge_way_out(time, arm)
+  met = @judge_way_out(time, throw.thrower, arm)
   if met == :missed { flown } else { met }
 }
 

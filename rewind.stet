@@ -25,7 +25,7 @@ import ./core/bodies { Parts, parts_at_once }
 import ./core/contact
 import ./core/door_states { DoorStates }
 import ./core/doors { Doors, Stroke }
-import ./core/flight { Course, Midstep }
+import ./core/flight { Course, LastStep, Midstep }
 import ./core/floor { FloorMask }
 import ./core/footing { Footing, every_shaft }
 import ./core/lemmas/arithmetic

@@ -3,7 +3,7 @@
 part of rewind
 
 // A miss means that nothing is on the way.
-fn History.judge_way_out(self, time: Time, arm: Arm) -> HandVerdict {
+fn History.judge_way_out(self, time: Time, thrower: Size, arm: Arm) -> HandVerdict {
   proved require @timeline.can_rewind_to(time)
   claim never panics
 
@@ -19,12 +19,32 @@ fn History.judge_way_out(self, time: Time, arm: Arm) -> HandVerdict {
 
     // The last leg leaves the clearing. If that's into a door, the throw from the hand names it.
     if leg == 2 and @first_door(time, arm.hand, arm.hand) is not none { break }
-    if @first_door(time, way[leg], way[leg + 1]) is some(block) {
-      return :blocked(Block { ..block, distance: 0 })
-    }
+    met = @judge_leg(time, thrower, arm, way[leg], way[leg + 1])
+    if met != :missed { return met }
   }
 
   :missed
+}
+
+fn History.judge_leg(
+  self,
+  time: Time,
+  thrower: Size,
+  arm: Arm,
+  from: Point,
+  to: Point,
+) -> HandVerdict {
+  proved require @timeline.can_rewind_to(time)
+  claim never panics
+
+  course = Course.between(from, to) else panic("an arm is short")
+  block = @first_door(time, from, to)
+  last = (block?.distance else course.length + 1) - 1
+  if @first_opponent(time, thrower, arm, course, last) is some(tag) {
+    return :tagged(Tag { ..tag, distance: 0 })
+  }
+
+  :blocked(Block { ..block else return :missed, distance: 0 })
 }
 
 // A door that cuts across the thrower's body, and leaves the ball no shaft from the feet up to its
@@ -94,6 +114,65 @@ fn History.first_door(self, time: Time, from: Point, to: Point) -> Block? {
     last = (first?.distance else course.length + 1) - 1
     distance = course.flight().first_contact(box, radius, last) else continue
     first = Block { door, distance }
+  }
+
+  first
+}
+
+// The first box of an opponent's that the ball touches by step `last`, of those on the way.
+simd fn History.first_opponent(
+  self,
+  time: Time,
+  thrower: Size,
+  arm: Arm,
+  course: Course,
+  last: LastStep,
+) -> Tag? {
+  proved require @timeline.can_rewind_to(time), course.is_steady(), last <= course.length
+  claim never panics
+
+  slot = @timeline.slot_at(time) catch _ { panic("the time was checked") }
+  strip = Strip(course, @whereabouts.lattice, @whereabouts.reach_from_spot(slot))
+  var first: Tag? = none
+  for group in 0..groups_of(@settings.players) {
+    first_player = group * group_size
+    nearby = @whereabouts.near(slot, group, course, course.length).without(thrower - first_player)
+    if nearby.is_empty() { continue }
+    var candidates =
+      strip.holds(@roster.spots_from(slot, first_player), course.length).among(nearby)
+    while candidates.pop() is some(member) {
+      decreases candidates.as_number()
+
+      by_step = (first?.distance else last + 1) - 1
+      first = @first_part(time, first_player + member, arm, course, by_step) else first
+    }
+  }
+
+  first
+}
+
+// The same, of one player's boxes.
+simd fn History.first_part(
+  self,
+  time: Time,
+  player: Size,
+  arm: Arm,
+  course: Course,
+  last: LastStep,
+) -> Tag? {
+  proved require @timeline.can_rewind_to(time), player < @settings.players
+  claim never panics
+
+  found = @pose_at(time, player) catch _ { panic("the time was checked") }
+  pose = try found
+  seen = course.seen_from(pose.position, Int(pose.yaw) / 64)
+  var first: Tag? = none
+  for part, box in @settings.stances[pose.stance] {
+    by_step = (first?.distance else last + 1) - 1
+    distance = seen.first_contact(box, @settings.ball_radius, by_step) else continue
+    if arm.is_clear_of(box, pose) { continue }
+    is_current = @roster.has_stayed_since(time, player)
+    first = Tag { player, stance: pose.stance, part, distance, is_current }
   }
 
   first

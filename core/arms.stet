@@ -4,7 +4,7 @@
 // clear of any doors that it's touching at the thrower's back or underfoot, goes straight up or
 // down to the hand's height, and then goes level to the hand.
 
-import ./flight { Radius, Speed }
+import ./flight { Course, Motion, Radius, Speed, fine }
 import ./footing { Footing }
 import ./hands
 import ./poses { Pose }
@@ -176,4 +176,24 @@ pub fn Arm.way(self, clearing: Clearing) -> [Point; 4] {
 pub fn Arm.shafts_closed_by(self, door: Bounds) -> u16 {
   if door.low.z > @start.z or @footing.is_on_or_above(door) { return 0 }
   @footing.shafts_closed_by(door, @radius)
+}
+
+// Whether a box of someone in that pose is at the thrower's back or underfoot. It's at their back
+// if going outward from their feet leads away from it, seen from above.
+pub fn Arm.is_clear_of(self, part: Bounds, pose: Pose) -> Bool {
+  claim never panics
+
+  outward = Course { from: @footing.feet, x: @outward.x, y: @outward.y, z: 0, length: 1 }
+  seen = outward.seen_from(pose.position, Int(pose.yaw) / 64)
+  (x, y) = (outside(seen.x, part.low.x, part.high.x), outside(seen.y, part.low.y, part.high.y))
+  if x != 0 or y != 0 { return i128(x) * seen.x.speed + i128(y) * seen.y.speed > 0 }
+
+  // Both players' feet may have been rounded.
+  top = Int(pose.position.z) + part.high.z
+  top <= @footing.level + 2 * Int(@footing.rounding.z) and top <= @hand.z
+}
+
+// From a span to where a motion is after one step, which takes it off a side that it's leaving.
+fn outside(motion: Motion, low: i32, high: i32) -> Int {
+  motion.at(1) - min(max(motion.at(1), Int(low) * fine), Int(high) * fine)
 }

@@ -5,7 +5,7 @@
 set -eu
 expected='Tally { tagged: 42581, no_longer_current: 11338, blocked: 22884, missed: 56046, later_players: 2531, later_doors: 298, wrong: 0 }
 LobTally { tagged: 6384, blocked: 3565, missed: 7539, flying: 6742, on_the_way: 3546, wrong: 0 }
-HandTally { tagged: 5677, blocked: 5281, missed: 5729, not_in_play: 758, out_of_reach: 666, at_the_arm: 537, wrong: 0 }'
+HandTally { tagged: 6909, blocked: 4730, missed: 5048, not_in_play: 758, out_of_reach: 666, at_the_arm: 470, point_blank: 1165, wrong: 0 }'
 program=$(mktemp -d)/sweep
 trap 'rm -r "$(dirname "$program")"' EXIT
 for width in '' --no-avx512; do

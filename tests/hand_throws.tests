@@ -222,6 +222,9 @@ test "nobody in a sealed room tags anyone outside it" (
   players = (still(Player { pose, generation: 0 }), standing_at(place.x, place.y, place.z))
   is_inside = box(at(-498, -498, -498), at(498, 498, 498)).has(place)
   expect played(players.0, players.1, false, settings).judge_hand_throw(0, throw) is :tagged(_)
-  expect (played(players.0, players.1, true, settings).judge_hand_throw(0, throw) is :tagged(_))
-    == is_inside
+
+  // Someone whose box is in the room, but who is within 2 mm of a wall, may be met first or second.
+  sealed = played(players.0, players.1, true, settings).judge_hand_throw(0, throw)
+  is_outside = not box(at(-500, -500, -500), at(500, 500, 500)).has(place)
+  if is_inside or is_outside { expect (sealed is :tagged(_)) == is_inside }
 }

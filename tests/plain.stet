@@ -146,6 +146,15 @@ fn is_current(game: Match, time: Int, player: Size) -> Bool {
 }
 
 pub fn judge(game: Match, time: Int, throw: Throw) -> Verdict {
+  judge_without(game, time, throw, (_, _) => false)
+}
+
+fn judge_without(
+  game: Match,
+  time: Int,
+  throw: Throw,
+  is_left_out: fn(Bounds, Pose) -> Bool,
+) -> Verdict {
   settings = game.settings
   moment = moment_at(game, time) catch reason { return :refused(:bad_time(reason)) }
   if not 0 <= throw.thrower < settings.players { return :refused(:unknown_thrower) }
@@ -165,6 +174,7 @@ pub fn judge(game: Match, time: Int, throw: Throw) -> Verdict {
     seen = line.seen_from(pose)
     for part, box in settings.stances[pose.stance] {
       distance = seen.first_contact(box, radius) else continue
+      if is_left_out(box, pose) { continue }
       tag = Tag {
         player,
         stance: pose.stance,
@@ -340,35 +350,60 @@ fn Thrower.clear_of(self, sides: [Side], point: Point) -> Point {
   at(place[0], place[1], place[2])
 }
 
-fn first_door(doors: [(Int, Bounds)], from: Point, to: Point, radius: Int) -> Int? {
-  line = line_of(Throw { thrower: 0, from, to }) else panic("an arm is short")
-  doors.filter_map(((door, box)) => (try line.first_contact(box, radius), door)).min()?.1
+fn Thrower.is_clear_of(self, part: Bounds, pose: Pose) -> Bool {
+  start = arrays.map(coordinates(@feet), side => side * fine)
+  seen = Line { start, speed: @outward, steps: 1 }.seen_from(pose)
+  gaps = [0, 1].map(axis => {
+    center = seen.start[axis] + seen.speed[axis]
+    center - center.clamp(coordinates(part.low)[axis] * fine, coordinates(part.high)[axis] * fine)
+  })
+
+  top = pose.position.z + Int(part.high.z)
+  is_underfoot =
+    gaps == [0, 0] and top <= @hand.z and @footprints.any(feet => top <= feet.z + 2 * @rounding[2])
+  is_underfoot or [0, 1].sum(axis => i128(gaps[axis]) * seen.speed[axis]) > 0
 }
 
-fn Thrower.door_on_way(self, doors: [(Int, Bounds)]) -> Int? {
-  sides = doors.filter_map(((_, box)) => @side_to_clear(box))
-  var way = [@start, Point { ..@start, z: @hand.z }, @hand].map(point => @clear_of(sides, point))
-  if not doors.any(((_, box)) => @touches(@hand, box)) { way.push(@hand) }
-  way.dedup()
-
-  at_start = doors.first_where(((_, box)) => {
+fn Thrower.door_at_start(self, doors: [(Int, Bounds)], sides: [Side]) -> Int? {
+  doors.first_where(((_, box)) => {
     // This is the nearest that the ball can come to the door as it moves clear.
     place = [0, 1, 2].map(axis => {
-      (from, to) = (coordinates(@start)[axis], coordinates(way[0])[axis])
+      (from, to) = (coordinates(@start)[axis], coordinates(@clear_of(sides, @start))[axis])
       (from + gap_between(@start, box)[axis]).clamp(min(from, to), max(from, to))
     })
 
     (@may_be_in(box, @start, [0, 1, 2]) and @side_to_clear(box) is none)
       or (@touches(at(place[0], place[1], place[2]), box)
         and not sides.any(side => side.has_behind(box)))
-  })
+  })?.0
+}
 
-  var door = @door_over_feet(doors) else at_start?.0
-  for leg in 1..way.size {
-    door = door else first_door(doors, way[leg - 1], way[leg], @radius)
+fn Thrower.met_on_way(
+  self,
+  game: Match,
+  time: Int,
+  number: Int,
+  doors: [(Int, Bounds)],
+) -> HandVerdict? {
+  sides = doors.filter_map(((_, box)) => @side_to_clear(box))
+  if (@door_over_feet(doors) else @door_at_start(doors, sides)) is some(door) {
+    return :blocked(Block { door, distance: 0 })
   }
 
-  door
+  var way = [@start, Point { ..@start, z: @hand.z }, @hand].map(point => @clear_of(sides, point))
+  if not doors.any(((_, box)) => @touches(@hand, box)) { way.push(@hand) }
+  way.dedup()
+  for next in 1..way.size {
+    leg = Throw { thrower: number, from: way[next - 1], to: way[next] }
+    match judge_without(game, time, leg, (part, pose) => @is_clear_of(part, pose)) {
+      :tagged(tag) => return :tagged(Tag { ..tag, distance: 0 })
+      :blocked(block) => return :blocked(Block { ..block, distance: 0 })
+      :missed => {}
+      :refused(_) => panic("an arm is short")
+    }
+  }
+
+  none
 }
 
 pub fn judge_hand_throw(game: Match, time: Int, throw: HandThrow) -> HandVerdict {
@@ -376,11 +411,8 @@ pub fn judge_hand_throw(game: Match, time: Int, throw: HandThrow) -> HandVerdict
   if not 0 <= throw.thrower < game.settings.players { return :refused(:unknown_thrower) }
   pose = moment.pose_of(throw.thrower, game.settings.arena) else return :refused(:not_in_play)
   from = place_of(throw.hand, pose) else return :refused(:out_of_reach)
-  flown: HandVerdict = match judge(game, time, Throw {
-    thrower: throw.thrower,
-    from,
-    to: throw.target,
-  }) {
+  straight = Throw { thrower: throw.thrower, from, to: throw.target }
+  flown: HandVerdict = match judge(game, time, straight) {
     :tagged(tag) => :tagged(tag)
     :blocked(block) => :blocked(block)
     :missed => :missed
@@ -406,8 +438,7 @@ pub fn judge_hand_throw(game: Match, time: Int, throw: HandThrow) -> HandVerdict
   closed = List
     .filled_by(settings.doors.size, door => (door, settings.doors[door]))
     .filter(((door, _)) => moment.earlier.closed[door])
-  door = thrower.door_on_way(closed) else return flown
-  :blocked(Block { door, distance: 0 })
+  thrower.met_on_way(game, time, throw.thrower, closed) else flown
 }
 
 // One coordinate of a ball's center, that many microseconds after its release.

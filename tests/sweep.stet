@@ -65,6 +65,7 @@ fn LobTally.add(edit self, verdict: LobVerdict, from: Int) {
 }
 
 // `at_the_arm` counts the throws that would have tagged someone, but for a door on the arm.
+// `point_blank` counts the tags that a throw from the hand wouldn't have got.
 data HandTally {
   tagged: Int = 0,
   blocked: Int = 0,
@@ -72,12 +73,16 @@ data HandTally {
   not_in_play: Int = 0,
   out_of_reach: Int = 0,
   at_the_arm: Int = 0,
+  point_blank: Int = 0,
   wrong: Int = 0,
 }
 
 fn HandTally.add(edit self, game: Match, time: Int, throw: HandThrow, verdict: HandVerdict) {
   match verdict {
-    :tagged(_) => @tagged += 1
+    :tagged(tag) => {
+      @tagged += 1
+      @point_blank += Int(tag.distance == 0 and not would_tag(game, time, throw))
+    }
     :blocked(block) => {
       @blocked += 1
       @at_the_arm += Int(block.distance == 0 and would_tag(game, time, throw))

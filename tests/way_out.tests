@@ -566,3 +566,39 @@ test "no opponent at my back is on the way, however they stand" (seed: u32) {
     hand: at(rng.between(0, 1500), 0, rng.between(0, 3000)),
   })
 }
+
+test "an opponent who is overhead is on the way up, and one whom I stand on isn't on the way" {
+  lying = box(at(-200, -200, 0), at(200, 200, 100))
+  settings = Settings { ..hall(), stances: hall().stances + [[lying]] }
+  overhead = Player { pose: Pose { position: at(0, 0, 2000), stance: 1 }, generation: 0 }
+  history = scene([], [player(0, 0), overhead], settings)
+  expect verdict(history, HandThrow { ..usual, hand: at(600, 0, 2400) }) == tag_after(0)
+  expect verdict(history) == "missed"
+
+  perched = scene([], [standing_at(0, 0, 1800), player(0, 0)])
+  expect verdict(perched, HandThrow { ..usual, hand: at(600, 0, 50) }) == "missed"
+  expect verdict(perched, HandThrow { ..usual, hand: at(600, 0, -50) }) == tag_after(0)
+}
+
+test "on the way out the nearer wins, and in a tie a door and then the lower number" {
+  (me, near_one, far_one) = (player(0, 0), player(300, 0), player(301, 0))
+  expect verdict(scene([], [me, far_one, near_one])) == "tagged player 2 on part 0 after 0 mm"
+  expect verdict(scene([], [me, near_one, near_one])) == tag_after(0)
+
+  wall = box(at(151, -600, 0), at(152, 600, 2200))
+  expect verdict(scene([wall], [me, near_one])) == tag_after(0)
+  expect verdict(scene([wall], [me, far_one])) == stopped
+}
+
+test "a tag on the way out says whether it's still current" {
+  var history = scene([], [player(0, 0), player(300, 0)])
+  history.record(1, [player(0, 0), none], [])
+  expect verdict(history) == "{tag_after(0)}, no longer current"
+}
+
+test "a large ball doesn't tag anyone through the wall at my back" {
+  wall = box(at(-60, -2000, 0), at(-50, 2000, 2200))
+  history =
+    scene([wall], [player(0, 0), player(-210, -400)], Settings { ..hall(), ball_radius: 300 })
+  expect verdict(history, HandThrow { ..usual, hand: at(400, -1000, 1400) }) == "missed"
+}
