@@ -45,8 +45,13 @@ pub simd fn History.judge_hand_throw(self, time: Int, throw: HandThrow) -> HandV
   // The rest is as for a straight throw from the hand, unless something is on the way out to it.
   claim if @arm_then(time, throw) is some(arm) {
     flown = @judge(time, Throw { thrower: throw.thrower, from: arm.hand, to: throw.target })
-    met = @judge_way_out(time, throw.thrower, arm)
-    if flown is :refused(_) or met == :missed { result.is_same_as(flown) } else { result == met }
+    legs = if flown is :blocked(block) and block.distance == 0 { 2 } else { 3 }
+    if flown is :refused(_) {
+      result.is_same_as(flown)
+    } else {
+      (result.is_same_as(flown) and @is_way_clear(time, throw.thrower, arm, legs))
+        or (result != :missed and @is_first_on_way(time, throw.thrower, arm, legs, result))
+    }
   }
 
   claim never allocates
@@ -56,14 +61,10 @@ pub simd fn History.judge_hand_throw(self, time: Int, throw: HandThrow) -> HandV
   found = @pose_at(time, throw.thrower) catch reason { return :refused(:bad_time(reason)) }
   if not 0 <= throw.thrower < @settings.players { return :refused(:unknown_thrower) }
   pose = found else return :refused(:not_in_play)
-  footing = @footing_at(time, throw.thrower, pose)
-  arm = arms.arm_of(
-    throw.hand,
-    pose,
-    @settings.stances[pose.stance],
-    footing,
-    @settings.ball_radius,
-  ) else return :refused(:out_of_reach)
+  proof pose_is_sound(self, time, throw.thrower)
+  (body, footing) = (@settings.stances[pose.stance], @footing_at(time, throw.thrower, pose))
+  arm = arms.arm_of(throw.hand, pose, body, footing, @settings.ball_radius)
+    else return :refused(:out_of_reach)
   straight = Throw { thrower: throw.thrower, from: arm.hand, to: throw.target }
   flown: HandVerdict = match @judge(time, straight) {
     :tagged(tag) => :tagged(tag)
@@ -73,7 +74,9 @@ pub simd fn History.judge_hand_throw(self, time: Int, throw: HandThrow) -> HandV
     :refused(:bad_time(_) | :unknown_thrower) => panic("the time and the thrower were checked")
   }
 
-  met = @judge_way_out(time, throw.thrower, arm)
+  // The last leg leaves the clearing. If that's into a door, the throw from the hand has named it.
+  legs = if flown is :blocked(block) and block.distance == 0 { 2 } else { 3 }
+  met = @judge_way_out(time, throw.thrower, arm, legs)
   if met == :missed { flown } else { met }
 }
 

@@ -1,9 +1,10 @@
 // Laws about several calls. This file is only here for its proofs, and users can't import it.
 
+import ./core/arms { Arm }
 import ./core/flight { Course, Midstep }
 import ./core/poses
 import ./core/roster { in_play }
-import ./rewind { HandThrow, History, Lob, Player, Point, Throw }
+import ./rewind { HandThrow, HandVerdict, History, Lob, Player, Point, Throw }
 
 pub data Frame { time: rewind.Time, players: List<Player?>, closed: List<Bool> }
 
@@ -396,15 +397,15 @@ pub fn a_hand_stays_where_it_was(
 ) -> ProofOnly<Bool> {
   claim if succeeds { result }
 
-  pose = history.pose_at(time, throw.thrower)
+  _ = history.pose_at(time, throw.thrower)
   spec arm = history.arm_then(time, throw)
   for frame in later {
     invariant history.judge_hand_throw(time, throw) is :refused(:bad_time(_))
-      or history.pose_then(time, throw.thrower) == pose
+      or history.arm_then(time, throw) == arm
 
     spec before = history
     history.record(frame.time, frame.players, frame.closed)
-    proof rewind.pose_is_kept(before, history, time, throw.thrower)
+    proof rewind.arm_is_kept(before, history, time, throw)
   }
 
   verdict = history.judge_hand_throw(time, throw)
@@ -443,14 +444,24 @@ pub fn only_a_player_in_play_has_a_hand(
   )
 }
 
-// Nobody tags me with a hand throw through a door that a frame had as closed, until the next frame.
-// Neither their arm nor the ball gets through it.
-pub fn no_hand_throw_tags_through_a_door(
+// Whether the ball touches that door's space nowhere on that many legs of its way out.
+spec fn misses_door(history: History, time: rewind.Time, arm: Arm, door: Int, legs: Int) -> Bool {
+  every leg in 0..legs {
+    if history.leg_then(time, arm, leg) is some(course) {
+      every step in 0..=course.length { not history.reaches_door(course, door, step) }
+    }
+  }
+}
+
+// No hand throw takes the ball through a door that a frame had as closed, until the next frame.
+// Unless it's blocked at once, the door isn't over the feet, and the ball doesn't touch it on the
+// way out to the hand, or from there to where the verdict leaves it.
+pub fn no_hand_throw_goes_through_a_door(
   edit history: History,
   first: Frame,
   second: Frame,
   door: Size,
-  time: Int,
+  time: rewind.Time,
   throw: HandThrow,
 ) -> ProofOnly<Bool> {
   require door < first.closed.size, first.closed[door]
@@ -462,24 +473,171 @@ pub fn no_hand_throw_tags_through_a_door(
   spec earlier = history
   history.record(second.time, second.players, second.closed)
   proof rewind.last_tick_goes_on(earlier, history, second.players, time)
-  :tagged(tag) = history.judge_hand_throw(time, throw) else return proof_only(true)
+  verdict = history.judge_hand_throw(time, throw)
+  if verdict is :refused(_) or (verdict is :blocked(block) and block.distance == 0) {
+    return proof_only(true)
+  }
 
-  proof if history.arm_then(time, throw) is some(reach)
-      and Course.between(reach.hand, throw.target) is some(path) {
-    prove every step in 0..=tag.distance { not history.reaches_door(path, door, step) } by {
-      prove not history.hits_door(time, path, door, step)
+  prove history.is_closed_at(time, door)
+  proof if history.arm_then(time, throw) is some(arm) {
+    if history.is_way_clear(time, throw.thrower, arm, 3) {
+      clear_way_misses_door(history, time, throw.thrower, arm, door, 3)
+    }
+
+    if Course.between(arm.hand, throw.target) is some(path) {
+      prove every step: rewind.Distance {
+        history.hits_door(time, path, door, step) == history.reaches_door(path, door, step)
+      } by {
+        unfold history.hits_door(time, path, door, step)
+      }
+    }
+
+    if verdict is :tagged(_) and history.is_first_on_way(time, throw.thrower, arm, 2, verdict) {
+      tag_on_way_is_first(history, time, throw.thrower, arm, door, 2, verdict)
+    }
+
+    if verdict is :tagged(_) and history.is_first_on_way(time, throw.thrower, arm, 3, verdict) {
+      tag_on_way_is_first(history, time, throw.thrower, arm, door, 3, verdict)
     }
   }
 
   proof_only(
     history.arm_then(time, throw) is some(arm)
-      and (every leg in 0..3 {
-        way = history.way_then(time, arm)
-        way[leg] == way[leg + 1]
-          or (Course.between(way[leg], way[leg + 1]) is some(out)
-            and every step in 0..=out.length { not history.reaches_door(out, door, step) })
-      })
-      and Course.between(arm.hand, throw.target) is some(course)
-      and every step in 0..=tag.distance { not history.reaches_door(course, door, step) }
+      and not history.covers_feet(time, arm, door)
+      and (flies_clear(history, time, throw, arm, door, verdict)
+        or tags_first(history, time, arm, door, verdict))
+  )
+}
+
+// Whether the ball gets to the hand, and on as far as the verdict says, without touching the door.
+spec fn flies_clear(
+  history: History,
+  time: rewind.Time,
+  throw: HandThrow,
+  arm: Arm,
+  door: Int,
+  verdict: HandVerdict,
+) -> Bool {
+  course = Course.between(arm.hand, throw.target) else return false
+  last = match verdict {
+    :tagged(tag) => tag.distance
+    :blocked(block) => block.distance - 1
+    :missed | :refused(_) => course.length
+  }
+
+  misses_door(history, time, arm, door, 3)
+    and every step in 0..=last { not history.reaches_door(course, door, step) }
+}
+
+// Whether the verdict tags someone whom the ball touches on the way out, before it touches the
+// door.
+spec fn tags_first(
+  history: History,
+  time: rewind.Time,
+  arm: Arm,
+  door: Int,
+  verdict: HandVerdict,
+) -> Bool {
+  verdict is :tagged(tag) and any leg in 0..3 {
+    misses_door(history, time, arm, door, leg)
+      and history.leg_then(time, arm, leg) is some(course)
+      and any touch in 0..=course.length {
+        history.hits_player(time, course, tag.player, tag.part, touch)
+          and every step in 0..=touch { not history.reaches_door(course, door, step) }
+      }
+  }
+}
+
+proof fn clear_way_misses_door(
+  history: History,
+  time: rewind.Time,
+  thrower: Int,
+  arm: Arm,
+  door: Size,
+  legs: Int,
+) {
+  require legs <= 3, history.is_closed_at(time, door)
+  require history.is_way_clear(time, thrower, arm, legs)
+  claim misses_door(history, time, arm, door, legs)
+
+  prove every leg in 0..legs {
+    if history.leg_then(time, arm, leg) is some(course) {
+      every step in 0..=course.length { not history.reaches_door(course, door, step) }
+    }
+  } by {
+    if history.leg_then(time, arm, leg) is some(path) {
+      unfold history.is_first_on_leg(time, thrower, arm, path, :missed)
+      prove every at in 0..=path.length { not history.reaches_door(path, door, at) } by {
+        prove not history.hits_door(time, path, door, at)
+      }
+    }
+  }
+}
+
+proof fn tag_on_way_is_first(
+  history: History,
+  time: rewind.Time,
+  thrower: Int,
+  arm: Arm,
+  door: Size,
+  legs: Int,
+  verdict: HandVerdict,
+) {
+  require legs <= 3, history.is_closed_at(time, door)
+  require verdict is :tagged(_), history.is_first_on_way(time, thrower, arm, legs, verdict)
+  claim tags_first(history, time, arm, door, verdict)
+
+  prove every leg in 0..legs {
+    every met: rewind.Verdict {
+      if history.is_way_clear(time, thrower, arm, leg)
+          and history.leg_then(time, arm, leg) is some(course)
+          and history.is_first_on_leg(time, thrower, arm, course, met)
+          and verdict.is_at_once(met) {
+        tags_first(history, time, arm, door, verdict)
+      }
+    }
+  } by {
+    clear_way_misses_door(history, time, thrower, arm, door, leg)
+    if history.leg_then(time, arm, leg) is some(path) and met is :tagged(tag) {
+      unfold history.is_first_on_leg(time, thrower, arm, path, met)
+      prove every at in 0..=tag.distance { not history.reaches_door(path, door, at) } by {
+        prove not history.hits_door(time, path, door, at)
+      }
+
+      prove history.hits_player(time, path, tag.player, tag.part, tag.distance)
+    }
+  }
+}
+
+// My ball never passes through an opponent on its way out to my hand. If it touches a box of theirs
+// that isn't at my back or underfoot, it gets nowhere.
+pub fn no_ball_passes_an_opponent_on_its_way_out(
+  history: History,
+  time: rewind.Time,
+  throw: HandThrow,
+  player: Size,
+  part: Size,
+  leg: Size,
+  step: rewind.Distance,
+) -> ProofOnly<Bool> {
+  require player != throw.thrower, leg < 3
+  claim result
+
+  verdict = history.judge_hand_throw(time, throw)
+  spec is_met = history.arm_then(time, throw) is some(arm)
+    and history.leg_then(time, arm, leg) is some(course)
+    and history.meets_player(time, arm, course, player, part, step)
+  proof if history.arm_then(time, throw) is some(arm)
+      and history.leg_then(time, arm, leg) is some(course) {
+    unfold history.is_first_on_leg(time, throw.thrower, arm, course, :missed)
+  }
+
+  proof_only(
+    not is_met or match verdict {
+      :tagged(tag) => tag.distance == 0
+      :blocked(block) => block.distance == 0
+      :missed => false
+      :refused(_) => true
+    }
   )
 }

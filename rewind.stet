@@ -15,6 +15,7 @@ part meaning
 part lemmas/recording
 part lemmas/blocking
 part lemmas/tagging
+part lemmas/reaching
 part lemmas/lobbing
 part lemmas/resuming
 

@@ -14,9 +14,21 @@ pub data Arm { footing: Footing, start: Point, hand: Point, outward: Direction, 
 
 pub data Direction { x: Speed, y: Speed, z: Speed }
 
+// Whether the ball starts over the feet, and not far from the hand.
+pub spec fn Arm.is_short(self) -> Bool {
+  @start.x == @footing.feet.x and @start.y == @footing.feet.y and @start.is_within(10_000, @hand)
+}
+
 // The hand is measured from the feet. Returns none if it's out of reach.
 pub fn arm_of(hand: Point, pose: Pose, body: [Bounds], footing: Footing, radius: Radius) -> Arm? {
+  proved require footing.feet == pose.position
   claim result?.hand == hands.place_of(hand, pose)
+  claim if result is some(arm) {
+    arm.is_short()
+      and arm.footing == footing
+      and pose.position.z <= arm.start.z <= max(pose.position.z, arm.hand.z)
+  }
+
   claim never panics
 
   place = try hands.place_of(hand, pose)
@@ -58,6 +70,10 @@ fn Span.nearest_clear(self, place: i32, radius: Radius) -> i32 {
 // The space in front of some doors that are at a thrower's back or underfoot. It leaves out all
 // that's flush with them too, so that a wall of many panels is like a wall of one.
 pub data Clearing { x: Span = Span {}, y: Span = Span {}, z: Span = Span {} }
+
+pub spec fn Clearing.has(self, point: Point) -> Bool {
+  @x.low <= point.x <= @x.high and @y.low <= point.y <= @y.high and @z.low <= point.z <= @z.high
+}
 
 pub fn Clearing.within(self, other: Clearing) -> Clearing {
   Clearing { x: @x.within(other.x), y: @y.within(other.y), z: @z.within(other.z) }
@@ -112,7 +128,7 @@ fn Arm.touches_from(self, space: Bounds, door: Bounds) -> Bool {
 // The space in front of a door, if the ball starts against it, and it's underfoot or the ball heads
 // away from it. For any other door that's everywhere.
 pub fn Arm.clearing_from(self, door: Bounds) -> Clearing {
-  proved require door.is_solid()
+  claim result.has(@start)
   claim never panics
 
   if not @touches_from(Bounds.around(@start, @start), door) { return Clearing {} }
@@ -155,7 +171,6 @@ pub fn Arm.room_to_move(self, clearing: Clearing) -> Bounds {
 }
 
 pub fn Arm.is_stopped_at_start(self, door: Bounds, clearing: Clearing) -> Bool {
-  proved require door.is_solid()
   claim never panics
 
   (@may_start_in(door) and not @clearing_from(door).leaves_out(door))

@@ -87,7 +87,7 @@ proof fn moment_is_kept(before: History, after: History, time: Time) {
 }
 
 // This holds at the time of the frame that was the newest, too.
-internal proof fn pose_is_kept(before: History, after: History, time: Int, player: Int) {
+proof fn pose_is_kept(before: History, after: History, time: Int, player: Int) {
   spec (times, earlier) = (after.timeline, before.timeline)
 
   require after.has_frames_of(before), before.now() is some(end) and time <= end
@@ -107,6 +107,44 @@ internal proof fn pose_is_kept(before: History, after: History, time: Int, playe
     } else {
       moment_is_kept(before, after, time)
     }
+  }
+}
+
+internal proof fn arm_is_kept(before: History, after: History, time: Int, throw: HandThrow) {
+  spec (times, earlier) = (after.timeline, before.timeline)
+
+  require after.has_frames_of(before), before.now() is some(end) and time <= end
+
+  claim if times.can_rewind_to(time) {
+    earlier.can_rewind_to(time) and after.arm_then(time, throw) == before.arm_then(time, throw)
+  }
+
+  pose_is_kept(before, after, time, throw.thrower)
+  if times.can_rewind_to(time) and after.pose_then(time, throw.thrower) is some(pose) {
+    unfold after.pose_then(time, throw.thrower)
+    footing_is_kept(before, after, time, throw.thrower, pose)
+  }
+}
+
+proof fn footing_is_kept(before: History, after: History, time: Int, player: Int, pose: Pose) {
+  spec (times, earlier) = (after.timeline, before.timeline)
+
+  require after.has_frames_of(before), before.now() is some(end) and time <= end
+  require times.can_rewind_to(time),
+    earlier.can_rewind_to(time),
+    0 <= player < after.settings.players
+
+  claim after.footing_then(time, player, pose) == before.footing_then(time, player, pose)
+
+  (frame, dropped) = (times.frame_at(time), earlier.count + 1 - times.count)
+  prove before.now() == times.time_of(times.count - 2)
+  prove after.roster.quantizer == before.roster.quantizer
+  prove earlier.is_last_by(frame + dropped, time)
+  prove earlier.frame_at(time) == frame + dropped
+  prove after.has_same_poses(before, times.slot_of(frame))
+  if time != before.now() {
+    prove earlier.instant_at(time) == times.instant_at(time)
+    prove after.has_same_poses(before, times.slot_of(frame + 1))
   }
 }
 
