@@ -599,7 +599,6 @@ proof fn tag_on_way_is_first(
   } by {
     clear_way_misses_door(history, time, thrower, arm, door, leg)
     if history.leg_then(time, arm, leg) is some(path) and met is :tagged(tag) {
-      unfold history.is_first_on_leg(time, thrower, arm, path, met)
       prove every at in 0..=tag.distance { not history.reaches_door(path, door, at) } by {
         prove not history.hits_door(time, path, door, at)
       }

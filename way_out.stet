@@ -40,7 +40,6 @@ fn History.clearing_for(self, time: Time, arm: Arm) -> Clearing {
   space = Bounds.around(arm.start, arm.start)
   var clearing = Clearing {}, next: Size = 0
   while @closed_door_near(time, space, u32(arm.radius), next) is some(door) {
-    invariant next <= @settings.doors.size
     invariant clearing == @clearing_among(time, arm, next) and clearing.has(arm.start)
     decreases @settings.doors.size - next
 
@@ -69,7 +68,6 @@ fn History.door_over_feet(self, time: Time, arm: Arm) -> Size? {
   var closed: u16 = 0, nearest: (Int, Int, Size)? = none, next: Size = 0
   while @closed_door_near(time, space, reach, next) is some(door) {
     invariant closed <= every_shaft
-    invariant if nearest is some(best) { @cuts_across(time, arm, best.2) }
     invariant every done in 0..next {
       if @covers_feet(time, arm, done) { closed == every_shaft and nearest is not none }
     }
@@ -102,7 +100,6 @@ fn History.door_at_start(self, time: Time, arm: Arm, clearing: Clearing) -> Size
   (space, reach) = (arm.room_to_move(clearing), u32(arm.radius + arm.footing.rounding.most()))
   var next: Size = 0
   while @closed_door_near(time, space, reach, next) is some(door) {
-    invariant every done in 0..next { not @stops_at_start(time, arm, clearing, done) }
     decreases @settings.doors.size - next
 
     next = door + 1
@@ -154,7 +151,6 @@ fn History.first_door(self, time: Time, course: Course, to: Point) -> Block? {
 
     next = door + 1
     found = course.flight().first_contact(@settings.doors[door], radius, course.length)
-    proof first_hit_on_door(self, time, course, door, found)
     distance = found else continue
     if distance < (first?.distance else distance + 1) { first = Block { door, distance } }
   }

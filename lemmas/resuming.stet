@@ -121,7 +121,6 @@ internal proof fn arm_is_kept(before: History, after: History, time: Int, throw:
 
   pose_is_kept(before, after, time, throw.thrower)
   if times.can_rewind_to(time) and after.pose_then(time, throw.thrower) is some(pose) {
-    unfold after.pose_then(time, throw.thrower)
     footing_is_kept(before, after, time, throw.thrower, pose)
   }
 }
