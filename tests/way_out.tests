@@ -6,7 +6,7 @@ import rewind { Bounds, HandThrow, History, Player, Point, Pose, Settings, Throw
 import ../core/samples { at, box }
 import ./gym { player }
 import ./hand_throws { hall, standing_at, tag_after, usual, verdict }
-import ./matches { inside, near, one_of, sized, thickened }
+import ./matches { Frame, Match, inside, near, one_of, sized, thickened }
 import ./plain
 
 const stopped = "blocked by door 0 after 0 mm"
@@ -63,14 +63,18 @@ fn expect_no_way_out(edit rng: Rng, settings: Settings, room: Bounds, feet: Poin
     thickened(sized(edit rng, near(edit rng, feet, 200), 200), settings.arena)
   })
 
-  history = scene(settings.doors + posts, [Player { pose, generation: 0 }], settings)
+  doors = settings.doors + posts
+  frame = Frame { time: 0, players: [Player { pose, generation: 0 }], closed: doors.map(_ => true) }
+  game = Match { settings: Settings { ..settings, doors, players: 1 }, frames: [frame] }
+  history = game.history()
   kept = history.pose_at(0, 0) else panic("they're in the arena")
   for _ in 0..20 {
     hand = near(edit rng, at(0, 0, 0), one_of(edit rng, [100, 1000, 3000]))
     place = plain.place_of(hand, kept) else panic("it's in reach")
     throw = HandThrow { thrower: 0, hand, target: near(edit rng, place, 5000) }
-    expect room.has(place)
-      or (history.judge_hand_throw(0, throw) is :blocked(block) and block.distance == 0)
+    judged = history.judge_hand_throw(0, throw)
+    expect room.has(place) or (judged is :blocked(block) and block.distance == 0)
+    expect judged == plain.judge_hand_throw(game, 0, throw)
   }
 }
 
