@@ -2,7 +2,6 @@
 // frame as it was given, and tries every door and every box of every player. It uses nothing of the
 // package's but its types.
 
-import arrays
 import math { tau }
 import rewind {
   BadTime, Block, Bounds, HandThrow, HandVerdict, Lob, LobBlock, LobTag, LobVerdict, Point, Pose,
@@ -228,13 +227,13 @@ data Thrower {
   start: Point,
   hand: Point,
   outward: [Int; 3],
-  rounding: [Int; 3],
+  rounding: List<Int>,
   radius: Int,
 }
 
 // The worst that rounding does is half way between two steps, or at the arena's far end.
-fn rounding_in(arena: Bounds) -> [Int; 3] {
-  arrays.map([0, 1, 2], axis => {
+fn rounding_in(arena: Bounds) -> List<Int> {
+  [0, 1, 2].map(axis => {
     (low, high) = (coordinates(arena.low)[axis], coordinates(arena.high)[axis])
     max(step_for(high - low) / 2, high - quantized(high, low, high))
   })
@@ -272,8 +271,8 @@ fn Thrower.is_above(self, door: Bounds) -> Bool {
 }
 
 // From a point to the nearest point of a box.
-fn gap_between(point: Point, box: Bounds) -> [Int; 3] {
-  arrays.map([0, 1, 2], axis => {
+fn gap_between(point: Point, box: Bounds) -> List<Int> {
+  [0, 1, 2].map(axis => {
     from = coordinates(point)[axis]
     from.clamp(coordinates(box.low)[axis], coordinates(box.high)[axis]) - from
   })
@@ -351,7 +350,7 @@ fn Thrower.clear_of(self, sides: [Side], point: Point) -> Point {
 }
 
 fn Thrower.is_clear_of(self, part: Bounds, pose: Pose) -> Bool {
-  start = arrays.map(coordinates(@feet), side => side * fine)
+  start = [Int(@feet.x) * fine, Int(@feet.y) * fine, Int(@feet.z) * fine]
   seen = Line { start, speed: @outward, steps: 1 }.seen_from(pose)
   gaps = [0, 1].map(axis => {
     center = seen.start[axis] + seen.speed[axis]
