@@ -317,6 +317,7 @@ internal spec fn History.is_way_clear(self, time: Time, thrower: Int, arm: Arm, 
       and not @stops_at_start(time, arm, @clearing_then(time, arm), door)
   })
     and way[0].is_within(arm.radius + 1, arm.start)
+    and way[3] == arm.hand
     and every leg in 0..legs {
       way[leg] == way[leg + 1]
         or (@leg_then(time, arm, leg) is some(course)

@@ -397,7 +397,7 @@ pub fn a_hand_stays_where_it_was(
 ) -> ProofOnly<Bool> {
   claim if succeeds { result }
 
-  _ = history.pose_at(time, throw.thrower)
+  _ = history.pose_at(time, throw.thrower)  // This fails unless the time can be judged.
   spec arm = history.arm_then(time, throw)
   for frame in later {
     invariant history.judge_hand_throw(time, throw) is :refused(:bad_time(_))
