@@ -98,7 +98,11 @@ blocked by door 0 after 0 mm
 refused: the thrower wasn't in play
 ```
 - **Supply the hand yourself,** and take only the time and the target from the client. If it depends on the stance, `pose_at` has that.
-- **A hand that reaches through a closed door tags nobody.** What would have been a tag is blocked by that door after 0 mm, as in the third line above. The arm is taken to go straight up from the feet to the hand's height, and then level to the hand, so it clears a low wall but doesn't bend round a corner. It fits through any crack, so make doors that belong together touch or overlap.
+- **The ball has to get out to the hand.** The first closed door or opponent that it meets on the way decides, after 0 mm and with the usual ties, as in the third line above. If nothing is on the way, the verdict is a straight throw's from the hand.
+- **The way** starts in the body, over the feet and at the hand's height. For a hand above the stance's boxes it starts at their top and goes straight up, and for one below the feet it starts there and goes straight down. Then it goes level to the hand. So it clears a low wall, but doesn't bend round a door frame, and a gap only lets it through if the ball fits. A door that cuts across the body, below that start, blocks it unless there's a ball's width of room beside the feet.
+- **What's at the thrower's back or underfoot isn't on the way.** A door or an opponent's box is at their back if heading for the hand leads away from it. If the ball starts against such a door it first moves clear, and has to have room to. Something that it touches alongside is on the way, and so is an opponent whose box the thrower stands inside.
+- **Where the poses can't tell which side of a door the thrower is on, the door blocks.** [The limits](#precision-and-limits) say when that is.
+- **Refuse a newcomer's claim from before they joined.** Being in play goes by a player's number, so it would be thrown from the hand of that number's last owner.
 
 ## Lobs
 A lob has a release time, a start, a velocity in mm/s, a downward gravity in mm/s², and a duration. The history remembers nothing about lobs, so keep each one with the time to ask from. That's its release at first, and then the time at which it was still flying.
@@ -166,6 +170,9 @@ The flight is followed to its end, or to the newest frame if that comes sooner. 
 - Recording and judging use only integers. Rounding can shift a box against the ball by about 3 mm on top of that, and by 1/65,536 of how far the player moved in that tick.
 - Along each of x, y and z, every door must be thicker than 1/65,536 of the arena's side along that axis, or the settings are refused with "door N is too thin for the arena". That's at least 1 mm along a side of up to 65.5 m, and 31 mm along one of 2 km.
 - So rounding someone's feet never takes them through a door, but it can use up nearly all of that least thickness. The remaining rounding can then still put a body through a very thin door, by up to about 3 mm, plus 6 mm for each meter that its box reaches from the feet, since the yaw is rounded. That's 5 mm for the example's body, so make each door that much thicker than the limit.
+- A hand throw counts on a door being behind or below its thrower only if it would be however their feet were rounded. So a wall at their back can cost them a tag if their feet are within 2/65,536 of the arena's side from it, which is 3 mm in an arena of 120 m and 61 mm in one of 2 km. Along a side of up to 65.5 m nothing is rounded, and that only happens with their feet exactly on a door's edge, as in a room's corner or at a joint.
+- In an arena over 65.5 m high, the same goes for heights. What they stand on has to be thicker than 2/65,536 of that height. Where it ends or has a joint within a ball's width of their feet, a wall or a step that's as near can block the throw.
+- Feet that are in a door, or exactly level with its underside, are standing on it. Between two frames, so are feet that are under it, if one frame has them that high and the lower one doesn't have them beneath it. That's how a player gets up open stairs. What they stand on can still block a ball that starts inside it, as with a hand that's lower than the step.
 
 ## Speed
 These times are for one core of a 2.7 GHz Xeon with AVX-512.
@@ -186,10 +193,10 @@ bench/lobs.stet puts a floor under the busy match, and keeps 5,000 lobs in the a
 
 A lob passes over each tick in which it's far from every closed door and, seen from above, every opponent. Any other tick costs a throw for each millisecond. So one call can cost as much as 10,000 throws and one more for each frame, or fewer if the rewind limit is under 10 s. A ball that hangs over 128 players, all on one spot, takes 17 ms for each second that's followed. Limit how many lobs a client can have in the air.
 
-bench/hand_throws.stet aims 5,000 hand throws a tick at opponents anywhere in the busy match. On the slower machine they take 1.2 ms, or 240 ns each.
+bench/hand_throws.stet aims 5,000 hand throws a tick at opponents anywhere in the busy match. On the slower machine they take 2.6 ms, or 520 ns each, of which half is for the way out to the hand.
 
 ## What's proved
-These hold for any settings, frames and claims. The claims are in rewind.stet, hand_throws.stet and lobs.stet, the terms that they use are in meaning.stet, and the laws about several calls are in proved.stet.
+These hold for any settings, frames and claims. The claims are in rewind.stet, hand_throws.stet, way_out.stet and lobs.stet, the terms that they use are in meaning.stet, and the laws about several calls are in proved.stet.
 
 **Refusals**
 - A claim after the newest frame is refused as in the future, and one before the rewind limit as beyond it. The only other refusals are for a time that the ring doesn't hold, then an unknown thrower, and then a throw whose ends are over 1 km apart. Every other claim is judged.
@@ -206,9 +213,11 @@ These hold for any settings, frames and claims. The claims are in rewind.stet, h
 **Hand throws**
 - A hand throw is refused for a time that a throw would be refused for, then for an unknown thrower, then for one who wasn't in play, then for a hand that's out of reach, and then for a target over 1 km from the hand. Every other one is judged.
 - The thrower wasn't in play exactly if the last frame at or before the claimed time has nobody with their number in the arena. That goes by the number alone, so a newcomer can throw from the hand of its last owner, unless your server refuses times from before they joined.
-- The hand is placed from the pose that `pose_at` gives, and later frames don't move it. It's exact at each quarter turn. That it's within 1 mm at any other yaw is only tested.
-- The verdict is the one that `judge` gives for a throw from the hand, with one exception. A tag becomes a block after 0 mm exactly if the arm goes through a closed door, and the lowest such door is named.
-- So nobody is tagged if the arm or the ball goes through a closed door on the way. But the arm is a line with no thickness. It fits between bars, and between doors that are only 1 mm apart, and the ball then starts on the far side and can tag.
+- The hand is placed from the pose that `pose_at` gives, and later frames don't move it or the ball's start. It's exact at each quarter turn. That it's within 1 mm at any other yaw is only tested.
+- The ball's way is followed from within a radius and a millimeter of its start, along each axis, to the hand. If it touches no closed door there, and no box of an opponent's but those at the thrower's back or underfoot, and no door stops it at its start, the verdict is the one that `judge` gives for a throw from the hand.
+- Otherwise the verdict is after 0 mm, and names a closed door that stops it at its start, or else the first thing that it touches on the way, with a straight throw's ties and `is_current`. A door that the ball touches at the hand itself may be named by the throw from there.
+- So unless a hand throw is blocked at once, the ball touches no closed door on that way, or between the hand and where the verdict leaves it. Nor is a closed door right over the feet, with its underside above them in both frames and no higher than the ball's start.
+- A ball that touches an opponent on that way gets no further, unless that box is at the thrower's back or underfoot. Telling which are is only tested, and so are the rules for the ball's start.
 
 **Lobs**
 - A lob is refused for a time that a throw would be refused for, then for an unknown thrower, then for being beyond the limits above, and then for a time outside its flight. Every other lob is judged.
@@ -233,6 +242,7 @@ Judging can't change the history, since `judge`, `judge_hand_throw` and `judge_l
 ## What's only tested
 - **That a throw is turned to a player's heading correctly.** The claims about touching a body take the flight as the player sees it, from the code's own `Course.seen_from` and its table of sines. Whether that measures it from their feet, and turns it by the right angle, is only tested, and so are the 3 mm that rounding can shift a box, and how far a body can still get through a thin door. Verdicts on random matches are compared with a model in floats (tests/model.tests), and with a plain version that tries everything (tests/exactness.tests).
 - **That a hand is within 1 mm of its exact place between the quarter turns.** It's proved to be where the table of sines puts it, to the nearest millimeter, but the table isn't proved. core/hands.tests compares it with floats at each of the 1,024 headings.
+- **Where a hand throw's way starts, and what's at the thrower's back or underfoot.** The claims take these from the code's own rules in core/arms.stet and core/footing.stet. So it's only tested that the ball can't get through a gap or a joint as it moves clear or past a door that cuts across the body, that rounded feet don't let it out, and that stairs, floors and things at the thrower's back cost no tags. tests/way_out.tests draws closed rooms with slits, flights of stairs, walls and opponents.
 - **That the built vector code does what its source says.** With and without AVX-512, test/vectors.sh compares it with the plain version on 400 matches of many sizes, for throws, hand throws and lobs. test/busy.sh checks a million claims of the benchmark's match, and test/lobs.sh checks 57,000 lobs.
 - **Which reason is given** for settings or a frame that's rejected, for a time that the ring doesn't hold, and by `pose_at` and `was_closed`.
 
