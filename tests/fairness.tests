@@ -5,19 +5,8 @@ import random
 import rewind { History, LeftOut, Player, Point, Pose, Settings, Throw }
 import ../core/samples { at, box }
 import ./gym { player }
+import ./hall { hall }
 import ./matches { one_of }
-
-fn hall() -> Settings {
-  Settings {
-    arena: box(at(-9000, -9000, 0), at(9000, 9000, 4000)),
-    players: 3,
-    stances: [[box(at(-150, -250, 0), at(150, 250, 1800))]],
-    doors: [box(at(4000, -600, 0), at(4050, 600, 2200))],
-    ball_radius: 105,
-    frames: 64,
-    rewind_limit: 1_000_000,
-  }
-}
 
 // Player 0 stands at the origin, and player 1 is usually behind the doorway.
 fn lineup(first: Player? = player(8000, 0), second: Player? = player(0, 5000)) -> List<Player?> {
@@ -32,7 +21,7 @@ const under_the_floor = Player { pose: Pose { position: at(0, 5000, -1) }, gener
 const nobody = LeftOut { count: 0, lowest: none }
 
 test "a door that closes while someone is under the floor still blocks" {
-  var history = History(hall())
+  var history = History(hall(players: 3))
   expect history.record(0, lineup(), [false]) == nobody
   expect history.record(100_000, lineup(second: under_the_floor), [true])
     == LeftOut { count: 1, lowest: 2 }
@@ -41,7 +30,7 @@ test "a door that closes while someone is under the floor still blocks" {
 }
 
 test "someone under the floor is out of play until the frame that has them back" {
-  var history = History(hall())
+  var history = History(hall(players: 3))
   history.record(0, lineup(), [false])
   history.record(100_000, lineup(second: under_the_floor), [true])
   history.record(200_000, lineup(), [true])
@@ -56,7 +45,7 @@ test "someone under the floor is out of play until the frame that has them back"
 }
 
 test "every stray is counted, and a stray's unknown stance still gets the frame rejected" {
-  var history = History(hall())
+  var history = History(hall(players: 3))
   history.record(0, lineup(), [false])
   strays = lineup(player(9001, 0), player(0, -2_000_000_000))
   expect history.record(100_000, strays, [false]) == LeftOut { count: 2, lowest: 1 }
@@ -70,7 +59,7 @@ test "every stray is counted, and a stray's unknown stance still gets the frame 
 // Player 1 leans on the far side of a closed door, which starts at x = 4011 in a 2 km arena.
 fn verdict_on_leaner(door_end: Int) -> Text {
   var history = History(Settings {
-    ..hall(),
+    ..hall(players: 3),
     arena: box(at(-1_000_000, -1_000_000, 0), at(1_000_000, 1_000_000, 4000)),
     doors: [box(at(4011, -600, 0), at(door_end, 600, 2200))],
   }) catch reason {
@@ -89,7 +78,7 @@ test "a large arena's door is refused unless it protects someone who leans on it
 test "the lowest door that's too thin is named, unless something else is wrong" {
   doors = [box(at(0, 0, 0), at(1, 1000, 1000)), box(at(0, 0, 0), at(1000, 1, 1000))]
   long = Settings {
-    ..hall(),
+    ..hall(players: 3),
     arena: box(at(0, 0, 0), at(9000, 65_535, 4000)),
     doors: copy doors[..],
   }
@@ -124,7 +113,7 @@ test "every door that's accepted protects someone who leans on it" (seed: u32) {
   feet = one_of(edit rng, [rng.below(side), side - rng.below(thickness + 1)])
   (near, far) = (feet - direction * (200 + thickness), feet - direction * 200)
   var history = History(Settings {
-    ..hall(),
+    ..hall(players: 3),
     arena: box(at(0, 0, 0), on_axis(axis, side, 1000)),
     stances: [[box(at(-200, -200, -200), at(200, 200, 200))]],
     doors: [box(on_axis(axis, min(near, far), -900), on_axis(axis, max(near, far), 900))],
@@ -146,7 +135,8 @@ test "every door that's accepted protects someone who leans on it" (seed: u32) {
 
 // Their corner is against the door halfway through a turn, when a yaw is rounded the most.
 test "5 mm of door is enough for the rest of the rounding" (yaw: u16, turn: i8) {
-  var history = History(Settings { ..hall(), doors: [box(at(3995, -600, 0), at(4000, 600, 2200))] })
+  var history =
+    History(Settings { ..hall(players: 3), doors: [box(at(3995, -600, 0), at(4000, 600, 2200))] })
   angle = tau * F64(yaw) / 65_536.0
   depth = (150.0 * angle.cos().abs() + 250.0 * angle.sin().abs()).ceil().to_int()
     else panic("it's finite")
@@ -164,7 +154,7 @@ const current = "tagged player 1 on part 0 after 7745 mm"
 const stale = "tagged player 1 on part 0 after 7745 mm, no longer current"
 
 test "a tag is no longer current once someone else has taken the number" {
-  var history = History(hall())
+  var history = History(hall(players: 3))
   history.record(0, lineup(), [false])
   expect verdict(history, 0) == current
 
@@ -174,7 +164,7 @@ test "a tag is no longer current once someone else has taken the number" {
 }
 
 test "a generation that comes back doesn't make a tag current, and only its own player's counts" {
-  var changed = History(hall()), unchanged = History(hall())
+  var changed = History(hall(players: 3)), unchanged = History(hall(players: 3))
   for tick, generation in [0, 1, 0] {
     changed.record(tick * 100_000, lineup(player(8000, 0, generation)), [false])
     unchanged.record(tick * 100_000, lineup(second: player(0, 5000, generation)), [false])
@@ -186,7 +176,7 @@ test "a generation that comes back doesn't make a tag current, and only its own 
 }
 
 test "a jump that has left the ring doesn't make a later tag stale" {
-  var history = History(Settings { ..hall(), frames: 2 })
+  var history = History(Settings { ..hall(players: 3), frames: 2 })
   for tick, generation in [0, 1, 1, 1] {
     history.record(tick * 100_000, lineup(player(8000, 0, generation)), [false])
   }
@@ -195,7 +185,7 @@ test "a jump that has left the ring doesn't make a later tag stale" {
 }
 
 test "a tag is no longer current once its player has left, but a rejected frame doesn't count" {
-  var history = History(hall())
+  var history = History(hall(players: 3))
   history.record(0, lineup(), [false])
   expect history.record(100_000, lineup(none), []) fails :wrong_door_count
   expect verdict(history, 0) == current

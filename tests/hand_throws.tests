@@ -1,23 +1,12 @@
 // Hand throws in the game of README.md's first example.
 
-import rewind { Bounds, HandThrow, History, Player, Pose, Settings, Throw }
+import rewind { HandThrow, History, Player, Pose, Settings, Throw }
 import ../core/hands
 import ../core/samples { at, box, everywhere }
 import ./gym { player }
+import ./hall { hall, standing_at, stopped, tag_after, usual, verdict, walls_of }
 
 const tick = 100_000
-
-pub fn hall() -> Settings {
-  Settings {
-    arena: box(at(-9000, -9000, 0), at(9000, 9000, 4000)),
-    players: 2,
-    stances: [[box(at(-150, -250, 0), at(150, 250, 1800))]],
-    doors: [box(at(4000, -600, 0), at(4050, 600, 2200))],
-    ball_radius: 105,
-    frames: 64,
-    rewind_limit: 1_000_000,
-  }
-}
 
 // A frame every tick from time 0, with one of those entries for player 0.
 fn played(
@@ -35,18 +24,6 @@ fn played(
 }
 
 fn still(thrower: Player? = player(0, 0)) -> List<Player?> { [thrower, thrower] }
-
-pub fn standing_at(x: Int, y: Int, z: Int) -> Player? {
-  Player { pose: Pose { position: at(x, y, z) }, generation: 0 }
-}
-
-pub const usual = HandThrow { thrower: 0, hand: at(600, 0, 1400), target: at(12_000, 0, 1400) }
-
-pub fn verdict(history: History, throw: HandThrow = usual, time: Int = 0) -> Text {
-  "{history.judge_hand_throw(time, throw)}"
-}
-
-pub fn tag_after(distance: Int) -> Text { "tagged player 1 on part 0 after {distance} mm" }
 
 const not_in_play = "refused: the thrower wasn't in play"
 const out_of_reach = "refused: the hand is out of reach"
@@ -149,12 +126,10 @@ test "a hand can be outside the arena, but not beyond the end of the world" {
   expect verdict(history, throw, tick) == out_of_reach
 }
 
-const at_the_arm = "blocked by door 0 after 0 mm"
-
 // The ball touches the door if the hand is within 105 mm of it, and is clear of it from 4156 on.
 test "a hand that reaches through a closed door tags nobody" {
   for x in [3295, 3555, 3556, 3850, 4000, 4049] {
-    expect verdict(played(still(player(x, 0)), is_closed: true)) == at_the_arm
+    expect verdict(played(still(player(x, 0)), is_closed: true)) == stopped
     expect verdict(played(still(player(x, 0)))) == tag_after(7145 - x)
   }
 
@@ -163,8 +138,8 @@ test "a hand that reaches through a closed door tags nobody" {
 
 test "a hand that's through a door is blocked wherever it aims, unless that's too far" {
   history = played(still(player(3850, 0)), is_closed: true)
-  expect verdict(history, HandThrow { ..usual, target: at(12_000, 5000, 1400) }) == at_the_arm
-  expect verdict(history, HandThrow { ..usual, target: at(0, 0, 1400) }) == at_the_arm
+  expect verdict(history, HandThrow { ..usual, target: at(12_000, 5000, 1400) }) == stopped
+  expect verdict(history, HandThrow { ..usual, target: at(0, 0, 1400) }) == stopped
   expect verdict(history, HandThrow { ..usual, target: at(2_000_000, 0, 1400) })
     == "refused: the throw is longer than 1000000 mm"
 }
@@ -176,7 +151,7 @@ test "a door only stops an arm while it's closed" {
   }
 
   expect verdict(history, time: each(99_999, 200_000)) == tag_after(3295)
-  expect verdict(history, time: each(100_000, 199_999)) == at_the_arm
+  expect verdict(history, time: each(100_000, 199_999)) == stopped
 }
 
 test "an arm clears a floor and a low wall, and the lowest door that it goes through is named" {
@@ -201,18 +176,12 @@ test "nobody in a sealed room tags anyone outside it" (
   hand: (Reach, Reach, Reach),
   yaw: u16,
 ) {
-  var walls = List<Bounds>()
-  for side in [-501, 500] {
-    walls.push(box(at(side, -500, -500), at(side + 1, 500, 500)))
-    walls.push(box(at(-500, side, -500), at(500, side + 1, 500)))
-    walls.push(box(at(-500, -500, side), at(500, 500, side + 1)))
-  }
-
+  room = box(at(-500, -500, -500), at(500, 500, 500))
   settings = Settings {
     ..hall(),
     arena: box(at(-9000, -9000, -9000), at(9000, 9000, 9000)),
     stances: [[box(at(-1, -1, -1), at(1, 1, 1))]],
-    doors: walls,
+    doors: walls_of(room, 1),
     ball_radius: 1,
   }
 
@@ -225,6 +194,6 @@ test "nobody in a sealed room tags anyone outside it" (
 
   // Someone whose box is in the room, but who is within 2 mm of a wall, may be met first or second.
   sealed = played(players.0, players.1, true, settings).judge_hand_throw(0, throw)
-  is_outside = not box(at(-500, -500, -500), at(500, 500, 500)).has(place)
+  is_outside = not room.has(place)
   if is_inside or is_outside { expect (sealed is :tagged(_)) == is_inside }
 }

@@ -3,20 +3,9 @@
 import rewind { History, Lob, Player, Settings, Throw, Velocity }
 import ../core/samples { at, box }
 import ./gym { player }
+import ./hall { hall }
 
 const tick = 100_000
-
-fn hall() -> Settings {
-  Settings {
-    arena: box(at(-9000, -9000, 0), at(9000, 9000, 4000)),
-    players: 2,
-    stances: [[box(at(-150, -250, 0), at(150, 250, 1800))]],
-    doors: [box(at(4000, -600, 0), at(4050, 600, 2200))],
-    ball_radius: 105,
-    frames: 64,
-    rewind_limit: 1_000_000,
-  }
-}
 
 // A frame every tick for a second, and one at `extra`. Player 0 stands at the origin, and player 1
 // is as `target` gives for the frame's time.

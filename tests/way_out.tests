@@ -5,19 +5,9 @@ import random { Rng }
 import rewind { Bounds, HandThrow, History, Player, Point, Pose, Settings, Throw }
 import ../core/samples { at, box }
 import ./gym { player }
-import ./hand_throws { hall, standing_at, tag_after, usual, verdict }
+import ./hall { hall, hall_door, scene, standing_at, stopped, tag_after, usual, verdict, walls_of }
 import ./matches { Frame, Match, inside, near, one_of, sized, thickened }
 import ./plain
-
-const stopped = "blocked by door 0 after 0 mm"
-const hall_door = hall().doors[0]
-
-// One frame at time 0, in which all of those doors are closed.
-fn scene(doors: List<Bounds>, players: [Player?], settings: Settings = hall()) -> History {
-  var history = History(Settings { ..settings, doors, players: players.size })
-  history.record(0, players, doors.map(_ => true))
-  history
-}
 
 test "a closed door stops the ball on its way out, whatever it would have gone on to do" {
   doors: List<Bounds> = [hall_door, box(at(8900, -9000, 0), at(9000, 9000, 4000))]
@@ -28,19 +18,6 @@ test "a closed door stops the ball on its way out, whatever it would have gone o
 
   history.record(1, players, [false, true])
   expect verdict(history, time: 1) == "blocked by door 1 after 4395 mm"
-}
-
-// Six walls round a room, which touch along their edges and don't overlap.
-fn walls_of(room: Bounds, thickness: i32) -> List<Bounds> {
-  Bounds { low, high } = room
-  [
-    box(Point { ..low, x: low.x - thickness }, Point { ..high, x: low.x }),
-    box(Point { ..low, y: low.y - thickness }, Point { ..high, y: low.y }),
-    box(Point { ..low, z: low.z - thickness }, Point { ..high, z: low.z }),
-    box(Point { ..low, x: high.x }, Point { ..high, x: high.x + thickness }),
-    box(Point { ..low, y: high.y }, Point { ..high, y: high.y + thickness }),
-    box(Point { ..low, z: high.z }, Point { ..high, z: high.z + thickness }),
-  ]
 }
 
 fn grown(space: Bounds, by: Int) -> Bounds {
