@@ -3,7 +3,7 @@
 import rewind { History, Lob, Player, Settings, Throw, Velocity }
 import ../core/samples { at, box }
 import ./gym { player }
-import ./hall { hall }
+import ./hall { hall, scene }
 
 const tick = 100_000
 
@@ -198,4 +198,35 @@ test "a lob can't be followed across a gap between frames that's longer than the
   expect verdict(history) == "still flying at 0 us"
   history.record(150_001, [player(0, 0), player(8000, 0)], [false])
   expect verdict(history) == "refused: the time is beyond the rewind limit"
+}
+
+// The players stand still on each side of the closed door, with a frame at each of those times.
+fn closed_at(times: [Int]) -> History {
+  var history = History(hall())
+  for time in times {
+    history.record(time, [player(0, 0), player(8000, 0)], [true])
+  }
+
+  history
+}
+
+test "what a lob touched before the time that it's asked from doesn't count" {
+  history = closed_at([0, 500_000])
+  expect verdict(history) == "blocked by door 0 at 194000 us, at (3895, 0, 1400)"
+  expect verdict(history, from: 300_000) == usual_tag
+}
+
+test "a lob that starts against a closed door is blocked, once there's a later frame" {
+  away = Lob { ..usual, start: at(3950, 0, 1400), velocity: velocity(-20_000, 0, 0) }
+  expect verdict(closed_at([0]), away) == "still flying at 0 us"
+  expect verdict(closed_at([0, 1]), away) == "blocked by door 0 at 0 us, at (3950, 0, 1400)"
+}
+
+test "a lob passes through a newcomer who has taken its thrower's number" {
+  var history = scene([], [player(0, 0), player(8000, 0)])
+  for time in [50_000, 500_000] {
+    history.record(time, [player(4000, 0, generation: 1), player(8000, 0)], [])
+  }
+
+  expect verdict(history) == usual_tag
 }

@@ -583,3 +583,53 @@ test "a large ball doesn't tag anyone through the wall at my back" {
     scene([wall], [player(0, 0), player(-210, -400)], Settings { ..hall(), ball_radius: 300 })
   expect verdict(history, HandThrow { ..usual, hand: at(400, -1000, 1400) }) == "missed"
 }
+
+test "an arm doesn't bend round a door frame" {
+  frame = box(at(4000, -3000, 0), at(4050, -260, 2200))
+  history = scene([frame], [player(3600, 0), player(8000, 0)])
+  round_it = HandThrow { ..usual, hand: at(600, -400, 1400), target: at(12_000, -400, 1400) }
+  expect verdict(history) == tag_after(3545)
+  expect verdict(history, round_it) == stopped
+}
+
+test "shelves that cut across my body block unless they end at my feet, and the lower is named" {
+  shelves: List<Bounds> = [
+    box(at(0, -2000, 1000), at(900, 2000, 1040)),
+    box(at(0, -2000, 720), at(900, 2000, 760)),
+  ]
+
+  expect verdict(scene(shelves, [player(0, 0), player(8000, 0)])) == tag_after(7145)
+  expect verdict(scene(shelves, [player(1, 0), player(8000, 0)])) == "blocked by door 1 after 0 mm"
+}
+
+test "someone who is under a shelf can throw from below it, and not from above" {
+  short = Settings { ..hall(), stances: [[box(at(-150, -250, 0), at(150, 250, 900))]] }
+  shelf = box(at(0, -2000, 1100), at(900, 2000, 1140))
+  history = scene([shelf], [player(400, 0), player(8000, 0)], short)
+  low = HandThrow { ..usual, hand: at(600, 0, 600), target: at(12_000, 0, 600) }
+  expect verdict(history) == stopped
+  expect verdict(history, low) == tag_after(6745)
+}
+
+test "an opponent whose box I stand inside isn't at my back" {
+  expect verdict(scene([], [player(0, 0), player(-149, 0)])) == tag_after(0)
+  expect verdict(scene([], [player(0, 0), player(-150, 0)])) == "missed"
+}
+
+test "the next tread of open stairs blocks if I'm within rounding of it, and not from further off" {
+  tread = box(at(300, -600, 140), at(600, 600, 180))
+  vast = Settings {
+    ..hall(),
+    arena: box(at(-1_000_000, -1_000_000, 0), at(1_000_000, 1_000_000, 4000)),
+  }
+
+  expect verdict(scene([tread], [player(285, 0), player(8000, 0)])) == tag_after(6860)
+  expect verdict(scene([tread], [player(285, 0), player(8000, 0)], vast)) == stopped
+  expect verdict(scene([tread], [player(256, 0), player(8000, 0)], vast)) == tag_after(6889)
+}
+
+test "the first door that the ball meets is named, whatever its number" {
+  nearer = box(at(3950, -600, 0), at(3960, 600, 2200))
+  expect verdict(scene([hall_door, nearer], [player(3800, 0), player(8000, 0)]))
+    == "blocked by door 1 after 0 mm"
+}
