@@ -1,14 +1,8 @@
 import random
 import ./bodies
 import ./poses { headings }
-import ./samples { at, box, everywhere }
+import ./samples { at, box, course, everywhere, near, origin }
 import ./space { Point }
-
-fn near(edit rng: random.Rng, spread: Int) -> Point {
-  at(rng.between(-spread, spread), rng.between(-spread, spread), rng.between(-spread, spread))
-}
-
-fn course(from: Point, to: Point) -> Course { Course.between(from, to) else panic("it's too long") }
 
 fn expect_same_contact(path: Flight, target: Bounds, radius: Radius, last: LastStep) {
   expect first(path, target, radius, last) == path.first_contact(target, radius, last)
@@ -22,9 +16,9 @@ fn expect_same_door_contact(world: Course, target: Bounds, radius: Radius) {
 test "jumping finds the same contact as searching, and its box is never left out" (seed: u32) {
   var rng = random.new(seed)
   for scale in [4, 20, 100, 1000, 280_000] {
-    world = course(near(edit rng, scale), near(edit rng, scale))
+    world = course(near(edit rng, origin, scale), near(edit rng, origin, scale))
     path = world.seen_from(at(0, 0, 0), rng.below(headings))
-    (low, size) = (near(edit rng, scale / 2), near(edit rng, scale / 2))
+    (low, size) = (near(edit rng, origin, scale / 2), near(edit rng, origin, scale / 2))
     target =
       box(low, at(low.x + 1 + size.x.abs(), low.y + 1 + size.y.abs(), low.z + 1 + size.z.abs()))
     radius = min(rng.below(scale + 1), 1000) >> rng.below(3)

@@ -1,7 +1,6 @@
 import random
-import ./samples { at, box, everywhere }
+import ./samples { at, box, course, everywhere, near, origin }
 
-fn course(from: Point, to: Point) -> Course { Course.between(from, to) else panic("it's too long") }
 fn flight(from: Point, to: Point) -> Flight { course(from, to).flight() }
 
 fn contact(path: Flight, target: Bounds, radius: Radius) -> Distance? {
@@ -64,16 +63,12 @@ fn squared_gap(motion: Motion, step: Int, low: Int, high: Int) -> i128 {
   gap * gap
 }
 
-fn near(edit rng: random.Rng, spread: Int) -> Point {
-  at(rng.between(-spread, spread), rng.between(-spread, spread), rng.between(-spread, spread))
-}
-
 test "skipping ahead finds the same contact as trying every step" (seed: u32) {
   var rng = random.new(seed)
   for scale in [4, 20, 100, max_radius] {
-    path = course(near(edit rng, scale), near(edit rng, scale))
+    path = course(near(edit rng, origin, scale), near(edit rng, origin, scale))
       .seen_from(at(0, 0, 0), rng.below(headings))
-    low = near(edit rng, scale / 2)
+    low = near(edit rng, origin, scale / 2)
     target = box(
       low,
       at(

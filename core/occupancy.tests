@@ -1,14 +1,14 @@
 import ./flight { Flight, fine_bits }
 import ./members { group_size }
-import ./samples { at, box, everywhere }
+import ./samples { at, box, course, everywhere }
 
 const floor = Grid(box(at(0, 0, 0), at(319, 319, 1)))
 
 fn candidates(spots: [Point], from: Point, to: Point) -> Members {
   var occupancy = vacant
   for member, spot in spots { occupancy.mark(member, floor.footprint(spot, spot, 3)) }
-  course = Course.between(from, to) else panic("it's too long")
-  occupancy.overlapping(floor.footprint_of(course, course.length))
+  path = course(from, to)
+  occupancy.overlapping(floor.footprint_of(path, path.length))
 }
 
 test "a throw leaves out the corners that its rectangle doesn't reach" {

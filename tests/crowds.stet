@@ -2,8 +2,8 @@
 
 import random { Rng }
 import rewind { Bounds, HandThrow, Lob, Player, Point, Pose, Settings, Throw, Velocity }
-import ../core/samples { at, box }
-import ./matches { Frame, Match, inside, near, one_of, outside, sized, thickened }
+import ../core/samples { at, box, near }
+import ./matches { Frame, Match, inside, one_of, outside, sized, thickened }
 import ./plain
 
 pub fn crowded_settings(edit rng: Rng) -> Settings {

@@ -3,7 +3,7 @@
 
 import random { Rng }
 import rewind { Bounds, History, Player, Point, Pose, Settings, Throw }
-import ../core/samples { at, box }
+import ../core/samples { at, box, near }
 
 pub data Frame { time: Int, players: List<Player?>, closed: List<Bool> }
 pub data Match { settings: Settings, frames: List<Frame> }
@@ -114,14 +114,6 @@ pub fn outside(edit rng: Rng, space: Bounds, point: Point) -> Point {
     4 => Point { ..point, z: space.low.z - beyond }
     else => Point { ..point, z: space.high.z + beyond }
   }
-}
-
-pub fn near(edit rng: Rng, point: Point, spread: Int) -> Point {
-  at(
-    point.x + rng.between(-spread, spread),
-    point.y + rng.between(-spread, spread),
-    point.z + rng.between(-spread, spread),
-  )
 }
 
 pub fn sized(edit rng: Rng, low: Point, most: Int) -> Bounds {

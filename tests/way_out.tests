@@ -3,10 +3,10 @@
 
 import random { Rng }
 import rewind { Bounds, HandThrow, History, Player, Point, Pose, Settings, Throw }
-import ../core/samples { at, box }
+import ../core/samples { at, box, near }
 import ./gym { player }
 import ./hall { hall, hall_door, scene, standing_at, stopped, tag_after, usual, verdict, walls_of }
-import ./matches { Frame, Match, inside, near, one_of, sized, thickened }
+import ./matches { Frame, Match, inside, one_of, sized, thickened }
 import ./plain
 
 test "a closed door stops the ball on its way out, whatever it would have gone on to do" {
