@@ -100,21 +100,33 @@ fn would_tag(game: Match, time: Int, throw: HandThrow) -> Bool {
   plain.judge(game, time, Throw { thrower: throw.thrower, from, to: throw.target }) is :tagged(_)
 }
 
-fn compare_hand_throw(
-  seed: Int,
-  edit rng: Rng,
-  game: Match,
-  history: History,
-  edit hands: HandTally,
-) {
+// Logs and counts a verdict that isn't the plain version's.
+fn compare<V: Equal + Shown>(asked: Str, verdict: V, expected: V, edit wrong: Int) {
+  if verdict == expected { return }
+  Log.line("{asked}: {verdict}, and not {expected}")
+  wrong += 1
+}
+
+fn Tally.try_throw(edit self, seed: Int, edit rng: Rng, game: Match, history: History) {
+  (time, throw) = close_call(edit rng, game)
+  (verdict, expected) = (history.judge(time, throw), plain.judge(game, time, throw))
+  @add(expected)
+  compare("match {seed}, {throw} at {time}", verdict, expected, edit @wrong)
+}
+
+fn HandTally.try_throw(edit self, seed: Int, edit rng: Rng, game: Match, history: History) {
   (time, throw) = close_hand_throw(edit rng, game)
   verdict = history.judge_hand_throw(time, throw)
   expected = plain.judge_hand_throw(game, time, throw)
-  hands.add(game, time, throw, expected)
-  if verdict != expected {
-    Log.line("match {seed}, {throw} at {time}: {verdict}, and not {expected}")
-    hands.wrong += 1
-  }
+  @add(game, time, throw, expected)
+  compare("match {seed}, {throw} at {time}", verdict, expected, edit @wrong)
+}
+
+fn LobTally.try_lob(edit self, seed: Int, edit rng: Rng, game: Match, history: History) {
+  (time, lob) = close_lob(edit rng, game, lead: 20_000)
+  (verdict, expected) = (history.judge_lob(time, lob), plain.judge_lob(game, time, lob))
+  @add(expected, time)
+  compare("match {seed}, {lob} from {time}", verdict, expected, edit @wrong)
 }
 
 fn play(seed: Int, edit tally: Tally, edit lobs: LobTally, edit hands: HandTally) {
@@ -129,25 +141,9 @@ fn play(seed: Int, edit tally: Tally, edit lobs: LobTally, edit hands: HandTally
     frame = next_frame(edit rng, game, pace)
     history.record(frame.time, frame.players, frame.closed)
     game.frames.push(frame)
-    for _ in 0..claims_per_frame {
-      (time, throw) = close_call(edit rng, game)
-      (verdict, expected) = (history.judge(time, throw), plain.judge(game, time, throw))
-      tally.add(expected)
-      if verdict != expected {
-        Log.line("match {seed}, {throw} at {time}: {verdict}, and not {expected}")
-        tally.wrong += 1
-      }
-    }
-
-    compare_hand_throw(seed, edit hand_rng, game, history, edit hands)
-
-    (time, lob) = close_lob(edit lob_rng, game, lead: 20_000)
-    (verdict, expected) = (history.judge_lob(time, lob), plain.judge_lob(game, time, lob))
-    lobs.add(expected, time)
-    if verdict != expected {
-      Log.line("match {seed}, {lob} from {time}: {verdict}, and not {expected}")
-      lobs.wrong += 1
-    }
+    for _ in 0..claims_per_frame { tally.try_throw(seed, edit rng, game, history) }
+    hands.try_throw(seed, edit hand_rng, game, history)
+    lobs.try_lob(seed, edit lob_rng, game, history)
   }
 }
 
