@@ -20,6 +20,12 @@ fn body_part(depth: Int, breadth: Int, bottom: Int, top: Int) -> Bounds {
   Bounds { low: at(-depth / 2, -breadth / 2, bottom), high: at(depth / 2, breadth / 2, top) }
 }
 
+// Standing and crouching.
+pub const stances: List<List<Bounds>> = [
+  [body_part(250, 400, 0, 900), body_part(300, 550, 900, 1550), body_part(220, 200, 1550, 1800)],
+  [body_part(500, 550, 0, 900), body_part(220, 200, 900, 1150)],
+]
+
 // A door with a wall on each side of it. `period` is how many ticks it stays open or closed.
 data Doorway { x: Int, y: Int, runs_along_x: Bool, period: Int }
 
@@ -42,14 +48,7 @@ fn settings_of(doorways: [Doorway], edit rng: Rng) -> Settings {
   Settings {
     arena: Bounds { low: at(0, 0, 0), high: at(length, width, 8000) },
     players: player_count,
-    stances: [
-      [
-        body_part(250, 400, 0, 900),
-        body_part(300, 550, 900, 1550),
-        body_part(220, 200, 1550, 1800),
-      ],
-      [body_part(500, 550, 0, 900), body_part(220, 200, 900, 1150)],
-    ],
+    stances,
     doors,
     ball_radius: 105,
     frames: kept_ticks + 1,

@@ -2,7 +2,8 @@
 // tick.
 
 import random { Rng }
-import rewind { Bounds, History, Player, Point, Pose, Settings, Throw }
+import rewind { Bounds, History, Player, Pose, Settings, Throw }
+import ./busy_match { at, stances }
 
 const tick_time = 7813
 const kept_ticks = 384
@@ -12,24 +13,11 @@ const claims_per_tick = 5000
 data Hall { players: Size, doors: Size, length: Int, width: Int }
 data Runner { x: Int, y: Int, speed_x: Int, speed_y: Int, generation: Int }
 
-fn at(x: Int, y: Int, z: Int) -> Point { Point { x: i32(x), y: i32(y), z: i32(z) } }
-
-fn body_part(depth: Int, width: Int, bottom: Int, top: Int) -> Bounds {
-  Bounds { low: at(-depth / 2, -width / 2, bottom), high: at(depth / 2, width / 2, top) }
-}
-
 fn Hall.settings(self, edit rng: Rng) -> Settings {
   Settings {
     arena: Bounds { low: at(0, 0, 0), high: at(@length, @width, 8000) },
     players: @players,
-    stances: [
-      [
-        body_part(250, 400, 0, 900),
-        body_part(300, 550, 900, 1550),
-        body_part(220, 200, 1550, 1800),
-      ],
-      [body_part(500, 550, 0, 900), body_part(220, 200, 900, 1150)],
-    ],
+    stances,
     doors: List.filled_by(@doors, _ => {
       (x, y) = (rng.below(@length), rng.below(@width))
       Bounds { low: at(x, y, 0), high: at(x + 50, y + 1200, 2200) }
