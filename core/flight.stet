@@ -120,12 +120,6 @@ pub fn Course.flight(self) -> Flight {
   }
 }
 
-pub fn Flight.between(from: Point, to: Point) -> Flight? {
-  claim never panics
-
-  Course.between(from, to)?.flight()
-}
-
 // How far that many steps take the ball along one axis, in millimeters and rounded down.
 pub fn moved(speed: Speed, steps: Distance) -> Int { (speed * steps) >> fine_bits }
 

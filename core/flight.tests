@@ -30,9 +30,9 @@ test "a ball that doesn't move touches what it's already on" {
 }
 
 test "a flight can be a kilometer long, and no longer" {
-  expect Flight.between(at(0, 0, 0), at(600_000, 0, -800_000))?.length == max_length
-  expect Flight.between(at(0, 0, 0), at(600_000, 1, -800_000)) is none
-  expect Flight.between(everywhere.low, everywhere.high) is none
+  expect Course.between(at(0, 0, 0), at(600_000, 0, -800_000))?.length == max_length
+  expect Course.between(at(0, 0, 0), at(600_000, 1, -800_000)) is none
+  expect Course.between(everywhere.low, everywhere.high) is none
 }
 
 test "a player who faces along y has the world's x on their right" {

@@ -1,4 +1,4 @@
-import ./flight { Flight, fine_bits }
+import ./flight { fine_bits }
 import ./members { group_size }
 import ./samples { at, box, course, everywhere }
 
@@ -27,7 +27,7 @@ test "whatever a throw passes over is a candidate, even outside the arena" (
   d: Nearby,
 ) {
   (from, to) = (at(a, b, 0), at(c, d, 0))
-  path = Flight.between(from, to) else panic("it's too long")
+  path = course(from, to).flight()
   spots = List.filled_by(group_size, member => {
     step = path.length * member / (group_size - 1)
     at((path.x.at(step) >> fine_bits) + 3, (path.y.at(step) >> fine_bits) - 3, 0)
