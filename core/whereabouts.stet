@@ -22,9 +22,9 @@ const slack = 200
 
 // A frame's spell, and how far anyone gets from their spot before the next frame. That's in steps
 // of the lattice's coarser axis.
-data Cover { spell: u32, stray: Stray }
+data Cover { spell: u32, travel: Travel }
 
-type Stray = u32 where it < 1 << 17
+type Travel = u32 where it < 1 << 17
 
 pub type Whereabouts {
   pub readonly quantizer: Quantizer,
@@ -84,7 +84,7 @@ pub fn Whereabouts.new(setup: Settings) -> Whereabouts {
     floor: Floor(setup.arena),
     groups: groups_of(setup.players),
     reach: settings.reach(setup),
-    covers: List.filled(setup.frames, Cover { spell: 0, stray: 0 }),
+    covers: List.filled(setup.frames, Cover { spell: 0, travel: 0 }),
     floors: List.filled(spells, floor.bare),
     masks: List.filled(spells * groups_of(setup.players), occupancy.vacant),
     marked_at: List.filled(setup.players, none),
@@ -128,14 +128,14 @@ pub fn Whereabouts.add(edit self, earlier: Row, later: Row) {
 
   claim never panics
 
-  stray = @mark_moves(earlier.spots, later)
-  @covers[earlier.slot].stray = stray
+  travel = @mark_moves(earlier.spots, later)
+  @covers[earlier.slot].travel = travel
   if @frames_in_spell == frames_per_spell {
     @start_spell()
     _ = @mark_moves(later.spots, later)
   }
 
-  @covers[later.slot] = Cover { spell: @spell, stray: 0 }
+  @covers[later.slot] = Cover { spell: @spell, travel: 0 }
   @frames_in_spell += 1
   prove every player in 0..@players() {
     spot = later.spots[player]
@@ -158,8 +158,8 @@ fn Whereabouts.start_spell(edit self) {
   @marked_at.fill(none)
 }
 
-// Returns how far anyone strays on the way.
-fn Whereabouts.mark_moves(edit self, starts: [Spot], later: Row) -> Stray {
+// Returns how far anyone travels on the way.
+fn Whereabouts.mark_moves(edit self, starts: [Spot], later: Row) -> Travel {
   proved require starts.size == @players(), @fits(later)
   claim @floors.size == old @floors.size and @players() == old @players()
   claim every spell in 0..@floors.size { @keeps_marks_of(old self, spell) }
@@ -170,7 +170,7 @@ fn Whereabouts.mark_moves(edit self, starts: [Spot], later: Row) -> Stray {
   claim never panics
 
   spare = slack >> @lattice.shift
-  var furthest: Stray = 0
+  var furthest: Travel = 0
   for player, end in later.spots {
     invariant @floors.size == old @floors.size and @players() == old @players()
     invariant every done in 0..player {
@@ -310,5 +310,5 @@ pub inline fn Whereabouts.reach_from_spot(self, slot: Size) -> Int {
   claim never panics
 
   // A spot can be up to a step off along each axis, which is under two in all.
-  @reach + ((Int(@covers[slot].stray) + 2) << @lattice.shift)
+  @reach + ((Int(@covers[slot].travel) + 2) << @lattice.shift)
 }

@@ -34,19 +34,19 @@ spec fn Whereabouts.has_slack_for(self, player: Int, spot: Spot) -> Bool {
     and -spare <= spot.y - mark.y <= spare
 }
 
-// Whether a player's way from `start` has been marked, and is no longer than `stray`.
+// Whether a player's way from `start` has been marked, and is no longer than `travel`.
 spec fn Whereabouts.has_moved(
   self,
   before: Whereabouts,
   player: Int,
   start: Spot,
   end: poses.Packed,
-  stray: Int,
+  travel: Int,
 ) -> Bool {
   (not end.is_present() or @has_slack_for(player, end.spot))
     and if end.is_present() and end.is_continuous() and before.has_slack_for(player, start) {
       @is_marked(@spell, player, @quantizer.area_between(start, end.spot, @reach))
-        and @lattice.steps_between(start, end.spot) <= stray
+        and @lattice.steps_between(start, end.spot) <= travel
     } else {
       true
     }
@@ -56,7 +56,7 @@ spec fn Whereabouts.has_moved(
 pub spec fn Whereabouts.follows(self, slot: Int, player: Int, from: Spot, to: Spot) -> Bool {
   @covers.get(slot) is some(cover)
     and @is_marked(cover.spell, player, @quantizer.area_between(from, to, @reach))
-    and @lattice.steps_between(from, to) <= cover.stray + 2
+    and @lattice.steps_between(from, to) <= cover.travel + 2
 }
 
 pub spec fn Whereabouts.fits(self, row: Row) -> Bool {
