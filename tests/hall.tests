@@ -1,6 +1,6 @@
 // The game of README.md's first example, and short ways to make a hand throw in it.
 
-import rewind { Bounds, HandThrow, History, Player, Point, Pose, Settings }
+import rewind { Bounds, HandThrow, History, Player, Pose, Settings }
 import ../core/samples { at, box }
 
 pub const hall_door = box(at(4000, -600, 0), at(4050, 600, 2200))
@@ -26,19 +26,6 @@ pub fn scene(doors: List<Bounds>, players: [Player?], settings: Settings = hall(
   var history = History(Settings { ..settings, doors, players: players.size })
   history.record(0, players, doors.map(_ => true))
   history
-}
-
-// Six walls round a room, which touch along their edges and don't overlap.
-pub fn walls_of(room: Bounds, thickness: i32) -> List<Bounds> {
-  Bounds { low, high } = room
-  [
-    box(Point { ..low, x: low.x - thickness }, Point { ..high, x: low.x }),
-    box(Point { ..low, y: low.y - thickness }, Point { ..high, y: low.y }),
-    box(Point { ..low, z: low.z - thickness }, Point { ..high, z: low.z }),
-    box(Point { ..low, x: high.x }, Point { ..high, x: high.x + thickness }),
-    box(Point { ..low, y: high.y }, Point { ..high, y: high.y + thickness }),
-    box(Point { ..low, z: high.z }, Point { ..high, z: high.z + thickness }),
-  ]
 }
 
 pub const usual = HandThrow { thrower: 0, hand: at(600, 0, 1400), target: at(12_000, 0, 1400) }

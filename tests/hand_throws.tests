@@ -4,7 +4,8 @@ import rewind { HandThrow, History, Player, Pose, Settings, Throw }
 import ../core/hands
 import ../core/samples { at, box, everywhere }
 import ./gym { player }
-import ./hall { hall, standing_at, stopped, tag_after, usual, verdict, walls_of }
+import ./hall { hall, standing_at, stopped, tag_after, usual, verdict }
+import ./way_out/helpers { walls_of }
 
 const tick = 100_000
 

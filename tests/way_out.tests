@@ -2,12 +2,13 @@
 // example.
 
 import random { Rng }
-import rewind { Bounds, HandThrow, History, Player, Point, Pose, Settings, Throw }
+import rewind { Bounds, HandThrow, History, Player, Point, Pose, Settings }
 import ../core/samples { at, box, near }
 import ./gym { player }
-import ./hall { hall, hall_door, scene, standing_at, stopped, tag_after, usual, verdict, walls_of }
+import ./hall { hall, hall_door, scene, standing_at, stopped, tag_after, usual, verdict }
 import ./matches { Frame, Match, inside, one_of, sized, thickened }
 import ./plain
+import ./way_out/helpers { cube, grown, random_arena, random_body, random_room, slit, walls_of }
 
 test "a closed door stops the ball on its way out, whatever it would have gone on to do" {
   doors: List<Bounds> = [hall_door, box(at(8900, -9000, 0), at(9000, 9000, 4000))]
@@ -18,17 +19,6 @@ test "a closed door stops the ball on its way out, whatever it would have gone o
 
   history.record(1, players, [false, true])
   expect verdict(history, time: 1) == "blocked by door 1 after 4395 mm"
-}
-
-fn grown(space: Bounds, by: Int) -> Bounds {
-  Bounds { low, high } = space
-  box(at(low.x - by, low.y - by, low.z - by), at(high.x + by, high.y + by, high.z + by))
-}
-
-fn random_room(edit rng: Rng) -> Bounds {
-  low = near(edit rng, at(0, 0, 0), 1000)
-  sides = inside(edit rng, box(at(100, 100, 100), at(3000, 3000, 3000)))
-  box(low, at(low.x + sides.x, low.y + sides.y, low.z + sides.z))
 }
 
 // Tries some throws from those feet. The walls have to stop each one whose hand is outside.
@@ -68,87 +58,6 @@ test "no hand throw takes the ball out of a closed room" (seed: u32) {
   expect_no_way_out(edit rng, settings, room, inside(edit rng, grown(room, -1)))
 }
 
-// Player 0 goes from one place to another between 0 and 50,000, with player 1 at (8000, 0, 0).
-fn stride(doors: List<Bounds>, from: Point, to: Point, settings: Settings = hall()) -> History {
-  var history = scene(doors, [standing_at(from.x, from.y, from.z), player(8000, 0)], settings)
-  history.record(50_000, [standing_at(to.x, to.y, to.z), player(8000, 0)], doors.map(_ => true))
-  history
-}
-
-test "the step under my feet doesn't block my throw" {
-  treads: List<Bounds> = [
-    box(at(300, -600, 140), at(600, 600, 180)),
-    box(at(600, -600, 320), at(900, 600, 360)),
-  ]
-  doors = copy treads[..each(1, 2)]
-  (below, above) = (at(250, 0, 0), at(400, 0, 180))
-  expect verdict(stride(doors, below, above), time: 25_000) == tag_after(6821)
-  expect verdict(stride(doors, above, below), time: 25_000) == tag_after(6821)
-  expect verdict(scene(treads, [standing_at(550, 0, 180), player(8000, 0)])) == tag_after(6597)
-
-  // The next tread's edge can be right over my feet, and a game may let them sink a little.
-  expect verdict(scene(treads, [standing_at(600, 0, 180), player(8000, 0)])) == tag_after(6547)
-  expect verdict(scene(treads, [standing_at(550, 0, 179), player(8000, 0)])) == tag_after(6597)
-}
-
-// Nothing is on the way if the verdict is a straight throw's from the hand.
-fn expect_clear_way(history: History, time: Int, throw: HandThrow) {
-  pose = history.pose_at(time, throw.thrower) else panic("they're in play")
-  from = plain.place_of(throw.hand, pose) else panic("it's in reach")
-  straight = history.judge(time, Throw { thrower: throw.thrower, from, to: throw.target })
-  expect verdict(history, throw, time) == "{straight}"
-}
-
-fn cube(reach: Int) -> Bounds { box(at(-reach, -reach, -reach), at(reach, reach, reach)) }
-
-// An arena that keeps feet exactly, or one that rounds them to 2 mm or to 32 mm.
-fn random_arena(edit rng: Rng) -> Bounds { cube(one_of(edit rng, [9000, 60_000, 1_000_000])) }
-
-test "no stairs that I run up or down are on the way" (seed: u32) {
-  var rng = random.new(seed)
-  (run, rise) = (rng.between(280, 400), rng.between(100, 200))
-  thickness = one_of(edit rng, [40, rise, 3000])
-  (x, y) = [(1, 0), (0, 1), (-1, 0), (0, -1)][rng.below(4)]
-  treads = List.filled_by(10, step => {
-    (from, to) = (step * run, (step + 1) * run)
-    box(
-      at(
-        min(x * from, x * to) - y.abs() * 600,
-        min(y * from, y * to) - x.abs() * 600,
-        step * rise - thickness,
-      ),
-      at(max(x * from, x * to) + y.abs() * 600, max(y * from, y * to) + x.abs() * 600, step * rise),
-    )
-  })
-
-  settings = Settings {
-    ..hall(),
-    arena: random_arena(edit rng),
-    ball_radius: one_of(edit rng, [1, 105, 300]),
-  }
-
-  // Feet that are within rounding of the next tread could be under it.
-  margin = (Int(settings.arena.high.x) - settings.arena.low.x) / 32_768
-  first = rng.between(3, 6)
-  places = [first, first + rng.between(-2, 2)].map(step => {
-    along = step * run + rng.between(margin, run - margin)
-    at(x * along, y * along, step * rise)
-  })
-
-  history = stride(treads, places[0], places[1], settings)
-  for time in 0..=50_000 by 2500 {
-    hand = at(rng.between(-600, 600), rng.between(-400, 400), rng.between(1400, 2400))
-    expect_clear_way(history, time, HandThrow { ..usual, hand })
-  }
-}
-
-test "a door that I'm beneath in one frame and on top of in the other isn't a step" {
-  hatch = box(at(-500, -500, 1000), at(500, 500, 1050))
-  (below, above) = (at(0, 0, 0), at(0, 0, 1050))
-  expect verdict(stride([hatch], below, above), time: each(0, 25_000)) == stopped
-  expect verdict(stride([hatch], above, below), time: each(25_000, 50_000)) == stopped
-}
-
 fn gate(half_gap: Int) -> List<Bounds> {
   [
     box(at(4000, -600, 0), at(4050, -half_gap, 2200)),
@@ -177,36 +86,6 @@ test "nor does the ball go up through a crack in the ceiling" {
   expect verdict(scene(panels, players)) == tag_after(7145)
 }
 
-test "a wall at my back isn't on the way, and nor is a low one in front" {
-  wall = box(at(4001, -600, 0), at(4201, 600, 2200))
-  back = HandThrow { ..usual, target: at(-2000, 0, 1400) }
-  large_ball = Settings { ..hall(), ball_radius: 300 }
-  expect verdict(scene([wall], [player(4001, 0, yaw: 32_768), player(0, 0)]), back)
-    == tag_after(3146)
-  expect verdict(scene([wall], [player(3851, 0, yaw: 32_768), player(0, 0)], large_ball), back)
-    == tag_after(2801)
-
-  low_wall = box(at(4000, -600, 0), at(4050, 600, 1200))
-  expect verdict(scene([low_wall], [player(3800, 0), player(8000, 0)])) == tag_after(3345)
-}
-
-// What's left of a wall once a slit is cut across it, near that point.
-fn slit(edit rng: Rng, wall: Bounds, point: Point, width: Int) -> List<Bounds> {
-  (low, high) = (plain.coordinates(wall.low), plain.coordinates(wall.high))
-  across =
-    rng.choice([0, 1, 2].filter(axis => high[axis] - low[axis] >= width + 100)) else return [wall]
-  from = (plain.coordinates(point)[across] - rng.between(-20, width + 20)).clamp(
-    low[across] + 40,
-    high[across] - width - 40,
-  )
-  var first = copy high, second = copy low
-  (first[across], second[across]) = (from, from + width)
-  [
-    box(wall.low, at(first[0], first[1], first[2])),
-    box(at(second[0], second[1], second[2]), wall.high),
-  ]
-}
-
 // Either each wall has a narrow slit, or else one has a slit that's as wide as the ball.
 fn with_slits(edit rng: Rng, walls: [Bounds], point: Point, radius: Int) -> List<Bounds> {
   if rng.chance(0.5) {
@@ -226,10 +105,6 @@ fn by_the_walls(edit rng: Rng, space: Bounds) -> Point {
   })
 
   at(place[0], place[1], place[2])
-}
-
-fn random_body(edit rng: Rng) -> List<List<Bounds>> {
-  if rng.chance(0.5) { hall().stances } else { [[box(at(-1, -1, -1), at(1, 1, 1))]] }
 }
 
 test "no hand throw takes the ball out through a gap that it doesn't fit through" (seed: u32) {
@@ -252,39 +127,6 @@ test "no hand throw takes the ball out through a gap that it doesn't fit through
   }
 
   expect_no_way_out(edit rng, settings, room, feet)
-}
-
-// I'm in the corner of a floor and two walls, each made of panels, and face away from both walls.
-test "no wall at my back is on the way, and nor is the floor" (seed: u32) {
-  var rng = random.new(seed)
-  arena = random_arena(edit rng)
-  margin = (Int(arena.high.x) - arena.low.x) / 32_768 + 1
-  room = random_room(edit rng)
-  away = [0, 1].map(_ => margin + one_of(edit rng, [0, rng.below(300), 2000]))
-  feet = at(room.low.x + away[0], room.low.y + away[1], room.low.z)
-  walls = walls_of(box(room.low, grown(room, 3000).high), 50)
-
-  // Where heights are rounded, the next panel of a floor could be a little above my feet.
-  floor: List<Bounds> = if margin == 1 {
-    slit(edit rng, walls[2], near(edit rng, feet, 300), 0)
-  } else {
-    [walls[2]]
-  }
-
-  settings = Settings {
-    ..hall(),
-    arena,
-    stances: random_body(edit rng),
-    doors: walls[..2].flat_map(wall => slit(edit rng, wall, near(edit rng, feet, 300), 0)) + floor,
-    ball_radius: one_of(edit rng, [1, 105, 300]),
-  }
-
-  pose = Pose { position: feet, yaw: u16(rng.between(4096, 12_288)) }
-  history = scene(settings.doors, [Player { pose, generation: 0 }, player(8000, 8000)], settings)
-  for _ in 0..20 {
-    hand = at(rng.between(600, 2000), rng.between(-200, 200), rng.between(400, 2400))
-    expect_clear_way(history, 0, HandThrow { thrower: 0, hand, target: at(9000, 9000, 1400) })
-  }
 }
 
 test "nobody throws out through the corner where two walls touch" {
@@ -356,12 +198,6 @@ test "a floor is on the way from below or from above, and not while I stand on i
   expect not is_on_way(floor, at(501, 0, -101), at(0, 0, 1400))
 }
 
-test "a hand that's lower than the ball's radius can be held out from a ledge" {
-  ledge = box(at(-500, -500, -100), at(50, 500, 0))
-  throw = HandThrow { ..usual, hand: at(600, 0, 20), target: at(12_000, 0, 20) }
-  expect verdict(scene([ledge], [player(0, 0), player(8000, 0)]), throw) == tag_after(7145)
-}
-
 test "the ball doesn't squeeze between a door and a wall at my back" {
   wall = box(at(-2000, -60, 0), at(2000, -10, 2200))
   throw = HandThrow { ..usual, hand: at(600, 100, 1400), target: at(12_000, 100, 1400) }
@@ -386,30 +222,6 @@ test "nor up the outside of a corner, past a ceiling that my head is through" {
   history = scene(walls_of(room, 50), [player(0, 0, yaw: 8192)])
   expect verdict(history, HandThrow { ..usual, hand: at(600, 0, 2400) })
     == "blocked by door 5 after 0 mm"
-}
-
-test "a wall at my back blocks if I'm within rounding of it, and not from further off" {
-  wall = box(at(4001, -600, 0), at(4201, 600, 2200))
-  back = HandThrow { ..usual, target: at(-2000, 0, 1400) }
-  wide = Settings { ..hall(), arena: box(at(-60_000, -60_000, 0), at(60_000, 60_000, 4000)) }
-  expect verdict(scene([wall], [player(4001, 0, yaw: 32_768), player(0, 0)], wide), back) == stopped
-  expect verdict(scene([wall], [player(4000, 0, yaw: 32_768), player(0, 0)], wide), back)
-    == tag_after(3145)
-}
-
-test "the smallest body can throw from a floor that rounding has sunk it into" {
-  doors: List<Bounds> = [
-    box(at(-500, -500, -50), at(500, 500, 9)),
-    box(at(-100, -500, 9), at(-64, 500, 3000)),
-  ]
-  settings = Settings {
-    ..hall(),
-    arena: cube(1_000_000),
-    stances: [[box(at(-1, -1, -1), at(1, 1, 1))]],
-  }
-
-  history = scene(doors, [standing_at(0, 0, 9)], settings)
-  expect verdict(history, HandThrow { ..usual, hand: at(600, 0, 2400) }) == "missed"
 }
 
 test "a post at my back doesn't let the ball out through a corner in front" {
@@ -478,112 +290,6 @@ test "nor through a slit in the wall, just under the ceiling" {
   expect verdict(history, HandThrow { ..usual, hand: at(0, 600, 1400) }) == stopped
 }
 
-test "an opponent between me and my hand is tagged at once" {
-  near_one = player(each(345, 344, 300), 0)
-  expect verdict(scene([], [player(0, 0), near_one])) == tag_after(0)
-  expect verdict(scene([], [player(0, 0), near_one, player(8000, 0)])) == tag_after(0)
-}
-
-test "an opponent at my back isn't on the way" {
-  settings = Settings { ..hall(), ball_radius: each(105, 300) }
-  expect verdict(scene([], [player(0, 0), player(-300, 0)], settings)) == "missed"
-}
-
-test "a door or an opponent decides, whichever the ball meets first" {
-  expect verdict(scene([hall_door], [player(3550, 0), player(3850, 0)])) == tag_after(0)
-  expect verdict(scene([hall_door], [player(3800, 0), player(4200, 0)])) == stopped
-}
-
-// The target is the hand's own place, so the way out is all that the ball does.
-test "my ball never passes through an opponent on its way out to my hand" (seed: u32) {
-  var rng = random.new(seed)
-  settings = Settings {
-    ..hall(),
-    arena: cube(9000),
-    stances: hall().stances + [[sized(edit rng, near(edit rng, at(0, 0, 0), 200), 600)]],
-    ball_radius: one_of(edit rng, [1, 105, 300]),
-  }
-
-  pose = Pose { position: at(0, 0, 0), yaw: u16(rng.below(1024) * 64) }
-  hand = inside(edit rng, box(at(-3000, -3000, 0), at(3000, 3000, 3000)))
-  place = plain.place_of(hand, pose) else panic("it's in reach")
-  (head, corner) = (at(0, 0, min(place.z, 1800)), at(0, 0, place.z))
-  for _ in 0..20 {
-    along = rng.below(100)
-    aim = at(place.x * along / 100, place.y * along / 100, place.z - rng.below(1000))
-    opponent = Pose {
-      position: near(edit rng, aim, 400),
-      yaw: u16(rng.below(65_536)),
-      stance: rng.below(2),
-    }
-
-    players: List<Player?> = [
-      Player { pose, generation: 0 },
-      Player { pose: opponent, generation: 0 },
-    ]
-    history = scene([], players, settings)
-    throw = HandThrow { thrower: 0, hand, target: place }
-
-    // One whom the ball touches before it has left me may be at my back.
-    if is_tag(history, head, corner) { continue }
-    expect (history.judge_hand_throw(0, throw) is :tagged(_))
-      == (is_tag(history, corner, place) or is_tag(history, place, place))
-  }
-}
-
-fn is_tag(history: History, from: Point, to: Point) -> Bool {
-  history.judge(0, Throw { thrower: 0, from, to }) is :tagged(_)
-}
-
-test "no opponent at my back is on the way, however they stand" (seed: u32) {
-  var rng = random.new(seed)
-  settings = Settings { ..hall(), ball_radius: one_of(edit rng, [105, 300, 1000]) }
-
-  // No corner of a body is 300 mm from its feet, so all of this one is behind me.
-  behind = player(-rng.between(300, 600), rng.between(-600, 600), yaw: u16(rng.below(65_536)))
-  history = scene([], [player(0, 0), behind, player(8000, 0)], settings)
-  expect_clear_way(history, 0, HandThrow {
-    ..usual,
-    hand: at(rng.between(0, 1500), 0, rng.between(0, 3000)),
-  })
-}
-
-test "an opponent who is overhead is on the way up, and one whom I stand on isn't on the way" {
-  lying = box(at(-200, -200, 0), at(200, 200, 100))
-  settings = Settings { ..hall(), stances: hall().stances + [[lying]] }
-  overhead = Player { pose: Pose { position: at(0, 0, 2000), stance: 1 }, generation: 0 }
-  history = scene([], [player(0, 0), overhead], settings)
-  expect verdict(history, HandThrow { ..usual, hand: at(600, 0, 2400) }) == tag_after(0)
-  expect verdict(history) == "missed"
-
-  perched = scene([], [standing_at(0, 0, 1800), player(0, 0)])
-  expect verdict(perched, HandThrow { ..usual, hand: at(600, 0, 50) }) == "missed"
-  expect verdict(perched, HandThrow { ..usual, hand: at(600, 0, -50) }) == tag_after(0)
-}
-
-test "on the way out the nearer wins, and in a tie a door and then the lower number" {
-  (me, near_one, far_one) = (player(0, 0), player(300, 0), player(301, 0))
-  expect verdict(scene([], [me, far_one, near_one])) == "tagged player 2 on part 0 after 0 mm"
-  expect verdict(scene([], [me, near_one, near_one])) == tag_after(0)
-
-  wall = box(at(151, -600, 0), at(152, 600, 2200))
-  expect verdict(scene([wall], [me, near_one])) == tag_after(0)
-  expect verdict(scene([wall], [me, far_one])) == stopped
-}
-
-test "a tag on the way out says whether it's still current" {
-  var history = scene([], [player(0, 0), player(300, 0)])
-  history.record(1, [player(0, 0), none], [])
-  expect verdict(history) == "{tag_after(0)}, no longer current"
-}
-
-test "a large ball doesn't tag anyone through the wall at my back" {
-  wall = box(at(-60, -2000, 0), at(-50, 2000, 2200))
-  history =
-    scene([wall], [player(0, 0), player(-210, -400)], Settings { ..hall(), ball_radius: 300 })
-  expect verdict(history, HandThrow { ..usual, hand: at(400, -1000, 1400) }) == "missed"
-}
-
 test "an arm doesn't bend round a door frame" {
   frame = box(at(4000, -3000, 0), at(4050, -260, 2200))
   history = scene([frame], [player(3600, 0), player(8000, 0)])
@@ -609,23 +315,6 @@ test "someone who is under a shelf can throw from below it, and not from above" 
   low = HandThrow { ..usual, hand: at(600, 0, 600), target: at(12_000, 0, 600) }
   expect verdict(history) == stopped
   expect verdict(history, low) == tag_after(6745)
-}
-
-test "an opponent whose box I stand inside isn't at my back" {
-  expect verdict(scene([], [player(0, 0), player(-149, 0)])) == tag_after(0)
-  expect verdict(scene([], [player(0, 0), player(-150, 0)])) == "missed"
-}
-
-test "the next tread of open stairs blocks if I'm within rounding of it, and not from further off" {
-  tread = box(at(300, -600, 140), at(600, 600, 180))
-  vast = Settings {
-    ..hall(),
-    arena: box(at(-1_000_000, -1_000_000, 0), at(1_000_000, 1_000_000, 4000)),
-  }
-
-  expect verdict(scene([tread], [player(285, 0), player(8000, 0)])) == tag_after(6860)
-  expect verdict(scene([tread], [player(285, 0), player(8000, 0)], vast)) == stopped
-  expect verdict(scene([tread], [player(256, 0), player(8000, 0)], vast)) == tag_after(6889)
 }
 
 test "the first door that the ball meets is named, whatever its number" {
