@@ -1,11 +1,10 @@
-// Hand throws in the game of README.md's first example.
+// Hand throws in the game of README.md's first example. The ball's way out to the hand has more
+// tests in way_out/.
 
-import rewind { HandThrow, History, Player, Pose, Settings, Throw }
-import ../core/hands
+import rewind { HandThrow, History, Player, Settings, Throw }
 import ../core/samples { at, box, everywhere }
 import ./gym { player }
 import ./hall { hall, standing_at, stopped, tag_after, usual, verdict }
-import ./way_out/helpers { walls_of }
 
 const tick = 100_000
 
@@ -166,35 +165,4 @@ test "an arm clears a floor and a low wall, and of two doors met at once the low
   walled = Settings { ..clear, doors: clear.doors + halves }
   expect verdict(played(still(), is_closed: true, settings: walled))
     == "blocked by door 131 after 0 mm"
-}
-
-type Inside = Int where -499 <= it <= 499
-type Reach = Int where -3000 <= it <= 3000
-
-// The opponent stands where the hand is, so only a wall can save them.
-test "nobody in a sealed room tags anyone outside it" (
-  feet: (Inside, Inside, Inside),
-  hand: (Reach, Reach, Reach),
-  yaw: u16,
-) {
-  room = box(at(-500, -500, -500), at(500, 500, 500))
-  settings = Settings {
-    ..hall(),
-    arena: box(at(-9000, -9000, -9000), at(9000, 9000, 9000)),
-    stances: [[box(at(-1, -1, -1), at(1, 1, 1))]],
-    doors: walls_of(room, 1),
-    ball_radius: 1,
-  }
-
-  pose = Pose { position: at(feet.0, feet.1, feet.2), yaw: yaw / 64 * 64 }
-  throw = HandThrow { thrower: 0, hand: at(hand.0, hand.1, hand.2), target: at(0, 0, 0) }
-  place = hands.place_of(throw.hand, pose) else panic("it's in reach")
-  players = (still(Player { pose, generation: 0 }), standing_at(place.x, place.y, place.z))
-  is_inside = box(at(-498, -498, -498), at(498, 498, 498)).has(place)
-  expect played(players.0, players.1, false, settings).judge_hand_throw(0, throw) is :tagged(_)
-
-  // Someone whose box is in the room, but who is within 2 mm of a wall, may be met first or second.
-  sealed = played(players.0, players.1, true, settings).judge_hand_throw(0, throw)
-  is_outside = not room.has(place)
-  if is_inside or is_outside { expect (sealed is :tagged(_)) == is_inside }
 }
