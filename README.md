@@ -196,7 +196,7 @@ A lob passes over each tick in which it's far from every closed door and, seen f
 bench/hand_throws.stet aims 5,000 hand throws a tick at opponents anywhere in the busy match. On the slower machine they take 2.6 ms, or 520 ns each, of which half is for the way out to the hand.
 
 ## What's proved
-These hold for any settings, frames and claims. The claims are in rewind.stet, hand_throws.stet, way_out.stet and lobs.stet, the terms that they use are in meaning.stet, and the laws about several calls are in proved.stet.
+These hold for any settings, frames and claims. The claims are in rewind.stet, hand_throws.stet, way_out.stet and lobs.stet, the terms that they use are in meaning/, and the laws about several calls are in proved.stet.
 
 **Refusals**
 - A claim after the newest frame is refused as in the future, and one before the rewind limit as beyond it. The only other refusals are for a time that the ring doesn't hold, then an unknown thrower, and then a throw whose ends are over 1 km apart. Every other claim is judged.

@@ -11,7 +11,9 @@ pub module
 part hand_throws
 part way_out
 part lobs
-part meaning
+part meaning/throws
+part meaning/hand_throws
+part meaning/lobs
 part lemmas/recording
 part lemmas/blocking
 part lemmas/tagging
