@@ -1,10 +1,9 @@
 // Laws about several calls. This file is only here for its proofs, and users can't import it.
 
-import ./core/arms { Arm }
 import ./core/flight { Course, Midstep }
 import ./core/poses
 import ./core/roster { in_play }
-import ./rewind { HandThrow, HandVerdict, History, Lob, Player, Point, Throw }
+import ./rewind { HandThrow, History, Lob, Player, Point, Throw }
 
 pub data Frame { time: rewind.Time, players: List<Player?>, closed: List<Bool> }
 
@@ -444,15 +443,6 @@ pub fn only_a_player_in_play_has_a_hand(
   )
 }
 
-// Whether the ball touches that door's space nowhere on that many legs of its way out.
-spec fn misses_door(history: History, time: rewind.Time, arm: Arm, door: Int, legs: Int) -> Bool {
-  every leg in 0..legs {
-    if history.leg_then(time, arm, leg) is some(course) {
-      every step in 0..=course.length { not history.reaches_door(course, door, step) }
-    }
-  }
-}
-
 // No hand throw takes the ball through a door that a frame had as closed, until the next frame.
 // Unless it's blocked at once, the door isn't over the feet, and the ball doesn't touch it on the
 // way out to the hand, or from there to where the verdict leaves it.
@@ -481,7 +471,7 @@ pub fn no_hand_throw_goes_through_a_door(
   prove history.is_closed_at(time, door)
   proof if history.arm_then(time, throw) is some(arm) {
     if history.is_way_clear(time, throw.thrower, arm, 3) {
-      clear_way_misses_door(history, time, throw.thrower, arm, door, 3)
+      rewind.clear_way_misses_door(history, time, throw.thrower, arm, door, 3)
     }
 
     if Course.between(arm.hand, throw.target) is some(path) {
@@ -493,119 +483,20 @@ pub fn no_hand_throw_goes_through_a_door(
     }
 
     if verdict is :tagged(_) and history.is_first_on_way(time, throw.thrower, arm, 2, verdict) {
-      tag_on_way_is_first(history, time, throw.thrower, arm, door, 2, verdict)
+      rewind.tag_on_way_is_first(history, time, throw.thrower, arm, door, 2, verdict)
     }
 
     if verdict is :tagged(_) and history.is_first_on_way(time, throw.thrower, arm, 3, verdict) {
-      tag_on_way_is_first(history, time, throw.thrower, arm, door, 3, verdict)
+      rewind.tag_on_way_is_first(history, time, throw.thrower, arm, door, 3, verdict)
     }
   }
 
   proof_only(
     history.arm_then(time, throw) is some(arm)
       and not history.covers_feet(time, arm, door)
-      and (flies_clear(history, time, throw, arm, door, verdict)
-        or tags_first(history, time, arm, door, verdict))
+      and (history.flies_clear(time, throw, arm, door, verdict)
+        or history.tags_first(time, arm, door, verdict))
   )
-}
-
-// Whether the ball gets to the hand, and on as far as the verdict says, without touching the door.
-spec fn flies_clear(
-  history: History,
-  time: rewind.Time,
-  throw: HandThrow,
-  arm: Arm,
-  door: Int,
-  verdict: HandVerdict,
-) -> Bool {
-  course = Course.between(arm.hand, throw.target) else return false
-  last = match verdict {
-    :tagged(tag) => tag.distance
-    :blocked(block) => block.distance - 1
-    :missed | :refused(_) => course.length
-  }
-
-  misses_door(history, time, arm, door, 3)
-    and every step in 0..=last { not history.reaches_door(course, door, step) }
-}
-
-// Whether the verdict tags someone whom the ball touches on the way out, before it touches the
-// door.
-spec fn tags_first(
-  history: History,
-  time: rewind.Time,
-  arm: Arm,
-  door: Int,
-  verdict: HandVerdict,
-) -> Bool {
-  verdict is :tagged(tag) and any leg in 0..3 {
-    misses_door(history, time, arm, door, leg)
-      and history.leg_then(time, arm, leg) is some(course)
-      and any touch in 0..=course.length {
-        history.hits_player(time, course, tag.player, tag.part, touch)
-          and every step in 0..=touch { not history.reaches_door(course, door, step) }
-      }
-  }
-}
-
-proof fn clear_way_misses_door(
-  history: History,
-  time: rewind.Time,
-  thrower: Int,
-  arm: Arm,
-  door: Size,
-  legs: Int,
-) {
-  require legs <= 3, history.is_closed_at(time, door)
-  require history.is_way_clear(time, thrower, arm, legs)
-  claim misses_door(history, time, arm, door, legs)
-
-  prove every leg in 0..legs {
-    if history.leg_then(time, arm, leg) is some(course) {
-      every step in 0..=course.length { not history.reaches_door(course, door, step) }
-    }
-  } by {
-    if history.leg_then(time, arm, leg) is some(path) {
-      unfold history.is_first_on_leg(time, thrower, arm, path, :missed)
-      prove every at in 0..=path.length { not history.reaches_door(path, door, at) } by {
-        prove not history.hits_door(time, path, door, at)
-      }
-    }
-  }
-}
-
-proof fn tag_on_way_is_first(
-  history: History,
-  time: rewind.Time,
-  thrower: Int,
-  arm: Arm,
-  door: Size,
-  legs: Int,
-  verdict: HandVerdict,
-) {
-  require legs <= 3, history.is_closed_at(time, door)
-  require verdict is :tagged(_), history.is_first_on_way(time, thrower, arm, legs, verdict)
-  claim tags_first(history, time, arm, door, verdict)
-
-  prove every leg in 0..legs {
-    every met: rewind.Verdict {
-      if history.is_way_clear(time, thrower, arm, leg)
-          and history.leg_then(time, arm, leg) is some(course)
-          and history.is_first_on_leg(time, thrower, arm, course, met)
-          and verdict.is_at_once(met) {
-        tags_first(history, time, arm, door, verdict)
-      }
-    }
-  } by {
-    clear_way_misses_door(history, time, thrower, arm, door, leg)
-    if history.leg_then(time, arm, leg) is some(path) and met is :tagged(tag) {
-      prove every at in 0..=tag.distance { not history.reaches_door(path, door, at) } by {
-        prove not history.hits_door(time, path, door, at)
-      }
-
-      prove history.hits_player(time, path, tag.player, tag.part, tag.distance)
-    }
-  }
 }
 
 // My ball never passes through an opponent on its way out to my hand. If it touches a box of theirs

@@ -99,3 +99,63 @@ proof fn far_doors_leave_clearing(history: History, time: Int, arm: Arm, from: I
 
   if from < to { far_doors_leave_clearing(history, time, arm, from, to - 1) }
 }
+
+internal proof fn clear_way_misses_door(
+  history: History,
+  time: Time,
+  thrower: Int,
+  arm: Arm,
+  door: Size,
+  legs: Int,
+) {
+  require legs <= 3, history.is_closed_at(time, door)
+  require history.is_way_clear(time, thrower, arm, legs)
+  claim history.misses_door(time, arm, door, legs)
+
+  prove every leg in 0..legs {
+    if history.leg_then(time, arm, leg) is some(course) {
+      every step in 0..=course.length { not history.reaches_door(course, door, step) }
+    }
+  } by {
+    if history.leg_then(time, arm, leg) is some(path) {
+      unfold history.is_first_on_leg(time, thrower, arm, path, :missed)
+      prove every at in 0..=path.length { not history.reaches_door(path, door, at) } by {
+        prove not history.hits_door(time, path, door, at)
+      }
+    }
+  }
+}
+
+internal proof fn tag_on_way_is_first(
+  history: History,
+  time: Time,
+  thrower: Int,
+  arm: Arm,
+  door: Size,
+  legs: Int,
+  verdict: HandVerdict,
+) {
+  require legs <= 3, history.is_closed_at(time, door)
+  require verdict is :tagged(_), history.is_first_on_way(time, thrower, arm, legs, verdict)
+  claim history.tags_first(time, arm, door, verdict)
+
+  prove every leg in 0..legs {
+    every met: Verdict {
+      if history.is_way_clear(time, thrower, arm, leg)
+          and history.leg_then(time, arm, leg) is some(course)
+          and history.is_first_on_leg(time, thrower, arm, course, met)
+          and verdict.is_at_once(met) {
+        history.tags_first(time, arm, door, verdict)
+      }
+    }
+  } by {
+    clear_way_misses_door(history, time, thrower, arm, door, leg)
+    if history.leg_then(time, arm, leg) is some(path) and met is :tagged(tag) {
+      prove every at in 0..=tag.distance { not history.reaches_door(path, door, at) } by {
+        prove not history.hits_door(time, path, door, at)
+      }
+
+      prove history.hits_player(time, path, tag.player, tag.part, tag.distance)
+    }
+  }
+}

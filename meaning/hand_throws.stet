@@ -191,3 +191,51 @@ internal spec fn History.is_first_on_way(
         }
     }
 }
+
+// Whether the ball touches that door's space nowhere on that many legs of its way out.
+internal spec fn History.misses_door(self, time: Time, arm: Arm, door: Int, legs: Int) -> Bool {
+  every leg in 0..legs {
+    if @leg_then(time, arm, leg) is some(course) {
+      every step in 0..=course.length { not @reaches_door(course, door, step) }
+    }
+  }
+}
+
+// Whether the ball gets to the hand, and on as far as the verdict says, without touching the door.
+internal spec fn History.flies_clear(
+  self,
+  time: Time,
+  throw: HandThrow,
+  arm: Arm,
+  door: Int,
+  verdict: HandVerdict,
+) -> Bool {
+  course = Course.between(arm.hand, throw.target) else return false
+  last = match verdict {
+    :tagged(tag) => tag.distance
+    :blocked(block) => block.distance - 1
+    :missed | :refused(_) => course.length
+  }
+
+  @misses_door(time, arm, door, 3)
+    and every step in 0..=last { not @reaches_door(course, door, step) }
+}
+
+// Whether the verdict tags someone whom the ball touches on the way out, before it touches the
+// door.
+internal spec fn History.tags_first(
+  self,
+  time: Time,
+  arm: Arm,
+  door: Int,
+  verdict: HandVerdict,
+) -> Bool {
+  verdict is :tagged(tag) and any leg in 0..3 {
+    @misses_door(time, arm, door, leg)
+      and @leg_then(time, arm, leg) is some(course)
+      and any touch in 0..=course.length {
+        @hits_player(time, course, tag.player, tag.part, touch)
+          and every step in 0..=touch { not @reaches_door(course, door, step) }
+      }
+  }
+}
