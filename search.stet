@@ -1,0 +1,201 @@
+// Finds the first closed door or opponent that a ball touches on a straight course.
+
+part of rewind
+
+inline fn History.tag_of(self, nearest: Nearest, time: Int) -> Tag {
+  proved require 0 <= nearest.rank < @settings.players
+
+  Tag {
+    player: nearest.rank,
+    stance: nearest.stance,
+    part: nearest.part,
+    distance: nearest.distance,
+    is_current: @roster.has_stayed_since(time, nearest.rank),
+  }
+}
+
+// The first thing that the ball touches, of those that were tried so far. Doors are numbered below
+// zero, so that in a tie the lower `rank` wins.
+data Nearest { distance: Distance, rank: Int = nothing, stance: Stance = 0, part: Size = 0 }
+
+const nothing = Int.max_value()
+
+// Tries the closed doors of one group that the throw crosses.
+simd fn History.try_doors(
+  self,
+  slot: Size,
+  group: Size,
+  time: Time,
+  course: Course,
+  throw: Throw,
+  edit nearest: Nearest,
+) {
+  proved require @is_slot_at(slot, time), group < groups_of(@settings.doors.size)
+  proved require course.from == throw.from, course.leads_to(throw.to)
+  proved require @is_door_or_nothing(nearest, time, course)
+  proved require @has_tried_doors(nearest, time, course, group * group_size)
+  claim @is_door_or_nothing(nearest, time, course)
+  claim @has_tried_doors(nearest, time, course, (group + 1) * group_size)
+  claim never panics
+
+  (stroke, first_door) = (@doors.stroke(throw.from, throw.to), group * group_size)
+  var crossed = @doors.crossed_by(stroke, group).among(@door_states.closed_in(slot, group))
+  prove every member: Member {
+    every step: Distance {
+      if @hits_door(time, course, first_door + member, step) { crossed.has(member) }
+    }
+  } by {
+    hit_door_is_crossed(self, time, course, throw.to, stroke, first_door + member, step)
+  }
+
+  while crossed.pop() is some(member) {
+    invariant nearest.rank == nothing
+      or nearest.rank + @settings.doors.size < first_door + group_size
+    invariant every left: Member {
+      if crossed.has(left) {
+        first_door + left < @settings.doors.size
+          and @is_closed_at(time, first_door + left)
+          and (nearest.rank == nothing or nearest.rank + @settings.doors.size < first_door + left)
+      }
+    }
+
+    invariant every door in 0..first_door + group_size {
+      every step: Distance {
+        if @hits_door(time, course, door, step) {
+          (door >= first_door and crossed.has(door - first_door))
+            or nearest.is_by(step, door - @settings.doors.size)
+        }
+      }
+    }
+
+    decreases crossed.as_number()
+
+    door = first_door + member
+    found = contact.first_with_door(course, @settings.doors[door], @settings.ball_radius)
+    proof first_hit_on_door(self, time, course, door, found)
+    distance = found else continue
+    is_first = distance < nearest.distance + Int(nearest.rank == nothing)
+    nearest.rank = if is_first { door - @settings.doors.size } else { nearest.rank }
+    nearest.distance = min(nearest.distance, distance)
+  }
+}
+
+const most_put_in_order = 8
+
+// Tries the players of one group whom the ball may touch. Taking them in the order that it would
+// get to them saves trying those who are behind a tag.
+simd fn History.try_players(
+  self,
+  slot: Size,
+  group: Size,
+  time: Time,
+  thrower: Int,
+  course: Course,
+  edit nearest: Nearest,
+) {
+  proved require @is_slot_at(slot, time), group < groups_of(@settings.players)
+  proved require course.is_steady(), nearest.distance <= course.length, thrower >= 0
+  claim @is_after(nearest, old nearest, time, course, thrower)
+  claim every player in group * group_size..(group + 1) * group_size {
+    player == thrower or @has_tried(nearest, time, course, player)
+  }
+
+  claim never panics
+
+  first_player = group * group_size
+  marked = @whereabouts.near(slot, group, course, nearest.distance)
+  prove every member: Member {
+    marked.has(member) or @has_tried(nearest, time, course, first_player + member)
+  } by {
+    hit_players_are_met(self, slot, time, course, first_player + member)
+  }
+
+  nearby = marked.without(thrower - first_player)
+  if nearby.is_empty() { return }
+
+  strip = Strip(course, @whereabouts.lattice, @whereabouts.reach_from_spot(slot))
+  spots = @roster.spots_from(slot, first_player)
+  var candidates = strip.holds(spots, nearest.distance).among(nearby)
+  proof hit_spots_are_held(self, slot, time, course, nearest, strip, spots, first_player)
+
+  // Finding the first each time would take too long in a heap of players.
+  while candidates.count() > most_put_in_order and candidates.pop() is some(member) {
+    invariant @is_after(nearest, old nearest, time, course, thrower)
+    invariant @has_tried_all_but(candidates, nearest, time, course, first_player, thrower)
+    decreases candidates.as_number()
+
+    proof hit_spots_are_held(self, slot, time, course, nearest, strip, spots, first_player)
+    if strip.place_of(spots[member]) <= strip.end_at(nearest.distance) {
+      @try_player(first_player + member, slot, time, course, edit nearest)
+    }
+  }
+
+  while not candidates.is_empty() {
+    invariant @is_after(nearest, old nearest, time, course, thrower)
+    invariant @has_tried_all_but(candidates, nearest, time, course, first_player, thrower)
+    decreases candidates.as_number()
+
+    proof hit_spots_are_held(self, slot, time, course, nearest, strip, spots, first_player)
+    member = candidates.least_by(member => strip.place_of(spots[member]))
+    if strip.place_of(spots[member]) > strip.end_at(nearest.distance) { return }
+    candidates = candidates.without(member)
+    @try_player(first_player + member, slot, time, course, edit nearest)
+  }
+}
+
+// Rebuilds one player's pose, and tries their boxes.
+//
+// With `contact.first` inside it, this is too large to be inlined. That makes a claim a tenth
+// faster, since the loops above would set up all that it reads for their usual single pass.
+simd fn History.try_player(
+  self,
+  player: Size,
+  slot: Size,
+  time: Time,
+  course: Course,
+  edit nearest: Nearest,
+) {
+  proved require @is_slot_at(slot, time), player < @settings.players
+  proved require course.is_steady(), nearest.distance <= course.length
+  claim nearest == old nearest or @is_nearer_tag(nearest, old nearest, time, course, player)
+  claim @has_tried(nearest, time, course, player)
+  claim never panics
+
+  found = @pose_in(@timeline.instant_in(slot, time), player)
+  prove found == @pose_then(time, player)
+  proof pose_is_sound(self, time, player)
+  pose = found else return
+  seen = course.seen_from(pose.position, Int(pose.yaw) / 64)
+  var last = nearest.distance - Int(player > nearest.rank)
+  for chunk, parts in @bodies[pose.stance] {
+    invariant @is_tried_to(last, nearest, old nearest, time, course, player)
+    invariant every part in 0..chunk * parts_at_once {
+      @is_missed_to(last, time, course, player, part)
+    }
+
+    first_part = chunk * parts_at_once
+    var near = u64(parts.near(seen))
+    proof hit_parts_are_picked(self, time, course, player, pose, chunk)
+    while near != 0 {
+      invariant @is_tried_to(last, nearest, old nearest, time, course, player)
+      invariant every k in 0..64 {
+        if has_bit(near, k) {
+          k < parts_at_once and first_part + k < @settings.stances[pose.stance].size
+        }
+      }
+
+      invariant every part in 0..first_part + parts_at_once {
+        has_bit(near, part - first_part) or @is_missed_to(last, time, course, player, part)
+      }
+
+      part = first_part + masks.first_set_bit(near)
+      near = masks.clear_first_set_bit(near)
+      box = @settings.stances[pose.stance][part]
+      contact_step = contact.first(seen, box, @settings.ball_radius, last)
+      proof first_hit_on_part(self, time, course, player, pose, part, last, contact_step)
+      distance = contact_step else continue
+      nearest = Nearest { distance, rank: player, stance: pose.stance, part }
+      last = distance - 1
+    }
+  }
+}
