@@ -391,10 +391,9 @@ pub simd fn History.judge(self, time: Int, throw: Throw) -> Verdict {
     }
   }
 
-  if nearest.rank == nothing { return :missed }
-  if nearest.rank < 0 {
-    return :blocked(Block { door: nearest.rank + @settings.doors.size, distance: nearest.distance })
+  match nearest.obstacle {
+    :nothing => :missed
+    :door(door) => :blocked(Block { door, distance: nearest.distance })
+    :body(hit) => :tagged(@tag_of(hit, nearest.distance, time))
   }
-
-  :tagged(@tag_of(nearest, time))
 }

@@ -2,23 +2,29 @@
 
 part of rewind
 
-inline fn History.tag_of(self, nearest: Nearest, time: Int) -> Tag {
-  proved require 0 <= nearest.rank < @settings.players
+// The first thing that the ball touches, of those that were tried so far. Until there's one,
+// `distance` is the course's whole length.
+data Nearest { distance: Distance, obstacle: Obstacle = :nothing }
 
-  Tag {
-    player: nearest.rank,
-    stance: nearest.stance,
-    part: nearest.part,
-    distance: nearest.distance,
-    is_current: @roster.has_stayed_since(time, nearest.rank),
+type Obstacle = nothing | door(Size) | body(BodyPart)
+data BodyPart { player: Size, stance: Stance, part: Size }
+
+// The last step at which touching that player would come first. In a tie, a door comes before a
+// player, and then the lower number.
+inline fn Nearest.last_step_for(self, player: Size) -> LastStep {
+  match @obstacle {
+    :nothing => @distance
+    :door(_) => @distance - 1
+    :body(hit) => @distance - Int(player > hit.player)
   }
 }
 
-// The first thing that the ball touches, of those that were tried so far. Doors are numbered below
-// zero, so that in a tie the lower `rank` wins.
-data Nearest { distance: Distance, rank: Int = nothing, stance: Stance = 0, part: Size = 0 }
+inline fn History.tag_of(self, hit: BodyPart, distance: Distance, time: Int) -> Tag {
+  proved require hit.player < @settings.players
 
-const nothing = Int.max_value()
+  BodyPart { player, stance, part } = hit
+  Tag { player, stance, part, distance, is_current: @roster.has_stayed_since(time, player) }
+}
 
 // Tries the closed doors of one group that the throw crosses.
 simd fn History.try_doors(
@@ -49,21 +55,19 @@ simd fn History.try_doors(
   }
 
   while crossed.pop() is some(member) {
-    invariant nearest.rank == nothing
-      or nearest.rank + @settings.doors.size < first_door + group_size
+    invariant nearest.is_nothing_or_door_below(first_door + group_size)
     invariant every left: Member {
       if crossed.has(left) {
         first_door + left < @settings.doors.size
           and @is_closed_at(time, first_door + left)
-          and (nearest.rank == nothing or nearest.rank + @settings.doors.size < first_door + left)
+          and nearest.is_nothing_or_door_below(first_door + left)
       }
     }
 
     invariant every door in 0..first_door + group_size {
       every step: Distance {
         if @hits_door(time, course, door, step) {
-          (door >= first_door and crossed.has(door - first_door))
-            or nearest.is_by(step, door - @settings.doors.size)
+          (door >= first_door and crossed.has(door - first_door)) or nearest.is_by_door(door, step)
         }
       }
     }
@@ -74,8 +78,8 @@ simd fn History.try_doors(
     found = contact.first_with_door(course, @settings.doors[door], @settings.ball_radius)
     proof first_hit_on_door(self, time, course, door, found)
     distance = found else continue
-    is_first = distance < nearest.distance + Int(nearest.rank == nothing)
-    nearest.rank = if is_first { door - @settings.doors.size } else { nearest.rank }
+    is_first = distance < nearest.distance + Int(nearest.obstacle is :nothing)
+    nearest.obstacle = if is_first { :door(door) } else { nearest.obstacle }
     nearest.distance = min(nearest.distance, distance)
   }
 }
@@ -166,7 +170,7 @@ simd fn History.try_player(
   proof pose_is_sound(self, time, player)
   pose = found else return
   seen = course.seen_from(pose.position, Int(pose.yaw) / 64)
-  var last = nearest.distance - Int(player > nearest.rank)
+  var last = nearest.last_step_for(player)
   for chunk, parts in @bodies[pose.stance] {
     invariant @is_tried_to(last, nearest, old nearest, time, course, player)
     invariant every part in 0..chunk * parts_at_once {
@@ -194,7 +198,11 @@ simd fn History.try_player(
       contact_step = contact.first(seen, box, @settings.ball_radius, last)
       proof first_hit_on_part(self, time, course, player, pose, part, last, contact_step)
       distance = contact_step else continue
-      nearest = Nearest { distance, rank: player, stance: pose.stance, part }
+      nearest = Nearest {
+        distance,
+        obstacle: :body(BodyPart { player, stance: pose.stance, part }),
+      }
+
       last = distance - 1
     }
   }

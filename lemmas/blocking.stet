@@ -6,18 +6,21 @@ spec fn History.is_slot_at(self, slot: Int, time: Int) -> Bool {
   @timeline.can_rewind_to(time) and slot == @timeline.slot_of(@timeline.frame_at(time))
 }
 
-// Whether this comes no later than a touch at that step by the door or player of that rank.
-spec fn Nearest.is_by(self, step: Int, rank: Int) -> Bool {
-  @distance < step or (@distance == step and @rank <= rank)
+// Whether this comes no later than a touch of that door at that step.
+spec fn Nearest.is_by_door(self, door: Int, step: Int) -> Bool {
+  @distance < step or (@distance == step and @obstacle is :door(own) and own <= door)
 }
 
-spec fn Nearest.is_as_near_as(self, other: Nearest) -> Bool { @is_by(other.distance, other.rank) }
+spec fn Nearest.is_nothing_or_door_below(self, limit: Int) -> Bool {
+  @obstacle is :nothing or (@obstacle is :door(door) and door < limit)
+}
 
 // Whether what was found is a door that the ball really touches, or else nothing.
 spec fn History.is_door_or_nothing(self, nearest: Nearest, time: Int, course: Course) -> Bool {
-  if nearest.rank == nothing { return nearest.distance == course.length }
-  nearest.distance <= course.length
-    and @hits_door(time, course, nearest.rank + @settings.doors.size, nearest.distance)
+  if nearest.obstacle is :nothing { return nearest.distance == course.length }
+  nearest.obstacle is :door(door)
+    and nearest.distance <= course.length
+    and @hits_door(time, course, door, nearest.distance)
 }
 
 // Whether just that many doors have been tried.
@@ -28,12 +31,11 @@ spec fn History.has_tried_doors(
   course: Course,
   count: Int,
 ) -> Bool {
-  (nearest.rank == nothing or nearest.rank < min(count - @settings.doors.size, 0))
-    and every door in 0..count {
-      every step: Distance {
-        if @hits_door(time, course, door, step) { nearest.is_by(step, door - @settings.doors.size) }
-      }
+  nearest.is_nothing_or_door_below(count) and every door in 0..count {
+    every step: Distance {
+      if @hits_door(time, course, door, step) { nearest.is_by_door(door, step) }
     }
+  }
 }
 
 proof fn hit_door_is_real(history: History, time: Int, course: Course, door: Int, step: Int) {

@@ -2,11 +2,22 @@
 
 part of rewind
 
+// Whether this comes no later than a touch of that player at that step.
+spec fn Nearest.is_by_player(self, player: Int, step: Int) -> Bool {
+  wins_tie = match @obstacle {
+    :nothing => false
+    :door(_) => true
+    :body(hit) => hit.player <= player
+  }
+
+  @distance < step or (@distance == step and wins_tie)
+}
+
 // Whether what was found comes no later than every touch of that player.
 spec fn History.has_tried(self, nearest: Nearest, time: Int, course: Course, player: Int) -> Bool {
   every part: Size {
     every step: Distance {
-      if @hits_player(time, course, player, part, step) { nearest.is_by(step, player) }
+      if @hits_player(time, course, player, part, step) { nearest.is_by_player(player, step) }
     }
   }
 }
@@ -40,10 +51,11 @@ spec fn History.is_nearer_tag(
   course: Course,
   player: Int,
 ) -> Bool {
-  nearest.rank == player
-    and 0 <= player < @settings.players
-    and nearest.is_as_near_as(before)
-    and @is_true_tag(time, course, @tag_of(nearest, time))
+  nearest.obstacle is :body(hit)
+    and hit.player == player
+    and player < @settings.players
+    and nearest.distance <= before.last_step_for(hit.player)
+    and @is_true_tag(time, course, @tag_of(hit, nearest.distance, time))
 }
 
 // Whether that's what trying some opponents can make of `before`.
@@ -56,7 +68,9 @@ spec fn History.is_after(
   thrower: Int,
 ) -> Bool {
   nearest == before
-    or (nearest.rank != thrower and @is_nearer_tag(nearest, before, time, course, nearest.rank))
+    or (nearest.obstacle is :body(hit)
+      and hit.player != thrower
+      and @is_nearer_tag(nearest, before, time, course, hit.player))
 }
 
 // Whether `last` is the last step at which another of the player's boxes would come first.
@@ -67,9 +81,9 @@ spec fn History.is_tried_to(
   before: Nearest,
   time: Int,
   course: Course,
-  player: Int,
+  player: Size,
 ) -> Bool {
-  (nearest == before and last == before.distance - Int(player > before.rank))
+  (nearest == before and last == before.last_step_for(player))
     or (@is_nearer_tag(nearest, before, time, course, player) and last == nearest.distance - 1)
 }
 
