@@ -519,7 +519,7 @@ pub fn no_ball_passes_an_opponent_on_its_way_out(
     and history.meets_player(time, arm, course, player, part, step)
   proof if history.arm_then(time, throw) is some(arm)
       and history.leg_then(time, arm, leg) is some(course) {
-    unfold history.is_first_on_leg(time, throw.thrower, arm, course, :missed)
+    unfold history.is_first_on_course(time, throw.thrower, arm, course, :missed)
   }
 
   proof_only(

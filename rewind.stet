@@ -352,48 +352,10 @@ pub simd fn History.judge(self, time: Int, throw: Throw) -> Verdict {
 
   slot = @timeline.slot_at(time) catch reason { return :refused(:bad_time(reason)) }
   if not 0 <= throw.thrower < @settings.players { return :refused(:unknown_thrower) }
-
-  // Most of the short stretches of a flight are far from everything.
-  var is_near_door = true, is_near_player = true
-  if @whereabouts.floor.cell_of(throw.from, throw.to) is some(cell) {
-    is_near_door = @door_floor.has(cell)
-    is_near_player = @whereabouts.is_anyone_near(slot, cell)
-    proof if Course.between(throw.from, throw.to) is some(path) {
-      if not is_near_door { no_door_is_hit(self, time, path, throw.to) }
-      if not is_near_player { no_player_is_hit(self, slot, time, path, throw.to) }
-    }
-
-    if not (is_near_door | is_near_player) { return :missed }
+  verdict = @first_touch(slot, time, throw, arm: none)
+  proof if Course.between(throw.from, throw.to) is some(path) {
+    unfold @is_first_on_course(time, throw.thrower, none, path, verdict)
   }
 
-  course = Course.between(throw.from, throw.to) else return :refused(:too_long)
-  proof flight.course_is_steady(course, throw.to)
-  var nearest = Nearest { distance: course.length }
-  if is_near_door {
-    for group in 0..@doors.group_count() {
-      // What's been found is a real touch, and no door of the earlier groups is touched before it.
-      invariant @is_door_or_nothing(nearest, time, course)
-      invariant @has_tried_doors(nearest, time, course, group * group_size)
-
-      @try_doors(slot, group, time, course, throw, edit nearest)
-    }
-  }
-
-  spec after_doors = nearest
-  if is_near_player {
-    for group in 0..groups_of(@settings.players) {
-      invariant @is_after(nearest, after_doors, time, course, throw.thrower)
-      invariant every player in 0..group * group_size {
-        player == throw.thrower or @has_tried(nearest, time, course, player)
-      }
-
-      @try_players(slot, group, time, throw.thrower, course, edit nearest)
-    }
-  }
-
-  match nearest.obstacle {
-    :nothing => :missed
-    :door(door) => :blocked(Block { door, distance: nearest.distance })
-    :body(hit) => :tagged(@tag_of(hit, nearest.distance, time))
-  }
+  verdict
 }

@@ -26,6 +26,63 @@ inline fn History.tag_of(self, hit: BodyPart, distance: Distance, time: Int) -> 
   Tag { player, stance, part, distance, is_current: @roster.has_stayed_since(time, player) }
 }
 
+// A leg of a hand throw's way out comes with the thrower's arm. The ball then passes through the
+// boxes of opponents that are at their back or underfoot, and nothing else differs.
+inline fn History.first_touch(self, slot: Size, time: Time, throw: Throw, arm: Arm?) -> Verdict {
+  proved require @is_slot_at(slot, time), throw.thrower >= 0
+  claim if Course.between(throw.from, throw.to) is some(path) {
+    @is_first_on_course(time, throw.thrower, arm, path, result)
+  } else {
+    result == :refused(:too_long)
+  }
+
+  claim never panics
+
+  // Most of the short stretches of a flight are far from everything.
+  var is_near_door = true, is_near_player = true
+  if @whereabouts.floor.cell_of(throw.from, throw.to) is some(cell) {
+    is_near_door = @door_floor.has(cell)
+    is_near_player = @whereabouts.is_anyone_near(slot, cell)
+    proof if Course.between(throw.from, throw.to) is some(path) {
+      if not is_near_door { no_door_is_hit(self, time, path, throw.to) }
+      if not is_near_player { no_player_is_hit(self, slot, time, path, throw.to) }
+    }
+
+    if not (is_near_door | is_near_player) { return :missed }
+  }
+
+  course = Course.between(throw.from, throw.to) else return :refused(:too_long)
+  proof flight.course_is_steady(course, throw.to)
+  var nearest = Nearest { distance: course.length }
+  if is_near_door {
+    for group in 0..@doors.group_count() {
+      // What's been found is a real touch, and no door of the earlier groups is touched before it.
+      invariant @is_door_or_nothing(nearest, time, course)
+      invariant @has_tried_doors(nearest, time, course, group * group_size)
+
+      @try_doors(slot, group, time, course, throw, edit nearest)
+    }
+  }
+
+  spec after_doors = nearest
+  if is_near_player {
+    for group in 0..groups_of(@settings.players) {
+      invariant @is_after(nearest, after_doors, time, course, throw.thrower, arm)
+      invariant every player in 0..group * group_size {
+        player == throw.thrower or @has_tried(nearest, time, course, player, arm)
+      }
+
+      @try_players(slot, group, time, throw.thrower, course, arm, edit nearest)
+    }
+  }
+
+  match nearest.obstacle {
+    :nothing => :missed
+    :door(door) => :blocked(Block { door, distance: nearest.distance })
+    :body(hit) => :tagged(@tag_of(hit, nearest.distance, time))
+  }
+}
+
 // Tries the closed doors of one group that the throw crosses.
 simd fn History.try_doors(
   self,
@@ -95,13 +152,14 @@ simd fn History.try_players(
   time: Time,
   thrower: Int,
   course: Course,
+  arm: Arm?,
   edit nearest: Nearest,
 ) {
   proved require @is_slot_at(slot, time), group < groups_of(@settings.players)
   proved require course.is_steady(), nearest.distance <= course.length, thrower >= 0
-  claim @is_after(nearest, old nearest, time, course, thrower)
+  claim @is_after(nearest, old nearest, time, course, thrower, arm)
   claim every player in group * group_size..(group + 1) * group_size {
-    player == thrower or @has_tried(nearest, time, course, player)
+    player == thrower or @has_tried(nearest, time, course, player, arm)
   }
 
   claim never panics
@@ -109,7 +167,7 @@ simd fn History.try_players(
   first_player = group * group_size
   marked = @whereabouts.near(slot, group, course, nearest.distance)
   prove every member: Member {
-    marked.has(member) or @has_tried(nearest, time, course, first_player + member)
+    marked.has(member) or @has_tried(nearest, time, course, first_player + member, arm)
   } by {
     hit_players_are_met(self, slot, time, course, first_player + member)
   }
@@ -124,26 +182,26 @@ simd fn History.try_players(
 
   // Finding the first each time would take too long in a heap of players.
   while candidates.count() > most_put_in_order and candidates.pop() is some(member) {
-    invariant @is_after(nearest, old nearest, time, course, thrower)
-    invariant @has_tried_all_but(candidates, nearest, time, course, first_player, thrower)
+    invariant @is_after(nearest, old nearest, time, course, thrower, arm)
+    invariant @has_tried_all_but(candidates, nearest, time, course, first_player, thrower, arm)
     decreases candidates.as_number()
 
     proof hit_spots_are_held(self, slot, time, course, nearest, strip, spots, first_player)
     if strip.place_of(spots[member]) <= strip.end_at(nearest.distance) {
-      @try_player(first_player + member, slot, time, course, edit nearest)
+      @try_player(first_player + member, slot, time, course, arm, edit nearest)
     }
   }
 
   while not candidates.is_empty() {
-    invariant @is_after(nearest, old nearest, time, course, thrower)
-    invariant @has_tried_all_but(candidates, nearest, time, course, first_player, thrower)
+    invariant @is_after(nearest, old nearest, time, course, thrower, arm)
+    invariant @has_tried_all_but(candidates, nearest, time, course, first_player, thrower, arm)
     decreases candidates.as_number()
 
     proof hit_spots_are_held(self, slot, time, course, nearest, strip, spots, first_player)
     member = candidates.least_by(member => strip.place_of(spots[member]))
     if strip.place_of(spots[member]) > strip.end_at(nearest.distance) { return }
     candidates = candidates.without(member)
-    @try_player(first_player + member, slot, time, course, edit nearest)
+    @try_player(first_player + member, slot, time, course, arm, edit nearest)
   }
 }
 
@@ -157,12 +215,13 @@ simd fn History.try_player(
   slot: Size,
   time: Time,
   course: Course,
+  arm: Arm?,
   edit nearest: Nearest,
 ) {
   proved require @is_slot_at(slot, time), player < @settings.players
   proved require course.is_steady(), nearest.distance <= course.length
-  claim nearest == old nearest or @is_nearer_tag(nearest, old nearest, time, course, player)
-  claim @has_tried(nearest, time, course, player)
+  claim nearest == old nearest or @is_nearer_tag(nearest, old nearest, time, course, player, arm)
+  claim @has_tried(nearest, time, course, player, arm)
   claim never panics
 
   found = @pose_in(@timeline.instant_in(slot, time), player)
@@ -172,16 +231,16 @@ simd fn History.try_player(
   seen = course.seen_from(pose.position, Int(pose.yaw) / 64)
   var last = nearest.last_step_for(player)
   for chunk, parts in @bodies[pose.stance] {
-    invariant @is_tried_to(last, nearest, old nearest, time, course, player)
+    invariant @is_tried_to(last, nearest, old nearest, time, course, player, arm)
     invariant every part in 0..chunk * parts_at_once {
-      @is_missed_to(last, time, course, player, part)
+      @is_missed_to(last, time, course, player, part, arm)
     }
 
     first_part = chunk * parts_at_once
     var near = u64(parts.near(seen))
     proof hit_parts_are_picked(self, time, course, player, pose, chunk)
     while near != 0 {
-      invariant @is_tried_to(last, nearest, old nearest, time, course, player)
+      invariant @is_tried_to(last, nearest, old nearest, time, course, player, arm)
       invariant every k in 0..64 {
         if has_bit(near, k) {
           k < parts_at_once and first_part + k < @settings.stances[pose.stance].size
@@ -189,7 +248,7 @@ simd fn History.try_player(
       }
 
       invariant every part in 0..first_part + parts_at_once {
-        has_bit(near, part - first_part) or @is_missed_to(last, time, course, player, part)
+        has_bit(near, part - first_part) or @is_missed_to(last, time, course, player, part, arm)
       }
 
       part = first_part + masks.first_set_bit(near)
@@ -198,6 +257,7 @@ simd fn History.try_player(
       contact_step = contact.first(seen, box, @settings.ball_radius, last)
       proof first_hit_on_part(self, time, course, player, pose, part, last, contact_step)
       distance = contact_step else continue
+      if arm is some(own) and own.is_clear_of(box, pose) { continue }
       nearest = Nearest {
         distance,
         obstacle: :body(BodyPart { player, stance: pose.stance, part }),

@@ -14,10 +14,17 @@ spec fn Nearest.is_by_player(self, player: Int, step: Int) -> Bool {
 }
 
 // Whether what was found comes no later than every touch of that player.
-spec fn History.has_tried(self, nearest: Nearest, time: Int, course: Course, player: Int) -> Bool {
+spec fn History.has_tried(
+  self,
+  nearest: Nearest,
+  time: Int,
+  course: Course,
+  player: Int,
+  arm: Arm?,
+) -> Bool {
   every part: Size {
     every step: Distance {
-      if @hits_player(time, course, player, part, step) { nearest.is_by_player(player, step) }
+      if @meets_player(time, arm, course, player, part, step) { nearest.is_by_player(player, step) }
     }
   }
 }
@@ -31,13 +38,14 @@ spec fn History.has_tried_all_but(
   course: Course,
   first_player: Int,
   thrower: Int,
+  arm: Arm?,
 ) -> Bool {
   every member: Member {
     player = first_player + member
     if candidates.has(member) {
       player < @settings.players and player != thrower
     } else {
-      player == thrower or @has_tried(nearest, time, course, player)
+      player == thrower or @has_tried(nearest, time, course, player, arm)
     }
   }
 }
@@ -50,12 +58,13 @@ spec fn History.is_nearer_tag(
   time: Int,
   course: Course,
   player: Int,
+  arm: Arm?,
 ) -> Bool {
   nearest.obstacle is :body(hit)
     and hit.player == player
     and player < @settings.players
     and nearest.distance <= before.last_step_for(hit.player)
-    and @is_true_tag(time, course, @tag_of(hit, nearest.distance, time))
+    and @is_true_meeting(time, arm, course, @tag_of(hit, nearest.distance, time))
 }
 
 // Whether that's what trying some opponents can make of `before`.
@@ -66,11 +75,12 @@ spec fn History.is_after(
   time: Int,
   course: Course,
   thrower: Int,
+  arm: Arm?,
 ) -> Bool {
   nearest == before
     or (nearest.obstacle is :body(hit)
       and hit.player != thrower
-      and @is_nearer_tag(nearest, before, time, course, hit.player))
+      and @is_nearer_tag(nearest, before, time, course, hit.player, arm))
 }
 
 // Whether `last` is the last step at which another of the player's boxes would come first.
@@ -82,9 +92,10 @@ spec fn History.is_tried_to(
   time: Int,
   course: Course,
   player: Size,
+  arm: Arm?,
 ) -> Bool {
   (nearest == before and last == before.last_step_for(player))
-    or (@is_nearer_tag(nearest, before, time, course, player) and last == nearest.distance - 1)
+    or (@is_nearer_tag(nearest, before, time, course, player, arm) and last == nearest.distance - 1)
 }
 
 spec fn History.is_missed_to(
@@ -94,9 +105,10 @@ spec fn History.is_missed_to(
   course: Course,
   player: Int,
   part: Int,
+  arm: Arm?,
 ) -> Bool {
   every step: Distance {
-    if @hits_player(time, course, player, part, step) { step > last }
+    if @meets_player(time, arm, course, player, part, step) { step > last }
   }
 }
 

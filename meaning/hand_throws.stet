@@ -78,25 +78,32 @@ spec fn History.stops_at_start(self, time: Int, arm: Arm, clearing: Clearing, do
     and arm.is_stopped_at_start(box, clearing)
 }
 
-// Whether the ball touches that box of a player's, and it isn't at the thrower's back or underfoot.
+// Whether the ball is on its way out along an arm, and that box of a player's is at the thrower's
+// back or underfoot.
+internal spec fn History.is_passed(self, time: Int, arm: Arm?, player: Int, part: Int) -> Bool {
+  opaque
+  arm is some(own)
+    and @pose_then(time, player) is some(pose)
+    and @settings.stances.get(pose.stance) is some(boxes)
+    and boxes.get(part) is some(box)
+    and own.is_clear_of(box, pose)
+}
+
+// Whether the ball touches that box of a player's, and doesn't just pass through it.
 internal spec fn History.meets_player(
   self,
   time: Int,
-  arm: Arm,
+  arm: Arm?,
   course: Course,
   player: Int,
   part: Int,
   step: Int,
 ) -> Bool {
-  @hits_player(time, course, player, part, step)
-    and @pose_then(time, player) is some(pose)
-    and @settings.stances.get(pose.stance) is some(boxes)
-    and boxes.get(part) is some(box)
-    and not arm.is_clear_of(box, pose)
+  @hits_player(time, course, player, part, step) and not @is_passed(time, arm, player, part)
 }
 
 // Whether the ball meets the player where the tag says, and none of their earlier boxes there.
-spec fn History.is_true_meeting(self, time: Int, arm: Arm, course: Course, tag: Tag) -> Bool {
+spec fn History.is_true_meeting(self, time: Int, arm: Arm?, course: Course, tag: Tag) -> Bool {
   @pose_then(time, tag.player)?.stance == tag.stance
     and tag.is_current == @has_stayed_since(time, tag.player)
     and @meets_player(time, arm, course, tag.player, tag.part, tag.distance)
@@ -105,13 +112,13 @@ spec fn History.is_true_meeting(self, time: Int, arm: Arm, course: Course, tag: 
     }
 }
 
-// Whether that's the first closed door or opponent that the ball meets on a leg, with a straight
-// throw's ties, or a miss if there's none.
-internal spec fn History.is_first_on_leg(
+// Whether that's the first closed door or opponent that the ball meets on its course, with a
+// straight throw's ties, or a miss if there's none.
+internal spec fn History.is_first_on_course(
   self,
   time: Int,
   thrower: Int,
-  arm: Arm,
+  arm: Arm?,
   course: Course,
   verdict: Verdict,
 ) -> Bool {
@@ -154,7 +161,7 @@ internal spec fn History.is_way_clear(self, time: Time, thrower: Int, arm: Arm, 
     and every leg in 0..legs {
       way[leg] == way[leg + 1]
         or (@leg_then(time, arm, leg) is some(course)
-          and @is_first_on_leg(time, thrower, arm, course, :missed))
+          and @is_first_on_course(time, thrower, arm, course, :missed))
     }
 }
 
@@ -187,7 +194,7 @@ internal spec fn History.is_first_on_way(
       @is_way_clear(time, thrower, arm, leg)
         and @leg_then(time, arm, leg) is some(course)
         and any met: Verdict {
-          @is_first_on_leg(time, thrower, arm, course, met) and verdict.is_at_once(met)
+          @is_first_on_course(time, thrower, arm, course, met) and verdict.is_at_once(met)
         }
     }
 }
