@@ -107,7 +107,8 @@ pub simd fn History.judge_lob(self, time: Int, lob: Lob) -> LobVerdict {
 
     // Most ticks of a flight are far from everything.
     space = arc.bounds(age, tick_end)
-    if @has_door_near(slot, space) or @has_opponent_near(slot, lob.thrower, space) {
+    is_near_door = @closed_door_near(slot, space, u32(@settings.ball_radius)) is not none
+    if is_near_door or @has_opponent_near(slot, lob.thrower, space) {
       if @follow(lob, arc, age, tick_end) is some(verdict) { return verdict }
     } else {
       proof clear_tick_misses(self, slot, lob, arc, age, tick_end)
@@ -119,41 +120,9 @@ pub simd fn History.judge_lob(self, time: Int, lob: Lob) -> LobVerdict {
   :missed
 }
 
-// If this is false, no throw inside that space touches a door that's closed in that slot.
-simd fn History.has_door_near(self, slot: Size, space: Bounds) -> Bool {
-  proved require slot < @timeline.capacity()
-  claim result or every door in 0..@settings.doors.size { not @is_door_near(slot, door, space) }
-  claim never panics
-
-  patch = @doors.patch(space)
-  prove every door in 0..@settings.doors.size {
-    if @is_door_near(slot, door, space) { @doors.is_crossed(patch, door) }
-  }
-
-  for group in 0..@doors.group_count() {
-    invariant every door in 0..group * group_size { not @is_door_near(slot, door, space) }
-
-    var crossed = @doors.crossed_by(patch, group).among(@door_states.closed_in(slot, group))
-    while crossed.pop() is some(member) {
-      invariant every left: Member {
-        if crossed.has(left) { group * group_size + left < @settings.doors.size }
-      }
-
-      invariant every door in group * group_size..(group + 1) * group_size {
-        if @is_door_near(slot, door, space) { crossed.has(door - group * group_size) }
-      }
-
-      decreases crossed.as_number()
-
-      door = @settings.doors[group * group_size + member]
-      if door.is_near(space, u32(@settings.ball_radius)) { return true }
-    }
-  }
-
-  false
-}
-
 // If this is false, no throw inside that space tags anyone, from that slot's frame until the next.
+// It needs no course and rebuilds no pose, so a whole tick costs less than one stretch does in
+// `try_players`.
 simd fn History.has_opponent_near(self, slot: Size, thrower: Size, space: Bounds) -> Bool {
   proved require slot < @timeline.capacity()
   claim result or every player in 0..@settings.players {

@@ -267,3 +267,53 @@ simd fn History.try_player(
     }
   }
 }
+
+// The lowest door, from `first` on, that's closed in that slot and is within reach of the space.
+//
+// This is for a small space, such as one tick of a lob or the room round a thrower. The box round a
+// long throw would take in too many doors, so `try_doors` picks those that its line crosses.
+simd fn History.closed_door_near(
+  self,
+  slot: Size,
+  space: Bounds,
+  reach: u32,
+  first: Size = 0,
+) -> Size? {
+  proved require slot < @timeline.capacity()
+  claim if result is some(door) { door >= first and @is_door_near(slot, door, space, reach) }
+  claim every door in first..(result else @settings.doors.size) {
+    not @is_door_near(slot, door, space, reach)
+  }
+
+  claim never panics
+
+  patch = @doors.patch(space, reach)
+  prove every door in 0..@settings.doors.size {
+    if @is_door_near(slot, door, space, reach) { @doors.is_crossed(patch, door) }
+  }
+
+  for group in first / group_size..@doors.group_count() {
+    invariant every door in first..group * group_size {
+      not @is_door_near(slot, door, space, reach)
+    }
+
+    var crossed = @doors.crossed_by(patch, group).among(@door_states.closed_in(slot, group))
+    while crossed.pop() is some(member) {
+      invariant every left: Member {
+        door = group * group_size + left
+        if crossed.has(left) {
+          door < @settings.doors.size and @door_states.is_closed(slot, door)
+        } else {
+          door < first or not @is_door_near(slot, door, space, reach)
+        }
+      }
+
+      decreases crossed.as_number()
+
+      door = group * group_size + member
+      if door >= first and @settings.doors[door].is_near(space, reach) { return door }
+    }
+  }
+
+  none
+}

@@ -15,14 +15,14 @@ simd fn History.judge_way_out(
   claim @is_first_on_way(time, thrower, arm, legs, result)
   claim never panics
 
-  clearing = @clearing_for(time, arm)
-  at_start = @door_over_feet(time, arm) else @door_at_start(time, arm, clearing)
+  slot = @timeline.slot_at(time) catch _ { panic("the time was checked") }
+  clearing = @clearing_for(slot, time, arm)
+  at_start = @door_over_feet(slot, time, arm) else @door_at_start(slot, time, arm, clearing)
   if at_start is some(door) { return :blocked(Block { door, distance: 0 }) }
 
   // From here on no door is let off, or the ball could squeeze between one at the thrower's back
   // and another.
   way = arm.way(clearing)
-  slot = @timeline.slot_at(time) catch _ { panic("the time was checked") }
   for leg in 0..legs {
     invariant @is_way_clear(time, thrower, arm, leg)
 
@@ -39,30 +39,30 @@ simd fn History.judge_way_out(
 }
 
 // The space in front of all the closed doors that are at the thrower's back or underfoot.
-fn History.clearing_for(self, time: Time, arm: Arm) -> Clearing {
-  proved require @timeline.can_rewind_to(time)
+fn History.clearing_for(self, slot: Size, time: Time, arm: Arm) -> Clearing {
+  proved require @is_slot_at(slot, time)
   claim result == @clearing_then(time, arm) and result.has(arm.start)
   claim never panics
 
   space = Bounds.around(arm.start, arm.start)
   var clearing = Clearing {}, next: Size = 0
-  while @closed_door_near(time, space, u32(arm.radius), next) is some(door) {
+  while @closed_door_near(slot, space, u32(arm.radius), next) is some(door) {
     invariant clearing == @clearing_among(time, arm, next) and clearing.has(arm.start)
     decreases @settings.doors.size - next
 
-    proof far_doors_leave_clearing(self, time, arm, next, door)
+    proof far_doors_leave_clearing(self, slot, time, arm, next, door)
     next = door + 1
     clearing = clearing.within(arm.clearing_from(@settings.doors[door]))
   }
 
-  proof far_doors_leave_clearing(self, time, arm, next, @settings.doors.size)
+  proof far_doors_leave_clearing(self, slot, time, arm, next, @settings.doors.size)
   clearing
 }
 
 // A door that cuts across the thrower's body, if the ball has no shaft from the feet up to its
 // start. Of several, it's the nearest to the side, and then the lowest.
-fn History.door_over_feet(self, time: Time, arm: Arm) -> Size? {
-  proved require @timeline.can_rewind_to(time), arm.is_short()
+fn History.door_over_feet(self, slot: Size, time: Time, arm: Arm) -> Size? {
+  proved require @is_slot_at(slot, time), arm.is_short()
   claim if result is some(door) { @cuts_across(time, arm, door) }
   claim every door in 0..@settings.doors.size {
     if @covers_feet(time, arm, door) { result is not none }
@@ -73,7 +73,7 @@ fn History.door_over_feet(self, time: Time, arm: Arm) -> Size? {
   space = Bounds.around(arm.footing.feet, arm.start)
   reach = u32(2 * arm.radius + arm.footing.rounding.most())
   var closed: u16 = 0, nearest: (Int, Int, Size)? = none, next: Size = 0
-  while @closed_door_near(time, space, reach, next) is some(door) {
+  while @closed_door_near(slot, space, reach, next) is some(door) {
     invariant closed <= every_shaft
     invariant every done in 0..next {
       if @covers_feet(time, arm, done) { closed == every_shaft and nearest is not none }
@@ -95,8 +95,8 @@ fn History.door_over_feet(self, time: Time, arm: Arm) -> Size? {
 }
 
 // The lowest closed door that keeps the ball from getting into the clearing.
-fn History.door_at_start(self, time: Time, arm: Arm, clearing: Clearing) -> Size? {
-  proved require @timeline.can_rewind_to(time), arm.is_short()
+fn History.door_at_start(self, slot: Size, time: Time, arm: Arm, clearing: Clearing) -> Size? {
+  proved require @is_slot_at(slot, time), arm.is_short()
   claim if result is some(door) { @stops_at_start(time, arm, clearing, door) }
   claim every lower in 0..(result else @settings.doors.size) {
     not @stops_at_start(time, arm, clearing, lower)
@@ -106,59 +106,11 @@ fn History.door_at_start(self, time: Time, arm: Arm, clearing: Clearing) -> Size
 
   (space, reach) = (arm.room_to_move(clearing), u32(arm.radius + arm.footing.rounding.most()))
   var next: Size = 0
-  while @closed_door_near(time, space, reach, next) is some(door) {
+  while @closed_door_near(slot, space, reach, next) is some(door) {
     decreases @settings.doors.size - next
 
     next = door + 1
     if arm.is_stopped_at_start(@settings.doors[door], clearing) { return door }
-  }
-
-  none
-}
-
-// The lowest door, from `first` on, that was closed at that time and is within reach of the space.
-simd fn History.closed_door_near(
-  self,
-  time: Time,
-  space: Bounds,
-  reach: u32,
-  first: Size,
-) -> Size? {
-  proved require @timeline.can_rewind_to(time)
-  claim if result is some(door) { door >= first and @is_closed_near(time, door, space, reach) }
-  claim every door in first..(result else @settings.doors.size) {
-    not @is_closed_near(time, door, space, reach)
-  }
-
-  claim never panics
-
-  slot = @timeline.slot_at(time) catch _ { panic("the time was checked") }
-  patch = @doors.patch(space, reach)
-  prove every door in 0..@settings.doors.size {
-    if @is_closed_near(time, door, space, reach) { @doors.is_crossed(patch, door) }
-  }
-
-  for group in first / group_size..@doors.group_count() {
-    invariant every door in first..group * group_size {
-      not @is_closed_near(time, door, space, reach)
-    }
-
-    var crossed = @doors.crossed_by(patch, group).among(@door_states.closed_in(slot, group))
-    while crossed.pop() is some(member) {
-      invariant every left: Member {
-        door = group * group_size + left
-        if crossed.has(left) {
-          door < @settings.doors.size and @is_closed_at(time, door)
-        } else {
-          door < first or not @is_closed_near(time, door, space, reach)
-        }
-      }
-
-      decreases crossed.as_number()
-
-      door = group * group_size + member
-      if door >= first and @settings.doors[door].is_near(space, reach) { return door }
-    }
   }
 
   none

@@ -137,7 +137,7 @@ pub inline fn Doors.stroke(self, from: Point, to: Point) -> Stroke {
 }
 
 // A stroke with no line, which stands for every throw within reach of that space.
-pub inline fn Doors.patch(self, space: Bounds, reach: u32 = 0) -> Stroke {
+pub inline fn Doors.patch(self, space: Bounds, reach: u32) -> Stroke {
   claim never panics
 
   Stroke {

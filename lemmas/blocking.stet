@@ -38,6 +38,18 @@ spec fn History.has_tried_doors(
   }
 }
 
+// Whether the door is closed in that slot, and is within reach of the space along every axis.
+spec fn History.is_door_near(self, slot: Int, door: Int, space: Bounds, reach: Int) -> Bool {
+  @settings.doors.get(door) is some(box)
+    and @door_states.is_closed(slot, door)
+    and box.low.x - reach <= space.high.x
+    and space.low.x <= box.high.x + reach
+    and box.low.y - reach <= space.high.y
+    and space.low.y <= box.high.y + reach
+    and box.low.z - reach <= space.high.z
+    and space.low.z <= box.high.z + reach
+}
+
 proof fn hit_door_is_real(history: History, time: Int, course: Course, door: Int, step: Int) {
   about history.hits_door(time, course, door, step)
   claim if history.hits_door(time, course, door, step) {

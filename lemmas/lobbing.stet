@@ -10,12 +10,6 @@ spec fn History.is_tick_of(self, lob: Lob, arc: Arc, first: Int, last: Int) -> B
     and lob.release + last == min(@timeline.time_after(lob.release + first), lob.end())
 }
 
-spec fn History.is_door_near(self, slot: Int, door: Int, space: Bounds) -> Bool {
-  @settings.doors.get(door) is some(box)
-    and @door_states.is_closed(slot, door)
-    and box.is_near(space, u32(@settings.ball_radius))
-}
-
 spec fn History.is_player_near(self, slot: Size, player: Int, space: Bounds) -> Bool {
   (places, spot) = (@whereabouts, @roster.entry(slot, player).spot)
   slot < places.slots()
@@ -28,7 +22,9 @@ spec fn History.is_player_near(self, slot: Size, player: Int, space: Bounds) -> 
 }
 
 spec fn History.is_clear(self, slot: Size, thrower: Int, space: Bounds) -> Bool {
-  (every door in 0..@settings.doors.size { not @is_door_near(slot, door, space) })
+  (every door in 0..@settings.doors.size {
+    not @is_door_near(slot, door, space, @settings.ball_radius)
+  })
     and every player in 0..@settings.players {
       player == thrower or not @is_player_near(slot, player, space)
     }
@@ -46,7 +42,7 @@ proof fn hit_door_is_near(
 ) {
   require history.is_slot_at(slot, time), history.hits_door(time, course, door, step)
   require course.leads_to(to), space.has(course.from), space.has(to)
-  claim history.is_door_near(slot, door, space)
+  claim history.is_door_near(slot, door, space, history.settings.ball_radius)
 
   (box, radius) = (history.settings.doors[door], history.settings.ball_radius)
   flight.within_reach_on_each_axis(course.flight(), box, radius, step)

@@ -2,26 +2,24 @@
 
 part of rewind
 
-spec fn History.is_closed_near(self, time: Int, door: Int, space: Bounds, reach: Int) -> Bool {
-  @settings.doors.get(door) is some(box)
-    and @is_closed_at(time, door)
-    and box.low.x - reach <= space.high.x
-    and space.low.x <= box.high.x + reach
-    and box.low.y - reach <= space.high.y
-    and space.low.y <= box.high.y + reach
-    and box.low.z - reach <= space.high.z
-    and space.low.z <= box.high.z + reach
-}
-
-proof fn far_doors_leave_clearing(history: History, time: Int, arm: Arm, from: Int, to: Int) {
+proof fn far_doors_leave_clearing(
+  history: History,
+  slot: Size,
+  time: Int,
+  arm: Arm,
+  from: Int,
+  to: Int,
+) {
   spec start = Bounds.around(arm.start, arm.start)
 
-  require 0 <= from <= to
-  require every door in from..to { not history.is_closed_near(time, door, start, arm.radius) }
+  require history.is_slot_at(slot, time), 0 <= from <= to
+  require every door in from..to { not history.is_door_near(slot, door, start, arm.radius) }
 
   claim history.clearing_among(time, arm, to) == history.clearing_among(time, arm, from)
 
-  if from < to { far_doors_leave_clearing(history, time, arm, from, to - 1) }
+  if from < to {
+    far_doors_leave_clearing(history, slot, time, arm, from, to - 1)
+  }
 }
 
 internal proof fn clear_way_misses_door(
