@@ -45,12 +45,13 @@ pub simd fn History.judge_hand_throw(self, time: Int, throw: HandThrow) -> HandV
   // The rest is as for a straight throw from the hand, unless something is on the way out to it.
   claim if @arm_then(time, throw) is some(arm) {
     flown = @judge(time, Throw { thrower: throw.thrower, from: arm.hand, to: throw.target })
-    legs = if flown is :blocked(block) and block.distance == 0 { 2 } else { 3 }
+    is_hand_in_door = flown is :blocked(block) and block.distance == 0
+    last = if is_hand_in_door { Leg.level } else { Leg.out_of_clearing }
     if flown is :refused(_) {
       result.is_same_as(flown)
     } else {
-      (result.is_same_as(flown) and @is_way_clear(time, throw.thrower, arm, legs))
-        or (result != :missed and @is_first_on_way(time, throw.thrower, arm, legs, result))
+      (result.is_same_as(flown) and @is_way_clear(time, throw.thrower, arm, last))
+        or @is_first_on_way(time, throw.thrower, arm, last, result)
     }
   }
 
@@ -74,10 +75,10 @@ pub simd fn History.judge_hand_throw(self, time: Int, throw: HandThrow) -> HandV
     :refused(:bad_time(_) | :unknown_thrower) => panic("the time and the thrower were checked")
   }
 
-  // The last leg leaves the clearing. If that's into a door, the throw from the hand has named it.
-  legs = if flown is :blocked(block) and block.distance == 0 { 2 } else { 3 }
-  met = @judge_way_out(time, throw.thrower, arm, legs)
-  if met == :missed { flown } else { met }
+  // If the way leaves the clearing for a door at the hand, the throw from there has named it.
+  is_hand_in_door = flown is :blocked(block) and block.distance == 0
+  last = if is_hand_in_door { Leg.level } else { Leg.out_of_clearing }
+  @judge_way_out(time, throw.thrower, arm, last) else flown
 }
 
 simd fn History.footing_at(self, time: Int, player: Size, pose: Pose) -> Footing {

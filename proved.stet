@@ -1,5 +1,6 @@
 // Laws about several calls. This file is only here for its proofs, and users can't import it.
 
+import ./core/arms { Leg }
 import ./core/flight { Course, Midstep }
 import ./core/poses
 import ./core/roster { in_play }
@@ -470,8 +471,9 @@ pub fn no_hand_throw_goes_through_a_door(
 
   prove history.is_closed_at(time, door)
   proof if history.arm_then(time, throw) is some(arm) {
-    if history.is_way_clear(time, throw.thrower, arm, 3) {
-      rewind.clear_way_misses_door(history, time, throw.thrower, arm, door, 3)
+    rewind.clear_legs_miss_door(history, time, throw.thrower, arm, door)
+    if history.is_way_clear(time, throw.thrower, arm, :out_of_clearing) {
+      prove every leg: Leg { history.misses_door(time, arm, door, leg) } by { cases leg }
     }
 
     if Course.between(arm.hand, throw.target) is some(path) {
@@ -482,12 +484,8 @@ pub fn no_hand_throw_goes_through_a_door(
       }
     }
 
-    if verdict is :tagged(_) and history.is_first_on_way(time, throw.thrower, arm, 2, verdict) {
-      rewind.tag_on_way_is_first(history, time, throw.thrower, arm, door, 2, verdict)
-    }
-
-    if verdict is :tagged(_) and history.is_first_on_way(time, throw.thrower, arm, 3, verdict) {
-      rewind.tag_on_way_is_first(history, time, throw.thrower, arm, door, 3, verdict)
+    if verdict is :tagged(_) {
+      rewind.tag_on_way_is_first(history, time, throw.thrower, arm, door, verdict)
     }
   }
 
@@ -507,10 +505,10 @@ pub fn no_ball_passes_an_opponent_on_its_way_out(
   throw: HandThrow,
   player: Size,
   part: Size,
-  leg: Size,
+  leg: Leg,
   step: rewind.Distance,
 ) -> ProofOnly<Bool> {
-  require player != throw.thrower, leg < 3
+  require player != throw.thrower
   claim result
 
   verdict = history.judge_hand_throw(time, throw)

@@ -24,7 +24,7 @@ part lemmas/resuming
 
 import masks
 import ./core/arcs { Age, Arc }
-import ./core/arms { Arm, Clearing }
+import ./core/arms { Arm, Clearing, Leg, Way }
 import ./core/bodies { Parts, parts_at_once }
 import ./core/contact
 import ./core/door_states { DoorStates }

@@ -3,16 +3,21 @@
 
 part of rewind
 
-// Follows that many legs of the way. A miss means that nothing is on them.
+// Follows the way to the end of the leg `last`. Returns none if nothing is on it.
 simd fn History.judge_way_out(
   self,
   time: Time,
   thrower: Size,
   arm: Arm,
-  legs: Size,
-) -> HandVerdict {
-  proved require @timeline.can_rewind_to(time), arm.is_short(), legs <= 3
-  claim @is_first_on_way(time, thrower, arm, legs, result)
+  last: Leg,
+) -> HandVerdict? {
+  proved require @timeline.can_rewind_to(time), arm.is_short()
+  claim if result is some(met) {
+    @is_first_on_way(time, thrower, arm, last, met)
+  } else {
+    @is_way_clear(time, thrower, arm, last)
+  }
+
   claim never panics
 
   slot = @timeline.slot_at(time) catch _ { panic("the time was checked") }
@@ -23,11 +28,15 @@ simd fn History.judge_way_out(
   // From here on no door is let off, or the ball could squeeze between one at the thrower's back
   // and another.
   way = arm.way(clearing)
-  for leg in 0..legs {
-    invariant @is_way_clear(time, thrower, arm, leg)
+  for done, leg in Leg.all {
+    invariant every earlier: Leg {
+      if Int(earlier) < done { @is_leg_clear(time, thrower, arm, earlier) }
+    }
 
-    if way[leg] == way[leg + 1] { continue }
-    match @first_touch(slot, time, Throw { thrower, from: way[leg], to: way[leg + 1] }, arm) {
+    if last.is_before(leg) { break }
+    (from, to) = way.ends_of(leg)
+    if from == to { continue }
+    match @first_touch(slot, time, Throw { thrower, from, to }, arm) {
       :tagged(tag) => return :tagged(Tag { ..tag, distance: 0 })
       :blocked(block) => return :blocked(Block { ..block, distance: 0 })
       :missed => {}
@@ -35,7 +44,7 @@ simd fn History.judge_way_out(
     }
   }
 
-  :missed
+  none
 }
 
 // The space in front of all the closed doors that are at the thrower's back or underfoot.

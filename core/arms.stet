@@ -177,14 +177,30 @@ pub fn Arm.is_stopped_at_start(self, door: Bounds, clearing: Clearing) -> Bool {
     or (@touches_from(@room_to_move(clearing), door) and not clearing.leaves_out(door))
 }
 
+// The straight parts of the way, in order. The first two stay in the clearing, so the last only has
+// a length if the ball doesn't fit in it at the hand.
+pub type Leg = up_or_down | level | out_of_clearing
+
+pub fn Leg.is_before(self, other: Leg) -> Bool { Int(self) < Int(other) }
+
 // The points that the ball goes through, once it has moved from its start into the clearing.
-pub fn Arm.way(self, clearing: Clearing) -> [Point; 4] {
-  [
-    clearing.nearest_clear(@start, @radius),
-    clearing.nearest_clear(Point { ..@start, z: @hand.z }, @radius),
-    clearing.nearest_clear(@hand, @radius),
-    @hand,
-  ]
+pub data Way { cleared: Point, turn: Point, exit: Point, hand: Point }
+
+pub fn Arm.way(self, clearing: Clearing) -> Way {
+  Way {
+    cleared: clearing.nearest_clear(@start, @radius),
+    turn: clearing.nearest_clear(Point { ..@start, z: @hand.z }, @radius),
+    exit: clearing.nearest_clear(@hand, @radius),
+    hand: @hand,
+  }
+}
+
+pub fn Way.ends_of(self, leg: Leg) -> (Point, Point) {
+  match leg {
+    :up_or_down => (@cleared, @turn)
+    :level => (@turn, @exit)
+    :out_of_clearing => (@exit, @hand)
+  }
 }
 
 // The shafts that a door closes, if it's beside the body between the feet and the ball's start.

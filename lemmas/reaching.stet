@@ -22,22 +22,16 @@ proof fn far_doors_leave_clearing(
   }
 }
 
-internal proof fn clear_way_misses_door(
+internal proof fn clear_legs_miss_door(
   history: History,
   time: Time,
   thrower: Int,
   arm: Arm,
   door: Size,
-  legs: Int,
 ) {
-  require legs <= 3, history.is_closed_at(time, door)
-  require history.is_way_clear(time, thrower, arm, legs)
-  claim history.misses_door(time, arm, door, legs)
-
-  prove every leg in 0..legs {
-    if history.leg_then(time, arm, leg) is some(course) {
-      every step in 0..=course.length { not history.reaches_door(course, door, step) }
-    }
+  require history.is_closed_at(time, door)
+  claim every leg: Leg {
+    if history.is_leg_clear(time, thrower, arm, leg) { history.misses_door(time, arm, door, leg) }
   } by {
     if history.leg_then(time, arm, leg) is some(path) {
       unfold history.is_first_on_course(time, thrower, arm, path, :missed)
@@ -54,16 +48,19 @@ internal proof fn tag_on_way_is_first(
   thrower: Int,
   arm: Arm,
   door: Size,
-  legs: Int,
   verdict: HandVerdict,
 ) {
-  require legs <= 3, history.is_closed_at(time, door)
-  require verdict is :tagged(_), history.is_first_on_way(time, thrower, arm, legs, verdict)
-  claim history.tags_first(time, arm, door, verdict)
+  require history.is_closed_at(time, door), verdict is :tagged(_)
+  claim every last: Leg {
+    if history.is_first_on_way(time, thrower, arm, last, verdict) {
+      history.tags_first(time, arm, door, verdict)
+    }
+  }
 
-  prove every leg in 0..legs {
+  clear_legs_miss_door(history, time, thrower, arm, door)
+  prove every leg: Leg {
     every met: Verdict {
-      if history.is_way_clear(time, thrower, arm, leg)
+      if history.gets_to_leg(time, thrower, arm, leg)
           and history.leg_then(time, arm, leg) is some(course)
           and history.is_first_on_course(time, thrower, arm, course, met)
           and verdict.is_at_once(met) {
@@ -71,7 +68,6 @@ internal proof fn tag_on_way_is_first(
       }
     }
   } by {
-    clear_way_misses_door(history, time, thrower, arm, door, leg)
     if history.leg_then(time, arm, leg) is some(path) and met is :tagged(tag) {
       prove every at in 0..=tag.distance { not history.reaches_door(path, door, at) } by {
         prove not history.hits_door(time, path, door, at)

@@ -42,16 +42,15 @@ spec fn History.clearing_among(self, time: Int, arm: Arm, doors: Int) -> Clearin
   if @is_closed_at(time, doors - 1) { others.within(arm.clearing_from(box)) } else { others }
 }
 
-// The points that the ball goes through on its way out to the hand. A leg is between two of them.
-internal spec fn History.way_then(self, time: Time, arm: Arm) -> [Point; 4] {
+// The points that the ball goes through on its way out to the hand.
+internal spec fn History.way_then(self, time: Time, arm: Arm) -> Way {
   arm.way(@clearing_then(time, arm))
 }
 
 // The ball's course along a leg, or none if it has no length.
-internal spec fn History.leg_then(self, time: Time, arm: Arm, leg: Int) -> Course? {
-  if not 0 <= leg < 3 { return none }
-  way = @way_then(time, arm)
-  if way[leg] == way[leg + 1] { none } else { Course.between(way[leg], way[leg + 1]) }
+internal spec fn History.leg_then(self, time: Time, arm: Arm, leg: Leg) -> Course? {
+  (from, to) = @way_then(time, arm).ends_of(leg)
+  if from == to { none } else { Course.between(from, to) }
 }
 
 // Whether a closed door is right over the feet in both frames, and no higher than the ball's start.
@@ -147,22 +146,31 @@ internal spec fn History.is_first_on_course(
     }
 }
 
-// Whether the ball gets started, and meets nothing on that many legs.
-internal spec fn History.is_way_clear(self, time: Time, thrower: Int, arm: Arm, legs: Int) -> Bool {
-  require legs <= 3
+// Whether the ball meets nothing on that leg.
+spec fn History.is_leg_clear(self, time: Time, thrower: Int, arm: Arm, leg: Leg) -> Bool {
+  (from, to) = @way_then(time, arm).ends_of(leg)
+  from == to
+    or (@leg_then(time, arm, leg) is some(course)
+      and @is_first_on_course(time, thrower, arm, course, :missed))
+}
 
+// Whether the ball gets started, and meets nothing before that leg.
+spec fn History.gets_to_leg(self, time: Time, thrower: Int, arm: Arm, leg: Leg) -> Bool {
   way = @way_then(time, arm)
   (every door in 0..@settings.doors.size {
     not @covers_feet(time, arm, door)
       and not @stops_at_start(time, arm, @clearing_then(time, arm), door)
   })
-    and way[0].is_within(arm.radius + 1, arm.start)
-    and way[3] == arm.hand
-    and every leg in 0..legs {
-      way[leg] == way[leg + 1]
-        or (@leg_then(time, arm, leg) is some(course)
-          and @is_first_on_course(time, thrower, arm, course, :missed))
+    and way.cleared.is_within(arm.radius + 1, arm.start)
+    and way.hand == arm.hand
+    and every earlier: Leg {
+      if earlier.is_before(leg) { @is_leg_clear(time, thrower, arm, earlier) }
     }
+}
+
+// Whether the ball gets started, and meets nothing up to the end of the leg `last`.
+internal spec fn History.is_way_clear(self, time: Time, thrower: Int, arm: Arm, last: Leg) -> Bool {
+  @gets_to_leg(time, thrower, arm, last) and @is_leg_clear(time, thrower, arm, last)
 }
 
 // Whether a hand throw's verdict is that one of a leg's, but after 0 mm.
@@ -174,24 +182,22 @@ internal spec fn HandVerdict.is_at_once(self, met: Verdict) -> Bool {
   }
 }
 
-// Whether that's the first thing on that many legs of the way, or a miss if there's nothing.
+// Whether that's the first thing on the way, up to the end of the leg `last`.
 internal spec fn History.is_first_on_way(
   self,
   time: Time,
   thrower: Int,
   arm: Arm,
-  legs: Int,
+  last: Leg,
   verdict: HandVerdict,
 ) -> Bool {
-  require legs <= 3
-
-  if verdict == :missed { return @is_way_clear(time, thrower, arm, legs) }
   (verdict is :blocked(block)
       and block.distance == 0
       and (@cuts_across(time, arm, block.door)
         or @stops_at_start(time, arm, @clearing_then(time, arm), block.door)))
-    or any leg in 0..legs {
-      @is_way_clear(time, thrower, arm, leg)
+    or any leg: Leg {
+      not last.is_before(leg)
+        and @gets_to_leg(time, thrower, arm, leg)
         and @leg_then(time, arm, leg) is some(course)
         and any met: Verdict {
           @is_first_on_course(time, thrower, arm, course, met) and verdict.is_at_once(met)
@@ -199,12 +205,10 @@ internal spec fn History.is_first_on_way(
     }
 }
 
-// Whether the ball touches that door's space nowhere on that many legs of its way out.
-internal spec fn History.misses_door(self, time: Time, arm: Arm, door: Int, legs: Int) -> Bool {
-  every leg in 0..legs {
-    if @leg_then(time, arm, leg) is some(course) {
-      every step in 0..=course.length { not @reaches_door(course, door, step) }
-    }
+// Whether the ball touches that door's space nowhere on that leg of its way out.
+internal spec fn History.misses_door(self, time: Time, arm: Arm, door: Int, leg: Leg) -> Bool {
+  if @leg_then(time, arm, leg) is some(course) {
+    every step in 0..=course.length { not @reaches_door(course, door, step) }
   }
 }
 
@@ -224,7 +228,7 @@ internal spec fn History.flies_clear(
     :missed | :refused(_) => course.length
   }
 
-  @misses_door(time, arm, door, 3)
+  (every leg: Leg { @misses_door(time, arm, door, leg) })
     and every step in 0..=last { not @reaches_door(course, door, step) }
 }
 
@@ -237,8 +241,10 @@ internal spec fn History.tags_first(
   door: Int,
   verdict: HandVerdict,
 ) -> Bool {
-  verdict is :tagged(tag) and any leg in 0..3 {
-    @misses_door(time, arm, door, leg)
+  verdict is :tagged(tag) and any leg: Leg {
+    (every earlier: Leg {
+      if earlier.is_before(leg) { @misses_door(time, arm, door, earlier) }
+    })
       and @leg_then(time, arm, leg) is some(course)
       and any touch in 0..=course.length {
         @hits_player(time, course, tag.player, tag.part, touch)
