@@ -24,8 +24,9 @@ part lemmas/resuming
 
 import masks
 import ./core/arcs { Age, Arc }
-import ./core/arms { Arm, Clearing, Leg, Way }
+import ./core/arms { Arm, Leg, Way }
 import ./core/bodies { Parts, parts_at_once }
+import ./core/clearing { Clearing }
 import ./core/contact
 import ./core/door_states { DoorStates }
 import ./core/doors { Doors, Stroke }

@@ -4,9 +4,11 @@
 // clear of any doors that it's touching at the thrower's back or underfoot, goes straight up or
 // down to the hand's height, and then goes level to the hand.
 
+import ./clearing { Clearing, Span }
 import ./flight { Course, Motion, Radius, Speed, fine }
 import ./footing { Footing }
 import ./hands
+import ./passages { Passage, Passages }
 import ./poses { Pose }
 import ./space { Bounds, Point }
 
@@ -49,74 +51,6 @@ pub fn arm_of(hand: Point, pose: Pose, body: [Bounds], footing: Footing, radius:
   }
 }
 
-// The stretch of one axis that's in front of some doors.
-data Span { low: Side = -beyond, high: Side = beyond }
-
-const beyond = 1 << 32
-
-type Side = Int where -beyond <= it <= beyond
-
-fn Span.within(self, other: Span) -> Span {
-  Span { low: max(@low, other.low), high: min(@high, other.high) }
-}
-
-fn Span.leaves_out(self, low: i32, high: i32) -> Bool { high <= @low or low >= @high }
-
-// At the end of the world there may be no such place, and then the ball stays where it was.
-fn Span.nearest_clear(self, place: i32, radius: Radius) -> i32 {
-  i32.of(max(@low + radius + 1, min(Int(place), @high - radius - 1))) else place
-}
-
-// The space in front of some doors that are at a thrower's back or underfoot. It leaves out all
-// that's flush with them too, so that a wall of many panels is like a wall of one.
-pub data Clearing { x: Span = Span {}, y: Span = Span {}, z: Span = Span {} }
-
-pub spec fn Clearing.has(self, point: Point) -> Bool {
-  @x.low <= point.x <= @x.high and @y.low <= point.y <= @y.high and @z.low <= point.z <= @z.high
-}
-
-pub fn Clearing.within(self, other: Clearing) -> Clearing {
-  Clearing { x: @x.within(other.x), y: @y.within(other.y), z: @z.within(other.z) }
-}
-
-pub fn Clearing.leaves_out(self, door: Bounds) -> Bool {
-  @x.leaves_out(door.low.x, door.high.x)
-    or @y.leaves_out(door.low.y, door.high.y)
-    or @z.leaves_out(door.low.z, door.high.z)
-}
-
-// The nearest place where all of the ball is in the clearing.
-fn Clearing.nearest_clear(self, point: Point, radius: Radius) -> Point {
-  Point {
-    x: @x.nearest_clear(point.x, radius),
-    y: @y.nearest_clear(point.y, radius),
-    z: @z.nearest_clear(point.z, radius),
-  }
-}
-
-// Where a door is along one axis, for a ball that heads outward from its start. `closing` is the
-// gap between them times how fast it shrinks. If the door is behind, the ball leaves it at the
-// speed `leaving`, into the span `front`.
-data Passage { is_ahead: Bool = false, closing: Int = 0, leaving: Int = 0, front: Span = Span {} }
-
-// The start is taken to be as far back as rounding could have had it.
-fn Passage.new(start: i32, rounding: u16, speed: Speed, low: i32, high: i32) -> Passage {
-  if speed == 0 { return Passage {} }
-  (near, far) = if speed > 0 {
-    (Int(low) - start + rounding, Int(high) - start + rounding)
-  } else {
-    (Int(start) - high + rounding, Int(start) - low + rounding)
-  }
-
-  if near >= 0 {
-    return Passage { is_ahead: true, closing: near * speed.abs() }
-  }
-
-  if far > 0 { return Passage {} }
-  front = if speed > 0 { Span { low: high } } else { Span { high: low } }
-  Passage { closing: far * speed.abs(), leaving: speed.abs(), front }
-}
-
 // Whether the ball touches the door from anywhere in that space.
 fn Arm.touches_from(self, space: Bounds, door: Bounds) -> Bool {
   x = max(0, max(Int(door.low.x) - space.high.x, Int(space.low.x) - door.high.x))
@@ -125,36 +59,30 @@ fn Arm.touches_from(self, space: Bounds, door: Bounds) -> Bool {
   max(x, max(y, z)) <= @radius and x * x + y * y + z * z <= @radius * @radius
 }
 
-// The space in front of a door, if the ball starts against it, and it's underfoot or the ball heads
-// away from it. For any other door that's everywhere.
+// Whether the thrower stands on the door, and the ball starts above it and doesn't go down.
+fn Arm.is_underfoot(self, door: Bounds) -> Bool {
+  @footing.stands_on(door) and door.high.z <= @start.z <= @hand.z
+}
+
+fn Arm.passages_by(self, door: Bounds) -> Passages {
+  rounding = @footing.rounding
+  Passages {
+    x: Passage(@start.x, rounding.x, @outward.x, door.low.x, door.high.x),
+    y: Passage(@start.y, rounding.y, @outward.y, door.low.y, door.high.y),
+    z: Passage(@start.z, rounding.z, @outward.z, door.low.z, door.high.z),
+  }
+}
+
+// The space in front of a door, if the ball starts against it, and it's underfoot or at the
+// thrower's back. For any other door that's everywhere.
 pub fn Arm.clearing_from(self, door: Bounds) -> Clearing {
   claim result.has(@start)
   claim never panics
 
   if not @touches_from(Bounds.around(@start, @start), door) { return Clearing {} }
-  if @footing.stands_on(door) and door.high.z <= @start.z <= @hand.z {
-    return Clearing { z: Span { low: door.high.z } }
-  }
-
-  rounding = @footing.rounding
-  x = Passage(@start.x, rounding.x, @outward.x, door.low.x, door.high.x)
-  y = Passage(@start.y, rounding.y, @outward.y, door.low.y, door.high.y)
-  z = Passage(@start.z, rounding.z, @outward.z, door.low.z, door.high.z)
-
-  // From a door's very edge nothing is closing, but the ball could be slipping through a joint.
-  is_passing = x.is_ahead or y.is_ahead or z.is_ahead
-  if is_passing and x.closing + y.closing + z.closing >= 0 { return Clearing {} }
-
-  // Only the side that the ball leaves the fastest counts, or a post behind me would leave out both
-  // walls of a corner in front.
-  (by_x, by_y, by_z) = if is_passing {
-    (-x.closing, -y.closing, -z.closing)
-  } else {
-    (x.leaving, y.leaving, z.leaving)
-  }
-
-  if by_x >= max(by_y, by_z) { return Clearing { x: x.front } }
-  if by_y >= by_z { Clearing { y: y.front } } else { Clearing { z: z.front } }
+  if @is_underfoot(door) { return Clearing { z: Span { low: door.high.z } } }
+  by_door = @passages_by(door)
+  if by_door.is_at_back() { by_door.side_to_clear(door) } else { Clearing {} }
 }
 
 // Whether the ball's center starts within rounding of the door, and so could be on either side.
