@@ -242,7 +242,7 @@ Judging can't change the history, since `judge`, `judge_hand_throw` and `judge_l
 ## What's only tested
 - **That a throw is turned to a player's heading correctly.** The claims about touching a body take the flight as the player sees it, from the code's own `Course.seen_from` and its table of sines. Whether that measures it from their feet, and turns it by the right angle, is only tested, and so are the 3 mm that rounding can shift a box, and how far a body can still get through a thin door. Verdicts on random matches are compared with a model in floats (tests/model.tests), and with a plain version that tries everything (tests/exactness.tests).
 - **That a hand is within 1 mm of its exact place between the quarter turns.** It's proved to be where the table of sines puts it, to the nearest millimeter, but the table isn't proved. core/hands.tests compares it with floats at each of the 1,024 headings.
-- **Where a hand throw's way starts, and what's at the thrower's back or underfoot.** The claims take these from the code's own rules in core/arms.stet and core/footing.stet. So it's only tested that the ball can't get through a gap or a joint as it moves clear or past a door that cuts across the body, that rounded feet don't let it out, and that stairs, floors and things at the thrower's back cost no tags. tests/way_out/ draws closed rooms with slits, flights of stairs, walls and opponents.
+- **Where a hand throw's way starts, and what's at the thrower's back or underfoot.** The claims take these from the code's own rules in core/arms.stet, core/footing.stet, core/passages.stet and core/clearing.stet. So it's only tested that the ball can't get through a gap or a joint as it moves clear or past a door that cuts across the body, that rounded feet don't let it out, and that stairs, floors and things at the thrower's back cost no tags. tests/way_out/ draws closed rooms with slits, flights of stairs, walls and opponents.
 - **That the built vector code does what its source says.** With and without AVX-512, test/vectors.sh compares it with the plain version on 400 matches of many sizes, for throws, hand throws and lobs. test/busy.sh checks a million claims of the benchmark's match, and test/lobs.sh checks 57,000 lobs.
 - **Which reason is given** for settings or a frame that's rejected, for a time that the ring doesn't hold, and by `pose_at` and `was_closed`.
 

@@ -1,5 +1,20 @@
-// Finds what a hand throw's ball meets on its way from the thrower out to the hand. core/arms.stet
-// says where that way goes.
+// Finds what a hand throw's ball meets on its way from the thrower out to the hand. A throw that
+// simply began at the hand could start on the far side of a door, or of an opponent.
+//
+// 1. The start is in the body, over the feet, as near to the hand's height as the body goes.
+//    `arms.arm_of` places it.
+// 2. The shafts tie the start to the feet, since the body itself may reach through a shelf or a
+//    ceiling. There are nine round the feet, each as wide as the ball. If doors close them all, and
+//    one of those is above the feet, it blocks. That's `door_over_feet`.
+// 3. The clearing is the space in front of the doors that the ball starts against, at the thrower's
+//    back or underfoot. They mustn't cost a tag, so the ball first moves clear of them. Any other
+//    door that it touches as it does so blocks. That's `clearing_for` and `door_at_start`.
+// 4. The legs go straight up or down to the hand's height, and then level toward the hand, both in
+//    the clearing. If the ball doesn't fit in that at the hand, a third leg leaves it. Each is
+//    searched as a straight throw is, by `first_touch`.
+//
+// The first thing that's met decides. The geometry is in core/arms.stet, which takes the shafts and
+// what's underfoot from core/footing.stet, and what's at the back from core/passages.stet.
 
 part of rewind
 

@@ -1,8 +1,5 @@
-// The way that a ball takes from its thrower out to their hand.
-//
-// It starts in the body, over the feet, as near to the hand's height as the body goes. It moves
-// clear of any doors that it's touching at the thrower's back or underfoot, goes straight up or
-// down to the hand's height, and then goes level to the hand.
+// The geometry of the way that a ball takes from its thrower out to their hand, for one door or
+// body box at a time. The top of way_out.stet says how these pieces fit together.
 
 import ./clearing { Clearing, Span }
 import ./flight { Course, Motion, Radius, Speed, fine }
@@ -14,7 +11,16 @@ import ./space { Bounds, Point }
 
 pub data Arm { footing: Footing, start: Point, hand: Point, outward: Direction, radius: Radius }
 
+// From the ball's start toward the hand, which tells the thrower's front from their back.
 pub data Direction { x: Speed, y: Speed, z: Speed }
+
+// A Direction is in hundredths of a millimeter. That's fine enough to keep the lean when it's
+// turned, and the longest reach still fits in a Speed.
+const outward_scale = 100
+
+// It leads half a millimeter ahead of the hand, so that a thrower whose hand is overhead or to the
+// side still has a back.
+const outward_lean = outward_scale / 2
 
 // Whether the ball starts over the feet, and not far from the hand.
 pub spec fn Arm.is_short(self) -> Bool {
@@ -39,14 +45,13 @@ pub fn arm_of(hand: Point, pose: Pose, body: [Bounds], footing: Footing, radius:
   top = body.max_by(box => box.high.z)?.high.z else 0
   carried = max(0, min(Int(hand.z), max(Int(top), 2 * Int(footing.rounding.z) + 1)))
 
-  // This looks half a millimeter ahead of the hand, so that a thrower whose hand is overhead or to
-  // the side still has a back.
-  (x, y) = flight.turned(100 * Int(hand.x) + 50, 100 * Int(hand.y), Int(pose.yaw) / 64)
+  (ahead, left) = (outward_scale * Int(hand.x) + outward_lean, outward_scale * Int(hand.y))
+  (x, y) = flight.turned(ahead, left, Int(pose.yaw) / 64)
   Arm {
     footing,
     start: Point { ..pose.position, z: i32(pose.position.z + carried) },
     hand: place,
-    outward: Direction { x, y, z: 100 * (Int(hand.z) - carried) },
+    outward: Direction { x, y, z: outward_scale * (Int(hand.z) - carried) },
     radius,
   }
 }

@@ -68,20 +68,26 @@ pub fn Footing.gap_to(self, door: Bounds) -> Int {
 // feet at its middle, and the rest have them at a side or a corner. Each has a bit.
 pub const every_shaft: u16 = 0b111_111_111
 
+// The shafts in each lane along one axis: the one before the feet, across them and after them.
+data Lanes { before: u16, across: u16, after: u16 }
+
+const x_lanes = Lanes { before: 0b001_001_001, across: 0b010_010_010, after: 0b100_100_100 }
+const y_lanes = Lanes { before: 0b000_000_111, across: 0b000_111_000, after: 0b111_000_000 }
+
+// The shafts of the lanes that a span reaches into. It's measured from the feet.
+fn Lanes.shafts_met(self, low: Int, high: Int, radius: Radius) -> u16 {
+  var shafts: u16 = 0
+  if low < 0 and high >= -2 * radius { shafts |= @before }
+  if low <= radius and high >= -radius { shafts |= @across }
+  if low <= 2 * radius and high > 0 { shafts |= @after }
+  shafts
+}
+
+// A door closes each shaft that it reaches into along both x and y.
 pub fn Footing.shafts_closed_by(self, door: Bounds, radius: Radius) -> u16 {
   Outline { low_x, high_x, low_y, high_y } = @outline(door, @feet)
 
   // Feet that are at a door's very edge could be on either side of a joint.
   if (low_x == 0 or high_x == 0) and (low_y == 0 or high_y == 0) { return every_shaft }
-  (x, y) = (lanes_met(low_x, high_x, radius), lanes_met(low_y, high_y, radius))
-  u16((Int(x.0) + 2 * Int(x.1) + 4 * Int(x.2)) * (Int(y.0) + 8 * Int(y.1) + 64 * Int(y.2)))
-}
-
-// Whether a span, measured from the feet, is in the lane before them, across them and after them.
-fn lanes_met(low: Int, high: Int, radius: Radius) -> (Bool, Bool, Bool) {
-  (
-    low < 0 and high >= -2 * radius,
-    low <= radius and high >= -radius,
-    low <= 2 * radius and high > 0,
-  )
+  x_lanes.shafts_met(low_x, high_x, radius) & y_lanes.shafts_met(low_y, high_y, radius)
 }
