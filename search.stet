@@ -1,4 +1,5 @@
-// Finds the first closed door or opponent that a ball touches on a straight course.
+// The searches that every kind of throw shares. `first_touch` finds the first closed door or
+// opponent on a straight course, and `closed_door_near` finds the closed doors round a space.
 
 part of rewind
 
@@ -26,6 +27,8 @@ inline fn History.tag_of(self, hit: BodyPart, distance: Distance, time: Int) -> 
   Tag { player, stance, part, distance, is_current: @roster.has_stayed_since(time, player) }
 }
 
+// Says what the ball touches first, for a time and a thrower that have been checked.
+//
 // A leg of a hand throw's way out comes with the thrower's arm. The ball then passes through the
 // boxes of opponents that are at their back or underfoot, and nothing else differs.
 inline fn History.first_touch(self, slot: Size, time: Time, throw: Throw, arm: Arm?) -> Verdict {

@@ -1,4 +1,4 @@
-// Why `judge` finds the first closed door that the ball touches, though it tries so few.
+// Why `first_touch` finds the first closed door that the ball touches, though it tries so few.
 
 part of rewind
 

@@ -1,4 +1,5 @@
-// Why `judge_way_out` finds the first thing on the way, though it tries so few.
+// Why only the doors at the ball's start shape the clearing, and why the way out never takes the
+// ball through a door.
 
 part of rewind
 

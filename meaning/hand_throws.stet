@@ -1,4 +1,5 @@
-// The terms that the claims about hand throws are written in. None of this is compiled.
+// The terms that the claims about hand throws are written in. `first_touch` borrows a few,
+// since it searches a hand throw's legs too. None of this is compiled.
 
 part of rewind
 
