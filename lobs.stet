@@ -91,7 +91,6 @@ pub simd fn History.judge_lob(self, time: Int, lob: Lob) -> LobVerdict {
   // The lob's end may be too late for an Int, so this counts from the release.
   var age: Age = time - lob.release
   while age < arc.duration {
-    invariant time <= lob.release + age and age <= arc.duration
     invariant @timeline.can_rewind_to(lob.release + age)
     invariant lob.release + age == time or age == arc.duration or @is_cut(lob, lob.release + age)
 

@@ -344,8 +344,9 @@ pub fn a_lob_ends_the_same_way_bit_by_bit(
   if verdict is :refused(_) { return proof_only(true) }
 
   for frame in later {
-    // After each frame, the verdict so far is the one that judging it all at once would give.
     invariant history.now() is some(now) and time <= now
+
+    // After each frame, the verdict so far is the one that judging it all at once would give.
     invariant history.judge_lob(time, lob) is :refused(:bad_time(_))
       or (history.can_follow(lob, time) and verdict.ends_as(history.judge_lob(time, lob)))
 
@@ -460,27 +461,21 @@ pub fn no_hand_throw_goes_through_a_door(
   claim if succeeds { result }
 
   history.record(first.time, first.players, first.closed)
-  prove history.is_closed_at(first.time, door)
-  spec earlier = history
   history.record(second.time, second.players, second.closed)
-  proof rewind.last_tick_goes_on(earlier, history, second.players, time)
   verdict = history.judge_hand_throw(time, throw)
   if verdict is :refused(_) or (verdict is :blocked(block) and block.distance == 0) {
     return proof_only(true)
   }
 
-  prove history.is_closed_at(time, door)
   proof if history.arm_then(time, throw) is some(arm) {
     rewind.clear_legs_miss_door(history, time, throw.thrower, arm, door)
     if history.is_way_clear(time, throw.thrower, arm, :out_of_clearing) {
-      prove every leg: Leg { history.misses_door(time, arm, door, leg) } by { cases leg }
+      prove every leg: Leg { history.misses_door(time, arm, door, leg) }
     }
 
     if Course.between(arm.hand, throw.target) is some(path) {
       prove every step: rewind.Distance {
         history.hits_door(time, path, door, step) == history.reaches_door(path, door, step)
-      } by {
-        unfold history.hits_door(time, path, door, step)
       }
     }
 

@@ -115,7 +115,6 @@ simd fn History.try_doors(
   }
 
   while crossed.pop() is some(member) {
-    invariant nearest.is_nothing_or_door_below(first_door + group_size)
     invariant every left: Member {
       if crossed.has(left) {
         first_door + left < @settings.doors.size
@@ -234,7 +233,6 @@ simd fn History.try_player(
   seen = course.seen_from(pose.position, Int(pose.yaw) / 64)
   var last = nearest.last_step_for(player)
   for chunk, parts in @bodies[pose.stance] {
-    invariant @is_tried_to(last, nearest, old nearest, time, course, player, arm)
     invariant every part in 0..chunk * parts_at_once {
       @is_missed_to(last, time, course, player, part, arm)
     }
@@ -296,10 +294,6 @@ simd fn History.closed_door_near(
   }
 
   for group in first / group_size..@doors.group_count() {
-    invariant every door in first..group * group_size {
-      not @is_door_near(slot, door, space, reach)
-    }
-
     var crossed = @doors.crossed_by(patch, group).among(@door_states.closed_in(slot, group))
     while crossed.pop() is some(member) {
       invariant every left: Member {

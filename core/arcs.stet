@@ -109,7 +109,7 @@ pub inline fn Arc.bounds(self, first: Age, last: Age) -> Bounds {
   } by {
     // The ball moves one way over the floor, and only its height can turn back.
     drift_is_between(@x, first, age, last)
-    drift_is_between(@y, first, age, last)
+    drift_is_between(@y, first, age, last)  // The same goes for y.
     height_is_between(@z, @gravity, first, age, last)
   }
 

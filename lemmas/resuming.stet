@@ -274,7 +274,6 @@ internal proof fn lob_goes_on(
     stretches_stay_put(before, after, lob, time, end)
     if earlier is :still_flying(_) { lob_resumes(after, lob, time, end) }
     if earlier.touch_time() is some(touch) {
-      prove whole.touch_time() == touch
       stretch_ends_the_same(before, after, lob, touch, earlier, whole)
     }
   }

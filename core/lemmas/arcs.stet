@@ -13,6 +13,8 @@ pub proof fn stretch_is_short(lob: Lob, start: Int, end: Int) {
   claim lob.center_at(start).is_within(1000, lob.center_at(end))
 
   (first, last) = (start - lob.release, end - lob.release)
+
+  // The ball can't get far along x in so short a time.
   move_is_short(lob.start.x, lob.velocity.x, 0, first, last)
   move_is_short(lob.start.y, lob.velocity.y, 0, first, last)  // The same goes for each axis.
   move_is_short(lob.start.z, lob.velocity.z, lob.gravity, first, last)

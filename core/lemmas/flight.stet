@@ -98,7 +98,7 @@ pub proof fn entering_touches(path: Flight, box: Bounds, radius: Radius, point: 
   // Half a step along each axis is under a millimeter in all.
   nearest_step_is_close(path.x, box.low.x, box.high.x, point)
   nearest_step_is_close(path.y, box.low.y, box.high.y, point)
-  nearest_step_is_close(path.z, box.low.z, box.high.z, point)
+  nearest_step_is_close(path.z, box.low.z, box.high.z, point)  // The same goes for its height.
 }
 
 // The last step before a point of the line is at most a millimeter from it.

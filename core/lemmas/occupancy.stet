@@ -14,8 +14,8 @@ pub proof fn covers_less(masks: Occupancy, grid: Grid, member: Member, area: Are
   // A smaller area starts in no earlier column, and ends in no later one.
   columns_keep_order(grid.x, area.low_x, less.low_x)
   columns_keep_order(grid.x, less.high_x, area.high_x)
-  columns_keep_order(grid.y, area.low_y, less.low_y)
-  columns_keep_order(grid.y, less.high_y, area.high_y)
+  columns_keep_order(grid.y, area.low_y, less.low_y)    // It starts no earlier along y either,
+  columns_keep_order(grid.y, less.high_y, area.high_y)  // and ends no later.
 }
 
 proof fn runs_overlap(side: Columns, start: i32, change: Int, low: Int, high: Int, place: Int) {
@@ -78,6 +78,6 @@ pub proof fn place_is_found(
   columns_keep_order(grid.x, area.low_x, under.high_x)
   columns_keep_order(grid.x, under.low_x, area.high_x)
   columns_keep_order(grid.y, area.low_y, under.high_y)
-  columns_keep_order(grid.y, under.low_y, area.high_y)
+  columns_keep_order(grid.y, under.low_y, area.high_y)  // Each of the four sides keeps its order.
   unfold masks.covers(grid, member, area)
 }
