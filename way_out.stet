@@ -48,7 +48,7 @@ simd fn History.judge_way_out(
       if Int(earlier) < done { @is_leg_clear(time, thrower, arm, earlier) }
     }
 
-    if last.is_before(leg) { break }
+    if Int(leg) > Int(last) { break }
     (from, to) = way.ends_of(leg)
     if from == to { continue }
     match @first_touch(slot, time, Throw { thrower, from, to }, arm) {

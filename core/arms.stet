@@ -114,8 +114,6 @@ pub fn Arm.is_stopped_at_start(self, door: Bounds, clearing: Clearing) -> Bool {
 // a length if the ball doesn't fit in it at the hand.
 pub type Leg = up_or_down | level | out_of_clearing
 
-pub fn Leg.is_before(self, other: Leg) -> Bool { Int(self) < Int(other) }
-
 // The points that the ball goes through, once it has moved from its start into the clearing.
 pub data Way { cleared: Point, turn: Point, exit: Point, hand: Point }
 

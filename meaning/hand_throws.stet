@@ -48,6 +48,18 @@ internal spec fn History.way_then(self, time: Time, arm: Arm) -> Way {
   arm.way(@clearing_then(time, arm))
 }
 
+// Whether the legs lead from beside the ball's start to the hand, with no gap between them.
+spec fn joins_start_to_hand(way: Way, arm: Arm) -> Bool {
+  (first, second, third) =
+    (way.ends_of(:up_or_down), way.ends_of(:level), way.ends_of(:out_of_clearing))
+  first.0.is_within(arm.radius + 1, arm.start)
+    and first.1 == second.0
+    and second.1 == third.0
+    and third.1 == arm.hand
+}
+
+spec fn is_before(leg: Leg, other: Leg) -> Bool { Int(leg) < Int(other) }
+
 // The ball's course along a leg, or none if it has no length.
 internal spec fn History.leg_then(self, time: Time, arm: Arm, leg: Leg) -> Course? {
   (from, to) = @way_then(time, arm).ends_of(leg)
@@ -157,15 +169,13 @@ spec fn History.is_leg_clear(self, time: Time, thrower: Int, arm: Arm, leg: Leg)
 
 // Whether the ball gets started, and meets nothing before that leg.
 spec fn History.gets_to_leg(self, time: Time, thrower: Int, arm: Arm, leg: Leg) -> Bool {
-  way = @way_then(time, arm)
   (every door in 0..@settings.doors.size {
     not @covers_feet(time, arm, door)
       and not @stops_at_start(time, arm, @clearing_then(time, arm), door)
   })
-    and way.cleared.is_within(arm.radius + 1, arm.start)
-    and way.hand == arm.hand
+    and joins_start_to_hand(@way_then(time, arm), arm)
     and every earlier: Leg {
-      if earlier.is_before(leg) { @is_leg_clear(time, thrower, arm, earlier) }
+      if is_before(earlier, leg) { @is_leg_clear(time, thrower, arm, earlier) }
     }
 }
 
@@ -197,7 +207,7 @@ internal spec fn History.is_first_on_way(
       and (@cuts_across(time, arm, block.door)
         or @stops_at_start(time, arm, @clearing_then(time, arm), block.door)))
     or any leg: Leg {
-      not last.is_before(leg)
+      not is_before(last, leg)
         and @gets_to_leg(time, thrower, arm, leg)
         and @leg_then(time, arm, leg) is some(course)
         and any met: Verdict {
@@ -244,7 +254,7 @@ internal spec fn History.tags_first(
 ) -> Bool {
   verdict is :tagged(tag) and any leg: Leg {
     (every earlier: Leg {
-      if earlier.is_before(leg) { @misses_door(time, arm, door, earlier) }
+      if is_before(earlier, leg) { @misses_door(time, arm, door, earlier) }
     })
       and @leg_then(time, arm, leg) is some(course)
       and any touch in 0..=course.length {
