@@ -154,7 +154,7 @@ test "a door only stops an arm while it's closed" {
   expect verdict(history, time: each(100_000, 199_999)) == stopped
 }
 
-test "an arm clears a floor and a low wall, and of two doors met at once the lower number is named" {
+test "an arm clears a floor and a low wall, and a tie names the door with the lower number" {
   floor = box(at(-9000, -9000, -100), at(9000, 9000, 0))
   low_wall = box(at(150, -600, 0), at(200, 600, 1294))
   clear = Settings { ..hall(), doors: List.filled(130, floor) + [low_wall] }
